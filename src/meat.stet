@@ -15,3 +15,65 @@ pub Kind is Json
 pub Kind is Row
 
 pub type Days = Int where 0 <= it <= 3650
+
+pub const max_grams = 10_000_000  // ten tonnes
+
+pub type Grams = Int where 0 <= it <= max_grams
+pub type Pieces = Int where 0 <= it <= max_grams
+
+// Loose meat has no pieces.
+pub data Amount { grams: Grams, pieces: Pieces = 0 } where pieces <= grams
+pub Amount is Json
+pub Amount is Row
+
+pub const no_meat = Amount { grams: 0 }
+
+pub fn Amount.is_empty(self) -> Bool { @grams == 0 }
+pub fn Amount.is_counted(self) -> Bool { @pieces > 0 }
+
+// Whether this is some meat of that kind.
+pub fn Amount.suits(self, kind: Kind) -> Bool {
+  not @is_empty() and @is_counted() == kind.is_counted
+}
+
+pub type Refusal = wrong_measure | not_enough
+
+// Meat dries as it hangs, so a lot's last pieces may weigh less than the books say. The difference
+// is `shrink_grams`.
+pub data Withdrawal { left: Amount, shrink_grams: Grams }
+
+// Whether `taken` is there to take. Each piece that stays has to weigh something.
+pub spec fn can_give(stock: Amount, taken: Amount) -> Bool {
+  0 < taken.grams <= stock.grams
+    and (taken.pieces > 0) == (stock.pieces > 0)
+    and 0 <= stock.pieces - taken.pieces <= stock.grams - taken.grams
+}
+
+pub fn withdraw(stock: Amount, taken: Amount) -> Withdrawal {
+  claim succeeds == can_give(stock, taken)
+
+  // Nothing appears or goes missing.
+  claim if succeeds {
+    result.left.grams + taken.grams + result.shrink_grams == stock.grams
+      and result.left.pieces + taken.pieces == stock.pieces
+  }
+
+  // Weight is only put down to drying when the last piece goes, and no weight outlasts that piece.
+  claim if succeeds {
+    if stock.pieces > 0 and taken.pieces == stock.pieces {
+      result.left.grams == 0
+    } else {
+      result.shrink_grams == 0
+    }
+  }
+
+  if stock.is_empty() { fail Refusal.not_enough }
+  if taken.is_empty() or taken.is_counted() != stock.is_counted() { fail Refusal.wrong_measure }
+
+  grams = stock.grams - taken.grams
+  pieces = stock.pieces - taken.pieces
+  if not 0 <= pieces <= grams { fail Refusal.not_enough }
+
+  if stock.is_counted() and pieces == 0 { return Withdrawal { left: no_meat, shrink_grams: grams } }
+  Withdrawal { left: Amount { grams, pieces }, shrink_grams: 0 }
+}
