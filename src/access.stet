@@ -1,13 +1,15 @@
 // Who is calling, and which tables they may change. A statement takes each table from one of these
 // functions, so a handler can't write without the role for it.
 
+import error
 import json { Json }
 import keys
 import sql { Row }
 import server/auth
-import server/http { Staff }
+import server/http { SignedIn, Staff }
 import server/row_ids
 import server/tables
+import server/verbs
 
 // ## Callers
 
@@ -16,7 +18,23 @@ pub type Role = counter | cutter | owner
 pub Role is Json
 pub Role is Row
 
+pub type Employee = SignedIn<Text>
 pub type Owner = Staff<Text>
+
+// Counter staff, or the owner.
+pub check Counter { pub employee: Employee }
+
+pub Counter is verbs.Caller<Text> {
+  checks = ["not a cutter"]
+  fn admit(take by: Employee, _given: (), edit _tx: verbs.NoDatabase) -> Counter {
+    require_role(by, :counter)
+    Counter { employee: by }
+  }
+}
+
+fn require_role(employee: Employee, role: Role) {
+  if employee.role != Int(role) and employee.role != Int(Role.owner) { fail error.forbidden() }
+}
 
 // The first migration adds this account, which is an owner.
 const admin_id: Str = "1"
@@ -65,4 +83,23 @@ pub Cuts is row_ids.Table {
   fn column() -> row_ids.Column { Cuts.whole().ids_in("id") }
 }
 
+pub fn cuts() -> sql.Rows<Cuts> { Cuts.rows().read_only() }
 pub fn cuts_for(_: Owner) -> sql.Writable<Cuts, sql.Everyone> { Cuts.rows() }
+
+// package.stet lets only cooler.stet change lots and withdrawals.
+pub type Lots {}
+
+Lots is tables.Shared {
+  name = "lot"
+  fixed = ["cut_id", "grams", "pieces", "use_by"]
+}
+
+pub fn lots() -> sql.Rows<Lots> { Lots.rows().read_only() }
+pub fn lots_for(_: Employee) -> sql.Writable<Lots, sql.Everyone> { Lots.rows() }
+
+pub type Withdrawals {}
+Withdrawals is tables.Shared { name = "withdrawal" }
+
+pub fn withdrawals_for(_: Employee) -> sql.Writable<Withdrawals, sql.Everyone> {
+  Withdrawals.rows()
+}

@@ -2,18 +2,24 @@
 import error
 import json { Json }
 import sql { Row }
-import server/db { Tx }
+import server/db { Page, Tx }
 import server/http { Created }
+import server/owned
 import server/row_ids { Id }
 import server/verbs { Verbs }
-import ./access { Cuts, Owner }
-import ./meat { Days, Kind }
+import ./access { Cuts, Employee, Owner }
+import ./meat { Amount, Cut, Days, Grams, Kind, Pieces }
 
-pub fn add_routes(edit router: http.Router<Text>) { router.change("POST /cuts", add_cut) }
+pub fn add_routes(edit router: http.Router<Text>) {
+  router.change("POST /cuts", add_cut)
+  router.read("GET /cuts", list_cuts)
+}
+
+// Reads a list's `after` and `limit` from the query string.
+pub type Paging = owned.Wanted<200>
 
 pub type Name = Text where 1 <= it.char_count() <= 100
 
-// `keeps_days` is how long it lasts once it's been cut, if that can be less than its source does.
 data NewCut is Json { name: Name, kind: Kind, keeps_days: Days? }
 data ListedCut is Json, Row { id: Id<Cuts>, name: Text, kind: Kind, keeps_days: Days? }
 
@@ -25,5 +31,34 @@ fn add_cut(owner: Owner, edit tx: Tx, new: NewCut) -> Created<ListedCut> {
       on conflict (name) do nothing returning *
       """)
       else fail error.conflict("Another cut has that name.", code: "name_taken")
+  )
+}
+
+fn list_cuts(_: Employee, paging: Paging) -> Page<ListedCut> {
+  db.page<ListedCut>(access.cuts(), "id", paging.page())
+}
+
+// ## Reading cuts and amounts from a request
+
+pub fn named_in_request(edit tx: Tx, id: Int) -> Cut {
+  tx.find<Cut>(access.cuts(), id)
+    else fail error.bad_request("There's no cut {id}.", code: "unknown_cut")
+}
+
+pub fn amount(grams: Grams, pieces: Pieces) -> Amount {
+  if pieces > grams { fail wrong_measure() }
+  Amount { grams, pieces }
+}
+
+pub fn amount_of(cut: Cut, grams: Grams, pieces: Pieces) -> Amount {
+  given = amount(grams, pieces)
+  if not given.suits(cut.kind) { fail wrong_measure() }
+  given
+}
+
+pub fn wrong_measure() -> error.Error {
+  error.bad_request(
+    "Give a weight in grams, with pieces of at least a gram each for a carcass or a cut, and no pieces for anything else.",
+    code: "wrong_measure",
   )
 }

@@ -1,5 +1,6 @@
 // The tables, and the rules that the database keeps whichever route writes to them.
 import server/db
+import server/db_rules
 import server/idempotency_sql
 
 pub type Migrations {}
@@ -33,5 +34,41 @@ pub Migrations is db.Schema {
           keeps_days bigint check (keeps_days >= 0))
         """,
     ),
+    db.step(
+      "create_lot",
+      """
+        create table lot (
+          id bigserial primary key,
+          cut_id bigint not null references cut,
+          grams bigint not null check (grams > 0),
+          pieces bigint not null,
+          left_grams bigint not null,
+          left_pieces bigint not null,
+          use_by date not null,
+          constraint lot_is_not_overdrawn check (left_pieces between 0 and left_grams));
+        create index lot_in_cooler on lot (use_by, id) where left_grams > 0;
+
+        create table withdrawal (
+          id bigserial primary key,
+          lot_id bigint not null references lot,
+          grams bigint not null check (grams > 0),
+          pieces bigint not null check (pieces >= 0),
+          shrink_grams bigint not null check (shrink_grams >= 0),
+          purpose text not null,
+          made_at timestamptz not null default now());
+        create index withdrawal_by_lot on withdrawal (lot_id)
+        """,
+    ),
+    db_rules.always(
+      "lot_adds_up",
+      "lot",
+      """
+        grams - left_grams
+          = (select coalesce(sum(grams + shrink_grams), 0) from withdrawal where lot_id = lot.id)
+        and pieces - left_pieces
+          = (select coalesce(sum(pieces), 0) from withdrawal where lot_id = lot.id)
+        """,
+    ),
+    db_rules.on_update("use_by_is_never_extended", "lot", "new.use_by <= old.use_by"),
   ]
 }

@@ -10,12 +10,15 @@ import server/db { Db, Tx }
 import server/http
 import ./access { Role }
 import ./accounts
+import ./calendar
+import ./cooler
 import ./cuts
 import ./database
 
 fn add_routes(edit router: http.Router<Text>) {
   accounts.add_routes(edit router)
   cuts.add_routes(edit router)
+  cooler.add_routes(edit router)
   router.health("/healthz", () => true)
 }
 
@@ -29,6 +32,7 @@ fn main() {
     fail config.invalid("ADMIN_TOKEN", "it's under 16 bytes, so it could be guessed")
   }
 
+  shop_zone = calendar.zone_from_settings()
   http_config = http.Config { max_body: 65_536, staff_role: Int(Role.owner) }
 
   // Check the settings first, since a migration can't be undone.
@@ -42,7 +46,7 @@ fn main() {
   // Up to four cores serve requests. They share what's created above, and the database's
   // connections. Each has its own copy of anything that's created inside this call.
   cores.each(config.core_count(port), _ => {
-    with Db = opened {
+    with Db = opened, settings.Given = settings.give(shop_zone) {
       http.serve(
         host,
         port,

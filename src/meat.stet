@@ -16,6 +16,10 @@ pub Kind is Row
 
 pub type Days = Int where 0 <= it <= 3650
 
+// `keeps_days` is how long it lasts once it's been cut, if that can be less than its source does.
+pub data Cut { id: Int, kind: Kind, keeps_days: Days? = none }
+pub Cut is Row
+
 pub const max_grams = 10_000_000  // ten tonnes
 
 pub type Grams = Int where 0 <= it <= max_grams
