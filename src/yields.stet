@@ -1,0 +1,58 @@
+// What a cutting pattern can be expected to give, going by what it has given before.
+import ./cutting { Portion }
+import ./meat { Amount, Cut, no_meat }
+
+// Only this many of the latest samples count, so that a new supplier or cutter soon shows.
+pub const max_samples = 20
+
+// One job's weights, or the owner's estimate of one. What the portions don't account for was lost.
+pub data Sample { input: Amount, portions: List<Portion> }
+
+// The total of one cut, over all of the samples.
+pub data Share { cut: Cut, grams: Size, pieces: Size }
+
+// The samples are pooled, so a heavy job counts for more than a light one.
+pub type Yield { in_grams: Int where it > 0, in_pieces: Size, pub readonly shares: List<Share> }
+
+// `samples` go from oldest to newest.
+pub fn learn(samples: [Sample]) -> Yield {
+  require not samples.is_empty()
+
+  latest = samples.last_items(max_samples)
+  var shares = Map<Int, Share>()
+  for sample in latest {
+    for portion in sample.portions {
+      edit share =
+        shares.get_or_insert(portion.cut.id, Share { cut: portion.cut, grams: 0, pieces: 0 })
+      share.grams += portion.amount.grams
+      share.pieces += portion.amount.pieces
+    }
+  }
+
+  Yield {
+    in_grams: latest.sum(sample => sample.input.grams),
+    in_pieces: latest.sum(sample => sample.input.pieces),
+    shares: shares.values(),
+  }
+}
+
+// How much of one share's cut `input` should give. Weights round down. A counted input gives its
+// usual number of pieces whatever it weighs, since a heavy lamb still has two loins.
+pub fn Yield.amount_of(self, share: Share, input: Amount) -> Amount {
+  grams = input.grams * share.grams / @in_grams
+  if not share.cut.kind.is_counted { return Amount { grams } }
+
+  pieces = if @in_pieces > 0 {
+    (2 * input.pieces * share.pieces + @in_pieces) / (2 * @in_pieces)  // to the nearest
+  } else {
+    input.grams * share.pieces / @in_grams
+  }
+
+  if 0 < pieces <= grams { Amount { grams, pieces } } else { no_meat }
+}
+
+pub fn Yield.portions_of(self, input: Amount) -> List<Portion> {
+  @shares
+    .map(share => Portion { cut: share.cut, amount: @amount_of(share, input) })
+    .filter(portion => not portion.amount.is_empty())
+}
