@@ -103,3 +103,27 @@ Withdrawals is tables.Shared { name = "withdrawal" }
 pub fn withdrawals_for(_: Employee) -> sql.Writable<Withdrawals, sql.Everyone> {
   Withdrawals.rows()
 }
+
+pub type Patterns {}
+
+Patterns is tables.Shared {
+  name = "pattern"
+  fixed = ["cut_id"]
+}
+
+pub Patterns is row_ids.Table {
+  Key = Int
+  fn column() -> row_ids.Column { Patterns.whole().ids_in("id") }
+}
+
+pub fn patterns() -> sql.Rows<Patterns> { Patterns.rows().read_only() }
+pub fn patterns_for(_: Owner) -> sql.Writable<Patterns, sql.Everyone> { Patterns.rows() }
+
+pub type PatternOutputs {}
+PatternOutputs is tables.Shared { name = "pattern_output" }
+
+pub fn pattern_outputs() -> sql.Rows<PatternOutputs> { PatternOutputs.rows().read_only() }
+
+pub fn pattern_outputs_for(_: Owner) -> sql.Writable<PatternOutputs, sql.Everyone> {
+  PatternOutputs.rows()
+}

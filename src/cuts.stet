@@ -8,6 +8,7 @@ import server/owned
 import server/row_ids { Id }
 import server/verbs { Verbs }
 import ./access { Cuts, Employee, Owner }
+import ./cutting { Portion }
 import ./meat { Amount, Cut, Days, Grams, Kind, Pieces }
 
 pub fn add_routes(edit router: http.Router<Text>) {
@@ -38,7 +39,23 @@ fn list_cuts(_: Employee, paging: Paging) -> Page<ListedCut> {
   db.page<ListedCut>(access.cuts(), "id", paging.page())
 }
 
-// ## Reading cuts and amounts from a request
+pub fn by_id(edit tx: Tx) -> Map<Int, Cut> {
+  Map.of(tx.all<Cut>("select * from {access.cuts()}"), cut => (cut.id, cut))
+}
+
+// ## Cuts and amounts in requests and replies
+
+pub data Line is Json, Row { cut_id: Int, grams: Grams, pieces: Pieces = 0 }
+pub type Lines = List<Line> where it.size <= 200
+
+pub fn line(of: Portion) -> Line {
+  Line { cut_id: of.cut.id, grams: of.amount.grams, pieces: of.amount.pieces }
+}
+
+pub fn portion(edit tx: Tx, given: Line) -> Portion {
+  cut = named_in_request(edit tx, given.cut_id)
+  Portion { cut, amount: amount_of(cut, given.grams, given.pieces) }
+}
 
 pub fn named_in_request(edit tx: Tx, id: Int) -> Cut {
   tx.find<Cut>(access.cuts(), id)

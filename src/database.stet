@@ -70,5 +70,26 @@ pub Migrations is db.Schema {
         """,
     ),
     db_rules.on_update("use_by_is_never_extended", "lot", "new.use_by <= old.use_by"),
+    db.step(
+      "create_pattern",
+      """
+        create table pattern (
+          id bigserial primary key,
+          name text not null,
+          cut_id bigint not null references cut,
+          grams bigint not null check (grams > 0),
+          pieces bigint not null check (pieces between 0 and grams),
+          is_retired boolean not null default false);
+        create unique index pattern_name on pattern (name) where not is_retired;
+
+        create table pattern_output (
+          id bigserial primary key,
+          pattern_id bigint not null references pattern,
+          cut_id bigint not null references cut,
+          grams bigint not null check (grams > 0),
+          pieces bigint not null check (pieces between 0 and grams));
+        create index output_by_pattern on pattern_output (pattern_id)
+        """,
+    ),
   ]
 }

@@ -14,11 +14,13 @@ import ./calendar
 import ./cooler
 import ./cuts
 import ./database
+import ./patterns
 
 fn add_routes(edit router: http.Router<Text>) {
   accounts.add_routes(edit router)
   cuts.add_routes(edit router)
   cooler.add_routes(edit router)
+  patterns.add_routes(edit router)
   router.health("/healthz", () => true)
 }
 

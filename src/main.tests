@@ -193,3 +193,53 @@ test "the database refuses to lose meat or extend its date" {
     expect refusal_of("update lot set use_by = use_by + 1").contains("use_by_is_never_extended")
   })
 }
+
+// ## Patterns
+
+fn line(cut_id: Int, grams: Int, pieces: Int = 0) -> cuts.Line {
+  cuts.Line { cut_id, grams, pieces }
+}
+
+fn add_pattern(name: Str, input: cuts.Line, outputs: [cuts.Line]) -> Reply {
+  body = json.object().put("name", name).put("input", input).put("outputs", outputs)
+  owner().post("/patterns", body.finish())
+}
+
+fn add_chops() -> Int {
+  outputs = [line(chop, 1600, 8), line(trim, 200), line(bone, 180)]
+  created(add_pattern("chops", line(loin, 2000, 1), outputs))
+}
+
+test "a new pattern is expected to give the owner's estimate" {
+  with_shop(() => {
+    pattern = owner().get("/patterns/{add_chops()}")
+    expect pattern.json_at("expected")
+      == json.encode([line(chop, 1600, 8), line(trim, 200), line(bone, 180)])
+    expect pattern.int_at("expected_loss_grams") == 20
+  })
+}
+
+test "a pattern can't make meat from nothing" {
+  with_shop(() => {
+    for (outputs, code) in [
+      (List.filled(2, line(trim, 1001)), "unbalanced"),
+      (List<cuts.Line>(), "no_outputs"),
+      (List.filled(1, line(99, 1)), "unknown_cut"),
+      (List.filled(1, line(chop, 1000)), "wrong_measure"),
+    ] {
+      expect add_pattern("odd", line(loin, 2000, 1), outputs).text_at("code") == code
+    }
+  })
+}
+
+test "retiring a pattern frees its name" {
+  with_shop(() => {
+    id = add_chops()
+    expect add_pattern("chops", line(loin, 2000, 1), [line(trim, 1)]).text_at("code")
+      == "name_taken"
+    expect hire("ann", "cutter").delete("/patterns/{id}").status() == 403
+    expect owner().delete("/patterns/{id}").status() == 204
+    expect owner().get("/patterns").int_at("items.size") == 0
+    expect add_chops() != id
+  })
+}
