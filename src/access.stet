@@ -32,6 +32,17 @@ pub Counter is verbs.Caller<Text> {
   }
 }
 
+// A cutter, or the owner.
+pub check Cutter { pub employee: Employee }
+
+pub Cutter is verbs.Caller<Text> {
+  checks = ["not counter staff"]
+  fn admit(take by: Employee, _given: (), edit _tx: verbs.NoDatabase) -> Cutter {
+    require_role(by, :cutter)
+    Cutter { employee: by }
+  }
+}
+
 fn require_role(employee: Employee, role: Role) {
   if employee.role != Int(role) and employee.role != Int(Role.owner) { fail error.forbidden() }
 }
@@ -100,6 +111,8 @@ pub fn lots_for(_: Employee) -> sql.Writable<Lots, sql.Everyone> { Lots.rows() }
 pub type Withdrawals {}
 Withdrawals is tables.Shared { name = "withdrawal" }
 
+pub fn withdrawals() -> sql.Rows<Withdrawals> { Withdrawals.rows().read_only() }
+
 pub fn withdrawals_for(_: Employee) -> sql.Writable<Withdrawals, sql.Everyone> {
   Withdrawals.rows()
 }
@@ -127,3 +140,9 @@ pub fn pattern_outputs() -> sql.Rows<PatternOutputs> { PatternOutputs.rows().rea
 pub fn pattern_outputs_for(_: Owner) -> sql.Writable<PatternOutputs, sql.Everyone> {
   PatternOutputs.rows()
 }
+
+pub type Jobs {}
+Jobs is tables.Shared { name = "job" }
+
+pub fn jobs() -> sql.Rows<Jobs> { Jobs.rows().read_only() }
+pub fn jobs_for(_: Cutter) -> sql.Writable<Jobs, sql.Everyone> { Jobs.rows() }

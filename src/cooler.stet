@@ -8,9 +8,10 @@ import server/db { Page, Tx }
 import server/http { Created }
 import server/row
 import server/verbs { Verbs }
-import ./access { Counter, Employee }
+import ./access { Counter, Cutter, Employee }
 import ./calendar
-import ./cuts { Paging }
+import ./cuts { Line, Paging }
+import ./cutting { Meat }
 import ./meat { Amount, Grams, Pieces }
 
 pub fn add_routes(edit router: http.Router<Text>) {
@@ -21,7 +22,7 @@ pub fn add_routes(edit router: http.Router<Text>) {
   router.change("POST /lots/:id/write-offs", write_off)
 }
 
-// `grams` and `pieces` are what it held at first.
+// `grams` and `pieces` are what it held at first. `job_id` made it, unless it was delivered.
 pub data Lot is Json, Row {
   id: Int,
   cut_id: Int,
@@ -30,6 +31,7 @@ pub data Lot is Json, Row {
   left_grams: Grams,
   left_pieces: Pieces,
   use_by: Date,
+  job_id: Int?,
 }
 
 pub fn Lot.left(self) -> Amount { Amount { grams: @left_grams, pieces: @left_pieces } }
@@ -37,12 +39,19 @@ pub fn Lot.left(self) -> Amount { Amount { grams: @left_grams, pieces: @left_pie
 data Delivery is Json { cut_id: Int, grams: Grams, pieces: Pieces = 0, use_by: Date }
 
 fn receive(caller: Employee, edit tx: Tx, new: Delivery) -> Created<Lot> {
-  amount = cuts.amount_of(cuts.named_in_request(edit tx, new.cut_id), new.grams, new.pieces)
-  Created(row.required(tx.execute_one<Lot>("""
-    insert into {access.lots_for(caller)} (cut_id, grams, pieces, left_grams, left_pieces, use_by)
-    values ({new.cut_id}, {amount.grams}, {amount.pieces}, {amount.grams}, {amount.pieces}, {new.use_by})
+  portion = cuts.portion(edit tx, Line { cut_id: new.cut_id, grams: new.grams, pieces: new.pieces })
+  delivered = Meat { cut_id: new.cut_id, amount: portion.amount, use_by: new.use_by }
+  Created(add(edit tx, caller, delivered, job_id: none))
+}
+
+fn add(edit tx: Tx, caller: Employee, new: Meat, job_id: Int?) -> Lot {
+  (grams, pieces) = (new.amount.grams, new.amount.pieces)
+  row.required(tx.execute_one<Lot>("""
+    insert into {access.lots_for(caller)}
+      (cut_id, grams, pieces, left_grams, left_pieces, use_by, job_id)
+    values ({new.cut_id}, {grams}, {pieces}, {grams}, {pieces}, {new.use_by}, {job_id})
     returning *
-    """)))
+    """))
 }
 
 data Filter is http.Query { cut_id: Int? }
@@ -66,20 +75,58 @@ fn write_off(caller: Employee, edit tx: Tx, id: Int, lost: Weighed) -> Created<W
   Created(withdraw(edit tx, caller, id, cuts.amount(lost.grams, lost.pieces), :write_off))
 }
 
-pub type Purpose = sale | write_off
+// ## Taking meat out
+
+pub type Purpose = sale | write_off | job(Int)
+
+table stored_as(purpose: Purpose) -> Str {
+  :sale      => "sale"
+  :write_off => "write_off"
+  :job(_)    => "job"
+}
+
+pub data Taking is Json { lot_id: Int, grams: Grams, pieces: Pieces = 0 }
+pub type Takings = List<Taking> where 1 <= it.size <= 200
+
+pub fn total(takings: Takings) -> Amount {
+  amounts = takings.map(taking => cuts.amount(taking.grams, taking.pieces))
+  grams = Grams.of(amounts.sum(amount => amount.grams))
+    else fail error.bad_request("That's over {meat.max_grams} g in all.", code: "too_heavy")
+  Amount { grams, pieces: amounts.sum(amount => amount.pieces) }
+}
+
+// If there's a `cut_id`, each of the lots has to be of that cut.
+pub fn withdraw_all(
+  edit tx: Tx,
+  caller: Employee,
+  takings: Takings,
+  purpose: Purpose,
+  cut_id: Int?,
+) {
+  // Locking lots in one order keeps two requests from waiting for each other.
+  for taking in takings.sorted_by(each => each.lot_id) {
+    taken = cuts.amount(taking.grams, taking.pieces)
+    _ = withdraw(edit tx, caller, taking.lot_id, taken, purpose, cut_id)
+  }
+}
 
 pub data Withdrawal is Json, Row { lot_id: Int, grams: Grams, pieces: Pieces, shrink_grams: Grams }
 
 // Takes meat out of a lot, and records where it went.
-pub fn withdraw(
+fn withdraw(
   edit tx: Tx,
   caller: Employee,
   lot_id: Int,
   taken: Amount,
   purpose: Purpose,
+  cut_id: Int? = none,
 ) -> Withdrawal {
   lots = access.lots_for(caller)
   lot = tx.find_for_update<Lot>(lots, lot_id) else fail error.not_found("There's no such lot.")
+  if cut_id is some(wanted) and lot.cut_id != wanted {
+    fail error.conflict("Lot {lot_id} isn't of cut {wanted}.", code: "wrong_cut")
+  }
+
   if purpose != :write_off and lot.use_by < calendar.today() {
     fail error.conflict("Lot {lot_id} is past its use-by date.", code: "expired")
   }
@@ -91,9 +138,13 @@ pub fn withdraw(
     left_pieces: outcome.left.pieces,
   })
 
+  job_id = if purpose is :job(id) { some(id) } else { none }
   row.required(tx.execute_one<Withdrawal>("""
-    insert into {access.withdrawals_for(caller)} (lot_id, grams, pieces, shrink_grams, purpose)
-    values ({lot_id}, {taken.grams}, {taken.pieces}, {outcome.shrink_grams}, {purpose.name})
+    insert into {access.withdrawals_for(caller)}
+      (lot_id, grams, pieces, shrink_grams, purpose, job_id)
+    values (
+      {lot_id}, {taken.grams}, {taken.pieces}, {outcome.shrink_grams},
+      {stored_as(purpose)}, {job_id})
     returning *
     """))
 }
@@ -105,5 +156,33 @@ fn explain(refusal: meat.Refusal, lot: Lot) -> error.Error {
       "Lot {lot.id} has {lot.left_grams} g and {lot.left_pieces} pieces left.",
       code: "not_enough",
     )
+  }
+}
+
+// ## A job's meat
+
+pub fn sources_of(edit tx: Tx, job_id: Int) -> List<Meat> {
+  tx.all<Meat>("""
+    select lot.cut_id, withdrawal.grams, withdrawal.pieces, lot.use_by
+    from {access.withdrawals()} join {access.lots()} on lot.id = withdrawal.lot_id
+    where withdrawal.job_id = {job_id}
+    """)
+}
+
+pub fn add_outputs(edit tx: Tx, cutter: Cutter, job_id: Int, outputs: [Meat]) {
+  for output in outputs { _ = add(edit tx, cutter.employee, output, job_id) }
+}
+
+// Undoes a job's withdrawals, along with any drying that they recorded.
+pub fn put_back(edit tx: Tx, cutter: Cutter, job_id: Int) {
+  for undone in tx.execute_all<Withdrawal>(
+    "delete from {access.withdrawals_for(cutter.employee)} where job_id = {job_id} returning *"
+  ) {
+    tx.must_change("""
+      update {access.lots_for(cutter.employee)}
+      set left_grams = left_grams + {undone.grams + undone.shrink_grams},
+        left_pieces = left_pieces + {undone.pieces}
+      where id = {undone.lot_id}
+      """)
   }
 }

@@ -52,25 +52,20 @@ pub fn line(of: Portion) -> Line {
   Line { cut_id: of.cut.id, grams: of.amount.grams, pieces: of.amount.pieces }
 }
 
-pub fn portion(edit tx: Tx, given: Line) -> Portion {
-  cut = named_in_request(edit tx, given.cut_id)
-  Portion { cut, amount: amount_of(cut, given.grams, given.pieces) }
-}
-
 pub fn named_in_request(edit tx: Tx, id: Int) -> Cut {
   tx.find<Cut>(access.cuts(), id)
     else fail error.bad_request("There's no cut {id}.", code: "unknown_cut")
 }
 
+pub fn portion(edit tx: Tx, given: Line) -> Portion {
+  (cut, weighed) = (named_in_request(edit tx, given.cut_id), amount(given.grams, given.pieces))
+  if not weighed.suits(cut.kind) { fail wrong_measure() }
+  Portion { cut, amount: weighed }
+}
+
 pub fn amount(grams: Grams, pieces: Pieces) -> Amount {
   if pieces > grams { fail wrong_measure() }
   Amount { grams, pieces }
-}
-
-pub fn amount_of(cut: Cut, grams: Grams, pieces: Pieces) -> Amount {
-  given = amount(grams, pieces)
-  if not given.suits(cut.kind) { fail wrong_measure() }
-  given
 }
 
 pub fn wrong_measure() -> error.Error {

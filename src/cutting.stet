@@ -1,8 +1,11 @@
 // What cutting or grinding does to meat. Real jobs and planned ones both go through `divide`.
+import sql { Row }
 import time { Date }
 import ./meat { Amount, Cut, Days, Grams }
 
 pub data Meat { cut_id: Int, amount: Amount, use_by: Date }
+pub Meat is Row
+
 pub data Portion { cut: Cut, amount: Amount }
 
 pub data Unbalanced { in_grams: Int, out_grams: Int }

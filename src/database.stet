@@ -91,5 +91,45 @@ pub Migrations is db.Schema {
         create index output_by_pattern on pattern_output (pattern_id)
         """,
     ),
+    db.step(
+      "create_job",
+      """
+        create table job (
+          id bigserial primary key,
+          pattern_id bigint references pattern,
+          status text not null,
+          started_on date not null,
+          grams bigint not null,
+          pieces bigint not null,
+          loss_grams bigint check (loss_grams >= 0),
+          check ((status = 'finished') = (loss_grams is not null)));
+        create index job_by_status on job (status, id);
+
+        alter table lot add job_id bigint references job;
+        create index lot_by_job on lot (job_id);
+        alter table withdrawal add job_id bigint references job;
+        create index withdrawal_by_job on withdrawal (job_id)
+        """,
+    ),
+    db_rules.always(
+      "job_adds_up",
+      "job",
+      """
+        (select coalesce(sum(grams), 0) from withdrawal where job_id = job.id)
+          = case when status = 'canceled' then 0 else grams end
+        and (select coalesce(sum(grams), 0) from lot where job_id = job.id)
+          = case when status = 'finished' then grams - loss_grams else 0 end
+        """,
+    ),
+    db_rules.always(
+      "nothing_outlasts_its_source",
+      "job",
+      """
+        not exists (
+          select 1 from lot made, withdrawal, lot source
+          where made.job_id = job.id and withdrawal.job_id = job.id
+            and source.id = withdrawal.lot_id and made.use_by > source.use_by)
+        """,
+    ),
   ]
 }

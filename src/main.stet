@@ -14,6 +14,7 @@ import ./calendar
 import ./cooler
 import ./cuts
 import ./database
+import ./jobs
 import ./patterns
 
 fn add_routes(edit router: http.Router<Text>) {
@@ -21,6 +22,7 @@ fn add_routes(edit router: http.Router<Text>) {
   cuts.add_routes(edit router)
   cooler.add_routes(edit router)
   patterns.add_routes(edit router)
+  jobs.add_routes(edit router)
   router.health("/healthz", () => true)
 }
 

@@ -243,3 +243,110 @@ test "retiring a pattern frees its name" {
     expect add_chops() != id
   })
 }
+
+// ## Jobs
+
+fn from(lot_id: Int, grams: Int, pieces: Int = 0) -> cooler.Taking {
+  cooler.Taking { lot_id, grams, pieces }
+}
+
+fn start_job(pattern_id: Int?, inputs: [cooler.Taking], client: TestClient = owner()) -> Reply {
+  client.post("/jobs", json.object().put("pattern_id", pattern_id).put("inputs", inputs).finish())
+}
+
+fn finish_job(id: Int, outputs: [cuts.Line], loss_grams: Int) -> Reply {
+  body = json.object().put("outputs", outputs).put("loss_grams", loss_grams)
+  owner().post("/jobs/{id}/finish", body.finish())
+}
+
+test "a job's outputs and loss add up to what was weighed in" {
+  with_shop(() => {
+    (chops, joint) = (add_chops(), stock(loin, 2000, 1))
+    expect start_job(chops, [from(joint, 1990, 1)], hire("cy", "counter")).status() == 403
+    job = created(start_job(chops, [from(joint, 1990, 1)], hire("ann", "cutter")))
+    expect grams_left(joint) == 0 and owner().get("/jobs").int_at("items.0.id") == job
+
+    outputs = [line(chop, 1500, 8), line(trim, 300), line(bone, 170)]
+    for wrong_loss in [19, 21] {
+      expect finish_job(job, outputs, wrong_loss).text_at("code") == "unbalanced"
+    }
+
+    done = finish_job(job, outputs, 20)
+    expect done.text_at("status") == "finished" and done.int_at("inputs.0.shrink_grams") == 10
+    expect done.text_at("outputs.0.use_by") == "2027-03-05"
+    expect done.text_at("outputs.1.use_by") == "2027-03-10"
+    expect owner().get("/jobs/{job}").body == done.body
+    expect owner().get("/lots").int_at("items.size") == 3
+    expect finish_job(job, outputs, 20).text_at("code") == "closed"
+    expect owner().post("/jobs/{job}/cancel", "").text_at("code") == "closed"
+  })
+}
+
+test "mince takes the date of its oldest source, however often it's ground" {
+  with_shop(() => {
+    (fresh, stale) = (stock(roast, 900, 1), stock(trim, 500, use_by: "2027-03-02"))
+    first = created(start_job(none, [from(fresh, 900, 1), from(stale, 100)]))
+    batch = finish_job(first, [line(mince, 1000)], 0)
+    expect batch.text_at("outputs.0.use_by") == "2027-03-02" and grams_left(stale) == 400
+
+    close_for(1)
+    second = created(start_job(none, [from(batch.int_at("outputs.0.id"), 1000)]))
+    expect finish_job(second, [line(mince, 1000)], 0).text_at("outputs.0.use_by") == "2027-03-02"
+  })
+}
+
+test "a job that's refused takes nothing from the cooler" {
+  with_shop(() => {
+    (chops, joint) = (add_chops(), stock(loin, 2000, 1))
+    (expired, other) = (stock(loin, 2000, 1, "2027-02-28"), stock(roast, 900, 1))
+    for (second, code) in [
+      (from(joint, 2000, 1), "not_enough"),
+      (from(expired, 2000, 1), "expired"),
+      (from(other, 900, 1), "wrong_cut"),
+      (from(other, 10_000_000, 1), "too_heavy"),
+    ] {
+      expect start_job(chops, [from(joint, 2000, 1), second]).text_at("code") == code
+    }
+
+    _ = owner().delete("/patterns/{chops}")
+    expect start_job(chops, [from(joint, 2000, 1)]).text_at("code") == "unknown_pattern"
+    expect grams_left(joint) == 2000 and owner().get("/jobs").int_at("items.size") == 0
+  })
+}
+
+test "canceling a job puts its meat back" {
+  with_shop(() => {
+    joint = stock(loin, 2000, 1)
+    job = created(start_job(none, [from(joint, 200, 1)]))
+    expect owner().post("/jobs/{job}/cancel", "").text_at("status") == "canceled"
+    expect grams_left(joint) == 2000
+    expect finish_job(job, [line(trim, 200)], 0).text_at("code") == "closed"
+  })
+}
+
+test "when two cutters reach for one loin, only one gets it, and it ends only once" {
+  with_shop(() => {
+    (choices, joint) = ([some(add_chops()), none], stock(loin, 2000, 1))
+    started = tasks.map_index(2, i => start_job(choices[i], [from(joint, 2000, 1)]).status())
+    expect started.sorted() == [201, 409]
+
+    job = owner().get("/jobs").int_at("items.0.id")
+    ended = tasks.map_index(3, i => {
+      if i == 1 { return owner().post("/jobs/{job}/cancel", "").status() }
+      finish_job(job, [line(trim, 2000)], 0).status()
+    })
+
+    expect ended.sorted() == [200, 409, 409]
+    expect test_db.rows("select sum(left_grams) from lot")[0][0] == "2000"
+  })
+}
+
+test "the database refuses a job that doesn't add up, or that outlasts its source" {
+  with_shop(() => {
+    job = created(start_job(none, [from(stock(trim, 500), 500)]))
+    expect finish_job(job, [line(mince, 490)], 10).status() == 200
+    expect refusal_of("update job set loss_grams = 11").contains("job_adds_up")
+    expect refusal_of("update lot set use_by = '2027-03-01' where job_id is null")
+      .contains("nothing_outlasts_its_source")
+  })
+}

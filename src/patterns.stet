@@ -60,6 +60,13 @@ fn retire(owner: Owner, edit tx: Tx, id: Int) {
   tx.must_change("update {access.patterns_for(owner)} set is_retired = true where id = {id}")
 }
 
+// Returns the id of the cut that goes into a pattern which is still in use.
+pub fn input_cut(edit tx: Tx, id: Int) -> Int {
+  pattern = tx.find<Stored>(access.patterns().where("not is_retired"), id)
+    else fail error.bad_request("There's no pattern {id} in use.", code: "unknown_pattern")
+  pattern.cut_id
+}
+
 // `expected` is what the typical `input` should give, going by all that has been learned.
 data PatternView is Json {
   id: Id<Patterns>,
