@@ -131,5 +131,9 @@ pub Migrations is db.Schema {
             and source.id = withdrawal.lot_id and made.use_by > source.use_by)
         """,
     ),
+    db.step(
+      "index_finished_jobs",
+      "create index finished_by_pattern on job (pattern_id, id) where status = 'finished'",
+    ),
   ]
 }

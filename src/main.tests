@@ -350,3 +350,37 @@ test "the database refuses a job that doesn't add up, or that outlasts its sourc
       .contains("nothing_outlasts_its_source")
   })
 }
+
+// ## Learning
+
+fn chop_a_loin(pattern_id: Int?, outputs: [cuts.Line]) {
+  job = created(start_job(pattern_id, [from(stock(loin, 2000, 1), 2000, 1)]))
+  expect finish_job(job, outputs, 2000 - outputs.sum(output => output.grams)).status() == 200
+}
+
+test "real yields replace the estimate, and even add a cut that it left out" {
+  with_shop(() => {
+    chops = add_chops()
+    real = [line(chop, 1200, 6), line(trim, 400), line(bone, 200), line(mince, 100)]
+    chop_a_loin(chops, real)
+    expect owner().get("/patterns/{chops}").json_at("expected")
+      == json.encode([line(chop, 1400, 7), line(trim, 300), line(bone, 190), line(mince, 50)])
+
+    chop_a_loin(chops, [])
+    expect owner().get("/patterns/{chops}").int_at("expected_loss_grams") == 708
+
+    for _ in 0..20 { chop_a_loin(chops, real) }
+    expect owner().get("/patterns").json_at("items.0.expected") == json.encode(real)
+  })
+}
+
+test "a pattern only learns from its own finished jobs" {
+  with_shop(() => {
+    chops = add_chops()
+    before = owner().get("/patterns/{chops}").body
+    chop_a_loin(none, [line(trim, 2000)])
+    chop_a_loin(created(add_pattern("boned", line(loin, 2, 1), [line(trim, 1)])), [line(trim, 900)])
+    _ = created(start_job(chops, [from(stock(loin, 2000, 1), 2000, 1)]))
+    expect owner().get("/patterns/{chops}").body == before
+  })
+}

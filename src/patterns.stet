@@ -116,7 +116,35 @@ fn samples_of(edit tx: Tx, patterns: [Stored]) -> Map<Int, List<Sample>> {
     samples[output.pattern_id][0].portions.push(portion(known, output.line))
   }
 
+  jobs = latest_jobs(edit tx, ids)
+  var made = Map<Int, List<Portion>>()
+  for output in tx.all<JobOutput>(
+    "select * from {access.lots()} where job_id = any({jobs.map(job => job.id)}) order by id"
+  ) {
+    made.get_or_insert(output.job_id, []).push(portion(known, output.line))
+  }
+
+  for job in jobs {
+    portions = copy made.get(job.id) else []  // A job may have been all loss.
+    samples[job.pattern_id].push(Sample { input: job.input, portions })
+  }
+
   samples
+}
+
+data PastJob is Row { id: Int, pattern_id: Int, input: Amount }
+data JobOutput is Row { job_id: Int, line: Line }
+
+fn latest_jobs(edit tx: Tx, pattern_ids: [Int]) -> List<PastJob> {
+  tx.all<PastJob>("""
+    select latest.id, pattern.id as pattern_id, latest.grams, latest.pieces
+    from {access.patterns()} cross join lateral (
+      select job.id, job.grams, job.pieces from {access.jobs()}
+      where job.pattern_id = pattern.id and job.status = 'finished'
+      order by job.id desc limit {yields.max_samples}) latest
+    where pattern.id = any({pattern_ids})
+    order by latest.id
+    """)
 }
 
 fn portion(known: Map<Int, Cut>, line: Line) -> Portion {
