@@ -146,3 +146,14 @@ Jobs is tables.Shared { name = "job" }
 
 pub fn jobs() -> sql.Rows<Jobs> { Jobs.rows().read_only() }
 pub fn jobs_for(_: Cutter) -> sql.Writable<Jobs, sql.Everyone> { Jobs.rows() }
+
+pub type Orders {}
+Orders is tables.Shared { name = "customer_order" }
+
+pub Orders is row_ids.Table {
+  Key = Int
+  fn column() -> row_ids.Column { Orders.whole().ids_in("id") }
+}
+
+pub fn orders() -> sql.Rows<Orders> { Orders.rows().read_only() }
+pub fn orders_for(_: Counter) -> sql.Writable<Orders, sql.Everyone> { Orders.rows() }

@@ -77,12 +77,13 @@ fn write_off(caller: Employee, edit tx: Tx, id: Int, lost: Weighed) -> Created<W
 
 // ## Taking meat out
 
-pub type Purpose = sale | write_off | job(Int)
+pub type Purpose = sale | write_off | job(Int) | order(Int)
 
 table stored_as(purpose: Purpose) -> Str {
   :sale      => "sale"
   :write_off => "write_off"
   :job(_)    => "job"
+  :order(_)  => "order"
 }
 
 pub data Taking is Json { lot_id: Int, grams: Grams, pieces: Pieces = 0 }
@@ -139,12 +140,13 @@ fn withdraw(
   })
 
   job_id = if purpose is :job(id) { some(id) } else { none }
+  order_id = if purpose is :order(id) { some(id) } else { none }
   row.required(tx.execute_one<Withdrawal>("""
     insert into {access.withdrawals_for(caller)}
-      (lot_id, grams, pieces, shrink_grams, purpose, job_id)
+      (lot_id, grams, pieces, shrink_grams, purpose, job_id, order_id)
     values (
       {lot_id}, {taken.grams}, {taken.pieces}, {outcome.shrink_grams},
-      {stored_as(purpose)}, {job_id})
+      {stored_as(purpose)}, {job_id}, {order_id})
     returning *
     """))
 }

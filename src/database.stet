@@ -135,5 +135,23 @@ pub Migrations is db.Schema {
       "index_finished_jobs",
       "create index finished_by_pattern on job (pattern_id, id) where status = 'finished'",
     ),
+    db.step(
+      "create_order",
+      """
+        create table customer_order (
+          id bigserial primary key,
+          customer text not null,
+          cut_id bigint not null references cut,
+          quantity bigint not null check (quantity > 0),
+          unit text not null,
+          due date not null,
+          status text not null,
+          filled_grams bigint,
+          filled_pieces bigint);
+        create index order_by_status on customer_order (status, due, id);
+
+        alter table withdrawal add order_id bigint references customer_order
+        """,
+    ),
   ]
 }

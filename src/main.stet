@@ -15,6 +15,7 @@ import ./cooler
 import ./cuts
 import ./database
 import ./jobs
+import ./orders
 import ./patterns
 
 fn add_routes(edit router: http.Router<Text>) {
@@ -23,6 +24,7 @@ fn add_routes(edit router: http.Router<Text>) {
   cooler.add_routes(edit router)
   patterns.add_routes(edit router)
   jobs.add_routes(edit router)
+  orders.add_routes(edit router)
   router.health("/healthz", () => true)
 }
 

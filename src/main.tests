@@ -384,3 +384,57 @@ test "a pattern only learns from its own finished jobs" {
     expect owner().get("/patterns/{chops}").body == before
   })
 }
+
+// ## Orders
+
+fn order(
+  cut_id: Int,
+  quantity: Int,
+  unit: Str,
+  due: Str = "2027-03-02",
+  client: TestClient = owner(),
+) -> Reply {
+  body = json.object().put("customer", "Mrs Dee").put("cut_id", cut_id).put("quantity", quantity)
+  client.post("/orders", body.put("unit", unit).put("due", due).finish())
+}
+
+fn fill(id: Int, lots: [cooler.Taking]) -> Reply {
+  owner().post("/orders/{id}/fill", json.object().put("from", lots).finish())
+}
+
+test "counter staff take orders by piece or by weight" {
+  with_shop(() => {
+    cy = hire("cy", "counter")
+    later = created(order(chop, 4, "pieces", "2027-03-05", cy))
+    sooner = created(order(chop, 800, "grams", "2027-03-01", cy))
+    expect order(chop, 4, "pieces", client: hire("ann", "cutter")).status() == 403
+    expect order(mince, 4, "pieces").text_at("code") == "wrong_measure"
+    expect order(chop, 4, "pieces", "2027-02-28").text_at("code") == "past_due"
+    expect order(chop, 0, "pieces").status() == 400
+    expect cy.get("/orders").int_at("items.0.id") == sooner
+
+    expect cy.post("/orders/{sooner}/cancel", "").text_at("status") == "canceled"
+    expect cy.get("/orders").int_at("items.0.id") == later
+    expect fill(sooner, [from(stock(chop, 800, 4), 800, 4)]).text_at("code") == "closed"
+  })
+}
+
+test "an order is filled from lots of its own cut that are in date" {
+  with_shop(() => {
+    id = created(order(chop, 4, "pieces"))
+    (small, large) = (stock(chop, 200, 1), stock(chop, 1200, 6))
+    expect fill(id, [from(stock(roast, 900, 1), 900, 1)]).text_at("code") == "wrong_cut"
+    expect fill(id, [from(stock(chop, 800, 4, "2027-02-28"), 800, 4)]).text_at("code") == "expired"
+    expect fill(id, [from(small, 200, 1), from(large, 610, 3)]).int_at("filled_grams") == 810
+    expect grams_left(small) == 0 and grams_left(large) == 590
+    expect owner().get("/orders/{id}").text_at("status") == "filled"
+  })
+}
+
+test "when two people fill one order at once, only one hands meat over" {
+  with_shop(() => {
+    (id, tubs) = (created(order(mince, 500, "grams")), [stock(mince, 500), stock(mince, 500)])
+    expect tasks.map_index(2, i => fill(id, [from(tubs[i], 500)]).status()).sorted() == [200, 409]
+    expect grams_left(tubs[0]) + grams_left(tubs[1]) == 500
+  })
+}

@@ -40,6 +40,12 @@ pub fn Amount.suits(self, kind: Kind) -> Bool {
   not @is_empty() and @is_counted() == kind.is_counted
 }
 
+// An order is for a quantity in either unit.
+pub type Quantity = Int where 1 <= it <= max_grams
+pub type Unit = grams | pieces
+pub Unit is Json
+pub Unit is Row
+
 pub type Refusal = wrong_measure | not_enough
 
 // Meat dries as it hangs, so a lot's last pieces may weigh less than the books say. The difference
