@@ -46,6 +46,28 @@ pub type Unit = grams | pieces
 pub Unit is Json
 pub Unit is Row
 
+pub fn Amount.measured_in(self, unit: Unit) -> Int {
+  match unit {
+    :grams => @grams
+    :pieces => @pieces
+  }
+}
+
+// How many parts it can be split into: its pieces, or its grams if it's loose.
+pub fn Amount.count(self) -> Int { if @is_counted() { @pieces } else { @grams } }
+
+// Returns `count` of those parts, and the rest. A lot's pieces are taken to weigh the same.
+pub fn Amount.split(self, count: Quantity) -> (Amount, Amount) {
+  require count <= @count()
+  claim result.0.grams + result.1.grams == @grams and result.0.pieces + result.1.pieces == @pieces
+  claim result.0.count() == count and result.0.is_counted() == @is_counted()
+  claim result.1.is_empty() or result.1.is_counted() == @is_counted()
+
+  if not @is_counted() { return (Amount { grams: count }, Amount { grams: @grams - count }) }
+  grams = @grams * count / @pieces
+  (Amount { grams, pieces: count }, Amount { grams: @grams - grams, pieces: @pieces - count })
+}
+
 pub type Refusal = wrong_measure | not_enough
 
 // Meat dries as it hangs, so a lot's last pieces may weigh less than the books say. The difference

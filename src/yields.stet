@@ -1,6 +1,7 @@
 // What a cutting pattern can be expected to give, going by what it has given before.
-import ./cutting { Portion }
-import ./meat { Amount, Cut, no_meat }
+import time { Date }
+import ./cutting { Meat, Portion }
+import ./meat { Amount, Cut, Grams, no_meat }
 
 // Only this many of the latest samples count, so that a new supplier or cutter soon shows.
 pub const max_samples = 20
@@ -13,6 +14,8 @@ pub data Share { cut: Cut, grams: Size, pieces: Size }
 
 // The samples are pooled, so a heavy job counts for more than a light one.
 pub type Yield { in_grams: Int where it > 0, in_pieces: Size, pub readonly shares: List<Share> }
+
+pub data Pattern { id: Int, cut_id: Int, yield: Yield }
 
 // `samples` go from oldest to newest.
 pub fn learn(samples: [Sample]) -> Yield {
@@ -55,4 +58,24 @@ pub fn Yield.portions_of(self, input: Amount) -> List<Portion> {
   @shares
     .map(share => Portion { cut: share.cut, amount: @amount_of(share, input) })
     .filter(portion => not portion.amount.is_empty())
+}
+
+// Returns the meat that's expected of cutting `sources`, and the grams that are lost.
+pub fn Yield.forecast(self, sources: [Meat], cut_on: Date) -> (List<Meat>, Grams) {
+  claim result.0.sum(made => made.amount.grams) + result.1 == sources.sum(each => each.amount.grams)
+  claim every made in result.0 { every source in sources { made.use_by <= source.use_by } }
+
+  input = Amount {
+    grams: sources.sum(each => each.amount.grams),
+    pieces: sources.sum(each => each.amount.pieces),
+  }
+
+  portions = @portions_of(input)
+  loss_grams = Grams.of(input.grams - portions.sum(portion => portion.amount.grams))
+    else panic("no sample gave more than went in")
+  made = cutting.divide(sources, cut_on, portions, loss_grams) catch _ {
+    panic("the loss is whatever the portions leave")
+  }
+
+  (made, loss_grams)
 }

@@ -1,4 +1,3 @@
-import ./meat { Grams }
 import ./samples { bone, chop, trim }
 
 fn counted(grams: Grams, pieces: Grams) -> Amount { Amount { grams, pieces } }

@@ -1,0 +1,132 @@
+// A plan's books: the meat that it starts with or expects to make, and what each part is for. Only
+// this module can write in them, so no search for a good plan can produce one that breaks a rule.
+import json { Json }
+import time { Date }
+import ./cutting { Meat }
+import ./meat { Amount, Grams, Quantity, Unit }
+import ./yields { Pattern }
+
+// The id of a lot in the cooler or of a job that's under way, or the index of one of the plan's
+// steps.
+pub type Origin = lot(Int) | job(Int) | step(Size)
+pub Origin is Json
+
+pub data Lot { origin: Origin, meat: Meat, ready_on: Date }
+
+// `day` is when it's to be handed over.
+pub data Order { id: Int, cut_id: Int, quantity: Quantity, unit: Unit, day: Date }
+
+// Some of the lot at this index, which is taken for an order on that order's day.
+pub data Step { lot: Size, amount: Amount, order: Order, purpose: Purpose }
+pub type Purpose = hand_over | cut(pattern_id: Int, loss_grams: Grams)
+
+// `left` says how much of each lot has no use yet.
+pub type Plan {
+  pub readonly lots: List<Lot> = [],
+  pub readonly left: List<Amount> = [],
+  pub readonly steps: List<Step> = [],
+}
+  claim @left.size == @lots.size
+  claim every step in @steps { step.lot < @lots.size and step.amount.grams > 0 }
+  claim every lot in @lots {
+    if lot.origin is :step(at) { at < @steps.size }
+  }
+
+  // Each gram and each piece is either left over or has exactly one use.
+  claim every at, lot in @lots {
+    lot.meat.amount.grams == @left[at].grams + grams_drawn(@steps, at)
+  }
+
+  claim every at, lot in @lots {
+    lot.meat.amount.pieces == @left[at].pieces + pieces_drawn(@steps, at)
+  }
+
+  // Counted meat is only ever drawn in whole pieces.
+  claim every at, lot in @lots {
+    if lot.meat.amount.pieces > 0 and @left[at].grams > 0 { @left[at].pieces > 0 }
+  }
+
+  claim every step in @steps {
+    if @lots[step.lot].meat.amount.pieces > 0 { step.amount.pieces > 0 }
+  }
+
+  // What a step makes and loses adds up to what it cuts.
+  claim every at, step in @steps {
+    grams_made(@lots, at)
+      == if step.purpose is :cut(_, loss) { step.amount.grams - loss } else { 0 }
+  }
+
+  // Nothing outlasts its source, or is ready before it's cut.
+  claim every lot in @lots {
+    if lot.origin is :step(at) {
+      lot.meat.use_by <= @lots[@steps[at].lot].meat.use_by and lot.ready_on == @steps[at].order.day
+    }
+  }
+
+  // Meat is only used once it exists, and while it's in date.
+  claim every step in @steps {
+    @lots[step.lot].ready_on <= step.order.day <= @lots[step.lot].meat.use_by
+  }
+
+  // A customer gets the cut that they asked for.
+  claim every step in @steps {
+    if step.purpose is :hand_over { @lots[step.lot].meat.cut_id == step.order.cut_id }
+  }
+
+spec fn grams_drawn(steps: [Step], lot: Int) -> Int {
+  steps.sum(step => if step.lot == lot { step.amount.grams } else { 0 })
+}
+
+spec fn pieces_drawn(steps: [Step], lot: Int) -> Int {
+  steps.sum(step => if step.lot == lot { step.amount.pieces } else { 0 })
+}
+
+spec fn grams_made(lots: [Lot], step: Int) -> Int {
+  lots.sum(lot => if lot.origin is :step(at) and at == step { lot.meat.amount.grams } else { 0 })
+}
+
+// No two steps get the same carcass or joint, whether to cut it or to hand it over.
+pub proof fn a_piece_has_one_use(plan: Plan, first: Size, second: Size) {
+  require first < second < plan.steps.size
+  require plan.lots[plan.steps[first].lot].meat.amount.pieces == 1
+  claim plan.steps[first].lot != plan.steps[second].lot
+}
+
+pub fn Plan.new() -> Plan { Plan {} }
+
+// Adds meat that's there whatever the plan does.
+pub fn Plan.supply(edit self, lot: Lot) {
+  require lot.origin is not :step(_)
+
+  @lots.push(lot)
+  @left.push(lot.meat.amount)
+}
+
+// Whether the lot at `at` has `count` pieces, or grams if it's loose, that are fit to use on `day`.
+fn Plan.offers(self, at: Size, count: Quantity, day: Date) -> Bool {
+  at < @lots.size
+    and count <= @left[at].count()
+    and @lots[at].ready_on <= day <= @lots[at].meat.use_by
+}
+
+pub fn Plan.hand_over(edit self, at: Size, count: Quantity, order: Order) {
+  require @offers(at, count, order.day) and @lots[at].meat.cut_id == order.cut_id
+
+  (amount, rest) = @left[at].split(count)
+  @left[at] = rest
+  @steps.push(Step { lot: at, amount, order, purpose: :hand_over })
+}
+
+// The lots that this is expected to make go at the end of `lots`.
+pub fn Plan.cut(edit self, at: Size, count: Quantity, order: Order, pattern: Pattern) {
+  require @offers(at, count, order.day) and @lots[at].meat.cut_id == pattern.cut_id
+
+  (amount, rest) = @left[at].split(count)
+  (made, loss_grams) = pattern.yield.forecast([Meat { ..@lots[at].meat, amount }], order.day)
+  origin = Origin.step(@steps.size)
+
+  @left[at] = rest
+  @steps.push(Step { lot: at, amount, order, purpose: :cut(pattern.id, loss_grams) })
+  @lots.append(made.map(meat => Lot { origin, meat, ready_on: order.day }))
+  @left.append(made.map(meat => meat.amount))
+}
