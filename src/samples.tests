@@ -42,3 +42,7 @@ pub fn in_cooler(id: Int, portion: Portion, use_by_day: Int = 10) -> Lot {
 pub fn order(id: Int, cut: Cut, quantity: Quantity, unit: Unit, day: Int = 1) -> Order {
   Order { id, cut_id: cut.id, quantity, unit, day: march(day) }
 }
+
+pub const break_lamb = pattern(4, some_of(lamb, 10_000, 1), [
+  some_of(loin, 4000, 2), some_of(trim, 3500), some_of(bone, 2400),
+])
