@@ -39,6 +39,9 @@ pub fn learn(samples: [Sample]) -> Yield {
   }
 }
 
+// The part of the input's weight that has gone to one share's cut.
+pub fn Yield.fraction(self, share: Share) -> F64 { F64(share.grams) / F64(@in_grams) }
+
 // How much of one share's cut `input` should give. Weights round down. A counted input gives its
 // usual number of pieces whatever it weighs, since a heavy lamb still has two loins.
 pub fn Yield.amount_of(self, share: Share, input: Amount) -> Amount {
