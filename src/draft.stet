@@ -1,7 +1,7 @@
 // A plan that's being written, one order at a time. It serves each from meat that's already cut,
 // and stops whenever there's a choice of what to cut next.
 import time { Date }
-import ./chains { Chain }
+import ./chains { Chain, Stage }
 import ./meat { Quantity }
 import ./plan { Lot, Order, Plan }
 
@@ -24,6 +24,9 @@ pub type Draft {
   // For each cut, the lots that still have usable meat, in the order that they're to be used.
   shelves: Map<Int, List<Size>> = Map(),
   day: Date,
+
+  // How many times it has looked at a shelf or a lot, as a measure of the time that it took.
+  pub readonly looks: Int = 0,
 }
 
 pub fn Draft.new(supplies: [Lot], today: Date) -> Draft {
@@ -73,12 +76,49 @@ pub fn Draft.follow(edit self, demand: Demand, choice: Choice) {
   }
 }
 
-// The first lot on the shelf that's large enough to give anything by this chain.
-fn Draft.choice_for(self, demand: Demand, chain: Size) -> Choice? {
-  way = demand.chains[demand.orders[@shortfalls.size].cut_id][chain]
-  shelf = try @shelves.get(way.source())
-  lot = try shelf.first_where(at => not chains.output_of(way.stages, @plan.left[at]).is_empty())
+// Every way to cut more for the order that `advance` stopped at, with the likeliest first.
+pub fn Draft.choices(edit self, demand: Demand) -> List<Choice> {
+  var choices = List<Choice>()
+  for chain in 0..demand.chains[demand.orders[@shortfalls.size].cut_id].size {
+    if @choice_for(demand, chain) is some(choice) { choices.push(choice) }
+  }
+
+  choices
+}
+
+// A chain isn't a choice if it could be joined partway, since that would make a loin, say, while
+// there's one on the shelf.
+fn Draft.choice_for(edit self, demand: Demand, chain: Size) -> Choice? {
+  stages = demand.chains[demand.orders[@shortfalls.size].cut_id][chain].stages
+  lot = try @first_lot_for(stages)
+  for joined_at in 1..stages.size {
+    if @first_lot_for(stages[joined_at..]) is not none { return none }
+  }
+
   Choice { lot, chain }
+}
+
+// The first lot on the shelf that would give anything if it went through `stages`.
+fn Draft.first_lot_for(edit self, stages: [Stage]) -> Size? {
+  @looks += 1
+  for at in try @shelves.get(stages[0].pattern.cut_id) {
+    @looks += 1
+    if not chains.output_of(stages, @plan.left[at]).is_empty() and not @has_come_round(at) { return at }
+  }
+
+  none
+}
+
+// Whether a lot is planned to be made from its own cut, as the trimmings left by grinding are. Such
+// a lot isn't cut again, or a plan could grind the same meat thousands of times.
+fn Draft.has_come_round(self, at: Size) -> Bool {
+  var source = at
+  while @plan.lots[source].origin is :step(step) {
+    source = @plan.steps[step].lot
+    if @plan.lots[source].meat.cut_id == @plan.lots[at].meat.cut_id { return true }
+  }
+
+  false
 }
 
 // It's none once the current order has enough.
@@ -116,5 +156,6 @@ fn Draft.unshelve_if_empty(edit self, at: Size) {
 
 fn Draft.move_on_to(edit self, day: Date) {
   @day = day
+  @looks += @plan.lots.size
   for _, edit shelf in @shelves { shelf.retain(at => @plan.lots[at].meat.use_by >= day) }
 }

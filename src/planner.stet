@@ -1,7 +1,9 @@
-// Chooses what to cut for the orders, and how.
+// Chooses what to cut for the orders, and how. At each choice it tries every way, finishes each
+// plan by taking the likeliest ways from there, and keeps the one that ends best. That sees what a
+// cut leaves for later orders, though it can miss a plan that needs two unlikely choices together.
 import time { Date }
 import ./chains { Chain }
-import ./draft { Demand, Draft }
+import ./draft { Choice, Demand, Draft }
 import ./plan { Lot, Order, Plan }
 import ./yields { Pattern }
 
@@ -17,14 +19,97 @@ pub data Shop {
 // `shortfalls` has what each order still lacks, in its own unit, by its id.
 pub data Proposal { plan: Plan, shortfalls: Map<Int, Int> }
 
-pub fn propose(shop: Shop) -> Proposal {
+// The search is limited by a count and not by the clock, so the same shop always gets the same
+// plan. Once that's spent, the remaining orders are planned in the likeliest way.
+const usual_effort = 50_000_000
+
+pub fn propose(shop: Shop, effort: Int = usual_effort) -> Proposal {
   demand = demand_of(shop)
-  var draft = Draft.new(shop.supplies, shop.today)
-  while draft.advance(demand) is some(choice) { draft.follow(demand, choice) }
+  var draft = Draft.new(shop.supplies, shop.today), effort_left = effort
+  while draft.advance(demand) is some(likeliest) {
+    choices = if effort_left > 0 { draft.choices(demand) } else { List<Choice>() }
+    best = if choices.size > 1 {
+      best_of(choices, draft, demand, shop, edit effort_left)
+    } else {
+      likeliest
+    }
+
+    draft.follow(demand, best)
+  }
 
   var shortfalls = Map<Int, Int>()
   for at, order in demand.orders { shortfalls[order.id] = draft.shortfalls[at] }
   Proposal { plan: draft.plan, shortfalls }
+}
+
+fn best_of(
+  choices: [Choice],
+  draft: Draft,
+  demand: Demand,
+  shop: Shop,
+  edit effort_left: Int,
+) -> Choice {
+  var best = choices[0], least: Cost? = none
+  for choice in choices {
+    if effort_left <= 0 { break }
+
+    var trial = copy draft
+    trial.follow(demand, choice)
+    while trial.advance(demand) is some(next) { trial.follow(demand, next) }
+    effort_left -= trial.looks
+      - draft.looks
+      + trial.plan.lots.size
+      + demand.orders.size
+      + effort_per_step * (trial.plan.steps.size - draft.plan.steps.size)
+
+    cost = cost_of(trial.plan, trial.shortfalls, shop)
+    if least is some(so_far) and so_far <= cost { continue }
+    best = choice
+    least = cost
+  }
+
+  best
+}
+
+// About how many looks take as long as one step does.
+const effort_per_step = 30
+
+// Plans are compared by these, in this order.
+data Cost {
+  // Each order's, so that none goes short for the sake of a later one.
+  shortfalls: List<Int>,
+
+  // Whole carcasses are only broken when the rest of the cooler won't do.
+  carcass_grams: Int,
+
+  // What's lost, what's cut that nobody asked for, and what's given over an ordered weight.
+  unwanted_grams: Int,
+}
+
+Cost is Ordered
+
+fn cost_of(plan: Plan, shortfalls: [Int], shop: Shop) -> Cost {
+  var carcass_grams = 0, unwanted_grams = 0
+  for at, lot in plan.lots {
+    if lot.origin is not :lot(_) { unwanted_grams += plan.left[at].grams }
+  }
+
+  for step in plan.steps {
+    match step.purpose {
+      :cut(_, loss_grams) => {
+        unwanted_grams += loss_grams
+        if shop.carcass_cuts.has(plan.lots[step.lot].meat.cut_id) {
+          carcass_grams += step.amount.grams
+        }
+      }
+
+      // The weights that were ordered are the same in any plans whose shortfalls tie, so this
+      // differs by just what's given over them.
+      :hand_over => if step.order.unit == :grams { unwanted_grams += step.amount.grams }
+    }
+  }
+
+  Cost { shortfalls: copy shortfalls, carcass_grams, unwanted_grams }
 }
 
 // When meat is short, it goes to the order that's due first, and then to the one placed first.
