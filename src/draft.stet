@@ -103,7 +103,9 @@ fn Draft.first_lot_for(edit self, stages: [Stage]) -> Size? {
   @looks += 1
   for at in try @shelves.get(stages[0].pattern.cut_id) {
     @looks += 1
-    if not chains.output_of(stages, @plan.left[at]).is_empty() and not @has_come_round(at) { return at }
+    if not chains.output_of(stages, @plan.left[at]).is_empty() and not @has_come_round(at) {
+      return at
+    }
   }
 
   none

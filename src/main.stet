@@ -17,6 +17,7 @@ import ./database
 import ./jobs
 import ./orders
 import ./patterns
+import ./planning
 
 fn add_routes(edit router: http.Router<Text>) {
   accounts.add_routes(edit router)
@@ -25,6 +26,7 @@ fn add_routes(edit router: http.Router<Text>) {
   patterns.add_routes(edit router)
   jobs.add_routes(edit router)
   orders.add_routes(edit router)
+  planning.add_routes(edit router)
   router.health("/healthz", () => true)
 }
 

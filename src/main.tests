@@ -438,3 +438,86 @@ test "when two people fill one order at once, only one hands meat over" {
     expect grams_left(tubs[0]) + grams_left(tubs[1]) == 500
   })
 }
+
+// ## The plan
+
+fn add_roast() -> Int {
+  created(add_pattern("roast", line(loin, 2000, 1), [line(roast, 1500, 1), line(bone, 500)]))
+}
+
+fn plan() -> Reply { owner().get("/plan") }
+
+test "the plan has a cutting list, each order's meat, and the surplus by date" {
+  with_shop(() => {
+    _ = add_chops()
+    _ = created(add_pattern("break", line(lamb, 5000, 1), [line(loin, 4000, 2), line(bone, 900)]))
+    (carcass, tray) = (stock(lamb, 5000, 1), stock(chop, 400, 2, "2027-03-02"))
+    stale = stock(mince, 300, use_by: "2027-02-28")
+    _ = created(order(chop, 6, "pieces"))
+    _ = created(order(mince, 100, "grams"))
+
+    report = hire("ann", "cutter").get("/plan")
+    expect report.int_at("cutting_list.size") == 2
+    expect report.int_at("cutting_list.0.input.from.lot") == carcass
+    expect report.int_at("cutting_list.0.outputs.size") == 2
+    expect report.text_at("cutting_list.1.pattern") == "chops"
+    expect report.text_at("cutting_list.1.cut_on") == "2027-03-02"
+    expect report.json_at("cutting_list.1.input")
+      == `{"from":{"step":1},"cut_id":2,"cut":"loin","grams":2000,"pieces":1,"use_by":"2027-03-10"}`
+
+    expect report.int_at("orders.0.meat.0.from.lot") == tray
+      and report.int_at("orders.0.short") == 0
+    expect report.int_at("orders.0.meat.1.from.step") == 2
+      and report.int_at("orders.1.short") == 100
+
+    expect report.json_at("surplus.0")
+      == `{"from":{"step":2},"cut_id":3,"cut":"chop","grams":800,"pieces":4,"use_by":"2027-03-06"}`
+    expect [1, 2, 3, 4].map(at => report.int_at("surplus.{at}.grams")) == [2000, 200, 900, 180]
+    expect report.int_at("surplus.size") == 5 and report.int_at("expired.0.from.lot") == stale
+  })
+}
+
+test "once a cutter has a loin on the block, no plan offers it for anything else" {
+  with_shop(() => {
+    (chops, _, joint) = (add_chops(), add_roast(), stock(loin, 2000, 1))
+    _ = created(order(chop, 8, "pieces", "2027-03-03"))
+    job = created(start_job(chops, [from(joint, 2000, 1)]))
+    _ = created(order(roast, 1, "pieces", "2027-03-01"))
+    _ = owner().delete("/patterns/{chops}")
+
+    during = plan()
+    expect during.int_at("cutting_list.size") == 0 and during.int_at("orders.0.short") == 1
+    expect during.int_at("orders.1.meat.0.from.job") == job
+
+    _ = owner().post("/jobs/{job}/cancel", "")
+    expect plan().text_at("cutting_list.0.pattern") == "roast"
+    expect plan().int_at("orders.1.short") == 8
+  })
+}
+
+test "a plan cuts more once real yields turn out lower" {
+  with_shop(() => {
+    chops = add_chops()
+    _ = stock(loin, 4000, 2)
+    _ = created(order(chop, 1600, "grams"))
+    expect plan().int_at("cutting_list.0.input.pieces") == 1
+
+    chop_a_loin(chops, [line(chop, 200, 1), line(trim, 1700)])
+    expect plan().int_at("cutting_list.0.input.pieces") == 2
+  })
+}
+
+test "overdue orders are planned for today, oldest first, and closed ones not at all" {
+  with_shop(() => {
+    _ = stock(trim, 500)
+    _ = owner().post("/orders/{created(order(trim, 500, "grams", "2027-03-01"))}/cancel", "")
+    _ = created(order(trim, 400, "grams", "2027-03-02"))
+    oldest = created(order(trim, 400, "grams", "2027-03-01"))
+    close_for(3)
+
+    report = plan()
+    expect report.int_at("orders.size") == 2 and report.int_at("orders.0.order_id") == oldest
+    expect report.text_at("orders.0.hand_over_on") == "2027-03-04"
+    expect report.int_at("orders.0.short") == 0 and report.int_at("orders.1.short") == 300
+  })
+}

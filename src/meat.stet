@@ -54,7 +54,9 @@ pub fn Amount.measured_in(self, unit: Unit) -> Int {
 }
 
 // How many parts it can be split into: its pieces, or its grams if it's loose.
-pub fn Amount.count(self) -> Int { if @is_counted() { @pieces } else { @grams } }
+pub fn Amount.count(self) -> Int {
+  if @is_counted() { @pieces } else { @grams }
+}
 
 // Returns `count` of those parts, and the rest. A lot's pieces are taken to weigh the same.
 pub fn Amount.split(self, count: Quantity) -> (Amount, Amount) {
@@ -63,7 +65,10 @@ pub fn Amount.split(self, count: Quantity) -> (Amount, Amount) {
   claim result.0.count() == count and result.0.is_counted() == @is_counted()
   claim result.1.is_empty() or result.1.is_counted() == @is_counted()
 
-  if not @is_counted() { return (Amount { grams: count }, Amount { grams: @grams - count }) }
+  if not @is_counted() {
+    return (Amount { grams: count }, Amount { grams: @grams - count })
+  }
+
   grams = @grams * count / @pieces
   (Amount { grams, pieces: count }, Amount { grams: @grams - grams, pieces: @pieces - count })
 }

@@ -10,7 +10,7 @@ import ./access { Employee, Owner, Patterns }
 import ./cuts { Line, Lines, Name, Paging }
 import ./cutting { Portion }
 import ./meat { Amount, Cut, Grams, Pieces }
-import ./yields { Sample }
+import ./yields { Pattern, Sample }
 
 pub fn add_routes(edit router: http.Router<Text>) {
   router.change("POST /patterns", add_pattern)
@@ -98,6 +98,29 @@ fn views(edit tx: Tx, patterns: [Stored]) -> List<PatternView> {
       expected: expected.map(portion => cuts.line(portion)),
       expected_loss_grams: pattern.grams - expected.sum(portion => portion.amount.grams),
     }
+  })
+}
+
+// ## Yields
+
+pub fn in_use(edit tx: Tx) -> List<Pattern> {
+  learn(
+    edit tx,
+    tx.all<Stored>("select * from {access.patterns()} where not is_retired order by id"),
+  )
+}
+
+// These may have been retired.
+pub fn by_id(edit tx: Tx, ids: [Int]) -> Map<Int, Pattern> {
+  stored = tx.all<Stored>("select * from {access.patterns()} where id = any({ids})")
+  Map.of(learn(edit tx, stored), pattern => (pattern.id, pattern))
+}
+
+fn learn(edit tx: Tx, patterns: [Stored]) -> List<Pattern> {
+  samples = samples_of(edit tx, patterns)
+  patterns.map(pattern => {
+    id = pattern.id.value
+    Pattern { id, cut_id: pattern.cut_id, yield: yields.learn(samples[id]) }
   })
 }
 

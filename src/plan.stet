@@ -1,6 +1,7 @@
 // A plan's books: the meat that it starts with or expects to make, and what each part is for. Only
 // this module can write in them, so no search for a good plan can produce one that breaks a rule.
 import json { Json }
+import sql { Row }
 import time { Date }
 import ./cutting { Meat }
 import ./meat { Amount, Grams, Quantity, Unit }
@@ -15,6 +16,7 @@ pub data Lot { origin: Origin, meat: Meat, ready_on: Date }
 
 // `day` is when it's to be handed over.
 pub data Order { id: Int, cut_id: Int, quantity: Quantity, unit: Unit, day: Date }
+pub Order is Row
 
 // Some of the lot at this index, which is taken for an order on that order's day.
 pub data Step { lot: Size, amount: Amount, order: Order, purpose: Purpose }

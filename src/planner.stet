@@ -7,7 +7,8 @@ import ./draft { Choice, Demand, Draft }
 import ./plan { Lot, Order, Plan }
 import ./yields { Pattern }
 
-// No order's day is before `today`.
+// `orders` go from the first day to the last, and none is before `today`. When meat is short, it
+// goes to those that come first.
 pub data Shop {
   today: Date,
   carcass_cuts: Set<Int>,
@@ -24,6 +25,8 @@ pub data Proposal { plan: Plan, shortfalls: Map<Int, Int> }
 const usual_effort = 50_000_000
 
 pub fn propose(shop: Shop, effort: Int = usual_effort) -> Proposal {
+  require shop.orders.map(order => order.day).is_sorted()
+
   demand = demand_of(shop)
   var draft = Draft.new(shop.supplies, shop.today), effort_left = effort
   while draft.advance(demand) is some(likeliest) {
@@ -112,7 +115,6 @@ fn cost_of(plan: Plan, shortfalls: [Int], shop: Shop) -> Cost {
   Cost { shortfalls: copy shortfalls, carcass_grams, unwanted_grams }
 }
 
-// When meat is short, it goes to the order that's due first, and then to the one placed first.
 fn demand_of(shop: Shop) -> Demand {
   patterns = shop.patterns.map(pattern => Frozen.of(pattern))
   var ways = Map<Int, List<Chain>>()
@@ -120,7 +122,7 @@ fn demand_of(shop: Shop) -> Demand {
     ways[cut_id] = chains.leading_to(cut_id, patterns).sorted_by(chain => rank(chain, shop))
   }
 
-  Demand { orders: shop.orders.sorted_by(order => (order.day, order.id)), chains: ways }
+  Demand { orders: shop.orders, chains: ways }
 }
 
 // Broken meat comes before a whole carcass, and then the chain that gives the most of what's

@@ -13,7 +13,7 @@ fn shop_with(supplies: [Lot], orders: [Order], patterns: [Pattern] = usual_patte
     carcass_cuts: Set.of([lamb.id]),
     patterns: copy patterns,
     supplies: copy supplies,
-    orders: copy orders,
+    orders: orders.sorted_by(each => each.day),
   }
 }
 
@@ -171,6 +171,7 @@ fn AnyShop.shop(self) -> Shop {
     shop.orders.push(order(id, wanted.cut, wanted.amount.measured_in(unit), unit, each.day))
   }
 
+  shop.orders.sort_by(each => each.day)
   shop
 }
 

@@ -25,11 +25,15 @@ pub fn pattern(id: Int, input: Portion, outputs: [Portion]) -> Pattern {
 }
 
 pub const into_chops = pattern(1, some_of(loin, 2000, 1), [
-  some_of(chop, 1600, 8), some_of(trim, 200), some_of(bone, 180),
+  some_of(chop, 1600, 8),
+  some_of(trim, 200),
+  some_of(bone, 180),
 ])
 
 pub const into_roast = pattern(2, some_of(loin, 2000, 1), [
-  some_of(roast, 1200, 1), some_of(trim, 300), some_of(bone, 480),
+  some_of(roast, 1200, 1),
+  some_of(trim, 300),
+  some_of(bone, 480),
 ])
 
 pub const into_mince = pattern(3, some_of(trim, 1000), [some_of(mince, 980)])
@@ -44,5 +48,7 @@ pub fn order(id: Int, cut: Cut, quantity: Quantity, unit: Unit, day: Int = 1) ->
 }
 
 pub const break_lamb = pattern(4, some_of(lamb, 10_000, 1), [
-  some_of(loin, 4000, 2), some_of(trim, 3500), some_of(bone, 2400),
+  some_of(loin, 4000, 2),
+  some_of(trim, 3500),
+  some_of(bone, 2400),
 ])

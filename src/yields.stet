@@ -66,7 +66,9 @@ pub fn Yield.portions_of(self, input: Amount) -> List<Portion> {
 // Returns the meat that's expected of cutting `sources`, and the grams that are lost.
 pub fn Yield.forecast(self, sources: [Meat], cut_on: Date) -> (List<Meat>, Grams) {
   claim result.0.sum(made => made.amount.grams) + result.1 == sources.sum(each => each.amount.grams)
-  claim every made in result.0 { every source in sources { made.use_by <= source.use_by } }
+  claim every made in result.0 {
+    every source in sources { made.use_by <= source.use_by }
+  }
 
   input = Amount {
     grams: sources.sum(each => each.amount.grams),
