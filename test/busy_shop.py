@@ -1,0 +1,199 @@
+#!/usr/bin/env python3
+"""Runs the built server on a busy shop, and audits its plans from the replies alone.
+
+An argument sets the number of orders in the largest plan.
+"""
+import collections, datetime, http.client, json, os, random, subprocess, sys, time
+
+TOKEN = "the owner's token for this script"
+PORT = int(os.environ["PORT"])
+TODAY = datetime.datetime.now(datetime.timezone.utc).date()
+rng = random.Random(1)
+cuts = {}
+
+
+def call(method, path, body=None):
+    connection = http.client.HTTPConnection("127.0.0.1", PORT, timeout=60)
+    headers = {"authorization": f"Bearer {TOKEN}", "content-type": "application/json"}
+    connection.request(method, path, body and json.dumps(body), headers)
+    reply = connection.getresponse()
+    text = reply.read()
+    connection.close()
+    assert reply.status < 300, (method, path, reply.status, text)
+    return json.loads(text)
+
+
+def timed(label, *request):
+    began = time.monotonic()
+    reply = call(*request)
+    print(f"{label}: {time.monotonic() - began:.2f} s")
+    return reply
+
+
+def day(offset):
+    return str(TODAY + datetime.timedelta(offset))
+
+
+def line(name, grams, pieces=0):
+    return {"cut_id": cuts[name]["id"], "grams": grams, "pieces": pieces}
+
+
+def add_cut(name, kind, keeps_days=None):
+    cuts[name] = call("POST", "/cuts", {"name": name, "kind": kind, "keeps_days": keeps_days})
+
+
+def add_pattern(name, source, *outputs):
+    call("POST", "/patterns", {"name": name, "input": source, "outputs": outputs})
+
+
+def set_up(animal):
+    """A carcass breaks two ways into five primals, each of which can be cut three ways."""
+    trim, bone, mince = f"{animal} trim", f"{animal} bone", f"{animal} mince"
+    add_cut(animal, "carcass")
+    add_cut(trim, "trim")
+    add_cut(bone, "bone")
+    add_cut(mince, "ground", 2)
+    add_cut(f"{animal} burger", "cut", 2)
+    add_pattern(mince, line(trim, 1000), line(mince, 980))
+    add_pattern(f"{animal} burger", line(mince, 1000), line(f"{animal} burger", 1000, 8))
+
+    primals = [f"{animal} {part}" for part in ["leg", "loin", "rib", "shoulder", "breast"]]
+    for primal in primals:
+        steak, roast = f"{primal} steak", f"{primal} roast"
+        add_cut(primal, "cut")
+        add_cut(steak, "cut", 4)
+        add_cut(roast, "cut", 6)
+        whole = line(primal, 3000, 1)
+        add_pattern(steak, whole, line(steak, 2300, 10), line(trim, 400), line(bone, 270))
+        add_pattern(roast, whole, line(roast, 2000, 2), line(trim, 300), line(bone, 670))
+        add_pattern(f"boned {primal}", whole, line(trim, 2300), line(bone, 650))
+
+    for kept, trimmed in [(5, 2000), (4, 7000)]:
+        outputs = [line(primal, 6000, 2) for primal in primals[:kept]]
+        rest = [line(trim, trimmed), line(bone, 34_800 - 6000 * kept - trimmed)]
+        add_pattern(f"{animal} in {kept}", line(animal, 35_000, 1), *outputs, *rest)
+
+
+def add_business(orders):
+    carcasses = [name for name, cut in cuts.items() if cut["kind"] == "carcass"]
+    others = [name for name in cuts if name not in carcasses]
+    for _ in range(orders // 5):
+        lot = line(rng.choice(carcasses), rng.randint(30_000, 40_000), 1)
+        call("POST", "/lots", {**lot, "use_by": day(rng.randint(5, 14))})
+    for _ in range(orders // 2):
+        name = rng.choice(others)
+        lot = line(name, rng.randint(200, 3000), int(cuts[name]["kind"] == "cut"))
+        call("POST", "/lots", {**lot, "use_by": day(rng.randint(1, 9))})
+    for _ in range(orders):
+        cut = cuts[rng.choice(others)]
+        by_piece = cut["kind"] == "cut" and rng.random() < 0.7
+        call("POST", "/orders", {
+            "customer": "A customer",
+            "cut_id": cut["id"],
+            "unit": "pieces" if by_piece else "grams",
+            "quantity": rng.randint(1, 4) if by_piece else rng.randint(200, 3000),
+            "due": day(rng.randint(1, 7)),
+        })
+
+
+def all_lots():
+    page = call("GET", "/lots")
+    while True:
+        yield from page["items"]
+        if "next" not in page:
+            return
+        page = call("GET", f"/lots?after={page['next']}")
+
+
+def key(item):
+    return (*item["from"].items(), item["cut_id"])
+
+
+def audit(plan):
+    """Every gram and piece that's in the cooler or is made has to have exactly one use."""
+    made = [
+        {**lot, "from": {"lot": lot["id"]}, "grams": lot["left_grams"], "pieces": lot["left_pieces"]}
+        for lot in all_lots()
+    ]
+    used = plan["surplus"] + plan["expired"]
+    for step in plan["cutting_list"]:
+        source, outputs = step["input"], step["outputs"]
+        assert sum(each["grams"] for each in outputs) + step["loss_grams"] == source["grams"], step
+        assert all(step["cut_on"] <= each["use_by"] <= source["use_by"] for each in outputs), step
+        made += outputs
+        used.append(source)
+    for order in plan["orders"]:
+        given = sum(each[order["unit"]] for each in order["meat"])
+        assert order["short"] == max(order["quantity"] - given, 0), order
+        assert all(each["use_by"] >= order["hand_over_on"] for each in order["meat"]), order
+        used += order["meat"]
+
+    def totals(items):
+        sums = collections.Counter()
+        for item in items:
+            for unit in ["grams", "pieces"]:
+                sums[key(item), item["use_by"], unit] += item[unit]
+        return sums
+
+    assert totals(made) == totals(used)
+    short = sum(order["short"] > 0 for order in plan["orders"])
+    print(f"  {len(plan['cutting_list'])} steps, and {short} of {len(plan['orders'])} orders short")
+
+
+def carry_out(plan):
+    """The cutters and the counter have to be able to do just what the plan says."""
+    lot_ids = {}
+
+    def taking(item):
+        lot_id = item["from"].get("lot") or lot_ids[key(item)]
+        return {"lot_id": lot_id, "grams": item["grams"], "pieces": item["pieces"]}
+
+    for step in plan["cutting_list"]:
+        job = call("POST", "/jobs", {"pattern_id": step["pattern_id"], "inputs": [taking(step["input"])]})
+        outputs = [line(each["cut"], each["grams"], each["pieces"]) for each in step["outputs"]]
+        job = call("POST", f"/jobs/{job['id']}/finish", {"outputs": outputs, "loss_grams": step["loss_grams"]})
+        for expected, lot in zip(step["outputs"], job["outputs"]):
+            lot_ids[key(expected)] = lot["id"]
+    for order in plan["orders"]:
+        if order["meat"]:
+            call("POST", f"/orders/{order['order_id']}/fill", {"from": list(map(taking, order["meat"]))})
+
+    left = sum(lot["left_grams"] for lot in all_lots())
+    assert left == sum(item["grams"] for item in plan["surplus"] + plan["expired"])
+
+
+def largest_job():
+    tub = {**line("lamb trim", 50_000), "use_by": day(3)}
+    inputs = [{"lot_id": call("POST", "/lots", tub)["id"], "grams": 50_000} for _ in range(200)]
+    job = timed("start a job of 200 lots", "POST", "/jobs", {"inputs": inputs})
+    outcome = {"outputs": [line("lamb mince", 50_000)] * 200, "loss_grams": 0}
+    timed("finish it as 200 lots", "POST", f"/jobs/{job['id']}/finish", outcome)
+
+
+def wait_until_up():
+    for _ in range(300):
+        try:
+            return call("GET", "/cuts")
+        except ConnectionError:
+            time.sleep(0.1)
+    sys.exit("the server didn't start")
+
+
+server = subprocess.Popen([os.environ["PROGRAM"]], env={**os.environ, "ADMIN_TOKEN": TOKEN})
+try:
+    wait_until_up()
+    for animal in ["lamb", "goat", "pork"]:
+        set_up(animal)
+
+    add_business(100)
+    plan = timed("plan 100 orders", "GET", "/plan")
+    audit(plan)
+    carry_out(plan)
+
+    orders = int(sys.argv[1]) if len(sys.argv) > 1 else 2000
+    add_business(orders)
+    audit(timed(f"plan {orders} orders", "GET", "/plan"))
+    largest_job()
+finally:
+    server.terminate()
+    server.wait()
