@@ -13,6 +13,7 @@ import ./meat { Amount, Cut, Days, Grams, Kind, Pieces }
 
 pub fn add_routes(edit router: http.Router<Text>) {
   router.change("POST /cuts", add_cut)
+  router.change("PATCH /cuts/:id", change_cut)
   router.read("GET /cuts", list_cuts)
 }
 
@@ -33,6 +34,18 @@ fn add_cut(owner: Owner, edit tx: Tx, new: NewCut) -> Created<ListedCut> {
       """)
       else fail error.conflict("Another cut has that name.", code: "name_taken")
   )
+}
+
+// A cut's kind is fixed, since its lots and patterns are measured by it.
+data Details is Json, Row { name: Name, keeps_days: Days? }
+data Editable is Row { id: Int, details: Details }
+
+// Lots that have already been cut keep their dates.
+fn change_cut(owner: Owner, edit tx: Tx, id: Int, patch: http.Patch<Details>) -> ListedCut {
+  rows = access.cuts_for(owner)
+  cut = error.found(tx.find_for_update<Editable>(rows, id))
+  tx.save(rows, cut, Editable { id, details: patch.applied_to(cut.details) })
+  error.found(tx.find<ListedCut>(rows, id))
 }
 
 fn list_cuts(_: Employee, paging: Paging) -> Page<ListedCut> {

@@ -295,6 +295,20 @@ test "mince takes the date of its oldest source, however often it's ground" {
   })
 }
 
+test "a longer shelf life doesn't extend meat that's already cut" {
+  with_shop(() => {
+    first = created(start_job(none, [from(stock(trim, 500), 500)]))
+    batch = finish_job(first, [line(mince, 500)], 0).int_at("outputs.0.id")
+    expect owner().patch("/cuts/{mince}", `{"keeps_days":5}`).text_at("name") == "mince"
+    expect owner().get("/lots/{batch}").text_at("use_by") == "2027-03-03"
+
+    second = created(start_job(none, [from(stock(trim, 500), 500)]))
+    expect finish_job(second, [line(mince, 500)], 0).text_at("outputs.0.use_by") == "2027-03-06"
+    expect owner().patch("/cuts/{mince}", `{"kind":"cut"}`).status() == 400
+    expect owner().patch("/cuts/{mince}", `{"name":"trim"}`).status() == 409
+  })
+}
+
 test "a job that's refused takes nothing from the cooler" {
   with_shop(() => {
     (chops, joint) = (add_chops(), stock(loin, 2000, 1))
