@@ -4,6 +4,7 @@ import json
 import keys { FakeKeys }
 import sql
 import tasks
+import server/access_test { Customer }
 import server/db { Db, Schema }
 import server/scenarios { Reply, TestClient, anonymous, as_user, day, kill, start, wait }
 import server/test_db
@@ -534,4 +535,48 @@ test "overdue orders are planned for today, oldest first, and closed ones not at
     expect report.text_at("orders.0.hand_over_on") == "2027-03-04"
     expect report.int_at("orders.0.short") == 0 and report.int_at("orders.1.short") == 300
   })
+}
+
+test "dates at the ends of the calendar don't upset a plan" {
+  with_shop(() => {
+    _ = add_chops()
+    expect deliver(loin, 2000, 1, "0000-01-01").status() == 400
+    _ = stock(loin, 2000, 1, "0001-01-01")
+    _ = stock(loin, 2000, 1, "9999-12-31")
+    _ = created(order(chop, 10_000_000, "pieces", "9999-12-31"))
+    expect plan().int_at("orders.0.short") == 9_999_992
+    expect plan().text_at("expired.0.use_by") == "0001-01-01"
+  })
+}
+
+// ## Roles
+
+fn set_up_staff(name: Str) -> Customer {
+  (cutter, counter) = (hire("{name} cutter", "cutter"), hire("{name} counter", "counter"))
+  cut = json.object().put("name", "{name} offal").put("kind", "trim")
+  _ = created(owner().post("/cuts", cut.finish()))
+  _ = created(add_pattern("{name} mince", line(trim, 1000), [line(mince, 980)]))
+
+  tub = stock(trim, 50_000)
+  _ = sell(counter, tub, 100)
+  _ = counter.post("/lots/{tub}/write-offs", `{"grams":100}`)
+  job_ids = [1, 2, 3].map(_ => created(start_job(none, [from(tub, 100)], cutter)))
+  _ = finish_job(job_ids[0], [line(mince, 100)], 0)
+  order_ids = [1, 2, 3].map(_ => created(order(trim, 100, "grams", client: counter)))
+  _ = fill(order_ids[0], [from(tub, 100)])
+  _ = created(order(chop, 4, "pieces", client: counter))
+
+  owners_routes = ["/accounts/*", "/cuts/*", "/patterns/*"]
+  Customer {
+    people: [owner(), cutter, counter],
+    refused: owners_routes.flat_map(
+      path => [cutter, counter].map(who => (who, "POST PATCH DELETE {path}"))
+    ) + [(cutter, "POST /orders/*"), (cutter, "POST /lots/:id/sales"), (counter, "POST /jobs/*")],
+  }
+}
+
+// This finds each route by itself, including any that's added later.
+test "each route refuses strangers, and staff in the wrong role" {
+  set_time_limit(5m)
+  access_test.run(with_shop, set_up_staff, [:shared("/*")])
 }
