@@ -4,6 +4,7 @@
 - **What is "a piece" of trimmings?** Carcasses and cuts are counted, and each piece has one use. Trimmings, bone and ground meat are loose, so one tub may be shared by weight between two patterns, and each gram has one use.
 - **Does a plan bind the cutters?** Here it's a proposal, worked out afresh whenever it's asked for. A piece is committed when a cutter weighs it into a job, and no later plan offers it again.
 - **What comes after "the cooler first"?** Here a plan uses finished cuts, then meat that's already broken, and then whole carcasses. It reports what's still short, and doesn't propose what to buy.
+- **Is any order too small to break a carcass for?** Here filling orders always comes before avoiding surplus, so an order for bones can break one. The spec gives no prices to weigh them by.
 
 ## Rules that must always hold
 1. A piece of meat is never planned for two conflicting cutting patterns, or for a pattern and a customer.
@@ -11,4 +12,20 @@
 3. Cutting or grinding never gives meat a later use-by date than its earliest-dated source.
 4. No meat leaves the cooler twice, and none goes missing from the books.
 5. Meat that's past its use-by date is never cut, sold or promised to a customer.
-6. Nothing is cut for an order that finished cuts in the cooler could fill.
+6. No order is cut for, or left short, while the cooler has its cut to spare.
+
+## Other rules
+- Meat is good through its use-by date. After that it can only be written off, though a job that has already started can be finished.
+- A cut's `keeps_days` count from the day that its job started. Changing them leaves existing lots as they are.
+- When a lot's last pieces weigh less than the books say, the difference is recorded as `shrink_grams`, and a job starts from the weight on the scale. A weight above the books is refused.
+- A finished job, a sale or a write-off can't be undone. A mistaken delivery is written off.
+- A pattern's yield pools its 20 latest finished jobs by weight. The owner's estimate counts as the first job, until 20 real ones push it out. A job may give cuts that the estimate left out.
+- A counted input is expected to give its usual number of pieces whatever it weighs, and a lot's pieces are planned as if they weighed the same.
+- An order by weight for a counted cut is planned in whole pieces, rounded up. Loose meat can't be ordered by the piece.
+- An order can't be placed for a day that has passed. One that becomes overdue is planned for today.
+- Filling an order closes it, whatever quantity was handed over. For the rest of a part order, place a new one.
+- When meat is short, it goes to the order that's due first, and then to the one that was placed first, even if that only part fills it.
+- Each step is planned for the day that its order is due, and takes from one lot. Lots in the cooler are used before planned ones, and then the earliest date first.
+- A plan counts on the expected outputs of a job that's under way, if it has a pattern.
+- What a plan makes from meat of the same cut, such as the trimmings left by grinding trimmings, isn't cut again in that plan.
+- A plan reserves nothing. Staff may cut or sell any meat that's in date, and the next plan allows for it.

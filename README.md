@@ -1,3 +1,77 @@
 # Selling the Whole Carcass
 
-An HTTP service on Postgres that plans how a butcher should divide each carcass.
+An HTTP service on Postgres that chooses how a butcher should divide each carcass. Cutters weigh meat into and out of jobs, counter staff enter orders, and the service learns real yields. `GET /plan` gives a cutting list, the expected surplus and the dates by which it must sell.
+
+## Running it
+
+    stet build
+    export ADMIN_TOKEN=$(openssl rand -hex 16)
+    sh kit/bin/with-database tmp/main &
+
+That serves http://127.0.0.1:8080 on a development database, and needs Postgres 14 or later to be installed. For real use, build with `stet release`, and set `DATABASE_URL`. `ADMIN_TOKEN` is the first owner's token. `SHOP_ZONE`, such as `Europe/London`, says when the shop's date changes, and is UTC by default. `HOST`, `PORT` and `HOSTS` set the address and the names that it answers to.
+
+    post() { curl -s "127.0.0.1:8080$1" -H "Authorization: Bearer $ADMIN_TOKEN" --json "$2"; echo; }
+
+    post /cuts '{"name": "loin", "kind": "cut"}'
+    post /cuts '{"name": "chop", "kind": "cut", "keeps_days": 4}'
+    post /cuts '{"name": "bone", "kind": "bone"}'
+    post /patterns '{"name": "chops", "input": {"cut_id": 1, "grams": 2000, "pieces": 1},
+      "outputs": [{"cut_id": 2, "grams": 1600, "pieces": 8}, {"cut_id": 3, "grams": 380}]}'
+    post /lots '{"cut_id": 1, "grams": 2000, "pieces": 1, "use_by": "2099-01-10"}'
+    post /orders '{"customer": "Mrs Dee", "cut_id": 2, "quantity": 6, "unit": "pieces", "due": "2099-01-02"}'
+
+    curl -s 127.0.0.1:8080/plan -H "Authorization: Bearer $ADMIN_TOKEN"
+
+The plan says to chop lot 1 on the 2nd, which leaves two chops to sell by the 6th and 380 g of bone by the 10th. A cutter records the job, and the counter hands the chops over:
+
+    post /jobs '{"pattern_id": 1, "inputs": [{"lot_id": 1, "grams": 2000, "pieces": 1}]}'
+    post /jobs/1/finish '{"outputs": [{"cut_id": 2, "grams": 1520, "pieces": 8},
+      {"cut_id": 3, "grams": 450}], "loss_grams": 30}'
+    post /orders/1/fill '{"from": [{"lot_id": 2, "grams": 1140, "pieces": 6}]}'
+
+## The API
+
+A *cut* is anything that can be in the cooler. Those of kind `carcass` or `cut` are counted, so their weights come with `pieces`. Those of kind `trim`, `bone` or `ground` are loose. A *lot* is one weighed item, such as a carcass, a tray of chops or a tub of trimmings. A *pattern* is a way to divide one cut, given as a typical job.
+
+Every request needs a bearer token. The owner may do everything, and all staff may read everything.
+
+| Route | Who | Body or query |
+|-|-|-|
+| `POST /accounts` | owner | `name`, and a `role` of `owner`, `cutter` or `counter` |
+| `POST /accounts/:id/token` | owner | Returns a new token, and ends the last one |
+| `POST /cuts`, `PATCH /cuts/:id` | owner | `name`, `kind` (which can't change) and optional `keeps_days` after cutting |
+| `POST /patterns`, `DELETE /patterns/:id` | owner | `name`, `input` and `outputs`. Deleting retires it |
+| `POST /lots` | anyone | A delivery: `cut_id`, `grams`, `pieces`, `use_by` |
+| `POST /lots/:id/sales` | counter | A sale with no order: `grams`, `pieces` |
+| `POST /lots/:id/write-offs` | anyone | `grams`, `pieces` |
+| `POST /jobs` | cutter | `inputs` and an optional `pattern_id`. With no pattern, it may mix cuts |
+| `POST /jobs/:id/finish`, `/cancel` | cutter | `outputs` and `loss_grams`. Canceling puts the meat back |
+| `POST /orders` | counter | `customer`, `cut_id`, `quantity`, a `unit` of `pieces` or `grams`, `due` |
+| `POST /orders/:id/fill`, `/cancel` | counter | `from`, the lots that were handed over |
+| `GET /cuts`, `/patterns`, `/lots`, `/jobs`, `/orders` | anyone | Pages, by `after` and `limit`. Lots take `cut_id`, and jobs and orders take `status` |
+| `GET /patterns/:id`, `/lots/:id`, `/jobs/:id`, `/orders/:id` | anyone | A pattern shows its learned yield as `expected` |
+| `GET /plan` | anyone | |
+
+A write that's repeated with the same `Idempotency-Key` header is done once. An error is `{"error": …}`, usually with a `code`. A weight, or a job's total, is at most ten tonnes, and a list in a request has at most 200 items. `GET /healthz` needs no token.
+
+A plan has four lists. Each item of meat in them is `from` a `lot` in the cooler, a `job` that's under way, or an earlier `step`.
+
+- `cutting_list`: the steps in order, each with its day, pattern, input, expected outputs and loss.
+- `orders`: the meat for each open order, and how much it's still `short`.
+- `surplus`: what no order takes, soonest first. Each has to sell by its `use_by`.
+- `expired`: what should be written off.
+
+The planner tries to fill orders, earliest first, then to break the least weight of whole carcasses, and then to make the least meat that nobody asked for. It looks ahead at each choice, but doesn't promise the best possible plan. A plan for 2,000 orders took 0.1 s, and one for 20,000 took 0.7 s.
+
+## What's proved, and what's tested
+
+Proved, for every input:
+
+- In a plan's books, each gram and each piece is left over or has exactly one use, so no two steps get the same carcass or joint. Meat is only used once it's ready and while it's in date, and an order only gets its own cut. Each of the planner's moves is checked as it's made, so a bad one would fail the request. (src/plan.stet)
+- A job's weights are accepted just when its outputs and loss add up to its inputs. Each step of a plan adds up too. (src/cutting.stet, src/plan.stet)
+- Nothing that a job or a step makes is dated later than any of its sources. (the same)
+- Taking meat from a lot works just when it's there, and what's taken, what's left and what has dried add up to what there was. (src/meat.stet)
+
+The proofs don't see the SQL that feeds those functions and saves their answers, or the code that turns a plan into its reply. Those are tested. Postgres also checks at each commit that lots and jobs add up, that no lot is overdrawn, and that nothing outlasts its source (src/database.stet).
+
+Only tested: learning yields, which plan is chosen, using the cooler first, shortfalls, refusing to cut or sell expired meat, roles, retries and simultaneous requests. test/busy_shop.py audits large plans from the built server, and carries one out.
