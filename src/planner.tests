@@ -1,5 +1,6 @@
 import ./cutting { Portion }
 import ./meat { Cut, Unit }
+import ./plan { Step }
 import ./samples {
   bone, pattern, break_lamb, chop, in_cooler, into_chops, into_mince, into_roast, lamb, loin, march,
   mince, order, roast, some_of, trim,
@@ -133,6 +134,87 @@ test "a carcass is divided the way that leaves the least unsold" {
     proposal = propose(shop_with([whole_lamb], orders, usual_patterns + [saddle]))
     expect proposal.fills_everything() and proposal.cuts()[0] == (pattern_id, 10_000)
   }
+}
+
+// ## Which meat an order gets
+
+const leg = Cut { id: 9, kind: :cut }
+const fore = Cut { id: 10, kind: :cut }
+
+const quarter_lamb = pattern(7, some_of(lamb, 20_000, 1), [
+  some_of(leg, 6000, 2),
+  some_of(loin, 2800, 2),
+  some_of(fore, 11_000, 2),
+])
+
+const roast_loin = pattern(8, some_of(loin, 1400, 1), [some_of(roast, 900, 1), some_of(bone, 480)])
+
+// These chops keep for as long as their loin does.
+const chop_loin = pattern(9, some_of(loin, 1400, 1), [
+  some_of(Cut { ..chop, keeps_days: none }, 1120, 8),
+  some_of(bone, 260),
+])
+
+const lamb_patterns: List<Pattern> = [quarter_lamb, roast_loin, chop_loin]
+
+fn plan_lamb(supplies: [Lot], orders: [Order]) -> Proposal {
+  propose(shop_with(supplies, orders, lamb_patterns))
+}
+
+fn piece(id: Int, cut: Cut, grams: Int, use_by_day: Int = 6) -> Lot {
+  in_cooler(id, some_of(cut, grams, 1), use_by_day)
+}
+
+fn Plan.hand_overs(self, order_id: Int) -> List<Step> {
+  @steps.filter(step => step.order.id == order_id and step.purpose == :hand_over)
+}
+
+// The grams that an order gets of each lot, least first.
+fn Proposal.grams_for(self, order_id: Int) -> List<Int> {
+  @plan.hand_overs(order_id).map(step => Int(step.amount.grams)).sorted()
+}
+
+test "an order by weight leaves a leg that it can do without for the next" {
+  legs = [piece(1, leg, 2950), piece(2, leg, 3050)]
+  proposal = plan_lamb(legs, [order(1, leg, 3000, :grams), order(2, leg, 2900, :grams)])
+  expect proposal.grams_for(1) == [3050] and proposal.grams_for(2) == [2950]
+  expect proposal.fills_everything()
+}
+
+test "of two legs with one date, an order gets the lightest that finishes it" {
+  legs = [piece(1, leg, 3050), piece(2, leg, 2950)]
+  proposal = plan_lamb(legs, [order(1, leg, 2900, :grams), order(2, leg, 3000, :grams)])
+  expect proposal.grams_for(1) == [2950] and proposal.grams_for(2) == [3050]
+  expect proposal.fills_everything()
+}
+
+test "a light leg stays in the cooler when a lamb has to be broken anyway" {
+  stock = [piece(1, leg, 2500), piece(2, lamb, 20_000, use_by_day: 10)]
+  proposal = plan_lamb(stock, [order(1, leg, 3000, :grams)])
+  expect proposal.cuts() == [(quarter_lamb.id, 20_000)] and proposal.grams_for(1) == [3000]
+  expect proposal.spare_grams(leg) == 5500
+}
+
+test "a loin isn't cut for a roast that the order can do without" {
+  loins = [piece(1, loin, 1400, use_by_day: 5), piece(2, loin, 1680)]
+  proposal = plan_lamb(loins, [order(1, roast, 1000, :grams)])
+  expect proposal.cuts() == [(roast_loin.id, 1680)] and proposal.grams_for(1) == [1080]
+  expect proposal.spare_grams(loin) == 1400
+
+  // It's still whole for the next order.
+  expect plan_lamb(loins, [order(1, roast, 1000, :grams), order(2, chop, 8, :pieces)])
+    .fills_everything()
+}
+
+test "a step cuts one loin of two, if the order can do without the other's roast" {
+  loins = [in_cooler(1, some_of(loin, 2800, 2), use_by_day: 5), piece(2, loin, 1680)]
+  proposal = plan_lamb(loins, [order(1, roast, 1900, :grams)])
+  expect proposal.grams_for(1) == [900, 1080] and proposal.spare_grams(loin) == 1400
+}
+
+test "old chops that an order needs still go before fresh ones" {
+  trays = [in_cooler(1, some_of(chop, 280, 2), 3), in_cooler(2, some_of(chop, 1200, 8), 6)]
+  expect plan_lamb(trays, [order(1, chop, 700, :grams)]).grams_for(1) == [280, 450]
 }
 
 // ## Any shop
