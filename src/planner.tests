@@ -1,3 +1,4 @@
+import random
 import ./cutting { Portion }
 import ./meat { Cut, Unit }
 import ./plan { Step }
@@ -257,40 +258,130 @@ fn AnyShop.shop(self) -> Shop {
   shop
 }
 
+// ## Crowded shops
+
+const burger = Cut { id: 11, kind: :cut, keeps_days: 2 }
+
+const other_patterns: List<Pattern> = [
+  into_mince,
+  pattern(10, some_of(leg, 3000, 1), [some_of(trim, 2300), some_of(bone, 650)]),
+  pattern(11, some_of(fore, 5500, 1), [some_of(roast, 3100, 3), some_of(trim, 1300)]),
+  pattern(12, some_of(lamb, 20_000, 1), [some_of(loin, 3301, 2), some_of(trim, 9000)]),
+  pattern(13, some_of(mince, 1000), [some_of(burger, 900, 7), some_of(trim, 60)]),
+]
+
+const typical_lots: List<Portion> = [
+  some_of(lamb, 20_000, 1),
+  some_of(loin, 1400, 1),
+  some_of(chop, 560, 4),
+  some_of(roast, 900, 1),
+  some_of(leg, 3000, 1),
+  some_of(bone, 400),
+  some_of(trim, 900),
+  some_of(mince, 600),
+  some_of(burger, 390, 3),
+  some_of(fore, 5500, 1),
+]
+
+// A few times as much as `typical`, and a little light or heavy.
+fn roughly(typical: Portion, edit rng: random.Rng) -> Portion {
+  times = rng.between(1, 3)
+  grams = typical.amount.grams * times * rng.between(750, 1250) / 1000
+  some_of(typical.cut, grams, typical.amount.pieces * times)
+}
+
+// An AnyShop seldom has two lots that could stand in for each other. This has few cuts, few days
+// and close weights, so that most do.
+fn crowded_shop(edit rng: random.Rng) -> Shop {
+  var shop = shop_with([], [], lamb_patterns + rng.sample(other_patterns, rng.below(6)))
+  (cuts, days) = (rng.between(3, typical_lots.size), rng.between(1, 4))
+  for id in 0..rng.between(1, 12) {
+    portion = roughly(typical_lots[rng.below(cuts)], edit rng)
+    lot = in_cooler(id, portion, rng.between(1, days + 2))
+    shop.supplies.push(if rng.chance(0.2) { Lot { ..lot, origin: :job(id) } } else { lot })
+  }
+
+  for id in 0..rng.between(1, 8) {
+    wanted = roughly(typical_lots[rng.between(1, cuts - 1)], edit rng)
+    unit = if wanted.amount.is_counted() and rng.chance(0.4) { Unit.pieces } else { Unit.grams }
+    quantity = wanted.amount.measured_in(unit)
+    shop.orders.push(order(id, wanted.cut, quantity, unit, rng.between(1, days)))
+  }
+
+  shop.orders.sort_by(each => each.day)
+  shop
+}
+
+// ## Rules for every plan
+
 const test_effort = 200_000
 
-test "an order's shortfall is just what the plan doesn't give it" (any_shop: AnyShop) {
-  shop = any_shop.shop()
-  proposal = propose(shop, test_effort)
-  for each in shop.orders {
-    given = proposal.plan.steps
-      .filter(step => step.order == each and step.purpose == :hand_over)
-      .map(step => step.amount.measured_in(each.unit))
-    expect proposal.shortfalls[each.id] == max(each.quantity - given.sum(), 0)
-    expect given.sum() - (given.last() else 0) < each.quantity
-  }
+data Shops { any_shop: AnyShop, seed: u32 }
+
+fn Shops.check_plans(self, rule: fn(Shop, Proposal)) {
+  var shops: List<Shop> = [@any_shop.shop()], rng = random.new(@seed)
+  for _ in 0..40 { shops.push(crowded_shop(edit rng)) }
+  for shop in shops { rule(shop, propose(shop, test_effort)) }
 }
 
-test "no order is cut for or left short while the cooler has its cut to spare" (any_shop: AnyShop) {
-  shop = any_shop.shop()
-  Proposal { plan, shortfalls } = propose(shop, test_effort)
-  for each in shop.orders {
-    is_cut_for = plan.steps.any(step => step.order == each and step.purpose is :cut(_, _))
-    if not is_cut_for and shortfalls[each.id] == 0 { continue }
-    for at, lot in shop.supplies {
-      expect lot.meat.cut_id != each.cut_id
-        or lot.meat.use_by < each.day
-        or plan.left[at].is_empty()
+// What an order is given over its quantity, in its own unit. It's negative if the order is short.
+fn Plan.excess(self, served: Order) -> Int {
+  @hand_overs(served.id).sum(step => step.amount.measured_in(served.unit)) - served.quantity
+}
+
+// What the lightest piece of a hand-over counts for, or a gram if it's loose.
+fn Step.least_part(self) -> Int { @amount.measured_in(@order.unit) / @amount.count() }
+
+test "an order's shortfall is just what the plan doesn't give it" (shops: Shops) {
+  shops.check_plans((shop, proposal) => {
+    for each in shop.orders {
+      expect proposal.shortfalls[each.id] == max(-proposal.plan.excess(each), 0)
     }
-  }
+  })
 }
 
-test "nothing is cut unless some of it is used" (any_shop: AnyShop) {
-  plan = propose(any_shop.shop(), test_effort).plan
-  for at, step in plan.steps {
-    expect step.purpose == :hand_over
-      or plan.steps.any(later => plan.lots[later.lot].origin == :step(at))
-  }
+test "no order is given a piece that it can do without" (shops: Shops) {
+  shops.check_plans((_, proposal) => {
+    for step in proposal.plan.steps {
+      if step.purpose == :hand_over { expect step.least_part() > proposal.plan.excess(step.order) }
+    }
+  })
+}
+
+test "an order gets the lightest leg that will do, however they're listed" (
+  extra: List<u8>,
+  over: u8,
+) {
+  weights = extra.map(grams => 3000 + Int(grams))
+  wanted = 3000 + Int(over)
+  lightest = weights.filter(grams => grams >= wanted).min() else return
+  legs = List.filled_by(weights.size, at => piece(at, leg, weights[at]))
+  expect plan_lamb(legs, [order(1, leg, wanted, :grams)]).grams_for(1) == [lightest]
+}
+
+test "no order is cut for or left short while the cooler has its cut to spare" (shops: Shops) {
+  shops.check_plans((shop, proposal) => {
+    plan = proposal.plan
+    for each in shop.orders {
+      is_cut_for = plan.steps.any(step => step.order == each and step.purpose is :cut(_, _))
+      if not is_cut_for and proposal.shortfalls[each.id] == 0 { continue }
+      for at, lot in shop.supplies {
+        expect lot.meat.cut_id != each.cut_id
+          or lot.meat.use_by < each.day
+          or plan.left[at].is_empty()
+      }
+    }
+  })
+}
+
+test "nothing is cut unless some of it is used" (shops: Shops) {
+  shops.check_plans((_, proposal) => {
+    plan = proposal.plan
+    for at, step in plan.steps {
+      expect step.purpose == :hand_over
+        or plan.steps.any(later => plan.lots[later.lot].origin == :step(at))
+    }
+  })
 }
 
 test "looking ahead never makes a plan worse, wherever it stops" (any_shop: AnyShop, effort: u16) {
