@@ -73,6 +73,19 @@ pub fn Amount.split(self, count: Quantity) -> (Amount, Amount) {
   (Amount { grams, pieces: count }, Amount { grams: @grams - grams, pieces: @pieces - count })
 }
 
+pub fn Amount.minus(self, part: Amount) -> Amount {
+  Amount { grams: @grams - part.grams, pieces: @pieces - part.pieces }
+}
+
+// Whether `part` is some of this, and leaves only whole pieces if this is counted.
+pub fn Amount.has(self, part: Amount) -> Bool {
+  (grams, pieces) = (@grams - part.grams, @pieces - part.pieces)
+  not part.is_empty()
+    and part.is_counted() == @is_counted()
+    and 0 <= pieces <= grams
+    and (grams == 0 or (pieces > 0) == @is_counted())
+}
+
 pub type Refusal = wrong_measure | not_enough
 
 // Meat dries as it hangs, so a lot's last pieces may weigh less than the books say. The difference

@@ -14,6 +14,8 @@ pub Origin is Json
 
 pub data Lot { origin: Origin, meat: Meat, ready_on: Date }
 
+pub fn Lot.is_in_cooler(self) -> Bool { @origin is :lot(_) }
+
 // `day` is when it's to be handed over.
 pub data Order { id: Int, cut_id: Int, quantity: Quantity, unit: Unit, day: Date }
 pub Order is Row
@@ -21,6 +23,11 @@ pub Order is Row
 // Some of the lot at this index, which is taken for an order on that order's day.
 pub data Step { lot: Size, amount: Amount, order: Order, purpose: Purpose }
 pub type Purpose = hand_over | cut(pattern_id: Int, loss_grams: Grams)
+
+// What it gives its order, in that order's unit.
+pub fn Step.given(self) -> Int {
+  if @purpose is :hand_over { @amount.measured_in(@order.unit) } else { 0 }
+}
 
 // `left` says how much of each lot has no use yet.
 pub type Plan {
@@ -104,30 +111,26 @@ pub fn Plan.supply(edit self, lot: Lot) {
   @left.push(lot.meat.amount)
 }
 
-// Whether the lot at `at` has `count` pieces, or grams if it's loose, that are fit to use on `day`.
-fn Plan.offers(self, at: Size, count: Quantity, day: Date) -> Bool {
-  at < @lots.size
-    and count <= @left[at].count()
-    and @lots[at].ready_on <= day <= @lots[at].meat.use_by
+// Whether the lot at `at` has `amount` that's fit to use on `day`.
+fn Plan.offers(self, at: Size, amount: Amount, day: Date) -> Bool {
+  at < @lots.size and @left[at].has(amount) and @lots[at].ready_on <= day <= @lots[at].meat.use_by
 }
 
-pub fn Plan.hand_over(edit self, at: Size, count: Quantity, order: Order) {
-  require @offers(at, count, order.day) and @lots[at].meat.cut_id == order.cut_id
+pub fn Plan.hand_over(edit self, at: Size, amount: Amount, order: Order) {
+  require @offers(at, amount, order.day) and @lots[at].meat.cut_id == order.cut_id
 
-  (amount, rest) = @left[at].split(count)
-  @left[at] = rest
+  @left[at] = @left[at].minus(amount)
   @steps.push(Step { lot: at, amount, order, purpose: :hand_over })
 }
 
 // The lots that this is expected to make go at the end of `lots`.
-pub fn Plan.cut(edit self, at: Size, count: Quantity, order: Order, pattern: Pattern) {
-  require @offers(at, count, order.day) and @lots[at].meat.cut_id == pattern.cut_id
+pub fn Plan.cut(edit self, at: Size, amount: Amount, order: Order, pattern: Pattern) {
+  require @offers(at, amount, order.day) and @lots[at].meat.cut_id == pattern.cut_id
 
-  (amount, rest) = @left[at].split(count)
   (made, loss_grams) = pattern.yield.forecast([Meat { ..@lots[at].meat, amount }], order.day)
   origin = Origin.step(@steps.size)
 
-  @left[at] = rest
+  @left[at] = @left[at].minus(amount)
   @steps.push(Step { lot: at, amount, order, purpose: :cut(pattern.id, loss_grams) })
   @lots.append(made.map(meat => Lot { origin, meat, ready_on: order.day }))
   @left.append(made.map(meat => meat.amount))

@@ -4,7 +4,8 @@
 import time { Date }
 import ./chains { Chain }
 import ./draft { Choice, Demand, Draft }
-import ./plan { Lot, Order, Plan }
+import ./meat { Amount }
+import ./plan { Lot, Order, Plan, Step }
 import ./yields { Pattern }
 
 // `orders` go from the first day to the last, and none is before `today`. When meat is short, it
@@ -28,7 +29,7 @@ pub fn propose(shop: Shop, effort: Int = usual_effort) -> Proposal {
   require shop.orders.map(order => order.day).is_sorted()
 
   demand = demand_of(shop)
-  var draft = Draft.new(shop.supplies, shop.today), effort_left = effort
+  var draft = Draft.new(shop.supplies), effort_left = effort
   while draft.advance(demand) is some(likeliest) {
     choices = if effort_left > 0 { draft.choices(demand) } else { List<Choice>() }
     best = if choices.size > 1 {
@@ -41,8 +42,8 @@ pub fn propose(shop: Shop, effort: Int = usual_effort) -> Proposal {
   }
 
   var shortfalls = Map<Int, Int>()
-  for at, order in demand.orders { shortfalls[order.id] = draft.shortfalls[at] }
-  Proposal { plan: draft.plan, shortfalls }
+  for at, short in draft.shortfalls() { shortfalls[demand.orders[at].id] = short }
+  Proposal { plan: draft.sheet.to_plan(), shortfalls }
 }
 
 fn best_of(
@@ -59,13 +60,14 @@ fn best_of(
     var trial = copy draft
     trial.follow(demand, choice)
     while trial.advance(demand) is some(next) { trial.follow(demand, next) }
-    effort_left -= trial.looks
-      - draft.looks
-      + trial.plan.lots.size
+    sheet = trial.sheet
+    effort_left -= sheet.looks
+      - draft.sheet.looks
+      + sheet.lots.size
       + demand.orders.size
-      + effort_per_step * (trial.plan.steps.size - draft.plan.steps.size)
+      + effort_per_step * (sheet.entries.size - draft.sheet.entries.size)
 
-    cost = cost_of(trial.plan, trial.shortfalls, shop)
+    cost = cost_of(sheet.lots, sheet.left, sheet.steps(), trial.shortfalls(), shop)
     if least is some(so_far) and so_far <= cost { continue }
     best = choice
     least = cost
@@ -91,19 +93,17 @@ data Cost {
 
 Cost is Ordered
 
-fn cost_of(plan: Plan, shortfalls: [Int], shop: Shop) -> Cost {
+fn cost_of(lots: [Lot], left: [Amount], steps: [Step], shortfalls: [Int], shop: Shop) -> Cost {
   var carcass_grams = 0, unwanted_grams = 0
-  for at, lot in plan.lots {
-    if lot.origin is not :lot(_) { unwanted_grams += plan.left[at].grams }
+  for at, lot in lots {
+    if lot.origin is not :lot(_) { unwanted_grams += left[at].grams }
   }
 
-  for step in plan.steps {
+  for step in steps {
     match step.purpose {
       :cut(_, loss_grams) => {
         unwanted_grams += loss_grams
-        if shop.carcass_cuts.has(plan.lots[step.lot].meat.cut_id) {
-          carcass_grams += step.amount.grams
-        }
+        if shop.carcass_cuts.has(lots[step.lot].meat.cut_id) { carcass_grams += step.amount.grams }
       }
 
       // The weights that were ordered are the same in any plans whose shortfalls tie, so this

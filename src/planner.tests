@@ -1,7 +1,6 @@
 import random
 import ./cutting { Portion }
 import ./meat { Cut, Unit }
-import ./plan { Step }
 import ./samples {
   bone, pattern, break_lamb, chop, in_cooler, into_chops, into_mince, into_roast, lamb, loin, march,
   mince, order, roast, some_of, trim,
@@ -390,6 +389,6 @@ test "looking ahead never makes a plan worse, wherever it stops" (any_shop: AnyS
 }
 
 fn cost_with(shop: Shop, effort: Int) -> Cost {
-  proposal = propose(shop, effort)
-  cost_of(proposal.plan, proposal.shortfalls.values(), shop)
+  Proposal { plan, shortfalls } = propose(shop, effort)
+  cost_of(plan.lots, plan.left, plan.steps, shortfalls.values(), shop)
 }
