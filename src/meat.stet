@@ -73,6 +73,13 @@ pub fn Amount.split(self, count: Quantity) -> (Amount, Amount) {
   (Amount { grams, pieces: count }, Amount { grams: @grams - grams, pieces: @pieces - count })
 }
 
+// Its lightest piece, since they can differ by the odd gram, or one gram if it's loose.
+pub fn Amount.one_part(self) -> Amount { @split(1).0 }
+
+pub fn Amount.plus(self, more: Amount) -> Amount {
+  Amount { grams: @grams + more.grams, pieces: @pieces + more.pieces }
+}
+
 pub fn Amount.minus(self, part: Amount) -> Amount {
   Amount { grams: @grams - part.grams, pieces: @pieces - part.pieces }
 }

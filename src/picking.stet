@@ -36,7 +36,39 @@ pub fn Picker.cut_through(self, edit sheet: Worksheet, stages: [Stage]) {
 fn Picker.next(self, edit sheet: Worksheet, stages: [Stage]) -> (Size, Amount)? {
   need = try @need(sheet)
   first = try @first_lot(edit sheet, stages)
-  (first, @least_of(sheet, first, stages, need))
+  amount = @least_of(sheet, first, stages, need)
+  weighs_pieces = sheet.baskets[@basket].order.unit == :grams
+    and amount.is_counted()
+    and chains.output_of(stages, amount).is_counted()
+  if weighs_pieces { @among_ties(edit sheet, first, stages, need) } else { (first, amount) }
+}
+
+// Of the lots that tie with `first`, an order by weight gets the lightest piece that finishes it.
+// Until one would, it takes from `first`.
+fn Picker.among_ties(
+  self,
+  edit sheet: Worksheet,
+  first: Size,
+  stages: [Stage],
+  need: Quantity,
+) -> (Size, Amount) {
+  usual = grams_from_one(sheet.left[first], stages)
+  var lightest: (Int, Size)? = none, heaviest_other = 0, looks = 0
+  for at in sheet.tied_with(first) {
+    looks += 1
+    if not can_use(sheet, at, stages) { continue }
+    grams = grams_from_one(sheet.left[at], stages)
+    if grams != usual { heaviest_other = max(heaviest_other, grams) }
+    if grams >= need { lightest = min(lightest else (grams, at), (grams, at)) }
+  }
+
+  sheet.looks += looks
+  if lightest is some((_, at)) { return (at, sheet.left[at].one_part()) }
+  (first, @least_of(sheet, first, stages, need - heaviest_other))
+}
+
+fn grams_from_one(stock: Amount, stages: [Stage]) -> Int {
+  chains.output_of(stages, stock.one_part()).grams
 }
 
 fn Picker.least_of(self, sheet: Worksheet, at: Size, stages: [Stage], need: Quantity) -> Amount {

@@ -188,6 +188,18 @@ test "of two legs with one date, an order gets the lightest that finishes it" {
   expect proposal.fills_everything()
 }
 
+test "the lightest chop that finishes an order may be on another tray" {
+  trays = [in_cooler(1, some_of(chop, 1120, 8)), in_cooler(2, some_of(chop, 800, 8))]
+  expect plan_lamb(trays, [order(1, chop, 500, :grams)]).grams_for(1) == [100, 420]
+  expect plan_lamb(trays, [order(1, chop, 530, :grams)]).grams_for(1) == [560]
+}
+
+test "of two loins with one date, the lightest that gives a big enough roast is cut" {
+  loins = [piece(1, loin, 1680), piece(2, loin, 1400)]
+  proposal = plan_lamb(loins, [order(1, roast, 900, :grams), order(2, roast, 1000, :grams)])
+  expect proposal.grams_for(1) == [900] and proposal.grams_for(2) == [1080]
+}
+
 test "a light leg stays in the cooler when a lamb has to be broken anyway" {
   stock = [piece(1, leg, 2500), piece(2, lamb, 20_000, use_by_day: 10)]
   proposal = plan_lamb(stock, [order(1, leg, 3000, :grams)])

@@ -82,14 +82,20 @@ pub fn Worksheet.to_plan(self) -> Plan {
     if lot.origin is not :step(_) { plan.supply(lot) }
   }
 
+  // An order may come back to a lot, and has one step for all that it takes of it.
+  var handed_over = Map<(Size, Size), Amount>()
   for entry in @entries {
     Step { lot, amount, order, .. } = entry.step
     match entry.pattern {
       some(pattern) => plan.cut(lot, amount, order, pattern.value)
-      none => plan.hand_over(lot, amount, order)
+      none => {
+        edit total = handed_over.get_or_insert((entry.basket, lot), no_meat)
+        total = total.plus(amount)
+      }
     }
   }
 
+  for (basket, lot), total in handed_over { plan.hand_over(lot, total, @baskets[basket].order) }
   plan
 }
 
@@ -111,6 +117,13 @@ pub fn Worksheet.has_come_round(self, at: Size) -> Bool {
 pub fn Worksheet.shelf(self, cut_id: Int, is_in_cooler: Bool, day: Date) -> [Size] {
   shelf = @shelves.get((cut_id, is_in_cooler)) else return []
   shelf[shelf.partition_point(at => @lots[at].meat.use_by < day)..]
+}
+
+// The lots that have the same shelf and date as this one, which is among them.
+pub fn Worksheet.tied_with(self, at: Size) -> [Size] {
+  lot = @lots[at]
+  shelf = @shelf(lot.meat.cut_id, lot.is_in_cooler(), lot.meat.use_by)
+  shelf[..shelf.partition_point(other => @lots[other].meat.use_by == lot.meat.use_by)]
 }
 
 fn Worksheet.set_left(edit self, at: Size, amount: Amount) {
