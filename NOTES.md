@@ -12,7 +12,8 @@
 3. Cutting or grinding never gives meat a later use-by date than its earliest-dated source.
 4. No meat leaves the cooler twice, and none goes missing from the books.
 5. Meat that's past its use-by date is never cut, sold or promised to a customer.
-6. No order is cut for, or left short, while the cooler has its cut to spare.
+6. No order is cut for, or left short, while the cooler has its cut to spare. The only exception is a piece that's left out because the order can do without it.
+7. No order is given a piece that it can do without.
 
 ## Other rules
 - Meat is good through its use-by date. After that it can only be written off, though a job that has already started can be finished.
@@ -21,7 +22,8 @@
 - A finished job, a sale or a write-off can't be undone. A mistaken delivery is written off.
 - A pattern's yield pools its 20 latest finished jobs by weight. The owner's estimate counts as the first job, until 20 real ones push it out. A job may give cuts that the estimate left out.
 - A counted input is expected to give its usual number of pieces whatever it weighs, and a lot's pieces are planned as if they weighed the same.
-- An order by weight for a counted cut is planned in whole pieces, rounded up. Loose meat can't be ordered by the piece.
+- An order by weight for a counted cut gets whole pieces, and at least its weight where there's enough. A piece that it can do without is free for later orders, and nothing is cut just to make one. Loose meat can't be ordered by the piece.
+- Between lots that tie, where one piece would finish an order by weight, it gets the lightest that does. The same goes for the joint or carcass that's cut for it.
 - An order can't be placed for a day that has passed. One that becomes overdue is planned for today.
 - Filling an order closes it, whatever quantity was handed over. For the rest of a part order, place a new one.
 - When meat is short, it goes to the order that's due first, and then to the one that was placed first, even if that only part fills it.

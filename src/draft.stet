@@ -3,6 +3,7 @@
 import ./chains { Chain }
 import ./picking { Picker }
 import ./plan { Lot, Order }
+import ./revising
 import ./worksheet { Worksheet }
 
 // `orders` are in the order that they're served, so their days never go back. `chains` has the ways
@@ -33,6 +34,7 @@ pub fn Draft.advance(edit self, demand: Demand) -> Choice? {
       }
     }
 
+    revising.settle(edit @sheet, @current)
     @current += 1
   }
 
@@ -55,9 +57,7 @@ pub fn Draft.choices(edit self, demand: Demand) -> List<Choice> {
 }
 
 // What each order still lacks, in its own unit.
-pub fn Draft.shortfalls(self) -> List<Int> {
-  @sheet.baskets.map(basket => max(basket.order.quantity - basket.given, 0))
-}
+pub fn Draft.shortfalls(self) -> List<Int> { @sheet.baskets.map(basket => basket.short()) }
 
 // A chain isn't a choice if it could be joined partway, since that would make a loin, say, while
 // there's one on the shelf.

@@ -76,6 +76,19 @@ pub fn Amount.split(self, count: Quantity) -> (Amount, Amount) {
 // Its lightest piece, since they can differ by the odd gram, or one gram if it's loose.
 pub fn Amount.one_part(self) -> Amount { @split(1).0 }
 
+// As many of its pieces as come to no more than `limit` grams, lightest first.
+pub fn Amount.pieces_within(self, limit: Grams) -> Amount {
+  require @is_counted()
+
+  light = @grams / @pieces
+  light_count = min(@pieces - @grams % @pieces, limit / light)
+  heavy_count = min(@grams % @pieces, (limit - light * light_count) / (light + 1))
+  Amount {
+    grams: light * (light_count + heavy_count) + heavy_count,
+    pieces: light_count + heavy_count,
+  }
+}
+
 pub fn Amount.plus(self, more: Amount) -> Amount {
   Amount { grams: @grams + more.grams, pieces: @pieces + more.pieces }
 }

@@ -24,3 +24,12 @@ test "a lot can't give more than it has" {
   expect withdraw(tray, Amount { grams: 2400, pieces: 11 }) fails :not_enough
   expect withdraw(no_meat, Amount { grams: 200, pieces: 1 }) fails :not_enough
 }
+
+test "the pieces within a weight leave none that would fit too" {
+  stock = Amount { grams: each(4..=14), pieces: each(1..=4) }
+  limit = each(0..=15)
+  part = stock.pieces_within(limit)
+  rest = stock.minus(part)
+  expect part.grams <= limit and (part.is_empty() or stock.has(part))
+  expect rest.is_empty() or part.grams + rest.one_part().grams > limit
+}

@@ -1,10 +1,15 @@
 // Which meat an order takes from the shelves, whether to be handed over or to be cut.
+import time { Date }
 import ./chains { Stage }
 import ./meat { Amount, Quantity }
+import ./plan { Step }
 import ./worksheet { Worksheet }
 
 // Fills the basket at this index up to `goal`, in its order's unit.
-pub data Picker { basket: Size, goal: Int }
+pub data Picker { basket: Size, goal: Int, redoing: Redo? = none }
+
+// A step that's being redone, by the entries from this index on.
+pub data Redo { step: Step, first_entry: Size }
 
 // It's none once the basket has enough.
 pub fn Picker.need(self, sheet: Worksheet) -> Quantity? {
@@ -14,6 +19,45 @@ pub fn Picker.need(self, sheet: Worksheet) -> Quantity? {
 // Takes what it can of the meat that's already cut.
 pub fn Picker.serve(self, edit sheet: Worksheet) {
   while @next(edit sheet, []) is some((at, amount)) { sheet.hand_over(at, amount, @basket) }
+  @put_back_spare_pieces(edit sheet)
+}
+
+// The piece that finishes an order by weight can make earlier ones needless. Those whose turn is
+// last go back first, so none that goes back could stand in for a later one that stays.
+fn Picker.put_back_spare_pieces(self, edit sheet: Worksheet) {
+  var spare = sheet.baskets[@basket].entries.filter(at => @has_spare_piece(sheet, at))
+  spare.sort_by(at => turn_of(sheet, sheet.entries[at].step.lot))
+  for at in reverse spare {
+    if not @has_spare_piece(sheet, at) { continue }
+    step = sheet.entries[at].step
+    kept = step.amount.minus(step.amount.pieces_within(@excess(sheet)))
+    sheet.strike(at)
+    if not kept.is_empty() { sheet.hand_over(step.lot, kept, @basket) }
+  }
+}
+
+fn Picker.has_spare_piece(self, sheet: Worksheet, at: Size) -> Bool {
+  entry = sheet.entries[at]
+  not entry.is_struck
+    and entry.step.purpose == :hand_over
+    and entry.step.amount.one_part().grams <= @excess(sheet)
+}
+
+// The grams over the order's weight. Only whole pieces that are ordered by weight can go over.
+fn Picker.excess(self, sheet: Worksheet) -> Int {
+  sheet.baskets[@basket].given - sheet.baskets[@basket].order.quantity
+}
+
+// Serves the order, and cuts what it still needs by `stages`, which it joins as late as it can.
+pub fn Picker.serve_by(self, edit sheet: Worksheet, stages: [Stage]) {
+  @serve(edit sheet)
+  var joined_at = stages.size
+  while joined_at > 0 and @need(sheet) is not none {
+    joined_at -= 1
+    if @first_lot(edit sheet, stages[joined_at..]) is none { continue }
+    @cut_through(edit sheet, stages[joined_at..])
+    joined_at = stages.size
+  }
 }
 
 // Cuts the next lot through `stages`, as far as the order needs. What each stage makes along the
@@ -56,7 +100,7 @@ fn Picker.among_ties(
   var lightest: (Int, Size)? = none, heaviest_other = 0, looks = 0
   for at in sheet.tied_with(first) {
     looks += 1
-    if not can_use(sheet, at, stages) { continue }
+    if not @can_use(sheet, at, stages) { continue }
     grams = grams_from_one(sheet.left[at], stages)
     if grams != usual { heaviest_other = max(heaviest_other, grams) }
     if grams >= need { lightest = min(lightest else (grams, at), (grams, at)) }
@@ -76,17 +120,16 @@ fn Picker.least_of(self, sheet: Worksheet, at: Size, stages: [Stage], need: Quan
   sheet.left[at].split(chains.least_to_take(sheet.left[at], stages, need, unit)).0
 }
 
-// The first lot that would give the order anything if it went through `stages`. What's in the
-// cooler comes before what's yet to be cut, and then the earliest date comes first.
+// The first lot in turn that would give the order anything if it went through `stages`.
 pub fn Picker.first_lot(self, edit sheet: Worksheet, stages: [Stage]) -> Size? {
   order = sheet.baskets[@basket].order
   cut_id = stages.first()?.pattern.cut_id else order.cut_id
   var first: Size? = none, looks = 1
   for is_in_cooler in [true, false] {
     for at in sheet.shelf(cut_id, is_in_cooler, order.day) {
-      if first is not none { break }
+      if first is some(found) and turn_of(sheet, found) <= turn_of(sheet, at) { break }
       looks += 1
-      if can_use(sheet, at, stages) { first = at }
+      if @can_use(sheet, at, stages) { first = at }
     }
   }
 
@@ -94,7 +137,21 @@ pub fn Picker.first_lot(self, edit sheet: Worksheet, stages: [Stage]) -> Size? {
   first
 }
 
-fn can_use(sheet: Worksheet, at: Size, stages: [Stage]) -> Bool {
-  stages.is_empty()
-    or (not chains.output_of(stages, sheet.left[at]).is_empty() and not sheet.has_come_round(at))
+// What's in the cooler comes before what's yet to be cut, and then the earliest date comes first.
+fn turn_of(sheet: Worksheet, at: Size) -> (Bool, Date) {
+  (not sheet.lots[at].is_in_cooler(), sheet.lots[at].meat.use_by)
+}
+
+fn Picker.can_use(self, sheet: Worksheet, at: Size, stages: [Stage]) -> Bool {
+  if stages.is_empty() { return true }
+  if @redoing is some(redo) and not redo.allows(sheet, at) { return false }
+  not chains.output_of(stages, sheet.left[at]).is_empty() and not sheet.has_come_round(at)
+}
+
+// A step is redone from its own lot, those with an earlier turn, and what it makes of them. So
+// meat only ever gives way to earlier meat, and revising comes to an end.
+fn Redo.allows(self, sheet: Worksheet, at: Size) -> Bool {
+  at == @step.lot
+    or turn_of(sheet, at) < turn_of(sheet, @step.lot)
+    or (sheet.lots[at].origin is :step(maker) and maker >= @first_entry)
 }

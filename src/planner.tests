@@ -1,4 +1,5 @@
 import random
+import time { Date }
 import ./cutting { Portion }
 import ./meat { Cut, Unit }
 import ./samples {
@@ -376,13 +377,33 @@ test "no order is cut for or left short while the cooler has its cut to spare" (
     for each in shop.orders {
       is_cut_for = plan.steps.any(step => step.order == each and step.purpose is :cut(_, _))
       if not is_cut_for and proposal.shortfalls[each.id] == 0 { continue }
-      for at, lot in shop.supplies {
-        expect lot.meat.cut_id != each.cut_id
-          or lot.meat.use_by < each.day
-          or plan.left[at].is_empty()
-      }
+      spare = plan.unsold(each.cut_id, each.day, lot => lot.origin is not :step(_))
+      expect spare.is_empty() or plan.can_do_without(each, spare)
     }
   })
+}
+
+// What's left of the lots of one cut that are ready and in date on `day`, and that `counts` picks.
+fn Plan.unsold(self, cut_id: Int, day: Date, counts: fn(Lot) -> Bool) -> List<Amount> {
+  var amounts = List<Amount>()
+  for at, lot in @lots {
+    is_fit = lot.meat.cut_id == cut_id and lot.ready_on <= day <= lot.meat.use_by
+    if is_fit and counts(lot) and not @left[at].is_empty() { amounts.push(@left[at]) }
+  }
+
+  amounts
+}
+
+// Whether an order by weight is filled without the `spare` pieces, and would still need each piece
+// that's cut for it if it had them all.
+fn Plan.can_do_without(self, served: Order, spare: [Amount]) -> Bool {
+  over = @excess(served) + spare.sum(amount => amount.grams)
+  served.unit == :grams
+    and spare.all(amount => amount.is_counted())
+    and @excess(served) >= 0
+    and @hand_overs(served.id).all(step => {
+      @lots[step.lot].origin is not :step(_) or step.least_part() > over
+    })
 }
 
 test "nothing is cut unless some of it is used" (shops: Shops) {

@@ -1,22 +1,36 @@
-// The planner's rough copy of a plan. Nothing here is taken on trust, since `to_plan` writes each
-// step in a plan's books, which check it.
+// The planner's rough copy of a plan, in which a step can be struck out again. Nothing here is
+// taken on trust, since `to_plan` writes each step that stands in a plan's books, which check it.
 import time { Date }
 import ./cutting { Meat }
 import ./meat { Amount, no_meat }
 import ./plan { Lot, Order, Origin, Plan, Step }
 import ./yields { Pattern }
 
-// `given` is in the order's unit.
-pub data Basket { order: Order, given: Int = 0 }
+// `given` is in the order's unit. `entries` has those that were written for it, even if struck out.
+pub data Basket { order: Order, given: Int = 0, entries: List<Size> = [] }
 
-// A step for the basket at this index. One that cuts has a pattern, and the lots that it makes.
-pub data Entry { step: Step, basket: Size, pattern: Frozen<Pattern>? = none, made: List<Size> = [] }
+pub fn Basket.short(self) -> Int { max(@order.quantity - @given, 0) }
+
+// A step for the basket at this index.
+pub data Entry {
+  step: Step,
+  basket: Size,
+  is_struck: Bool = false,
+
+  // One that cuts has a pattern, the lots that it makes, and the entries that have drawn on those.
+  pattern: Frozen<Pattern>? = none,
+  made: List<Size> = [],
+  users: List<Size> = [],
+}
 
 pub type Worksheet {
   // A lot that's made by a step has that entry's index as its origin.
   pub readonly lots: List<Lot> = [],
   pub readonly left: List<Amount> = [],
   pub readonly entries: List<Entry> = [],
+
+  // The entries that have been struck out, in the order that they were.
+  struck: List<Size> = [],
 
   // There's one for each order that the planner has come to.
   pub readonly baskets: List<Basket> = [],
@@ -31,7 +45,11 @@ pub type Worksheet {
 
 pub fn Worksheet.new(supplies: [Lot]) -> Worksheet {
   var sheet = Worksheet {}
-  for lot in supplies { _ = sheet.add_lot(lot) }
+  for lot in supplies {
+    at = sheet.add_lot(lot)
+    sheet.set_left(at, lot.meat.amount)
+  }
+
   sheet
 }
 
@@ -63,40 +81,23 @@ fn Worksheet.add_lot(edit self, lot: Lot) -> Size {
   at = @lots.size
   @lots.push(lot)
   @left.push(no_meat)
-  @set_left(at, lot.meat.amount)
   at
 }
 
 fn Worksheet.add_entry(edit self, take entry: Entry) {
-  step = entry.step
-  @set_left(step.lot, @left[step.lot].minus(step.amount))
-  @baskets[entry.basket].given += step.given()
+  at = @entries.size
+  @baskets[entry.basket].entries.push(at)
+  if @lots[entry.step.lot].origin is :step(maker) { @entries[maker].users.push(at) }
   @entries.push(entry)
+  @apply(at)
 }
 
-pub fn Worksheet.steps(self) -> List<Step> { @entries.map(entry => entry.step) }
-
-pub fn Worksheet.to_plan(self) -> Plan {
-  var plan = Plan.new()
-  for lot in @lots {
-    if lot.origin is not :step(_) { plan.supply(lot) }
-  }
-
-  // An order may come back to a lot, and has one step for all that it takes of it.
-  var handed_over = Map<(Size, Size), Amount>()
-  for entry in @entries {
-    Step { lot, amount, order, .. } = entry.step
-    match entry.pattern {
-      some(pattern) => plan.cut(lot, amount, order, pattern.value)
-      none => {
-        edit total = handed_over.get_or_insert((entry.basket, lot), no_meat)
-        total = total.plus(amount)
-      }
-    }
-  }
-
-  for (basket, lot), total in handed_over { plan.hand_over(lot, total, @baskets[basket].order) }
-  plan
+fn Worksheet.apply(edit self, at: Size) {
+  step = @entries[at].step
+  @entries[at].is_struck = false
+  @baskets[@entries[at].basket].given += step.given()
+  @set_left(step.lot, @left[step.lot].minus(step.amount))
+  for lot in copy @entries[at].made { @set_left(lot, @lots[lot].meat.amount) }
 }
 
 // Whether a lot is planned to be made from its own cut, as the trimmings left by grinding are. Such
@@ -109,6 +110,78 @@ pub fn Worksheet.has_come_round(self, at: Size) -> Bool {
   }
 
   false
+}
+
+// ## Taking steps back
+
+// Puts a step's meat back, and takes away what it made.
+pub fn Worksheet.strike(edit self, at: Size) {
+  require not @entries[at].is_struck and @entries[at].users.all(user => @entries[user].is_struck)
+
+  step = @entries[at].step
+  @entries[at].is_struck = true
+  @baskets[@entries[at].basket].given -= step.given()
+  @set_left(step.lot, @left[step.lot].plus(step.amount))
+  for lot in copy @entries[at].made { @set_left(lot, no_meat) }
+  @struck.push(at)
+}
+
+// An entry, and all that use what comes of it. Each comes after the one that makes its meat.
+pub fn Worksheet.with_dependents(self, at: Size) -> List<Size> {
+  if @entries[at].is_struck { return [] }
+  [at] + @entries[at].users.flat_map(user => @with_dependents(user))
+}
+
+// Keeps the steps that `change` adds and strikes out only if it returns true.
+pub fn Worksheet.attempt(edit self, change: fn(edit Worksheet) -> Bool) -> Bool {
+  (lot_count, entry_count, struck_count) = (@lots.size, @entries.size, @struck.size)
+  if change(edit self) { return true }
+
+  for at in reverse entry_count..@entries.size {
+    if not @entries[at].is_struck { @strike(at) }
+    entry = @entries.remove(at)
+    _ = @baskets[entry.basket].entries.pop()
+    if @lots[entry.step.lot].origin is :step(maker) { _ = @entries[maker].users.pop() }
+  }
+
+  @lots.truncate(lot_count)
+  for at in reverse @struck.split_off(struck_count) {
+    if at < entry_count { @apply(at) }
+  }
+
+  false
+}
+
+// ## The steps that stand
+
+pub fn Worksheet.steps(self) -> List<Step> {
+  @entries.filter_map(entry => if entry.is_struck { none } else { entry.step })
+}
+
+pub fn Worksheet.to_plan(self) -> Plan {
+  var plan = Plan.new(), index_in_plan = Map<Size, Size>()
+  for at, lot in @lots {
+    if lot.origin is :step(_) { continue }
+    index_in_plan[at] = plan.lots.size
+    plan.supply(lot)
+  }
+
+  // An order may come back to a lot, and has one step for all that it takes of it.
+  var handed_over = Map<(Size, Size), Amount>()
+  for entry in @entries {
+    if entry.is_struck { continue }
+    (step, lot) = (entry.step, index_in_plan[entry.step.lot])
+    if entry.pattern is some(pattern) {
+      for offset, made in entry.made { index_in_plan[made] = plan.lots.size + offset }
+      plan.cut(lot, step.amount, step.order, pattern.value)
+    } else {
+      edit total = handed_over.get_or_insert((entry.basket, lot), no_meat)
+      total = total.plus(step.amount)
+    }
+  }
+
+  for (basket, lot), total in handed_over { plan.hand_over(lot, total, @baskets[basket].order) }
+  plan
 }
 
 // ## Shelves
