@@ -510,6 +510,20 @@ test "once a cutter has a loin on the block, no plan offers it for anything else
   })
 }
 
+test "old chops on the block go to tomorrow's order, and the cooler's fresh ones to a later one" {
+  with_shop(() => {
+    (tray, joint) = (stock(chop, 560, 4, "2027-03-07"), stock(loin, 1400, 1, "2027-03-03"))
+    job = created(start_job(add_chops(), [from(joint, 1400, 1)]))
+    for due in ["2027-03-02", "2027-03-06"] { _ = created(order(chop, 4, "pieces", due)) }
+
+    report = plan()
+    expect report.int_at("cutting_list.size") == 0
+    expect report.int_at("orders.0.short") == 0 and report.int_at("orders.1.short") == 0
+    expect report.int_at("orders.0.meat.0.from.job") == job
+    expect report.int_at("orders.1.meat.0.from.lot") == tray
+  })
+}
+
 test "a plan cuts more once real yields turn out lower" {
   with_shop(() => {
     chops = add_chops()

@@ -2,6 +2,7 @@ import random
 import time { Date }
 import ./cutting { Portion }
 import ./meat { Cut, Unit }
+import ./plan { Origin }
 import ./samples {
   bone, pattern, break_lamb, chop, in_cooler, into_chops, into_mince, into_roast, lamb, loin, march,
   mince, order, roast, some_of, trim,
@@ -228,6 +229,82 @@ test "a step cuts one loin of two, if the order can do without the other's roast
 test "old chops that an order needs still go before fresh ones" {
   trays = [in_cooler(1, some_of(chop, 280, 2), 3), in_cooler(2, some_of(chop, 1200, 8), 6)]
   expect plan_lamb(trays, [order(1, chop, 700, :grams)]).grams_for(1) == [280, 450]
+}
+
+const old_lamb = piece(1, lamb, 20_000, use_by_day: 3)
+const fresh_loin = piece(2, loin, 1400, use_by_day: 7)
+
+// Each step that cuts, as its day and where its meat is from.
+fn Proposal.sources(self) -> List<(Date, Origin)> {
+  cuts = @plan.steps.filter(step => step.purpose != :hand_over)
+  cuts.map(step => (step.order.day, @plan.lots[step.lot].origin))
+}
+
+test "an old lamb's loin is chopped before the cooler's fresh one" {
+  proposal = plan_lamb(
+    [old_lamb, fresh_loin],
+    [
+      order(1, leg, 1, :pieces),
+      order(2, chop, 8, :pieces, day: 2),
+      order(3, chop, 8, :pieces, day: 6),
+    ],
+  )
+
+  expect proposal.fills_everything()
+  expect proposal.sources() == [(march(1), :lot(1)), (march(2), :step(0)), (march(6), :lot(2))]
+}
+
+test "old chops on the block go before fresh ones, but on one date the cooler's go first" {
+  tray = in_cooler(1, some_of(chop, 560, 4), use_by_day: 7)
+  orders = [order(1, chop, 4, :pieces, day: 2), order(2, chop, 4, :pieces, day: 6)]
+  for (use_by_day, origins) in [(3, [Origin.job(1), :lot(1)]), (7, [Origin.lot(1), :job(1)])] {
+    on_block = Lot { ..in_cooler(1, some_of(chop, 1120, 8), use_by_day), origin: :job(1) }
+    proposal = plan_lamb([on_block, tray], orders)
+    expect proposal.fills_everything()
+    expect proposal.plan.steps.map(step => proposal.plan.lots[step.lot].origin) == origins
+  }
+}
+
+test "a lamb isn't broken just to get an older loin" {
+  proposal = plan_lamb([old_lamb, fresh_loin], [order(1, chop, 8, :pieces, day: 2)])
+  expect proposal.sources() == [(march(2), :lot(2))]
+}
+
+test "the old loin goes first even if the lamb is broken for a later order that day" {
+  proposal = plan_lamb(
+    [old_lamb, fresh_loin],
+    [
+      order(1, chop, 4, :pieces),
+      order(2, chop, 500, :grams),
+      order(3, leg, 1, :pieces),
+      order(4, chop, 8, :pieces, day: 6),
+    ],
+  )
+
+  expect proposal.fills_everything()
+  expect proposal.sources() == [(march(1), :lot(1)), (march(1), :step(0)), (march(6), :lot(2))]
+}
+
+test "an order that needs a lamb broken uses both of its loins before a fresh one" {
+  orders = [order(1, chop, 16, :pieces), order(2, roast, 1, :pieces, day: 6)]
+  expect plan_lamb([old_lamb, fresh_loin], orders).fills_everything()
+}
+
+const old_loin_and_fresh_chops: List<Lot> = [
+  piece(1, loin, 1400, use_by_day: 3),
+  in_cooler(2, some_of(chop, 600, 4), use_by_day: 7),
+]
+
+test "an order that an old loin is cut for leaves the fresh chops that a later one needs" {
+  later = each(1, 2)
+  orders = [order(1, chop, 10, :pieces), order(2, chop, later, :pieces, day: 6)]
+  proposal = plan_lamb(old_loin_and_fresh_chops, orders)
+  expect proposal.fills_everything() and proposal.plan.left[1].is_empty()
+}
+
+test "an order that's cut for leaves the cooler no chops to spare, even if they're fresher" {
+  proposal = plan_lamb(old_loin_and_fresh_chops, [order(1, chop, 10, :pieces)])
+  expect proposal.grams_for(1) == [600, 840]
 }
 
 // ## Any shop
