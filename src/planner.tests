@@ -483,6 +483,80 @@ fn Plan.can_do_without(self, served: Order, spare: [Amount]) -> Bool {
     })
 }
 
+test "no plan uses fresher meat and leaves older meat unsold that would have done" (shops: Shops) {
+  shops.check_plans((shop, proposal) => {
+    plan = proposal.plan
+    for at, step in plan.steps {
+      used = plan.lots[step.lot]
+      older = plan.unsold(used.meat.cut_id, step.order.day, lot => {
+        goes_before(lot, used) and not plan.would_come_round(lot, at)
+      })
+
+      if older.is_empty() { continue }
+      if step.purpose == :hand_over {
+        instead = older.sum(amount => amount.measured_in(step.order.unit))
+        expect plan.excess(step.order) + instead < step.least_part()
+      } else {
+        expect not older.any(amount => plan.would_do(shop, [at], amount))
+      }
+    }
+  })
+}
+
+fn goes_before(lot: Lot, other: Lot) -> Bool {
+  lot.meat.use_by < other.meat.use_by
+    or (lot.meat.use_by == other.meat.use_by and lot.is_in_cooler() and not other.is_in_cooler())
+}
+
+// The steps that draw on what the step at this index makes.
+fn Plan.users_of(self, at: Size) -> List<Size> {
+  List
+    .filled_by(@steps.size, user => Size(user))
+    .filter(user => @lots[@steps[user].lot].origin == :step(at))
+}
+
+// Whether using `lot` for the step at this index would cut the same meat twice as one cut.
+fn Plan.would_come_round(self, lot: Lot, at: Size) -> Bool {
+  :step(maker) = lot.origin else return false
+  source = @lots[@steps[maker].lot]
+  @steps[at].purpose != :hand_over
+    and (source.meat.cut_id == @lots[@steps[at].lot].meat.cut_id
+      or @would_come_round(source, at)
+      or @users_of(at).any(user => @would_come_round(lot, user)))
+}
+
+// Whether these steps could all draw on `stock` instead, with no order the shorter for it.
+fn Plan.would_do(self, shop: Shop, steps: [Size], stock: Amount) -> Bool {
+  at = steps.first() else return true
+  step = @steps[at]
+  if stock.count() < step.amount.count() { return false }
+
+  (amount, rest) = stock.split(step.amount.count())
+  is_enough = match step.purpose {
+    :hand_over => amount.measured_in(step.order.unit) >= min(step.given(), step.order.quantity)
+    :cut(pattern_id, _) => {
+      used = shop.patterns.first_where(each => each.id == pattern_id) else panic("it's the shop's")
+      used.yield.shares.all(share => {
+        users = @users_of(at).filter(user => @lots[@steps[user].lot].meat.cut_id == share.cut.id)
+        @would_do(shop, users, used.yield.amount_of(share, amount))
+      })
+    }
+  }
+
+  is_enough and @would_do(shop, steps[1..], rest)
+}
+
+test "nothing is cut for an order while what the shop has will do" (shops: Shops) {
+  shops.check_plans((shop, _) => {
+    only = shop.orders.first() else return
+    stock =
+      shop.supplies.filter(lot => lot.meat.cut_id == only.cut_id and lot.meat.use_by >= only.day)
+    if stock.sum(lot => lot.meat.amount.measured_in(only.unit)) >= only.quantity {
+      expect propose(Shop { ..shop, orders: [only] }).cuts().is_empty()
+    }
+  })
+}
+
 test "nothing is cut unless some of it is used" (shops: Shops) {
   shops.check_plans((_, proposal) => {
     plan = proposal.plan
