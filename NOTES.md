@@ -27,7 +27,9 @@
 - An order can't be placed for a day that has passed. One that becomes overdue is planned for today.
 - Filling an order closes it, whatever quantity was handed over. For the rest of a part order, place a new one.
 - When meat is short, it goes to the order that's due first, and then to the one that was placed first, even if that only part fills it.
-- Each step is planned for the day that its order is due, and takes from one lot. Lots in the cooler are used before planned ones, and then the earliest date first.
+- Each step is planned for the day that its order is due, and takes from one lot.
+- Of the meat of one cut that a plan has anyway, in the cooler, from jobs or left by its steps, the earliest use-by date goes first, whether to be handed over or cut. On the same date, a lot in the cooler goes first.
+- Nothing is cut just to get meat with an earlier date. A plan doesn't make more of a cut while what it has will do.
 - A plan counts on the expected outputs of a job that's under way, if it has a pattern.
 - What a plan makes from meat of the same cut, such as the trimmings left by grinding trimmings, isn't cut again in that plan.
 - A plan reserves nothing. Staff may cut or sell any meat that's in date, and the next plan allows for it.

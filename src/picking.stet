@@ -137,9 +137,9 @@ pub fn Picker.first_lot(self, edit sheet: Worksheet, stages: [Stage]) -> Size? {
   first
 }
 
-// What's in the cooler comes before what's yet to be cut, and then the earliest date comes first.
-fn turn_of(sheet: Worksheet, at: Size) -> (Bool, Date) {
-  (not sheet.lots[at].is_in_cooler(), sheet.lots[at].meat.use_by)
+// The earliest date comes first, and on one date, what's in the cooler.
+fn turn_of(sheet: Worksheet, at: Size) -> (Date, Bool) {
+  (sheet.lots[at].meat.use_by, not sheet.lots[at].is_in_cooler())
 }
 
 fn Picker.can_use(self, sheet: Worksheet, at: Size, stages: [Stage]) -> Bool {

@@ -471,16 +471,18 @@ fn Plan.unsold(self, cut_id: Int, day: Date, counts: fn(Lot) -> Bool) -> List<Am
   amounts
 }
 
-// Whether an order by weight is filled without the `spare` pieces, and would still need each piece
-// that's cut for it if it had them all.
+// Whether an order by weight is filled without the `spare` pieces, and would have had to be cut for
+// even with them.
 fn Plan.can_do_without(self, served: Order, spare: [Amount]) -> Bool {
-  over = @excess(served) + spare.sum(amount => amount.grams)
+  had_anyway = @hand_overs(served.id).filter(step => {
+    not (@lots[step.lot].origin is :step(maker) and @steps[maker].order == served)
+  })
+
   served.unit == :grams
     and spare.all(amount => amount.is_counted())
     and @excess(served) >= 0
-    and @hand_overs(served.id).all(step => {
-      @lots[step.lot].origin is not :step(_) or step.least_part() > over
-    })
+    and had_anyway.sum(step => step.amount.grams) + spare.sum(amount => amount.grams)
+      < served.quantity
 }
 
 test "no plan uses fresher meat and leaves older meat unsold that would have done" (shops: Shops) {
