@@ -1,10 +1,7 @@
 # Notes
 
 ## Open questions about the spec
-- **What is "a piece" of trimmings?** Carcasses and cuts are counted, and each piece has one use. Trimmings, bone and ground meat are loose, so one tub may be shared by weight between two patterns, and each gram has one use.
-- **Does a plan bind the cutters?** Here it's a proposal, worked out afresh whenever it's asked for. A piece is committed when a cutter weighs it into a job, and no later plan offers it again.
-- **What comes after "the cooler first"?** Here a plan uses finished cuts, then meat that's already broken, and then whole carcasses. It reports what's still short, and doesn't propose what to buy.
-- **Is any order too small to break a carcass for?** Here filling orders always comes before avoiding surplus, so an order for bones can break one. The spec gives no prices to weigh them by.
+- **Which gives way when rules 6 and 8 clash?** Say that the cooler has 4 fresh chops, and an old loin is cut into 8 for an order of 10. By rule 8 the order gets all the old ones, but then it's cut for while the cooler has 2 to spare. Here rule 6 wins, since it has only the one exception, so 2 old chops are surplus. If a later order needs the fresh ones, it gets them, and both rules hold. To let rule 8 win, remove `cooler_first` from src/revising.stet.
 
 ## Rules that must always hold
 1. A piece of meat is never planned for two conflicting cutting patterns, or for a pattern and a customer.
@@ -14,6 +11,7 @@
 5. Meat that's past its use-by date is never cut, sold or promised to a customer.
 6. No order is cut for, or left short, while the cooler has its cut to spare. The only exception is a piece that's left out because the order can do without it.
 7. No order is given a piece that it can do without.
+8. No plan uses fresher meat and leaves unsold older meat of the same cut, if that was ready, in date, and would have done instead. The cooler's lots still go first where rule 6 needs them used up.
 
 ## Other rules
 - Meat is good through its use-by date. After that it can only be written off, though a job that has already started can be finished.
@@ -29,6 +27,7 @@
 - When meat is short, it goes to the order that's due first, and then to the one that was placed first, even if that only part fills it.
 - Each step is planned for the day that its order is due, and takes from one lot.
 - Of the meat of one cut that a plan has anyway, in the cooler, from jobs or left by its steps, the earliest use-by date goes first, whether to be handed over or cut. On the same date, a lot in the cooler goes first.
+- What a step leaves over is ready for every order of that day, even one that was placed earlier.
 - Nothing is cut just to get meat with an earlier date. A plan doesn't make more of a cut while what it has will do.
 - A plan counts on the expected outputs of a job that's under way, if it has a pattern.
 - What a plan makes from meat of the same cut, such as the trimmings left by grinding trimmings, isn't cut again in that plan.

@@ -34,11 +34,23 @@ pub fn Draft.advance(edit self, demand: Demand) -> Choice? {
       }
     }
 
-    revising.settle(edit @sheet, @current)
-    @current += 1
+    @move_on(demand)
   }
 
   none
+}
+
+// Each order is settled before the next, and each day too, so that what one puts back is there for
+// those that follow.
+fn Draft.move_on(edit self, demand: Demand) {
+  day = demand.orders[@current].day
+  revising.settle(edit @sheet, @current)
+  @current += 1
+  if demand.orders.get(@current)?.day != day {
+    revising.settle(edit @sheet, demand.orders.partition_point(order => order.day < day))
+  }
+
+  if @current == demand.orders.size { revising.finish(edit @sheet) }
 }
 
 pub fn Draft.follow(edit self, demand: Demand, choice: Choice) {

@@ -1,5 +1,4 @@
 // Which meat an order takes from the shelves, whether to be handed over or to be cut.
-import time { Date }
 import ./chains { Stage }
 import ./meat { Amount, Quantity }
 import ./plan { Step }
@@ -26,7 +25,7 @@ pub fn Picker.serve(self, edit sheet: Worksheet) {
 // last go back first, so none that goes back could stand in for a later one that stays.
 fn Picker.put_back_spare_pieces(self, edit sheet: Worksheet) {
   var spare = sheet.baskets[@basket].entries.filter(at => @has_spare_piece(sheet, at))
-  spare.sort_by(at => turn_of(sheet, sheet.entries[at].step.lot))
+  spare.sort_by(at => sheet.turn_of(sheet.entries[at].step.lot, sheet.entries[at].step.order.day))
   for at in reverse spare {
     if not @has_spare_piece(sheet, at) { continue }
     step = sheet.entries[at].step
@@ -69,9 +68,9 @@ pub fn Picker.cut_through(self, edit sheet: Worksheet, stages: [Stage]) {
     @serve(edit sheet)
 
     need = @need(sheet) else return
-    if index + 1 == stages.size { return }
     at = made.first_where(lot => sheet.lots[lot].meat.cut_id == stage.output.cut.id)
       else panic("a lot is only picked if each stage gives something")
+    if sheet.left[at].is_empty() { return }  // It was the order's own cut.
     amount = @least_of(sheet, at, stages[index + 1..], need)
   }
 }
@@ -96,11 +95,12 @@ fn Picker.among_ties(
   stages: [Stage],
   need: Quantity,
 ) -> (Size, Amount) {
+  day = sheet.baskets[@basket].order.day
   usual = grams_from_one(sheet.left[first], stages)
   var lightest: (Int, Size)? = none, heaviest_other = 0, looks = 0
   for at in sheet.tied_with(first) {
     looks += 1
-    if not @can_use(sheet, at, stages) { continue }
+    if sheet.lots[at].ready_on > day or not @can_use(sheet, at, stages) { continue }
     grams = grams_from_one(sheet.left[at], stages)
     if grams != usual { heaviest_other = max(heaviest_other, grams) }
     if grams >= need { lightest = min(lightest else (grams, at), (grams, at)) }
@@ -124,34 +124,22 @@ fn Picker.least_of(self, sheet: Worksheet, at: Size, stages: [Stage], need: Quan
 pub fn Picker.first_lot(self, edit sheet: Worksheet, stages: [Stage]) -> Size? {
   order = sheet.baskets[@basket].order
   cut_id = stages.first()?.pattern.cut_id else order.cut_id
-  var first: Size? = none, looks = 1
-  for is_in_cooler in [true, false] {
-    for at in sheet.shelf(cut_id, is_in_cooler, order.day) {
-      if first is some(found) and turn_of(sheet, found) <= turn_of(sheet, at) { break }
-      looks += 1
-      if @can_use(sheet, at, stages) { first = at }
-    }
-  }
-
-  sheet.looks += looks
-  first
-}
-
-// The earliest date comes first, and on one date, what's in the cooler.
-fn turn_of(sheet: Worksheet, at: Size) -> (Date, Bool) {
-  (sheet.lots[at].meat.use_by, not sheet.lots[at].is_in_cooler())
+  sheet.first_lot(cut_id, order.day, (seen, at) => @can_use(seen, at, stages))
 }
 
 fn Picker.can_use(self, sheet: Worksheet, at: Size, stages: [Stage]) -> Bool {
-  if stages.is_empty() { return true }
-  if @redoing is some(redo) and not redo.allows(sheet, at) { return false }
+  is_to_cut = not stages.is_empty()
+  if @redoing is some(redo) and not redo.allows(sheet, at, is_to_cut) { return false }
+  if not is_to_cut { return true }
   not chains.output_of(stages, sheet.left[at]).is_empty() and not sheet.has_come_round(at)
 }
 
-// A step is redone from its own lot, those with an earlier turn, and what it makes of them. So
-// meat only ever gives way to earlier meat, and revising comes to an end.
-fn Redo.allows(self, sheet: Worksheet, at: Size) -> Bool {
+// A step is redone from its own lot, those with an earlier turn, and what it makes of them. One
+// that cuts may also give way to any meat that needs no cutting. Neither works the other way round,
+// so revising comes to an end.
+fn Redo.allows(self, sheet: Worksheet, at: Size, is_to_cut: Bool) -> Bool {
   at == @step.lot
-    or turn_of(sheet, at) < turn_of(sheet, @step.lot)
+    or sheet.turn_of(at, @step.order.day) < sheet.turn_of(@step.lot, @step.order.day)
     or (sheet.lots[at].origin is :step(maker) and maker >= @first_entry)
+    or (@step.purpose != :hand_over and not is_to_cut)
 }

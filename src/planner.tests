@@ -307,6 +307,61 @@ test "an order that's cut for leaves the cooler no chops to spare, even if they'
   expect proposal.grams_for(1) == [600, 840]
 }
 
+test "bones go oldest first once their order's step is only there for other orders" {
+  stock = [in_cooler(1, some_of(loin, 5600, 4), 5), in_cooler(2, some_of(bone, 990), 6)]
+  orders = [order(1, bone, 1130, :grams), order(2, chop, 24, :pieces), order(3, roast, 1, :pieces)]
+  plan = propose(shop_with(stock, orders, lamb_patterns), effort: 0).plan
+  expect plan.steps.all(step => step.purpose == :hand_over or step.order.id != 1)
+  expect plan.left[1].grams == 990
+}
+
+test "a step can be redone when its meat came round through the ordered cut" {
+  patterns = [
+    pattern(1, some_of(trim, 15), [some_of(lamb, 2, 2), some_of(loin, 12, 3)]),
+    pattern(2, some_of(loin, 5, 1), [some_of(lamb, 2, 2), some_of(loin, 2, 2)]),
+  ]
+
+  tubs = [in_cooler(1, some_of(trim, 1), 1), in_cooler(2, some_of(trim, 19), 2)]
+  orders = [order(1, loin, 2, :pieces), order(2, lamb, 1, :pieces), order(3, lamb, 1, :pieces)]
+  expect propose(shop_with(tubs, orders, patterns), effort: 0).fills_everything()
+}
+
+test "a lamb isn't broken today if in the end only tomorrow's order needs it" {
+  stock = [piece(1, lamb, 20_000, 2), piece(2, loin, 1400, 1), in_cooler(3, some_of(trim, 100))]
+  patterns = [
+    pattern(1, some_of(lamb, 20_000, 1), [some_of(leg, 6000, 2), some_of(trim, 9000)]),
+    pattern(2, some_of(loin, 1400, 1), [some_of(roast, 900, 1), some_of(trim, 400)]),
+  ]
+
+  orders = [order(1, trim, 300, :grams), order(2, roast, 1, :pieces), order(3, leg, 1, :pieces, 2)]
+  expect propose(shop_with(stock, orders, patterns), effort: 0).sources()
+    == [(march(1), :lot(2)), (march(2), :lot(1))]
+}
+
+test "a fresh scrap of bone doesn't get a step redone a gram at a time" {
+  patterns = [pattern(5, some_of(mince, 1516), [some_of(lamb, 1515, 3)]), into_roast, break_lamb]
+
+  tubs = [(mince, 1, 1), (mince, 1_030_626, 2), (bone, 1, 3)].map(
+    ((cut, grams, day)) => in_cooler(day, some_of(cut, grams), day)
+  )
+  expect propose(shop_with(tubs, [order(1, bone, 343_747, :grams)], patterns)).fills_everything()
+}
+
+test "nor does an old scrap that the order can do without" {
+  patterns = [
+    pattern(1, some_of(trim, 1_371_831), [some_of(loin, 402_695, 3), some_of(lamb, 969_135, 3)]),
+    pattern(2, some_of(lamb, 7219, 1), [
+      some_of(loin, 1, 1),
+      some_of(lamb, 6795, 1),
+      some_of(chop, 422, 1),
+    ]),
+    pattern(3, some_of(chop, 4, 1), [some_of(lamb, 1, 1), some_of(trim, 1), some_of(loin, 1, 1)]),
+  ]
+
+  stock = [in_cooler(1, some_of(trim, 531_306), 6), piece(2, loin, 1, 1)]
+  expect propose(shop_with(stock, [order(1, loin, 153_034, :grams)], patterns)).fills_everything()
+}
+
 // ## Any shop
 
 const all_cuts: List<Cut> = [lamb, loin, chop, roast, trim, bone, mince, shoulder]
@@ -453,8 +508,9 @@ test "no order is cut for or left short while the cooler has its cut to spare" (
     plan = proposal.plan
     for each in shop.orders {
       is_cut_for = plan.steps.any(step => step.order == each and step.purpose is :cut(_, _))
-      if not is_cut_for and proposal.shortfalls[each.id] == 0 { continue }
-      spare = plan.unsold(each.cut_id, each.day, lot => lot.origin is not :step(_))
+      is_short = proposal.shortfalls[each.id] > 0
+      if not is_cut_for and not is_short { continue }
+      spare = plan.unsold(each.cut_id, each.day, lot => is_short or lot.is_in_cooler())
       expect spare.is_empty() or plan.can_do_without(each, spare)
     }
   })
@@ -464,24 +520,22 @@ test "no order is cut for or left short while the cooler has its cut to spare" (
 fn Plan.unsold(self, cut_id: Int, day: Date, counts: fn(Lot) -> Bool) -> List<Amount> {
   var amounts = List<Amount>()
   for at, lot in @lots {
-    is_fit = lot.meat.cut_id == cut_id and lot.ready_on <= day <= lot.meat.use_by
-    if is_fit and counts(lot) and not @left[at].is_empty() { amounts.push(@left[at]) }
+    if lot.is_fit(cut_id, day) and counts(lot) and not @left[at].is_empty() {
+      amounts.push(@left[at])
+    }
   }
 
   amounts
 }
 
-// Whether an order by weight is filled without the `spare` pieces, and would have had to be cut for
-// even with them.
+// Whether an order by weight is filled without the `spare` pieces, and the cooler couldn't have
+// filled it even with them.
 fn Plan.can_do_without(self, served: Order, spare: [Amount]) -> Bool {
-  had_anyway = @hand_overs(served.id).filter(step => {
-    not (@lots[step.lot].origin is :step(maker) and @steps[maker].order == served)
-  })
-
+  from_cooler = @hand_overs(served.id).filter(step => @lots[step.lot].is_in_cooler())
   served.unit == :grams
-    and spare.all(amount => amount.is_counted())
+    and @hand_overs(served.id).all(step => step.amount.is_counted())
     and @excess(served) >= 0
-    and had_anyway.sum(step => step.amount.grams) + spare.sum(amount => amount.grams)
+    and from_cooler.sum(step => step.amount.grams) + spare.sum(amount => amount.grams)
       < served.quantity
 }
 
@@ -494,7 +548,7 @@ test "no plan uses fresher meat and leaves older meat unsold that would have don
         goes_before(lot, used) and not plan.would_come_round(lot, at)
       })
 
-      if older.is_empty() { continue }
+      if older.is_empty() or plan.would_be_spare(step) { continue }
       if step.purpose == :hand_over {
         instead = older.sum(amount => amount.measured_in(step.order.unit))
         expect plan.excess(step.order) + instead < step.least_part()
@@ -503,6 +557,28 @@ test "no plan uses fresher meat and leaves older meat unsold that would have don
       }
     }
   })
+}
+
+// Whether a step takes from the cooler, and an order would be cut for with that cut to spare if the
+// other orders put theirs back. The rule against that comes first.
+fn Plan.would_be_spare(self, step: Step) -> Bool {
+  used = @lots[step.lot]
+  used.is_in_cooler() and @steps.any(cut => {
+    Order { cut_id, day, .. } = cut.order
+    if cut.purpose == :hand_over or not used.is_fit(cut_id, day) { return false }
+    put_back = @steps.filter(each => {
+      each.order != cut.order
+        and @lots[each.lot].is_in_cooler()
+        and @lots[each.lot].is_fit(cut_id, day)
+    })
+
+    unsold = @unsold(cut_id, day, lot => lot.is_in_cooler())
+    not @can_do_without(cut.order, unsold + put_back.map(each => each.amount))
+  })
+}
+
+fn Lot.is_fit(self, cut_id: Int, day: Date) -> Bool {
+  @meat.cut_id == cut_id and @ready_on <= day <= @meat.use_by
 }
 
 fn goes_before(lot: Lot, other: Lot) -> Bool {

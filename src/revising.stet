@@ -1,21 +1,84 @@
 // Second thoughts about a draft. Each step is chosen without knowing what the next will make, so
-// this redoes those that turn out to have taken more than they should.
+// this redoes those that turn out to have taken too much, or meat that's too fresh.
+import time { Date }
 import ./chains { Stage }
 import ./picking { Picker, Redo }
+import ./plan { Lot, Order }
 import ./worksheet { Worksheet }
 
 // Revises the baskets from this index on, until none of their steps can be improved.
 pub fn settle(edit sheet: Worksheet, first_basket: Size) {
-  while revise(edit sheet, first_basket) {}
+  var round = 0
+  while revise(edit sheet, first_basket, may_shave: round < max_shaving_rounds) { round += 1 }
+}
+
+// A step that serves an order in two ways can lose a few grams in each round, almost without end.
+// After this many, one that cuts is only redone if it then leaves its lot alone.
+const max_shaving_rounds = 20
+
+// Settles a draft whose orders have all been served. Fresh meat that was put back in the cooler may
+// have found no later order, and no order may be cut for while the cooler has its cut to spare. So
+// on that order's day, the cooler's lots of its cut go first after all.
+pub fn finish(edit sheet: Worksheet) {
+  var undone = Set<(Int, Date)>()
+  loop {
+    sheet.pass_on_steps()
+    var wanted = where_cooler_goes_first(sheet)
+
+    // That's undone if the order is no longer cut for, but only once, so that this loop ends.
+    for each in sheet.cooler_first.difference(wanted) {
+      if undone.has(each) { wanted.add(each) } else { undone.add(each) }
+    }
+
+    if wanted == sheet.cooler_first { return }
+    sheet.cooler_first = wanted
+    settle(edit sheet, 0)
+  }
+}
+
+fn where_cooler_goes_first(sheet: Worksheet) -> Set<(Int, Date)> {
+  var cut_for = Set<Size>(), wanted = Set<(Int, Date)>()
+  for at in sheet.standing_from(0) {
+    if sheet.entries[at].pattern is not none { cut_for.add(sheet.entries[at].basket) }
+  }
+
+  for basket in cut_for {
+    Order { cut_id, day, .. } = sheet.baskets[basket].order
+    if sheet.cooler_first.has((cut_id, day)) or cooler_has_spare(sheet, basket) {
+      wanted.add((cut_id, day))
+    }
+  }
+
+  wanted
+}
+
+// Pieces that an order by weight does without don't count, unless the cooler could fill it.
+fn cooler_has_spare(sheet: Worksheet, basket: Size) -> Bool {
+  order = sheet.baskets[basket].order
+  spare = sheet.shelf(order.cut_id, is_in_cooler: true, day: order.day)
+  first = spare.first() else return false
+  if order.unit == :pieces or not sheet.left[first].is_counted() { return true }
+
+  from_cooler = sheet.baskets[basket].entries.sum(at => {
+    entry = sheet.entries[at]
+    if not entry.is_struck and sheet.lots[entry.step.lot].is_in_cooler() {
+      entry.step.given()
+    } else {
+      0
+    }
+  })
+
+  from_cooler + spare.sum(at => sheet.left[at].grams) >= order.quantity
 }
 
 // Returns whether anything changed.
-fn revise(edit sheet: Worksheet, first_basket: Size) -> Bool {
+fn revise(edit sheet: Worksheet, first_basket: Size, may_shave: Bool) -> Bool {
   var has_changed = false
   for basket in first_basket..sheet.baskets.size {
+    if top_up(edit sheet, basket) { has_changed = true }
     for index in 0..sheet.baskets[basket].entries.size {
       at = sheet.baskets[basket].entries[index]
-      if is_doubtful(sheet, at) and sheet.attempt(trial => redo(edit trial, at)) {
+      if is_doubtful(edit sheet, at) and sheet.attempt(trial => redo(edit trial, at, may_shave)) {
         has_changed = true
       }
     }
@@ -24,40 +87,75 @@ fn revise(edit sheet: Worksheet, first_basket: Size) -> Bool {
   has_changed
 }
 
-// Whether some of what a step makes has been put back.
-fn is_doubtful(sheet: Worksheet, at: Size) -> Bool {
-  entry = sheet.entries[at]
-  not entry.is_struck and entry.users.any(user => sheet.entries[user].is_struck)
+// Gives a short order any of its cut that has come free since its turn, and returns whether it did.
+fn top_up(edit sheet: Worksheet, basket: Size) -> Bool {
+  short = sheet.baskets[basket].short()
+  if short > 0 {
+    Picker { basket, goal: sheet.baskets[basket].order.quantity }.serve(edit sheet)
+  }
+
+  sheet.baskets[basket].short() < short
+}
+
+// Whether some of what a step makes has been put back, or there's meat with an earlier turn than
+// what it takes.
+fn is_doubtful(edit sheet: Worksheet, at: Size) -> Bool {
+  if sheet.entries[at].is_struck { return false }
+  if sheet.entries[at].users.any(user => sheet.entries[user].is_struck) { return true }
+
+  (lot, day) = (sheet.entries[at].step.lot, sheet.entries[at].step.order.day)
+  first = sheet.first_lot(sheet.lots[lot].meat.cut_id, day, (_, _) => true) else return false
+  sheet.turn_of(first, day) < sheet.turn_of(lot, day)
+    and (sheet.lots[first].is_in_cooler() or not has_to_be_used_up(sheet, sheet.lots[lot]))
+}
+
+// Whether the lot goes first on some day. If another day put it back, the two would only trade
+// meat.
+fn has_to_be_used_up(sheet: Worksheet, lot: Lot) -> Bool {
+  lot.is_in_cooler()
+    and sheet.cooler_first.any(
+      ((cut_id, day)) => cut_id == lot.meat.cut_id and day <= lot.meat.use_by
+    )
 }
 
 // Strikes out a step and all that depends on it, and serves those orders again by the same
-// patterns. Returns whether that took less of the step's lot, with no order the shorter for it.
-fn redo(edit sheet: Worksheet, at: Size) -> Bool {
+// patterns. Returns whether less of the step's lot is taken that day, with no order the shorter.
+fn redo(edit sheet: Worksheet, at: Size, may_shave: Bool) -> Bool {
   step = sheet.entries[at].step
   redoing = Redo { step, first_entry: sheet.entries.size }
   family = sheet.with_dependents(at)
-  hand_overs = family
-    .filter(each => sheet.entries[each].pattern is none)
-    .sorted_by(each => (sheet.entries[each].basket, each))
-  shortfalls = hand_overs.map(each => sheet.baskets[sheet.entries[each].basket].short())
+  replays = replays_of(sheet, family, redoing)
   for each in reverse family { sheet.strike(each) }
+  for (picker, stages) in replays { picker.serve_by(edit sheet, stages) }
 
-  for each in hand_overs {
-    basket = sheet.entries[each].basket
-    lost = min(sheet.entries[each].step.given(), sheet.baskets[basket].short())
-    picker = Picker { basket, goal: sheet.baskets[basket].given + lost, redoing }
-    picker.serve_by(edit sheet, stages_between(sheet, at, each))
+  taken = sheet.standing_from(redoing.first_entry)
+    .map(each => sheet.entries[each].step)
+    .filter(each => each.lot == step.lot and each.order.day == step.order.day)
+    .sum(each => each.amount.count())
+  is_less =
+    taken == 0 or (taken < step.amount.count() and (may_shave or step.purpose == :hand_over))
+  is_less and replays.all(((picker, _)) => picker.need(sheet) is none)
+}
+
+// How to make up for each hand-over that depends on the first of `family`, in the orders' turn.
+// Each only has to give what the order's later ones don't, and nothing over its quantity.
+fn replays_of(sheet: Worksheet, family: [Size], redoing: Redo) -> List<(Picker, List<Stage>)> {
+  hand_overs = family
+    .filter(at => sheet.entries[at].pattern is none)
+    .sorted_by(at => (sheet.entries[at].basket, at))
+  var replays = List<(Picker, List<Stage>)>(), goals = Map<Size, Int>()
+  for at in reverse hand_overs {
+    basket = sheet.entries[at].basket
+    edit goal = goals.get_or_insert(
+      basket,
+      min(sheet.baskets[basket].given, sheet.baskets[basket].order.quantity),
+    )
+    replays.push((Picker { basket, goal, redoing }, stages_between(sheet, family[0], at)))
+    goal -= sheet.entries[at].step.given()
   }
 
-  taken = sheet.entries[redoing.first_entry..].sum(entry => {
-    if entry.step.lot == step.lot and not entry.is_struck { entry.step.amount.count() } else { 0 }
-  })
-
-  for index, each in hand_overs {
-    if sheet.baskets[sheet.entries[each].basket].short() > shortfalls[index] { return false }
-  }
-
-  taken < step.amount.count()
+  replays.reverse()
+  replays
 }
 
 // How the meat that the entry at `last` takes was made from what the one at `first` takes.

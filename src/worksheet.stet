@@ -39,6 +39,9 @@ pub type Worksheet {
   // cooler, and another for what's expected.
   shelves: Map<(Int, Bool), List<Size>> = Map(),
 
+  // The cuts whose lots in the cooler have the first turn on a day, however fresh they are.
+  pub cooler_first: Set<(Int, Date)> = Set(),
+
   // How many times a shelf or a lot has been looked at, as a measure of the time that it took.
   pub looks: Int = 0,
 }
@@ -154,9 +157,29 @@ pub fn Worksheet.attempt(edit self, change: fn(edit Worksheet) -> Bool) -> Bool 
 
 // ## The steps that stand
 
-pub fn Worksheet.steps(self) -> List<Step> {
-  @entries.filter_map(entry => if entry.is_struck { none } else { entry.step })
+pub fn Worksheet.standing_from(self, first: Size) -> List<Size> {
+  var standing = List<Size>()
+  for at in first..@entries.size {
+    if not @entries[at].is_struck { standing.push(at) }
+  }
+
+  standing
 }
+
+// If an order has put back all that was cut for it, the step passes to one that uses it that day.
+pub fn Worksheet.pass_on_steps(edit self) {
+  for at in reverse 0..@entries.size {
+    users = @entries[at].users.filter(user => not @entries[user].is_struck)
+    if users.any(user => @entries[user].basket == @entries[at].basket) { continue }
+    heir = users.map(user => @entries[user].basket).min() else continue
+    if @baskets[heir].order.day == @entries[at].step.order.day {
+      @entries[at].basket = heir
+      @entries[at].step.order = @baskets[heir].order
+    }
+  }
+}
+
+pub fn Worksheet.steps(self) -> List<Step> { @standing_from(0).map(at => @entries[at].step) }
 
 pub fn Worksheet.to_plan(self) -> Plan {
   var plan = Plan.new(), index_in_plan = Map<Size, Size>()
@@ -168,8 +191,8 @@ pub fn Worksheet.to_plan(self) -> Plan {
 
   // An order may come back to a lot, and has one step for all that it takes of it.
   var handed_over = Map<(Size, Size), Amount>()
-  for entry in @entries {
-    if entry.is_struck { continue }
+  for at in @standing_from(0).sorted_by(each => @entries[each].step.order.day) {
+    entry = @entries[at]
     (step, lot) = (entry.step, index_in_plan[entry.step.lot])
     if entry.pattern is some(pattern) {
       for offset, made in entry.made { index_in_plan[made] = plan.lots.size + offset }
@@ -185,6 +208,33 @@ pub fn Worksheet.to_plan(self) -> Plan {
 }
 
 // ## Shelves
+
+// Meat is used in this order: the earliest date first, and on one date, what's in the cooler.
+pub fn Worksheet.turn_of(self, at: Size, day: Date) -> (Bool, Date, Bool) {
+  lot = @lots[at]
+  is_put_first = lot.is_in_cooler() and @cooler_first.has((lot.meat.cut_id, day))
+  (not is_put_first, lot.meat.use_by, not lot.is_in_cooler())
+}
+
+// The first lot in turn that's ready and in date on `day`, and that `suits`.
+pub fn Worksheet.first_lot(
+  edit self,
+  cut_id: Int,
+  day: Date,
+  suits: fn(Worksheet, Size) -> Bool,
+) -> Size? {
+  var first: Size? = none, looks = 1
+  for is_in_cooler in [true, false] {
+    for at in @shelf(cut_id, is_in_cooler, day) {
+      if first is some(found) and @turn_of(found, day) <= @turn_of(at, day) { break }
+      looks += 1
+      if @lots[at].ready_on <= day and suits(self, at) { first = at }
+    }
+  }
+
+  @looks += looks
+  first
+}
 
 // The lots on one shelf that are still in date on `day`.
 pub fn Worksheet.shelf(self, cut_id: Int, is_in_cooler: Bool, day: Date) -> [Size] {
