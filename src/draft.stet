@@ -49,8 +49,16 @@ fn Draft.move_on(edit self, demand: Demand) {
   if demand.orders.get(@current)?.day != day {
     revising.settle(edit @sheet, demand.orders.partition_point(order => order.day < day))
   }
+}
 
-  if @current == demand.orders.size { revising.finish(edit @sheet) }
+// Serves the orders that remain, in the likeliest way.
+pub fn Draft.serve_rest(edit self, demand: Demand) {
+  while @advance(demand) is some(choice) { @follow(demand, choice) }
+}
+
+pub fn Draft.finish(edit self, demand: Demand) {
+  @serve_rest(demand)
+  revising.finish(edit @sheet)
 }
 
 pub fn Draft.follow(edit self, demand: Demand, choice: Choice) {

@@ -24,6 +24,8 @@ pub fn Picker.serve(self, edit sheet: Worksheet) {
 // The piece that finishes an order by weight can make earlier ones needless. Those whose turn is
 // last go back first, so none that goes back could stand in for a later one that stays.
 fn Picker.put_back_spare_pieces(self, edit sheet: Worksheet) {
+  if @excess(sheet) <= 0 { return }
+
   var spare = sheet.baskets[@basket].entries.filter(at => @has_spare_piece(sheet, at))
   spare.sort_by(at => sheet.turn_of(sheet.entries[at].step.lot, sheet.entries[at].step.order.day))
   for at in reverse spare {
@@ -124,7 +126,7 @@ fn Picker.least_of(self, sheet: Worksheet, at: Size, stages: [Stage], need: Quan
 pub fn Picker.first_lot(self, edit sheet: Worksheet, stages: [Stage]) -> Size? {
   order = sheet.baskets[@basket].order
   cut_id = stages.first()?.pattern.cut_id else order.cut_id
-  sheet.first_lot(cut_id, order.day, (seen, at) => @can_use(seen, at, stages))
+  sheet.first_lot(cut_id, order.day, none, (seen, at) => @can_use(seen, at, stages))
 }
 
 fn Picker.can_use(self, sheet: Worksheet, at: Size, stages: [Stage]) -> Bool {

@@ -30,6 +30,7 @@ pub fn propose(shop: Shop, effort: Int = usual_effort) -> Proposal {
 
   demand = demand_of(shop)
   var draft = Draft.new(shop.supplies), effort_left = effort
+  var plain: Draft? = none  // The draft as it was before its first unlikely choice.
   while draft.advance(demand) is some(likeliest) {
     choices = if effort_left > 0 { draft.choices(demand) } else { List<Choice>() }
     best = if choices.size > 1 {
@@ -38,7 +39,15 @@ pub fn propose(shop: Shop, effort: Int = usual_effort) -> Proposal {
       likeliest
     }
 
+    if best != likeliest and plain is none { plain = copy draft }
     draft.follow(demand, best)
+  }
+
+  // Finishing is too slow to do for each trial, and it can change which draft is better.
+  draft.finish(demand)
+  if edit plain is some(other) {
+    other.finish(demand)
+    if cost_of_draft(other, shop) < cost_of_draft(draft, shop) { draft = other }
   }
 
   var shortfalls = Map<Int, Int>()
@@ -59,7 +68,7 @@ fn best_of(
 
     var trial = copy draft
     trial.follow(demand, choice)
-    while trial.advance(demand) is some(next) { trial.follow(demand, next) }
+    trial.serve_rest(demand)
     sheet = trial.sheet
     effort_left -= sheet.looks
       - draft.sheet.looks
@@ -67,7 +76,7 @@ fn best_of(
       + demand.orders.size
       + effort_per_step * (sheet.entries.size - draft.sheet.entries.size)
 
-    cost = cost_of(sheet.lots, sheet.left, sheet.steps(), trial.shortfalls(), shop)
+    cost = cost_of_draft(trial, shop)
     if least is some(so_far) and so_far <= cost { continue }
     best = choice
     least = cost
@@ -92,6 +101,10 @@ data Cost {
 }
 
 Cost is Ordered
+
+fn cost_of_draft(draft: Draft, shop: Shop) -> Cost {
+  cost_of(draft.sheet.lots, draft.sheet.left, draft.sheet.steps(), draft.shortfalls(), shop)
+}
 
 fn cost_of(lots: [Lot], left: [Amount], steps: [Step], shortfalls: [Int], shop: Shop) -> Cost {
   var carcass_grams = 0, unwanted_grams = 0

@@ -104,9 +104,9 @@ fn is_doubtful(edit sheet: Worksheet, at: Size) -> Bool {
   if sheet.entries[at].users.any(user => sheet.entries[user].is_struck) { return true }
 
   (lot, day) = (sheet.entries[at].step.lot, sheet.entries[at].step.order.day)
-  first = sheet.first_lot(sheet.lots[lot].meat.cut_id, day, (_, _) => true) else return false
-  sheet.turn_of(first, day) < sheet.turn_of(lot, day)
-    and (sheet.lots[first].is_in_cooler() or not has_to_be_used_up(sheet, sheet.lots[lot]))
+  turn = sheet.turn_of(lot, day)
+  first = sheet.first_lot(sheet.lots[lot].meat.cut_id, day, turn, (_, _) => true) else return false
+  sheet.lots[first].is_in_cooler() or not has_to_be_used_up(sheet, sheet.lots[lot])
 }
 
 // Whether the lot goes first on some day. If another day put it back, the two would only trade

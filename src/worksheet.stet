@@ -35,9 +35,9 @@ pub type Worksheet {
   // There's one for each order that the planner has come to.
   pub readonly baskets: List<Basket> = [],
 
-  // The lots that have meat left, earliest date first. Each cut has one shelf for what's in the
-  // cooler, and another for what's expected.
-  shelves: Map<(Int, Bool), List<Size>> = Map(),
+  // The lots that have meat left, earliest date first. Each cut has one shelf for what's expected,
+  // and a second for what's in the cooler.
+  shelves: Map<Int, [List<Size>; 2]> = Map(),
 
   // The cuts whose lots in the cooler have the first turn on a day, however fresh they are.
   pub cooler_first: Set<(Int, Date)> = Set(),
@@ -210,25 +210,41 @@ pub fn Worksheet.to_plan(self) -> Plan {
 // ## Shelves
 
 // Meat is used in this order: the earliest date first, and on one date, what's in the cooler.
-pub fn Worksheet.turn_of(self, at: Size, day: Date) -> (Bool, Date, Bool) {
-  lot = @lots[at]
-  is_put_first = lot.is_in_cooler() and @cooler_first.has((lot.meat.cut_id, day))
-  (not is_put_first, lot.meat.use_by, not lot.is_in_cooler())
+pub data Turn { goes_by_date: Bool, use_by: Date, is_expected: Bool }
+pub Turn is Ordered
+
+fn Turn.of(lot: Lot, is_cooler_first: Bool) -> Turn {
+  is_expected = not lot.is_in_cooler()
+  Turn { goes_by_date: is_expected or not is_cooler_first, use_by: lot.meat.use_by, is_expected }
 }
 
-// The first lot in turn that's ready and in date on `day`, and that `suits`.
+pub fn Worksheet.turn_of(self, at: Size, day: Date) -> Turn {
+  lot = @lots[at]
+  Turn.of(lot, lot.is_in_cooler() and @cooler_first.has((lot.meat.cut_id, day)))
+}
+
+// The first lot in turn that's ready and in date on `day`, and that `suits`. If there's a turn that
+// it has to come `before`, no others are looked at.
 pub fn Worksheet.first_lot(
   edit self,
   cut_id: Int,
   day: Date,
+  before: Turn?,
   suits: fn(Worksheet, Size) -> Bool,
 ) -> Size? {
-  var first: Size? = none, looks = 1
-  for is_in_cooler in [true, false] {
-    for at in @shelf(cut_id, is_in_cooler, day) {
-      if first is some(found) and @turn_of(found, day) <= @turn_of(at, day) { break }
+  @looks += looks_per_search
+  shelves = try @shelves.get(cut_id)
+  is_cooler_first = @cooler_first.has((cut_id, day))
+  var first: Size? = none, to_beat = before, looks = 0
+  for shelf in shelves {
+    for at in @in_date(shelf, day) {
+      turn = Turn.of(@lots[at], is_cooler_first)
+      if to_beat is some(best) and best <= turn { break }
       looks += 1
-      if @lots[at].ready_on <= day and suits(self, at) { first = at }
+      if @lots[at].ready_on <= day and suits(self, at) {
+        first = at
+        to_beat = turn
+      }
     }
   }
 
@@ -236,9 +252,16 @@ pub fn Worksheet.first_lot(
   first
 }
 
+// About how many looks it takes to find a day's place on a cut's shelves.
+const looks_per_search = 8
+
 // The lots on one shelf that are still in date on `day`.
 pub fn Worksheet.shelf(self, cut_id: Int, is_in_cooler: Bool, day: Date) -> [Size] {
-  shelf = @shelves.get((cut_id, is_in_cooler)) else return []
+  shelves = @shelves.get(cut_id) else return []
+  @in_date(shelves[Int(is_in_cooler)], day)
+}
+
+fn Worksheet.in_date(self, shelf: [Size], day: Date) -> [Size] {
   shelf[shelf.partition_point(at => @lots[at].meat.use_by < day)..]
 }
 
@@ -254,7 +277,7 @@ fn Worksheet.set_left(edit self, at: Size, amount: Amount) {
   if was_empty == amount.is_empty() { return }
 
   lot = @lots[at]
-  edit shelf = @shelves.get_or_insert((lot.meat.cut_id, lot.is_in_cooler()), [])
+  edit shelf = @shelves.get_or_insert(lot.meat.cut_id, [[], []])[Int(lot.is_in_cooler())]
   place = shelf.partition_point(other => (@lots[other].meat.use_by, other) < (lot.meat.use_by, at))
   if was_empty { shelf.insert(place, at) } else { _ = shelf.remove(place) }
 }
