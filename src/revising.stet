@@ -16,6 +16,102 @@ pub fn settle(edit sheet: Worksheet, first_basket: Size) {
 // After this many, one that cuts is only redone if it then leaves its lot alone.
 const max_shaving_rounds = 20
 
+// Returns whether anything changed.
+fn revise(edit sheet: Worksheet, first_basket: Size, may_shave: Bool) -> Bool {
+  var has_changed = false
+  for basket in first_basket..sheet.baskets.size {
+    if top_up(edit sheet, basket) { has_changed = true }
+    for index in 0..sheet.baskets[basket].entries.size {
+      at = sheet.baskets[basket].entries[index]
+      if is_doubtful(edit sheet, at) and sheet.attempt(trial => redo(edit trial, at, may_shave)) {
+        has_changed = true
+      }
+    }
+  }
+
+  has_changed
+}
+
+// Gives a short order any of its cut that has come free since its turn, and returns whether it did.
+fn top_up(edit sheet: Worksheet, basket: Size) -> Bool {
+  short = sheet.baskets[basket].short()
+  if short > 0 {
+    Picker { basket, goal: sheet.baskets[basket].order.quantity }.serve(edit sheet)
+  }
+
+  sheet.baskets[basket].short() < short
+}
+
+// Whether some of what a step makes has been put back, or there's meat with an earlier turn than
+// what it takes.
+fn is_doubtful(edit sheet: Worksheet, at: Size) -> Bool {
+  if sheet.entries[at].is_struck { return false }
+  if sheet.entries[at].users.any(user => sheet.entries[user].is_struck) { return true }
+
+  (lot, day) = (sheet.entries[at].step.lot, sheet.entries[at].step.order.day)
+  turn = sheet.turn_of(lot, day)
+  first = sheet.first_lot(sheet.lots[lot].meat.cut_id, day, turn, (_, _) => true) else return false
+  sheet.lots[first].is_in_cooler() or not has_to_be_used_up(sheet, sheet.lots[lot])
+}
+
+// Strikes out a step and all that depends on it, and serves those orders again by the same
+// patterns. Returns whether less of the step's lot is taken that day, with no order the shorter.
+fn redo(edit sheet: Worksheet, at: Size, may_shave: Bool) -> Bool {
+  step = sheet.entries[at].step
+  redoing = Redo { step, first_entry: sheet.entries.size }
+  family = sheet.with_dependents(at)
+  replays = replays_of(sheet, family, redoing)
+  for each in reverse family { sheet.strike(each) }
+  for (picker, stages) in replays { picker.serve_by(edit sheet, stages) }
+
+  taken = sheet.standing_from(redoing.first_entry)
+    .map(each => sheet.entries[each].step)
+    .filter(each => each.lot == step.lot and each.order.day == step.order.day)
+    .sum(each => each.amount.count())
+  is_less =
+    taken == 0 or (taken < step.amount.count() and (may_shave or step.purpose == :hand_over))
+  is_less and replays.all(((picker, _)) => picker.need(sheet) is none)
+}
+
+// How to make up for each hand-over that depends on the first of `family`, in the orders' turn.
+// Each only has to give what the order's later ones don't, and nothing over its quantity.
+fn replays_of(sheet: Worksheet, family: [Size], redoing: Redo) -> List<(Picker, List<Stage>)> {
+  hand_overs = family
+    .filter(at => sheet.entries[at].pattern is none)
+    .sorted_by(at => (sheet.entries[at].basket, at))
+  var replays = List<(Picker, List<Stage>)>(), goals = Map<Size, Int>()
+  for at in reverse hand_overs {
+    basket = sheet.entries[at].basket
+    edit goal = goals.get_or_insert(
+      basket,
+      min(sheet.baskets[basket].given, sheet.baskets[basket].order.quantity),
+    )
+    replays.push((Picker { basket, goal, redoing }, stages_between(sheet, family[0], at)))
+    goal -= sheet.entries[at].step.given()
+  }
+
+  replays.reverse()
+  replays
+}
+
+// How the meat that the entry at `last` takes was made from what the one at `first` takes.
+fn stages_between(sheet: Worksheet, first: Size, last: Size) -> List<Stage> {
+  var stages = List<Stage>(), at = last
+  while at != first {
+    lot = sheet.lots[sheet.entries[at].step.lot]
+    :step(maker) = lot.origin else panic("one step depends on the other")
+    pattern = sheet.entries[maker].pattern else panic("only cutting makes a lot")
+    output = pattern.yield.shares.first_where(share => share.cut.id == lot.meat.cut_id)
+      else panic("a pattern only makes its own outputs")
+    stages.insert(0, Stage { pattern, output })
+    at = maker
+  }
+
+  stages
+}
+
+// ## Using up the cooler
+
 // Settles a draft whose orders have all been served. Fresh meat that was put back in the cooler may
 // have found no later order, and no order may be cut for while the cooler has its cut to spare. So
 // on that order's day, the cooler's lots of its cut go first after all.
@@ -71,101 +167,11 @@ fn cooler_has_spare(sheet: Worksheet, basket: Size) -> Bool {
   from_cooler + spare.sum(at => sheet.left[at].grams) >= order.quantity
 }
 
-// Returns whether anything changed.
-fn revise(edit sheet: Worksheet, first_basket: Size, may_shave: Bool) -> Bool {
-  var has_changed = false
-  for basket in first_basket..sheet.baskets.size {
-    if top_up(edit sheet, basket) { has_changed = true }
-    for index in 0..sheet.baskets[basket].entries.size {
-      at = sheet.baskets[basket].entries[index]
-      if is_doubtful(edit sheet, at) and sheet.attempt(trial => redo(edit trial, at, may_shave)) {
-        has_changed = true
-      }
-    }
-  }
-
-  has_changed
-}
-
-// Gives a short order any of its cut that has come free since its turn, and returns whether it did.
-fn top_up(edit sheet: Worksheet, basket: Size) -> Bool {
-  short = sheet.baskets[basket].short()
-  if short > 0 {
-    Picker { basket, goal: sheet.baskets[basket].order.quantity }.serve(edit sheet)
-  }
-
-  sheet.baskets[basket].short() < short
-}
-
-// Whether some of what a step makes has been put back, or there's meat with an earlier turn than
-// what it takes.
-fn is_doubtful(edit sheet: Worksheet, at: Size) -> Bool {
-  if sheet.entries[at].is_struck { return false }
-  if sheet.entries[at].users.any(user => sheet.entries[user].is_struck) { return true }
-
-  (lot, day) = (sheet.entries[at].step.lot, sheet.entries[at].step.order.day)
-  turn = sheet.turn_of(lot, day)
-  first = sheet.first_lot(sheet.lots[lot].meat.cut_id, day, turn, (_, _) => true) else return false
-  sheet.lots[first].is_in_cooler() or not has_to_be_used_up(sheet, sheet.lots[lot])
-}
-
-// Whether the lot goes first on some day. If another day put it back, the two would only trade
-// meat.
+// Whether the lot goes first on some day. If another day's order put some back, that day's would
+// take it and free older meat, and so on until they had traded it all.
 fn has_to_be_used_up(sheet: Worksheet, lot: Lot) -> Bool {
   lot.is_in_cooler()
     and sheet.cooler_first.any(
       ((cut_id, day)) => cut_id == lot.meat.cut_id and day <= lot.meat.use_by
     )
-}
-
-// Strikes out a step and all that depends on it, and serves those orders again by the same
-// patterns. Returns whether less of the step's lot is taken that day, with no order the shorter.
-fn redo(edit sheet: Worksheet, at: Size, may_shave: Bool) -> Bool {
-  step = sheet.entries[at].step
-  redoing = Redo { step, first_entry: sheet.entries.size }
-  family = sheet.with_dependents(at)
-  replays = replays_of(sheet, family, redoing)
-  for each in reverse family { sheet.strike(each) }
-  for (picker, stages) in replays { picker.serve_by(edit sheet, stages) }
-
-  taken = sheet.standing_from(redoing.first_entry)
-    .map(each => sheet.entries[each].step)
-    .filter(each => each.lot == step.lot and each.order.day == step.order.day)
-    .sum(each => each.amount.count())
-  is_less =
-    taken == 0 or (taken < step.amount.count() and (may_shave or step.purpose == :hand_over))
-  is_less and replays.all(((picker, _)) => picker.need(sheet) is none)
-}
-
-// How to make up for each hand-over that depends on the first of `family`, in the orders' turn.
-// Each only has to give what the order's later ones don't, and nothing over its quantity.
-fn replays_of(sheet: Worksheet, family: [Size], redoing: Redo) -> List<(Picker, List<Stage>)> {
-  hand_overs = family
-    .filter(at => sheet.entries[at].pattern is none)
-    .sorted_by(at => (sheet.entries[at].basket, at))
-  var replays = List<(Picker, List<Stage>)>(), goals = Map<Size, Int>()
-  for at in reverse hand_overs {
-    basket = sheet.entries[at].basket
-    edit goal = goals.get_or_insert(
-      basket,
-      min(sheet.baskets[basket].given, sheet.baskets[basket].order.quantity),
-    )
-    replays.push((Picker { basket, goal, redoing }, stages_between(sheet, family[0], at)))
-    goal -= sheet.entries[at].step.given()
-  }
-
-  replays.reverse()
-  replays
-}
-
-// How the meat that the entry at `last` takes was made from what the one at `first` takes.
-fn stages_between(sheet: Worksheet, first: Size, last: Size) -> List<Stage> {
-  if first == last { return [] }
-
-  lot = sheet.lots[sheet.entries[last].step.lot]
-  :step(maker) = lot.origin else panic("one step depends on the other")
-  pattern = sheet.entries[maker].pattern else panic("only cutting makes a lot")
-  output = pattern.yield.shares.first_where(share => share.cut.id == lot.meat.cut_id)
-    else panic("a pattern only makes its own outputs")
-  stages_between(sheet, first, maker) + [Stage { pattern, output }]
 }

@@ -131,8 +131,17 @@ pub fn Worksheet.strike(edit self, at: Size) {
 
 // An entry, and all that use what comes of it. Each comes after the one that makes its meat.
 pub fn Worksheet.with_dependents(self, at: Size) -> List<Size> {
-  if @entries[at].is_struck { return [] }
-  [at] + @entries[at].users.flat_map(user => @with_dependents(user))
+  var family: List<Size> = [at], done = 0
+  while family.get(done) is some(maker) {
+    family += @standing_users(maker)
+    done += 1
+  }
+
+  family
+}
+
+fn Worksheet.standing_users(self, at: Size) -> List<Size> {
+  @entries[at].users.filter(user => not @entries[user].is_struck)
 }
 
 // Keeps the steps that `change` adds and strikes out only if it returns true.
@@ -169,7 +178,7 @@ pub fn Worksheet.standing_from(self, first: Size) -> List<Size> {
 // If an order has put back all that was cut for it, the step passes to one that uses it that day.
 pub fn Worksheet.pass_on_steps(edit self) {
   for at in reverse 0..@entries.size {
-    users = @entries[at].users.filter(user => not @entries[user].is_struck)
+    users = @standing_users(at)
     if users.any(user => @entries[user].basket == @entries[at].basket) { continue }
     heir = users.map(user => @entries[user].basket).min() else continue
     if @baskets[heir].order.day == @entries[at].step.order.day {
