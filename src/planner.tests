@@ -347,7 +347,7 @@ test "a fresh scrap of bone doesn't get a step redone a gram at a time" {
   expect propose(shop_with(tubs, [order(1, bone, 343_747, :grams)], patterns)).fills_everything()
 }
 
-test "nor does an old scrap that the order can do without" {
+test "an old scrap of loin doesn't get a step redone a gram at a time" {
   patterns = [
     pattern(1, some_of(trim, 1_371_831), [some_of(loin, 402_695, 3), some_of(lamb, 969_135, 3)]),
     pattern(2, some_of(lamb, 7219, 1), [
@@ -360,6 +360,19 @@ test "nor does an old scrap that the order can do without" {
 
   stock = [in_cooler(1, some_of(trim, 531_306), 6), piece(2, loin, 1, 1)]
   expect propose(shop_with(stock, [order(1, loin, 153_034, :grams)], patterns)).fills_everything()
+}
+
+test "two days' orders don't trade old bones for fresh ones a gram at a time" {
+  boning = pattern(1, some_of(lamb, 2_000_000, 1), [some_of(bone, 2_000_000)])
+  stock = [piece(1, lamb, 2_000_000, 3), in_cooler(2, some_of(bone, 1_000_000))]
+  orders = [order(1, bone, 2_000_000, :grams), order(2, bone, 999_999, :grams, day: 2)]
+  proposal = propose(shop_with(stock, orders, [boning]))
+  expect proposal.grams_for(1) == [1, 1_999_999] and proposal.grams_for(2) == [999_999]
+}
+
+test "an order by weight does without a fresh leg if a lamb is broken for it anyway" {
+  proposal = plan_lamb([old_lamb, piece(2, leg, 3200)], [order(1, leg, 5000, :grams)])
+  expect proposal.grams_for(1) == [6000]
 }
 
 // ## Any shop
@@ -635,12 +648,14 @@ test "nothing is cut for an order while what the shop has will do" (shops: Shops
   })
 }
 
-test "nothing is cut unless some of it is used" (shops: Shops) {
+test "nothing is cut unless its order uses some of it" (shops: Shops) {
   shops.check_plans((_, proposal) => {
     plan = proposal.plan
     for at, step in plan.steps {
       expect step.purpose == :hand_over
-        or plan.steps.any(later => plan.lots[later.lot].origin == :step(at))
+        or plan.steps.any(
+          later => plan.lots[later.lot].origin == :step(at) and later.order == step.order
+        )
     }
   })
 }

@@ -127,6 +127,9 @@ def audit(plan):
         assert order["short"] == max(order["quantity"] - given, 0), order
         assert all(each["use_by"] >= order["hand_over_on"] for each in order["meat"]), order
         used += order["meat"]
+        for each in order["meat"]:  # It can't do without any piece, or any gram of loose meat.
+            least = each[order["unit"]] // (each["pieces"] or each["grams"])
+            assert given - least < order["quantity"], order
 
     def totals(items):
         sums = collections.Counter()
