@@ -375,6 +375,18 @@ test "an order by weight does without a fresh leg if a lamb is broken for it any
   expect proposal.grams_for(1) == [6000]
 }
 
+test "a fresh loin stays in the cooler if the orders that are cut for can do without it" {
+  stock = [in_cooler(1, some_of(loin, 2738, 2), 4), in_cooler(2, some_of(lamb, 45_160, 2), 1)]
+  orders = [
+    order(1, loin, 1579, :grams),
+    order(2, loin, 1253, :grams),
+    order(3, loin, 3253, :grams),
+    order(4, chop, 4, :pieces, day: 2),
+  ]
+
+  expect propose(shop_with(stock, orders, [chop_loin] + other_patterns)).grams_for(2) == [1863]
+}
+
 // ## Any shop
 
 const all_cuts: List<Cut> = [lamb, loin, chop, roast, trim, bone, mince, shoulder]

@@ -1,9 +1,8 @@
 // Second thoughts about a draft. Each step is chosen without knowing what the next will make, so
 // this redoes those that turn out to have taken too much, or meat that's too fresh.
-import time { Date }
 import ./chains { Stage }
 import ./picking { Picker, Redo }
-import ./plan { Lot, Order }
+import ./plan { Lot }
 import ./worksheet { Worksheet }
 
 // Revises the baskets from this index on, until none of their steps can be improved.
@@ -116,36 +115,29 @@ fn stages_between(sheet: Worksheet, first: Size, last: Size) -> List<Stage> {
 // have found no later order, and no order may be cut for while the cooler has its cut to spare. So
 // on that order's day, the cooler's lots of its cut go first after all.
 pub fn finish(edit sheet: Worksheet) {
-  var undone = Set<(Int, Date)>()
+  var affected = Set<Size>(), let_off = Set<Size>()
   loop {
     sheet.pass_on_steps()
-    var wanted = where_cooler_goes_first(sheet)
+    var baskets = cut_for(sheet)
+    baskets.retain(basket => affected.has(basket) or cooler_has_spare(sheet, basket))
 
-    // That's undone if the order is no longer cut for, but only once, so that this loop ends.
-    for each in sheet.cooler_first.difference(wanted) {
-      if undone.has(each) { wanted.add(each) } else { undone.add(each) }
+    // An order that's no longer cut for is let off, but only once, so that this loop ends.
+    for basket in affected.difference(baskets) {
+      if let_off.has(basket) { baskets.add(basket) } else { let_off.add(basket) }
     }
 
-    if wanted == sheet.cooler_first { return }
-    sheet.cooler_first = wanted
+    if baskets == affected { return }
+    affected = baskets
+    orders = affected.map(basket => sheet.baskets[basket].order)
+    sheet.cooler_first = Set.of(orders.map(order => (order.cut_id, order.day)))
     settle(edit sheet, 0)
   }
 }
 
-fn where_cooler_goes_first(sheet: Worksheet) -> Set<(Int, Date)> {
-  var cut_for = Set<Size>(), wanted = Set<(Int, Date)>()
-  for at in sheet.standing_from(0) {
-    if sheet.entries[at].pattern is not none { cut_for.add(sheet.entries[at].basket) }
-  }
-
-  for basket in cut_for {
-    Order { cut_id, day, .. } = sheet.baskets[basket].order
-    if sheet.cooler_first.has((cut_id, day)) or cooler_has_spare(sheet, basket) {
-      wanted.add((cut_id, day))
-    }
-  }
-
-  wanted
+// The baskets that some step cuts for.
+fn cut_for(sheet: Worksheet) -> Set<Size> {
+  cuts = sheet.standing_from(0).filter(at => sheet.entries[at].pattern is not none)
+  Set.of(cuts.map(at => sheet.entries[at].basket))
 }
 
 // Pieces that an order by weight does without don't count, unless the cooler could fill it.
