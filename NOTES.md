@@ -1,7 +1,7 @@
 # Notes
 
 ## Open questions about the spec
-- **Which gives way when rules 6 and 8 clash?** Say that the cooler has 4 fresh chops, and an old loin is cut into 8 for an order of 10. By rule 8 the order gets all the old ones, but then it's cut for while the cooler has 2 to spare. Here rule 6 wins, since it has only the one exception, so 2 old chops are surplus. If a later order needs the fresh ones, it gets them, and both rules hold. To let rule 8 win, remove `cooler_first` from src/revising.stet.
+- **Which gives way when rules 6 and 8 clash?** Say that the cooler has 4 fresh chops, and an old loin is cut into 8 for an order of 10. By rule 8 the order gets all the old ones, but then it's cut for while the cooler has 2 to spare. Here rule 6 wins, since it has only the one exception, so 2 old chops are surplus. If a later order needs the fresh ones, it gets them, and both rules hold. To let rule 8 win, remove `cooler_first` and the code that fills it, at the end of src/revising.stet.
 
 ## Rules that must always hold
 1. A piece of meat is never planned for two conflicting cutting patterns, or for a pattern and a customer.
@@ -19,8 +19,9 @@
 - When a lot's last pieces weigh less than the books say, the difference is recorded as `shrink_grams`, and a job starts from the weight on the scale. A weight above the books is refused.
 - A finished job, a sale or a write-off can't be undone. A mistaken delivery is written off.
 - A pattern's yield pools its 20 latest finished jobs by weight. The owner's estimate counts as the first job, until 20 real ones push it out. A job may give cuts that the estimate left out.
-- A counted input is expected to give its usual number of pieces whatever it weighs, and a lot's pieces are planned as if they weighed the same.
+- A counted input is expected to give its usual number of pieces whatever it weighs, and a lot's pieces are planned as if they weighed the same. A lot isn't cut for pieces that would be under a gram each if it were all cut.
 - An order by weight for a counted cut gets whole pieces, and at least its weight where there's enough. A piece that it can do without is free for later orders, and nothing is cut just to make one. Loose meat can't be ordered by the piece.
+- An order by weight that's cut for may do without the cooler's pieces in favor of older ones, unless the cooler's would have filled it.
 - Between lots that tie, where one piece would finish an order by weight, it gets the lightest that does. The same goes for the joint or carcass that's cut for it.
 - An order can't be placed for a day that has passed. One that becomes overdue is planned for today.
 - Filling an order closes it, whatever quantity was handed over. For the rest of a part order, place a new one.
@@ -31,4 +32,7 @@
 - Nothing is cut just to get meat with an earlier date. A plan doesn't make more of a cut while what it has will do.
 - A plan counts on the expected outputs of a job that's under way, if it has a pattern.
 - What a plan makes from meat of the same cut, such as the trimmings left by grinding trimmings, isn't cut again in that plan.
-- A plan reserves nothing. Staff may cut or sell any meat that's in date, and the next plan allows for it.
+- Carcasses and cuts are counted, and each piece has one use. Trimmings, bone and ground meat are loose, so one tub may be shared by weight.
+- A plan uses finished cuts, then meat that's already broken, and then whole carcasses. It reports what's still short, and doesn't propose what to buy.
+- Filling orders comes before avoiding surplus, so an order for bones can break a carcass.
+- A plan reserves nothing, and a piece is only committed when a cutter weighs it into a job. Staff may cut or sell any meat that's in date, and the next plan allows for it.

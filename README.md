@@ -61,17 +61,17 @@ A plan has four lists. Each item of meat in them is `from` a `lot` in the cooler
 - `surplus`: what no order takes, soonest first. Each has to sell by its `use_by`.
 - `expired`: what should be written off.
 
-The planner tries to fill orders, earliest first, then to break the least weight of whole carcasses, and then to make the least meat that nobody asked for. It looks ahead at each choice, but doesn't promise the best possible plan. A plan for 2,000 orders took 0.1 s, and one for 20,000 took 0.7 s.
+The planner tries to fill orders, earliest first, then to break the least weight of whole carcasses, and then to make the least meat that nobody asked for. Of the meat that it has anyway, the oldest goes first, and an order by weight gets no piece that it can do without (NOTES.md has the rules). It looks ahead at each choice, but doesn't promise the best possible plan. A plan for 2,000 orders took 0.3 s, and one for 20,000 took 1.7 s.
 
 ## What's proved, and what's tested
 
 Proved, for every input:
 
-- In a plan's books, each gram and each piece is left over or has exactly one use, so no two steps get the same carcass or joint. Meat is only used once it's ready and while it's in date, and an order only gets its own cut. Each of the planner's moves is checked as it's made, so a bad one would fail the request. (src/plan.stet)
+- In a plan's books, each gram and each piece is left over or has exactly one use, so no two steps get the same carcass or joint. Meat is only used once it's ready and while it's in date, and an order only gets its own cut. The planner works on a rough copy, and each step that it ends with is checked as it's written in the books, so a bad one would fail the request. (src/plan.stet)
 - A job's weights are accepted just when its outputs and loss add up to its inputs. Each step of a plan adds up too. (src/cutting.stet, src/plan.stet)
 - Nothing that a job or a step makes is dated later than any of its sources. (the same)
 - Taking meat from a lot works just when it's there, and what's taken, what's left and what has dried add up to what there was. (src/meat.stet)
 
 The proofs don't see the SQL that feeds those functions and saves their answers, or the code that turns a plan into its reply. Those are tested. Postgres also checks at each commit that lots and jobs add up, that no lot is overdrawn, and that nothing outlasts its source (src/database.stet).
 
-Only tested: learning yields, which plan is chosen, using the cooler first, shortfalls, refusing to cut or sell expired meat, roles, retries and simultaneous requests. test/busy_shop.py audits large plans from the built server, and carries one out.
+Only tested: learning yields, which plan is chosen, using the cooler first, using older meat first, giving no order a piece that it can do without, shortfalls, refusing to cut or sell expired meat, roles, retries and simultaneous requests. test/busy_shop.py audits large plans from the built server, and carries one out.
