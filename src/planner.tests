@@ -387,6 +387,29 @@ test "a fresh loin stays in the cooler if the orders that are cut for can do wit
   expect propose(shop_with(stock, orders, [chop_loin] + other_patterns)).grams_for(2) == [1863]
 }
 
+test "an old roast goes first though its step passes back and forth between orders" {
+  stock = [
+    in_cooler(1, some_of(roast, 1765, 2), 2),
+    in_cooler(2, some_of(chop, 1029, 8), 2),
+    in_cooler(3, some_of(trim, 2551), 3),
+    Lot { ..piece(4, roast, 923, 3), origin: :job(4) },
+    in_cooler(5, some_of(lamb, 41_360, 2), 1),
+  ]
+
+  orders = [
+    order(0, chop, 4, :pieces),
+    order(1, chop, 8, :pieces),
+    order(2, trim, 3021, :grams),
+    order(3, roast, 1, :pieces),
+    order(4, roast, 2462, :grams),
+    order(5, bone, 1257, :grams),
+    order(6, loin, 3362, :grams),
+  ]
+
+  proposal = propose(shop_with(stock, orders, lamb_patterns + other_patterns[1..3]))
+  expect proposal.grams_for(3).sum() + proposal.grams_for(4).sum() == 3205 + 882
+}
+
 // ## Any shop
 
 const all_cuts: List<Cut> = [lamb, loin, chop, roast, trim, bone, mince, shoulder]

@@ -5,15 +5,16 @@ import ./picking { Picker, Redo }
 import ./plan { Lot }
 import ./worksheet { Worksheet }
 
+// Nearly every draft settles in a few rounds. After this many, fewer changes are allowed.
+const max_free_rounds = 20
+
 // Revises the baskets from this index on, until none of their steps can be improved.
 pub fn settle(edit sheet: Worksheet, first_basket: Size) {
+  // A step that serves an order in two ways can lose a few grams in each round, almost without end.
+  // So in late rounds, one that cuts is only redone if it then leaves its lot alone.
   var round = 0
-  while revise(edit sheet, first_basket, may_shave: round < max_shaving_rounds) { round += 1 }
+  while revise(edit sheet, first_basket, may_shave: round < max_free_rounds) { round += 1 }
 }
-
-// A step that serves an order in two ways can lose a few grams in each round, almost without end.
-// After this many, one that cuts is only redone if it then leaves its lot alone.
-const max_shaving_rounds = 20
 
 // Returns whether anything changed.
 fn revise(edit sheet: Worksheet, first_basket: Size, may_shave: Bool) -> Bool {
@@ -115,22 +116,33 @@ fn stages_between(sheet: Worksheet, first: Size, last: Size) -> List<Stage> {
 // have found no later order, and no order may be cut for while the cooler has its cut to spare. So
 // on that order's day, the cooler's lots of its cut go first after all.
 pub fn finish(edit sheet: Worksheet) {
-  var affected = Set<Size>(), let_off = Set<Size>()
+  var affected = Set<Size>(), round = 0
   loop {
-    sheet.pass_on_steps()
+    pass_on_steps(edit sheet)
     var baskets = cut_for(sheet)
     baskets.retain(basket => affected.has(basket) or cooler_has_spare(sheet, basket))
 
-    // An order that's no longer cut for is let off, but only once, so that this loop ends.
-    for basket in affected.difference(baskets) {
-      if let_off.has(basket) { baskets.add(basket) } else { let_off.add(basket) }
-    }
-
+    // An order that's no longer cut for is let off, except in late rounds, so that this loop ends.
+    if round >= max_free_rounds { baskets.add_all(affected) }
     if baskets == affected { return }
+
+    round += 1
     affected = baskets
     orders = affected.map(basket => sheet.baskets[basket].order)
     sheet.cooler_first = Set.of(orders.map(order => (order.cut_id, order.day)))
     settle(edit sheet, 0)
+  }
+}
+
+// If an order has put back all that was cut for it, the step passes to one that uses it that day,
+// and if possible to one that the cooler has nothing to spare for.
+fn pass_on_steps(edit sheet: Worksheet) {
+  for at in reverse sheet.standing_from(0) {
+    users = sheet.standing_users(at).map(user => sheet.entries[user].basket)
+    if users.has(sheet.entries[at].basket) { continue }
+    heirs = users.filter(user => sheet.baskets[user].order.day == sheet.entries[at].step.order.day)
+    heir = heirs.min_by(user => (cooler_has_spare(sheet, user), user)) else continue
+    sheet.pass_on(at, heir)
   }
 }
 

@@ -140,8 +140,16 @@ pub fn Worksheet.with_dependents(self, at: Size) -> List<Size> {
   family
 }
 
-fn Worksheet.standing_users(self, at: Size) -> List<Size> {
+pub fn Worksheet.standing_users(self, at: Size) -> List<Size> {
   @entries[at].users.filter(user => not @entries[user].is_struck)
+}
+
+// Makes a step that cuts count as being for another order of its day.
+pub fn Worksheet.pass_on(edit self, at: Size, basket: Size) {
+  require @entries[at].pattern is not none and @baskets[basket].order.day == @entries[at].step.order.day
+
+  @entries[at].basket = basket
+  @entries[at].step.order = @baskets[basket].order
 }
 
 // Keeps the steps that `change` adds and strikes out only if it returns true.
@@ -173,19 +181,6 @@ pub fn Worksheet.standing_from(self, first: Size) -> List<Size> {
   }
 
   standing
-}
-
-// If an order has put back all that was cut for it, the step passes to one that uses it that day.
-pub fn Worksheet.pass_on_steps(edit self) {
-  for at in reverse 0..@entries.size {
-    users = @standing_users(at)
-    if users.any(user => @entries[user].basket == @entries[at].basket) { continue }
-    heir = users.map(user => @entries[user].basket).min() else continue
-    if @baskets[heir].order.day == @entries[at].step.order.day {
-      @entries[at].basket = heir
-      @entries[at].step.order = @baskets[heir].order
-    }
-  }
 }
 
 pub fn Worksheet.steps(self) -> List<Step> { @standing_from(0).map(at => @entries[at].step) }
