@@ -601,7 +601,7 @@ test "no plan uses fresher meat and leaves older meat unsold that would have don
         instead = older.sum(amount => amount.measured_in(step.order.unit))
         expect plan.excess(step.order) + instead < step.least_part()
       } else {
-        expect not older.any(amount => plan.would_do(shop, [at], amount, whole: amount))
+        expect not older.any(amount => plan.would_do(shop, [at], amount))
       }
     }
   })
@@ -651,12 +651,14 @@ fn Plan.would_come_round(self, lot: Lot, at: Size) -> Bool {
       or @users_of(at).any(user => @would_come_round(lot, user)))
 }
 
-// Whether these steps could all draw on `stock` instead, with no order the shorter for it. `whole`
-// is what all of the older lot would give here, and one that would give nothing isn't cut.
-fn Plan.would_do(self, shop: Shop, steps: [Size], stock: Amount, whole: Amount) -> Bool {
+// Whether these steps could all draw on `stock` instead, with no order the shorter for it.
+fn Plan.would_do(self, shop: Shop, steps: [Size], stock: Amount) -> Bool {
   at = steps.first() else return true
   step = @steps[at]
-  if whole.is_empty() or stock.count() < step.amount.count() { return false }
+  if stock.count() < step.amount.count() { return false }
+
+  // Whether a lot gives pieces of about a gram at all depends on how much of it is cut.
+  if stock.grams < 2 * stock.pieces { return false }
 
   (amount, rest) = stock.split(step.amount.count())
   is_enough = match step.purpose {
@@ -665,17 +667,12 @@ fn Plan.would_do(self, shop: Shop, steps: [Size], stock: Amount, whole: Amount) 
       used = shop.patterns.first_where(each => each.id == pattern_id) else panic("it's the shop's")
       used.yield.shares.all(share => {
         users = @users_of(at).filter(user => @lots[@steps[user].lot].meat.cut_id == share.cut.id)
-        @would_do(
-          shop,
-          users,
-          used.yield.amount_of(share, amount),
-          used.yield.amount_of(share, whole),
-        )
+        @would_do(shop, users, used.yield.amount_of(share, amount))
       })
     }
   }
 
-  is_enough and @would_do(shop, steps[1..], rest, whole)
+  is_enough and @would_do(shop, steps[1..], rest)
 }
 
 test "nothing is cut for an order while what the shop has will do" (shops: Shops) {

@@ -146,7 +146,8 @@ pub fn Worksheet.standing_users(self, at: Size) -> List<Size> {
 
 // Makes a step that cuts count as being for another order of its day.
 pub fn Worksheet.pass_on(edit self, at: Size, basket: Size) {
-  require @entries[at].pattern is not none and @baskets[basket].order.day == @entries[at].step.order.day
+  require @entries[at].pattern is not none
+    and @baskets[basket].order.day == @entries[at].step.order.day
 
   @entries[at].basket = basket
   @entries[at].step.order = @baskets[basket].order
