@@ -410,6 +410,11 @@ test "an old roast goes first though its step passes back and forth between orde
   expect proposal.grams_for(3).sum() + proposal.grams_for(4).sum() == 3205 + 882
 }
 
+test "an older piece goes first even if it only saves a fresh lot's odd gram" {
+  stock = [in_cooler(1, some_of(loin, 9, 6), 3), piece(2, lamb, 8, 1), piece(3, loin, 1, 2)]
+  expect propose(shop_with(stock, [order(1, loin, 11, :grams)])).grams_for(1) == [1, 3, 7]
+}
+
 // ## Any shop
 
 const all_cuts: List<Cut> = [lamb, loin, chop, roast, trim, bone, mince, shoulder]

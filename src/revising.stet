@@ -67,9 +67,8 @@ fn redo(edit sheet: Worksheet, at: Size, may_shave: Bool) -> Bool {
   taken = sheet.standing_from(redoing.first_entry)
     .map(each => sheet.entries[each].step)
     .filter(each => each.lot == step.lot and each.order.day == step.order.day)
-    .sum(each => each.amount.count())
-  is_less =
-    taken == 0 or (taken < step.amount.count() and (may_shave or step.purpose == :hand_over))
+    .sum(each => each.amount.grams)
+  is_less = taken == 0 or (taken < step.amount.grams and (may_shave or step.purpose == :hand_over))
   is_less and replays.all(((picker, _)) => picker.need(sheet) is none)
 }
 
