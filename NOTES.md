@@ -26,7 +26,7 @@
 - An order can't be placed for a day that has passed. One that becomes overdue is planned for today.
 - Filling an order closes it, whatever quantity was handed over. For the rest of a part order, place a new one.
 - When meat is short, it goes to the order that's due first, and then to the one that was placed first, even if that only part fills it.
-- Each step is planned for the day that its order is due, and takes from one lot.
+- Each step is planned for the day that its order is due, and takes from one lot. If that order does without it in the end, it passes to another that uses it. It stays as it is if moving it to a later day would leave an order shorter.
 - Of the meat of one cut that a plan has anyway, in the cooler, from jobs or left by its steps, the earliest use-by date goes first, whether to be handed over or cut. On the same date, a lot in the cooler goes first.
 - What a step leaves over is ready for every order of that day, even one that was placed earlier.
 - Nothing is cut just to get meat with an earlier date. A plan doesn't make more of a cut while what it has will do.

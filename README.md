@@ -61,7 +61,7 @@ A plan has four lists. Each item of meat in them is `from` a `lot` in the cooler
 - `surplus`: what no order takes, soonest first. Each has to sell by its `use_by`.
 - `expired`: what should be written off.
 
-The planner tries to fill orders, earliest first, then to break the least weight of whole carcasses, and then to make the least meat that nobody asked for. Of the meat that it has anyway, the oldest goes first, and an order by weight gets no piece that it can do without (NOTES.md has the rules). It looks ahead at each choice, but doesn't promise the best possible plan. A plan for 2,000 orders took 0.3 s, and one for 20,000 took 1.7 s.
+The planner tries to fill orders, earliest first, then to break the least weight of whole carcasses, and then to make the least meat that nobody asked for. Of the meat that it has anyway, the oldest goes first, and an order by weight gets no piece that it can do without (NOTES.md has the rules). It looks ahead at each choice, but doesn't promise the best possible plan. A plan for 2,000 orders took 0.2 s, and one for 20,000 took 1.3 s.
 
 ## What's proved, and what's tested
 

@@ -691,14 +691,16 @@ test "nothing is cut for an order while what the shop has will do" (shops: Shops
   })
 }
 
-test "nothing is cut unless its order uses some of it" (shops: Shops) {
+test "nothing is cut unless some of it is used, and by its own order if by any that day" (
+  shops: Shops,
+) {
   shops.check_plans((_, proposal) => {
     plan = proposal.plan
     for at, step in plan.steps {
-      expect step.purpose == :hand_over
-        or plan.steps.any(
-          later => plan.lots[later.lot].origin == :step(at) and later.order == step.order
-        )
+      if step.purpose == :hand_over { continue }
+      users = plan.users_of(at).map(user => plan.steps[user].order)
+      expect not users.is_empty()
+      expect users.has(step.order) or users.all(user => user.day > step.order.day)
     }
   })
 }
