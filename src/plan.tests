@@ -39,3 +39,17 @@ test "only whole loins that are there are on offer" {
   (grams, pieces) = each((0, 0), (2000, 0), (4000, 1), (3999, 2), (4001, 2), (4000, 3))
   expect not with_loins(4000, 2).offers(0, Amount { grams, pieces }, march(2))
 }
+
+test "some of a lot's pieces are only on offer at their share of its weight" {
+  (grams, pieces) = each((1, 1), (1999, 1), (2002, 1), (5000, 1), (3999, 2), (4003, 2))
+  expect not with_loins(6002, 3).offers(0, Amount { grams, pieces }, march(2))
+}
+
+test "a lot's odd grams go one to a piece, in what's taken and in what's left" {
+  plan = with_loins(6002, 3)
+  for (grams, pieces) in [(2000, 1), (2001, 1), (4001, 2), (4002, 2), (6002, 3)] {
+    expect plan.offers(0, Amount { grams, pieces }, march(2))
+  }
+
+  expect not plan.offers(0, Amount { grams: 4000, pieces: 2 }, march(2))
+}
