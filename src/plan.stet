@@ -59,6 +59,10 @@ pub type Plan {
     if @lots[step.lot].meat.amount.pieces > 0 { step.amount.pieces > 0 }
   }
 
+  // A lot's pieces weigh the same, to the gram, whether they're drawn or left.
+  claim every step in @steps { weighs_its_share(step.amount, @lots[step.lot].meat.amount) }
+  claim every at, lot in @lots { weighs_its_share(@left[at], lot.meat.amount) }
+
   // What a step makes and loses adds up to what it cuts.
   claim every at, step in @steps {
     grams_made(@lots, at)
@@ -81,6 +85,14 @@ pub type Plan {
   claim every step in @steps {
     if step.purpose is :hand_over { @lots[step.lot].meat.cut_id == step.order.cut_id }
   }
+
+// Each piece weighs the lot's average, rounded down or up.
+spec fn weighs_its_share(part: Amount, lot: Amount) -> Bool {
+  if lot.pieces > 0 {
+    part.pieces * (lot.grams / lot.pieces) <= part.grams
+      and part.grams <= part.pieces * lot.grams.ceil_div(lot.pieces)
+  }
+}
 
 spec fn grams_drawn(steps: [Step], lot: Int) -> Int {
   steps.sum(step => if step.lot == lot { step.amount.grams } else { 0 })
