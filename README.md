@@ -67,7 +67,7 @@ The planner tries to fill orders, earliest first, then to break the least weight
 
 Proved, for every input:
 
-- In a plan's books, each gram and each piece is left over or has exactly one use, so no two steps get the same carcass or joint. Meat is only used once it's ready and while it's in date, and an order only gets its own cut. The planner works on a rough copy, and each step that it ends with is checked as it's written in the books, so a bad one would fail the request. (src/plan.stet)
+- In a plan's books, each gram and each piece is left over or has exactly one use, so no two steps get the same carcass or joint. A lot's pieces weigh the same, to the gram. Meat is only used once it's ready and while it's in date, and an order only gets its own cut. The planner works on a rough copy, and each step that it ends with is checked as it's written in the books, so a bad one would fail the request. (src/plan.stet)
 - A job's weights are accepted just when its outputs and loss add up to its inputs. Each step of a plan adds up too. (src/cutting.stet, src/plan.stet)
 - Nothing that a job or a step makes is dated later than any of its sources. (the same)
 - Taking meat from a lot works just when it's there, and what's taken, what's left and what has dried add up to what there was. (src/meat.stet)

@@ -106,6 +106,13 @@ pub fn Amount.has(self, part: Amount) -> Bool {
     and (grams == 0 or (pieces > 0) == @is_counted())
 }
 
+// Whether these pieces weigh what so many of `lot`'s do. Its odd grams go one to a piece.
+pub fn Amount.is_share_of(self, lot: Amount) -> Bool {
+  if not lot.is_counted() { return true }
+  odd_grams = @grams - @pieces * (lot.grams / lot.pieces)
+  0 <= odd_grams <= min(@pieces, lot.grams % lot.pieces)
+}
+
 pub type Refusal = wrong_measure | not_enough
 
 // Meat dries as it hangs, so a lot's last pieces may weigh less than the books say. The difference

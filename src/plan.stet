@@ -125,7 +125,11 @@ pub fn Plan.supply(edit self, lot: Lot) {
 
 // Whether the lot at `at` has `amount` that's fit to use on `day`.
 fn Plan.offers(self, at: Size, amount: Amount, day: Date) -> Bool {
-  at < @lots.size and @left[at].has(amount) and @lots[at].ready_on <= day <= @lots[at].meat.use_by
+  at < @lots.size
+    and @left[at].has(amount)
+    and amount.is_share_of(@lots[at].meat.amount)
+    and @left[at].minus(amount).is_share_of(@lots[at].meat.amount)
+    and @lots[at].ready_on <= day <= @lots[at].meat.use_by
 }
 
 pub fn Plan.hand_over(edit self, at: Size, amount: Amount, order: Order) {
