@@ -28,14 +28,20 @@ fn Proposal.cuts(self) -> List<(Int, Int)> {
   })
 }
 
-fn Proposal.spare_grams(self, cut: Cut) -> Int {
-  var total = 0
+// The grams that are left of each lot of one cut, and when they have to sell by.
+fn Proposal.surplus(self, cut: Cut) -> List<(Int, Date)> {
+  var lots = List<(Int, Date)>()
   for at, lot in @plan.lots {
-    if lot.meat.cut_id == cut.id { total += @plan.left[at].grams }
+    left = @plan.left[at]
+    if lot.meat.cut_id == cut.id and not left.is_empty() {
+      lots.push((left.grams, lot.meat.use_by))
+    }
   }
 
-  total
+  lots
 }
+
+fn Proposal.spare_grams(self, cut: Cut) -> Int { @surplus(cut).sum(((grams, _)) => grams) }
 
 fn Proposal.fills_everything(self) -> Bool { @shortfalls.all((_, short) => short == 0) }
 
@@ -302,9 +308,16 @@ test "an order that an old loin is cut for leaves the fresh chops that a later o
   expect proposal.fills_everything() and proposal.plan.left[1].is_empty()
 }
 
-test "an order that's cut for leaves the cooler no chops to spare, even if they're fresher" {
+test "an order that's cut for anyway takes the old loin's chops before the cooler's fresh ones" {
   proposal = plan_lamb(old_loin_and_fresh_chops, [order(1, chop, 10, :pieces)])
-  expect proposal.grams_for(1) == [600, 840]
+  expect proposal.grams_for(1) == [300, 1120] and proposal.surplus(chop) == [(300, march(7))]
+}
+
+test "a second old loin isn't chopped to keep the cooler's fresh chops" {
+  stock = [in_cooler(1, some_of(chop, 1200, 8), 7), in_cooler(2, some_of(loin, 2800, 2), 3)]
+  proposal = plan_lamb(stock, [order(1, chop, 10, :pieces)])
+  expect proposal.cuts() == [(chop_loin.id, 1400)]
+  expect proposal.grams_for(1) == [300, 1120] and proposal.surplus(chop) == [(900, march(7))]
 }
 
 test "bones go oldest first once their order's step is only there for other orders" {
@@ -556,15 +569,11 @@ test "an order gets the lightest leg that will do, however they're listed" (
   expect plan_lamb(legs, [order(1, leg, wanted, :grams)]).grams_for(1) == [lightest]
 }
 
-test "no order is cut for or left short while the cooler has its cut to spare" (shops: Shops) {
+test "no order is left short while the plan has its cut to spare" (shops: Shops) {
   shops.check_plans((shop, proposal) => {
-    plan = proposal.plan
     for each in shop.orders {
-      is_cut_for = plan.steps.any(step => step.order == each and step.purpose is :cut(_, _))
-      is_short = proposal.shortfalls[each.id] > 0
-      if not is_cut_for and not is_short { continue }
-      spare = plan.unsold(each.cut_id, each.day, lot => is_short or lot.is_in_cooler())
-      expect spare.is_empty() or plan.can_do_without(each, spare)
+      if proposal.shortfalls[each.id] == 0 { continue }
+      expect proposal.plan.unsold(each.cut_id, each.day, _ => true).is_empty()
     }
   })
 }
@@ -581,17 +590,6 @@ fn Plan.unsold(self, cut_id: Int, day: Date, counts: fn(Lot) -> Bool) -> List<Am
   amounts
 }
 
-// Whether an order by weight is filled without the `spare` pieces, and the cooler couldn't have
-// filled it even with them.
-fn Plan.can_do_without(self, served: Order, spare: [Amount]) -> Bool {
-  from_cooler = @hand_overs(served.id).filter(step => @lots[step.lot].is_in_cooler())
-  served.unit == :grams
-    and @hand_overs(served.id).all(step => step.amount.is_counted())
-    and @excess(served) >= 0
-    and from_cooler.sum(step => step.amount.grams) + spare.sum(amount => amount.grams)
-      < served.quantity
-}
-
 test "no plan uses fresher meat and leaves older meat unsold that would have done" (shops: Shops) {
   shops.check_plans((shop, proposal) => {
     plan = proposal.plan
@@ -601,7 +599,7 @@ test "no plan uses fresher meat and leaves older meat unsold that would have don
         goes_before(lot, used) and not plan.would_come_round(lot, at)
       })
 
-      if older.is_empty() or plan.would_be_spare(step) { continue }
+      if older.is_empty() { continue }
       if step.purpose == :hand_over {
         instead = older.sum(amount => amount.measured_in(step.order.unit))
         expect plan.excess(step.order) + instead < step.least_part()
@@ -609,24 +607,6 @@ test "no plan uses fresher meat and leaves older meat unsold that would have don
         expect not older.any(amount => plan.would_do(shop, [at], amount))
       }
     }
-  })
-}
-
-// Whether a step takes from the cooler, and an order would be cut for with that cut to spare if the
-// other orders put theirs back. The rule against that comes first.
-fn Plan.would_be_spare(self, step: Step) -> Bool {
-  used = @lots[step.lot]
-  used.is_in_cooler() and @steps.any(cut => {
-    Order { cut_id, day, .. } = cut.order
-    if cut.purpose == :hand_over or not used.is_fit(cut_id, day) { return false }
-    put_back = @steps.filter(each => {
-      each.order != cut.order
-        and @lots[each.lot].is_in_cooler()
-        and @lots[each.lot].is_fit(cut_id, day)
-    })
-
-    unsold = @unsold(cut_id, day, lot => lot.is_in_cooler())
-    not @can_do_without(cut.order, unsold + put_back.map(each => each.amount))
   })
 }
 
