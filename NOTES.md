@@ -1,7 +1,7 @@
 # Notes
 
 ## Open questions about the spec
-- **Which gives way when rules 6 and 8 clash?** Say that the cooler has 4 fresh chops, and an old loin is cut into 8 for an order of 10. By rule 8 the order gets all the old ones, but then it's cut for while the cooler has 2 to spare. Here rule 6 wins, since it has only the one exception, so 2 old chops are surplus. If a later order needs the fresh ones, it gets them, and both rules hold. To let rule 8 win, remove `cooler_first` and the code that fills it, at the end of src/revising.stet.
+None.
 
 ## Rules that must always hold
 1. A piece of meat is never planned for two conflicting cutting patterns, or for a pattern and a customer.
@@ -9,9 +9,9 @@
 3. Cutting or grinding never gives meat a later use-by date than its earliest-dated source.
 4. No meat leaves the cooler twice, and none goes missing from the books.
 5. Meat that's past its use-by date is never cut, sold or promised to a customer.
-6. No order is cut for, or left short, while the cooler has its cut to spare. The only exception is a piece that's left out because the order can do without it.
+6. No order is left short while the plan has its cut to spare.
 7. No order is given a piece that it can do without.
-8. No plan uses fresher meat and leaves unsold older meat of the same cut, if that was ready, in date, and would have done instead. The cooler's lots still go first where rule 6 needs them used up.
+8. No plan uses fresher meat and leaves unsold older meat of the same cut, if that was ready, in date, and would have done instead.
 
 ## Other rules
 - Meat is good through its use-by date. After that it can only be written off, though a job that has already started can be finished.
@@ -21,7 +21,7 @@
 - A pattern's yield pools its 20 latest finished jobs by weight. The owner's estimate counts as the first job, until 20 real ones push it out. A job may give cuts that the estimate left out.
 - A counted input is expected to give its usual number of pieces whatever it weighs, and a lot's pieces are planned as if they weighed the same. A lot isn't cut for pieces that would be under a gram each if it were all cut.
 - An order by weight for a counted cut gets whole pieces, and at least its weight where there's enough. A piece that it can do without is free for later orders, and nothing is cut just to make one. Loose meat can't be ordered by the piece.
-- An order by weight that's cut for may do without the cooler's pieces in favor of older ones, unless the cooler's would have filled it.
+- An order that has to be cut for anyway takes the earliest date first, even if the cooler then has fresher meat to spare.
 - Between lots that tie, where one piece would finish an order by weight, it gets the lightest that does. The same goes for the joint or carcass that's cut for it.
 - An order can't be placed for a day that has passed. One that becomes overdue is planned for today.
 - Filling an order closes it, whatever quantity was handed over. For the rest of a part order, place a new one.

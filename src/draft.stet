@@ -58,7 +58,7 @@ pub fn Draft.serve_rest(edit self, demand: Demand) {
 
 pub fn Draft.finish(edit self, demand: Demand) {
   @serve_rest(demand)
-  revising.finish(edit @sheet)
+  revising.pass_on_steps(edit @sheet)
 }
 
 pub fn Draft.follow(edit self, demand: Demand, choice: Choice) {

@@ -27,7 +27,7 @@ fn Picker.put_back_spare_pieces(self, edit sheet: Worksheet) {
   if @excess(sheet) <= 0 { return }
 
   var spare = sheet.baskets[@basket].entries.filter(at => @has_spare_piece(sheet, at))
-  spare.sort_by(at => sheet.turn_of(sheet.entries[at].step.lot, sheet.entries[at].step.order.day))
+  spare.sort_by(at => sheet.turn_of(sheet.entries[at].step.lot))
   for at in reverse spare {
     if not @has_spare_piece(sheet, at) { continue }
     step = sheet.entries[at].step
@@ -141,7 +141,7 @@ fn Picker.can_use(self, sheet: Worksheet, at: Size, stages: [Stage]) -> Bool {
 // so revising comes to an end.
 fn Redo.allows(self, sheet: Worksheet, at: Size, is_to_cut: Bool) -> Bool {
   at == @step.lot
-    or sheet.turn_of(at, @step.order.day) < sheet.turn_of(@step.lot, @step.order.day)
+    or sheet.turn_of(at) < sheet.turn_of(@step.lot)
     or (sheet.lots[at].origin is :step(maker) and maker >= @first_entry)
     or (@step.purpose != :hand_over and not is_to_cut)
 }

@@ -305,7 +305,8 @@ test "an order that an old loin is cut for leaves the fresh chops that a later o
   later = each(1, 2)
   orders = [order(1, chop, 10, :pieces), order(2, chop, later, :pieces, day: 6)]
   proposal = plan_lamb(old_loin_and_fresh_chops, orders)
-  expect proposal.fills_everything() and proposal.plan.left[1].is_empty()
+  expect proposal.fills_everything() and proposal.grams_for(1) == [300, 1120]
+  expect proposal.plan.left[1].pieces == 2 - later
 }
 
 test "an order that's cut for anyway takes the old loin's chops before the cooler's fresh ones" {
@@ -320,11 +321,10 @@ test "a second old loin isn't chopped to keep the cooler's fresh chops" {
   expect proposal.grams_for(1) == [300, 1120] and proposal.surplus(chop) == [(900, march(7))]
 }
 
-test "bones go oldest first once their order's step is only there for other orders" {
+test "bones go oldest first once other orders need the loin that was cut for them" {
   stock = [in_cooler(1, some_of(loin, 5600, 4), 5), in_cooler(2, some_of(bone, 990), 6)]
   orders = [order(1, bone, 1130, :grams), order(2, chop, 24, :pieces), order(3, roast, 1, :pieces)]
   plan = propose(shop_with(stock, orders, lamb_patterns), effort: 0).plan
-  expect plan.steps.all(step => step.purpose == :hand_over or step.order.id != 1)
   expect plan.left[1].grams == 990
 }
 
@@ -380,7 +380,7 @@ test "two days' orders don't trade old bones for fresh ones a gram at a time" {
   stock = [piece(1, lamb, 2_000_000, 3), in_cooler(2, some_of(bone, 1_000_000))]
   orders = [order(1, bone, 2_000_000, :grams), order(2, bone, 999_999, :grams, day: 2)]
   proposal = propose(shop_with(stock, orders, [boning]))
-  expect proposal.grams_for(1) == [1, 1_999_999] and proposal.grams_for(2) == [999_999]
+  expect proposal.grams_for(1) == [2_000_000] and proposal.grams_for(2) == [999_999]
 }
 
 test "an order by weight does without a fresh leg if a lamb is broken for it anyway" {

@@ -2,7 +2,6 @@
 // this redoes those that turn out to have taken too much, or meat that's too fresh.
 import ./chains { Stage }
 import ./picking { Picker, Redo }
-import ./plan { Lot }
 import ./worksheet { Worksheet }
 
 // Nearly every draft settles in a few rounds. After this many, fewer changes are allowed.
@@ -49,9 +48,7 @@ fn is_doubtful(edit sheet: Worksheet, at: Size) -> Bool {
   if sheet.entries[at].users.any(user => sheet.entries[user].is_struck) { return true }
 
   (lot, day) = (sheet.entries[at].step.lot, sheet.entries[at].step.order.day)
-  turn = sheet.turn_of(lot, day)
-  first = sheet.first_lot(sheet.lots[lot].meat.cut_id, day, turn, (_, _) => true) else return false
-  sheet.lots[first].is_in_cooler() or not has_to_be_used_up(sheet, sheet.lots[lot])
+  sheet.first_lot(sheet.lots[lot].meat.cut_id, day, sheet.turn_of(lot), (_, _) => true) is not none
 }
 
 // Strikes out a step and all that depends on it, and serves those orders again by the same
@@ -109,72 +106,12 @@ fn stages_between(sheet: Worksheet, first: Size, last: Size) -> List<Stage> {
   stages
 }
 
-// ## Using up the cooler
-
-// Settles a draft whose orders have all been served. Fresh meat that was put back in the cooler may
-// have found no later order, and no order may be cut for while the cooler has its cut to spare. So
-// on that order's day, the cooler's lots of its cut go first after all.
-pub fn finish(edit sheet: Worksheet) {
-  var affected = Set<Size>(), round = 0
-  loop {
-    pass_on_steps(edit sheet)
-    var baskets = cut_for(sheet)
-    baskets.retain(basket => affected.has(basket) or cooler_has_spare(sheet, basket))
-
-    // An order that's no longer cut for is let off, except in late rounds, so that this loop ends.
-    if round >= max_free_rounds { baskets.add_all(affected) }
-    if baskets == affected { return }
-
-    round += 1
-    affected = baskets
-    orders = affected.map(basket => sheet.baskets[basket].order)
-    sheet.cooler_first = Set.of(orders.map(order => (order.cut_id, order.day)))
-    settle(edit sheet, 0)
-  }
-}
-
-// If an order has put back all that was cut for it, the step passes to one that uses it that day,
-// and if possible to one that the cooler has nothing to spare for.
-fn pass_on_steps(edit sheet: Worksheet) {
+// If an order has put back all that was cut for it, the step passes to one that uses it that day.
+pub fn pass_on_steps(edit sheet: Worksheet) {
   for at in reverse sheet.standing_from(0) {
     users = sheet.standing_users(at).map(user => sheet.entries[user].basket)
     if users.has(sheet.entries[at].basket) { continue }
     heirs = users.filter(user => sheet.baskets[user].order.day == sheet.entries[at].step.order.day)
-    heir = heirs.min_by(user => (cooler_has_spare(sheet, user), user)) else continue
-    sheet.pass_on(at, heir)
+    sheet.pass_on(at, heirs.min() else continue)
   }
-}
-
-// The baskets that some step cuts for.
-fn cut_for(sheet: Worksheet) -> Set<Size> {
-  cuts = sheet.standing_from(0).filter(at => sheet.entries[at].pattern is not none)
-  Set.of(cuts.map(at => sheet.entries[at].basket))
-}
-
-// Pieces that an order by weight does without don't count, unless the cooler could fill it.
-fn cooler_has_spare(sheet: Worksheet, basket: Size) -> Bool {
-  order = sheet.baskets[basket].order
-  spare = sheet.shelf(order.cut_id, is_in_cooler: true, day: order.day)
-  first = spare.first() else return false
-  if order.unit == :pieces or not sheet.left[first].is_counted() { return true }
-
-  from_cooler = sheet.baskets[basket].entries.sum(at => {
-    entry = sheet.entries[at]
-    if not entry.is_struck and sheet.lots[entry.step.lot].is_in_cooler() {
-      entry.step.given()
-    } else {
-      0
-    }
-  })
-
-  from_cooler + spare.sum(at => sheet.left[at].grams) >= order.quantity
-}
-
-// Whether the lot goes first on some day. If another day's order put some back, that day's would
-// take it and free older meat, and so on until they had traded it all.
-fn has_to_be_used_up(sheet: Worksheet, lot: Lot) -> Bool {
-  lot.is_in_cooler()
-    and sheet.cooler_first.any(
-      ((cut_id, day)) => cut_id == lot.meat.cut_id and day <= lot.meat.use_by
-    )
 }

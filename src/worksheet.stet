@@ -39,9 +39,6 @@ pub type Worksheet {
   // and a second for what's in the cooler.
   shelves: Map<Int, [List<Size>; 2]> = Map(),
 
-  // The cuts whose lots in the cooler have the first turn on a day, however fresh they are.
-  pub cooler_first: Set<(Int, Date)> = Set(),
-
   // How many times a shelf or a lot has been looked at, as a measure of the time that it took.
   pub looks: Int = 0,
 }
@@ -215,17 +212,11 @@ pub fn Worksheet.to_plan(self) -> Plan {
 // ## Shelves
 
 // Meat is used in this order: the earliest date first, and on one date, what's in the cooler.
-pub data Turn { goes_by_date: Bool, use_by: Date, is_expected: Bool }
+pub data Turn { use_by: Date, is_expected: Bool }
 pub Turn is Ordered
 
-fn Turn.of(lot: Lot, is_cooler_first: Bool) -> Turn {
-  is_expected = not lot.is_in_cooler()
-  Turn { goes_by_date: is_expected or not is_cooler_first, use_by: lot.meat.use_by, is_expected }
-}
-
-pub fn Worksheet.turn_of(self, at: Size, day: Date) -> Turn {
-  lot = @lots[at]
-  Turn.of(lot, lot.is_in_cooler() and @cooler_first.has((lot.meat.cut_id, day)))
+pub fn Worksheet.turn_of(self, at: Size) -> Turn {
+  Turn { use_by: @lots[at].meat.use_by, is_expected: not @lots[at].is_in_cooler() }
 }
 
 // The first lot in turn that's ready and in date on `day`, and that `suits`. If there's a turn that
@@ -239,11 +230,10 @@ pub fn Worksheet.first_lot(
 ) -> Size? {
   @looks += looks_per_search
   shelves = try @shelves.get(cut_id)
-  is_cooler_first = @cooler_first.has((cut_id, day))
   var first: Size? = none, to_beat = before, looks = 0
   for shelf in shelves {
     for at in @in_date(shelf, day) {
-      turn = Turn.of(@lots[at], is_cooler_first)
+      turn = @turn_of(at)
       if to_beat is some(best) and best <= turn { break }
       looks += 1
       if @lots[at].ready_on <= day and suits(self, at) {
@@ -261,11 +251,6 @@ pub fn Worksheet.first_lot(
 const looks_per_search = 8
 
 // The lots on one shelf that are still in date on `day`.
-pub fn Worksheet.shelf(self, cut_id: Int, is_in_cooler: Bool, day: Date) -> [Size] {
-  shelves = @shelves.get(cut_id) else return []
-  @in_date(shelves[Int(is_in_cooler)], day)
-}
-
 fn Worksheet.in_date(self, shelf: [Size], day: Date) -> [Size] {
   shelf[shelf.partition_point(at => @lots[at].meat.use_by < day)..]
 }
@@ -273,7 +258,7 @@ fn Worksheet.in_date(self, shelf: [Size], day: Date) -> [Size] {
 // The lots that have the same shelf and date as this one, which is among them.
 pub fn Worksheet.tied_with(self, at: Size) -> [Size] {
   lot = @lots[at]
-  shelf = @shelf(lot.meat.cut_id, lot.is_in_cooler(), lot.meat.use_by)
+  shelf = @in_date(@shelves[lot.meat.cut_id][Int(lot.is_in_cooler())], lot.meat.use_by)
   shelf[..shelf.partition_point(other => @lots[other].meat.use_by == lot.meat.use_by)]
 }
 
