@@ -428,6 +428,100 @@ test "an older piece goes first even if it only saves a fresh lot's odd gram" {
   expect propose(shop_with(stock, [order(1, loin, 11, :grams)])).grams_for(1) == [1, 3, 7]
 }
 
+// ## Sparing pieces
+
+const break_with_trim = pattern(14, some_of(lamb, 20_000, 1), [
+  some_of(leg, 6000, 2),
+  some_of(loin, 2800, 2),
+  some_of(fore, 10_000, 2),
+  some_of(trim, 1000),
+])
+
+const chop_with_trim = pattern(15, some_of(loin, 1400, 1), [
+  some_of(Cut { ..chop, keeps_days: none }, 1120, 8),
+  some_of(trim, 260),
+])
+
+const grind = pattern(16, some_of(trim, 1000), [some_of(Cut { ..mince, keeps_days: none }, 1000)])
+
+const trim_patterns: List<Pattern> = [break_with_trim, chop_with_trim, grind]
+const two_lambs: List<Lot> = [piece(1, lamb, 20_000), piece(2, lamb, 20_000)]
+const mince_and_legs: List<Order> = [order(1, mince, 1200, :grams), order(2, leg, 3, :pieces)]
+
+// Returns a plan that fills every order. A large shop's is mostly made without looking ahead.
+fn plan_trim(supplies: [Lot], orders: [Order], patterns: [Pattern] = trim_patterns) -> Proposal {
+  proposal = propose(shop_with(supplies, orders, patterns), each(usual_effort, 0))
+  expect proposal.fills_everything()
+  proposal
+}
+
+// The pieces that go through a pattern, or the grams if they're loose.
+fn Proposal.count_cut(self, used: Pattern) -> Int {
+  @plan.steps.sum(step => {
+    if step.purpose is :cut(id, _) and id == used.id { step.amount.count() } else { 0 }
+  })
+}
+
+test "a loin isn't chopped for trimmings that another order's lamb leaves" {
+  proposal = plan_trim(two_lambs, each(mince_and_legs, mince_and_legs.reversed()))
+  expect trim_patterns.map(used => proposal.count_cut(used)) == [2, 0, 1200]
+  expect proposal.spare_grams(loin) == 4 * 1400 and proposal.spare_grams(trim) == 800
+}
+
+test "an old loin is spared even if that takes fresher trimmings" {
+  proposal = plan_trim([piece(1, lamb, 20_000, 6), piece(2, lamb, 20_000, 10)], mince_and_legs)
+  expect trim_patterns.map(used => proposal.count_cut(used)) == [2, 0, 1200]
+  expect proposal.surplus(trim) == [(800, march(10))]
+}
+
+test "no loin is chopped for an order that needs a second lamb's trimmings anyway" {
+  proposal = plan_trim(two_lambs, [order(1, trim, 1900, :grams)])
+  expect trim_patterns.map(used => proposal.count_cut(used)) == [2, 0, 0]
+  expect proposal.spare_grams(trim) == 100
+}
+
+test "a step that's still needed chops one loin and not two" {
+  proposal = plan_trim(two_lambs, [order(1, mince, 2200, :grams)])
+  expect trim_patterns.map(used => proposal.count_cut(used)) == [2, 1, 2200]
+  expect proposal.spare_grams(trim) == 60
+}
+
+test "a lamb isn't broken to spare a loin" {
+  proposal = plan_trim(two_lambs, [order(1, mince, 1200, :grams)])
+  expect trim_patterns.map(used => proposal.count_cut(used)) == [1, 1, 1200]
+  expect proposal.spare_grams(lamb) == 20_000
+}
+
+test "trimmings that won't keep don't spare a loin" {
+  stock = [piece(1, lamb, 20_000, 2), piece(2, loin, 1400, 7)]
+  proposal = plan_trim(stock, [order(1, leg, 1, :pieces), order(2, mince, 200, :grams, day: 4)])
+  expect proposal.sources() == [(march(1), :lot(1)), (march(4), :lot(2)), (march(4), :step(1))]
+}
+
+test "trimmings that aren't ready don't spare a loin" {
+  orders = [order(1, mince, 1200, :grams), order(2, leg, 3, :pieces, day: 2)]
+  expect plan_trim(two_lambs, orders).count_cut(chop_with_trim) == 1
+}
+
+test "a spared loin is free for a later order, whole or cut" {
+  later = order(3, each(loin, roast), 4, :pieces, day: each(1, 2))
+  proposal = plan_trim(two_lambs, mince_and_legs + [later], trim_patterns + [roast_loin])
+  expect proposal.count_cut(chop_with_trim) == 0
+}
+
+test "a spared loin spares the lamb that a later order would have needed" {
+  lambs = two_lambs + [piece(3, lamb, 20_000)]
+  later = order(3, loin, 4, :pieces, day: each(1, 2))
+  expect plan_trim(lambs, mince_and_legs + [later]).spare_grams(lamb) == 20_000
+}
+
+test "an old loin isn't spared with fresh trimmings that a later order needs" {
+  stock = [piece(1, lamb, 20_000, 2), piece(2, lamb, 20_000, 10)]
+  later = [order(3, loin, 2, :pieces, day: 5), order(4, trim, 1000, :grams, day: 6)]
+  proposal = propose(shop_with(stock, mince_and_legs + later, trim_patterns))
+  expect proposal.fills_everything() and proposal.count_cut(chop_with_trim) == 1
+}
+
 // ## Any shop
 
 const all_cuts: List<Cut> = [lamb, loin, chop, roast, trim, bone, mince, shoulder]
