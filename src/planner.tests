@@ -616,6 +616,27 @@ fn crowded_shop(edit rng: random.Rng) -> Shop {
   shop
 }
 
+// One with more lambs and few days, where trimmings come of most patterns.
+fn trimming_shop(edit rng: random.Rng) -> Shop {
+  var shop = crowded_shop(edit rng)
+  shop.patterns = trim_patterns + rng.sample(other_patterns[1..] + [into_roast], rng.below(5))
+  shop.supplies.truncate(rng.below(5))
+  for id in 20..rng.between(21, 24) {
+    shop.supplies.push(in_cooler(id, roughly(typical_lots[0], edit rng), rng.between(1, 5)))
+  }
+
+  for id in 20..rng.between(21, 23) {
+    wanted = if rng.chance(0.5) { trim } else { mince }
+    shop.orders.insert(
+      rng.between(0, shop.orders.size),
+      order(id, wanted, rng.between(100, 3000), :grams, rng.between(1, 2)),
+    )
+  }
+
+  shop.orders.sort_by(each => each.day)
+  shop
+}
+
 // ## Rules for every plan
 
 const test_effort = 200_000
@@ -625,6 +646,7 @@ data Shops { any_shop: AnyShop, seed: u32 }
 fn Shops.check_plans(self, rule: fn(Shop, Proposal)) {
   var shops: List<Shop> = [@any_shop.shop()], rng = random.new(@seed)
   for _ in 0..40 { shops.push(crowded_shop(edit rng)) }
+  for _ in 0..20 { shops.push(trimming_shop(edit rng)) }
   for shop in shops { rule(shop, propose(shop, test_effort)) }
 }
 
@@ -752,6 +774,102 @@ fn Plan.would_do(self, shop: Shop, steps: [Size], stock: Amount) -> Bool {
   }
 
   is_enough and @would_do(shop, steps[1..], rest)
+}
+
+test "no piece is cut that spare meat would have saved" (shops: Shops) {
+  shops.check_plans((shop, proposal) => {
+    for at, step in proposal.plan.steps {
+      if step.purpose != :hand_over { expect not proposal.plan.could_cut_less(shop, at) }
+    }
+  })
+}
+
+// Meat that has no use yet, and the cuts that it's planned to be made from.
+data Spare { lot: Lot, made_from: List<Int> = [] }
+
+// What a step still has to take: parts to cut, or what to hand over in its order's unit.
+data Want { step: Step, cut_id: Int, quantity: Int }
+
+// Whether the step at this index could cut a piece less, or a gram if its meat is loose, and
+// everything that comes of it be done with the rest and what's unsold.
+fn Plan.could_cut_less(self, shop: Shop, at: Size) -> Bool {
+  var family: List<Size> = [at], wants = List<Want>()
+  for user, step in @steps {
+    lot = @lots[step.lot]
+    if not family.any(maker => lot.origin == :step(maker)) { continue }
+    family.push(user)
+    if step.purpose != :hand_over {
+      wants.push(Want { step, cut_id: lot.meat.cut_id, quantity: step.amount.count() })
+    } else if wants.find_where(want => want.is_to_hand_over(step.order)) is some(earlier) {
+      wants[earlier].quantity += step.given()
+    } else {
+      quantity = step.given() - max(@excess(step.order), 0)
+      wants.push(Want { step, cut_id: lot.meat.cut_id, quantity })
+    }
+  }
+
+  step = @steps[at]
+  var pool = @spare(step.lot, step.amount.split(1).1).cut_as(shop, step), tries = max_tries
+  for index, lot in @lots {
+    if family.any(maker => lot.origin == :step(maker)) { continue }
+    pool.push(@spare(index, @left[index]))
+  }
+
+  can_meet(shop, wants, pool.filter(spare => not spare.lot.meat.amount.is_empty()), edit tries)
+}
+
+fn Want.is_to_hand_over(self, served: Order) -> Bool {
+  @step.purpose == :hand_over and @step.order == served
+}
+
+fn Plan.spare(self, at: Size, amount: Amount) -> Spare {
+  var spare = Spare { lot: @lots[at] }, source = at
+  spare.lot.meat.amount = amount
+  while @lots[source].origin is :step(maker) {
+    source = @steps[maker].lot
+    spare.made_from.push(@lots[source].meat.cut_id)
+  }
+
+  spare
+}
+
+// What comes of this meat, by the pattern and on the day of `step`.
+fn Spare.cut_as(self, shop: Shop, step: Step) -> List<Spare> {
+  :cut(pattern_id, _) = step.purpose else return []
+  if @lot.meat.amount.is_empty() { return [] }
+  used = shop.patterns.first_where(each => each.id == pattern_id) else panic("it's the shop's")
+  (made, _) = used.yield.forecast([@lot.meat], step.order.day)
+  made.map(meat => Spare {
+    lot: Lot { ..@lot, meat, ready_on: step.order.day },
+    made_from: @made_from + [@lot.meat.cut_id],
+  })
+}
+
+// There can be very many ways to share out a pool. Nearly every search ends long before this.
+const max_tries = 2000
+
+// Tries the pool's lots in every order, for each want in turn.
+fn can_meet(shop: Shop, wants: [Want], pool: [Spare], edit tries: Int) -> Bool {
+  want = wants.first() else return true
+  if want.quantity <= 0 { return can_meet(shop, wants[1..], pool, edit tries) }
+
+  is_cut = want.step.purpose != :hand_over
+  for at, spare in pool {
+    stock = spare.lot.meat.amount
+    if stock.is_empty() or not spare.lot.is_fit(want.cut_id, want.step.order.day) { continue }
+    if is_cut and spare.made_from.has(want.cut_id) { continue }
+    if tries == 0 { return false }
+    tries -= 1
+
+    worth = if is_cut { stock.count() } else { stock.measured_in(want.step.order.unit) }
+    count = min((want.quantity * stock.count()).ceil_div(worth), stock.count())
+    var taken = copy spare, rest = copy pool, later = copy wants
+    (taken.lot.meat.amount, rest[at].lot.meat.amount) = stock.split(count)
+    later[0].quantity -= worth * count / stock.count()
+    if can_meet(shop, later, rest + taken.cut_as(shop, want.step), edit tries) { return true }
+  }
+
+  false
 }
 
 test "nothing is cut for an order while what the shop has will do" (shops: Shops) {
