@@ -9,7 +9,7 @@ None.
 3. Cutting or grinding never gives meat a later use-by date than its earliest-dated source.
 4. No meat leaves the cooler twice, and none goes missing from the books.
 5. Meat that's past its use-by date is never cut, sold or promised to a customer.
-6. No order is left short while the plan has its cut to spare.
+6. No order is left short while the plan has its cut to spare, and no piece is cut that spare meat would have saved.
 7. No order is given a piece that it can do without.
 8. No plan uses fresher meat and leaves unsold older meat of the same cut, if that was ready, in date, and would have done instead.
 
@@ -21,6 +21,9 @@ None.
 - A pattern's yield pools its 20 latest finished jobs by weight. The owner's estimate counts as the first job, until 20 real ones push it out. A job may give cuts that the estimate left out.
 - A counted input is expected to give its usual number of pieces whatever it weighs, and a lot's pieces are planned as if they weighed the same. A lot isn't cut for pieces that would be under a gram each if it were all cut.
 - An order by weight for a counted cut gets whole pieces, and at least its weight where there's enough. A piece that it can do without is free for later orders, and nothing is cut just to make one. Loose meat can't be ordered by the piece.
+- A piece is spared if unsold meat would serve its orders as well. That's meat of the cuts that it was cut for, which the plan has without it, and which is ready and in date. It may be handed over, or go through the same later patterns, whichever order it was cut for. Loose meat is spared in the same way, by the gram.
+- A step that's still needed cuts only as many pieces as it must. Where either of two could be spared, but not both, it may be either.
+- Sparing comes before using older meat first, and before giving an order the lightest piece that finishes it. A spared piece is free for other orders, and meat that a later order takes isn't unsold, so it spares nothing.
 - An order that has to be cut for anyway takes the earliest date first, even if the cooler then has fresher meat to spare.
 - Between lots that tie, where one piece would finish an order by weight, it gets the lightest that does. The same goes for the joint or carcass that's cut for it.
 - An order can't be placed for a day that has passed. One that becomes overdue is planned for today.
@@ -31,7 +34,7 @@ None.
 - What a step leaves over is ready for every order of that day, even one that was placed earlier.
 - Nothing is cut just to get meat with an earlier date. A plan doesn't make more of a cut while what it has will do.
 - A plan counts on the expected outputs of a job that's under way, if it has a pattern.
-- What a plan makes from meat of the same cut, such as the trimmings left by grinding trimmings, isn't cut again in that plan.
+- What a plan makes from meat of the same cut, such as the trimmings left by grinding trimmings, isn't cut again in that plan, unless it was made just to be cut.
 - Carcasses and cuts are counted, and each piece has one use. Trimmings, bone and ground meat are loose, so one tub may be shared by weight.
 - A plan uses finished cuts, then meat that's already broken, and then whole carcasses. It reports what's still short, and doesn't propose what to buy.
 - Filling orders comes before avoiding surplus, so an order for bones can break a carcass.

@@ -4,6 +4,7 @@ import ./chains { Chain }
 import ./picking { Picker }
 import ./plan { Lot, Order }
 import ./revising
+import ./sparing
 import ./worksheet { Worksheet }
 
 // `orders` are in the order that they're served, so their days never go back. `chains` has the ways
@@ -56,8 +57,10 @@ pub fn Draft.serve_rest(edit self, demand: Demand) {
   while @advance(demand) is some(choice) { @follow(demand, choice) }
 }
 
+// Only once every order has had its turn is it known what meat is left to spare a piece with.
 pub fn Draft.finish(edit self, demand: Demand) {
   @serve_rest(demand)
+  sparing.spare_pieces(edit @sheet, demand.chains)
   revising.pass_on_steps(edit @sheet)
 }
 

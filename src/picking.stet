@@ -23,7 +23,7 @@ pub fn Picker.serve(self, edit sheet: Worksheet) {
 
 // The piece that finishes an order by weight can make earlier ones needless. Those whose turn is
 // last go back first, so none that goes back could stand in for a later one that stays.
-fn Picker.put_back_spare_pieces(self, edit sheet: Worksheet) {
+pub fn Picker.put_back_spare_pieces(self, edit sheet: Worksheet) {
   if @excess(sheet) <= 0 { return }
 
   var spare = sheet.baskets[@basket].entries.filter(at => @has_spare_piece(sheet, at))

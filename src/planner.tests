@@ -522,6 +522,39 @@ test "an old loin isn't spared with fresh trimmings that a later order needs" {
   expect proposal.fills_everything() and proposal.count_cut(chop_with_trim) == 1
 }
 
+test "a loin that's spared today is chopped on the day that its chops are due" {
+  orders = [order(1, trim, 1731, :grams), order(2, chop, 4, :pieces, day: 2)]
+  expect plan_trim(two_lambs, orders).sources()
+    == [(march(1), :lot(1)), (march(1), :lot(2)), (march(2), :step(0))]
+}
+
+test "an old lamb that's spared stands in for a fresher one" {
+  lambs = [2, 4, 5].map(day => piece(day, lamb, 20_000, day))
+  proposal = plan_trim(lambs, [order(1, trim, 2059, :grams), order(2, loin, 3, :pieces)])
+  expect proposal.surplus(lamb) == [(20_000, march(5))]
+}
+
+test "a loin is spared even if the orders have to swap their light and heavy chops" {
+  orders = [
+    order(1, trim, 797, :grams),
+    order(2, trim, 1081, :grams, day: 2),
+    order(3, chop, 4, :pieces, day: 2),
+    order(4, chop, 4, :pieces, day: 2),
+    order(5, chop, 455, :grams, day: 2),
+    order(6, chop, 1218, :grams, day: 2),
+  ]
+
+  tray = in_cooler(3, some_of(chop, 1817, 12))
+  expect plan_trim(two_lambs + [tray], orders).count_cut(chop_with_trim) == 1
+}
+
+test "sparing comes before older meat when patterns go round in a circle" {
+  into_loins = pattern(17, some_of(roast, 4623, 1), [some_of(loin, 3299, 8)])
+  stock = [in_cooler(1, some_of(loin, 1314, 2), 2), in_cooler(2, some_of(roast, 93_007, 4), 4)]
+  shop = shop_with(stock, [order(1, trim, 1403, :grams)], [into_roast, into_loins])
+  expect_nothing_to_spare(shop, propose(shop))
+}
+
 // ## Any shop
 
 const all_cuts: List<Cut> = [lamb, loin, chop, roast, trim, bone, mince, shoulder]
@@ -711,8 +744,10 @@ test "no plan uses fresher meat and leaves older meat unsold that would have don
     plan = proposal.plan
     for at, step in plan.steps {
       used = plan.lots[step.lot]
-      older = plan.unsold(used.meat.cut_id, step.order.day, lot => {
-        goes_before(lot, used) and not plan.would_come_round(lot, at)
+      older = plan.unsold(used.meat.cut_id, plan.last_needed(at), lot => {
+        lot.ready_on <= step.order.day
+          and goes_before(lot, used)
+          and not plan.would_come_round(lot, at)
       })
 
       if older.is_empty() { continue }
@@ -740,6 +775,11 @@ fn Plan.users_of(self, at: Size) -> List<Size> {
   List
     .filled_by(@steps.size, user => Size(user))
     .filter(user => @lots[@steps[user].lot].origin == :step(at))
+}
+
+// The last day that anything is done with the meat that the step at this index takes.
+fn Plan.last_needed(self, at: Size) -> Date {
+  @users_of(at).map(user => @last_needed(user)).max() else @steps[at].order.day
 }
 
 // Whether using `lot` for the step at this index would cut the same meat twice as one cut.
@@ -777,11 +817,13 @@ fn Plan.would_do(self, shop: Shop, steps: [Size], stock: Amount) -> Bool {
 }
 
 test "no piece is cut that spare meat would have saved" (shops: Shops) {
-  shops.check_plans((shop, proposal) => {
-    for at, step in proposal.plan.steps {
-      if step.purpose != :hand_over { expect not proposal.plan.could_cut_less(shop, at) }
-    }
-  })
+  shops.check_plans(expect_nothing_to_spare)
+}
+
+fn expect_nothing_to_spare(shop: Shop, proposal: Proposal) {
+  for at, step in proposal.plan.steps {
+    if step.purpose != :hand_over { expect not proposal.plan.could_cut_less(shop, at) }
+  }
 }
 
 // Meat that has no use yet, and the cuts that it's planned to be made from.

@@ -22,7 +22,8 @@ fn revise(edit sheet: Worksheet, first_basket: Size, may_shave: Bool) -> Bool {
     if top_up(edit sheet, basket) { has_changed = true }
     for index in 0..sheet.baskets[basket].entries.size {
       at = sheet.baskets[basket].entries[index]
-      if is_doubtful(edit sheet, at) and sheet.attempt(trial => redo(edit trial, at, may_shave)) {
+      if not is_doubtful(edit sheet, at) { continue }
+      if sheet.attempt(trial => redo(edit trial, at, may_shave)) or cut_older(edit sheet, at) {
         has_changed = true
       }
     }
@@ -41,13 +42,15 @@ fn top_up(edit sheet: Worksheet, basket: Size) -> Bool {
   sheet.baskets[basket].short() < short
 }
 
-// Whether some of what a step makes has been put back, or there's meat with an earlier turn than
-// what it takes.
+// Whether some of what a step makes has been put back, or none is used until a later day, or
+// there's meat with an earlier turn than what it takes.
 fn is_doubtful(edit sheet: Worksheet, at: Size) -> Bool {
   if sheet.entries[at].is_struck { return false }
-  if sheet.entries[at].users.any(user => sheet.entries[user].is_struck) { return true }
-
   (lot, day) = (sheet.entries[at].step.lot, sheet.entries[at].step.order.day)
+  users = sheet.entries[at].users
+  if users.any(user => sheet.entries[user].is_struck) { return true }
+  if users.size > 0 and users.all(user => sheet.entries[user].step.order.day > day) { return true }
+
   sheet.first_lot(sheet.lots[lot].meat.cut_id, day, sheet.turn_of(lot), (_, _) => true) is not none
 }
 
@@ -59,30 +62,86 @@ fn redo(edit sheet: Worksheet, at: Size, may_shave: Bool) -> Bool {
   family = sheet.with_dependents(at)
   replays = replays_of(sheet, family, redoing)
   for each in reverse family { sheet.strike(each) }
-  for (picker, stages) in replays { picker.serve_by(edit sheet, stages) }
+  for replay in replays { replay.serve(edit sheet) }
 
   taken = sheet.standing_from(redoing.first_entry)
     .map(each => sheet.entries[each].step)
     .filter(each => each.lot == step.lot and each.order.day == step.order.day)
     .sum(each => each.amount.grams)
   is_less = taken == 0 or (taken < step.amount.grams and (may_shave or step.purpose == :hand_over))
-  is_less and replays.all(((picker, _)) => picker.need(sheet) is none)
+  is_less and replays.all(replay => replay.picker.need(sheet) is none)
 }
 
-// How to make up for each hand-over that depends on the first of `family`, in the orders' turn.
+// When a step is redone, one order may take what another needs, so that it fails though the very
+// same steps would work on older meat. This tries those, and returns whether they did.
+fn cut_older(edit sheet: Worksheet, at: Size) -> Bool {
+  if sheet.entries[at].pattern is none { return false }
+  step = sheet.entries[at].step
+  family = sheet.with_dependents(at)
+  days = family.map(each => sheet.entries[each].step.order.day)
+  (cut_id, count) = (sheet.lots[step.lot].meat.cut_id, step.amount.count())
+  var too_light = 0
+  loop {
+    older = sheet.first_lot(cut_id, step.order.day, sheet.turn_of(step.lot), (seen, lot) => {
+      seen.left[lot].count() >= count
+        and seen.left[lot].split(count).0.grams > too_light
+        and days.all(day => day <= seen.lots[lot].meat.use_by)
+        and not seen.has_come_round(lot)
+    }) else return false
+
+    if sheet.attempt(trial => repeat_on(edit trial, family, older)) { return true }
+    too_light = sheet.left[older].split(count).0.grams
+  }
+}
+
+// Moves the first of `family` to the lot at `source`, and the rest to what comes of that. Returns
+// whether no order is the shorter.
+fn repeat_on(edit sheet: Worksheet, family: [Size], source: Size) -> Bool {
+  replays = replays_of(sheet, family, none)
+  for each in reverse family { sheet.strike(each) }
+
+  var stand_ins = Map.of_pairs([(sheet.entries[family[0]].step.lot, source)])
+  for each in family {
+    entry = copy sheet.entries[each]
+    lot = stand_ins.get(entry.step.lot) else return false
+    if sheet.left[lot].count() < entry.step.amount.count() { return false }
+    (amount, _) = sheet.left[lot].split(entry.step.amount.count())
+    if entry.pattern is some(pattern) {
+      if sheet.has_come_round(lot) { return false }
+      for new in sheet.cut(lot, amount, entry.basket, pattern) {
+        cut_id = sheet.lots[new].meat.cut_id
+        replaced = entry.made.first_where(made => sheet.lots[made].meat.cut_id == cut_id)
+        stand_ins[replaced else continue] = new
+      }
+    } else {
+      sheet.hand_over(lot, amount, entry.basket)
+    }
+  }
+
+  for replay in replays { replay.picker.serve(edit sheet) }
+  replays.all(replay => replay.picker.need(sheet) is none)
+}
+
+// How to make up for a hand-over that's been struck out.
+pub data Replay { picker: Picker, stages: List<Stage> }
+
+pub fn Replay.serve(self, edit sheet: Worksheet) { @picker.serve_by(edit sheet, @stages) }
+
+// One for each hand-over that depends on the first of `family`, in the orders' turn.
 // Each only has to give what the order's later ones don't, and nothing over its quantity.
-fn replays_of(sheet: Worksheet, family: [Size], redoing: Redo) -> List<(Picker, List<Stage>)> {
+pub fn replays_of(sheet: Worksheet, family: [Size], redoing: Redo?) -> List<Replay> {
   hand_overs = family
     .filter(at => sheet.entries[at].pattern is none)
     .sorted_by(at => (sheet.entries[at].basket, at))
-  var replays = List<(Picker, List<Stage>)>(), goals = Map<Size, Int>()
+  var replays = List<Replay>(), goals = Map<Size, Int>()
   for at in reverse hand_overs {
     basket = sheet.entries[at].basket
     edit goal = goals.get_or_insert(
       basket,
       min(sheet.baskets[basket].given, sheet.baskets[basket].order.quantity),
     )
-    replays.push((Picker { basket, goal, redoing }, stages_between(sheet, family[0], at)))
+    picker = Picker { basket, goal, redoing }
+    replays.push(Replay { picker, stages: stages_between(sheet, family[0], at) })
     goal -= sheet.entries[at].step.given()
   }
 

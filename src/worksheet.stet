@@ -170,6 +170,17 @@ pub fn Worksheet.attempt(edit self, change: fn(edit Worksheet) -> Bool) -> Bool 
   false
 }
 
+// Returns what `change` does, and keeps none of its steps.
+pub fn Worksheet.would_work(edit self, change: fn(edit Worksheet) -> Bool) -> Bool {
+  var has_worked = false
+  _ = @attempt(trial => {
+    has_worked = change(edit trial)
+    false
+  })
+
+  has_worked
+}
+
 // ## The steps that stand
 
 pub fn Worksheet.standing_from(self, first: Size) -> List<Size> {

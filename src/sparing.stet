@@ -1,0 +1,100 @@
+// Leaves whole the pieces that turn out not to be needed. A step is planned before it's known what
+// later ones will leave over, and that may serve its orders as well.
+import ./chains { Chain }
+import ./picking { Picker }
+import ./revising { Replay }
+import ./sharing
+import ./worksheet { Worksheet }
+
+// Sparing one piece can let another be spared, but seldom for more than a few rounds.
+const max_rounds = 24
+
+// If patterns go round in a circle, two cuts could each be spared by cutting more of the other. So
+// after this many rounds, no later pattern may cut more than it did.
+const max_free_rounds = 4
+
+// In such a circle, older meat can also keep bringing back a piece that was spared. Sparing comes
+// first, so after this many rounds the draft isn't settled again.
+const max_settled_rounds = 16
+
+// Spares what it can in a draft that's settled. `ways` has the chains that make each ordered cut.
+pub fn spare_pieces(edit sheet: Worksheet, ways: Map<Int, List<Chain>>) {
+  for round in 0..max_rounds {
+    var has_changed = false
+    for at in sheet.standing_from(0) {
+      if cut_less(edit sheet, at, may_cut_more: round < max_free_rounds) { has_changed = true }
+    }
+
+    for basket in 0..sheet.baskets.size {
+      if cut_for_shortfall(edit sheet, basket, ways) { has_changed = true }
+    }
+
+    if not has_changed { return }
+    if round < max_settled_rounds { revising.settle(edit sheet, 0) }
+  }
+}
+
+// Cuts for a short order from what has come free since its turn, and returns whether it did.
+fn cut_for_shortfall(edit sheet: Worksheet, basket: Size, ways: Map<Int, List<Chain>>) -> Bool {
+  (order, short) = (sheet.baskets[basket].order, sheet.baskets[basket].short())
+  if short == 0 { return false }
+
+  picker = Picker { basket, goal: order.quantity }
+  picker.serve(edit sheet)
+  for chain in ways[order.cut_id] { picker.serve_by(edit sheet, chain.stages) }
+  sheet.baskets[basket].short() < short
+}
+
+// Has a step cut only as much as it must, and returns whether that's less than it did.
+fn cut_less(edit sheet: Worksheet, at: Size, may_cut_more: Bool) -> Bool {
+  if sheet.entries[at].is_struck or sheet.entries[at].pattern is none { return false }
+
+  // Most steps can't do without even one piece, so that's tried first.
+  var most = 0, count = 1, too_many = sheet.entries[at].step.amount.count() + 1
+  while most < count {
+    if sheet.would_work(trial => do_without(edit trial, at, count, may_cut_more)) {
+      most = count
+    } else {
+      too_many = count
+    }
+
+    count = (most + too_many) / 2
+  }
+
+  most > 0 and sheet.attempt(trial => do_without(edit trial, at, most, may_cut_more))
+}
+
+// Takes `count` of a step's pieces, or of its grams if it's loose, out of the step. Its orders are
+// served again from what's unsold, by the same later patterns. Returns whether none is the shorter.
+fn do_without(edit sheet: Worksheet, at: Size, count: Int, may_cut_more: Bool) -> Bool {
+  entry = sheet.entries[at]
+  pattern = entry.pattern else panic("only a step that cuts is spared")
+  family = sheet.with_dependents(at)
+  replays = revising.replays_of(sheet, family, none).map(replay => after(replay, pattern.cut_id))
+  wants = sharing.wants_of(sheet, family[1..])
+
+  for each in reverse family { sheet.strike(each) }
+  (_, kept) = entry.step.amount.split(count)
+  if not kept.is_empty() { _ = sheet.cut(entry.step.lot, kept, entry.basket, pattern) }
+
+  (may_cut_more and sheet.attempt(trial => serve_in_turn(edit trial, replays)))
+    or sharing.share_out(edit sheet, wants)
+}
+
+// The part of a replay that no longer cuts `cut_id`. Patterns can come round to the same cut, and
+// cutting another piece of it would spare nothing.
+fn after(replay: Replay, cut_id: Int) -> Replay {
+  last = replay.stages.find_last_where(stage => stage.pattern.cut_id == cut_id)
+    else panic("the step's own pattern is the first stage")
+  Replay { picker: replay.picker, stages: copy replay.stages[last + 1..] }
+}
+
+// Returns whether every order is served. Each has a second turn, since what's cut for a later one
+// may leave it something.
+fn serve_in_turn(edit sheet: Worksheet, replays: [Replay]) -> Bool {
+  for _ in 0..2 {
+    for replay in replays { replay.serve(edit sheet) }
+  }
+
+  replays.all(replay => replay.picker.need(sheet) is none)
+}
