@@ -139,8 +139,44 @@ def audit(plan):
         return sums
 
     assert totals(made) == totals(used)
+    audit_sparing(plan)
     short = sum(order["short"] > 0 for order in plan["orders"])
     print(f"  {len(plan['cutting_list'])} steps, and {short} of {len(plan['orders'])} orders short")
+
+
+def audit_sparing(plan):
+    """No step may be there just for meat that the plan has to spare without it."""
+    ready_on = {key(each): step["cut_on"] for step in plan["cutting_list"] for each in step["outputs"]}
+    unsold = {key(item): item for item in plan["surplus"]}
+    by_cut = collections.defaultdict(list)
+    for item in plan["surplus"]:
+        by_cut[item["cut_id"]].append(item)
+
+    makers = collections.defaultdict(set)  # All the steps that each lot comes of.
+    for step in plan["cutting_list"]:
+        for each in step["outputs"]:
+            makers[key(each)] = makers[key(step["input"])] | {step["step"]}
+
+    last_needed = {step["step"]: step["cut_on"] for step in plan["cutting_list"]}
+    for order in plan["orders"]:
+        for each in order["meat"]:
+            for maker in makers[key(each)]:
+                last_needed[maker] = max(last_needed[maker], order["hand_over_on"])
+
+    def has_stand_in(step, output):
+        unit = "pieces" if output["pieces"] else "grams"
+        used = output[unit] - unsold.get(key(output), {unit: 0})[unit]
+        return used == 0 or used <= sum(
+            item[unit]
+            for item in by_cut[output["cut_id"]]
+            if item["use_by"] >= last_needed[step["step"]]
+            and item["grams"] // item[unit] >= output["grams"] / output[unit]
+            and ready_on.get(key(item), plan["date"]) <= step["cut_on"]
+            and step["step"] not in makers[key(item)]
+        )
+
+    for step in plan["cutting_list"]:
+        assert not all(has_stand_in(step, each) for each in step["outputs"]), step
 
 
 def carry_out(plan):
