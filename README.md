@@ -61,7 +61,7 @@ A plan has four lists. Each item of meat in them is `from` a `lot` in the cooler
 - `surplus`: what no order takes, soonest first. Each has to sell by its `use_by`.
 - `expired`: what should be written off.
 
-The planner tries to fill orders, earliest first, then to break the least weight of whole carcasses, and then to make the least meat that nobody asked for. Of the meat that it has anyway, the oldest goes first, and an order by weight gets no piece that it can do without (NOTES.md has the rules). It looks ahead at each choice, but doesn't promise the best possible plan. A plan for 2,000 orders took 0.2 s, and one for 20,000 took 1.3 s.
+The planner tries to fill orders, earliest first, then to break the least weight of whole carcasses, and then to make the least meat that nobody asked for. Of the meat that it has anyway, the oldest goes first, and an order by weight gets no piece that it can do without. Last, it leaves whole each piece whose orders can be served from what's unsold (NOTES.md has the rules). It looks ahead at each choice, but doesn't promise the best possible plan. A plan for 2,000 orders took 0.2 s, and one for 20,000 took 1.4 s.
 
 ## What's proved, and what's tested
 
@@ -74,4 +74,6 @@ Proved, for every input:
 
 The proofs don't see the SQL that feeds those functions and saves their answers, or the code that turns a plan into its reply. Those are tested. Postgres also checks at each commit that lots and jobs add up, that no lot is overdrawn, and that nothing outlasts its source (src/database.stet).
 
-Only tested: learning yields, which plan is chosen, using the cooler first, using older meat first, giving no order a piece that it can do without, shortfalls, refusing to cut or sell expired meat, roles, retries and simultaneous requests. test/busy_shop.py audits large plans from the built server, and carries one out.
+Only tested: learning yields, which plan is chosen, using the cooler first, using older meat first, sparing pieces, giving no order a piece that it can do without, shortfalls, refusing to cut or sell expired meat, roles, retries and simultaneous requests. test/busy_shop.py audits large plans from the built server, and carries one out.
+
+The search for pieces to spare is limited by a count. It can miss one that takes a rare way of sharing out many lots, or where patterns go round in a circle, as if loins could be made from roasts. In such a circle it can also leave older meat unsold.
