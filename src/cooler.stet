@@ -122,18 +122,35 @@ fn withdraw(
   purpose: Purpose,
   cut_id: Int? = none,
 ) -> Withdrawal {
-  lots = access.lots_for(caller)
-  lot = tx.find_for_update<Lot>(lots, lot_id) else fail error.not_found("There's no such lot.")
+  lot = lock_lot(edit tx, caller, lot_id)
   if cut_id is some(wanted) and lot.cut_id != wanted {
     fail error.conflict("Lot {lot_id} isn't of cut {wanted}.", code: "wrong_cut")
   }
 
-  if purpose != :write_off and lot.use_by < calendar.today() {
+  today = calendar.today()
+  if purpose != :write_off and lot.use_by < today {
     fail error.conflict("Lot {lot_id} is past its use-by date.", code: "expired")
   }
 
+  save_withdrawal(edit tx, caller, lot, taken, purpose, today)
+}
+
+fn lock_lot(edit tx: Tx, caller: Employee, id: Int) -> Lot {
+  tx.find_for_update<Lot>(access.lots_for(caller), id)
+    else fail error.not_found("There's no such lot.")
+}
+
+// main.stet claims what's true of each call of this, whichever route makes it.
+fn save_withdrawal(
+  edit tx: Tx,
+  caller: Employee,
+  lot: Lot,
+  taken: Amount,
+  purpose: Purpose,
+  today: Date,
+) -> Withdrawal {
   outcome = meat.withdraw(lot.left(), taken) catch refusal { fail explain(refusal, lot) }
-  tx.save(lots, lot, Lot {
+  tx.save(access.lots_for(caller), lot, Lot {
     ..lot,
     left_grams: outcome.left.grams,
     left_pieces: outcome.left.pieces,
@@ -143,10 +160,10 @@ fn withdraw(
   order_id = if purpose is :order(id) { some(id) } else { none }
   row.required(tx.execute_one<Withdrawal>("""
     insert into {access.withdrawals_for(caller)}
-      (lot_id, grams, pieces, shrink_grams, purpose, job_id, order_id)
+      (lot_id, grams, pieces, shrink_grams, purpose, job_id, order_id, taken_on)
     values (
-      {lot_id}, {taken.grams}, {taken.pieces}, {outcome.shrink_grams},
-      {stored_as(purpose)}, {job_id}, {order_id})
+      {lot.id}, {taken.grams}, {taken.pieces}, {outcome.shrink_grams},
+      {stored_as(purpose)}, {job_id}, {order_id}, {today})
     returning *
     """))
 }

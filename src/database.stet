@@ -153,5 +153,23 @@ pub Migrations is db.Schema {
         alter table withdrawal add order_id bigint references customer_order
         """,
     ),
+
+    // The database doesn't know the shop's time zone, so a withdrawal gives the shop's date. If it
+    // doesn't, as with an older build, it's held to yesterday in UTC, which no zone is behind.
+    db.step("date_withdrawals", "alter table withdrawal add taken_on date").ignorable(),
+    db_rules.on_insert(
+      "expired_meat_is_only_written_off",
+      "withdrawal",
+      """
+        new.purpose = 'write_off'
+          or greatest(new.taken_on, (new.made_at at time zone 'UTC')::date - 1)
+            <= (select use_by from lot where lot.id = new.lot_id)
+        """,
+    ).ignorable(),
+    db_rules.on_update(
+      "withdrawal_keeps_its_lot_and_purpose",
+      "withdrawal",
+      "new.lot_id = old.lot_id and new.purpose = old.purpose",
+    ).ignorable(),
   ]
 }

@@ -19,6 +19,24 @@ import ./orders
 import ./patterns
 import ./planning
 
+// No route cuts, sells or hands over meat that's past its date. That's judged by the lot as the
+// same transaction read it, and by the date on the shop's calendar.
+claim before cooler.save_withdrawal(_, _, lot, _, purpose, today) inside db.change {
+  last cooler.lock_lot returned lot
+    and last calendar.today returned today
+    and (purpose is :write_off or today <= lot.use_by)
+}
+
+// There's no other way to take meat out. The other two only add a lot, or undo a canceled job.
+claim never uses access.withdrawals_for except [cooler.save_withdrawal, cooler.put_back]
+
+claim never uses access.lots_for except [
+  cooler.lock_lot,
+  cooler.save_withdrawal,
+  cooler.add,
+  cooler.put_back,
+]
+
 fn add_routes(edit router: http.Router<Text>) {
   accounts.add_routes(edit router)
   cuts.add_routes(edit router)

@@ -195,6 +195,36 @@ test "the database refuses to lose meat or extend its date" {
   })
 }
 
+// These take a gram from the only lot, as a faulty route might. An older build gives no date.
+const sell_without_date: Sql = """
+  with taken as (update lot set left_grams = left_grams - 1 returning id)
+  insert into withdrawal (lot_id, grams, pieces, shrink_grams, purpose)
+  select id, 1, 0, 0, 'sale' from taken
+  """
+
+const cut_on_the_first: Sql = """
+  with taken as (update lot set left_grams = left_grams - 1 returning id)
+  insert into withdrawal (lot_id, grams, pieces, shrink_grams, purpose, taken_on)
+  select id, 1, 0, 0, 'job', '2027-03-01' from taken
+  """
+
+test "the database lets meat that's past its date be written off, and nothing else" {
+  with_shop(() => {
+    tub = stock(trim, 500, use_by: "2027-02-28")
+    expect refusal_of(cut_on_the_first).contains("expired_meat_is_only_written_off")
+
+    // It's still February in some zones, and a day later it's March in all of them.
+    expect refusal_of(sell_without_date) == "it was saved"
+    close_for(1)
+    expect refusal_of(sell_without_date).contains("expired_meat_is_only_written_off")
+
+    expect owner().post("/lots/{tub}/write-offs", `{"grams":400}`).status() == 201
+    expect test_db.rows("select max(taken_on) from withdrawal")[0][0] == "2027-03-02"
+    expect refusal_of("update withdrawal set purpose = 'sale'")
+      .contains("withdrawal_keeps_its_lot_and_purpose")
+  })
+}
+
 // ## Patterns
 
 fn line(cut_id: Int, grams: Int, pieces: Int = 0) -> cuts.Line {
