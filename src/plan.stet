@@ -29,16 +29,37 @@ pub fn Step.given(self) -> Int {
   if @purpose is :hand_over { @amount.measured_in(@order.unit) } else { 0 }
 }
 
+// `orders` go from the first day to the last, and none is before `today`. When meat is short, it
+// goes to those that come first.
+pub data Shop {
+  today: Date,
+  carcass_cuts: Set<Int>,
+  patterns: List<Pattern>,
+  supplies: List<Lot>,
+  orders: List<Order>,
+}
+
 // `left` says how much of each lot has no use yet.
 pub type Plan {
-  pub readonly lots: List<Lot> = [],
-  pub readonly left: List<Amount> = [],
+  pub readonly shop: Shop,
+  pub readonly lots: List<Lot>,
+  pub readonly left: List<Amount>,
   pub readonly steps: List<Step> = [],
 }
   claim @left.size == @lots.size
   claim every step in @steps { step.lot < @lots.size and step.amount.grams > 0 }
   claim every lot in @lots {
     if lot.origin is :step(at) { at < @steps.size }
+  }
+
+  // A plan starts with all of the shop's meat, and any more is made by its steps.
+  claim every method { identical(@shop, old @shop) }
+  claim @shop.supplies.is_prefix_of(@lots)
+  claim every at, lot in @lots { (lot.origin is :step(_)) == (at >= @shop.supplies.size) }
+
+  // Meat is only cut by a pattern that the shop has for it.
+  claim every step in @steps {
+    if step.purpose is :cut(id, _) { takes(@shop.patterns, id, @lots[step.lot].meat.cut_id) }
   }
 
   // Each gram and each piece is either left over or has exactly one use.
@@ -86,6 +107,10 @@ pub type Plan {
     if step.purpose is :hand_over { @lots[step.lot].meat.cut_id == step.order.cut_id }
   }
 
+pub spec fn takes(patterns: [Pattern], pattern_id: Int, cut_id: Int) -> Bool {
+  any pattern in patterns { pattern.id == pattern_id and pattern.cut_id == cut_id }
+}
+
 // Each piece weighs the lot's average, rounded down or up.
 spec fn weighs_its_share(part: Amount, lot: Amount) -> Bool {
   if lot.pieces > 0 {
@@ -113,14 +138,11 @@ pub proof fn a_piece_has_one_use(plan: Plan, first: Size, second: Size) {
   claim plan.steps[first].lot != plan.steps[second].lot
 }
 
-pub fn Plan.new() -> Plan { Plan {} }
+pub fn Plan.new(shop: Shop) -> Plan {
+  require shop.supplies.all(lot => lot.origin is not :step(_))
+  claim identical(result.shop, shop)
 
-// Adds meat that's there whatever the plan does.
-pub fn Plan.supply(edit self, lot: Lot) {
-  require lot.origin is not :step(_)
-
-  @lots.push(lot)
-  @left.push(lot.meat.amount)
+  Plan { shop, lots: shop.supplies, left: shop.supplies.map(lot => lot.meat.amount) }
 }
 
 // Whether the lot at `at` has `amount` that's fit to use on `day`.
@@ -132,6 +154,11 @@ fn Plan.offers(self, at: Size, amount: Amount, day: Date) -> Bool {
     and @lots[at].ready_on <= day <= @lots[at].meat.use_by
 }
 
+// The shop's pattern with this id, if it takes the cut of the lot at `at`.
+fn Plan.pattern_for(self, at: Size, id: Int) -> read Pattern? {
+  @shop.patterns.first_where(each => each.id == id and each.cut_id == @lots[at].meat.cut_id)
+}
+
 pub fn Plan.hand_over(edit self, at: Size, amount: Amount, order: Order) {
   require @offers(at, amount, order.day) and @lots[at].meat.cut_id == order.cut_id
 
@@ -140,14 +167,15 @@ pub fn Plan.hand_over(edit self, at: Size, amount: Amount, order: Order) {
 }
 
 // The lots that this is expected to make go at the end of `lots`.
-pub fn Plan.cut(edit self, at: Size, amount: Amount, order: Order, pattern: Pattern) {
-  require @offers(at, amount, order.day) and @lots[at].meat.cut_id == pattern.cut_id
+pub fn Plan.cut(edit self, at: Size, amount: Amount, order: Order, pattern_id: Int) {
+  require @offers(at, amount, order.day)
 
+  pattern = @pattern_for(at, pattern_id) else panic("a lot is only cut by a pattern for its cut")
   (made, loss_grams) = pattern.yield.forecast([Meat { ..@lots[at].meat, amount }], order.day)
   origin = Origin.step(@steps.size)
 
   @left[at] = @left[at].minus(amount)
-  @steps.push(Step { lot: at, amount, order, purpose: :cut(pattern.id, loss_grams) })
+  @steps.push(Step { lot: at, amount, order, purpose: :cut(pattern_id, loss_grams) })
   @lots.append(made.map(meat => Lot { origin, meat, ready_on: order.day }))
   @left.append(made.map(meat => meat.amount))
 }

@@ -1,4 +1,6 @@
-import ./samples { chop, in_cooler, into_chops, into_roast, loin, march, order, some_of }
+import ./samples {
+  chop, in_cooler, into_chops, into_mince, into_roast, loin, march, order, some_of,
+}
 
 const four_chops = order(1, chop, 4, :pieces, day: 2)
 const a_loin = Amount { grams: 2000, pieces: 1 }
@@ -6,14 +8,18 @@ const a_loin = Amount { grams: 2000, pieces: 1 }
 fn chops(count: Quantity) -> Amount { Amount { grams: 200 * count, pieces: count } }
 
 fn with_loins(grams: Grams, count: Quantity, use_by_day: Int = 10) -> Plan {
-  var plan = Plan.new()
-  plan.supply(in_cooler(7, some_of(loin, grams, count), use_by_day))
-  plan
+  Plan.new(Shop {
+    today: march(1),
+    carcass_cuts: Set(),
+    patterns: [into_chops, into_roast, into_mince],
+    supplies: [in_cooler(7, some_of(loin, grams, count), use_by_day)],
+    orders: [four_chops],
+  })
 }
 
 test "cutting a loin makes lots that an order can draw on" {
   var plan = with_loins(2001, 1)
-  plan.cut(0, plan.left[0], four_chops, into_chops)
+  plan.cut(0, plan.left[0], four_chops, into_chops.id)
   plan.hand_over(1, chops(4), four_chops)
   expect plan.left.map(left => left.grams) == [0, 800, 200, 180]
   expect plan.steps[0].purpose == :cut(into_chops.id, 21)
@@ -22,17 +28,23 @@ test "cutting a loin makes lots that an order can draw on" {
 
 test "two loins in one lot may go to two patterns, and the odd gram isn't lost" {
   var plan = with_loins(4001, 2)
-  plan.cut(0, plan.left[0].split(1).0, four_chops, into_chops)
-  plan.cut(0, plan.left[0].split(1).0, four_chops, into_roast)
+  plan.cut(0, plan.left[0].split(1).0, four_chops, into_chops.id)
+  plan.cut(0, plan.left[0].split(1).0, four_chops, into_roast.id)
   expect plan.steps.map(step => step.amount.grams) == [2000, 2001] and plan.left[0].is_empty()
 }
 
 test "a loin is on offer until it's cut or out of date" {
   var plan = with_loins(2000, 1, use_by_day: 2)
   expect plan.offers(0, a_loin, march(2)) and not plan.offers(0, a_loin, march(3))
-  plan.cut(0, a_loin, four_chops, into_chops)
+  plan.cut(0, a_loin, four_chops, into_chops.id)
   expect not plan.offers(0, a_loin, march(2))
   expect plan.offers(1, chops(8), march(2)) and not plan.offers(1, chops(8), march(1))
+}
+
+test "a loin is only cut by one of the shop's patterns for loins" {
+  plan = with_loins(2000, 1)
+  expect plan.pattern_for(0, into_roast.id)?.id == into_roast.id
+  expect plan.pattern_for(0, into_mince.id) is none and plan.pattern_for(0, 99) is none
 }
 
 test "only whole loins that are there are on offer" {

@@ -5,18 +5,8 @@ import time { Date }
 import ./chains { Chain }
 import ./draft { Choice, Demand, Draft }
 import ./meat { Amount }
-import ./plan { Lot, Order, Plan, Step }
+import ./plan { Lot, Order, Plan, Shop, Step }
 import ./yields { Pattern }
-
-// `orders` go from the first day to the last, and none is before `today`. When meat is short, it
-// goes to those that come first.
-pub data Shop {
-  today: Date,
-  carcass_cuts: Set<Int>,
-  patterns: List<Pattern>,
-  supplies: List<Lot>,
-  orders: List<Order>,
-}
 
 // `shortfalls` has what each order still lacks, in its own unit, by its id.
 pub data Proposal { plan: Plan, shortfalls: Map<Int, Int> }
@@ -27,6 +17,7 @@ const usual_effort = 50_000_000
 
 pub fn propose(shop: Shop, effort: Int = usual_effort) -> Proposal {
   require shop.orders.map(order => order.day).is_sorted()
+  claim identical(result.plan.shop, shop)
 
   demand = demand_of(shop)
   var draft = Draft.new(shop.supplies), effort_left = effort
@@ -52,7 +43,7 @@ pub fn propose(shop: Shop, effort: Int = usual_effort) -> Proposal {
 
   var shortfalls = Map<Int, Int>()
   for at, short in draft.shortfalls() { shortfalls[demand.orders[at].id] = short }
-  Proposal { plan: draft.sheet.to_plan(), shortfalls }
+  Proposal { plan: draft.sheet.to_plan(shop), shortfalls }
 }
 
 fn best_of(

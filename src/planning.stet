@@ -10,8 +10,8 @@ import ./calendar
 import ./cooler
 import ./cutting { Meat }
 import ./patterns
-import ./plan { Lot, Order }
-import ./planner { Shop }
+import ./plan { Lot, Order, Shop }
+import ./planner
 import ./report { Names, Report }
 
 pub fn add_routes(edit router: http.Router<Text>) {

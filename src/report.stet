@@ -2,8 +2,8 @@
 import json { Json }
 import time { Date }
 import ./meat { Amount, Grams, Pieces, Quantity, Unit }
-import ./plan { Order, Origin, Plan }
-import ./planner { Proposal, Shop }
+import ./plan { Order, Origin, Plan, Shop }
+import ./planner { Proposal }
 
 // By their ids.
 pub data Names { cuts: Map<Int, Text>, patterns: Map<Int, Text> }

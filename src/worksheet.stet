@@ -3,7 +3,7 @@
 import time { Date }
 import ./cutting { Meat }
 import ./meat { Amount, no_meat }
-import ./plan { Lot, Order, Origin, Plan, Step }
+import ./plan { Lot, Order, Origin, Plan, Shop, Step }
 import ./yields { Pattern }
 
 // `given` is in the order's unit. `entries` has those that were written for it, even if struck out.
@@ -194,13 +194,12 @@ pub fn Worksheet.standing_from(self, first: Size) -> List<Size> {
 
 pub fn Worksheet.steps(self) -> List<Step> { @standing_from(0).map(at => @entries[at].step) }
 
-pub fn Worksheet.to_plan(self) -> Plan {
-  var plan = Plan.new(), index_in_plan = Map<Size, Size>()
-  for at, lot in @lots {
-    if lot.origin is :step(_) { continue }
-    index_in_plan[at] = plan.lots.size
-    plan.supply(lot)
-  }
+// `shop` is the one whose supplies it started with.
+pub fn Worksheet.to_plan(self, shop: Shop) -> Plan {
+  claim identical(result.shop, shop)
+
+  var plan = Plan.new(shop), index_in_plan = Map<Size, Size>()
+  for at in 0..shop.supplies.size { index_in_plan[at] = at }
 
   // An order may come back to a lot, and has one step for all that it takes of it.
   var handed_over = Map<(Size, Size), Amount>()
@@ -209,7 +208,7 @@ pub fn Worksheet.to_plan(self) -> Plan {
     (step, lot) = (entry.step, index_in_plan[entry.step.lot])
     if entry.pattern is some(pattern) {
       for offset, made in entry.made { index_in_plan[made] = plan.lots.size + offset }
-      plan.cut(lot, step.amount, step.order, pattern.value)
+      plan.cut(lot, step.amount, step.order, pattern.id)
     } else {
       edit total = handed_over.get_or_insert((entry.basket, lot), no_meat)
       total = total.plus(step.amount)
