@@ -20,8 +20,9 @@ pub fn Lot.is_in_cooler(self) -> Bool { @origin is :lot(_) }
 pub data Order { id: Int, cut_id: Int, quantity: Quantity, unit: Unit, day: Date }
 pub Order is Row
 
-// Some of the lot at this index, which is taken for an order on that order's day.
-pub data Step { lot: Size, amount: Amount, order: Order, purpose: Purpose }
+// Some of the lot at index `lot`, which is taken for an order on that order's day. `basket` is the
+// order's index in the shop.
+pub data Step { lot: Size, amount: Amount, basket: Size, order: Order, purpose: Purpose }
 pub type Purpose = hand_over | cut(pattern_id: Int, loss_grams: Grams)
 
 // What it gives its order, in that order's unit.
@@ -39,12 +40,13 @@ pub data Shop {
   orders: List<Order>,
 }
 
-// `left` says how much of each lot has no use yet.
+// `left` says how much of each lot has no use yet, and `given` how much each order gets.
 pub type Plan {
   pub readonly shop: Shop,
   pub readonly lots: List<Lot>,
   pub readonly left: List<Amount>,
   pub readonly steps: List<Step> = [],
+  given: List<Int>,
 }
   claim @left.size == @lots.size
   claim every step in @steps { step.lot < @lots.size and step.amount.grams > 0 }
@@ -56,6 +58,11 @@ pub type Plan {
   claim every method { identical(@shop, old @shop) }
   claim @shop.supplies.is_prefix_of(@lots)
   claim every at, lot in @lots { (lot.origin is :step(_)) == (at >= @shop.supplies.size) }
+
+  // Each step is for one of the shop's orders, which counts just what's handed over for it.
+  claim every step in @steps { @shop.orders.get(step.basket) == step.order }
+  claim @given.size == @shop.orders.size
+  claim every basket, total in @given { total == given_to(@steps, basket) }
 
   // Meat is only cut by a pattern that the shop has for it.
   claim every step in @steps {
@@ -127,6 +134,10 @@ spec fn pieces_drawn(steps: [Step], lot: Int) -> Int {
   steps.sum(step => if step.lot == lot { step.amount.pieces } else { 0 })
 }
 
+pub spec fn given_to(steps: [Step], basket: Int) -> Int {
+  steps.sum(step => if step.basket == basket { step.given() } else { 0 })
+}
+
 spec fn grams_made(lots: [Lot], step: Int) -> Int {
   lots.sum(lot => if lot.origin is :step(at) and at == step { lot.meat.amount.grams } else { 0 })
 }
@@ -142,7 +153,19 @@ pub fn Plan.new(shop: Shop) -> Plan {
   require shop.supplies.all(lot => lot.origin is not :step(_))
   claim identical(result.shop, shop)
 
-  Plan { shop, lots: shop.supplies, left: shop.supplies.map(lot => lot.meat.amount) }
+  Plan {
+    shop,
+    lots: shop.supplies,
+    left: shop.supplies.map(lot => lot.meat.amount),
+    given: List.filled(shop.orders.size, 0),
+  }
+}
+
+// What the order at this index still lacks, in its own unit.
+pub fn Plan.short(self, basket: Size) -> Int {
+  claim result == max(@shop.orders[basket].quantity - given_to(@steps, basket), 0)
+
+  max(@shop.orders[basket].quantity - @given[basket], 0)
 }
 
 // Whether the lot at `at` has `amount` that's fit to use on `day`.
@@ -159,23 +182,27 @@ fn Plan.pattern_for(self, at: Size, id: Int) -> read Pattern? {
   @shop.patterns.first_where(each => each.id == id and each.cut_id == @lots[at].meat.cut_id)
 }
 
-pub fn Plan.hand_over(edit self, at: Size, amount: Amount, order: Order) {
-  require @offers(at, amount, order.day) and @lots[at].meat.cut_id == order.cut_id
+pub fn Plan.hand_over(edit self, at: Size, amount: Amount, basket: Size) {
+  require @offers(at, amount, @shop.orders[basket].day)
+  require @lots[at].meat.cut_id == @shop.orders[basket].cut_id
 
+  step = Step { lot: at, amount, basket, order: @shop.orders[basket], purpose: :hand_over }
   @left[at] = @left[at].minus(amount)
-  @steps.push(Step { lot: at, amount, order, purpose: :hand_over })
+  @given[basket] += step.given()
+  @steps.push(step)
 }
 
 // The lots that this is expected to make go at the end of `lots`.
-pub fn Plan.cut(edit self, at: Size, amount: Amount, order: Order, pattern_id: Int) {
-  require @offers(at, amount, order.day)
+pub fn Plan.cut(edit self, at: Size, amount: Amount, basket: Size, pattern_id: Int) {
+  require @offers(at, amount, @shop.orders[basket].day)
 
+  order = @shop.orders[basket]
   pattern = @pattern_for(at, pattern_id) else panic("a lot is only cut by a pattern for its cut")
   (made, loss_grams) = pattern.yield.forecast([Meat { ..@lots[at].meat, amount }], order.day)
   origin = Origin.step(@steps.size)
 
   @left[at] = @left[at].minus(amount)
-  @steps.push(Step { lot: at, amount, order, purpose: :cut(pattern_id, loss_grams) })
+  @steps.push(Step { lot: at, amount, basket, order, purpose: :cut(pattern_id, loss_grams) })
   @lots.append(made.map(meat => Lot { origin, meat, ready_on: order.day }))
   @left.append(made.map(meat => meat.amount))
 }

@@ -19,24 +19,34 @@ fn with_loins(grams: Grams, count: Quantity, use_by_day: Int = 10) -> Plan {
 
 test "cutting a loin makes lots that an order can draw on" {
   var plan = with_loins(2001, 1)
-  plan.cut(0, plan.left[0], four_chops, into_chops.id)
-  plan.hand_over(1, chops(4), four_chops)
+  plan.cut(0, plan.left[0], 0, into_chops.id)
+  plan.hand_over(1, chops(4), 0)
   expect plan.left.map(left => left.grams) == [0, 800, 200, 180]
   expect plan.steps[0].purpose == :cut(into_chops.id, 21)
   expect plan.lots[1].meat.use_by == march(6) and plan.lots[2].meat.use_by == march(10)
 }
 
+test "an order is short by what it isn't handed, whatever is cut for it" {
+  var plan = with_loins(2000, 1)
+  plan.cut(0, a_loin, 0, into_chops.id)
+  expect plan.short(0) == 4
+  plan.hand_over(1, chops(3), 0)
+  expect plan.short(0) == 1
+  plan.hand_over(1, chops(2), 0)
+  expect plan.short(0) == 0
+}
+
 test "two loins in one lot may go to two patterns, and the odd gram isn't lost" {
   var plan = with_loins(4001, 2)
-  plan.cut(0, plan.left[0].split(1).0, four_chops, into_chops.id)
-  plan.cut(0, plan.left[0].split(1).0, four_chops, into_roast.id)
+  plan.cut(0, plan.left[0].split(1).0, 0, into_chops.id)
+  plan.cut(0, plan.left[0].split(1).0, 0, into_roast.id)
   expect plan.steps.map(step => step.amount.grams) == [2000, 2001] and plan.left[0].is_empty()
 }
 
 test "a loin is on offer until it's cut or out of date" {
   var plan = with_loins(2000, 1, use_by_day: 2)
   expect plan.offers(0, a_loin, march(2)) and not plan.offers(0, a_loin, march(3))
-  plan.cut(0, a_loin, four_chops, into_chops.id)
+  plan.cut(0, a_loin, 0, into_chops.id)
   expect not plan.offers(0, a_loin, march(2))
   expect plan.offers(1, chops(8), march(2)) and not plan.offers(1, chops(8), march(1))
 }

@@ -8,16 +8,13 @@ import ./meat { Amount }
 import ./plan { Lot, Order, Plan, Shop, Step }
 import ./yields { Pattern }
 
-// `shortfalls` has what each order still lacks, in its own unit, by its id.
-pub data Proposal { plan: Plan, shortfalls: Map<Int, Int> }
-
 // The search is limited by a count and not by the clock, so the same shop always gets the same
 // plan. Once that's spent, the remaining orders are planned in the likeliest way.
 const usual_effort = 50_000_000
 
-pub fn propose(shop: Shop, effort: Int = usual_effort) -> Proposal {
+pub fn propose(shop: Shop, effort: Int = usual_effort) -> Plan {
   require shop.orders.map(order => order.day).is_sorted()
-  claim identical(result.plan.shop, shop)
+  claim identical(result.shop, shop)
 
   demand = demand_of(shop)
   var draft = Draft.new(shop.supplies), effort_left = effort
@@ -41,9 +38,7 @@ pub fn propose(shop: Shop, effort: Int = usual_effort) -> Proposal {
     if cost_of_draft(other, shop) < cost_of_draft(draft, shop) { draft = other }
   }
 
-  var shortfalls = Map<Int, Int>()
-  for at, short in draft.shortfalls() { shortfalls[demand.orders[at].id] = short }
-  Proposal { plan: draft.sheet.to_plan(shop), shortfalls }
+  draft.sheet.to_plan(shop)
 }
 
 fn best_of(

@@ -21,18 +21,18 @@ fn shop_with(supplies: [Lot], orders: [Order], patterns: [Pattern] = usual_patte
 }
 
 // Each step that cuts, as its pattern's id and the grams that go in.
-fn Proposal.cuts(self) -> List<(Int, Int)> {
-  @plan.steps.filter_map(step => {
+fn Plan.cuts(self) -> List<(Int, Int)> {
+  @steps.filter_map(step => {
     :cut(pattern_id, _) = step.purpose else return none
     (pattern_id, Int(step.amount.grams))
   })
 }
 
 // The grams that are left of each lot of one cut, and when they have to sell by.
-fn Proposal.surplus(self, cut: Cut) -> List<(Int, Date)> {
+fn Plan.surplus(self, cut: Cut) -> List<(Int, Date)> {
   var lots = List<(Int, Date)>()
-  for at, lot in @plan.lots {
-    left = @plan.left[at]
+  for at, lot in @lots {
+    left = @left[at]
     if lot.meat.cut_id == cut.id and not left.is_empty() {
       lots.push((left.grams, lot.meat.use_by))
     }
@@ -41,15 +41,21 @@ fn Proposal.surplus(self, cut: Cut) -> List<(Int, Date)> {
   lots
 }
 
-fn Proposal.spare_grams(self, cut: Cut) -> Int { @surplus(cut).sum(((grams, _)) => grams) }
+fn Plan.spare_grams(self, cut: Cut) -> Int { @surplus(cut).sum(((grams, _)) => grams) }
 
-fn Proposal.fills_everything(self) -> Bool { @shortfalls.all((_, short) => short == 0) }
+fn Plan.shortfalls(self) -> List<Int> { List.filled_by(@shop.orders.size, at => @short(at)) }
+
+fn Plan.short_for(self, order_id: Int) -> Int {
+  @short(@shop.orders.find_where(each => each.id == order_id) else panic("it's the shop's"))
+}
+
+fn Plan.fills_everything(self) -> Bool { @shortfalls().all(short => short == 0) }
 
 const whole_lamb = in_cooler(1, some_of(lamb, 10_000, 1))
 const one_loin = in_cooler(2, some_of(loin, 2000, 1))
 
 test "with no orders, nothing is cut" {
-  expect propose(shop_with([whole_lamb, one_loin], [])).plan.steps.is_empty()
+  expect propose(shop_with([whole_lamb, one_loin], [])).steps.is_empty()
 }
 
 test "chops come from the tray, then from a loin, and last from a carcass" {
@@ -62,34 +68,32 @@ test "chops come from the tray, then from a loin, and last from a carcass" {
 
 test "one loin can't be both chops and a roast, so the order that's due first gets it" {
   orders = [order(1, chop, 8, :pieces, day: 3), order(2, roast, 1, :pieces, day: 2)]
-  proposal = propose(shop_with([one_loin], orders))
-  expect proposal.cuts() == [(into_roast.id, 2000)]
-  expect proposal.shortfalls[1] == 8 and proposal.shortfalls[2] == 0
+  plan = propose(shop_with([one_loin], orders))
+  expect plan.cuts() == [(into_roast.id, 2000)]
+  expect plan.short_for(1) == 8 and plan.short_for(2) == 0
 }
 
 test "one order's trimmings become another's mince, and only as much as it needs" {
-  proposal =
-    propose(shop_with([one_loin], [order(1, chop, 8, :pieces), order(2, mince, 147, :grams)]))
-  expect proposal.cuts() == [(into_chops.id, 2000), (into_mince.id, 150)]
-  expect proposal.fills_everything() and proposal.spare_grams(trim) == 50
+  plan = propose(shop_with([one_loin], [order(1, chop, 8, :pieces), order(2, mince, 147, :grams)]))
+  expect plan.cuts() == [(into_chops.id, 2000), (into_mince.id, 150)]
+  expect plan.fills_everything() and plan.spare_grams(trim) == 50
 }
 
 test "an order by weight gets whole chops" {
-  proposal =
-    propose(shop_with([in_cooler(1, some_of(chop, 800, 4))], [order(1, chop, 401, :grams)]))
-  expect proposal.fills_everything() and proposal.spare_grams(chop) == 200
+  plan = propose(shop_with([in_cooler(1, some_of(chop, 800, 4))], [order(1, chop, 401, :grams)]))
+  expect plan.fills_everything() and plan.spare_grams(chop) == 200
 }
 
 test "the oldest meat that lasts until the order's day goes first" {
   tubs = [9, 2, 3].map(day => in_cooler(day, some_of(trim, 500), use_by_day: day))
-  plan = propose(shop_with(tubs, [order(1, trim, 600, :grams, day: 3)])).plan
+  plan = propose(shop_with(tubs, [order(1, trim, 600, :grams, day: 3)]))
   expect plan.left.map(left => left.grams) == [400, 500, 0]
 }
 
 test "spare chops that won't keep for a later order aren't promised to it" {
   for (day, short) in [(5, 0), (6, 4)] {
     orders = [order(1, chop, 4, :pieces), order(2, chop, 4, :pieces, day)]
-    expect propose(shop_with([one_loin], orders)).shortfalls[2] == short
+    expect propose(shop_with([one_loin], orders)).short_for(2) == short
   }
 }
 
@@ -139,8 +143,8 @@ test "a carcass is divided the way that leaves the least unsold" {
     (order(2, trim, 2000, :grams), break_lamb.id),
   ] {
     orders = [order(1, loin, 1, :pieces), order(3, roast, 1, :pieces), second]
-    proposal = propose(shop_with([whole_lamb], orders, usual_patterns + [saddle]))
-    expect proposal.fills_everything() and proposal.cuts()[0] == (pattern_id, 10_000)
+    plan = propose(shop_with([whole_lamb], orders, usual_patterns + [saddle]))
+    expect plan.fills_everything() and plan.cuts()[0] == (pattern_id, 10_000)
   }
 }
 
@@ -165,7 +169,7 @@ const chop_loin = pattern(9, some_of(loin, 1400, 1), [
 
 const lamb_patterns: List<Pattern> = [quarter_lamb, roast_loin, chop_loin]
 
-fn plan_lamb(supplies: [Lot], orders: [Order]) -> Proposal {
+fn plan_lamb(supplies: [Lot], orders: [Order]) -> Plan {
   propose(shop_with(supplies, orders, lamb_patterns))
 }
 
@@ -178,22 +182,22 @@ fn Plan.hand_overs(self, order_id: Int) -> List<Step> {
 }
 
 // The grams that an order gets of each lot, least first.
-fn Proposal.grams_for(self, order_id: Int) -> List<Int> {
-  @plan.hand_overs(order_id).map(step => Int(step.amount.grams)).sorted()
+fn Plan.grams_for(self, order_id: Int) -> List<Int> {
+  @hand_overs(order_id).map(step => Int(step.amount.grams)).sorted()
 }
 
 test "an order by weight leaves a leg that it can do without for the next" {
   legs = [piece(1, leg, 2950), piece(2, leg, 3050)]
-  proposal = plan_lamb(legs, [order(1, leg, 3000, :grams), order(2, leg, 2900, :grams)])
-  expect proposal.grams_for(1) == [3050] and proposal.grams_for(2) == [2950]
-  expect proposal.fills_everything()
+  plan = plan_lamb(legs, [order(1, leg, 3000, :grams), order(2, leg, 2900, :grams)])
+  expect plan.grams_for(1) == [3050] and plan.grams_for(2) == [2950]
+  expect plan.fills_everything()
 }
 
 test "of two legs with one date, an order gets the lightest that finishes it" {
   legs = [piece(1, leg, 3050), piece(2, leg, 2950)]
-  proposal = plan_lamb(legs, [order(1, leg, 2900, :grams), order(2, leg, 3000, :grams)])
-  expect proposal.grams_for(1) == [2950] and proposal.grams_for(2) == [3050]
-  expect proposal.fills_everything()
+  plan = plan_lamb(legs, [order(1, leg, 2900, :grams), order(2, leg, 3000, :grams)])
+  expect plan.grams_for(1) == [2950] and plan.grams_for(2) == [3050]
+  expect plan.fills_everything()
 }
 
 test "the lightest chop that finishes an order may be on another tray" {
@@ -204,22 +208,22 @@ test "the lightest chop that finishes an order may be on another tray" {
 
 test "of two loins with one date, the lightest that gives a big enough roast is cut" {
   loins = [piece(1, loin, 1680), piece(2, loin, 1400)]
-  proposal = plan_lamb(loins, [order(1, roast, 900, :grams), order(2, roast, 1000, :grams)])
-  expect proposal.grams_for(1) == [900] and proposal.grams_for(2) == [1080]
+  plan = plan_lamb(loins, [order(1, roast, 900, :grams), order(2, roast, 1000, :grams)])
+  expect plan.grams_for(1) == [900] and plan.grams_for(2) == [1080]
 }
 
 test "a light leg stays in the cooler when a lamb has to be broken anyway" {
   stock = [piece(1, leg, 2500), piece(2, lamb, 20_000, use_by_day: 10)]
-  proposal = plan_lamb(stock, [order(1, leg, 3000, :grams)])
-  expect proposal.cuts() == [(quarter_lamb.id, 20_000)] and proposal.grams_for(1) == [3000]
-  expect proposal.spare_grams(leg) == 5500
+  plan = plan_lamb(stock, [order(1, leg, 3000, :grams)])
+  expect plan.cuts() == [(quarter_lamb.id, 20_000)] and plan.grams_for(1) == [3000]
+  expect plan.spare_grams(leg) == 5500
 }
 
 test "a loin isn't cut for a roast that the order can do without" {
   loins = [piece(1, loin, 1400, use_by_day: 5), piece(2, loin, 1680)]
-  proposal = plan_lamb(loins, [order(1, roast, 1000, :grams)])
-  expect proposal.cuts() == [(roast_loin.id, 1680)] and proposal.grams_for(1) == [1080]
-  expect proposal.spare_grams(loin) == 1400
+  plan = plan_lamb(loins, [order(1, roast, 1000, :grams)])
+  expect plan.cuts() == [(roast_loin.id, 1680)] and plan.grams_for(1) == [1080]
+  expect plan.spare_grams(loin) == 1400
 
   // It's still whole for the next order.
   expect plan_lamb(loins, [order(1, roast, 1000, :grams), order(2, chop, 8, :pieces)])
@@ -228,8 +232,8 @@ test "a loin isn't cut for a roast that the order can do without" {
 
 test "a step cuts one loin of two, if the order can do without the other's roast" {
   loins = [in_cooler(1, some_of(loin, 2800, 2), use_by_day: 5), piece(2, loin, 1680)]
-  proposal = plan_lamb(loins, [order(1, roast, 1900, :grams)])
-  expect proposal.grams_for(1) == [900, 1080] and proposal.spare_grams(loin) == 1400
+  plan = plan_lamb(loins, [order(1, roast, 1900, :grams)])
+  expect plan.grams_for(1) == [900, 1080] and plan.spare_grams(loin) == 1400
 }
 
 test "old chops that an order needs still go before fresh ones" {
@@ -241,13 +245,13 @@ const old_lamb = piece(1, lamb, 20_000, use_by_day: 3)
 const fresh_loin = piece(2, loin, 1400, use_by_day: 7)
 
 // Each step that cuts, as its day and where its meat is from.
-fn Proposal.sources(self) -> List<(Date, Origin)> {
-  cuts = @plan.steps.filter(step => step.purpose != :hand_over)
-  cuts.map(step => (step.order.day, @plan.lots[step.lot].origin))
+fn Plan.sources(self) -> List<(Date, Origin)> {
+  cuts = @steps.filter(step => step.purpose != :hand_over)
+  cuts.map(step => (step.order.day, @lots[step.lot].origin))
 }
 
 test "an old lamb's loin is chopped before the cooler's fresh one" {
-  proposal = plan_lamb(
+  plan = plan_lamb(
     [old_lamb, fresh_loin],
     [
       order(1, leg, 1, :pieces),
@@ -256,8 +260,8 @@ test "an old lamb's loin is chopped before the cooler's fresh one" {
     ],
   )
 
-  expect proposal.fills_everything()
-  expect proposal.sources() == [(march(1), :lot(1)), (march(2), :step(0)), (march(6), :lot(2))]
+  expect plan.fills_everything()
+  expect plan.sources() == [(march(1), :lot(1)), (march(2), :step(0)), (march(6), :lot(2))]
 }
 
 test "old chops on the block go before fresh ones, but on one date the cooler's go first" {
@@ -265,19 +269,19 @@ test "old chops on the block go before fresh ones, but on one date the cooler's 
   orders = [order(1, chop, 4, :pieces, day: 2), order(2, chop, 4, :pieces, day: 6)]
   for (use_by_day, origins) in [(3, [Origin.job(1), :lot(1)]), (7, [Origin.lot(1), :job(1)])] {
     on_block = Lot { ..in_cooler(1, some_of(chop, 1120, 8), use_by_day), origin: :job(1) }
-    proposal = plan_lamb([on_block, tray], orders)
-    expect proposal.fills_everything()
-    expect proposal.plan.steps.map(step => proposal.plan.lots[step.lot].origin) == origins
+    plan = plan_lamb([on_block, tray], orders)
+    expect plan.fills_everything()
+    expect plan.steps.map(step => plan.lots[step.lot].origin) == origins
   }
 }
 
 test "a lamb isn't broken just to get an older loin" {
-  proposal = plan_lamb([old_lamb, fresh_loin], [order(1, chop, 8, :pieces, day: 2)])
-  expect proposal.sources() == [(march(2), :lot(2))]
+  plan = plan_lamb([old_lamb, fresh_loin], [order(1, chop, 8, :pieces, day: 2)])
+  expect plan.sources() == [(march(2), :lot(2))]
 }
 
 test "the old loin goes first even if the lamb is broken for a later order that day" {
-  proposal = plan_lamb(
+  plan = plan_lamb(
     [old_lamb, fresh_loin],
     [
       order(1, chop, 4, :pieces),
@@ -287,8 +291,8 @@ test "the old loin goes first even if the lamb is broken for a later order that 
     ],
   )
 
-  expect proposal.fills_everything()
-  expect proposal.sources() == [(march(1), :lot(1)), (march(1), :step(0)), (march(6), :lot(2))]
+  expect plan.fills_everything()
+  expect plan.sources() == [(march(1), :lot(1)), (march(1), :step(0)), (march(6), :lot(2))]
 }
 
 test "an order that needs a lamb broken uses both of its loins before a fresh one" {
@@ -304,27 +308,27 @@ const old_loin_and_fresh_chops: List<Lot> = [
 test "an order that an old loin is cut for leaves the fresh chops that a later one needs" {
   later = each(1, 2)
   orders = [order(1, chop, 10, :pieces), order(2, chop, later, :pieces, day: 6)]
-  proposal = plan_lamb(old_loin_and_fresh_chops, orders)
-  expect proposal.fills_everything() and proposal.grams_for(1) == [300, 1120]
-  expect proposal.plan.left[1].pieces == 2 - later
+  plan = plan_lamb(old_loin_and_fresh_chops, orders)
+  expect plan.fills_everything() and plan.grams_for(1) == [300, 1120]
+  expect plan.left[1].pieces == 2 - later
 }
 
 test "an order that's cut for anyway takes the old loin's chops before the cooler's fresh ones" {
-  proposal = plan_lamb(old_loin_and_fresh_chops, [order(1, chop, 10, :pieces)])
-  expect proposal.grams_for(1) == [300, 1120] and proposal.surplus(chop) == [(300, march(7))]
+  plan = plan_lamb(old_loin_and_fresh_chops, [order(1, chop, 10, :pieces)])
+  expect plan.grams_for(1) == [300, 1120] and plan.surplus(chop) == [(300, march(7))]
 }
 
 test "a second old loin isn't chopped to keep the cooler's fresh chops" {
   stock = [in_cooler(1, some_of(chop, 1200, 8), 7), in_cooler(2, some_of(loin, 2800, 2), 3)]
-  proposal = plan_lamb(stock, [order(1, chop, 10, :pieces)])
-  expect proposal.cuts() == [(chop_loin.id, 1400)]
-  expect proposal.grams_for(1) == [300, 1120] and proposal.surplus(chop) == [(900, march(7))]
+  plan = plan_lamb(stock, [order(1, chop, 10, :pieces)])
+  expect plan.cuts() == [(chop_loin.id, 1400)]
+  expect plan.grams_for(1) == [300, 1120] and plan.surplus(chop) == [(900, march(7))]
 }
 
 test "bones go oldest first once other orders need the loin that was cut for them" {
   stock = [in_cooler(1, some_of(loin, 5600, 4), 5), in_cooler(2, some_of(bone, 990), 6)]
   orders = [order(1, bone, 1130, :grams), order(2, chop, 24, :pieces), order(3, roast, 1, :pieces)]
-  plan = propose(shop_with(stock, orders, lamb_patterns), effort: 0).plan
+  plan = propose(shop_with(stock, orders, lamb_patterns), effort: 0)
   expect plan.left[1].grams == 990
 }
 
@@ -379,13 +383,13 @@ test "two days' orders don't trade old bones for fresh ones a gram at a time" {
   boning = pattern(1, some_of(lamb, 2_000_000, 1), [some_of(bone, 2_000_000)])
   stock = [piece(1, lamb, 2_000_000, 3), in_cooler(2, some_of(bone, 1_000_000))]
   orders = [order(1, bone, 2_000_000, :grams), order(2, bone, 999_999, :grams, day: 2)]
-  proposal = propose(shop_with(stock, orders, [boning]))
-  expect proposal.grams_for(1) == [2_000_000] and proposal.grams_for(2) == [999_999]
+  plan = propose(shop_with(stock, orders, [boning]))
+  expect plan.grams_for(1) == [2_000_000] and plan.grams_for(2) == [999_999]
 }
 
 test "an order by weight does without a fresh leg if a lamb is broken for it anyway" {
-  proposal = plan_lamb([old_lamb, piece(2, leg, 3200)], [order(1, leg, 5000, :grams)])
-  expect proposal.grams_for(1) == [6000]
+  plan = plan_lamb([old_lamb, piece(2, leg, 3200)], [order(1, leg, 5000, :grams)])
+  expect plan.grams_for(1) == [6000]
 }
 
 test "a fresh loin stays in the cooler if the orders that are cut for can do without it" {
@@ -419,8 +423,8 @@ test "an old roast goes first though its step passes back and forth between orde
     order(6, loin, 3362, :grams),
   ]
 
-  proposal = propose(shop_with(stock, orders, lamb_patterns + other_patterns[1..3]))
-  expect proposal.grams_for(3).sum() + proposal.grams_for(4).sum() == 3205 + 882
+  plan = propose(shop_with(stock, orders, lamb_patterns + other_patterns[1..3]))
+  expect plan.grams_for(3).sum() + plan.grams_for(4).sum() == 3205 + 882
 }
 
 test "an older piece goes first even if it only saves a fresh lot's odd gram" {
@@ -449,53 +453,53 @@ const two_lambs: List<Lot> = [piece(1, lamb, 20_000), piece(2, lamb, 20_000)]
 const mince_and_legs: List<Order> = [order(1, mince, 1200, :grams), order(2, leg, 3, :pieces)]
 
 // Returns a plan that fills every order. A large shop's is mostly made without looking ahead.
-fn plan_trim(supplies: [Lot], orders: [Order], patterns: [Pattern] = trim_patterns) -> Proposal {
-  proposal = propose(shop_with(supplies, orders, patterns), each(usual_effort, 0))
-  expect proposal.fills_everything()
-  proposal
+fn plan_trim(supplies: [Lot], orders: [Order], patterns: [Pattern] = trim_patterns) -> Plan {
+  plan = propose(shop_with(supplies, orders, patterns), each(usual_effort, 0))
+  expect plan.fills_everything()
+  plan
 }
 
 // The pieces that go through a pattern, or the grams if they're loose.
-fn Proposal.count_cut(self, used: Pattern) -> Int {
-  @plan.steps.sum(step => {
+fn Plan.count_cut(self, used: Pattern) -> Int {
+  @steps.sum(step => {
     if step.purpose is :cut(id, _) and id == used.id { step.amount.count() } else { 0 }
   })
 }
 
 test "a loin isn't chopped for trimmings that another order's lamb leaves" {
-  proposal = plan_trim(two_lambs, each(mince_and_legs, mince_and_legs.reversed()))
-  expect trim_patterns.map(used => proposal.count_cut(used)) == [2, 0, 1200]
-  expect proposal.spare_grams(loin) == 4 * 1400 and proposal.spare_grams(trim) == 800
+  plan = plan_trim(two_lambs, each(mince_and_legs, mince_and_legs.reversed()))
+  expect trim_patterns.map(used => plan.count_cut(used)) == [2, 0, 1200]
+  expect plan.spare_grams(loin) == 4 * 1400 and plan.spare_grams(trim) == 800
 }
 
 test "an old loin is spared even if that takes fresher trimmings" {
-  proposal = plan_trim([piece(1, lamb, 20_000, 6), piece(2, lamb, 20_000, 10)], mince_and_legs)
-  expect trim_patterns.map(used => proposal.count_cut(used)) == [2, 0, 1200]
-  expect proposal.surplus(trim) == [(800, march(10))]
+  plan = plan_trim([piece(1, lamb, 20_000, 6), piece(2, lamb, 20_000, 10)], mince_and_legs)
+  expect trim_patterns.map(used => plan.count_cut(used)) == [2, 0, 1200]
+  expect plan.surplus(trim) == [(800, march(10))]
 }
 
 test "no loin is chopped for an order that needs a second lamb's trimmings anyway" {
-  proposal = plan_trim(two_lambs, [order(1, trim, 1900, :grams)])
-  expect trim_patterns.map(used => proposal.count_cut(used)) == [2, 0, 0]
-  expect proposal.spare_grams(trim) == 100
+  plan = plan_trim(two_lambs, [order(1, trim, 1900, :grams)])
+  expect trim_patterns.map(used => plan.count_cut(used)) == [2, 0, 0]
+  expect plan.spare_grams(trim) == 100
 }
 
 test "a step that's still needed chops one loin and not two" {
-  proposal = plan_trim(two_lambs, [order(1, mince, 2200, :grams)])
-  expect trim_patterns.map(used => proposal.count_cut(used)) == [2, 1, 2200]
-  expect proposal.spare_grams(trim) == 60
+  plan = plan_trim(two_lambs, [order(1, mince, 2200, :grams)])
+  expect trim_patterns.map(used => plan.count_cut(used)) == [2, 1, 2200]
+  expect plan.spare_grams(trim) == 60
 }
 
 test "a lamb isn't broken to spare a loin" {
-  proposal = plan_trim(two_lambs, [order(1, mince, 1200, :grams)])
-  expect trim_patterns.map(used => proposal.count_cut(used)) == [1, 1, 1200]
-  expect proposal.spare_grams(lamb) == 20_000
+  plan = plan_trim(two_lambs, [order(1, mince, 1200, :grams)])
+  expect trim_patterns.map(used => plan.count_cut(used)) == [1, 1, 1200]
+  expect plan.spare_grams(lamb) == 20_000
 }
 
 test "trimmings that won't keep don't spare a loin" {
   stock = [piece(1, lamb, 20_000, 2), piece(2, loin, 1400, 7)]
-  proposal = plan_trim(stock, [order(1, leg, 1, :pieces), order(2, mince, 200, :grams, day: 4)])
-  expect proposal.sources() == [(march(1), :lot(1)), (march(4), :lot(2)), (march(4), :step(1))]
+  plan = plan_trim(stock, [order(1, leg, 1, :pieces), order(2, mince, 200, :grams, day: 4)])
+  expect plan.sources() == [(march(1), :lot(1)), (march(4), :lot(2)), (march(4), :step(1))]
 }
 
 test "trimmings that aren't ready don't spare a loin" {
@@ -505,8 +509,8 @@ test "trimmings that aren't ready don't spare a loin" {
 
 test "a spared loin is free for a later order, whole or cut" {
   later = order(3, each(loin, roast), 4, :pieces, day: each(1, 2))
-  proposal = plan_trim(two_lambs, mince_and_legs + [later], trim_patterns + [roast_loin])
-  expect proposal.count_cut(chop_with_trim) == 0
+  plan = plan_trim(two_lambs, mince_and_legs + [later], trim_patterns + [roast_loin])
+  expect plan.count_cut(chop_with_trim) == 0
 }
 
 test "a spared loin spares the lamb that a later order would have needed" {
@@ -518,8 +522,8 @@ test "a spared loin spares the lamb that a later order would have needed" {
 test "an old loin isn't spared with fresh trimmings that a later order needs" {
   stock = [piece(1, lamb, 20_000, 2), piece(2, lamb, 20_000, 10)]
   later = [order(3, loin, 2, :pieces, day: 5), order(4, trim, 1000, :grams, day: 6)]
-  proposal = propose(shop_with(stock, mince_and_legs + later, trim_patterns))
-  expect proposal.fills_everything() and proposal.count_cut(chop_with_trim) == 1
+  plan = propose(shop_with(stock, mince_and_legs + later, trim_patterns))
+  expect plan.fills_everything() and plan.count_cut(chop_with_trim) == 1
 }
 
 test "a loin that's spared today is chopped on the day that its chops are due" {
@@ -530,8 +534,8 @@ test "a loin that's spared today is chopped on the day that its chops are due" {
 
 test "an old lamb that's spared stands in for a fresher one" {
   lambs = [2, 4, 5].map(day => piece(day, lamb, 20_000, day))
-  proposal = plan_trim(lambs, [order(1, trim, 2059, :grams), order(2, loin, 3, :pieces)])
-  expect proposal.surplus(lamb) == [(20_000, march(5))]
+  plan = plan_trim(lambs, [order(1, trim, 2059, :grams), order(2, loin, 3, :pieces)])
+  expect plan.surplus(lamb) == [(20_000, march(5))]
 }
 
 test "a loin is spared even if the orders have to swap their light and heavy chops" {
@@ -676,7 +680,7 @@ const test_effort = 200_000
 
 data Shops { any_shop: AnyShop, seed: u32 }
 
-fn Shops.check_plans(self, rule: fn(Shop, Proposal)) {
+fn Shops.check_plans(self, rule: fn(Shop, Plan)) {
   var shops: List<Shop> = [@any_shop.shop()], rng = random.new(@seed)
   for _ in 0..40 { shops.push(crowded_shop(edit rng)) }
   for _ in 0..20 { shops.push(trimming_shop(edit rng)) }
@@ -692,17 +696,20 @@ fn Plan.excess(self, served: Order) -> Int {
 fn Step.least_part(self) -> Int { @amount.measured_in(@order.unit) / @amount.count() }
 
 test "an order's shortfall is just what the plan doesn't give it" (shops: Shops) {
-  shops.check_plans((shop, proposal) => {
-    for each in shop.orders {
-      expect proposal.shortfalls[each.id] == max(-proposal.plan.excess(each), 0)
-    }
+  shops.check_plans((shop, plan) => {
+    for each in shop.orders { expect plan.short_for(each.id) == max(-plan.excess(each), 0) }
+
+    // Drafts are compared by a count of their own.
+    var draft = Draft.new(shop.supplies)
+    draft.finish(demand_of(shop))
+    expect draft.shortfalls() == draft.sheet.to_plan(shop).shortfalls()
   })
 }
 
 test "no order is given a piece that it can do without" (shops: Shops) {
-  shops.check_plans((_, proposal) => {
-    for step in proposal.plan.steps {
-      if step.purpose == :hand_over { expect step.least_part() > proposal.plan.excess(step.order) }
+  shops.check_plans((_, plan) => {
+    for step in plan.steps {
+      if step.purpose == :hand_over { expect step.least_part() > plan.excess(step.order) }
     }
   })
 }
@@ -719,10 +726,10 @@ test "an order gets the lightest leg that will do, however they're listed" (
 }
 
 test "no order is left short while the plan has its cut to spare" (shops: Shops) {
-  shops.check_plans((shop, proposal) => {
+  shops.check_plans((shop, plan) => {
     for each in shop.orders {
-      if proposal.shortfalls[each.id] == 0 { continue }
-      expect proposal.plan.unsold(each.cut_id, each.day, _ => true).is_empty()
+      if plan.short_for(each.id) == 0 { continue }
+      expect plan.unsold(each.cut_id, each.day, _ => true).is_empty()
     }
   })
 }
@@ -740,8 +747,7 @@ fn Plan.unsold(self, cut_id: Int, day: Date, counts: fn(Lot) -> Bool) -> List<Am
 }
 
 test "no plan uses fresher meat and leaves older meat unsold that would have done" (shops: Shops) {
-  shops.check_plans((shop, proposal) => {
-    plan = proposal.plan
+  shops.check_plans((shop, plan) => {
     for at, step in plan.steps {
       used = plan.lots[step.lot]
       older = plan.unsold(used.meat.cut_id, plan.last_needed(at), lot => {
@@ -820,9 +826,9 @@ test "no piece is cut that spare meat would have saved" (shops: Shops) {
   shops.check_plans(expect_nothing_to_spare)
 }
 
-fn expect_nothing_to_spare(shop: Shop, proposal: Proposal) {
-  for at, step in proposal.plan.steps {
-    if step.purpose != :hand_over { expect not proposal.plan.could_cut_less(shop, at) }
+fn expect_nothing_to_spare(shop: Shop, plan: Plan) {
+  for at, step in plan.steps {
+    if step.purpose != :hand_over { expect not plan.could_cut_less(shop, at) }
   }
 }
 
@@ -928,8 +934,7 @@ test "nothing is cut for an order while what the shop has will do" (shops: Shops
 test "nothing is cut unless some of it is used, and by its own order if by any that day" (
   shops: Shops,
 ) {
-  shops.check_plans((_, proposal) => {
-    plan = proposal.plan
+  shops.check_plans((_, plan) => {
     for at, step in plan.steps {
       if step.purpose == :hand_over { continue }
       users = plan.users_of(at).map(user => plan.steps[user].order)
@@ -945,6 +950,6 @@ test "looking ahead never makes a plan worse, wherever it stops" (any_shop: AnyS
 }
 
 fn cost_with(shop: Shop, effort: Int) -> Cost {
-  Proposal { plan, shortfalls } = propose(shop, effort)
-  cost_of(plan.lots, plan.left, plan.steps, shortfalls.values(), shop)
+  plan = propose(shop, effort)
+  cost_of(plan.lots, plan.left, plan.steps, plan.shortfalls(), shop)
 }

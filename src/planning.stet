@@ -20,7 +20,7 @@ pub fn add_routes(edit router: http.Router<Text>) {
 
 fn show_plan(_: Employee, request: http.Request) -> Report {
   (shop, names) = db.snapshot(tx => (read_shop(edit tx), read_names(edit tx)))
-  request.compute(() => report.write(shop, planner.propose(shop), names))
+  request.compute(() => report.write(planner.propose(shop), names))
 }
 
 fn read_shop(edit tx: Tx) -> Shop {

@@ -2,8 +2,7 @@
 import json { Json }
 import time { Date }
 import ./meat { Amount, Grams, Pieces, Quantity, Unit }
-import ./plan { Order, Origin, Plan, Shop }
-import ./planner { Proposal }
+import ./plan { Order, Origin, Plan }
 
 // By their ids.
 pub data Names { cuts: Map<Int, Text>, patterns: Map<Int, Text> }
@@ -48,16 +47,16 @@ data Supplied is Json {
   short: Int,
 }
 
-pub fn write(shop: Shop, proposal: Proposal, names: Names) -> Report {
-  plan = proposal.plan
+pub fn write(plan: Plan, names: Names) -> Report {
+  shop = plan.shop
   lots = name_lots(plan, names)
 
-  var orders = Map.of(shop.orders, order => (order.id, supplied(order, proposal, names)))
+  var orders = List.filled_by(shop.orders.size, basket => supplied(plan, basket, names))
   var jobs = Map<Size, Job>()
   for at, step in plan.steps {
     drawn = lots[step.lot].with_amount(step.amount)
     match step.purpose {
-      :hand_over => orders[step.order.id].meat.push(drawn)
+      :hand_over => orders[step.basket].meat.push(drawn)
       :cut(pattern_id, loss_grams) => jobs[at] = Job {
         step: jobs.size + 1,
         cut_on: step.order.day,
@@ -80,7 +79,7 @@ pub fn write(shop: Shop, proposal: Proposal, names: Names) -> Report {
   Report {
     date: shop.today,
     cutting_list: jobs.values(),
-    orders: orders.values(),
+    orders,
     surplus: unsold.filter(item => item.use_by >= shop.today),
     expired: unsold.filter(item => item.use_by < shop.today),
   }
@@ -108,13 +107,14 @@ fn Item.with_amount(self, amount: Amount) -> Item {
   Item { ..self, grams: amount.grams, pieces: amount.pieces }
 }
 
-fn supplied(order: Order, proposal: Proposal, names: Names) -> Supplied {
+fn supplied(plan: Plan, basket: Size, names: Names) -> Supplied {
+  order = plan.shop.orders[basket]
   Supplied {
     order_id: order.id,
     cut: names.cuts[order.cut_id],
     quantity: order.quantity,
     unit: order.unit,
     hand_over_on: order.day,
-    short: proposal.shortfalls[order.id],
+    short: plan.short(basket),
   }
 }

@@ -108,13 +108,13 @@ fn repeat_on(edit sheet: Worksheet, family: [Size], source: Size) -> Bool {
     (amount, _) = sheet.left[lot].split(entry.step.amount.count())
     if entry.pattern is some(pattern) {
       if sheet.has_come_round(lot) { return false }
-      for new in sheet.cut(lot, amount, entry.basket, pattern) {
+      for new in sheet.cut(lot, amount, entry.step.basket, pattern) {
         cut_id = sheet.lots[new].meat.cut_id
         replaced = entry.made.first_where(made => sheet.lots[made].meat.cut_id == cut_id)
         stand_ins[replaced else continue] = new
       }
     } else {
-      sheet.hand_over(lot, amount, entry.basket)
+      sheet.hand_over(lot, amount, entry.step.basket)
     }
   }
 
@@ -132,10 +132,10 @@ pub fn Replay.serve(self, edit sheet: Worksheet) { @picker.serve_by(edit sheet, 
 pub fn replays_of(sheet: Worksheet, family: [Size], redoing: Redo?) -> List<Replay> {
   hand_overs = family
     .filter(at => sheet.entries[at].pattern is none)
-    .sorted_by(at => (sheet.entries[at].basket, at))
+    .sorted_by(at => (sheet.entries[at].step.basket, at))
   var replays = List<Replay>(), goals = Map<Size, Int>()
   for at in reverse hand_overs {
-    basket = sheet.entries[at].basket
+    basket = sheet.entries[at].step.basket
     edit goal = goals.get_or_insert(
       basket,
       min(sheet.baskets[basket].given, sheet.baskets[basket].order.quantity),
@@ -168,8 +168,8 @@ fn stages_between(sheet: Worksheet, first: Size, last: Size) -> List<Stage> {
 // If an order has put back all that was cut for it, the step passes to one that uses it that day.
 pub fn pass_on_steps(edit sheet: Worksheet) {
   for at in reverse sheet.standing_from(0) {
-    users = sheet.standing_users(at).map(user => sheet.entries[user].basket)
-    if users.has(sheet.entries[at].basket) { continue }
+    users = sheet.standing_users(at).map(user => sheet.entries[user].step.basket)
+    if users.has(sheet.entries[at].step.basket) { continue }
     heirs = users.filter(user => sheet.baskets[user].order.day == sheet.entries[at].step.order.day)
     sheet.pass_on(at, heirs.min() else continue)
   }

@@ -20,7 +20,8 @@ pub type Want {
 pub fn wants_of(sheet: Worksheet, entries: [Size]) -> List<Want> {
   var cuts = List<Want>(), hand_overs = Map<Size, Want>()
   for at in entries.sorted() {
-    Entry { step, basket, pattern, .. } = sheet.entries[at]
+    Entry { step, pattern, .. } = sheet.entries[at]
+    basket = step.basket
     (cut_id, is_counted) = (sheet.lots[step.lot].meat.cut_id, step.amount.is_counted())
     want = Want { basket, cut_id, is_counted, quantity: step.amount.count(), pattern }
     if pattern is none {

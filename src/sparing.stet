@@ -75,7 +75,9 @@ fn do_without(edit sheet: Worksheet, at: Size, count: Int, may_cut_more: Bool) -
 
   for each in reverse family { sheet.strike(each) }
   (_, kept) = entry.step.amount.split(count)
-  if not kept.is_empty() { _ = sheet.cut(entry.step.lot, kept, entry.basket, pattern) }
+  if not kept.is_empty() {
+    _ = sheet.cut(entry.step.lot, kept, entry.step.basket, pattern)
+  }
 
   (may_cut_more and sheet.attempt(trial => serve_in_turn(edit trial, replays)))
     or sharing.share_out(edit sheet, wants)

@@ -11,10 +11,8 @@ pub data Basket { order: Order, given: Int = 0, entries: List<Size> = [] }
 
 pub fn Basket.short(self) -> Int { max(@order.quantity - @given, 0) }
 
-// A step for the basket at this index.
 pub data Entry {
   step: Step,
-  basket: Size,
   is_struck: Bool = false,
 
   // One that cuts has a pattern, the lots that it makes, and the entries that have drawn on those.
@@ -56,8 +54,8 @@ pub fn Worksheet.new(supplies: [Lot]) -> Worksheet {
 pub fn Worksheet.add_basket(edit self, order: Order) { @baskets.push(Basket { order }) }
 
 pub fn Worksheet.hand_over(edit self, at: Size, amount: Amount, basket: Size) {
-  step = Step { lot: at, amount, order: @baskets[basket].order, purpose: :hand_over }
-  @add_entry(Entry { step, basket })
+  step = Step { lot: at, amount, basket, order: @baskets[basket].order, purpose: :hand_over }
+  @add_entry(Entry { step })
 }
 
 // Returns the lots that this is expected to make.
@@ -72,8 +70,8 @@ pub fn Worksheet.cut(
   (outputs, loss_grams) = pattern.yield.forecast([Meat { ..@lots[at].meat, amount }], order.day)
   origin = Origin.step(@entries.size)
   made = outputs.map(meat => @add_lot(Lot { origin, meat, ready_on: order.day }))
-  step = Step { lot: at, amount, order, purpose: :cut(pattern.id, loss_grams) }
-  @add_entry(Entry { step, basket, pattern, made })
+  step = Step { lot: at, amount, basket, order, purpose: :cut(pattern.id, loss_grams) }
+  @add_entry(Entry { step, pattern, made })
   made
 }
 
@@ -86,7 +84,7 @@ fn Worksheet.add_lot(edit self, lot: Lot) -> Size {
 
 fn Worksheet.add_entry(edit self, take entry: Entry) {
   at = @entries.size
-  @baskets[entry.basket].entries.push(at)
+  @baskets[entry.step.basket].entries.push(at)
   if @lots[entry.step.lot].origin is :step(maker) { @entries[maker].users.push(at) }
   @entries.push(entry)
   @apply(at)
@@ -95,7 +93,7 @@ fn Worksheet.add_entry(edit self, take entry: Entry) {
 fn Worksheet.apply(edit self, at: Size) {
   step = @entries[at].step
   @entries[at].is_struck = false
-  @baskets[@entries[at].basket].given += step.given()
+  @baskets[step.basket].given += step.given()
   @set_left(step.lot, @left[step.lot].minus(step.amount))
   for lot in copy @entries[at].made { @set_left(lot, @lots[lot].meat.amount) }
 }
@@ -120,7 +118,7 @@ pub fn Worksheet.strike(edit self, at: Size) {
 
   step = @entries[at].step
   @entries[at].is_struck = true
-  @baskets[@entries[at].basket].given -= step.given()
+  @baskets[step.basket].given -= step.given()
   @set_left(step.lot, @left[step.lot].plus(step.amount))
   for lot in copy @entries[at].made { @set_left(lot, no_meat) }
   @struck.push(at)
@@ -146,7 +144,7 @@ pub fn Worksheet.pass_on(edit self, at: Size, basket: Size) {
   require @entries[at].pattern is not none
     and @baskets[basket].order.day == @entries[at].step.order.day
 
-  @entries[at].basket = basket
+  @entries[at].step.basket = basket
   @entries[at].step.order = @baskets[basket].order
 }
 
@@ -158,7 +156,7 @@ pub fn Worksheet.attempt(edit self, change: fn(edit Worksheet) -> Bool) -> Bool 
   for at in reverse entry_count..@entries.size {
     if not @entries[at].is_struck { @strike(at) }
     entry = @entries.remove(at)
-    _ = @baskets[entry.basket].entries.pop()
+    _ = @baskets[entry.step.basket].entries.pop()
     if @lots[entry.step.lot].origin is :step(maker) { _ = @entries[maker].users.pop() }
   }
 
@@ -208,14 +206,14 @@ pub fn Worksheet.to_plan(self, shop: Shop) -> Plan {
     (step, lot) = (entry.step, index_in_plan[entry.step.lot])
     if entry.pattern is some(pattern) {
       for offset, made in entry.made { index_in_plan[made] = plan.lots.size + offset }
-      plan.cut(lot, step.amount, step.order, pattern.id)
+      plan.cut(lot, step.amount, step.basket, pattern.id)
     } else {
-      edit total = handed_over.get_or_insert((entry.basket, lot), no_meat)
+      edit total = handed_over.get_or_insert((step.basket, lot), no_meat)
       total = total.plus(step.amount)
     }
   }
 
-  for (basket, lot), total in handed_over { plan.hand_over(lot, total, @baskets[basket].order) }
+  for (basket, lot), total in handed_over { plan.hand_over(lot, total, basket) }
   plan
 }
 
