@@ -46,13 +46,18 @@ pub type Plan {
   pub readonly lots: List<Lot>,
   pub readonly left: List<Amount>,
   pub readonly steps: List<Step> = [],
+  pub readonly cut_count: Size = 0,
   given: List<Int>,
 }
   claim @left.size == @lots.size
   claim every step in @steps { step.lot < @lots.size and step.amount.grams > 0 }
   claim every lot in @lots {
-    if lot.origin is :step(at) { at < @steps.size }
+    if lot.origin is :step(at) { at < @cut_count }
   }
+
+  // The steps that cut come first.
+  claim @cut_count <= @steps.size
+  claim every at, step in @steps { (step.purpose is :hand_over) == (at >= @cut_count) }
 
   // A plan starts with all of the shop's meat, and any more is made by its steps.
   claim every method { identical(@shop, old @shop) }
@@ -126,11 +131,11 @@ spec fn weighs_its_share(part: Amount, lot: Amount) -> Bool {
   }
 }
 
-spec fn grams_drawn(steps: [Step], lot: Int) -> Int {
+pub spec fn grams_drawn(steps: [Step], lot: Int) -> Int {
   steps.sum(step => if step.lot == lot { step.amount.grams } else { 0 })
 }
 
-spec fn pieces_drawn(steps: [Step], lot: Int) -> Int {
+pub spec fn pieces_drawn(steps: [Step], lot: Int) -> Int {
   steps.sum(step => if step.lot == lot { step.amount.pieces } else { 0 })
 }
 
@@ -138,7 +143,7 @@ pub spec fn given_to(steps: [Step], basket: Int) -> Int {
   steps.sum(step => if step.basket == basket { step.given() } else { 0 })
 }
 
-spec fn grams_made(lots: [Lot], step: Int) -> Int {
+pub spec fn grams_made(lots: [Lot], step: Int) -> Int {
   lots.sum(lot => if lot.origin is :step(at) and at == step { lot.meat.amount.grams } else { 0 })
 }
 
@@ -194,7 +199,7 @@ pub fn Plan.hand_over(edit self, at: Size, amount: Amount, basket: Size) {
 
 // The lots that this is expected to make go at the end of `lots`.
 pub fn Plan.cut(edit self, at: Size, amount: Amount, basket: Size, pattern_id: Int) {
-  require @offers(at, amount, @shop.orders[basket].day)
+  require @offers(at, amount, @shop.orders[basket].day) and @cut_count == @steps.size
 
   order = @shop.orders[basket]
   pattern = @pattern_for(at, pattern_id) else panic("a lot is only cut by a pattern for its cut")
@@ -203,6 +208,7 @@ pub fn Plan.cut(edit self, at: Size, amount: Amount, basket: Size, pattern_id: I
 
   @left[at] = @left[at].minus(amount)
   @steps.push(Step { lot: at, amount, basket, order, purpose: :cut(pattern_id, loss_grams) })
+  @cut_count += 1
   @lots.append(made.map(meat => Lot { origin, meat, ready_on: order.day }))
   @left.append(made.map(meat => meat.amount))
 }

@@ -2,7 +2,7 @@
 import json { Json }
 import time { Date }
 import ./meat { Amount, Grams, Pieces, Quantity, Unit }
-import ./plan { Order, Origin, Plan }
+import ./plan { Order, Origin, Plan, Step, given_to, grams_drawn, grams_made, pieces_drawn, takes }
 
 // By their ids.
 pub data Names { cuts: Map<Int, Text>, patterns: Map<Int, Text> }
@@ -15,8 +15,10 @@ pub data Report is Json {
   expired: List<Item>,
 }
 
-// Some of one lot. If it's `from` a step, that's a `step` of the cutting list.
-data Item is Json {
+// Some of the plan's lot at index `lot`. If it's `from` a step, that's a `step` of the cutting
+// list.
+data Item {
+  lot: ProofOnly<Size> = proof_only(0),
   from: Origin,
   cut_id: Int,
   cut: Text,
@@ -25,6 +27,8 @@ data Item is Json {
   use_by: Date,
 }
 
+Item is Json { skip lot }
+
 data Job is Json {
   step: Size,
   cut_on: Date,
@@ -32,7 +36,7 @@ data Job is Json {
   pattern: Text,
   order_id: Int,
   input: Item,
-  outputs: List<Item> = [],
+  outputs: List<Item>,
   loss_grams: Grams,
 }
 
@@ -43,78 +47,333 @@ data Supplied is Json {
   quantity: Quantity,
   unit: Unit,
   hand_over_on: Date,
-  meat: List<Item> = [],
+  meat: List<Item>,
   short: Int,
 }
 
 pub fn write(plan: Plan, names: Names) -> Report {
-  shop = plan.shop
-  lots = name_lots(plan, names)
-
-  var orders = List.filled_by(shop.orders.size, basket => supplied(plan, basket, names))
-  var jobs = Map<Size, Job>()
-  for at, step in plan.steps {
-    drawn = lots[step.lot].with_amount(step.amount)
-    match step.purpose {
-      :hand_over => orders[step.basket].meat.push(drawn)
-      :cut(pattern_id, loss_grams) => jobs[at] = Job {
-        step: jobs.size + 1,
-        cut_on: step.order.day,
-        pattern_id,
-        pattern: names.patterns[pattern_id],
-        order_id: step.order.id,
-        input: drawn,
-        loss_grams,
-      }
+  // Each gram and each piece of a lot is listed once: to be cut, handed over, sold or written off.
+  claim every at, lot in plan.lots {
+    every unit: Unit {
+      lot.meat.amount.measured_in(unit)
+        == to_cut(result.cutting_list, at, unit)
+          + to_hand_over(result.orders, at, unit)
+          + total(result.surplus, at, unit)
+          + total(result.expired, at, unit)
     }
   }
 
-  var unsold = List<Item>()
-  for at, lot in plan.lots {
-    if lot.origin is :step(step) { jobs[step].outputs.push(lots[at]) }
-    if not plan.left[at].is_empty() { unsold.push(lots[at].with_amount(plan.left[at])) }
+  claim every at, job in result.cutting_list { is_step(job, at, plan) and is_sound(job, plan) }
+  claim result.orders.size == plan.shop.orders.size
+  claim every basket, supplied in result.orders {
+    answers(supplied, plan.shop.orders[basket], plan)
   }
 
-  unsold.sort_by(item => (item.use_by, item.cut_id))
+  claim result.date == plan.shop.today
+  claim every item in result.surplus { is_true(item, plan) and item.use_by >= result.date }
+  claim every item in result.expired { is_true(item, plan) and item.use_by < result.date }
+
+  today = plan.shop.today
+  (surplus, expired) = by_date(unsold(plan, names), today)
+  prove every at, lot in plan.lots {
+    every unit: Unit {
+      lot.meat.amount.measured_in(unit)
+        == drawn(plan.steps[..plan.cut_count], at, unit)
+          + drawn(plan.steps[plan.cut_count..], at, unit)
+          + plan.left[at].measured_in(unit)
+    }
+  } by {
+    adds_up(plan, at, unit)
+  }
+
   Report {
-    date: shop.today,
-    cutting_list: jobs.values(),
-    orders,
-    surplus: unsold.filter(item => item.use_by >= shop.today),
-    expired: unsold.filter(item => item.use_by < shop.today),
+    date: today,
+    cutting_list: cutting_list(plan, names),
+    orders: orders(plan, names),
+    surplus,
+    expired,
   }
 }
 
-// Returns the whole of each lot. The cutting list has only the steps that cut, and numbers them
-// from 1.
-fn name_lots(plan: Plan, names: Names) -> List<Item> {
-  var numbers = Map<Size, Size>()
-  for at, step in plan.steps {
-    if step.purpose is :cut(_, _) { numbers[at] = numbers.size + 1 }
+// ## What the claims mean
+
+// It gives its lot's origin, cut and date. Steps are numbered from 1.
+spec fn is_true(item: Item, plan: Plan) -> Bool {
+  lot = plan.lots.get(item.lot) else return false
+  item.cut_id == lot.meat.cut_id
+    and item.use_by == lot.meat.use_by
+    and if lot.origin is :step(at) {
+      item.from is :step(number) and number == at + 1
+    } else {
+      item.from == lot.origin
+    }
+}
+
+// It's also ready and in date on `day`.
+spec fn is_fit(item: Item, day: Date, plan: Plan) -> Bool {
+  is_true(item, plan) and plan.lots[item.lot].ready_on <= day <= item.use_by
+}
+
+// It's the plan's step at this index.
+spec fn is_step(job: Job, at: Int, plan: Plan) -> Bool {
+  step = plan.steps.get(at) else return false
+  job.step == at + 1
+    and job.input.lot == step.lot
+    and job.order_id == step.order.id
+    and job.cut_on == step.order.day
+    and step.purpose == :cut(job.pattern_id, job.loss_grams)
+}
+
+// It cuts fit meat by a pattern for that cut, it adds up, and nothing outlasts its input.
+spec fn is_sound(job: Job, plan: Plan) -> Bool {
+  is_fit(job.input, job.cut_on, plan)
+    and takes(plan.shop.patterns, job.pattern_id, job.input.cut_id)
+    and job.outputs.sum(output => output.grams) + job.loss_grams == job.input.grams
+    and every output in job.outputs {
+      is_whole(output, plan)
+        and output.from == :step(job.step)
+        and output.use_by <= job.input.use_by
+        and plan.lots[output.lot].ready_on == job.cut_on
+    }
+}
+
+spec fn is_whole(item: Item, plan: Plan) -> Bool {
+  is_true(item, plan)
+    and item.grams == plan.lots[item.lot].meat.amount.grams
+    and item.pieces == plan.lots[item.lot].meat.amount.pieces
+}
+
+// It gives the order fit meat of its own cut, and is short by just what that leaves.
+spec fn answers(supplied: Supplied, order: Order, plan: Plan) -> Bool {
+  supplied.order_id == order.id
+    and supplied.quantity == order.quantity
+    and supplied.unit == order.unit
+    and supplied.hand_over_on == order.day
+    and supplied.short
+      == max(order.quantity - supplied.meat.sum(item => measure(item, order.unit)), 0)
+    and every item in supplied.meat {
+      item.cut_id == order.cut_id and is_fit(item, order.day, plan)
+    }
+}
+
+spec fn measure(item: Item, unit: Unit) -> Int {
+  if unit is :grams { item.grams } else { item.pieces }
+}
+
+// How much of the lot at this index an item or a list has.
+spec fn part(item: Item, lot: Int, unit: Unit) -> Int {
+  if item.lot == lot { measure(item, unit) } else { 0 }
+}
+
+spec fn total(items: [Item], lot: Int, unit: Unit) -> Int {
+  items.sum(item => part(item, lot, unit))
+}
+
+spec fn to_cut(jobs: [Job], lot: Int, unit: Unit) -> Int {
+  jobs.sum(job => part(job.input, lot, unit))
+}
+
+spec fn to_hand_over(orders: [Supplied], lot: Int, unit: Unit) -> Int {
+  orders.sum(order => total(order.meat, lot, unit))
+}
+
+spec fn drawn(steps: [Step], lot: Int, unit: Unit) -> Int {
+  steps.sum(step => if step.lot == lot { step.amount.measured_in(unit) } else { 0 })
+}
+
+proof fn adds_up(plan: Plan, at: Int, unit: Unit) {
+  require 0 <= at < plan.lots.size
+  claim plan.lots[at].meat.amount.measured_in(unit)
+    == drawn(plan.steps[..plan.cut_count], at, unit)
+      + drawn(plan.steps[plan.cut_count..], at, unit)
+      + plan.left[at].measured_in(unit)
+
+  prove drawn(plan.steps, at, unit)
+    == drawn(plan.steps[..plan.cut_count], at, unit) + drawn(plan.steps[plan.cut_count..], at, unit)
+  prove drawn(plan.steps, at, :grams) == grams_drawn(plan.steps, at)
+  prove drawn(plan.steps, at, :pieces) == pieces_drawn(plan.steps, at)
+}
+
+// ## The lists
+
+fn cutting_list(plan: Plan, names: Names) -> List<Job> {
+  claim every lot: Int, unit: Unit {
+    to_cut(result, lot, unit) == drawn(plan.steps[..plan.cut_count], lot, unit)
   }
 
-  plan.lots.map(lot => Item {
-    from: if lot.origin is :step(at) { :step(numbers[at]) } else { lot.origin },
-    cut_id: lot.meat.cut_id,
-    cut: names.cuts[lot.meat.cut_id],
-    grams: lot.meat.amount.grams,
-    pieces: lot.meat.amount.pieces,
-    use_by: lot.meat.use_by,
+  claim every at, job in result { is_step(job, at, plan) and is_sound(job, plan) }
+
+  made = outputs(plan, names)
+  var jobs = List<Job>()
+  for at in 0..plan.cut_count {
+    invariant jobs.size == at
+    invariant every lot: Int, unit: Unit {
+      to_cut(jobs, lot, unit) == drawn(plan.steps[..at], lot, unit)
+    }
+
+    invariant every index, job in jobs { is_step(job, index, plan) and is_sound(job, plan) }
+
+    step = plan.steps[at]
+    :cut(pattern_id, loss_grams) = step.purpose else panic("the steps that cut come first")
+    jobs.push(Job {
+      step: at + 1,
+      cut_on: step.order.day,
+      pattern_id,
+      pattern: names.patterns[pattern_id],
+      order_id: step.order.id,
+      input: item_of(plan, step.lot, step.amount, names),
+      outputs: made[at],
+      loss_grams,
+    })
+  }
+
+  jobs
+}
+
+// What each step that cuts makes.
+fn outputs(plan: Plan, names: Names) -> List<List<Item>> {
+  claim result.size == plan.cut_count
+  claim every step, items in result { items.sum(item => item.grams) == grams_made(plan.lots, step) }
+  claim every step, items in result {
+    every item in items {
+      is_whole(item, plan) and plan.lots[item.lot].origin == :step(step)
+    }
+  }
+
+  var made = List.filled(plan.cut_count, List<Item>())
+  for at, lot in plan.lots {
+    invariant made.size == plan.cut_count
+    invariant every step, items in made {
+      items.sum(item => item.grams) == grams_made(plan.lots[..at], step)
+    }
+
+    invariant every step, items in made {
+      every item in items {
+        is_whole(item, plan) and plan.lots[item.lot].origin == :step(step)
+      }
+    }
+
+    if lot.origin is :step(step) { made[step].push(item_of(plan, at, lot.meat.amount, names)) }
+  }
+
+  made
+}
+
+fn orders(plan: Plan, names: Names) -> List<Supplied> {
+  claim every lot: Int, unit: Unit {
+    to_hand_over(result, lot, unit) == drawn(plan.steps[plan.cut_count..], lot, unit)
+  }
+
+  claim result.size == plan.shop.orders.size
+  claim every basket, supplied in result { answers(supplied, plan.shop.orders[basket], plan) }
+
+  meat = hand_overs(plan, names)
+  List.filled_by(plan.shop.orders.size, basket => {
+    order = plan.shop.orders[basket]
+    Supplied {
+      order_id: order.id,
+      cut: names.cuts[order.cut_id],
+      quantity: order.quantity,
+      unit: order.unit,
+      hand_over_on: order.day,
+      meat: meat[basket],
+      short: plan.short(basket),
+    }
   })
 }
 
-fn Item.with_amount(self, amount: Amount) -> Item {
-  Item { ..self, grams: amount.grams, pieces: amount.pieces }
+// What each order is handed.
+fn hand_overs(plan: Plan, names: Names) -> List<List<Item>> {
+  claim result.size == plan.shop.orders.size
+  claim every lot: Int, unit: Unit {
+    result.sum(items => total(items, lot, unit)) == drawn(plan.steps[plan.cut_count..], lot, unit)
+  }
+
+  claim every basket, order in plan.shop.orders {
+    result[basket].sum(item => measure(item, order.unit)) == given_to(plan.steps, basket)
+  }
+
+  claim every basket, order in plan.shop.orders {
+    every item in result[basket] {
+      item.cut_id == order.cut_id and is_fit(item, order.day, plan)
+    }
+  }
+
+  var meat = List.filled(plan.shop.orders.size, List<Item>())
+  for at in plan.cut_count..plan.steps.size {
+    invariant meat.size == plan.shop.orders.size
+    invariant every lot: Int, unit: Unit {
+      meat.sum(items => total(items, lot, unit)) == drawn(plan.steps[plan.cut_count..at], lot, unit)
+    }
+
+    invariant every basket, order in plan.shop.orders {
+      meat[basket].sum(item => measure(item, order.unit)) == given_to(plan.steps[..at], basket)
+    }
+
+    invariant every basket, order in plan.shop.orders {
+      every item in meat[basket] {
+        item.cut_id == order.cut_id and is_fit(item, order.day, plan)
+      }
+    }
+
+    step = plan.steps[at]
+    meat[step.basket].push(item_of(plan, step.lot, step.amount, names))
+  }
+
+  meat
 }
 
-fn supplied(plan: Plan, basket: Size, names: Names) -> Supplied {
-  order = plan.shop.orders[basket]
-  Supplied {
-    order_id: order.id,
-    cut: names.cuts[order.cut_id],
-    quantity: order.quantity,
-    unit: order.unit,
-    hand_over_on: order.day,
-    short: plan.short(basket),
+fn unsold(plan: Plan, names: Names) -> List<Item> {
+  claim every item in result { is_true(item, plan) }
+  claim every lot, left in plan.left {
+    every unit: Unit { total(result, lot, unit) == left.measured_in(unit) }
+  }
+
+  var items = List<Item>()
+  for at, amount in plan.left {
+    invariant every item in items { is_true(item, plan) }
+    invariant every lot, left in plan.left {
+      every unit: Unit {
+        total(items, lot, unit) == if lot < at { left.measured_in(unit) } else { 0 }
+      }
+    }
+
+    if not amount.is_empty() { items.push(item_of(plan, at, amount, names)) }
+  }
+
+  items
+}
+
+// Returns those that are in date and those that aren't, each with the earliest first.
+fn by_date(items: [Item], today: Date) -> (List<Item>, List<Item>) {
+  claim every item in result.0 {
+    any each in items { identical(each, item) } and item.use_by >= today
+  }
+
+  claim every item in result.1 {
+    any each in items { identical(each, item) } and item.use_by < today
+  }
+
+  claim every lot: Int, unit: Unit {
+    total(result.0, lot, unit) + total(result.1, lot, unit) == total(items, lot, unit)
+  }
+
+  sorted = items.sorted_by(item => (item.use_by, item.cut_id))
+  (sorted.filter(item => item.use_by >= today), sorted.filter(item => item.use_by < today))
+}
+
+fn item_of(plan: Plan, at: Size, amount: Amount, names: Names) -> Item {
+  claim result.lot == at and is_true(result, plan)
+  claim result.grams == amount.grams and result.pieces == amount.pieces
+
+  lot = plan.lots[at]
+  Item {
+    lot: proof_only(at),
+    from: if lot.origin is :step(maker) { :step(maker + 1) } else { lot.origin },
+    cut_id: lot.meat.cut_id,
+    cut: names.cuts[lot.meat.cut_id],
+    grams: amount.grams,
+    pieces: amount.pieces,
+    use_by: lot.meat.use_by,
   }
 }
