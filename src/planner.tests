@@ -559,6 +559,35 @@ test "sparing comes before older meat when patterns go round in a circle" {
   expect_nothing_to_spare(shop, propose(shop))
 }
 
+// ## Meat that comes free
+
+test "a loin that comes free goes to today's short order, and not to a later day's" {
+  orders = [
+    order(1, roast, 2948, :grams),
+    order(2, roast, 2219, :grams),
+    order(3, chop, 427, :grams),
+    order(4, chop, 874, :grams, day: 3),
+  ]
+
+  stock = [Lot { ..piece(1, loin, 1470, 5), origin: :job(1) }, piece(2, lamb, 24_380, 4)]
+  plan = propose(shop_with(stock, orders, lamb_patterns + [other_patterns[2]]))
+  expect plan.shortfalls() == [0, 0, 0, 139]
+}
+
+test "a loin that comes free is roasted for a short order, and not handed to the next" {
+  orders = [
+    order(1, loin, 2156, :grams),
+    order(2, chop, 493, :grams),
+    order(3, chop, 12, :pieces),
+    order(4, roast, 3, :pieces),
+    order(5, loin, 1320, :grams),
+  ]
+
+  loins = Lot { ..in_cooler(1, some_of(loin, 3670, 3), 2), origin: :job(1) }
+  plan = plan_lamb([loins, in_cooler(2, some_of(lamb, 40_560, 2), 1)], orders)
+  expect plan.shortfalls() == [0, 0, 0, 0, 1320]
+}
+
 // ## Any shop
 
 const all_cuts: List<Cut> = [lamb, loin, chop, roast, trim, bone, mince, shoulder]
@@ -734,6 +763,33 @@ test "no order is left short while the plan has its cut to spare" (shops: Shops)
   })
 }
 
+test "no order is short while a later one has meat that would have given it more" (shops: Shops) {
+  shops.check_plans((shop, plan) => {
+    for at, step in plan.steps {
+      meat = plan.spare(step.lot, step.amount.plus(plan.left[step.lot]))
+      for basket, earlier in shop.orders[..plan.first_served(at)] {
+        expect plan.short(basket) == 0 or not meat.could_serve(shop, earlier)
+      }
+    }
+  })
+}
+
+// The index of the first order that gets any of the meat that the step at this index takes.
+fn Plan.first_served(self, at: Size) -> Size {
+  @users_of(at).map(user => @first_served(user)).min() else @steps[at].basket
+}
+
+// Whether any patterns, one after another, would make something for this order on its day.
+fn Spare.could_serve(self, shop: Shop, served: Order) -> Bool {
+  meat = @lot.meat
+  if meat.amount.is_empty() or not @lot.is_fit(meat.cut_id, served.day) { return false }
+  if meat.cut_id == served.cut_id { return true }
+  not @made_from.has(meat.cut_id) and shop.patterns.any(used => {
+    used.cut_id == meat.cut_id
+      and @cut_by(used, served.day).any(made => made.could_serve(shop, served))
+  })
+}
+
 // What's left of the lots of one cut that are ready and in date on `day`, and that `counts` picks.
 fn Plan.unsold(self, cut_id: Int, day: Date, counts: fn(Lot) -> Bool) -> List<Amount> {
   var amounts = List<Amount>()
@@ -886,9 +942,13 @@ fn Spare.cut_as(self, shop: Shop, step: Step) -> List<Spare> {
   :cut(pattern_id, _) = step.purpose else return []
   if @lot.meat.amount.is_empty() { return [] }
   used = shop.patterns.first_where(each => each.id == pattern_id) else panic("it's the shop's")
-  (made, _) = used.yield.forecast([@lot.meat], step.order.day)
+  @cut_by(used, step.order.day)
+}
+
+fn Spare.cut_by(self, used: Pattern, day: Date) -> List<Spare> {
+  (made, _) = used.yield.forecast([@lot.meat], day)
   made.map(meat => Spare {
-    lot: Lot { ..@lot, meat, ready_on: step.order.day },
+    lot: Lot { ..@lot, meat, ready_on: day },
     made_from: @made_from + [@lot.meat.cut_id],
   })
 }

@@ -1,9 +1,9 @@
 // Leaves whole the pieces that turn out not to be needed. A step is planned before it's known what
 // later ones will leave over, and that may serve its orders as well.
 import ./chains { Chain }
-import ./picking { Picker }
 import ./revising { Replay }
 import ./sharing
+import ./shortfalls
 import ./worksheet { Worksheet }
 
 // Sparing one piece can let another be spared, but seldom for more than a few rounds.
@@ -25,24 +25,10 @@ pub fn spare_pieces(edit sheet: Worksheet, ways: Map<Int, List<Chain>>) {
       if cut_less(edit sheet, at, may_cut_more: round < max_free_rounds) { has_changed = true }
     }
 
-    for basket in 0..sheet.baskets.size {
-      if cut_for_shortfall(edit sheet, basket, ways) { has_changed = true }
-    }
-
+    if shortfalls.make_up(edit sheet, ways) { has_changed = true }
     if not has_changed { return }
     if round < max_settled_rounds { revising.settle(edit sheet, 0) }
   }
-}
-
-// Cuts for a short order from what has come free since its turn, and returns whether it did.
-fn cut_for_shortfall(edit sheet: Worksheet, basket: Size, ways: Map<Int, List<Chain>>) -> Bool {
-  (order, short) = (sheet.baskets[basket].order, sheet.baskets[basket].short())
-  if short == 0 { return false }
-
-  picker = Picker { basket, goal: order.quantity }
-  picker.serve(edit sheet)
-  for chain in ways[order.cut_id] { picker.serve_by(edit sheet, chain.stages) }
-  sheet.baskets[basket].short() < short
 }
 
 // Has a step cut only as much as it must, and returns whether that's less than it did.
