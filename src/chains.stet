@@ -11,11 +11,18 @@ pub data Chain { stages: List<Stage> } where not stages.is_empty()
 pub fn Chain.source(self) -> Int { @stages[0].pattern.cut_id }
 
 // Chains multiply with each level of patterns, so only the shortest few that start with any one
-// pattern are kept.
-const max_chains_per_pattern = 4
+// pattern are tried at each choice. More are tried for an order that would be left short, since the
+// shortest may all give too little to make a piece.
+pub const usual_limit = 4
+pub const widest_limit = 32
 
-// Returns the ways to make `target`, shortest first. None passes through a cut twice.
-pub fn leading_to(target: Int, patterns: [Frozen<Pattern>]) -> List<Chain> {
+// Returns the ways to make `target`, shortest first. None passes through a cut twice, and no more
+// than `limit` start with one pattern.
+pub fn leading_to(
+  target: Int,
+  patterns: [Frozen<Pattern>],
+  limit: Int = usual_limit,
+) -> List<Chain> {
   var makers = Map<Int, List<Stage>>()
   for pattern in patterns {
     for output in pattern.yield.shares {
@@ -33,7 +40,7 @@ pub fn leading_to(target: Int, patterns: [Frozen<Pattern>]) -> List<Chain> {
       if source == target or later.any(each => each.pattern.cut_id == source) { continue }
 
       edit count = started_by.get_or_insert(stage.pattern.id, 0)
-      if count == max_chains_per_pattern { continue }
+      if count == limit { continue }
       count += 1
 
       stages = [stage] + later

@@ -8,8 +8,12 @@ import ./sparing
 import ./worksheet { Worksheet }
 
 // `orders` are in the order that they're served, so their days never go back. `chains` has the ways
-// to make each ordered cut, with the likeliest first.
-pub data Demand { orders: List<Order>, chains: Map<Int, List<Chain>> }
+// to make each ordered cut, with the likeliest first. `last_resorts` has those and more.
+pub data Demand {
+  orders: List<Order>,
+  chains: Map<Int, List<Chain>>,
+  last_resorts: Map<Int, List<Chain>>,
+}
 
 // Cutting by the chain at this index, among those for the current order.
 pub data Choice { chain: Size }
@@ -60,7 +64,7 @@ pub fn Draft.serve_rest(edit self, demand: Demand) {
 // Only once every order has had its turn is it known what meat is left to spare a piece with.
 pub fn Draft.finish(edit self, demand: Demand) {
   @serve_rest(demand)
-  sparing.spare_pieces(edit @sheet, demand.chains)
+  sparing.spare_pieces(edit @sheet, demand.last_resorts)
   revising.pass_on_steps(edit @sheet)
 }
 

@@ -112,6 +112,16 @@ test "what a pattern leaves of its own input isn't put through it again" {
   expect propose(shop).cuts() == [(sift.id, 2_000_000)]
 }
 
+test "a lamb is broken for a short order if only its fifth joint is big enough" {
+  salami = Cut { id: 20, kind: :cut }
+  joints = [400, 500, 600, 700, 3000].map(grams => some_of(Cut { id: grams, kind: :cut }, grams, 1))
+  patterns = [pattern(1, some_of(lamb, 10_000, 1), joints)]
+    + joints.map(joint => pattern(joint.cut.id, joint, [some_of(trim, joint.amount.grams)]))
+    + [pattern(2, some_of(trim, 2500), [some_of(salami, 1800, 1)])]
+  plan = propose(shop_with([whole_lamb], [order(1, salami, 1, :pieces)], patterns))
+  expect plan.cuts() == [(1, 10_000), (3000, 3000), (2, 2500)]
+}
+
 // ## Looking ahead
 
 const shoulder = Cut { id: 8, kind: :cut }
@@ -759,6 +769,15 @@ test "no order is left short while the plan has its cut to spare" (shops: Shops)
     for each in shop.orders {
       if plan.short_for(each.id) == 0 { continue }
       expect plan.unsold(each.cut_id, each.day, _ => true).is_empty()
+    }
+  })
+}
+
+test "no order is left short while unsold meat could be cut for it" (shops: Shops) {
+  shops.check_plans((shop, plan) => {
+    for basket, each in shop.orders {
+      if plan.short(basket) == 0 { continue }
+      for at, left in plan.left { expect not plan.spare(at, left).could_serve(shop, each) }
     }
   })
 }
