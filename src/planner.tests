@@ -720,10 +720,14 @@ const test_effort = 200_000
 data Shops { any_shop: AnyShop, seed: u32 }
 
 fn Shops.check_plans(self, rule: fn(Shop, Plan)) {
-  var shops: List<Shop> = [@any_shop.shop()], rng = random.new(@seed)
+  for shop in [@any_shop.shop()] + lamb_shops(@seed) { rule(shop, propose(shop, test_effort)) }
+}
+
+fn lamb_shops(seed: u32) -> List<Shop> {
+  var shops = List<Shop>(), rng = random.new(seed)
   for _ in 0..40 { shops.push(crowded_shop(edit rng)) }
   for _ in 0..20 { shops.push(trimming_shop(edit rng)) }
-  for shop in shops { rule(shop, propose(shop, test_effort)) }
+  shops
 }
 
 // What an order is given over its quantity, in its own unit. It's negative if the order is short.
@@ -1008,6 +1012,24 @@ test "nothing is cut for an order while what the shop has will do" (shops: Shops
       expect propose(Shop { ..shop, orders: [only] }).cuts().is_empty()
     }
   })
+}
+
+// Each order is tried alone. With others, which meat is left for it depends on the search.
+test "no lamb is broken for an order that the shop could fill without its lambs" (seed: u32) {
+  for shop in lamb_shops(seed) {
+    broken = shop.supplies.filter(lot => lot.meat.cut_id != lamb.id)
+    for only in shop.orders {
+      for effort in [0, test_effort] {
+        if not propose(shop_with(broken, [only], shop.patterns), effort).fills_everything() {
+          continue
+        }
+
+        plan = propose(shop_with(shop.supplies, [only], shop.patterns), effort)
+        expect plan.fills_everything()
+        expect plan.steps.all(step => plan.lots[step.lot].meat.cut_id != lamb.id)
+      }
+    }
+  }
 }
 
 test "nothing is cut unless some of it is used, and by its own order if by any that day" (
