@@ -1054,3 +1054,41 @@ fn cost_with(shop: Shop, effort: Int) -> Cost {
   plan = propose(shop, effort)
   cost_of(plan.lots, plan.left, plan.steps, plan.shortfalls(), shop)
 }
+
+// ## How long it takes
+
+// The work of serving, revising and sparing, which `effort` doesn't limit.
+fn looks_to_finish(shop: Shop) -> Int {
+  var draft = Draft.new(shop.supplies)
+  draft.finish(demand_of(shop))
+  draft.sheet.looks
+}
+
+// A hundred times the weights, but for some lots that are scraps. A step that was redone a gram at
+// a time would take millions of looks.
+fn with_tonnes_and_scraps(shop: Shop, edit rng: random.Rng) -> Shop {
+  var heavy = copy shop
+  for edit lot in heavy.supplies {
+    Amount { grams, pieces } = lot.meat.amount
+    lot.meat.amount.grams = if rng.chance(0.25) { pieces + rng.between(1, 3) } else { 100 * grams }
+  }
+
+  for edit each in heavy.orders {
+    if each.unit == :grams { each.quantity *= 100 }
+  }
+
+  heavy
+}
+
+// The most in half a million of these was 140,000.
+test "revising a lamb shop's plan ends soon, whatever its meat weighs" (seed: u32) {
+  var rng = random.new(seed)
+  for shop in lamb_shops(seed) {
+    expect looks_to_finish(shop) <= 500_000
+    expect looks_to_finish(with_tonnes_and_scraps(shop, edit rng)) <= 500_000
+  }
+}
+
+test "revising any shop's plan takes no longer than looking ahead may" (any_shop: AnyShop) {
+  expect looks_to_finish(any_shop.shop()) <= usual_effort
+}
