@@ -502,7 +502,7 @@ test "the plan has a cutting list, each order's meat, and the surplus by date" {
     _ = created(order(mince, 100, "grams"))
 
     report = hire("ann", "cutter").get("/plan")
-    expect report.int_at("cutting_list.size") == 2
+    expect report.int_at("cutting_list.size") == 2 and not report.contains("warning")
     expect report.int_at("cutting_list.0.input.from.lot") == carcass
     expect report.int_at("cutting_list.0.outputs.size") == 2
     expect report.text_at("cutting_list.1.pattern") == "chops"

@@ -1,5 +1,5 @@
 // Which meat an order takes from the shelves, whether to be handed over or to be cut.
-import ./chains { Stage }
+import ./chains { Chain, Stage }
 import ./meat { Amount, Quantity }
 import ./plan { Step }
 import ./worksheet { Worksheet }
@@ -59,6 +59,12 @@ pub fn Picker.serve_by(self, edit sheet: Worksheet, stages: [Stage]) {
     @cut_through(edit sheet, stages[joined_at..])
     joined_at = stages.size
   }
+}
+
+// Serves the order, and cuts what it still needs by each of `ways` in turn.
+pub fn Picker.serve_by_any(self, edit sheet: Worksheet, ways: [Chain]) {
+  @serve(edit sheet)
+  for chain in ways { @serve_by(edit sheet, chain.stages) }
 }
 
 // Cuts the next lot through `stages`, as far as the order needs. What each stage makes along the

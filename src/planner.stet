@@ -5,7 +5,9 @@ import time { Date }
 import ./chains { Chain }
 import ./draft { Choice, Demand, Draft }
 import ./meat { Amount }
+import ./picking { Picker }
 import ./plan { Lot, Order, Plan, Shop, Step }
+import ./worksheet { Worksheet }
 import ./yields { Pattern }
 
 // The search is limited by a count and not by the clock, so the same shop always gets the same
@@ -39,6 +41,21 @@ pub fn propose(shop: Shop, effort: Int = usual_effort) -> Plan {
   }
 
   draft.sheet.to_plan(shop)
+}
+
+// Serves each order in the likeliest way, with no looking ahead, revising or sparing. It's for when
+// `propose` fails, so it shares as little with it as it can.
+pub fn first_draft(shop: Shop) -> Plan {
+  claim identical(result.shop, shop)
+
+  ways = ways_to_make(shop, chains.usual_limit)
+  var sheet = Worksheet.new(shop.supplies)
+  for basket, order in shop.orders {
+    sheet.add_basket(order)
+    Picker { basket, goal: order.quantity }.serve_by_any(edit sheet, ways[order.cut_id])
+  }
+
+  sheet.to_plan(shop)
 }
 
 fn best_of(

@@ -66,6 +66,13 @@ test "chops come from the tray, then from a loin, and last from a carcass" {
     == [(into_chops.id, 2000), (break_lamb.id, 10_000), (into_chops.id, 2000)]
 }
 
+test "a first draft also takes chops from the tray, then a loin, and last a carcass" {
+  stock = [whole_lamb, one_loin, in_cooler(3, some_of(chop, 800, 4))]
+  plan = first_draft(shop_with(stock, [order(1, chop, 13, :pieces), order(2, trim, 100, :grams)]))
+  expect plan.cuts() == [(into_chops.id, 2000), (break_lamb.id, 10_000), (into_chops.id, 2000)]
+  expect plan.fills_everything()
+}
+
 test "one loin can't be both chops and a roast, so the order that's due first gets it" {
   orders = [order(1, chop, 8, :pieces, day: 3), order(2, roast, 1, :pieces, day: 2)]
   plan = propose(shop_with([one_loin], orders))
@@ -750,9 +757,11 @@ test "an order's shortfall is just what the plan doesn't give it" (shops: Shops)
 }
 
 test "no order is given a piece that it can do without" (shops: Shops) {
-  shops.check_plans((_, plan) => {
-    for step in plan.steps {
-      if step.purpose == :hand_over { expect step.least_part() > plan.excess(step.order) }
+  shops.check_plans((shop, proposed) => {
+    for plan in [copy proposed, first_draft(shop)] {
+      for step in plan.steps {
+        if step.purpose == :hand_over { expect step.least_part() > plan.excess(step.order) }
+      }
     }
   })
 }

@@ -1,6 +1,7 @@
 // The route for the plan. It's worked out from one snapshot of the shop, and never stored, so there
 // is no older plan for it to conflict with.
 import sql { Row }
+import tasks
 import time { Date }
 import server/db { Tx }
 import server/http
@@ -20,7 +21,31 @@ pub fn add_routes(edit router: http.Router<Text>) {
 
 fn show_plan(_: Employee, request: http.Request) -> Report {
   (shop, names) = db.snapshot(tx => (read_shop(edit tx), read_names(edit tx)))
-  request.compute(() => report.write(planner.propose(shop), names))
+  best_or_first_draft(
+    () => request.compute(() => report.write(planner.propose(shop), names)),
+    () => request.compute(() => report.write(planner.first_draft(shop), names)),
+  )
+}
+
+// This leaves time for a first draft within a request's 30 s.
+const search_limit = 20s
+
+// The search's moves aren't proved. If the books refuse one, or it doesn't end, that's a bug to
+// mend, but the shop still has to cut today.
+fn best_or_first_draft<E: Copy>(
+  best: concurrent fn() -> Report fails E,
+  first_draft: fn() -> Report fails E,
+) -> Report {
+  tasks.isolated(
+    limits: tasks.Limits { cpu: :total(search_limit) },
+    best,
+  ) catch tasks.StopReport(stop) {
+    Log.line("the planner failed, so a first draft is shown: {stop}")
+    Report {
+      ..first_draft(),
+      warning: "The planner failed. This first draft may waste meat, or leave orders short.",
+    }
+  }
 }
 
 fn read_shop(edit tx: Tx) -> Shop {

@@ -9,6 +9,7 @@ pub data Names { cuts: Map<Int, Text>, patterns: Map<Int, Text> }
 
 pub data Report is Json {
   date: Date,
+  warning: Text? = none,
   cutting_list: List<Job>,
   orders: List<Supplied>,
   surplus: List<Item>,

@@ -20,18 +20,13 @@ pub fn make_up(edit sheet: Worksheet, ways: Map<Int, List<Chain>>) -> Bool {
     if short == 0 { continue }
 
     picker = Picker { basket, goal: order.quantity }
-    serve_by_any(edit sheet, picker, ways[order.cut_id])
+    picker.serve_by_any(edit sheet, ways[order.cut_id])
     take_back(edit sheet, picker, [], takers)
     for chain in ways[order.cut_id] { take_back(edit sheet, picker, chain.stages, takers) }
     if sheet.baskets[basket].short() < short { has_changed = true }
   }
 
   has_changed
-}
-
-fn serve_by_any(edit sheet: Worksheet, picker: Picker, ways: [Chain]) {
-  picker.serve(edit sheet)
-  for chain in ways { picker.serve_by(edit sheet, chain.stages) }
 }
 
 // Strikes out the steps of later orders whose meat would give this one something by `stages`, until

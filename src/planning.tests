@@ -1,0 +1,39 @@
+import sim
+import system { FakeLog }
+import ./plan { Plan }
+import ./samples { chop, into_chops, loin, march, order, some_of }
+
+fn shop() -> Shop {
+  Shop {
+    today: march(1),
+    carcass_cuts: Set(),
+    patterns: [into_chops],
+    supplies: [samples.in_cooler(1, some_of(loin, 2000, 1))],
+    orders: [order(1, chop, 4, :pieces)],
+  }
+}
+
+fn written(plan: Plan) -> Report {
+  cuts = Map.of_pairs(List.filled_by(8, id => (id, "cut {id}")))
+  report.write(plan, Names { cuts, patterns: Map.of_pairs([(into_chops.id, "chops")]) })
+}
+
+fn first_draft() -> Report { written(planner.first_draft(shop())) }
+
+test "a search that works has no warning" {
+  shown = best_or_first_draft(() => written(planner.propose(shop())), first_draft)
+  expect shown.warning is none and shown.cutting_list.size == 1
+}
+
+test "a move that the books refuse leaves the shop with a first draft, which says so"
+    with Log = FakeLog.new() {
+  sim.allow_panics(1)
+  shown = best_or_first_draft(() => {
+    var plan = Plan.new(shop())
+    plan.hand_over(0, plan.left[0], 0)  // a loin, for an order of chops
+    written(plan)
+  }, first_draft)
+
+  expect shown.warning is not none and shown.cutting_list.size == 1
+  expect Log.line.calls.size == 1
+}
