@@ -1101,3 +1101,52 @@ test "revising a lamb shop's plan ends soon, whatever its meat weighs" (seed: u3
 test "revising any shop's plan takes no longer than looking ahead may" (any_shop: AnyShop) {
   expect looks_to_finish(any_shop.shop()) <= usual_effort
 }
+
+test "a step that serves an order in two ways isn't shaved for hundreds of rounds" {
+  both_ways = pattern(10, some_of(trim, 6837), [some_of(roast, 18, 10), some_of(loin, 3275, 1)])
+  stock = [in_cooler(1, some_of(trim, 1_568_606), 1), in_cooler(2, some_of(roast, 2, 2), 2)]
+  shop = shop_with(stock, [order(1, roast, 89_928, :grams)], [into_roast, both_ways])
+  expect looks_to_finish(shop) <= 15_000 and propose(shop).fills_everything()
+}
+
+// This took half a minute, and 128 million looks.
+test "sparing stops when a circle of patterns keeps splitting its steps" {
+  set_time_limit(120s)
+  circle = [
+    pattern(10, some_of(loin, 1_274_272, 3), [
+      some_of(trim, 3),
+      some_of(roast, 1_269_952, 2),
+      some_of(lamb, 4095, 2),
+    ]),
+    pattern(11, some_of(lamb, 35_983, 3), [
+      some_of(lamb, 3, 3),
+      some_of(chop, 3479, 2),
+      some_of(loin, 30_889, 3),
+    ]),
+    pattern(12, some_of(roast, 454_033, 3), [some_of(lamb, 424_580, 9), some_of(trim, 29_439)]),
+    pattern(13, some_of(trim, 504), [
+      some_of(loin, 112, 2),
+      some_of(trim, 95),
+      some_of(lamb, 294, 1),
+    ]),
+  ]
+
+  stock = [
+    piece(1, loin, 1201),
+    in_cooler(2, some_of(chop, 3, 3), 6),
+    in_cooler(3, some_of(trim, 997_129), 5),
+    in_cooler(4, some_of(trim, 1), 6),
+    in_cooler(5, some_of(trim, 4), 2),
+  ]
+  orders = [
+    order(1, chop, 327_005, :grams),
+    order(2, loin, 6643, :grams),
+    order(3, roast, 1, :grams, day: 3),
+    order(4, chop, 34_984, :grams, day: 3),
+    order(5, loin, 6, :pieces, day: 3),
+    order(6, roast, 2, :pieces, day: 4),
+    order(7, chop, 2, :pieces, day: 5),
+  ]
+
+  expect looks_to_finish(shop_with(stock, orders, usual_patterns + circle)) <= 5_000_000
+}

@@ -17,16 +17,22 @@ const max_free_rounds = 4
 // first, so after this many rounds the draft isn't settled again.
 const max_settled_rounds = 16
 
+// There, each round can also split every step in two. So it stops once the draft has grown this
+// much.
+fn max_entries(at_first: Size) -> Int { 10_000 + 10 * at_first }
+
 // Spares what it can in a draft that's settled. `ways` has the chains that make each ordered cut.
 pub fn spare_pieces(edit sheet: Worksheet, ways: Map<Int, List<Chain>>) {
+  entry_limit = max_entries(sheet.entries.size)
   for round in 0..max_rounds {
     var has_changed = false
     for at in sheet.standing_from(0) {
+      if sheet.entries.size > entry_limit { break }
       if cut_less(edit sheet, at, may_cut_more: round < max_free_rounds) { has_changed = true }
     }
 
     if shortfalls.make_up(edit sheet, ways) { has_changed = true }
-    if not has_changed { return }
+    if not has_changed or sheet.entries.size > entry_limit { return }
     if round < max_settled_rounds { revising.settle(edit sheet, 0) }
   }
 }
