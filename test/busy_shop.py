@@ -10,6 +10,8 @@ PORT = int(os.environ["PORT"])
 TODAY = datetime.datetime.now(datetime.timezone.utc).date()
 rng = random.Random(1)
 cuts = {}
+patterns = {}  # By id, each with its estimate and then its finished jobs as `samples`.
+under_way = []
 
 
 def call(method, path, body=None):
@@ -43,7 +45,8 @@ def add_cut(name, kind, keeps_days=None):
 
 
 def add_pattern(name, source, *outputs):
-    call("POST", "/patterns", {"name": name, "input": source, "outputs": outputs})
+    added = call("POST", "/patterns", {"name": name, "input": source, "outputs": outputs})
+    patterns[added["id"]] = {"cut_id": source["cut_id"], "samples": [(source, outputs)]}
 
 
 def set_up(animal):
@@ -74,10 +77,10 @@ def set_up(animal):
         add_pattern(f"{animal} in {kept}", line(animal, 35_000, 1), *outputs, *rest)
 
 
-def add_business(orders):
+def add_business(orders, carcass_count):
     carcasses = [name for name, cut in cuts.items() if cut["kind"] == "carcass"]
     others = [name for name in cuts if name not in carcasses]
-    for _ in range(orders // 5):
+    for _ in range(carcass_count):
         lot = line(rng.choice(carcasses), rng.randint(30_000, 40_000), 1)
         call("POST", "/lots", {**lot, "use_by": day(rng.randint(5, 14))})
     for _ in range(orders // 2):
@@ -96,6 +99,37 @@ def add_business(orders):
         })
 
 
+def start_jobs(job_count):
+    """Weighs lots into jobs, some with no pattern, and leaves them under way."""
+    takers = collections.defaultdict(list)
+    for pattern_id, pattern in patterns.items():
+        takers[pattern["cut_id"]].append(pattern_id)
+    for lot in rng.sample([lot for lot in all_lots() if takers[lot["cut_id"]]], job_count):
+        taking = {"lot_id": lot["id"], "grams": lot["left_grams"], "pieces": lot["left_pieces"]}
+        pattern_id = rng.choice(takers[lot["cut_id"]]) if rng.random() < 0.9 else None
+        job = call("POST", "/jobs", {"pattern_id": pattern_id, "inputs": [taking]})
+        if pattern_id:
+            under_way.append({**job, "use_by": lot["use_by"]})
+
+
+def expected_of(job):
+    """What a job should give, by the rules for yields in NOTES.md."""
+    samples = patterns[job["pattern_id"]]["samples"][-20:]
+    grams_in, pieces_in = (sum(source[unit] for source, _ in samples) for unit in ["grams", "pieces"])
+    for cut in cuts.values():
+        made = [each for _, outputs in samples for each in outputs if each["cut_id"] == cut["id"]]
+        grams = job["grams"] * sum(each["grams"] for each in made) // grams_in
+        pieces_out = sum(each["pieces"] for each in made)
+        if pieces_in:
+            pieces = (2 * job["pieces"] * pieces_out + pieces_in) // (2 * pieces_in)
+        else:
+            pieces = job["grams"] * pieces_out // grams_in
+        kept_for = datetime.timedelta(cut.get("keeps_days", 3650))
+        use_by = min(job["use_by"], str(datetime.date.fromisoformat(job["started_on"]) + kept_for))
+        if grams and bool(pieces) == bool(pieces_out):
+            yield {**line(cut["name"], grams, pieces), "from": {"job": job["id"]}, "use_by": use_by}
+
+
 def all_lots():
     page = call("GET", "/lots")
     while True:
@@ -109,17 +143,24 @@ def key(item):
     return (*item["from"].items(), item["cut_id"])
 
 
+def count(item):
+    return item["pieces"] or item["grams"]
+
+
 def audit(plan):
     """Every gram and piece that's in the cooler or is made has to have exactly one use."""
+    assert "warning" not in plan, plan["warning"]
     made = [
         {**lot, "from": {"lot": lot["id"]}, "grams": lot["left_grams"], "pieces": lot["left_pieces"]}
         for lot in all_lots()
     ]
+    made += [each for job in under_way for each in expected_of(job)]
     used = plan["surplus"] + plan["expired"]
     for step in plan["cutting_list"]:
         source, outputs = step["input"], step["outputs"]
         assert sum(each["grams"] for each in outputs) + step["loss_grams"] == source["grams"], step
         assert all(step["cut_on"] <= each["use_by"] <= source["use_by"] for each in outputs), step
+        assert patterns[step["pattern_id"]]["cut_id"] == source["cut_id"], step
         made += outputs
         used.append(source)
     for order in plan["orders"]:
@@ -128,7 +169,7 @@ def audit(plan):
         assert all(each["use_by"] >= order["hand_over_on"] for each in order["meat"]), order
         used += order["meat"]
         for each in order["meat"]:  # It can't do without any piece, or any gram of loose meat.
-            least = each[order["unit"]] // (each["pieces"] or each["grams"])
+            least = each[order["unit"]] // count(each)
             assert given - least < order["quantity"], order
 
     def totals(items):
@@ -139,40 +180,99 @@ def audit(plan):
         return sums
 
     assert totals(made) == totals(used)
-    audit_sparing(plan)
+    ledger = Ledger(plan)
+    audit_shortfalls(plan, ledger)
+    audit_dates(plan, ledger)
+    audit_sparing(plan, ledger)
+
+    assert any("job" in each["from"] for order in plan["orders"] for each in order["meat"])
     short = sum(order["short"] > 0 for order in plan["orders"])
     print(f"  {len(plan['cutting_list'])} steps, and {short} of {len(plan['orders'])} orders short")
+    return short
 
 
-def audit_sparing(plan):
-    """No step may be there just for meat that the plan has to spare without it."""
-    ready_on = {key(each): step["cut_on"] for step in plan["cutting_list"] for each in step["outputs"]}
-    unsold = {key(item): item for item in plan["surplus"]}
-    by_cut = collections.defaultdict(list)
-    for item in plan["surplus"]:
-        by_cut[item["cut_id"]].append(item)
+class Ledger:
+    """What the audits look up in a plan."""
 
-    makers = collections.defaultdict(set)  # All the steps that each lot comes of.
-    for step in plan["cutting_list"]:
-        for each in step["outputs"]:
-            makers[key(each)] = makers[key(step["input"])] | {step["step"]}
+    def __init__(self, plan):
+        self.today = plan["date"]
+        self.made_on = {}
+        self.makers = collections.defaultdict(set)  # All the steps that each lot comes of.
+        for step in plan["cutting_list"]:
+            for each in step["outputs"]:
+                self.made_on[key(each)] = step["cut_on"]
+                self.makers[key(each)] = self.makers[key(step["input"])] | {step["step"]}
 
-    last_needed = {step["step"]: step["cut_on"] for step in plan["cutting_list"]}
+        self.last_needed = {step["step"]: step["cut_on"] for step in plan["cutting_list"]}
+        for order in plan["orders"]:
+            for each in order["meat"]:
+                for maker in self.makers[key(each)]:
+                    self.last_needed[maker] = max(self.last_needed[maker], order["hand_over_on"])
+
+        self.surplus = collections.defaultdict(list)
+        for item in plan["surplus"]:
+            self.surplus[item["cut_id"]].append(item)
+
+    def lasts(self, item, first_day, last_day):
+        return self.made_on.get(key(item), self.today) <= first_day and item["use_by"] >= last_day
+
+    def unsold(self, cut_id, first_day, last_day):
+        return [item for item in self.surplus[cut_id] if self.lasts(item, first_day, last_day)]
+
+
+def audit_shortfalls(plan, ledger):
+    """No order may be short while its cut, or meat to cut for it, is unsold or goes to a later one."""
+    sources = {cut["id"]: {cut["id"]} for cut in cuts.values()}
+    for _ in range(4):  # The longest way is from a carcass to a burger.
+        for pattern in patterns.values():
+            for output in pattern["samples"][0][1]:
+                sources[output["cut_id"]] |= sources[pattern["cut_id"]]
+
+    later = collections.defaultdict(list)
+    for order in reversed(plan["orders"]):
+        cut_id, due = cuts[order["cut"]]["id"], order["hand_over_on"]
+        for source in sources[cut_id] if order["short"] else []:
+            for item in ledger.surplus[source] + later[source]:
+                is_scrap = source != cut_id and item["grams"] < 150  # too little for a burger
+                assert is_scrap or not ledger.lasts(item, due, due), (order, item)
+        later[cut_id] += order["meat"]
+
+
+def audit_dates(plan, ledger):
+    """No meat may be used while older meat of its cut, which would have done, is unsold."""
+
+    def older(used, first_day, last_day):
+        def turn(item):
+            return item["use_by"], "lot" not in item["from"]
+
+        return [item for item in ledger.unsold(used["cut_id"], first_day, last_day) if turn(item) < turn(used)]
+
     for order in plan["orders"]:
+        unit, due = order["unit"], order["hand_over_on"]
+        excess = sum(each[unit] for each in order["meat"]) - order["quantity"]
         for each in order["meat"]:
-            for maker in makers[key(each)]:
-                last_needed[maker] = max(last_needed[maker], order["hand_over_on"])
+            instead = sum(item[unit] for item in older(each, due, due))
+            assert instead == 0 or excess + instead < each[unit] // count(each), (order, each)
+
+    for step in plan["cutting_list"]:
+        source = step["input"]
+        for item in older(source, step["cut_on"], ledger.last_needed[step["step"]]):
+            is_as_heavy = item["grams"] // count(item) >= source["grams"] / count(source)
+            assert not (count(item) >= count(source) and is_as_heavy), (step, item)
+
+
+def audit_sparing(plan, ledger):
+    """No step may be there just for meat that the plan has to spare without it."""
+    unsold = {key(item): item for item in plan["surplus"]}
 
     def has_stand_in(step, output):
         unit = "pieces" if output["pieces"] else "grams"
         used = output[unit] - unsold.get(key(output), {unit: 0})[unit]
         return used == 0 or used <= sum(
             item[unit]
-            for item in by_cut[output["cut_id"]]
-            if item["use_by"] >= last_needed[step["step"]]
-            and item["grams"] // item[unit] >= output["grams"] / output[unit]
-            and ready_on.get(key(item), plan["date"]) <= step["cut_on"]
-            and step["step"] not in makers[key(item)]
+            for item in ledger.unsold(output["cut_id"], step["cut_on"], ledger.last_needed[step["step"]])
+            if item["grams"] // item[unit] >= output["grams"] / output[unit]
+            and step["step"] not in ledger.makers[key(item)]
         )
 
     for step in plan["cutting_list"]:
@@ -187,12 +287,19 @@ def carry_out(plan):
         lot_id = item["from"].get("lot") or lot_ids[key(item)]
         return {"lot_id": lot_id, "grams": item["grams"], "pieces": item["pieces"]}
 
+    def finish(job, made, loss_grams):
+        outputs = [{field: each[field] for field in ["cut_id", "grams", "pieces"]} for each in made]
+        job = call("POST", f"/jobs/{job['id']}/finish", {"outputs": outputs, "loss_grams": loss_grams})
+        patterns[job["pattern_id"]]["samples"].append((job, outputs))
+        for expected, lot in zip(made, job["outputs"]):
+            lot_ids[key(expected)] = lot["id"]
+
+    for job, made in [(job, list(expected_of(job))) for job in under_way]:
+        finish(job, made, job["grams"] - sum(each["grams"] for each in made))
+    under_way.clear()
     for step in plan["cutting_list"]:
         job = call("POST", "/jobs", {"pattern_id": step["pattern_id"], "inputs": [taking(step["input"])]})
-        outputs = [line(each["cut"], each["grams"], each["pieces"]) for each in step["outputs"]]
-        job = call("POST", f"/jobs/{job['id']}/finish", {"outputs": outputs, "loss_grams": step["loss_grams"]})
-        for expected, lot in zip(step["outputs"], job["outputs"]):
-            lot_ids[key(expected)] = lot["id"]
+        finish(job, step["outputs"], step["loss_grams"])
     for order in plan["orders"]:
         if order["meat"]:
             call("POST", f"/orders/{order['order_id']}/fill", {"from": list(map(taking, order["meat"]))})
@@ -224,13 +331,18 @@ try:
     for animal in ["lamb", "goat", "pork"]:
         set_up(animal)
 
-    add_business(100)
+    add_business(100, carcass_count=20)
+    start_jobs(15)
     plan = timed("plan 100 orders", "GET", "/plan")
     audit(plan)
     carry_out(plan)
 
     orders = int(sys.argv[1]) if len(sys.argv) > 1 else 2000
-    add_business(orders)
+    add_business(orders, carcass_count=orders // 100)
+    start_jobs(orders // 20)
+    assert audit(timed(f"plan {orders} orders with too few carcasses", "GET", "/plan")) > orders // 20
+
+    add_business(0, carcass_count=orders // 5)
     audit(timed(f"plan {orders} orders", "GET", "/plan"))
     largest_job()
 finally:
