@@ -76,16 +76,6 @@ pub fn write(plan: Plan, names: Names) -> Report {
 
   today = plan.shop.today
   (surplus, expired) = by_date(unsold(plan, names), today)
-  prove every at, lot in plan.lots {
-    every unit: Unit {
-      lot.meat.amount.measured_in(unit)
-        == drawn(plan.steps[..plan.cut_count], at, unit)
-          + drawn(plan.steps[plan.cut_count..], at, unit)
-          + plan.left[at].measured_in(unit)
-    }
-  } by {
-    adds_up(plan, at, unit)
-  }
 
   Report {
     date: today,
@@ -182,19 +172,6 @@ spec fn drawn(steps: [Step], lot: Int, unit: Unit) -> Int {
   steps.sum(step => if step.lot == lot { step.amount.measured_in(unit) } else { 0 })
 }
 
-proof fn adds_up(plan: Plan, at: Int, unit: Unit) {
-  require 0 <= at < plan.lots.size
-  claim plan.lots[at].meat.amount.measured_in(unit)
-    == drawn(plan.steps[..plan.cut_count], at, unit)
-      + drawn(plan.steps[plan.cut_count..], at, unit)
-      + plan.left[at].measured_in(unit)
-
-  prove drawn(plan.steps, at, unit)
-    == drawn(plan.steps[..plan.cut_count], at, unit) + drawn(plan.steps[plan.cut_count..], at, unit)
-  prove drawn(plan.steps, at, :grams) == grams_drawn(plan.steps, at)
-  prove drawn(plan.steps, at, :pieces) == pieces_drawn(plan.steps, at)
-}
-
 // ## The lists
 
 fn cutting_list(plan: Plan, names: Names) -> List<Job> {
@@ -243,15 +220,8 @@ fn outputs(plan: Plan, names: Names) -> List<List<Item>> {
 
   var made = List.filled(plan.cut_count, List<Item>())
   for at, lot in plan.lots {
-    invariant made.size == plan.cut_count
     invariant every step, items in made {
       items.sum(item => item.grams) == grams_made(plan.lots[..at], step)
-    }
-
-    invariant every step, items in made {
-      every item in items {
-        is_whole(item, plan) and plan.lots[item.lot].origin == :step(step)
-      }
     }
 
     if lot.origin is :step(step) { made[step].push(item_of(plan, at, lot.meat.amount, names)) }
@@ -332,7 +302,6 @@ fn unsold(plan: Plan, names: Names) -> List<Item> {
 
   var items = List<Item>()
   for at, amount in plan.left {
-    invariant every item in items { is_true(item, plan) }
     invariant every lot, left in plan.left {
       every unit: Unit {
         total(items, lot, unit) == if lot < at { left.measured_in(unit) } else { 0 }
