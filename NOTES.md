@@ -1,7 +1,14 @@
 # Notes
 
 ## Open questions about the spec
-None.
+Is it acceptable that rules 6 and 8 can slip in rare shops? They stand as written, but the planner stops at these limits, so that a plan comes quickly:
+- After 20 rounds of revising, a step that cuts is only redone if it then leaves its lot alone.
+- Sparing stops after 24 rounds, or once the draft has grown tenfold and by 10,000 steps. After 4 rounds it no longer cuts more of one thing to spare another, and after 16 it no longer moves steps to older meat.
+- To spare a piece, it tries 100 ways to share out what's unsold, from 8 lots at each pick.
+- For a short order, it tries the 32 shortest ways to make its cut that start with each pattern.
+- If the search fails or runs for 20 s, the shop gets a first draft, which isn't held to rules 6 and 8. Only this limit puts a `warning` in the plan.
+
+Most slips need patterns that go round in a circle. Refusing such patterns would stop those, but would also refuse some real ones, such as grinding that leaves trimmings.
 
 ## Rules that must always hold
 1. A piece of meat is never planned for two conflicting cutting patterns, or for a pattern and a customer.
@@ -28,7 +35,7 @@ None.
 - Between lots that tie, where one piece would finish an order by weight, it gets the lightest that does. The same goes for the joint or carcass that's cut for it.
 - An order can't be placed for a day that has passed. One that becomes overdue is planned for today.
 - Filling an order closes it, whatever quantity was handed over. For the rest of a part order, place a new one.
-- When meat is short, it goes to the order that's due first, and then to the one that was placed first, even if that only part fills it.
+- When meat is short, it goes to the order that's due first, and then to the one that was placed first, even if that only part fills it. That includes meat which comes free as the plan is revised.
 - Each step is planned for the day that its order is due, and takes from one lot. If that order does without it in the end, it passes to another that uses it. It stays as it is if moving it to a later day would leave an order shorter.
 - Of the meat of one cut that a plan has anyway, in the cooler, from jobs or left by its steps, the earliest use-by date goes first, whether to be handed over or cut. On the same date, a lot in the cooler goes first.
 - What a step leaves over is ready for every order of that day, even one that was placed earlier.
@@ -36,6 +43,6 @@ None.
 - A plan counts on the expected outputs of a job that's under way, if it has a pattern.
 - What a plan makes from meat of the same cut, such as the trimmings left by grinding trimmings, isn't cut again in that plan, unless it was made just to be cut.
 - Carcasses and cuts are counted, and each piece has one use. Trimmings, bone and ground meat are loose, so one tub may be shared by weight.
-- A plan uses finished cuts, then meat that's already broken, and then whole carcasses. It reports what's still short, and doesn't propose what to buy.
+- A plan uses finished cuts, then meat that's already broken, and then whole carcasses, though with several orders it can miss a way to keep one whole. It reports what's still short, and doesn't propose what to buy.
 - Filling orders comes before avoiding surplus, so an order for bones can break a carcass.
 - A plan reserves nothing, and a piece is only committed when a cutter weighs it into a job. Staff may cut or sell any meat that's in date, and the next plan allows for it.

@@ -61,19 +61,39 @@ A plan has four lists. Each item of meat in them is `from` a `lot` in the cooler
 - `surplus`: what no order takes, soonest first. Each has to sell by its `use_by`.
 - `expired`: what should be written off.
 
-The planner tries to fill orders, earliest first, then to break the least weight of whole carcasses, and then to make the least meat that nobody asked for. Of the meat that it has anyway, the oldest goes first, and an order by weight gets no piece that it can do without. Last, it leaves whole each piece whose orders can be served from what's unsold (NOTES.md has the rules). It looks ahead at each choice, but doesn't promise the best possible plan. A plan for 2,000 orders took 0.2 s, and one for 20,000 took 1.4 s.
+The planner tries to fill orders, earliest first, then to break the least weight of whole carcasses, and then to make the least meat that nobody asked for. Of the meat that it has anyway, the oldest goes first, and an order by weight gets no piece that it can do without. Last, it leaves whole each piece whose orders can be served from what's unsold (NOTES.md has the rules), and gives what has come free to the earliest short order. It looks ahead at each choice, but doesn't promise the best possible plan. A plan for 2,000 orders took 0.2 s, and one for 20,000 took 1.4 s.
+
+If the planner's search fails, or runs for 20 s, that's logged, and the plan has a `warning`. It's then a first draft, made with no looking ahead and no second thoughts, so it may waste meat or leave orders short.
 
 ## What's proved, and what's tested
 
-Proved, for every input:
+### Proved, for every input
 
-- In a plan's books, each gram and each piece is left over or has exactly one use, so no two steps get the same carcass or joint. A lot's pieces weigh the same, to the gram. Meat is only used once it's ready and while it's in date, and an order only gets its own cut. The planner works on a rough copy, and each step that it ends with is checked as it's written in the books, so a bad one would fail the request. (src/plan.stet)
-- A job's weights are accepted just when its outputs and loss add up to its inputs. Each step of a plan adds up too. (src/cutting.stet, src/plan.stet)
+- In a plan's books, each gram and each piece is left over or has exactly one use, so no two steps get the same carcass or joint. The meat is the shop's own, or is made by a step. A lot's pieces weigh the same, to the gram. Meat is only used once it's ready and while it's in date, and is only cut by a pattern that the shop has for its cut. An order only gets its own cut. (src/plan.stet)
+- The plan that's shown says the same. It lists each gram and piece once: to be cut, handed over, sold or written off. It has every order that it was given, and each is `short` by just what its listed meat leaves. The surplus is all in date, and nothing in `expired` is. (src/report.stet)
+- A job's weights are accepted just when its outputs and loss add up to its inputs. Each step of a plan adds up too. (src/cutting.stet, src/plan.stet, src/report.stet)
 - Nothing that a job or a step makes is dated later than any of its sources. (the same)
 - Taking meat from a lot works just when it's there, and what's taken, what's left and what has dried add up to what there was. (src/meat.stet)
+- No route takes meat from a lot that's past its date, except as a write-off. That goes by the lot as it was read in the same transaction. (src/main.stet)
 
-The proofs don't see the SQL that feeds those functions and saves their answers, or the code that turns a plan into its reply. Those are tested. Postgres also checks at each commit that lots and jobs add up, that no lot is overdrawn, and that nothing outlasts its source (src/database.stet).
+The proofs stop at the SQL that feeds those functions and saves their answers, at reading the shop's date, and at the purpose that each route gives for taking meat. For a plan, they don't cover the expected yields, the names, the surplus's order or the JSON. Those are tested. They also don't say that a plan is made, or that it fills any order.
 
-Only tested: learning yields, which plan is chosen, using the cooler first, using older meat first, sparing pieces, giving no order a piece that it can do without, shortfalls, refusing to cut or sell expired meat, roles, retries and simultaneous requests. test/busy_shop.py audits large plans from the built server, and carries one out.
+### Checked at run time
 
-The search for pieces to spare is limited by a count. It can miss one that takes a rare way of sharing out many lots, or where patterns go round in a circle, as if loins could be made from roasts. In such a circle it can also leave older meat unsold.
+- The planner's moves aren't proved. It works on a rough copy, and the books check each step that it ends with. If they refuse one, or the search doesn't end, the shop gets the first draft, which they check too. A fault in the code that picks lots, which both use, would still fail the request.
+- Postgres checks at each commit that lots and jobs add up, that no lot is overdrawn, that nothing outlasts its source, and that meat past its date is only written off (src/database.stet). For that last, it trusts the date that the server gives, unless that's before yesterday in UTC.
+
+### Only tested
+
+- On drawn shops: that no order is short while its cut is unsold, while unsold meat could be cut for it, or while a later order has meat that it could use. Also using the cooler and older meat first, sparing pieces, giving no order a piece that it can do without, and that revising ends soon.
+- On drawn lamb shops, with one order at a time: that broken meat goes before a whole carcass.
+- By examples: learning yields, which plan is chosen, falling back on a first draft, that meat in date can be cut and sold, roles, retries and simultaneous requests.
+- test/busy_shop.py audits large plans from the built server, with jobs under way and with too few carcasses, and carries one out.
+
+### Where the search falls short
+
+It's limited by counts, so it can miss a piece to spare, leave older meat unsold, or leave an order short that could have had more (rules 6 and 8 in NOTES.md, which lists the limits). The limits are on the rounds of revising and of sparing, on the ways to share out lots, and on the ways to make a cut.
+
+None of that happened in 600,000 drawn lamb shops. It did in 11 of 200,000 shops with arbitrary patterns, as where those go round in a circle and loins can be made from roasts. A few of those shops take seconds, and rarer ones reach the time limit.
+
+About 1 lamb shop in 30,000 breaks a lamb that a better plan would have kept whole.

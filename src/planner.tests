@@ -1089,7 +1089,7 @@ fn with_tonnes_and_scraps(shop: Shop, edit rng: random.Rng) -> Shop {
   heavy
 }
 
-// The most in half a million of these was 140,000.
+// The most in 600,000 of these was 153,000.
 test "revising a lamb shop's plan ends soon, whatever its meat weighs" (seed: u32) {
   var rng = random.new(seed)
   for shop in lamb_shops(seed) {
