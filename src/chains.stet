@@ -11,18 +11,11 @@ pub data Chain { stages: List<Stage> } where not stages.is_empty()
 pub fn Chain.source(self) -> Int { @stages[0].pattern.cut_id }
 
 // Chains multiply with each level of patterns, so only the shortest few that start with any one
-// pattern are tried at each choice. More are tried for an order that would be left short, since the
-// shortest may all give too little to make a piece.
-pub const usual_limit = 4
-pub const widest_limit = 32
+// pattern are kept.
+const max_chains_per_pattern = 4
 
-// Returns the ways to make `target`, shortest first. None passes through a cut twice, and no more
-// than `limit` start with one pattern.
-pub fn leading_to(
-  target: Int,
-  patterns: [Frozen<Pattern>],
-  limit: Int = usual_limit,
-) -> List<Chain> {
+// Returns the ways to make `target`, shortest first. None passes through a cut twice.
+pub fn leading_to(target: Int, patterns: [Frozen<Pattern>]) -> List<Chain> {
   var makers = Map<Int, List<Stage>>()
   for pattern in patterns {
     for output in pattern.yield.shares {
@@ -40,7 +33,7 @@ pub fn leading_to(
       if source == target or later.any(each => each.pattern.cut_id == source) { continue }
 
       edit count = started_by.get_or_insert(stage.pattern.id, 0)
-      if count == limit { continue }
+      if count == max_chains_per_pattern { continue }
       count += 1
 
       stages = [stage] + later
@@ -77,4 +70,60 @@ pub fn least_to_take(stock: Amount, stages: [Stage], need: Quantity, unit: Unit)
   }
 
   enough
+}
+
+// ## Other ways
+
+// The chains that are kept may all give too little to make a piece, when a longer one wouldn't.
+// This looks for one, starting from the meat that's there.
+pub type Finder {
+  target: Int,
+
+  // The stages that can lead to the target, by the cut that they take.
+  stages: Map<Int, List<Stage>>,
+  dead_ends: Set<(Int, Amount)> = Set(),
+}
+
+// `ways` are the chains that are kept for `target`.
+pub fn Finder.new(target: Int, ways: [Chain], patterns: [Frozen<Pattern>]) -> Finder {
+  var stages = Map.of(ways, chain => (chain.source(), List<Stage>()))
+  for pattern in patterns {
+    for output in pattern.yield.shares {
+      if output.cut.id != target and not stages.has(output.cut.id) { continue }
+      if edit stages.get(pattern.cut_id) is some(onward) { onward.push(Stage { pattern, output }) }
+    }
+  }
+
+  Finder { target, stages }
+}
+
+// The target, and then each cut that it can be made from.
+pub fn Finder.sources(self) -> List<Int> { [@target] + @stages.keys() }
+
+// Small amounts soon come to nothing, and large ones to the target, so this is seldom reached.
+const max_amounts_tried = 2000
+
+// The fewest stages by which this meat gives any of the target, and passes through no cut twice.
+pub fn Finder.way_from(edit self, cut_id: Int, amount: Amount) -> List<Stage>? {
+  if @dead_ends.has((cut_id, amount)) { return none }
+
+  var tried = Set<(Int, Amount)>(), waiting = Deque<(Int, Amount, List<Stage>)>()
+  waiting.push_back((cut_id, amount, []))
+  while waiting.pop_front() is some((reached, left, way)) {
+    if reached == @target { return way }
+    if tried.size == max_amounts_tried { break }
+    if way.any(stage => stage.pattern.cut_id == reached) or not tried.add((reached, left)) {
+      continue
+    }
+
+    for stage in @stages[reached] {
+      made = output_of([stage], left)
+      if not made.is_empty() {
+        waiting.push_back((stage.output.cut.id, made, way + [stage]))
+      }
+    }
+  }
+
+  _ = @dead_ends.add((cut_id, amount))
+  none
 }

@@ -33,6 +33,18 @@ test "thirty levels of two patterns each don't make a billion chains" {
   expect chains.size <= 240 and chains.any(chain => chain.source() == 0)
 }
 
+test "a way is found from just the meat that's enough for it" {
+  patterns = [into_chops, into_roast, into_mince, break_lamb]
+  frozen = patterns.map(each => Frozen.of(each))
+  var finder = Finder.new(mince.id, chains_to(mince, patterns), frozen)
+  expect finder.sources() == [mince.id, trim.id, into_chops.cut_id, lamb.id]
+
+  // Chopping this loin would leave a gram of trimmings, which is too little to grind.
+  way = finder.way_from(into_chops.cut_id, Amount { grams: 14, pieces: 1 }) else []
+  expect way.map(stage => stage.pattern.id) == [into_roast.id, into_mince.id]
+  expect finder.way_from(into_chops.cut_id, Amount { grams: 13, pieces: 1 }) is none
+}
+
 test "no more is taken than the order needs" {
   grind = chains_to(mince, [into_mince])[0].stages
   expect least_to_take(Amount { grams: 5000 }, grind, 490, :grams) == 500

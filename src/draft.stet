@@ -6,13 +6,14 @@ import ./plan { Lot, Order }
 import ./revising
 import ./sparing
 import ./worksheet { Worksheet }
+import ./yields { Pattern }
 
 // `orders` are in the order that they're served, so their days never go back. `chains` has the ways
-// to make each ordered cut, with the likeliest first. `last_resorts` has those and more.
+// to make each ordered cut, with the likeliest first.
 pub data Demand {
   orders: List<Order>,
   chains: Map<Int, List<Chain>>,
-  last_resorts: Map<Int, List<Chain>>,
+  patterns: List<Frozen<Pattern>>,
 }
 
 // Cutting by the chain at this index, among those for the current order.
@@ -64,7 +65,7 @@ pub fn Draft.serve_rest(edit self, demand: Demand) {
 // Only once every order has had its turn is it known what meat is left to spare a piece with.
 pub fn Draft.finish(edit self, demand: Demand) {
   @serve_rest(demand)
-  sparing.spare_pieces(edit @sheet, demand.last_resorts)
+  sparing.spare_pieces(edit @sheet, demand.chains, demand.patterns)
   revising.pass_on_steps(edit @sheet)
 }
 

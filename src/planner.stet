@@ -48,7 +48,7 @@ pub fn propose(shop: Shop, effort: Int = usual_effort) -> Plan {
 pub fn first_draft(shop: Shop) -> Plan {
   claim identical(result.shop, shop)
 
-  ways = ways_to_make(shop, chains.usual_limit)
+  ways = demand_of(shop).chains
   var sheet = Worksheet.new(shop.supplies)
   for basket, order in shop.orders {
     sheet.add_basket(order)
@@ -132,21 +132,13 @@ fn cost_of(lots: [Lot], left: [Amount], steps: [Step], shortfalls: [Int], shop: 
 }
 
 fn demand_of(shop: Shop) -> Demand {
-  Demand {
-    orders: shop.orders,
-    chains: ways_to_make(shop, chains.usual_limit),
-    last_resorts: ways_to_make(shop, chains.widest_limit),
-  }
-}
-
-fn ways_to_make(shop: Shop, limit: Int) -> Map<Int, List<Chain>> {
   patterns = shop.patterns.map(pattern => Frozen.of(pattern))
   var ways = Map<Int, List<Chain>>()
   for cut_id in Set.of(shop.orders.map(order => order.cut_id)) {
-    ways[cut_id] = chains.leading_to(cut_id, patterns, limit).sorted_by(chain => rank(chain, shop))
+    ways[cut_id] = chains.leading_to(cut_id, patterns).sorted_by(chain => rank(chain, shop))
   }
 
-  ways
+  Demand { orders: shop.orders, chains: ways, patterns }
 }
 
 // Broken meat comes before a whole carcass, and then the chain that gives the most of what's

@@ -129,6 +129,29 @@ test "a lamb is broken for a short order if only its fifth joint is big enough" 
   expect plan.cuts() == [(1, 10_000), (3000, 3000), (2, 2500)]
 }
 
+test "a short order gets a chop from bones, though dozens of shorter ways give nothing" {
+  patterns = usual_patterns
+    + [
+      pattern(10, some_of(shoulder, 26, 1), [some_of(lamb, 20, 2), some_of(chop, 5, 1)]),
+      pattern(11, some_of(roast, 6, 1), [some_of(lamb, 2, 2), some_of(shoulder, 3, 1)]),
+      pattern(15, some_of(roast, 4, 1), [some_of(lamb, 2, 2), some_of(mince, 1)]),
+      pattern(16, some_of(bone, 20), [
+        some_of(lamb, 1, 1),
+        some_of(trim, 17),
+        some_of(roast, 1, 1),
+      ]),
+      pattern(17, some_of(mince, 12), [some_of(roast, 9, 1), some_of(lamb, 2, 2)]),
+      pattern(18, some_of(roast, 4, 1), [some_of(lamb, 3, 3)]),
+    ]
+    + [12, 13, 14].map(id => pattern(id, some_of(lamb, 4, 1), [
+      some_of(loin, 1, 1),
+      some_of(lamb, 2, 2),
+    ]))
+
+  orders = [order(1, loin, 1, :grams), order(2, chop, 14, :grams)]
+  expect propose(shop_with([piece(1, lamb, 84)], orders, patterns)).fills_everything()
+}
+
 // ## Looking ahead
 
 const shoulder = Cut { id: 8, kind: :cut }

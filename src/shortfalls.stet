@@ -1,8 +1,9 @@
 // Makes up what orders are still short of, once every one has had its turn. Meat can come free
 // after an order's turn, and a later order may have taken it since.
-import ./chains { Chain, Stage }
+import ./chains { Chain, Finder, Stage }
 import ./picking { Picker }
 import ./worksheet { Worksheet }
+import ./yields { Pattern }
 
 // The entries that draw on each cut, as the first basket that each serves and its own index. Those
 // for the latest orders come first.
@@ -10,33 +11,65 @@ type Takers = Map<Int, List<(Size, Size)>>
 
 // Gives each short order, in turn, what it can have. Returns whether any got more. `ways` has the
 // chains that make each ordered cut.
-pub fn make_up(edit sheet: Worksheet, ways: Map<Int, List<Chain>>) -> Bool {
+pub fn make_up(
+  edit sheet: Worksheet,
+  ways: Map<Int, List<Chain>>,
+  patterns: [Frozen<Pattern>],
+) -> Bool {
   if sheet.baskets.all(basket => basket.short() == 0) { return false }
 
   takers = takers_of(sheet)
-  var has_changed = false
+  var finders = Map<Int, Finder>(), has_changed = false
   for basket in 0..sheet.baskets.size {
     (order, short) = (sheet.baskets[basket].order, sheet.baskets[basket].short())
     if short == 0 { continue }
 
-    picker = Picker { basket, goal: order.quantity }
-    picker.serve_by_any(edit sheet, ways[order.cut_id])
-    take_back(edit sheet, picker, [], takers)
-    for chain in ways[order.cut_id] { take_back(edit sheet, picker, chain.stages, takers) }
+    (picker, known) = (Picker { basket, goal: order.quantity }, ways[order.cut_id][..])
+    edit finder =
+      finders.get_or_insert_by(order.cut_id, () => Finder.new(order.cut_id, known, patterns))
+    serve(edit sheet, picker, known, edit finder)
+    for source in finder.sources() {
+      take_back(edit sheet, picker, known, edit finder, takers.get(source) else continue)
+    }
+
     if sheet.baskets[basket].short() < short { has_changed = true }
   }
 
   has_changed
 }
 
-// Strikes out the steps of later orders whose meat would give this one something by `stages`, until
-// it has enough. Those orders are made up in their own turn.
-fn take_back(edit sheet: Worksheet, picker: Picker, stages: [Stage], takers: Takers) {
-  order = sheet.baskets[picker.basket].order
-  for (first, at) in takers.get(stages.first()?.pattern.cut_id else order.cut_id) else return {
+// Serves an order from what's unsold, by the known ways and then by any other.
+fn serve(edit sheet: Worksheet, picker: Picker, known: [Chain], edit finder: Finder) {
+  picker.serve_by_any(edit sheet, known)
+  day = sheet.baskets[picker.basket].order.day
+  for source in finder.sources() {
+    while picker.need(sheet) is not none {
+      lot = sheet.first_lot(source, day, none, (seen, at) => {
+        not seen.has_come_round(at) and finder.way_from(source, seen.left[at]) is not none
+      }) else break
+
+      way = finder.way_from(source, sheet.left[lot]) else panic("it was just found")
+      picker.serve_by(edit sheet, way)
+    }
+  }
+}
+
+// Strikes out those of `takers` that are for later orders, if their meat would give this one
+// something, until it has enough. Those orders are made up in their own turn.
+fn take_back(
+  edit sheet: Worksheet,
+  picker: Picker,
+  known: [Chain],
+  edit finder: Finder,
+  takers: [(Size, Size)],
+) {
+  day = sheet.baskets[picker.basket].order.day
+  for (first, at) in takers {
     if first <= picker.basket or picker.need(sheet) is none { return }
-    lot = sheet.lots[sheet.entries[at].step.lot]
-    if sheet.entries[at].is_struck or lot.ready_on > order.day { continue }
+    step = sheet.entries[at].step
+    lot = sheet.lots[step.lot]
+    if sheet.entries[at].is_struck or lot.ready_on > day { continue }
+    if finder.way_from(lot.meat.cut_id, step.amount.plus(sheet.left[step.lot])) is none { continue }
 
     // An earlier order may have been given some of what it makes since `takers` was listed.
     if first_served(sheet, at) <= picker.basket { continue }
@@ -44,7 +77,7 @@ fn take_back(edit sheet: Worksheet, picker: Picker, stages: [Stage], takers: Tak
     short = sheet.baskets[picker.basket].short()
     _ = sheet.attempt(trial => {
       for each in reverse trial.with_dependents(at) { trial.strike(each) }
-      picker.serve_by(edit trial, stages)
+      serve(edit trial, picker, known, edit finder)
       trial.baskets[picker.basket].short() < short
     })
   }

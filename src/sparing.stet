@@ -5,6 +5,7 @@ import ./revising { Replay }
 import ./sharing
 import ./shortfalls
 import ./worksheet { Worksheet }
+import ./yields { Pattern }
 
 // Sparing one piece can let another be spared, but seldom for more than a few rounds.
 const max_rounds = 24
@@ -22,7 +23,11 @@ const max_settled_rounds = 16
 fn max_entries(at_first: Size) -> Int { 10_000 + 10 * at_first }
 
 // Spares what it can in a draft that's settled. `ways` has the chains that make each ordered cut.
-pub fn spare_pieces(edit sheet: Worksheet, ways: Map<Int, List<Chain>>) {
+pub fn spare_pieces(
+  edit sheet: Worksheet,
+  ways: Map<Int, List<Chain>>,
+  patterns: [Frozen<Pattern>],
+) {
   entry_limit = max_entries(sheet.entries.size)
   for round in 0..max_rounds {
     var has_changed = false
@@ -31,7 +36,7 @@ pub fn spare_pieces(edit sheet: Worksheet, ways: Map<Int, List<Chain>>) {
       if cut_less(edit sheet, at, may_cut_more: round < max_free_rounds) { has_changed = true }
     }
 
-    if shortfalls.make_up(edit sheet, ways) { has_changed = true }
+    if shortfalls.make_up(edit sheet, ways, patterns) { has_changed = true }
     if not has_changed or sheet.entries.size > entry_limit { return }
     if round < max_settled_rounds { revising.settle(edit sheet, 0) }
   }
