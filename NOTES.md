@@ -3,7 +3,7 @@
 ## Open questions about the spec
 Is it acceptable that rules 6 and 8 can slip in rare shops? They stand as written, but the planner stops at these limits, so that a plan comes quickly:
 - After 20 rounds of revising, a step that cuts is only redone if it then leaves its lot alone.
-- Sparing stops after 24 rounds, or once the draft has grown tenfold and by 10,000 steps. After 4 rounds it no longer cuts more of one thing to spare another, and after 16 it no longer moves steps to older meat.
+- Sparing stops after 24 rounds, or once it has spent a budget of steps and of work that grows with the plan (src/sparing.stet). After 4 rounds it no longer cuts more of one thing to spare another, and after 16 it no longer moves steps to older meat.
 - To spare a piece, it tries 100 ways to share out what's unsold, from 8 lots at each pick.
 - To find a way from a lot to a short order's cut, it follows up to 2,000 amounts of meat through the patterns.
 - If the search fails or runs for 20 s, the shop gets a first draft, which isn't held to rules 6 and 8. Only this limit puts a `warning` in the plan.

@@ -92,7 +92,7 @@ The proofs stop at the SQL that feeds those functions and saves their answers, a
 
 ### Where the search falls short
 
-It's limited by counts, so it can miss a piece to spare, leave older meat unsold, or leave an order short that could have had more (rules 6 and 8 in NOTES.md, which lists the limits). The limits are on the rounds of revising and of sparing, on the ways to share out lots, and on the ways to make a cut.
+It's limited by counts, so it can miss a piece to spare, leave older meat unsold, or leave an order short that could have had more (rules 6 and 8 in NOTES.md, which lists the limits). The limits are on the rounds of revising and of sparing, on the work that sparing does, on the ways to share out lots, and on the ways to make a cut.
 
 None of that happened in 600,000 drawn lamb shops. It did in 11 of 200,000 shops with arbitrary patterns, as where those go round in a circle and loins can be made from roasts. A few of those shops take seconds, and rarer ones reach the time limit.
 

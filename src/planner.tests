@@ -1173,3 +1173,43 @@ test "sparing stops when a circle of patterns keeps splitting its steps" {
 
   expect looks_to_finish(shop_with(stock, orders, usual_patterns + circle)) <= 5_000_000
 }
+
+// This took 172 million looks.
+test "sparing stops when a circle of patterns leaves it thousands of steps to search" {
+  set_time_limit(120s)
+  circle = [
+    pattern(10, some_of(roast, 14, 1), [
+      some_of(trim, 3),
+      some_of(lamb, 3, 2),
+      some_of(chop, 3, 3),
+    ]),
+    pattern(11, some_of(chop, 2_092_233, 1), [
+      some_of(roast, 92_229, 6),
+      some_of(lamb, 1_999_998, 3),
+    ]),
+    pattern(12, some_of(bone, 280), [
+      some_of(trim, 16),
+      some_of(roast, 1, 1),
+      some_of(loin, 256, 8),
+    ]),
+  ]
+
+  stock = [
+    in_cooler(1, some_of(loin, 202_627, 5), 3),
+    in_cooler(2, some_of(bone, 1999), 3),
+    in_cooler(3, some_of(bone, 293_033), 5),
+    in_cooler(4, some_of(loin, 1_878_069, 9), 5),
+    in_cooler(5, some_of(loin, 1_011_201, 4), 6),
+    in_cooler(6, some_of(mince, 7), 6),
+    in_cooler(7, some_of(roast, 1_999_998, 12), 3),
+    in_cooler(8, some_of(bone, 1396), 3),
+  ]
+
+  orders = [
+    order(1, roast, 1, :pieces, day: 3),
+    order(2, mince, 2_000_000, :grams, day: 3),
+    order(3, lamb, 3, :grams, day: 4),
+  ]
+
+  expect looks_to_finish(shop_with(stock, orders, usual_patterns + circle)) <= usual_effort
+}

@@ -18,9 +18,18 @@ const max_free_rounds = 4
 // first, so after this many rounds the draft isn't settled again.
 const max_settled_rounds = 16
 
-// There, each round can also split every step in two. So it stops once the draft has grown this
-// much.
-fn max_entries(at_first: Size) -> Int { 10_000 + 10 * at_first }
+// There, each round can also split every step in two, and the next has to search among them all. So
+// sparing stops at this many entries or looks, which are far more than a draft otherwise needs.
+data Budget { entries: Int, looks: Int }
+
+fn Budget.new(sheet: Worksheet) -> Budget {
+  size = sheet.entries.size
+  Budget { entries: 10_000 + 10 * size, looks: sheet.looks + 40_000_000 + 20 * size * size }
+}
+
+fn Budget.is_spent(self, sheet: Worksheet) -> Bool {
+  sheet.entries.size > @entries or sheet.looks > @looks
+}
 
 // Spares what it can in a draft that's settled. `ways` has the chains that make each ordered cut.
 pub fn spare_pieces(
@@ -28,16 +37,16 @@ pub fn spare_pieces(
   ways: Map<Int, List<Chain>>,
   patterns: [Frozen<Pattern>],
 ) {
-  entry_limit = max_entries(sheet.entries.size)
+  budget = Budget.new(sheet)
   for round in 0..max_rounds {
     var has_changed = false
     for at in sheet.standing_from(0) {
-      if sheet.entries.size > entry_limit { break }
+      if budget.is_spent(sheet) { break }
       if cut_less(edit sheet, at, may_cut_more: round < max_free_rounds) { has_changed = true }
     }
 
     if shortfalls.make_up(edit sheet, ways, patterns) { has_changed = true }
-    if not has_changed or sheet.entries.size > entry_limit { return }
+    if not has_changed or budget.is_spent(sheet) { return }
     if round < max_settled_rounds { revising.settle(edit sheet, 0) }
   }
 }
