@@ -8,7 +8,7 @@ Is it acceptable that rules 6 and 8 can slip in rare shops? They stand as writte
 - To find a way from a lot to a short order's cut, it follows up to 2,000 amounts of meat through the patterns.
 - If the search fails or runs for 20 s, the shop gets a first draft, which isn't held to rules 6 and 8. Only this limit puts a `warning` in the plan.
 
-Most slips need patterns that go round in a circle. Refusing such patterns would stop those, but would also refuse some real ones, such as grinding that leaves trimmings.
+In a small shop, most slips need patterns that go round in a circle. Refusing those would also refuse some real ones, such as grinding that leaves trimmings. In a shop with thousands of orders, 24 rounds can be too few with ordinary patterns. Lifting that limit took one plan of 21,000 orders from 4 s to 26 s.
 
 ## Rules that must always hold
 1. A piece of meat is never planned for two conflicting cutting patterns, or for a pattern and a customer.

@@ -94,6 +94,8 @@ The proofs stop at the SQL that feeds those functions and saves their answers, a
 
 It's limited by counts, so it can miss a piece to spare, leave older meat unsold, or leave an order short that could have had more (rules 6 and 8 in NOTES.md, which lists the limits). The limits are on the rounds of revising and of sparing, on the work that sparing does, on the ways to share out lots, and on the ways to make a cut.
 
-None of that happened in 600,000 drawn lamb shops. It did in 11 of 200,000 shops with arbitrary patterns, as where those go round in a circle and loins can be made from roasts. A few of those shops take seconds, and rarer ones reach the time limit.
+- None of that happened in 600,000 drawn lamb shops of about ten orders or fewer.
+- Large shops can run out of rounds, where sparing one piece frees the next. Of 400 lamb shops with 300 times the stock and orders, 2 did, and one of those broke a quarter more lamb than it would have with no limit.
+- It happened in 11 of 200,000 shops with arbitrary patterns, as where those go round in a circle and loins can be made from roasts. A few such shops take seconds, and could reach the time limit.
 
-About 1 lamb shop in 30,000 breaks a lamb that a better plan would have kept whole.
+Apart from those limits, about 1 small lamb shop in 30,000 breaks a lamb that a better plan would have kept whole.
