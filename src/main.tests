@@ -566,6 +566,19 @@ test "a plan cuts more once real yields turn out lower" {
   })
 }
 
+test "two loins that make one roast aren't promised as two" {
+  with_shop(() => {
+    _ = created(add_pattern("crown", line(loin, 1600, 2), [line(roast, 1400, 1), line(trim, 200)]))
+    _ = stock(loin, 1600, 2)
+    for _ in 0..2 { _ = created(order(roast, 1, "pieces")) }
+
+    report = plan()
+    expect report.int_at("cutting_list.size") == 1
+    expect report.int_at("cutting_list.0.input.pieces") == 2
+    expect report.int_at("orders.0.short") == 0 and report.int_at("orders.1.short") == 1
+  })
+}
+
 test "overdue orders are planned for today, oldest first, and closed ones not at all" {
   with_shop(() => {
     _ = stock(trim, 500)
