@@ -668,6 +668,45 @@ fn AnyShop.shop(self) -> Shop {
   shop
 }
 
+// ## Patterns that take several pieces
+
+type Counts = List<Count> where it.size <= 6
+
+// The owner says that so many loins make so many roasts, and there are lots and orders of each
+// size.
+fn plan_roasts(loins_in: Count, roasts_out: Count, lots: [Count], wanted: [Count]) -> Plan {
+  roasting = pattern(1, some_of(loin, 1000 * loins_in, loins_in), [
+    some_of(roast, 900 * loins_in, roasts_out),
+  ])
+
+  stock = List.filled_by(lots.size, at => in_cooler(at, some_of(loin, 1000 * lots[at], lots[at])))
+  orders = List.filled_by(wanted.size, at => order(at, roast, wanted[at], :pieces))
+  propose(shop_with(stock, orders, [roasting]))
+}
+
+test "however the work is split, no step promises pieces that its meat can't make" (
+  loins_in: Count,
+  roasts_out: Count,
+  lots: Counts,
+  wanted: Counts,
+) {
+  plan = plan_roasts(loins_in, roasts_out, lots, wanted)
+  for made in plan.lots {
+    :step(maker) = made.origin else continue
+    expect made.meat.amount.pieces * loins_in <= plan.steps[maker].amount.pieces * roasts_out
+  }
+}
+
+test "an order gets all the whole pieces that a lot can make for it" (
+  loins_in: Count,
+  roasts_out: Count,
+  loins: Count,
+  wanted: Count,
+) {
+  plan = plan_roasts(loins_in, roasts_out, [loins], [wanted])
+  expect plan.short(0) == max(wanted - loins * roasts_out / loins_in, 0)
+}
+
 // ## Crowded shops
 
 const burger = Cut { id: 11, kind: :cut, keeps_days: 2 }
