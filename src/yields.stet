@@ -9,8 +9,18 @@ pub const max_samples = 20
 // One job's weights, or the owner's estimate of one. What the portions don't account for was lost.
 pub data Sample { input: Amount, portions: List<Portion> }
 
-// The total of one cut, over all of the samples.
-pub data Share { cut: Cut, grams: Size, pieces: Size }
+// So many pieces `made` from so many that were `used`.
+pub data Rate { made: Size, used: Int where it > 0 }
+
+fn Rate.beats(self, other: Rate) -> Bool { @made * other.used > other.made * @used }
+
+// The total of one cut, over all of the samples, and the `best` that any one of them did.
+pub data Share {
+  cut: Cut,
+  grams: Size = 0,
+  pieces: Size = 0,
+  best: Rate = Rate { made: 0, used: 1 },
+}
 
 // The samples are pooled, so a heavy job counts for more than a light one.
 pub type Yield { in_grams: Int where it > 0, in_pieces: Size, pub readonly shares: List<Share> }
@@ -24,11 +34,16 @@ pub fn learn(samples: [Sample]) -> Yield {
   latest = samples.last_items(max_samples)
   var shares = Map<Int, Share>()
   for sample in latest {
+    var made = Map<Int, Size>()  // A job may weigh out one cut on several trays.
     for portion in sample.portions {
-      edit share =
-        shares.get_or_insert(portion.cut.id, Share { cut: portion.cut, grams: 0, pieces: 0 })
+      edit share = shares.get_or_insert(portion.cut.id, Share { cut: portion.cut })
       share.grams += portion.amount.grams
       share.pieces += portion.amount.pieces
+      if not sample.input.is_counted() { continue }
+
+      made.get_or_insert(portion.cut.id, 0) += portion.amount.pieces
+      rate = Rate { made: made[portion.cut.id], used: sample.input.pieces }
+      if rate.beats(share.best) { share.best = rate }
     }
   }
 
@@ -49,7 +64,9 @@ pub fn Yield.amount_of(self, share: Share, input: Amount) -> Amount {
   if not share.cut.kind.is_counted { return Amount { grams } }
 
   pieces = if @in_pieces > 0 {
-    (2 * input.pieces * share.pieces + @in_pieces) / (2 * @in_pieces)  // to the nearest
+    // One spoiled job doesn't stop a loin from giving a roast, but half of a crown isn't a crown.
+    nearest = (2 * input.pieces * share.pieces + @in_pieces) / (2 * @in_pieces)
+    min(nearest, input.pieces * share.best.made / share.best.used)
   } else {
     input.grams * share.pieces / @in_grams
   }

@@ -30,6 +30,21 @@ test "only the latest twenty samples count" {
   expect expected(samples, counted(2000, 1)) == [counted(1000, 8)]
 }
 
+test "pieces round up only as far as some job has gone" {
+  spoiled = Sample { input: counted(2000, 1), portions: [] }
+  expect expected([chopped(2000, 1500, 1), spoiled], counted(2000, 1)) == [counted(750, 1)]
+
+  pair = Sample { ..chopped(4000, 3000, 1), input: counted(4000, 2) }
+  expect expected([pair, pair], counted(2000, 1)).is_empty()
+  expect expected([pair, pair], counted(4000, 2)) == [counted(3000, 1)]
+}
+
+test "a job's trays of one cut count together" {
+  tray = Portion { cut: chop, amount: counted(750, 4) }
+  in_two_trays = Sample { input: counted(2000, 1), portions: [tray, tray] }
+  expect expected([in_two_trays], counted(2000, 1)) == [counted(1500, 8)]
+}
+
 test "loose meat gives only whole pieces" {
   patties = Sample {
     input: Amount { grams: 1000 },

@@ -121,7 +121,12 @@ def expected_of(job):
         grams = job["grams"] * sum(each["grams"] for each in made) // grams_in
         pieces_out = sum(each["pieces"] for each in made)
         if pieces_in:
-            pieces = (2 * job["pieces"] * pieces_out + pieces_in) // (2 * pieces_in)
+            nearest = (2 * job["pieces"] * pieces_out + pieces_in) // (2 * pieces_in)
+            pieces = min(nearest, max(
+                job["pieces"] * sum(each["pieces"] for each in outputs if each["cut_id"] == cut["id"])
+                // source["pieces"]
+                for source, outputs in samples
+            ))
         else:
             pieces = job["grams"] * pieces_out // grams_in
         kept_for = datetime.timedelta(cut.get("keeps_days", 3650))
