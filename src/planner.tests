@@ -1160,8 +1160,12 @@ test "revising a lamb shop's plan ends soon, whatever its meat weighs" (seed: u3
   }
 }
 
+// A plan of hundreds of steps gets longer, since sparing each may search what all of the others
+// leave over.
 test "revising any shop's plan takes no longer than looking ahead may" (any_shop: AnyShop) {
-  expect looks_to_finish(any_shop.shop()) <= usual_effort
+  shop = any_shop.shop()
+  steps = first_draft(shop).steps.size
+  expect looks_to_finish(shop) <= usual_effort + if steps > 500 { 25 * steps * steps } else { 0 }
 }
 
 test "a step that serves an order in two ways isn't shaved for hundreds of rounds" {
