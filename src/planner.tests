@@ -488,6 +488,8 @@ const chop_with_trim = pattern(15, some_of(loin, 1400, 1), [
 
 const grind = pattern(16, some_of(trim, 1000), [some_of(Cut { ..mince, keeps_days: none }, 1000)])
 
+const bone_leg = pattern(10, some_of(leg, 3000, 1), [some_of(trim, 2300), some_of(bone, 650)])
+
 const trim_patterns: List<Pattern> = [break_with_trim, chop_with_trim, grind]
 const two_lambs: List<Lot> = [piece(1, lamb, 20_000), piece(2, lamb, 20_000)]
 const mince_and_legs: List<Order> = [order(1, mince, 1200, :grams), order(2, leg, 3, :pieces)]
@@ -534,6 +536,12 @@ test "a lamb isn't broken to spare a loin" {
   plan = plan_trim(two_lambs, [order(1, mince, 1200, :grams)])
   expect trim_patterns.map(used => plan.count_cut(used)) == [1, 1, 1200]
   expect plan.spare_grams(lamb) == 20_000
+}
+
+test "a second lamb of one lot isn't broken while the first's legs and loins would do" {
+  pair = in_cooler(1, some_of(lamb, 40_000, 2))
+  plan = plan_trim([pair], [order(1, mince, 6000, :grams)], trim_patterns + [bone_leg])
+  expect plan.count_cut(break_with_trim) == 1
 }
 
 test "trimmings that won't keep don't spare a loin" {
@@ -713,7 +721,7 @@ const burger = Cut { id: 11, kind: :cut, keeps_days: 2 }
 
 const other_patterns: List<Pattern> = [
   into_mince,
-  pattern(10, some_of(leg, 3000, 1), [some_of(trim, 2300), some_of(bone, 650)]),
+  bone_leg,
   pattern(11, some_of(fore, 5500, 1), [some_of(roast, 3100, 3), some_of(trim, 1300)]),
   pattern(12, some_of(lamb, 20_000, 1), [some_of(loin, 3301, 2), some_of(trim, 9000)]),
   pattern(13, some_of(mince, 1000), [some_of(burger, 900, 7), some_of(trim, 60)]),
