@@ -1,7 +1,7 @@
 import random
 import time { Date }
 import ./cutting { Portion }
-import ./meat { Cut, Unit }
+import ./meat { Cut, Quantity, Unit }
 import ./plan { Origin }
 import ./samples {
   bone, pattern, break_lamb, chop, in_cooler, into_chops, into_mince, into_roast, lamb, loin, march,
@@ -1109,6 +1109,41 @@ test "no lamb is broken for an order that the shop could fill without its lambs"
       }
     }
   }
+}
+
+type Wanted = trimmings | ground | roasts
+
+// The cut, its unit, and the most of it that a leg and a whole lamb can give.
+fn Wanted.figures(self) -> (Cut, Unit, Int, Int) {
+  from_a_lamb = 1000 + 2 * 2300 + 2 * 260
+  match self {
+    :trimmings => (trim, :grams, 2300, from_a_lamb)
+    :ground => (mince, :grams, 2300, from_a_lamb)
+    :roasts => (roast, :pieces, 0, 2 * 1 + 2 * 3)
+  }
+}
+
+test "one order breaks just as many lambs as it takes, however they were delivered" (
+  wanted: Wanted,
+  lots: List<(Count, Day)>,
+  legs: Count?,
+  share: u8,
+) {
+  roast_fore = pattern(11, some_of(fore, 5000, 1), [some_of(roast, 3100, 3)])
+  patterns = trim_patterns + [bone_leg, roast_loin, roast_fore]
+  var stock = List<Lot>()
+  for id, (count, day) in lots.first_items(6) {
+    stock.push(in_cooler(id, some_of(lamb, 20_000 * count, count), day))
+  }
+
+  lambs = stock.sum(lot => lot.meat.amount.pieces)
+  if legs is some(count) { stock.push(in_cooler(9, some_of(leg, 3000 * count, count))) }
+
+  (cut, unit, from_a_leg, from_a_lamb) = wanted.figures()
+  from_legs = from_a_leg * (legs else 0)
+  quantity = Quantity.of((from_legs + from_a_lamb * lambs) * share / 255) else return
+  plan = plan_trim(stock, [order(1, cut, quantity, unit)], patterns)
+  expect plan.count_cut(break_with_trim) == max(quantity - from_legs, 0).ceil_div(from_a_lamb)
 }
 
 test "nothing is cut unless some of it is used, and by its own order if by any that day" (
