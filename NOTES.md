@@ -30,6 +30,7 @@ In a small shop, most slips need patterns that go round in a circle. Refusing th
 - A lot's pieces are planned as if they weighed the same. A lot isn't cut for pieces that would be under a gram each if it were all cut.
 - An order by weight for a counted cut gets whole pieces, and at least its weight where there's enough. A piece that it can do without is free for later orders, and nothing is cut just to make one. Loose meat can't be ordered by the piece.
 - A piece is spared if unsold meat would serve its orders as well. That's meat of the cuts that it was cut for, which the plan has without it, and which is ready and in date. It may be handed over, or go through the same later patterns, whichever order it was cut for. Loose meat is spared in the same way, by the gram.
+- A carcass is also spared if broken meat that's unsold would serve its orders by any patterns. So a plan bones legs and chops loins for trimmings before it breaks another lamb.
 - A step that's still needed cuts only as many pieces as it must. Where either of two could be spared, but not both, it may be either.
 - Sparing comes before using older meat first, and before giving an order the lightest piece that finishes it. A spared piece is free for other orders, and meat that a later order takes isn't unsold, so it spares nothing.
 - An order that has to be cut for anyway takes the earliest date first, even if the cooler then has fresher meat to spare.

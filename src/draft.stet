@@ -14,6 +14,7 @@ pub data Demand {
   orders: List<Order>,
   chains: Map<Int, List<Chain>>,
   patterns: List<Frozen<Pattern>>,
+  carcass_cuts: Set<Int>,
 }
 
 // Cutting by the chain at this index, among those for the current order.
@@ -65,7 +66,7 @@ pub fn Draft.serve_rest(edit self, demand: Demand) {
 // Only once every order has had its turn is it known what meat is left to spare a piece with.
 pub fn Draft.finish(edit self, demand: Demand) {
   @serve_rest(demand)
-  sparing.spare_pieces(edit @sheet, demand.chains, demand.patterns)
+  sparing.spare_pieces(edit @sheet, demand)
   revising.pass_on_steps(edit @sheet)
 }
 

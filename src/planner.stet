@@ -138,7 +138,7 @@ fn demand_of(shop: Shop) -> Demand {
     ways[cut_id] = chains.leading_to(cut_id, patterns).sorted_by(chain => rank(chain, shop))
   }
 
-  Demand { orders: shop.orders, chains: ways, patterns }
+  Demand { orders: shop.orders, chains: ways, patterns, carcass_cuts: shop.carcass_cuts }
 }
 
 // Broken meat comes before a whole carcass, and then the chain that gives the most of what's

@@ -1194,7 +1194,7 @@ fn with_tonnes_and_scraps(shop: Shop, edit rng: random.Rng) -> Shop {
   heavy
 }
 
-// The most in 600,000 of these was 153,000.
+// The most in 600,000 of these was 194,000.
 test "revising a lamb shop's plan ends soon, whatever its meat weighs" (seed: u32) {
   var rng = random.new(seed)
   for shop in lamb_shops(seed) {

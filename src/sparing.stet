@@ -1,11 +1,10 @@
 // Leaves whole the pieces that turn out not to be needed. A step is planned before it's known what
 // later ones will leave over, and that may serve its orders as well.
-import ./chains { Chain }
+import ./draft { Demand }
 import ./revising { Replay }
 import ./sharing
 import ./shortfalls
 import ./worksheet { Worksheet }
-import ./yields { Pattern }
 
 // Sparing one piece can let another be spared, but seldom for more than a few rounds.
 const max_rounds = 24
@@ -31,34 +30,32 @@ fn Budget.is_spent(self, sheet: Worksheet) -> Bool {
   sheet.entries.size > @entries or sheet.looks > @looks
 }
 
-// Spares what it can in a draft that's settled. `ways` has the chains that make each ordered cut.
-pub fn spare_pieces(
-  edit sheet: Worksheet,
-  ways: Map<Int, List<Chain>>,
-  patterns: [Frozen<Pattern>],
-) {
+// Spares what it can in a draft that's settled.
+pub fn spare_pieces(edit sheet: Worksheet, demand: Demand) {
   budget = Budget.new(sheet)
   for round in 0..max_rounds {
     var has_changed = false
     for at in sheet.standing_from(0) {
       if budget.is_spent(sheet) { break }
-      if cut_less(edit sheet, at, may_cut_more: round < max_free_rounds) { has_changed = true }
+      if cut_less(edit sheet, at, demand, may_cut_more: round < max_free_rounds) {
+        has_changed = true
+      }
     }
 
-    if shortfalls.make_up(edit sheet, ways, patterns) { has_changed = true }
+    if shortfalls.make_up(edit sheet, demand.chains, demand.patterns) { has_changed = true }
     if not has_changed or budget.is_spent(sheet) { return }
     if round < max_settled_rounds { revising.settle(edit sheet, 0) }
   }
 }
 
 // Has a step cut only as much as it must, and returns whether that's less than it did.
-fn cut_less(edit sheet: Worksheet, at: Size, may_cut_more: Bool) -> Bool {
+fn cut_less(edit sheet: Worksheet, at: Size, demand: Demand, may_cut_more: Bool) -> Bool {
   if sheet.entries[at].is_struck or sheet.entries[at].pattern is none { return false }
 
   // Most steps can't do without even one piece, so that's tried first.
   var most = 0, count = 1, too_many = sheet.entries[at].step.amount.count() + 1
   while most < count {
-    if sheet.would_work(trial => do_without(edit trial, at, count, may_cut_more)) {
+    if sheet.would_work(trial => do_without(edit trial, at, count, demand, may_cut_more)) {
       most = count
     } else {
       too_many = count
@@ -67,12 +64,19 @@ fn cut_less(edit sheet: Worksheet, at: Size, may_cut_more: Bool) -> Bool {
     count = (most + too_many) / 2
   }
 
-  most > 0 and sheet.attempt(trial => do_without(edit trial, at, most, may_cut_more))
+  most > 0 and sheet.attempt(trial => do_without(edit trial, at, most, demand, may_cut_more))
 }
 
 // Takes `count` of a step's pieces, or of its grams if it's loose, out of the step. Its orders are
-// served again from what's unsold, by the same later patterns. Returns whether none is the shorter.
-fn do_without(edit sheet: Worksheet, at: Size, count: Int, may_cut_more: Bool) -> Bool {
+// served again from what's unsold, by the same later patterns, or by any if that keeps a carcass
+// whole. Returns whether none is the shorter.
+fn do_without(
+  edit sheet: Worksheet,
+  at: Size,
+  count: Int,
+  demand: Demand,
+  may_cut_more: Bool,
+) -> Bool {
   entry = sheet.entries[at]
   pattern = entry.pattern else panic("only a step that cuts is spared")
   family = sheet.with_dependents(at)
@@ -87,6 +91,9 @@ fn do_without(edit sheet: Worksheet, at: Size, count: Int, may_cut_more: Bool) -
 
   (may_cut_more and sheet.attempt(trial => serve_in_turn(edit trial, replays)))
     or sharing.share_out(edit sheet, wants)
+    or (may_cut_more
+      and demand.carcass_cuts.has(pattern.cut_id)
+      and sheet.attempt(trial => serve_from_broken_meat(edit trial, replays, demand)))
 }
 
 // The part of a replay that no longer cuts `cut_id`. Patterns can come round to the same cut, and
@@ -105,4 +112,21 @@ fn serve_in_turn(edit sheet: Worksheet, replays: [Replay]) -> Bool {
   }
 
   replays.all(replay => replay.picker.need(sheet) is none)
+}
+
+// Returns whether every order is served, by any ways that break no carcass.
+fn serve_from_broken_meat(edit sheet: Worksheet, replays: [Replay], demand: Demand) -> Bool {
+  for replay in replays {
+    picker = replay.picker
+    picker.serve(edit sheet)
+    for chain in demand.chains[sheet.baskets[picker.basket].order.cut_id] {
+      if picker.need(sheet) is none { break }
+      if chain.stages.any(stage => demand.carcass_cuts.has(stage.pattern.cut_id)) { continue }
+      picker.serve_by(edit sheet, chain.stages)
+    }
+
+    if picker.need(sheet) is not none { return false }
+  }
+
+  true
 }
