@@ -76,6 +76,13 @@ test "only the owner hands out tokens, and a new token ends the last one" {
   })
 }
 
+test "the first owner's token is a setting, so a request can't claim to replace it" {
+  with_server(() => {
+    refused = owner().post("/accounts/1/token", "")
+    expect refused.status() == 409 and refused.text_at("code") == "token_is_a_setting"
+  })
+}
+
 test "the owner names each cut once" {
   with_server(() => {
     body = `{"name":"mince","kind":"ground","keeps_days":2}`
