@@ -83,6 +83,29 @@ test "the first owner's token is a setting, so a request can't claim to replace 
   })
 }
 
+type Account = Int where 1 <= it <= 4
+type Accounts = List<Account> where it.size <= 6
+
+test "each account has one token that works, which is the last that it was given" (
+  replaced: Accounts,
+) {
+  with_server(() => {
+    var holders: List<List<TestClient>> = [[owner()]]
+    for role in ["owner", "cutter", "counter"] { holders.push([hire("first {role}", role)]) }
+    for id in replaced {
+      reply = owner().post("/accounts/{id}/token", "")
+      if id == 1 and reply.status() == 409 { continue }
+      token = reply.text_at("token")
+      holders[id - 1].push(with_token(token, token))
+    }
+
+    for clients in holders {
+      expect clients.map(client => client.get("/cuts").status())
+        == List.filled(clients.size - 1, 401) + [200]
+    }
+  })
+}
+
 test "the owner names each cut once" {
   with_server(() => {
     body = `{"name":"mince","kind":"ground","keeps_days":2}`
