@@ -8,7 +8,7 @@ An HTTP service on Postgres that chooses how a butcher should divide each carcas
     export ADMIN_TOKEN=$(openssl rand -hex 16)
     sh kit/bin/with-database tmp/main &
 
-That serves http://127.0.0.1:8080 on a development database, and needs Postgres 14 or later to be installed. For real use, build with `stet release`, and set `DATABASE_URL`. `ADMIN_TOKEN` is the first owner's token. `SHOP_ZONE`, such as `Europe/London`, says when the shop's date changes, and is UTC by default. `HOST`, `PORT` and `HOSTS` set the address and the names that it answers to.
+That serves http://127.0.0.1:8080 on a development database, and needs Postgres 14 or later to be installed. For real use, build with `stet release`, and set `DATABASE_URL`. `ADMIN_TOKEN` is the first owner's only token, so to replace that, change it and restart. `SHOP_ZONE`, such as `Europe/London`, says when the shop's date changes, and is UTC by default. `HOST`, `PORT` and `HOSTS` set the address and the names that it answers to.
 
     post() { curl -s "127.0.0.1:8080$1" -H "Authorization: Bearer $ADMIN_TOKEN" --json "$2"; echo; }
 
@@ -38,7 +38,7 @@ Every request needs a bearer token. The owner may do everything, and all staff m
 | Route | Who | Body or query |
 |-|-|-|
 | `POST /accounts` | owner | `name`, and a `role` of `owner`, `cutter` or `counter` |
-| `POST /accounts/:id/token` | owner | Returns a new token, and ends the last one |
+| `POST /accounts/:id/token` | owner | Returns a new token, and ends the last one. It refuses account 1, the first owner |
 | `POST /cuts`, `PATCH /cuts/:id` | owner | `name`, `kind` (which can't change) and optional `keeps_days` after cutting |
 | `POST /patterns`, `DELETE /patterns/:id` | owner | `name`, `input` and `outputs`. Deleting retires it |
 | `POST /lots` | anyone | A delivery: `cut_id`, `grams`, `pieces`, `use_by` |

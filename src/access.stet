@@ -48,7 +48,7 @@ fn require_role(employee: Employee, role: Role) {
 }
 
 // The first migration adds this account, which is an owner.
-const admin_id: Str = "1"
+pub const admin_id = 1
 
 data TokenHolder is Row { id: Int, role: Role }
 
@@ -59,7 +59,7 @@ pub fn sign_in(request: http.SignInRequest, admin_token: keys.Key) -> auth.SignI
   }
 
   if proof is not none {
-    return auth.by_proof_lookup(proof, _ => :found(copy admin_id, Int(Role.owner)))
+    return auth.by_proof_lookup(proof, _ => :found("{admin_id}", Int(Role.owner)))
   }
 
   auth.by_hash(request.bearer(), hash => {

@@ -1,4 +1,5 @@
 // The owner adds accounts, and hands out their tokens.
+import error
 import json { Json }
 import sql { Row }
 import server/auth
@@ -29,6 +30,13 @@ fn add_account(owner: Owner, edit tx: Tx, new: NewAccount) -> Created<Added> {
 
 // The account's last token stops working. `must_change` fails with 404 if no row matches.
 fn replace_token(owner: Owner, edit tx: Tx, id: Int) -> http.Response {
+  if id == access.admin_id {
+    fail error.conflict(
+      "To replace the first owner's token, change ADMIN_TOKEN and restart.",
+      code: "token_is_a_setting",
+    )
+  }
+
   token = auth.new_token()
   tx.must_change(
     "update {access.accounts_for(owner)} set token_hash = {token.hash} where id = {id}"

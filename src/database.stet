@@ -171,5 +171,15 @@ pub Migrations is db.Schema {
       "withdrawal",
       "new.lot_id = old.lot_id and new.purpose = old.purpose",
     ).ignorable(),
+
+    // The first owner's only token is ADMIN_TOKEN.
+    db.step(
+      "admin_has_no_stored_token",
+      """
+        update account set token_hash = null where id = 1;
+        alter table account add constraint admin_has_no_stored_token
+          check (id <> 1 or token_hash is null)
+        """,
+    ).ignorable(),
   ]
 }

@@ -83,6 +83,15 @@ test "the first owner's token is a setting, so a request can't claim to replace 
   })
 }
 
+test "a second token that an older build gave the first owner is ended" {
+  older = database.Migrations.steps.first_items(3)  // as far as create_account
+  give_token: Sql = "update account set token_hash = 'a hash' where id = 1"
+  test_db.run(main, older, inserts: [give_token], () => {
+    expect test_db.rows("select count(token_hash) from account")[0][0] == "0"
+    expect refusal_of(give_token).contains("admin_has_no_stored_token")
+  })
+}
+
 type Account = Int where 1 <= it <= 4
 type Accounts = List<Account> where it.size <= 6
 
