@@ -1,3 +1,4 @@
+import error
 import sim
 import system { FakeLog }
 import ./plan { Plan }
@@ -36,4 +37,15 @@ test "a move that the books refuse leaves the shop with a first draft, which say
 
   expect shown.warning is not none and shown.cutting_list.size == 1
   expect Log.line.calls.size == 1
+}
+
+// As `request.compute` does, this waits for its turn and its work, and fails if time runs out.
+fn search_taking(duration: Duration) -> Report {
+  if tasks.sleep(duration) is not :woke { fail error.new(503) }
+  written(planner.propose(shop()))
+}
+
+test "a search that's kept waiting by others leaves time for a first draft" {
+  shown = tasks.limit_waits(30s, () => best_or_first_draft(() => search_taking(2m), first_draft))
+  expect shown.warning is not none and shown.cutting_list.size == 1
 }
