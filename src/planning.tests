@@ -49,3 +49,17 @@ test "a search that's kept waiting by others leaves time for a first draft" {
   shown = tasks.limit_waits(30s, () => best_or_first_draft(() => search_taking(2m), first_draft))
   expect shown.warning is not none and shown.cutting_list.size == 1
 }
+
+type Seconds = Int where 0 <= it <= 120
+
+test "however long a search takes, there's a plan in time, with a warning just if it's a draft" (
+  seconds: Seconds,
+) {
+  began = Clock.monotonic()
+  shown = tasks.limit_waits(30s, () => {
+    best_or_first_draft(() => search_taking(1s * seconds + 500ms), first_draft)
+  })
+
+  expect Clock.monotonic() - began <= 21s
+  expect shown.cutting_list.size == 1 and (shown.warning is none) == (seconds < 20)
+}
