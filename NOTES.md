@@ -6,7 +6,7 @@ Is it acceptable that rules 6 and 8 can slip in rare shops? They stand as writte
 - Sparing stops after 24 rounds, or once it has spent a budget of steps and of work that grows with the plan (src/sparing.stet). After 4 rounds it no longer cuts more of one thing to spare another, and after 16 it no longer moves steps to older meat.
 - To spare a piece, it tries 100 ways to share out what's unsold, from 8 lots at each pick.
 - To find a way from a lot to a short order's cut, it follows up to 2,000 amounts of meat through the patterns.
-- If the search fails or runs for 20 s, the shop gets a first draft, which isn't held to rules 6 and 8. Only this limit puts a `warning` in the plan.
+- If the search fails or hasn't ended after 20 s, the shop gets a first draft, which isn't held to rules 6 and 8. Only this limit puts a `warning` in the plan.
 
 In a small shop, most slips need patterns that go round in a circle. Refusing those would also refuse some real ones, such as grinding that leaves trimmings. In a shop with thousands of orders, 24 rounds can be too few with ordinary patterns. Lifting that limit took one plan of 21,000 orders from 4 s to 26 s.
 

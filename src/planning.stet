@@ -1,5 +1,6 @@
 // The route for the plan. It's worked out from one snapshot of the shop, and never stored, so there
 // is no older plan for it to conflict with.
+import error
 import sql { Row }
 import tasks
 import time { Date }
@@ -27,23 +28,21 @@ fn show_plan(_: Employee, request: http.Request) -> Report {
   )
 }
 
-// This leaves time for a first draft within a request's 30 s.
+// This leaves time for a first draft within a request's 30 s. It goes by the clock, since a search
+// may have to wait behind other people's.
 const search_limit = 20s
 
-// The search's moves aren't proved. If the books refuse one, or it doesn't end, that's a bug to
-// mend, but the shop still has to cut today.
-fn best_or_first_draft<E: Copy>(
-  best: concurrent fn() -> Report fails E,
-  first_draft: fn() -> Report fails E,
+// The search's moves aren't proved. If the books refuse one, or it doesn't end in time, the shop
+// still has to cut today.
+fn best_or_first_draft(
+  best: concurrent fn() -> Report fails error.Error,
+  first_draft: fn() -> Report fails error.Error,
 ) -> Report {
-  tasks.isolated(
-    limits: tasks.Limits { cpu: :total(search_limit) },
-    best,
-  ) catch tasks.StopReport(stop) {
-    Log.line("the planner failed, so a first draft is shown: {stop}")
+  tasks.limit_waits(search_limit, () => tasks.isolated(best)) catch stop {
+    Log.line("the planner failed or ran out of time, so a first draft is shown: {stop}")
     Report {
       ..first_draft(),
-      warning: "The planner failed. This first draft may waste meat, or leave orders short.",
+      warning: "The planner didn't finish. This first draft may waste meat, or leave orders short.",
     }
   }
 }
