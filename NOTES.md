@@ -1,14 +1,24 @@
 # Notes
 
 ## Open questions about the spec
-Is it acceptable that rules 6 and 8 can slip in rare shops? They stand as written, but the planner stops at these limits, so that a plan comes quickly:
+**Is it acceptable that rules 6 and 8 can slip in rare shops?** They stand as written, but the planner stops at these limits, so that a plan comes quickly:
 - After 20 rounds of revising, a step that cuts is only redone if it then leaves its lot alone.
 - Sparing stops after 24 rounds, or once it has spent a budget of steps and of work that grows with the plan (src/sparing.stet). After 4 rounds it no longer cuts more of one thing to spare another, and after 16 it no longer moves steps to older meat.
 - To spare a piece, it tries 100 ways to share out what's unsold, from 8 lots at each pick.
 - To find a way from a lot to a short order's cut, it follows up to 2,000 amounts of meat through the patterns.
 - If the search fails or hasn't ended after 20 s, the shop gets a first draft, which isn't held to rules 6 and 8. Only this limit puts a `warning` in the plan.
 
-In a small shop, most slips need patterns that go round in a circle. Refusing those would also refuse some real ones, such as grinding that leaves trimmings. In a shop with thousands of orders, 24 rounds can be too few with ordinary patterns. Lifting that limit took one plan of 21,000 orders from 4 s to 26 s.
+In a small shop, most slips need patterns that go round in a circle. Refusing those would also refuse some real ones, such as grinding that leaves trimmings. With ordinary patterns, the rounds can be too few for thousands of orders, or for a few orders of hundreds of kilos each. Lifting that limit took one plan of 21,000 orders from 4 s to 26 s.
+
+**Should a plan say when it has stopped looking ahead?** That has a budget too, and after it each order is cut the likeliest way, with no `warning`. With 800 loins, 800 shoulders, and 800 orders each for roasts and for chops, it roasts loins that the chops need, and leaves 608 orders short that could all be filled. With 200 of each it fills them all. A larger budget would be slower, and a warning would be on most large plans.
+
+**Should there be a limit on drying?** Whatever a lot's last piece weighs less than the books say is put down to drying, and can't be undone. So selling a 500 g slice of a 3 kg leg as one piece takes the other 2.5 kg out of the cooler. The alternative is to refuse more than a share that the owner sets, so that staff record a job or a write-off.
+
+**Should a step pool several lots?** Each takes from one. So if a haggis takes 2.5 kg of trimmings, three tubs of 2 kg make none, and nor do two racks in separate lots make a crown. The order shows as short until a cutter pools them in a job.
+
+**Should a plan cut the rest of a piece again?** If a pattern takes four steaks off a loin and leaves a loin, an order for eight is four short while the rest is surplus. The next plan cuts it, once the first job is recorded. Allowing it would need a limit on how often.
+
+**Should the owner be able to list and remove accounts?** The only way to end someone's access is to replace their token, which takes the id that their account was created with.
 
 ## Rules that must always hold
 1. A piece of meat is never planned for two conflicting cutting patterns, or for a pattern and a customer.

@@ -61,7 +61,7 @@ A plan has four lists. Each item of meat in them is `from` a `lot` in the cooler
 - `surplus`: what no order takes, soonest first. Each has to sell by its `use_by`.
 - `expired`: what should be written off.
 
-The planner tries to fill orders, earliest first, then to break the least weight of whole carcasses, and then to make the least meat that nobody asked for. Of the meat that it has anyway, the oldest goes first, and an order by weight gets no piece that it can do without. Last, it leaves whole each piece whose orders can be served from what's unsold (NOTES.md has the rules), and gives what has come free to the earliest short order. It looks ahead at each choice, but doesn't promise the best possible plan. A plan for 2,000 orders took 0.2 s, and one for 20,000 took 1.4 s.
+The planner tries to fill orders, earliest first, then to break the least weight of whole carcasses, and then to make the least meat that nobody asked for. Of the meat that it has anyway, the oldest goes first, and an order by weight gets no piece that it can do without. Last, it leaves whole each piece whose orders can be served from what's unsold (NOTES.md has the rules), and gives what has come free to the earliest short order. It looks ahead at each choice until a budget is spent, which can take a few hundred orders, and doesn't promise the best possible plan. A plan for 2,000 varied orders took 0.2 s, and one for 20,000 took 1.4 s. It can be far slower where hundreds of carcasses are one lot: one such plan for 2,400 orders took 19 s.
 
 If the planner's search fails, or hasn't ended after 20 s, that's logged, and the plan has a `warning`. It's then a first draft, made with no looking ahead and no second thoughts, so it may waste meat or leave orders short.
 
@@ -69,14 +69,14 @@ If the planner's search fails, or hasn't ended after 20 s, that's logged, and th
 
 ### Proved, for every input
 
-- In a plan's books, each gram and each piece is left over or has exactly one use, so no two steps get the same carcass or joint. The meat is the shop's own, or is made by a step. A lot's pieces weigh the same, to the gram. Meat is only used once it's ready and while it's in date, and is only cut by a pattern that the shop has for its cut. An order only gets its own cut. (src/plan.stet)
+- In a plan's books, each gram and each piece is left over or has exactly one use, so no two steps get the same carcass or joint. The meat is the shop's own, or is made by a step. A lot's pieces are counted as weighing the same, to the gram. Meat is only used once it's ready and while it's in date, and is only cut by a pattern that the shop has for its cut. An order only gets its own cut. (src/plan.stet)
 - The plan that's shown says the same. It lists each gram and piece once: to be cut, handed over, sold or written off. It has every order that it was given, and each is `short` by just what its listed meat leaves. The surplus is all in date, and nothing in `expired` is. (src/report.stet)
 - A job's weights are accepted just when its outputs and loss add up to its inputs. Each step of a plan adds up too. (src/cutting.stet, src/plan.stet, src/report.stet)
 - Nothing that a job or a step makes is dated later than any of its sources. (the same)
-- Taking meat from a lot works just when it's there, and what's taken, what's left and what has dried add up to what there was. (src/meat.stet)
+- Taking meat from a lot works just when it's there, and what's taken, what's left and what has dried add up to what there was. Nothing limits how much is put down to drying. (src/meat.stet)
 - No route takes meat from a lot that's past its date, except as a write-off. That goes by the lot as it was read in the same transaction. (src/main.stet)
 
-The proofs stop at the SQL that feeds those functions and saves their answers, at reading the shop's date, and at the purpose that each route gives for taking meat. For a plan, they don't cover the expected yields, the names, the surplus's order or the JSON. Those are tested. They also don't say that a plan is made, or that it fills any order.
+The proofs stop at the handlers and SQL that feed those functions and save their answers, at reading the shop's date, and at the purpose that each route gives for taking meat. For a plan, they don't cover which cuts and how many pieces a step is expected to give, the order of a day's steps or of the surplus, the names or the JSON. Those are tested. They also don't say that a plan is made, or that it fills any order.
 
 ### Checked at run time
 
@@ -85,9 +85,10 @@ The proofs stop at the SQL that feeds those functions and saves their answers, a
 
 ### Only tested
 
-- On drawn shops: that no order is short while its cut is unsold, while unsold meat could be cut for it, or while a later order has meat that it could use. Also using the cooler and older meat first, sparing pieces, giving no order a piece that it can do without, and that revising ends soon.
-- On drawn lamb shops, with one order at a time: that broken meat goes before a whole carcass.
-- By examples: learning yields, which plan is chosen, falling back on a first draft, that meat in date can be cut and sold, roles, retries and simultaneous requests.
+- On drawn shops: that no order is short while its cut is unsold, while unsold meat could be cut for it, or while a later order has meat that it could use. Also using the cooler and older meat first, sparing pieces, giving no order a piece that it can do without, and that revising ends soon. A step takes from one lot, and meat isn't cut twice as the same cut, so an order can still be short of meat that a cutter could make (NOTES.md).
+- On drawn lamb shops, with one order at a time: that broken meat goes before a whole carcass, and that no more lambs are broken than it takes.
+- On drawn patterns: that no step promises pieces which its meat can't make. On drawn requests: that each account has one token that works.
+- By examples: learning yields, `keeps_days`, which plan is chosen, falling back on a first draft, that meat in date can be cut and sold, roles, retries and simultaneous requests.
 - test/busy_shop.py audits large plans from the built server, with jobs under way and with too few carcasses, and carries one out.
 
 ### Where the search falls short
@@ -95,7 +96,7 @@ The proofs stop at the SQL that feeds those functions and saves their answers, a
 It's limited by counts, so it can miss a piece to spare, leave older meat unsold, or leave an order short that could have had more (rules 6 and 8 in NOTES.md, which lists the limits). The limits are on the rounds of revising and of sparing, on the work that sparing does, on the ways to share out lots, and on the ways to make a cut.
 
 - None of that happened in 600,000 drawn lamb shops of about ten orders or fewer.
-- Large shops can run out of rounds, where sparing one piece frees the next. Of 400 lamb shops with 300 times the stock and orders, 2 did, and one of those broke a quarter more lamb than it would have with no limit.
-- It happened in 11 of 200,000 shops with arbitrary patterns, as where those go round in a circle and loins can be made from roasts. A few such shops take seconds, and could reach the time limit.
+- Large shops can run out of rounds, where sparing one piece frees the next. Of 90,000 lamb shops with 130 times the quantities, 69 broke lambs that more rounds would have kept whole, in some cases hundreds of kilos.
+- It happens in a few shops with arbitrary patterns, as where those go round in a circle and loins can be made from roasts. A few such shops take seconds, and could reach the time limit.
 
-Apart from those limits, about 1 small lamb shop in 30,000 breaks a lamb that a better plan would have kept whole.
+Apart from those limits, 13 of those 600,000 small shops broke a lamb though they could have filled every order with none.
