@@ -61,7 +61,7 @@ A plan has four lists. Each item of meat in them is `from` a `lot` in the cooler
 - `surplus`: what no order takes, soonest first. Each has to sell by its `use_by`.
 - `expired`: what should be written off.
 
-The planner tries to fill orders, earliest first, then to break the least weight of whole carcasses, and then to make the least meat that nobody asked for. Of the meat that it has anyway, the oldest goes first, and an order by weight gets no piece that it can do without. Last, it leaves whole each piece whose orders can be served from what's unsold (NOTES.md has the rules), and gives what has come free to the earliest short order. It looks ahead at each choice until a budget is spent, which can take a few hundred orders, and doesn't promise the best possible plan. A plan for 2,000 varied orders took 0.2 s, and one for 20,000 took 1.4 s. It can be far slower where hundreds of carcasses are one lot: one such plan for 2,400 orders took 19 s.
+The planner tries to fill orders, earliest first, then to break the least weight of whole carcasses, and then to make the least meat that nobody asked for. Of the meat that it has anyway, the oldest goes first, and an order by weight gets no piece that it can do without. Last, it leaves whole each piece whose orders can be served from what's unsold (NOTES.md has the rules), and gives what has come free to the earliest short order. It looks ahead at each choice until a budget is spent, which can take a few hundred orders, and doesn't promise the best possible plan. A plan for 2,000 varied orders took 0.2 s, and one for 20,000 took under 3 s. It can be far slower where hundreds of carcasses are one lot: one such plan for 2,400 orders took 19 s.
 
 If the planner's search fails, or hasn't ended after 20 s, that's logged, and the plan has a `warning`. It's then a first draft, made with no looking ahead and no second thoughts, so it may waste meat or leave orders short.
 
