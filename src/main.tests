@@ -523,6 +523,69 @@ test "when two people fill one order at once, only one hands meat over" {
   })
 }
 
+// ## Drying
+
+fn write_off(lot_id: Int, grams: Int, pieces: Int = 0) -> Reply {
+  owner().post("/lots/{lot_id}/write-offs", amount(grams, pieces).finish())
+}
+
+fn is_too_light(reply: Reply) -> Bool {
+  reply.status() == 409 and reply.text_at("code") == "too_light"
+}
+
+test "a slice doesn't take the whole joint off the books, whichever way it goes out" {
+  with_shop(() => {
+    (joint, wanted) = (stock(roast, 3000, 1), created(order(roast, 1, "pieces")))
+    for grams in [500, 2399] {
+      for refused in [
+        sell(owner(), joint, grams, 1),
+        write_off(joint, grams, 1),
+        start_job(none, [from(joint, grams, 1)]),
+        fill(wanted, [from(joint, grams, 1)]),
+      ] {
+        expect is_too_light(refused) and refused.text_at("error").contains("3000 g")
+      }
+    }
+
+    expect grams_left(joint) == 3000 and owner().get("/jobs").int_at("items.size") == 0
+    expect owner().get("/orders/{wanted}").text_at("status") == "open"
+    expect sell(owner(), joint, 2400, 1).int_at("shrink_grams") == 600
+  })
+}
+
+test "a tray's last chop may have dried by a fifth of the whole tray" {
+  with_shop(() => {
+    tray = stock(chop, 1200, 8)
+    expect sell(owner(), tray, 1000, 7).status() == 201
+    expect sell(owner(), tray, 90, 1).int_at("shrink_grams") == 110
+  })
+}
+
+test "a slice is sold by way of a job that takes its joint at the weight on the books" {
+  with_shop(() => {
+    (joint, carcass) = (stock(roast, 3000, 1), stock(lamb, 20_000, 1))
+    expect is_too_light(start_job(none, [from(joint, 3000, 1), from(carcass, 2000, 1)]))
+    expect grams_left(joint) == 3000 and grams_left(carcass) == 20_000
+
+    job = created(start_job(none, [from(joint, 3000, 1)]))
+    sliced = finish_job(job, [line(chop, 500, 1), line(roast, 2500, 1)], 0)
+    expect sell(owner(), sliced.int_at("outputs.0.id"), 500, 1).status() == 201
+  })
+}
+
+test "a piece that comes back from a canceled job doesn't let its lot dry twice" {
+  with_shop(() => {
+    pair = stock(roast, 6000, 2)
+    job = created(start_job(none, [from(pair, 3000, 1)]))
+    expect sell(owner(), pair, 2000, 1).int_at("shrink_grams") == 1000
+    expect owner().post("/jobs/{job}/cancel", "").status() == 200
+
+    refused = sell(owner(), pair, 2799, 1)
+    expect is_too_light(refused) and refused.text_at("error").contains("3000 g")
+    expect sell(owner(), pair, 2800, 1).int_at("shrink_grams") == 200
+  })
+}
+
 // ## The plan
 
 fn add_roast() -> Int {
