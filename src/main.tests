@@ -586,6 +586,53 @@ test "a piece that comes back from a canceled job doesn't let its lot dry twice"
   })
 }
 
+type Way = sale | write_off | job | fill
+
+fn take_out(way: Way, lot_id: Int, grams: Int, pieces: Int) -> Reply {
+  match way {
+    :sale => sell(owner(), lot_id, grams, pieces)
+    :write_off => write_off(lot_id, grams, pieces)
+    :job => start_job(none, [from(lot_id, grams, pieces)])
+    :fill => fill(created(order(roast, pieces, "pieces")), [from(lot_id, grams, pieces)])
+  }
+}
+
+type Few = Int where 1 <= it <= 3
+type Shortfall = Int where 0 <= it <= 9
+
+// It takes all that's left of a lot, and weighs it so many grams under the books.
+data LastTaking { way: Way, light_by: Shortfall }
+type LastTakings = List<LastTaking> where it.size <= 6
+
+// Pieces of about 10 g put the limit within reach of each shortfall. All but one start in jobs,
+// and one comes back whenever the lot is empty.
+test "a lot dries by up to a fifth in all, however its pieces come and go" (
+  pieces: Few,
+  odd_grams: Shortfall,
+  takings: LastTakings,
+) {
+  with_shop(() => {
+    grams = 10 * pieces + odd_grams
+    lot = stock(roast, grams, pieces)
+    var jobs = List.filled_by(pieces - 1, _ => created(start_job(none, [from(lot, 10, 1)])))
+    var on_books = 10 + odd_grams, dried = 0
+    for taking in takings {
+      reply = take_out(taking.way, lot, on_books - taking.light_by, 1)
+      if 5 * (dried + taking.light_by) > grams {
+        expect is_too_light(reply) and grams_left(lot) == on_books
+        continue
+      }
+
+      expect reply.status() < 300 and grams_left(lot) == 0
+      dried += taking.light_by
+      expect owner().post("/jobs/{jobs.pop() else break}/cancel", "").status() == 200
+      on_books = 10
+    }
+
+    expect test_db.rows("select coalesce(sum(shrink_grams), 0) from withdrawal")[0][0] == "{dried}"
+  })
+}
+
 // ## The plan
 
 fn add_roast() -> Int {
