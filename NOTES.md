@@ -12,8 +12,6 @@ In a small shop, most slips need patterns that go round in a circle. Refusing th
 
 **Should a plan say when it has stopped looking ahead?** That has a budget too, and after it each order is cut the likeliest way, with no `warning`. With 800 loins, 800 shoulders, and 800 orders each for roasts and for chops, it roasts loins that the chops need, and leaves 608 orders short that could all be filled. With 200 of each it fills them all. A larger budget would be slower, and a warning would be on most large plans.
 
-**Should there be a limit on drying?** Whatever a lot's last piece weighs less than the books say is put down to drying, and can't be undone. So selling a 500 g slice of a 3 kg leg as one piece takes the other 2.5 kg out of the cooler. The alternative is to refuse more than a share that the owner sets, so that staff record a job or a write-off.
-
 **Should a step pool several lots?** Each takes from one. So if a haggis takes 2.5 kg of trimmings, three tubs of 2 kg make none, and nor do two racks in separate lots make a crown. The order shows as short until a cutter pools them in a job.
 
 **Should a plan cut the rest of a piece again?** If a pattern takes four steaks off a loin and leaves a loin, an order for eight is four short while the rest is surplus. The next plan cuts it, once the first job is recorded. Allowing it would need a limit on how often.
@@ -29,11 +27,13 @@ In a small shop, most slips need patterns that go round in a circle. Refusing th
 6. No order is left short while the plan has its cut to spare, and no piece is cut that spare meat would have saved.
 7. No order is given a piece that it can do without.
 8. No plan uses fresher meat and leaves unsold older meat of the same cut, if that was ready, in date, and would have done instead.
+9. No more than a fifth of a lot is ever newly put down to drying.
 
 ## Other rules
 - Meat is good through its use-by date. After that it can only be written off, though a job that has already started can be finished.
 - A cut's `keeps_days` count from the day that its job started. Changing them leaves existing lots as they are.
 - When a lot's last pieces weigh less than the books say, the difference is recorded as `shrink_grams`, and a job starts from the weight on the scale. A weight above the books is refused.
+- The fifth that may dry is for the whole life of a lot, so its earlier drying counts. Canceling a job undoes the drying that it recorded. A lot that lost more before there was a limit can still be taken at its weight on the books.
 - A finished job, a sale or a write-off can't be undone. A mistaken delivery is written off.
 - A pattern's yield pools its 20 latest finished jobs by weight. The owner's estimate counts as the first job, until 20 real ones push it out. A job may give cuts that the estimate left out.
 - A counted input is expected to give its usual number of pieces whatever it weighs, to the nearest, but never more for each piece than the best of those jobs gave. So if two racks make a crown, one rack makes none.

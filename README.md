@@ -54,6 +54,8 @@ Every request needs a bearer token. The owner may do everything, and all staff m
 
 A write that's repeated with the same `Idempotency-Key` header is done once. An error is `{"error": …}`, usually with a `code`. A weight, or a job's total, is at most ten tonnes, and a list in a request has at most 200 items. `GET /healthz` needs no token.
 
+A lot's last pieces may weigh less than the books say, and the difference is put down to drying, as `shrink_grams`. That can be at most a fifth of the weight that the lot started with. A sale, write-off, job or fill that would record more gets 409 with the code `too_light`, and changes nothing. The error gives the weight on the books. If the scale is right, as when a slice is cut from a leg, weigh the piece into a job with no pattern, at the weight on the books, and finish it with what there really is. Meat that's past its date can't go into a job, so write that off at the weight on the books.
+
 A plan has four lists. Each item of meat in them is `from` a `lot` in the cooler, a `job` that's under way, or an earlier `step`.
 
 - `cutting_list`: the steps in order, each with its day, pattern, input, expected outputs and loss.
@@ -73,7 +75,7 @@ If the planner's search fails, or hasn't ended after 20 s, that's logged, and th
 - The plan that's shown says the same. It lists each gram and piece once: to be cut, handed over, sold or written off. It has every order that it was given, and each is `short` by just what its listed meat leaves. The surplus is all in date, and nothing in `expired` is. (src/report.stet)
 - A job's weights are accepted just when its outputs and loss add up to its inputs. Each step of a plan adds up too. (src/cutting.stet, src/plan.stet, src/report.stet)
 - Nothing that a job or a step makes is dated later than any of its sources. (the same)
-- Taking meat from a lot works just when it's there, and what's taken, what's left and what has dried add up to what there was. Nothing limits how much is put down to drying. (src/meat.stet)
+- Taking meat from a lot works just when it's there, and adds no drying that would take the lot's total over a fifth. What's taken, what's left and what has dried add up to what there was. Looking up a lot's earlier drying is only tested. (src/meat.stet)
 - No route takes meat from a lot that's past its date, except as a write-off. That goes by the lot as it was read in the same transaction. (src/main.stet)
 
 The proofs stop at the handlers and SQL that feed those functions and save their answers, at reading the shop's date, and at the purpose that each route gives for taking meat. For a plan, they don't cover which cuts and how many pieces a step is expected to give, the order of a day's steps or of the surplus, the names or the JSON. Those are tested. They also don't say that a plan is made, or that it fills any order.
@@ -81,7 +83,7 @@ The proofs stop at the handlers and SQL that feed those functions and save their
 ### Checked at run time
 
 - The planner's moves aren't proved. It works on a rough copy, and the books check each step that it ends with. If they refuse one, or the search doesn't end, the shop gets the first draft, which they check too. A fault in the code that picks lots, which both use, would still fail the request.
-- Postgres checks at each commit that lots and jobs add up, that no lot is overdrawn, that nothing outlasts its source, and that meat past its date is only written off (src/database.stet). For that last, it trusts the date that the server gives, unless that's before yesterday in UTC.
+- Postgres checks at each commit that lots and jobs add up, that no lot is overdrawn, that new drying keeps its lot within a fifth, that nothing outlasts its source, and that meat past its date is only written off (src/database.stet). For that last, it trusts the date that the server gives, unless that's before yesterday in UTC.
 
 ### Only tested
 

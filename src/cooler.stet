@@ -12,7 +12,7 @@ import ./access { Counter, Cutter, Employee }
 import ./calendar
 import ./cuts { Line, Paging }
 import ./cutting { Meat }
-import ./meat { Amount, Grams, Pieces }
+import ./meat { Amount, Grams, History, Pieces }
 
 pub fn add_routes(edit router: http.Router<Text>) {
   router.change("POST /lots", receive)
@@ -149,7 +149,8 @@ fn save_withdrawal(
   purpose: Purpose,
   today: Date,
 ) -> Withdrawal {
-  outcome = meat.withdraw(lot.left(), taken) catch refusal { fail explain(refusal, lot) }
+  history = History { first_grams: lot.grams, dried_grams: dried_grams(edit tx, lot) }
+  outcome = meat.withdraw(lot.left(), taken, history) catch refusal { fail explain(refusal, lot) }
   tx.save(access.lots_for(caller), lot, Lot {
     ..lot,
     left_grams: outcome.left.grams,
@@ -168,12 +169,24 @@ fn save_withdrawal(
     """))
 }
 
+// A lot can dry more than once, since a canceled job may put a piece back after its last has gone.
+fn dried_grams(edit tx: Tx, lot: Lot) -> Grams {
+  if lot.left_grams == lot.grams { return 0 }
+  tx.all<Grams>(
+    "select shrink_grams from {access.withdrawals()} where lot_id = {lot.id} and shrink_grams > 0"
+  ).sum()
+}
+
 fn explain(refusal: meat.Refusal, lot: Lot) -> error.Error {
   match refusal {
     :wrong_measure => cuts.wrong_measure()
     :not_enough => error.conflict(
       "Lot {lot.id} has {lot.left_grams} g and {lot.left_pieces} pieces left.",
       code: "not_enough",
+    )
+    :too_light => error.conflict(
+      "Lot {lot.id} has {lot.left_grams} g on the books, and no more than a fifth of a lot can be put down to drying.",
+      code: "too_light",
     )
   }
 }

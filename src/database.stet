@@ -181,5 +181,16 @@ pub Migrations is db.Schema {
           check (id <> 1 or token_hash is null)
         """,
     ).ignorable(),
+
+    // It's only about new rows, since drying that older builds recorded stands.
+    db_rules.on_insert(
+      "drying_is_at_most_a_fifth",
+      "withdrawal",
+      """
+        new.shrink_grams = 0
+          or 5 * (select sum(shrink_grams) from withdrawal where lot_id = new.lot_id)
+            <= (select grams from lot where lot.id = new.lot_id)
+        """,
+    ).ignorable(),
   ]
 }

@@ -401,10 +401,10 @@ test "a job that's refused takes nothing from the cooler" {
 test "canceling a job puts its meat back" {
   with_shop(() => {
     joint = stock(loin, 2000, 1)
-    job = created(start_job(none, [from(joint, 200, 1)]))
+    job = created(start_job(none, [from(joint, 1600, 1)]))
     expect owner().post("/jobs/{job}/cancel", "").text_at("status") == "canceled"
     expect grams_left(joint) == 2000
-    expect finish_job(job, [line(trim, 200)], 0).text_at("code") == "closed"
+    expect finish_job(job, [line(trim, 1600)], 0).text_at("code") == "closed"
   })
 }
 
@@ -583,6 +583,37 @@ test "a piece that comes back from a canceled job doesn't let its lot dry twice"
     refused = sell(owner(), pair, 2799, 1)
     expect is_too_light(refused) and refused.text_at("error").contains("3000 g")
     expect sell(owner(), pair, 2800, 1).int_at("shrink_grams") == 200
+  })
+}
+
+const sell_a_slice_as_the_joint: Sql = """
+  with taken as (update lot set left_grams = 0, left_pieces = 0 returning id)
+  insert into withdrawal (lot_id, grams, pieces, shrink_grams, purpose)
+  select id, 2399, 1, 601, 'sale' from taken
+  """
+
+test "the database refuses to put more than a fifth of a lot down to drying" {
+  with_shop(() => {
+    _ = stock(roast, 3000, 1)
+    expect refusal_of(sell_a_slice_as_the_joint).contains("drying_is_at_most_a_fifth")
+  })
+}
+
+// One of two roasts was sold as 500 g while the other was out in a job, which was then canceled.
+const dried_by_an_older_build: Sql = """
+  with pair as (
+    insert into lot (cut_id, grams, pieces, left_grams, left_pieces, use_by)
+    values (4, 6000, 2, 3000, 1, '2027-03-10') returning id)
+  insert into withdrawal (lot_id, grams, pieces, shrink_grams, purpose)
+  select id, 500, 1, 2500, 'sale' from pair
+  """
+
+test "drying that an older build recorded stands, and the rest of its lot can still be sold" {
+  older = database.Migrations.steps.first_items(17)  // as far as admin_has_no_stored_token
+  test_db.run(main, older, inserts: [shop_cuts, dried_by_an_older_build], () => {
+    expect is_too_light(sell(owner(), 1, 2999, 1))
+    expect sell(owner(), 1, 3000, 1).status() == 201
+    expect test_db.rows("select sum(shrink_grams) from withdrawal")[0][0] == "2500"
   })
 }
 

@@ -113,11 +113,14 @@ pub fn Amount.is_share_of(self, lot: Amount) -> Bool {
   0 <= odd_grams <= min(@pieces, lot.grams % lot.pieces)
 }
 
-pub type Refusal = wrong_measure | not_enough
+pub type Refusal = wrong_measure | not_enough | too_light
 
 // Meat dries as it hangs, so a lot's last pieces may weigh less than the books say. The difference
 // is `shrink_grams`.
 pub data Withdrawal { left: Amount, shrink_grams: Grams }
+
+// What a lot weighed at first, and how much of that is already put down to drying.
+pub data History { first_grams: Grams, dried_grams: Grams = 0 }
 
 // Whether `taken` is there to take. Each piece that stays has to weigh something.
 pub spec fn can_give(stock: Amount, taken: Amount) -> Bool {
@@ -126,8 +129,20 @@ pub spec fn can_give(stock: Amount, taken: Amount) -> Bool {
     and 0 <= stock.pieces - taken.pieces <= stock.grams - taken.grams
 }
 
-pub fn withdraw(stock: Amount, taken: Amount) -> Withdrawal {
-  claim succeeds == can_give(stock, taken)
+// Whether it's the lot's last pieces, and what they lack would take its drying over a fifth.
+spec fn is_too_light(stock: Amount, taken: Amount, history: History) -> Bool {
+  0 < taken.pieces == stock.pieces
+    and taken.grams < stock.grams
+    and 5 * (history.dried_grams + stock.grams - taken.grams) > history.first_grams
+}
+
+pub fn withdraw(stock: Amount, taken: Amount, history: History) -> Withdrawal {
+  claim succeeds == (can_give(stock, taken) and not is_too_light(stock, taken, history))
+
+  // However little is taken, new drying leaves four fifths of the lot accounted for as meat.
+  claim if succeeds and result.shrink_grams > 0 {
+    5 * (history.first_grams - history.dried_grams - result.shrink_grams) >= 4 * history.first_grams
+  }
 
   // Nothing appears or goes missing.
   claim if succeeds {
@@ -151,6 +166,10 @@ pub fn withdraw(stock: Amount, taken: Amount) -> Withdrawal {
   pieces = stock.pieces - taken.pieces
   if not 0 <= pieces <= grams { fail Refusal.not_enough }
 
-  if stock.is_counted() and pieces == 0 { return Withdrawal { left: no_meat, shrink_grams: grams } }
-  Withdrawal { left: Amount { grams, pieces }, shrink_grams: 0 }
+  if pieces > 0 or not stock.is_counted() {
+    return Withdrawal { left: Amount { grams, pieces }, shrink_grams: 0 }
+  }
+
+  if grams > 0 and history.dried_grams + grams > history.first_grams / 5 { fail Refusal.too_light }
+  Withdrawal { left: no_meat, shrink_grams: grams }
 }
