@@ -115,6 +115,21 @@ test "each account has one token that works, which is the last that it was given
   })
 }
 
+test "the owner finds the account of someone who has left, and shuts them out" {
+  with_server(() => {
+    (ann, bob) = (hire("Ann", "cutter"), hire("Bob", "counter"))
+    listed = owner().get("/accounts")
+    expect listed.status() == 200
+    expect listed.body
+      == `{"items":[{"id":1,"name":"admin","role":"owner"},`
+        + `{"id":2,"name":"Ann","role":"cutter"},{"id":3,"name":"Bob","role":"counter"}]}`
+    expect [ann, bob, anonymous()].map(who => who.get("/accounts").status()) == [403, 403, 401]
+
+    expect owner().post("/accounts/{listed.int_at("items.1.id")}/token", "").status() == 201
+    expect ann.get("/cuts").status() == 401 and bob.get("/cuts").status() == 200
+  })
+}
+
 test "the owner names each cut once" {
   with_server(() => {
     body = `{"name":"mince","kind":"ground","keeps_days":2}`
