@@ -130,6 +130,32 @@ test "the owner finds the account of someone who has left, and shuts them out" {
   })
 }
 
+type Roles = List<access.Role> where it.size <= 4
+type PageSize = Int where 1 <= it <= 3
+
+test "just the owners can page through every account, and see nothing but its id, name and role" (
+  roles: Roles,
+  limit: PageSize,
+) {
+  with_server(() => {
+    var expected: List<Text> = [`{"id":1,"name":"admin","role":"owner"}`]
+    for at, role in roles {
+      name = "number {9 - at}"
+      expect hire(name, role.name).get("/accounts").status()
+        == if role == :owner { 200 } else { 403 }
+      expected.push(json.object().put("id", at + 2).put("name", name).put("role", role).finish())
+    }
+
+    var after = ""
+    for accounts in expected.chunks(limit) {
+      page = owner().get("/accounts?limit={limit}&after={after}")
+      expect page.status() == 200 and page.json_at("items") == "[{accounts.join(",")}]"
+      expect page.contains(`"next"`) == (accounts.last() != expected.last())
+      if page.contains(`"next"`) { after = page.text_at("next") }
+    }
+  })
+}
+
 test "the owner names each cut once" {
   with_server(() => {
     body = `{"name":"mince","kind":"ground","keeps_days":2}`
