@@ -16,8 +16,6 @@ In a small shop, most slips need patterns that go round in a circle. Refusing th
 
 **Should a plan cut the rest of a piece again?** If a pattern takes four steaks off a loin and leaves a loin, an order for eight is four short while the rest is surplus. The next plan cuts it, once the first job is recorded. Allowing it would need a limit on how often.
 
-**Should the owner be able to list and remove accounts?** The only way to end someone's access is to replace their token, which takes the id that their account was created with.
-
 ## Rules that must always hold
 1. A piece of meat is never planned for two conflicting cutting patterns, or for a pattern and a customer.
 2. Cuts, trimmings, bone and recorded loss add up to the starting weight in grams.
@@ -28,8 +26,10 @@ In a small shop, most slips need patterns that go round in a circle. Refusing th
 7. No order is given a piece that it can do without.
 8. No plan uses fresher meat and leaves unsold older meat of the same cut, if that was ready, in date, and would have done instead.
 9. No more than a fifth of a lot is ever newly put down to drying.
+10. Only an owner can list accounts, and no list gives away a token.
 
 ## Other rules
+- An account is never removed, and stays in the list after its token is replaced.
 - Meat is good through its use-by date. After that it can only be written off, though a job that has already started can be finished.
 - A cut's `keeps_days` count from the day that its job started. Changing them leaves existing lots as they are.
 - When a lot's last pieces weigh less than the books say, the difference is recorded as `shrink_grams`, and a job starts from the weight on the scale. A weight above the books is refused.

@@ -33,12 +33,13 @@ The plan says to chop lot 1 on the 2nd, which leaves two chops to sell by the 6t
 
 A *cut* is anything that can be in the cooler. Those of kind `carcass` or `cut` are counted, so their weights come with `pieces`. Those of kind `trim`, `bone` or `ground` are loose. A *lot* is one weighed item, such as a carcass, a tray of chops or a tub of trimmings. A *pattern* is a way to divide one cut, given as a typical job.
 
-Every request needs a bearer token. The owner may do everything, and all staff may read everything.
+Every request needs a bearer token. The owner may do everything, and all staff may read everything but the accounts.
 
 | Route | Who | Body or query |
 |-|-|-|
 | `POST /accounts` | owner | `name`, and a `role` of `owner`, `cutter` or `counter` |
-| `POST /accounts/:id/token` | owner | Returns a new token, and ends the last one. It refuses account 1, the first owner |
+| `GET /accounts` | owner | Pages, by `after` and `limit`, of each `id`, `name` and `role`, in order of id |
+| `POST /accounts/:id/token` | owner | Returns a new token, and ends the last one, which is how to shut out someone who has left. It refuses account 1, the first owner |
 | `POST /cuts`, `PATCH /cuts/:id` | owner | `name`, `kind` (which can't change) and optional `keeps_days` after cutting |
 | `POST /patterns`, `DELETE /patterns/:id` | owner | `name`, `input` and `outputs`. Deleting retires it |
 | `POST /lots` | anyone | A delivery: `cut_id`, `grams`, `pieces`, `use_by` |
@@ -89,7 +90,7 @@ The proofs stop at the handlers and SQL that feed those functions and save their
 
 - On drawn shops: that no order is short while its cut is unsold, while unsold meat could be cut for it, or while a later order has meat that it could use. Also using the cooler and older meat first, sparing pieces, giving no order a piece that it can do without, and that revising ends soon. A step takes from one lot, and meat isn't cut twice as the same cut, so an order can still be short of meat that a cutter could make (NOTES.md).
 - On drawn lamb shops, with one order at a time: that broken meat goes before a whole carcass, and that no more lambs are broken than it takes.
-- On drawn patterns: that no step promises pieces which its meat can't make. On drawn requests: that each account has one token that works.
+- On drawn patterns: that no step promises pieces which its meat can't make. On drawn requests: that each account has one token that works, that only owners list accounts and see no token there, and that no route lets a lot dry by over a fifth.
 - By examples: learning yields, `keeps_days`, which plan is chosen, falling back on a first draft, that meat in date can be cut and sold, roles, retries and simultaneous requests.
 - test/busy_shop.py audits large plans from the built server, with jobs under way and with too few carcasses, and carries one out.
 

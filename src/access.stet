@@ -69,7 +69,8 @@ pub fn sign_in(request: http.SignInRequest, admin_token: keys.Key) -> auth.SignI
 }
 
 // ## Tables
-// The shop's rows belong to no one person. Everyone who works there may read them.
+// The shop's rows belong to no one person. Everyone who works there may read them, but for the
+// accounts.
 
 pub type Accounts {}
 

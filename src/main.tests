@@ -849,7 +849,9 @@ fn set_up_staff(name: Str) -> Customer {
     people: [owner(), cutter, counter],
     refused: owners_routes.flat_map(
       path => [cutter, counter].map(who => (who, "POST PATCH DELETE {path}"))
-    ) + [(cutter, "POST /orders/*"), (cutter, "POST /lots/:id/sales"), (counter, "POST /jobs/*")],
+    )
+      + [cutter, counter].map(who => (who, "GET /accounts/*"))
+      + [(cutter, "POST /orders/*"), (cutter, "POST /lots/:id/sales"), (counter, "POST /jobs/*")],
   }
 }
 
