@@ -79,7 +79,7 @@ If the planner's search fails, or hasn't ended after 20 s, that's logged, and th
 - Taking meat from a lot works just when it's there, and adds no drying that would take the lot's total over a fifth. What's taken, what's left and what has dried add up to what there was. Looking up a lot's earlier drying is only tested. (src/meat.stet)
 - No route takes meat from a lot that's past its date, except as a write-off. That goes by the lot as it was read in the same transaction. (src/main.stet)
 
-The proofs stop at the handlers and SQL that feed those functions and save their answers, at reading the shop's date, and at the purpose that each route gives for taking meat. For a plan, they don't cover which cuts and how many pieces a step is expected to give, the order of a day's steps or of the surplus, the names or the JSON. Those are tested. They also don't say that a plan is made, or that it fills any order.
+The proofs stop at the handlers and SQL that feed those functions and save their answers, at reading the shop's date, and at the purpose that each route gives for taking meat. For a plan, they don't cover which cuts and how many pieces a step is expected to give, the order of the steps or of the surplus, the names or the JSON. Those are tested. They also don't say that a plan is made, or that it fills any order.
 
 ### Checked at run time
 
@@ -88,10 +88,10 @@ The proofs stop at the handlers and SQL that feed those functions and save their
 
 ### Only tested
 
-- On drawn shops: that no order is short while its cut is unsold, while unsold meat could be cut for it, or while a later order has meat that it could use. Also using the cooler and older meat first, sparing pieces, giving no order a piece that it can do without, and that revising ends soon. A step takes from one lot, and meat isn't cut twice as the same cut, so an order can still be short of meat that a cutter could make (NOTES.md).
+- On drawn shops: that no order is short while its cut is unsold, while unsold meat could be cut for it, or while a later order has meat that it could use. Also using the cooler and older meat first, sparing pieces, giving no order a piece that it can do without, listing the steps by day with each after the one that makes its input, and that revising ends soon. A step takes from one lot, and meat isn't cut twice as the same cut, so an order can still be short of meat that a cutter could make (NOTES.md).
 - On drawn lamb shops, with one order at a time: that broken meat goes before a whole carcass, and that no more lambs are broken than it takes.
 - On drawn patterns: that no step promises pieces which its meat can't make. On drawn requests: that each account has one token that works, that only owners list accounts and see no token there, and that no route lets a lot dry by over a fifth.
-- By examples: learning yields, `keeps_days`, which plan is chosen, falling back on a first draft, that meat in date can be cut and sold, roles, retries and simultaneous requests.
+- By examples: learning yields, that `keeps_days` count from the day a job started, which plan is chosen, falling back on a first draft, that meat in date can be cut and sold, roles, retries and simultaneous requests.
 - test/busy_shop.py audits large plans from the built server, with jobs under way and with too few carcasses, and carries one out.
 
 ### Where the search falls short

@@ -775,6 +775,20 @@ test "old chops on the block go to tomorrow's order, and the cooler's fresh ones
   })
 }
 
+test "mince keeps from the day that its job started, in the plan and once it's finished" {
+  with_shop(() => {
+    grind = created(add_pattern("mince", line(trim, 1000), [line(mince, 1000)]))
+    job = created(start_job(grind, [from(stock(trim, 1000, use_by: "2027-03-06"), 1000)]))
+    close_for(1)
+    _ = created(order(mince, 500, "grams", "2027-03-04"))
+
+    report = plan()
+    expect report.int_at("surplus.0.from.job") == job and report.int_at("orders.0.short") == 500
+    expect report.text_at("surplus.0.use_by") == "2027-03-03"
+    expect finish_job(job, [line(mince, 1000)], 0).text_at("outputs.0.use_by") == "2027-03-03"
+  })
+}
+
 test "a plan cuts more once real yields turn out lower" {
   with_shop(() => {
     chops = add_chops()

@@ -580,6 +580,17 @@ test "a loin that's spared today is chopped on the day that its chops are due" {
     == [(march(1), :lot(1)), (march(1), :lot(2)), (march(2), :step(0))]
 }
 
+test "today's work is all listed before tomorrow's, though some is redone after that's planned" {
+  plan = plan_trim(two_lambs, mince_and_legs + [order(3, mince, 500, :grams, day: 2)])
+  days = plan.sources().map(((day, _)) => day)
+  expect days.is_sorted()
+
+  today = plan.cuts()[..days.count(day => day == march(1))]
+  expect today.count(cut => cut == (break_with_trim.id, 20_000)) == 2
+  expect today.filter(((id, _)) => id == grind.id).sum(((_, grams)) => grams) == 1200
+  expect plan.cuts()[today.size..].sum(((_, grams)) => grams) == 500
+}
+
 test "an old lamb that's spared stands in for a fresher one" {
   lambs = [2, 4, 5].map(day => piece(day, lamb, 20_000, day))
   plan = plan_trim(lambs, [order(1, trim, 2059, :grams), order(2, loin, 3, :pieces)])
@@ -823,6 +834,17 @@ test "an order's shortfall is just what the plan doesn't give it" (shops: Shops)
     var draft = Draft.new(shop.supplies)
     draft.finish(demand_of(shop))
     expect draft.shortfalls() == draft.sheet.to_plan(shop).shortfalls()
+  })
+}
+
+test "steps are listed by day, and each comes after the one that makes its input" (shops: Shops) {
+  shops.check_plans((shop, proposed) => {
+    for plan in [copy proposed, first_draft(shop)] {
+      expect plan.sources().map(((day, _)) => day).is_sorted()
+      for at, (_, origin) in plan.sources() {
+        if origin is :step(maker) { expect maker < at }
+      }
+    }
   })
 }
 
