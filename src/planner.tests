@@ -726,6 +726,25 @@ test "an order gets all the whole pieces that a lot can make for it" (
   expect plan.short(0) == max(wanted - loins * roasts_out / loins_in, 0)
 }
 
+const rack = Cut { id: 12, kind: :cut }
+const crown = Cut { id: 13, kind: :cut }
+const tie_crown = pattern(18, some_of(rack, 2000, 2), [some_of(crown, 1800, 1)])
+
+fn racks(count: Int) -> Lot { in_cooler(1, some_of(rack, 1000 * count, count), 6) }
+
+test "three racks aren't promised as one big crown" {
+  shop = shop_with([racks(3)], [order(1, crown, 2500, :grams)], [tie_crown])
+  plan = each(propose(shop), first_draft(shop))
+  expect plan.cuts() == [(tie_crown.id, 2000)] and plan.grams_for(1) == [1800]
+  expect plan.short(0) == 700 and plan.spare_grams(rack) == 1000
+}
+
+test "four racks make two crowns, though three would weigh enough" {
+  shop = shop_with([racks(4)], [order(1, crown, 2500, :grams)], [tie_crown])
+  plan = each(propose(shop), first_draft(shop))
+  expect plan.hand_overs(1).sum(step => step.amount.pieces) == 2 and plan.grams_for(1).sum() == 3600
+}
+
 // ## Crowded shops
 
 const burger = Cut { id: 11, kind: :cut, keeps_days: 2 }
