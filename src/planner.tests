@@ -745,6 +745,27 @@ test "four racks make two crowns, though three would weigh enough" {
   expect plan.hand_overs(1).sum(step => step.amount.pieces) == 2 and plan.grams_for(1).sum() == 3600
 }
 
+test "an order by weight gets what whole crowns weigh, and no rack is cut that makes none" (
+  racks_in: Count,
+  crowns_out: Count,
+  stock: Count,
+  wanted: u16,
+) {
+  tying = pattern(1, some_of(rack, 1000 * racks_in, racks_in), [
+    some_of(crown, 900 * racks_in, crowns_out),
+  ])
+
+  grams = 1 + wanted % 12_000
+  plan = propose(shop_with([racks(stock)], [order(1, crown, grams, :grams)], [tying]))
+  for step in plan.steps[..plan.cut_count] {
+    taken = step.amount.pieces
+    expect (taken - 1) * crowns_out / racks_in < taken * crowns_out / racks_in
+  }
+
+  useful_racks = (stock * crowns_out / racks_in * racks_in).ceil_div(crowns_out)
+  expect plan.short(0) == max(grams - 900 * useful_racks, 0)
+}
+
 // ## Crowded shops
 
 const burger = Cut { id: 11, kind: :cut, keeps_days: 2 }
@@ -820,6 +841,57 @@ fn trimming_shop(edit rng: random.Rng) -> Shop {
   shop
 }
 
+// One where a crown takes several racks, and may leave chops or trimmings that others want.
+fn crown_shop(edit rng: random.Rng) -> Shop {
+  (racks_in, racks_per_lamb) = (rng.between(2, 5), rng.between(1, 2))
+  leftovers = [some_of(trim, 100 * racks_in), some_of(chop, 140 * racks_in, rng.between(1, 6))]
+  crowns = some_of(crown, 700 * racks_in, rng.between(1, racks_in - 1))
+  var shop = shop_with(
+    [],
+    [],
+    [
+      pattern(
+        20,
+        some_of(rack, 1000 * racks_in, racks_in),
+        [crowns] + rng.sample(leftovers, rng.below(3)),
+      ),
+      pattern(21, some_of(lamb, 20_000, 1), [
+        some_of(rack, 1000 * racks_per_lamb, racks_per_lamb),
+        some_of(loin, 2800, 2),
+        some_of(trim, 300),
+      ]),
+    ],
+  )
+
+  carve = pattern(22, some_of(crown, 1400, 1), [some_of(roast, 900, 2), some_of(bone, 400)])
+  shop.patterns += rng.sample([carve, chop_with_trim, grind], rng.below(4))
+  (one_rack, one_crown) = (some_of(rack, 1000, 1), some_of(crown, 1400, 1))
+  stocked = [
+    some_of(rack, 2000, 2),
+    some_of(rack, 3000, 3),
+    one_rack,
+    one_crown,
+    some_of(trim, 200),
+  ] + typical_lots[..3]
+  for id in 0..rng.between(1, 6) {
+    portion = roughly(stocked[rng.below(stocked.size)], edit rng)
+    shop.supplies.push(in_cooler(id, portion, rng.between(1, 4)))
+  }
+
+  ordered = [one_crown, one_crown, one_crown, one_rack, some_of(trim, 200), some_of(mince, 200)]
+    + typical_lots[1..4]
+  for id in 0..rng.between(1, 6) {
+    wanted = roughly(ordered[rng.below(ordered.size)], edit rng)
+    unit = if wanted.amount.is_counted() and rng.chance(0.3) { Unit.pieces } else { Unit.grams }
+    shop.orders.push(
+      order(id, wanted.cut, wanted.amount.measured_in(unit), unit, rng.between(1, 2))
+    )
+  }
+
+  shop.orders.sort_by(each => each.day)
+  shop
+}
+
 // ## Rules for every plan
 
 const test_effort = 200_000
@@ -827,7 +899,12 @@ const test_effort = 200_000
 data Shops { any_shop: AnyShop, seed: u32 }
 
 fn Shops.check_plans(self, rule: fn(Shop, Plan)) {
-  for shop in [@any_shop.shop()] + lamb_shops(@seed) { rule(shop, propose(shop, test_effort)) }
+  var rng = random.new(@seed)
+  for shop in [@any_shop.shop()]
+      + lamb_shops(@seed)
+      + List.filled_by(20, _ => crown_shop(edit rng)) {
+    rule(shop, propose(shop, test_effort))
+  }
 }
 
 fn lamb_shops(seed: u32) -> List<Shop> {
@@ -875,6 +952,33 @@ test "no order is given a piece that it can do without" (shops: Shops) {
       }
     }
   })
+}
+
+test "no step takes a piece that only makes a counted cut heavier" (shops: Shops) {
+  shops.check_plans(expect_no_padding)
+}
+
+// A step's last piece has to add to the number of each counted cut that's used, unless the step
+// would give too little of something without it.
+fn expect_no_padding(shop: Shop, plan: Plan) {
+  for at, step in plan.steps {
+    :cut(pattern_id, _) = step.purpose else continue
+    if step.amount.pieces < 2 { continue }
+    used = shop.patterns.first_where(each => each.id == pattern_id) else panic("it's the shop's")
+    fewer = plan.spare(step.lot, step.amount.split(step.amount.pieces - 1).0)
+    without = fewer.cut_by(used, step.order.day).map(spare => spare.lot.meat)
+
+    var is_needed = false, adds_only_weight = false
+    for index, lot in plan.lots {
+      (made, left) = (lot.meat.amount, plan.left[index])
+      if lot.origin != :step(at) or left == made { continue }
+      instead = without.first_where(meat => meat.cut_id == lot.meat.cut_id)?.amount.count() else 0
+      if instead < made.count() - left.count() { is_needed = true }
+      if instead == made.pieces { adds_only_weight = true }
+    }
+
+    expect is_needed or not adds_only_weight
+  }
 }
 
 test "an order gets the lightest leg that will do, however they're listed" (
