@@ -90,7 +90,7 @@ The proofs stop at the handlers and SQL that feed those functions and save their
 
 - On drawn shops: that no order is short while its cut is unsold, while unsold meat could be cut for it, or while a later order has meat that it could use. Also using the cooler and older meat first, sparing pieces, giving no order a piece that it can do without, listing the steps by day with each after the one that makes its input, and that revising ends soon. A step takes from one lot, and meat isn't cut twice as the same cut, so an order can still be short of meat that a cutter could make (NOTES.md).
 - On drawn lamb shops, with one order at a time: that broken meat goes before a whole carcass, and that no more lambs are broken than it takes.
-- On drawn patterns: that no step promises pieces which its meat can't make. On drawn requests: that each account has one token that works, that only owners list accounts and see no token there, and that no route lets a lot dry by over a fifth.
+- On drawn patterns: that no step promises pieces which its meat can't make, or takes a piece that only makes the counted cut that it's for heavier. On drawn requests: that each account has one token that works, that only owners list accounts and see no token there, and that no route lets a lot dry by over a fifth.
 - By examples: learning yields, that `keeps_days` count from the day a job started, which plan is chosen, falling back on a first draft, that meat in date can be cut and sold, roles, retries and simultaneous requests.
 - test/busy_shop.py audits large plans from the built server, with jobs under way and with too few carcasses, and carries one out.
 

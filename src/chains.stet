@@ -45,10 +45,18 @@ pub fn leading_to(target: Int, patterns: [Frozen<Pattern>]) -> List<Chain> {
   chains
 }
 
-// What should come out of the last of `stages`, if `input` goes through them all.
+// What should come out of the last of `stages`, if each takes what's worth cutting of `input` or of
+// what the one before made.
 pub fn output_of(stages: [Stage], input: Amount) -> Amount {
   var amount = input
-  for stage in stages { amount = stage.pattern.yield.amount_of(stage.output, amount) }
+  for at, stage in stages {
+    if pools_pieces(stages[at..], amount) {
+      amount = amount.split(worth_cutting(amount, amount.pieces, stages[at..])).0
+    }
+
+    amount = stage.pattern.yield.amount_of(stage.output, amount)
+  }
+
   amount
 }
 
@@ -58,15 +66,45 @@ pub fn least_to_take(stock: Amount, stages: [Stage], need: Quantity, unit: Unit)
   require not stock.is_empty()
 
   goal = min(need, output_of(stages, stock).measured_in(unit))
-  var too_few = 0, enough = stock.count()
+  enough = fewest(stock.count(), count => {
+    (taken, _) = stock.split(worth_cutting(stock, count, stages))
+    output_of(stages, taken).measured_in(unit) >= goal
+  })
+
+  worth_cutting(stock, enough, stages)
+}
+
+// How many of `count` of `stock`'s parts are worth cutting. A piece isn't if it would only make a
+// counted cut heavier.
+pub fn worth_cutting(stock: Amount, count: Quantity, stages: [Stage]) -> Quantity {
+  if count == 1 or not pools_pieces(stages, stock) { return count }
+
+  made = pieces_made(stages, stock.split(count).0)
+  if made == 0 or pieces_made(stages, stock.split(count - 1).0) < made { return count }
+  fewest(count - 1, fewer => pieces_made(stages, stock.split(fewer).0) >= made)
+}
+
+fn pools_pieces(stages: [Stage], input: Amount) -> Bool {
+  input.pieces > 1 and stages.any(stage => stage.pattern.yield.pools_pieces_for(stage.output))
+}
+
+// The pieces that come of `input`, as far along `stages` as the meat is counted.
+fn pieces_made(stages: [Stage], input: Amount) -> Int {
+  var amount = input
+  for stage in stages {
+    if not stage.output.cut.kind.is_counted { break }
+    amount = stage.pattern.yield.amount_of(stage.output, amount)
+  }
+
+  amount.pieces
+}
+
+// The least count that `is_enough`, given that `most` is, and that more is never worse.
+fn fewest(most: Quantity, is_enough: fn(Quantity) -> Bool) -> Quantity {
+  var too_few = 0, enough = most
   while too_few + 1 < enough {
     count = (too_few + enough) / 2
-    (taken, _) = stock.split(count)
-    if output_of(stages, taken).measured_in(unit) >= goal {
-      enough = count
-    } else {
-      too_few = count
-    }
+    if is_enough(count) { enough = count } else { too_few = count }
   }
 
   enough

@@ -1,6 +1,6 @@
 import random
 import time { Date }
-import ./cutting { Portion }
+import ./cutting { Meat, Portion }
 import ./meat { Cut, Quantity, Unit }
 import ./plan { Origin }
 import ./samples {
@@ -745,6 +745,33 @@ test "four racks make two crowns, though three would weigh enough" {
   expect plan.hand_overs(1).sum(step => step.amount.pieces) == 2 and plan.grams_for(1).sum() == 3600
 }
 
+const trim_crown =
+  pattern(19, some_of(rack, 2000, 2), [some_of(crown, 1800, 1), some_of(trim, 200)])
+
+test "a step that's cut for trimmings may take a third rack" {
+  plan = plan_trim([racks(3)], [order(1, trim, 300, :grams)], [trim_crown])
+  expect plan.cuts() == [(trim_crown.id, 3000)]
+}
+
+test "a rack isn't spared by making one big crown, even if three would give enough trimmings" {
+  orders = [order(1, crown, 2500, :grams), order(2, trim, 300, :grams)]
+  expect plan_trim([racks(4)], orders, [trim_crown]).grams_for(1) == [3600]
+}
+
+test "a third rack isn't left in a crown once its trimmings are found elsewhere" {
+  stock = [racks(3), piece(2, lamb, 20_000, 2)]
+  orders = [order(1, trim, 300, :grams), order(2, crown, 2500, :grams), order(3, leg, 1, :pieces)]
+  plan = propose(shop_with(stock, orders, [trim_crown, break_with_trim]), each(usual_effort, 0))
+  expect plan.shortfalls() == [0, 700, 0] and plan.spare_grams(rack) == 1000
+}
+
+test "a lamb isn't broken for a rack that makes no crown, however the grams round" {
+  split_lamb = pattern(1, some_of(lamb, 20_000, 1), [some_of(rack, 1900, 1)])
+  stock = in_cooler(1, some_of(lamb, 60_000 + each(0..40), 3))
+  plan = propose(shop_with([stock], [order(1, crown, 9000, :grams)], [split_lamb, tie_crown]))
+  expect plan.count_cut(split_lamb) == 2 and plan.count_cut(tie_crown) == 2
+}
+
 test "an order by weight gets what whole crowns weigh, and no rack is cut that makes none" (
   racks_in: Count,
   crowns_out: Count,
@@ -958,27 +985,26 @@ test "no step takes a piece that only makes a counted cut heavier" (shops: Shops
   shops.check_plans(expect_no_padding)
 }
 
-// A step's last piece has to add to the number of each counted cut that's used, unless the step
-// would give too little of something without it.
 fn expect_no_padding(shop: Shop, plan: Plan) {
-  for at, step in plan.steps {
-    :cut(pattern_id, _) = step.purpose else continue
-    if step.amount.pieces < 2 { continue }
-    used = shop.patterns.first_where(each => each.id == pattern_id) else panic("it's the shop's")
-    fewer = plan.spare(step.lot, step.amount.split(step.amount.pieces - 1).0)
-    without = fewer.cut_by(used, step.order.day).map(spare => spare.lot.meat)
+  for at, step in plan.steps { expect not plan.would_pad(shop, at, step.amount) }
+}
 
-    var is_needed = false, adds_only_weight = false
-    for index, lot in plan.lots {
-      (made, left) = (lot.meat.amount, plan.left[index])
-      if lot.origin != :step(at) or left == made { continue }
-      instead = without.first_where(meat => meat.cut_id == lot.meat.cut_id)?.amount.count() else 0
-      if instead < made.count() - left.count() { is_needed = true }
-      if instead == made.pieces { adds_only_weight = true }
-    }
+// Whether, if the step at this index cut `input`, its last piece would add nothing to the number of
+// any cut that the step's order takes from it.
+fn Plan.would_pad(self, shop: Shop, at: Size, input: Amount) -> Bool {
+  step = @steps[at]
+  :cut(pattern_id, _) = step.purpose else return false
+  if input.pieces < 2 { return false }
 
-    expect is_needed or not adds_only_weight
-  }
+  used = shop.patterns.first_where(each => each.id == pattern_id) else panic("it's the shop's")
+  users = @users_of(at).map(user => @steps[user])
+  served = if users.any(user => user.order == step.order) { step.basket } else { @first_served(at) }
+  aims = users.filter(user => user.basket == served).map(user => @lots[user.lot].meat.cut_id)
+  not aims.is_empty() and aims.all(cut_id => {
+    share = used.yield.share_of(cut_id)
+    without_last = used.yield.amount_of(share, input.split(input.pieces - 1).0)
+    0 < without_last.pieces == used.yield.amount_of(share, input).pieces
+  })
 }
 
 test "an order gets the lightest leg that will do, however they're listed" (
@@ -1159,8 +1185,15 @@ fn Plan.could_cut_less(self, shop: Shop, at: Size) -> Bool {
     }
   }
 
+  // What would only pad the step has to be cut apart from it.
   step = @steps[at]
-  var pool = @spare(step.lot, step.amount.split(1).1).cut_as(shop, step), tries = max_tries
+  (_, kept) = step.amount.split(1)
+  var together = kept
+  while @would_pad(shop, at, together) { together = kept.split(together.pieces - 1).0 }
+
+  var pool =
+    [together, kept.minus(together)].flat_map(part => @spare(step.lot, part).cut_as(shop, step))
+  var tries = max_tries
   for index, lot in @lots {
     if family.any(maker => lot.origin == :step(maker)) { continue }
     pool.push(@spare(index, @left[index]))
@@ -1195,9 +1228,21 @@ fn Spare.cut_as(self, shop: Shop, step: Step) -> List<Spare> {
 fn Spare.cut_by(self, used: Pattern, day: Date) -> List<Spare> {
   (made, _) = used.yield.forecast([@lot.meat], day)
   made.map(meat => Spare {
-    lot: Lot { ..@lot, meat, ready_on: day },
+    lot: Lot { ..@lot, meat: unpadded(meat, @lot.meat.amount, used), ready_on: day },
     made_from: @made_from + [@lot.meat.cut_id],
   })
+}
+
+// What's `made` of `input`, without the weight of any pieces that add nothing to its number.
+fn unpadded(made: Meat, input: Amount, used: Pattern) -> Meat {
+  var least = made
+  for count in reverse 1..input.pieces {
+    amount = used.yield.amount_of(used.yield.share_of(made.cut_id), input.split(count).0)
+    if not amount.is_counted() or amount.pieces < made.amount.pieces { break }
+    least.amount = amount
+  }
+
+  least
 }
 
 // There can be very many ways to share out a pool. Nearly every search ends long before this.

@@ -156,9 +156,7 @@ fn stages_between(sheet: Worksheet, first: Size, last: Size) -> List<Stage> {
     lot = sheet.lots[sheet.entries[at].step.lot]
     :step(maker) = lot.origin else panic("one step depends on the other")
     pattern = sheet.entries[maker].pattern else panic("only cutting makes a lot")
-    output = pattern.yield.shares.first_where(share => share.cut.id == lot.meat.cut_id)
-      else panic("a pattern only makes its own outputs")
-    stages.insert(0, Stage { pattern, output })
+    stages.insert(0, Stage { pattern, output: pattern.yield.share_of(lot.meat.cut_id) })
     at = maker
   }
 
@@ -168,9 +166,22 @@ fn stages_between(sheet: Worksheet, first: Size, last: Size) -> List<Stage> {
 // If an order has put back all that was cut for it, the step passes to one that uses it that day.
 pub fn pass_on_steps(edit sheet: Worksheet) {
   for at in reverse sheet.standing_from(0) {
-    users = sheet.standing_users(at).map(user => sheet.entries[user].step.basket)
-    if users.has(sheet.entries[at].step.basket) { continue }
-    heirs = users.filter(user => sheet.baskets[user].order.day == sheet.entries[at].step.order.day)
-    sheet.pass_on(at, heirs.min() else continue)
+    heir = cut_for(sheet, at) else continue
+    if sheet.baskets[heir].order.day == sheet.entries[at].step.order.day { sheet.pass_on(at, heir) }
   }
+}
+
+// The basket that a step is cut for. That's its own, or else the first that uses what it makes.
+fn cut_for(sheet: Worksheet, at: Size) -> Size? {
+  users = sheet.standing_users(at).map(user => sheet.entries[user].step.basket)
+  own = sheet.entries[at].step.basket
+  if users.has(own) { own } else { users.min() }
+}
+
+// The step's pattern, with each of its outputs that the step is cut for.
+pub fn aims_of(sheet: Worksheet, at: Size) -> List<Stage> {
+  basket = cut_for(sheet, at) else return []
+  sheet.standing_users(at)
+    .filter(user => sheet.entries[user].step.basket == basket)
+    .map(user => stages_between(sheet, at, user)[0])
 }

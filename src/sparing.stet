@@ -1,10 +1,13 @@
 // Leaves whole the pieces that turn out not to be needed. A step is planned before it's known what
 // later ones will leave over, and that may serve its orders as well.
+import ./chains { Stage }
 import ./draft { Demand }
+import ./meat { Amount }
 import ./revising { Replay }
 import ./sharing
 import ./shortfalls
 import ./worksheet { Worksheet }
+import ./yields { Pattern }
 
 // Sparing one piece can let another be spared, but seldom for more than a few rounds.
 const max_rounds = 24
@@ -37,7 +40,8 @@ pub fn spare_pieces(edit sheet: Worksheet, demand: Demand) {
     var has_changed = false
     for at in sheet.standing_from(0) {
       if budget.is_spent(sheet) { break }
-      if cut_less(edit sheet, at, demand, may_cut_more: round < max_free_rounds) {
+      if cut_less(edit sheet, at, demand, may_cut_more: round < max_free_rounds)
+          or recut_if_padded(edit sheet, at) {
         has_changed = true
       }
     }
@@ -82,18 +86,22 @@ fn do_without(
   family = sheet.with_dependents(at)
   replays = revising.replays_of(sheet, family, none).map(replay => after(replay, pattern.cut_id))
   wants = sharing.wants_of(sheet, family[1..])
+  (_, kept) = entry.step.amount.split(count)
 
   for each in reverse family { sheet.strike(each) }
-  (_, kept) = entry.step.amount.split(count)
-  if not kept.is_empty() {
-    _ = sheet.cut(entry.step.lot, kept, entry.step.basket, pattern)
-  }
+  first_new = sheet.entries.size
+  ways_to_batch(kept, pattern).any(batches => sheet.attempt(redone => {
+    for batch in batches {
+      _ = redone.cut(entry.step.lot, batch, entry.step.basket, pattern)
+    }
 
-  (may_cut_more and sheet.attempt(trial => serve_in_turn(edit trial, replays)))
-    or sharing.share_out(edit sheet, wants)
-    or (may_cut_more
-      and demand.carcass_cuts.has(pattern.cut_id)
-      and sheet.attempt(trial => serve_from_broken_meat(edit trial, replays, demand)))
+    is_served = (may_cut_more and redone.attempt(trial => serve_in_turn(edit trial, replays)))
+      or sharing.share_out(edit redone, wants)
+      or (may_cut_more
+        and demand.carcass_cuts.has(pattern.cut_id)
+        and redone.attempt(trial => serve_from_broken_meat(edit trial, replays, demand)))
+    is_served and not redone.standing_from(first_new).any(each => is_padded(redone, each))
+  }))
 }
 
 // The part of a replay that no longer cuts `cut_id`. Patterns can come round to the same cut, and
@@ -128,5 +136,43 @@ fn serve_from_broken_meat(edit sheet: Worksheet, replays: [Replay], demand: Dema
     if picker.need(sheet) is not none { return false }
   }
 
+  true
+}
+
+// ## Padding
+// A piece is padding if it only adds weight to the counted cut that its step is cut for, as a third
+// rack does to a crown. No order picks one, but changing a step can leave one in it.
+
+fn is_padded(sheet: Worksheet, at: Size) -> Bool {
+  input = sheet.entries[at].step.amount
+  if input.pieces < 2 { return false }
+  useful = revising.aims_of(sheet, at).map(aim => chains.worth_cutting(input, input.pieces, [aim]))
+  useful.max() is some(most) and most < input.pieces
+}
+
+// Meat may be cut in one step, or in two so that it pads nothing. Of three racks, two then make a
+// crown, and the third is only cut for what else it gives.
+fn ways_to_batch(input: Amount, pattern: Frozen<Pattern>) -> List<List<Amount>> {
+  if input.is_empty() { return [[]] }
+
+  var ways: List<List<Amount>> = [[input]]
+  for output in pattern.yield.shares {
+    (useful, padding) =
+      input.split(chains.worth_cutting(input, input.count(), [Stage { pattern, output }]))
+    if not padding.is_empty() { ways.push_unique([useful, padding]) }
+  }
+
+  ways
+}
+
+// Three racks may be cut for trimmings that are then found elsewhere, so that the step is only for
+// its crown. Its orders are served afresh, even if one is then short. Returns whether they were.
+fn recut_if_padded(edit sheet: Worksheet, at: Size) -> Bool {
+  if not is_padded(sheet, at) { return false }
+
+  family = sheet.with_dependents(at)
+  replays = revising.replays_of(sheet, family, none)
+  for each in reverse family { sheet.strike(each) }
+  for replay in replays { replay.serve(edit sheet) }
   true
 }

@@ -54,8 +54,19 @@ pub fn learn(samples: [Sample]) -> Yield {
   }
 }
 
+pub fn Yield.share_of(self, cut_id: Int) -> Share {
+  @shares.first_where(share => share.cut.id == cut_id)
+    else panic("a pattern only makes its own outputs")
+}
+
 // The part of the input's weight that has gone to one share's cut.
 pub fn Yield.fraction(self, share: Share) -> F64 { F64(share.grams) / F64(@in_grams) }
+
+// Whether a piece of the input can add nothing to the number of a share's pieces, as a third rack
+// doesn't where two make a crown.
+pub fn Yield.pools_pieces_for(self, share: Share) -> Bool {
+  share.cut.kind.is_counted and share.pieces < @in_pieces
+}
 
 // How much of one share's cut `input` should give. Weights round down. A counted input gives its
 // usual number of pieces whatever it weighs, since a heavy lamb still has two loins.
