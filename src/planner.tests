@@ -3,6 +3,7 @@ import time { Date }
 import ./cutting { Meat, Portion }
 import ./meat { Cut, Quantity, Unit }
 import ./plan { Origin }
+import ./report { Names }
 import ./samples {
   bone, pattern, break_lamb, chop, in_cooler, into_chops, into_mince, into_roast, lamb, loin, march,
   mince, order, roast, some_of, trim,
@@ -1357,6 +1358,61 @@ test "looking ahead never makes a plan worse, wherever it stops" (any_shop: AnyS
 fn cost_with(shop: Shop, effort: Int) -> Cost {
   plan = propose(shop, effort)
   cost_of(plan.lots, plan.left, plan.steps, plan.shortfalls(), shop)
+}
+
+// ## Warnings
+
+// What the shop is told, which is empty if there's no warning.
+fn Plan.warning(self) -> Text {
+  cuts = Map.of_pairs(List.filled_by(14, id => (id, "cut {id}")))
+  patterns = Map.of(@shop.patterns, each => (each.id, "pattern {each.id}"))
+  report.write(self, Names { cuts, patterns }).warning else ""
+}
+
+// Every order can be filled if the shoulders are roasted, though a loin is the likelier way.
+fn roasts_and_chops(joints: Int, chop_orders: Int) -> Shop {
+  patterns = [
+    chop_loin,
+    pattern(1, some_of(loin, 1400, 1), [some_of(roast, 1200, 1), some_of(bone, 180)]),
+    pattern(2, some_of(shoulder, 2300, 1), [some_of(roast, 1600, 1), some_of(bone, 680)]),
+  ]
+
+  stock = [
+    in_cooler(1, some_of(loin, 1400 * joints, joints), 6),
+    in_cooler(2, some_of(shoulder, 2300 * joints, joints), 6),
+  ]
+
+  orders = List.filled_by(joints, id => order(id, roast, 1, :pieces))
+    + List.filled_by(chop_orders, id => order(joints + id, chop, 8, :pieces, day: 2))
+  shop_with(stock, orders, patterns)
+}
+
+test "hundreds of orders that could be filled aren't shown as short without a warning" {
+  set_time_limit(120s)
+  plan = propose(roasts_and_chops(800, 800))
+  expect plan.fills_everything() or plan.warning().starts_with("Looking ahead ran out of budget")
+}
+
+test "a plan that reaches no limit has no warning, even if an order is short" {
+  filled = propose(roasts_and_chops(100, 100))
+  expect filled.fills_everything() and filled.warning() == ""
+
+  short = propose(roasts_and_chops(2, 3))
+  expect short.shortfalls() == [0, 0, 0, 0, 8] and short.warning() == ""
+}
+
+// Lambs can be broken two ways here, and sparing some lets more be spared in the next round.
+fn wholesale(chop_grams: Quantity, legs: Quantity) -> Shop {
+  shop_with(
+    [in_cooler(1, some_of(lamb, 2_145_000, 130))],
+    [order(1, chop, chop_grams, :grams), order(2, leg, legs, :pieces)],
+    [break_with_trim, chop_with_trim, other_patterns[3]],
+  )
+}
+
+test "a plan says that sparing ran out of rounds, even if it fills every order" {
+  plan = propose(wholesale(240_000, 130))
+  expect plan.fills_everything() and plan.warning().starts_with("Sparing ran out of rounds")
 }
 
 // ## How long it takes
