@@ -1401,6 +1401,21 @@ test "a plan that reaches no limit has no warning, even if an order is short" {
   expect short.shortfalls() == [0, 0, 0, 0, 8] and short.warning() == ""
 }
 
+test "wherever looking ahead stops, orders are only short without a warning if it had finished" (
+  seed: u32,
+  effort: u16,
+) {
+  for shop in lamb_shops(seed) + [roasts_and_chops(1 + seed % 12, 1 + seed % 13)] {
+    (hurried, full) = (propose(shop, effort), propose(shop))
+    expect full.warning() == ""
+    if hurried.fills_everything() {
+      expect hurried.warning() == ""
+    } else {
+      expect hurried.steps == full.steps or hurried.warning().starts_with("Looking ahead")
+    }
+  }
+}
+
 // Lambs can be broken two ways here, and sparing some lets more be spared in the next round.
 fn wholesale(chop_grams: Quantity, legs: Quantity) -> Shop {
   shop_with(
@@ -1413,6 +1428,18 @@ fn wholesale(chop_grams: Quantity, legs: Quantity) -> Shop {
 test "a plan says that sparing ran out of rounds, even if it fills every order" {
   plan = propose(wholesale(240_000, 130))
   expect plan.fills_everything() and plan.warning().starts_with("Sparing ran out of rounds")
+}
+
+test "a plan is only without a warning if sparing it over again would change nothing" (seed: u32) {
+  var rng = random.new(seed)
+  for _ in 0..10 {
+    shop = wholesale(rng.between(200_000, 280_000), rng.between(50, 220))
+    var draft = Draft.new(shop.supplies)
+    for _ in 0..2 { draft.finish(demand_of(shop)) }
+
+    plan = propose(shop, effort: 0)
+    expect plan.steps == draft.sheet.to_plan(shop).steps or plan.warning().contains("Sparing")
+  }
 }
 
 // ## How long it takes
