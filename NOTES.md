@@ -1,20 +1,7 @@
 # Notes
 
 ## Open questions about the spec
-**Is it acceptable that rules 6 and 8 can slip in rare shops?** They stand as written, but the planner stops at these limits, so that a plan comes quickly:
-- After 20 rounds of revising, a step that cuts is only redone if it then leaves its lot alone.
-- Sparing stops after 24 rounds, or once it has spent a budget of steps and of work that grows with the plan (src/sparing.stet). After 4 rounds it no longer cuts more of one thing to spare another, and after 16 it no longer moves steps to older meat.
-- To spare a piece, it tries 100 ways to share out what's unsold, from 8 lots at each pick.
-- To find a way from a lot to a short order's cut, it follows up to 2,000 amounts of meat through the patterns.
-- If the search fails or hasn't ended after 20 s, the shop gets a first draft, which isn't held to rules 6 and 8. Only this limit puts a `warning` in the plan.
-
-In a small shop, most slips need patterns that go round in a circle. Refusing those would also refuse some real ones, such as grinding that leaves trimmings. With ordinary patterns, the rounds can be too few for thousands of orders, or for a few orders of hundreds of kilos each. Lifting that limit took one plan of 21,000 orders from 4 s to 26 s.
-
-**Should a plan say when it has stopped looking ahead?** That has a budget too, and after it each order is cut the likeliest way, with no `warning`. With 800 loins, 800 shoulders, and 800 orders each for roasts and for chops, it roasts loins that the chops need, and leaves 608 orders short that could all be filled. With 200 of each it fills them all. A larger budget would be slower, and a warning would be on most large plans.
-
-**Should a step pool several lots?** Each takes from one. So if a haggis takes 2.5 kg of trimmings, three tubs of 2 kg make none, and nor do two racks in separate lots make a crown. The order shows as short until a cutter pools them in a job.
-
-**Should a plan cut the rest of a piece again?** If a pattern takes four steaks off a loin and leaves a loin, an order for eight is four short while the rest is surplus. The next plan cuts it, once the first job is recorded. Allowing it would need a limit on how often.
+None.
 
 ## Rules that must always hold
 1. A piece of meat is never planned for two conflicting cutting patterns, or for a pattern and a customer.
@@ -27,6 +14,9 @@ In a small shop, most slips need patterns that go round in a circle. Refusing th
 8. No plan uses fresher meat and leaves unsold older meat of the same cut, if that was ready, in date, and would have done instead.
 9. No more than a fifth of a lot is ever newly put down to drying.
 10. Only an owner can list accounts, and no list gives away a token.
+11. A plan that stopped looking ahead never shows an order as short without a warning.
+
+The owner accepts that rules 6 and 8 can slip at the search's limits, which README.md lists.
 
 ## Other rules
 - An account is never removed, and stays in the list after its token is replaced.
@@ -49,6 +39,7 @@ In a small shop, most slips need patterns that go round in a circle. Refusing th
 - An order can't be placed for a day that has passed. One that becomes overdue is planned for today.
 - Filling an order closes it, whatever quantity was handed over. For the rest of a part order, place a new one.
 - When meat is short, it goes to the order that's due first, and then to the one that was placed first, even if that only part fills it. That includes meat which comes free as the plan is revised.
+- The cutting list is in order of day, and a step comes after any that makes its input.
 - Each step is planned for the day that its order is due, and takes from one lot. If that order does without it in the end, it passes to another that uses it. It stays as it is if moving it to a later day would leave an order shorter.
 - Of the meat of one cut that a plan has anyway, in the cooler, from jobs or left by its steps, the earliest use-by date goes first, whether to be handed over or cut. On the same date, a lot in the cooler goes first.
 - What a step leaves over is ready for every order of that day, even one that was placed earlier.
@@ -58,4 +49,5 @@ In a small shop, most slips need patterns that go round in a circle. Refusing th
 - Carcasses and cuts are counted, and each piece has one use. Trimmings, bone and ground meat are loose, so one tub may be shared by weight.
 - A plan uses finished cuts, then meat that's already broken, and then whole carcasses, though with several orders it can miss a way to keep one whole. It reports what's still short, and doesn't propose what to buy.
 - Filling orders comes before avoiding surplus, so an order for bones can break a carcass.
+- Looking ahead has only run out of budget if it left a choice untried. Sparing has run out of rounds if its last round still changed something, or if a move that late rounds leave out would have. The warning is about the plan that's shown, and not a draft that lost to it.
 - A plan reserves nothing, and a piece is only committed when a cutter weighs it into a job. Staff may cut or sell any meat that's in date, and the next plan allows for it.

@@ -66,14 +66,18 @@ A plan has four lists. Each item of meat in them is `from` a `lot` in the cooler
 
 The planner tries to fill orders, earliest first, then to break the least weight of whole carcasses, and then to make the least meat that nobody asked for. Of the meat that it has anyway, the oldest goes first, and an order by weight gets no piece that it can do without. Last, it leaves whole each piece whose orders can be served from what's unsold (NOTES.md has the rules), and gives what has come free to the earliest short order. It looks ahead at each choice until a budget is spent, which can take a few hundred orders, and doesn't promise the best possible plan. A plan for 2,000 varied orders took 0.2 s, and one for 20,000 took under 3 s. It can be far slower where hundreds of carcasses are one lot: one such plan for 2,400 orders took 19 s.
 
-If the planner's search fails, or hasn't ended after 20 s, that's logged, and the plan has a `warning`. It's then a first draft, made with no looking ahead and no second thoughts, so it may waste meat or leave orders short.
+A plan has a `warning`, which says what happened, in three cases. One that reaches no limit has none, even if orders are short.
+
+- Looking ahead ran out of budget, and some order is short. There may be a way to fill it, so check before turning the customer away.
+- Sparing ran out of rounds or budget before it had finished. The plan may cut meat needlessly, or leave orders short.
+- The search failed, or hadn't ended after 20 s, which is also logged. The plan is then a first draft, made with no looking ahead and no second thoughts, so it may waste meat or leave orders short.
 
 ## What's proved, and what's tested
 
 ### Proved, for every input
 
 - In a plan's books, each gram and each piece is left over or has exactly one use, so no two steps get the same carcass or joint. The meat is the shop's own, or is made by a step. A lot's pieces are counted as weighing the same, to the gram. Meat is only used once it's ready and while it's in date, and is only cut by a pattern that the shop has for its cut. An order only gets its own cut. (src/plan.stet)
-- The plan that's shown says the same. It lists each gram and piece once: to be cut, handed over, sold or written off. It has every order that it was given, and each is `short` by just what its listed meat leaves. The surplus is all in date, and nothing in `expired` is. (src/report.stet)
+- The plan that's shown says the same. It lists each gram and piece once: to be cut, handed over, sold or written off. It has every order that it was given, and each is `short` by just what its listed meat leaves. The surplus is all in date, and nothing in `expired` is. If the search reports that sparing stopped early, or that looking ahead did and an order is short, it has a warning. That the search reports those rightly is only tested. (src/report.stet)
 - A job's weights are accepted just when its outputs and loss add up to its inputs. Each step of a plan adds up too. (src/cutting.stet, src/plan.stet, src/report.stet)
 - Nothing that a job or a step makes is dated later than any of its sources. (the same)
 - Taking meat from a lot works just when it's there, and adds no drying that would take the lot's total over a fifth. What's taken, what's left and what has dried add up to what there was. Looking up a lot's earlier drying is only tested. (src/meat.stet)
@@ -88,7 +92,8 @@ The proofs stop at the handlers and SQL that feed those functions and save their
 
 ### Only tested
 
-- On drawn shops: that no order is short while its cut is unsold, while unsold meat could be cut for it, or while a later order has meat that it could use. Also using the cooler and older meat first, sparing pieces, giving no order a piece that it can do without, listing the steps by day with each after the one that makes its input, and that revising ends soon. A step takes from one lot, and meat isn't cut twice as the same cut, so an order can still be short of meat that a cutter could make (NOTES.md).
+- On drawn shops: that no order is short while its cut is unsold, while unsold meat could be cut for it, or while a later order has meat that it could use. Also using the cooler and older meat first, sparing pieces, giving no order a piece that it can do without, listing the steps by day with each after the one that makes its input, and that revising ends soon.
+- On drawn budgets and wholesale shops: that a plan with a short order and no warning is the one that looking ahead to the end gives, and that one with no warning can't be spared further.
 - On drawn lamb shops, with one order at a time: that broken meat goes before a whole carcass, and that no more lambs are broken than it takes.
 - On drawn patterns: that no step promises pieces which its meat can't make, or takes a piece that only makes the counted cut that it's for heavier. On drawn requests: that each account has one token that works, that only owners list accounts and see no token there, and that no route lets a lot dry by over a fifth.
 - By examples: learning yields, that `keeps_days` count from the day a job started, which plan is chosen, falling back on a first draft, that meat in date can be cut and sold, roles, retries and simultaneous requests.
@@ -96,10 +101,23 @@ The proofs stop at the handlers and SQL that feed those functions and save their
 
 ### Where the search falls short
 
-It's limited by counts, so it can miss a piece to spare, leave older meat unsold, or leave an order short that could have had more (rules 6 and 8 in NOTES.md, which lists the limits). The limits are on the rounds of revising and of sparing, on the work that sparing does, on the ways to share out lots, and on the ways to make a cut.
+An order can be short of meat that a cutter could make, with no warning:
 
-- None of that happened in 600,000 drawn lamb shops of about ten orders or fewer.
+- A step takes from one lot. So if a haggis takes 2.5 kg of trimmings, three tubs of 2 kg make none, and nor do two racks in separate lots make a crown, until a cutter pools them in a job.
+- The rest of a piece isn't cut again in the same plan. If a pattern takes four steaks off a loin and leaves a loin, an order for eight is four short until the first job is recorded.
+
+The search is also limited by counts, so it can miss a piece to spare, leave older meat unsold, or leave an order short that could have had more (rules 6 and 8 in NOTES.md). Of these limits, only the first two give a warning:
+
+- Looking ahead has a fixed budget, and after it each order is cut the likeliest way.
+- Sparing stops after 24 rounds, or once it has spent a budget of steps and of work that grows with the plan. After 4 rounds it no longer cuts more of one thing to spare another, and after 16 it no longer moves steps to older meat.
+- After 20 rounds of revising, a step that cuts is only redone if it then leaves its lot alone.
+- To spare a piece, it tries 100 ways to share out what's unsold, from 8 lots at each pick.
+- To find a way from a lot to a short order's cut, it follows up to 2,000 amounts of meat through the patterns.
+
+How often that matters:
+
+- Rules 6 and 8 slipped in none of 600,000 drawn lamb shops of about ten orders or fewer.
 - Large shops can run out of rounds, where sparing one piece frees the next. Of 90,000 lamb shops with 130 times the quantities, 69 broke lambs that more rounds would have kept whole, in some cases hundreds of kilos.
-- It happens in a few shops with arbitrary patterns, as where those go round in a circle and loins can be made from roasts. A few such shops take seconds, and could reach the time limit.
+- They slip in a few shops with arbitrary patterns, as where those go round in a circle and loins can be made from roasts. A few such shops take seconds, and could reach the time limit.
 
 Apart from those limits, 13 of those 600,000 small shops broke a lamb though they could have filled every order with none.

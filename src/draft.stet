@@ -25,6 +25,9 @@ pub type Draft {
 
   // The index of the order that's being served.
   current: Size = 0,
+
+  // Whether sparing has been done, and came to its end within its limits.
+  pub readonly is_spared: Bool = false,
 }
 
 pub fn Draft.new(supplies: [Lot]) -> Draft { Draft { sheet: Worksheet.new(supplies) } }
@@ -66,7 +69,7 @@ pub fn Draft.serve_rest(edit self, demand: Demand) {
 // Only once every order has had its turn is it known what meat is left to spare a piece with.
 pub fn Draft.finish(edit self, demand: Demand) {
   @serve_rest(demand)
-  sparing.spare_pieces(edit @sheet, demand)
+  @is_spared = sparing.spare_pieces(edit @sheet, demand)
   revising.pass_on_steps(edit @sheet)
 }
 

@@ -814,6 +814,22 @@ test "two loins that make one roast aren't promised as two" {
   })
 }
 
+const hundreds_of_orders: Sql = """
+  insert into customer_order (customer, cut_id, quantity, unit, due, status)
+  select 'Mrs Dee', cut_id, quantity, 'pieces', due::date, 'open'
+  from (values (4, 1, '2027-03-01'), (3, 8, '2027-03-02')) as each (cut_id, quantity, due),
+    generate_series(1, 800)
+  """
+
+test "a plan too large to look ahead through warns of its short orders" {
+  set_time_limit(120s)
+  test_db.run(main, database.Migrations.steps, inserts: [shop_cuts, hundreds_of_orders], () => {
+    _ = (add_chops(), add_roast(), stock(loin, 1_600_000, 800), stock(lamb, 2_000_000, 200))
+    _ = created(add_pattern("roast lamb", line(lamb, 10_000, 1), [line(roast, 3000, 2)]))
+    expect plan().text_at("warning").starts_with("Looking ahead ran out of budget")
+  })
+}
+
 test "overdue orders are planned for today, oldest first, and closed ones not at all" {
   with_shop(() => {
     _ = stock(trim, 500)

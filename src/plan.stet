@@ -40,6 +40,9 @@ pub data Shop {
   orders: List<Order>,
 }
 
+// The parts of the search for a plan that stopped at a limit with work still to do.
+pub data Unfinished { looking_ahead: Bool = false, sparing: Bool = false }
+
 // `left` says how much of each lot has no use yet, and `given` how much each order gets.
 pub type Plan {
   pub readonly shop: Shop,
@@ -48,6 +51,7 @@ pub type Plan {
   pub readonly steps: List<Step> = [],
   pub readonly cut_count: Size = 0,
   given: List<Int>,
+  pub unfinished: Unfinished = Unfinished {},
 }
   claim @left.size == @lots.size
   claim every step in @steps { step.lot < @lots.size and step.amount.grams > 0 }

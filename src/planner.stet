@@ -6,25 +6,29 @@ import ./chains { Chain }
 import ./draft { Choice, Demand, Draft }
 import ./meat { Amount }
 import ./picking { Picker }
-import ./plan { Lot, Order, Plan, Shop, Step }
+import ./plan { Lot, Order, Plan, Shop, Step, Unfinished }
 import ./worksheet { Worksheet }
 import ./yields { Pattern }
 
 // The search is limited by a count and not by the clock, so the same shop always gets the same
-// plan. Once that's spent, the remaining orders are planned in the likeliest way.
+// plan. Once that's spent, the remaining orders are planned in the likeliest way, and the plan says
+// so.
 const usual_effort = 50_000_000
+
+// It has only run out once a choice has gone untried.
+data Budget { left: Int, has_run_out: Bool = false }
 
 pub fn propose(shop: Shop, effort: Int = usual_effort) -> Plan {
   require shop.orders.map(order => order.day).is_sorted()
   claim identical(result.shop, shop)
 
   demand = demand_of(shop)
-  var draft = Draft.new(shop.supplies), effort_left = effort
+  var draft = Draft.new(shop.supplies), budget = Budget { left: effort }
   var plain: Draft? = none  // The draft as it was before its first unlikely choice.
   while draft.advance(demand) is some(likeliest) {
-    choices = if effort_left > 0 { draft.choices(demand) } else { List<Choice>() }
+    choices = if budget.has_run_out { List<Choice>() } else { draft.choices(demand) }
     best = if choices.size > 1 {
-      best_of(choices, draft, demand, shop, edit effort_left)
+      best_of(choices, draft, demand, shop, edit budget)
     } else {
       likeliest
     }
@@ -40,7 +44,9 @@ pub fn propose(shop: Shop, effort: Int = usual_effort) -> Plan {
     if cost_of_draft(other, shop) < cost_of_draft(draft, shop) { draft = other }
   }
 
-  draft.sheet.to_plan(shop)
+  var plan = draft.sheet.to_plan(shop)
+  plan.unfinished = Unfinished { looking_ahead: budget.has_run_out, sparing: not draft.is_spared }
+  plan
 }
 
 // Serves each order in the likeliest way, with no looking ahead, revising or sparing. It's for when
@@ -63,17 +69,20 @@ fn best_of(
   draft: Draft,
   demand: Demand,
   shop: Shop,
-  edit effort_left: Int,
+  edit budget: Budget,
 ) -> Choice {
   var best = choices[0], least: Cost? = none
   for choice in choices {
-    if effort_left <= 0 { break }
+    if budget.left <= 0 {
+      budget.has_run_out = true
+      break
+    }
 
     var trial = copy draft
     trial.follow(demand, choice)
     trial.serve_rest(demand)
     sheet = trial.sheet
-    effort_left -= sheet.looks
+    budget.left -= sheet.looks
       - draft.sheet.looks
       + sheet.lots.size
       + demand.orders.size

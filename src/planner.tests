@@ -1430,6 +1430,11 @@ test "a plan says that sparing ran out of rounds, even if it fills every order" 
   expect plan.fills_everything() and plan.warning().starts_with("Sparing ran out of rounds")
 }
 
+test "a plan that reaches both limits names both" {
+  warning = propose(wholesale(260_000, 130), effort: 0).warning()
+  expect warning.starts_with("Looking ahead ran out") and warning.contains("Sparing ran out")
+}
+
 test "a plan is only without a warning if sparing it over again would change nothing" (seed: u32) {
   var rng = random.new(seed)
   for _ in 0..10 {
@@ -1530,7 +1535,8 @@ test "sparing stops when a circle of patterns keeps splitting its steps" {
     order(7, chop, 2, :pieces, day: 5),
   ]
 
-  expect looks_to_finish(shop_with(stock, orders, usual_patterns + circle)) <= 5_000_000
+  shop = shop_with(stock, orders, usual_patterns + circle)
+  expect looks_to_finish(shop) <= 5_000_000 and propose(shop, 0).warning().contains("Sparing")
 }
 
 // This took 172 million looks.
@@ -1570,5 +1576,6 @@ test "sparing stops when a circle of patterns leaves it thousands of steps to se
     order(3, lamb, 3, :grams, day: 4),
   ]
 
-  expect looks_to_finish(shop_with(stock, orders, usual_patterns + circle)) <= usual_effort
+  shop = shop_with(stock, orders, usual_patterns + circle)
+  expect looks_to_finish(shop) <= usual_effort and propose(shop, 0).warning().contains("Sparing")
 }

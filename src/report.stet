@@ -74,16 +74,37 @@ pub fn write(plan: Plan, names: Names) -> Report {
   claim every item in result.surplus { is_true(item, plan) and item.use_by >= result.date }
   claim every item in result.expired { is_true(item, plan) and item.use_by < result.date }
 
+  // No order is shown as short without a warning, if looking ahead might have filled it.
+  claim (result.warning is not none)
+    == (plan.unfinished.sparing
+      or (plan.unfinished.looking_ahead and any supplied in result.orders { supplied.short > 0 }))
+
   today = plan.shop.today
   (surplus, expired) = by_date(unsold(plan, names), today)
+  supplied = orders(plan, names)
+  may_be_filled = plan.unfinished.looking_ahead and supplied.any(order => order.short > 0)
 
   Report {
     date: today,
+    warning: warning(may_be_filled, plan.unfinished.sparing),
     cutting_list: cutting_list(plan, names),
-    orders: orders(plan, names),
+    orders: supplied,
     surplus,
     expired,
   }
+}
+
+const stopped_looking_ahead: Str =
+  "Looking ahead ran out of budget, so there may be a way to fill orders that are shown as short."
+
+const stopped_sparing: Str =
+  "Sparing ran out of rounds or budget, so the plan may cut meat needlessly or leave orders short."
+
+table warning(may_be_filled: Bool, may_be_spared: Bool) -> Text? {
+  false | false => none
+  true  | false => stopped_looking_ahead
+  false | true  => stopped_sparing
+  true  | true  => "{stopped_looking_ahead} {stopped_sparing}"
 }
 
 // ## What the claims mean

@@ -15,6 +15,10 @@ pub fn settle(edit sheet: Worksheet, first_basket: Size) {
   while revise(edit sheet, first_basket, may_shave: round < max_free_rounds) { round += 1 }
 }
 
+pub fn is_settled(edit sheet: Worksheet) -> Bool {
+  not sheet.would_work(trial => revise(edit trial, 0, may_shave: false))
+}
+
 // Returns whether anything changed.
 fn revise(edit sheet: Worksheet, first_basket: Size, may_shave: Bool) -> Bool {
   var has_changed = false

@@ -33,13 +33,14 @@ fn Budget.is_spent(self, sheet: Worksheet) -> Bool {
   sheet.entries.size > @entries or sheet.looks > @looks
 }
 
-// Spares what it can in a draft that's settled.
-pub fn spare_pieces(edit sheet: Worksheet, demand: Demand) {
+// Spares what it can in a draft that's settled. Returns whether it finished within its limits.
+pub fn spare_pieces(edit sheet: Worksheet, demand: Demand) -> Bool {
   budget = Budget.new(sheet)
   for round in 0..max_rounds {
-    var has_changed = false
+    var has_changed = false, has_skipped = false
     for at in sheet.standing_from(0) {
-      if budget.is_spent(sheet) { break }
+      has_skipped = budget.is_spent(sheet)
+      if has_skipped { break }
       if cut_less(edit sheet, at, demand, may_cut_more: round < max_free_rounds)
           or recut_if_padded(edit sheet, at) {
         has_changed = true
@@ -47,9 +48,32 @@ pub fn spare_pieces(edit sheet: Worksheet, demand: Demand) {
     }
 
     if shortfalls.make_up(edit sheet, demand.chains, demand.patterns) { has_changed = true }
-    if not has_changed or budget.is_spent(sheet) { return }
+    if not has_changed {
+      return not has_skipped and not is_held_back(edit sheet, demand, round, budget)
+    }
+
+    if budget.is_spent(sheet) { return false }
     if round < max_settled_rounds { revising.settle(edit sheet, 0) }
   }
+
+  false
+}
+
+// A late round may only change nothing because it has fewer moves. This tries the others, and keeps
+// none of them.
+fn is_held_back(edit sheet: Worksheet, demand: Demand, round: Int, budget: Budget) -> Bool {
+  if round < max_free_rounds { return false }
+  if round > max_settled_rounds and not revising.is_settled(edit sheet) { return true }
+
+  for at in sheet.standing_from(0) {
+    if sheet.entries[at].pattern is none { continue }
+    if budget.is_spent(sheet)
+        or sheet.would_work(trial => do_without(edit trial, at, 1, demand, may_cut_more: true)) {
+      return true
+    }
+  }
+
+  false
 }
 
 // Has a step cut only as much as it must, and returns whether that's less than it did.

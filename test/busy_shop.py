@@ -8,6 +8,9 @@ import collections, datetime, http.client, json, os, random, subprocess, sys, ti
 TOKEN = "the owner's token for this script"
 PORT = int(os.environ["PORT"])
 TODAY = datetime.datetime.now(datetime.timezone.utc).date()
+STOPPED_LOOKING_AHEAD = (
+    "Looking ahead ran out of budget, so there may be a way to fill orders that are shown as short."
+)
 rng = random.Random(1)
 cuts = {}
 patterns = {}  # By id, each with its estimate and then its finished jobs as `samples`.
@@ -152,9 +155,10 @@ def count(item):
     return item["pieces"] or item["grams"]
 
 
-def audit(plan):
+def audit(plan, may_stop_looking=False):
     """Every gram and piece that's in the cooler or is made has to have exactly one use."""
-    assert "warning" not in plan, plan["warning"]
+    if "warning" in plan:
+        assert may_stop_looking and plan["warning"] == STOPPED_LOOKING_AHEAD, plan["warning"]
     made = [
         {**lot, "from": {"lot": lot["id"]}, "grams": lot["left_grams"], "pieces": lot["left_pieces"]}
         for lot in all_lots()
@@ -345,7 +349,8 @@ try:
     orders = int(sys.argv[1]) if len(sys.argv) > 1 else 2000
     add_business(orders, carcass_count=orders // 100)
     start_jobs(orders // 20)
-    assert audit(timed(f"plan {orders} orders with too few carcasses", "GET", "/plan")) > orders // 20
+    plan = timed(f"plan {orders} orders with too few carcasses", "GET", "/plan")
+    assert audit(plan, may_stop_looking=orders > 2000) > orders // 20
 
     add_business(0, carcass_count=orders // 5)
     audit(timed(f"plan {orders} orders", "GET", "/plan"))
