@@ -648,6 +648,24 @@ test "a loin that comes free is roasted for a short order, and not handed to the
   expect plan.shortfalls() == [0, 0, 0, 0, 1320]
 }
 
+test "racks that a later order was handed in two parts make a crown for an earlier one" {
+  tying = pattern(1, some_of(rack, 3000, 3), [
+    some_of(crown, 2100, 1),
+    some_of(trim, 300),
+    some_of(chop, 420, 2),
+  ])
+
+  stock = [in_cooler(1, some_of(rack, 4530, 6), 1), in_cooler(2, some_of(rack, 4722, 6), 2)]
+  orders = [
+    order(1, trim, 454, :grams),
+    order(2, rack, 1606, :grams),
+    order(3, crown, 4195, :grams, day: 2),
+    order(4, rack, 1832, :grams, day: 2),
+  ]
+
+  expect propose(shop_with(stock, orders, [tying])).shortfalls() == [0, 0, 4195 - 1652, 1832]
+}
+
 // ## Any shop
 
 const all_cuts: List<Cut> = [lamb, loin, chop, roast, trim, bone, mince, shoulder]
