@@ -69,18 +69,34 @@ fn take_back(
     step = sheet.entries[at].step
     lot = sheet.lots[step.lot]
     if sheet.entries[at].is_struck or lot.ready_on > day { continue }
-    if finder.way_from(lot.meat.cut_id, step.amount.plus(sheet.left[step.lot])) is none { continue }
+
+    parts = parts_of(sheet, at)
+    var freed = sheet.left[step.lot]
+    for part in parts { freed = freed.plus(sheet.entries[part].step.amount) }
+    if finder.way_from(lot.meat.cut_id, freed) is none { continue }
 
     // An earlier order may have been given some of what it makes since `takers` was listed.
     if first_served(sheet, at) <= picker.basket { continue }
 
     short = sheet.baskets[picker.basket].short()
     _ = sheet.attempt(trial => {
-      for each in reverse trial.with_dependents(at) { trial.strike(each) }
+      for each in reverse parts.flat_map(part => trial.with_dependents(part)) { trial.strike(each) }
       serve(edit trial, picker, known, edit finder)
       trial.baskets[picker.basket].short() < short
     })
   }
+}
+
+// An entry, with any others that hand the same lot to the same order. It can take all of their meat
+// to make one piece.
+fn parts_of(sheet: Worksheet, at: Size) -> List<Size> {
+  step = sheet.entries[at].step
+  is_only_taker = step.amount.plus(sheet.left[step.lot]) == sheet.lots[step.lot].meat.amount
+  if step.purpose != :hand_over or is_only_taker { return [at] }
+  sheet.baskets[step.basket].entries.filter(each => {
+    other = sheet.entries[each]
+    not other.is_struck and other.step.purpose == :hand_over and other.step.lot == step.lot
+  })
 }
 
 fn takers_of(sheet: Worksheet) -> Takers {
