@@ -1499,11 +1499,13 @@ test "revising a lamb shop's plan ends soon, whatever its meat weighs" (seed: u3
   }
 }
 
-// A plan of hundreds of steps gets longer, since sparing each may search what all of the others
-// leave over.
+// A draft of hundreds of steps, counting those that revising struck out, gets longer, since sparing
+// each may search what all of the others leave over.
 test "revising any shop's plan takes no longer than looking ahead may" (any_shop: AnyShop) {
   shop = any_shop.shop()
-  steps = first_draft(shop).steps.size
+  var draft = Draft.new(shop.supplies)
+  draft.serve_rest(demand_of(shop))
+  steps = draft.sheet.entries.size
   expect looks_to_finish(shop) <= usual_effort + if steps > 500 { 25 * steps * steps } else { 0 }
 }
 
