@@ -80,7 +80,7 @@ A plan has a `warning`, which says what happened, in three cases. One that reach
 - The plan that's shown says the same. It lists each gram and piece once: to be cut, handed over, sold or written off. It has every order that it was given, and each is `short` by just what its listed meat leaves. The surplus is all in date, and nothing in `expired` is. If the search reports that sparing stopped early, or that looking ahead did and an order is short, it has a warning. That the search reports those rightly is only tested. (src/report.stet)
 - A job's weights are accepted just when its outputs and loss add up to its inputs. Each step of a plan adds up too. (src/cutting.stet, src/plan.stet, src/report.stet)
 - Nothing that a job or a step makes is dated later than any of its sources. (the same)
-- Taking meat from a lot works just when it's there, and adds no drying that would take the lot's total over a fifth. What's taken, what's left and what has dried add up to what there was. Looking up a lot's earlier drying is only tested. (src/meat.stet)
+- Taking meat from a lot works just when it's there and any new drying keeps the lot's total within a fifth. What's taken, what's left and what has dried add up to what there was. Looking up a lot's earlier drying is only tested. (src/meat.stet)
 - No route takes meat from a lot that's past its date, except as a write-off. That goes by the lot as it was read in the same transaction. (src/main.stet)
 
 The proofs stop at the handlers and SQL that feed those functions and save their answers, at reading the shop's date, and at the purpose that each route gives for taking meat. For a plan, they don't cover which cuts and how many pieces a step is expected to give, the order of the steps or of the surplus, the names or the JSON. Those are tested. They also don't say that a plan is made, or that it fills any order.
@@ -106,6 +106,8 @@ An order can be short of meat that a cutter could make, with no warning:
 - A step takes from one lot. So if a haggis takes 2.5 kg of trimmings, three tubs of 2 kg make none, and nor do two racks in separate lots make a crown, until a cutter pools them in a job.
 - The rest of a piece isn't cut again in the same plan. If a pattern takes four steaks off a loin and leaves a loin, an order for eight is four short until the first job is recorded.
 
+Where two racks make a crown, a step that's cut for crowns takes no third. But one that's cut for another order's trimmings may, and its one heavy crown can then be promised. It's sparing that takes the third rack out again if the trimmings are found elsewhere, so a first draft, or a plan whose sparing ran out, can miss that.
+
 The search is also limited by counts, so it can miss a piece to spare, leave older meat unsold, or leave an order short that could have had more (rules 6 and 8 in NOTES.md). Of these limits, only the first two give a warning:
 
 - Looking ahead has a fixed budget, and after it each order is cut the likeliest way.
@@ -117,7 +119,7 @@ The search is also limited by counts, so it can miss a piece to spare, leave old
 How often that matters:
 
 - Rules 6 and 8 slipped in none of 600,000 drawn lamb shops of about ten orders or fewer.
-- Large shops can run out of rounds, where sparing one piece frees the next. Of 90,000 lamb shops with 130 times the quantities, 69 broke lambs that more rounds would have kept whole, in some cases hundreds of kilos.
+- Large shops can run out of rounds, where sparing one piece frees the next. Of 90,000 lamb shops with 130 times the quantities, 69 broke lambs that more rounds would have kept whole, in some cases hundreds of kilos. A plan warns of that.
 - They slip in a few shops with arbitrary patterns, as where those go round in a circle and loins can be made from roasts. A few such shops take seconds, and could reach the time limit.
 
 Apart from those limits, 13 of those 600,000 small shops broke a lamb though they could have filled every order with none.
