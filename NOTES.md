@@ -1,7 +1,7 @@
 # Notes
 
 ## Open questions about the spec
-None.
+- Should an old scrap be pooled when a fresher lot would make the piece alone? The plan does pool it, for the sake of rule 8: with 100 g of old mince and 1,000 g of fresh, a burger takes the 100 g and 50 g of the fresh. So "wouldn't make apart" is read as being about the amounts that the step takes, and not the whole of their lots.
 
 ## Rules that must always hold
 1. A piece of meat is never planned for two conflicting cutting patterns, or for a pattern and a customer.
@@ -9,12 +9,14 @@ None.
 3. Cutting or grinding never gives meat a later use-by date than its earliest-dated source.
 4. No meat leaves the cooler twice, and none goes missing from the books.
 5. Meat that's past its use-by date is never cut, sold or promised to a customer.
-6. No order is left short while the plan has its cut to spare, and no piece is cut that spare meat would have saved.
+6. No order is left short while the plan has its cut to spare, and no piece is cut that spare meat would have saved. Unsold meat that would serve if pooled is meat to spare, also where it must be ground first.
 7. No order is given a piece that it can do without.
 8. No plan uses fresher meat and leaves unsold older meat of the same cut, if that was ready, in date, and would have done instead.
 9. No more than a fifth of a lot is ever newly put down to drying.
 10. Only an owner can list accounts, and no list gives away a token.
 11. A plan that stopped looking ahead never shows an order as short without a warning.
+12. Pooled meat is used once, adds up, and never outlasts its earliest source.
+13. The sheet can be worked as written. Each step is in just one batch, no batch needs meat that isn't made yet, and none shortens a date that the plan shows.
 
 The owner accepts that rules 6 and 8 can slip at the search's limits, which README.md lists.
 
@@ -40,7 +42,11 @@ The owner accepts that rules 6 and 8 can slip at the search's limits, which READ
 - Filling an order closes it, whatever quantity was handed over. For the rest of a part order, place a new one.
 - When meat is short, it goes to the order that's due first, and then to the one that was placed first, even if that only part fills it. That includes meat which comes free as the plan is revised.
 - The cutting list is in order of day, and a step comes after any that makes its input.
-- Each step is planned for the day that its order is due, and takes from one lot. If that order does without it in the end, it passes to another that uses it. It stays as it is if moving it to a later day would leave an order shorter.
+- Each step is planned for the day that its order is due. If that order does without it in the end, it passes to another that uses it. It stays as it is if moving it to a later day would leave an order shorter.
+- A step pools lots only to make a counted piece that its inputs wouldn't make apart, so tubs of trimmings are ground apart and their mince is pooled. It takes the oldest first, no more than it needs, and at most 200 lots and ten tonnes.
+- Steps of one day and pattern share a batch if the pattern would give each of its cuts the same use-by date from any of them, even a cut that a step is too small to give. They fill it in order, up to a job's limits, and all that comes from one earlier batch counts as one lot.
+- Where patterns go round in a circle, a step starts another batch only if joining one would leave that batch waiting for itself.
+- While the shop hasn't changed, all of a sheet's `job`s can be started, in any order.
 - Of the meat of one cut that a plan has anyway, in the cooler, from jobs or left by its steps, the earliest use-by date goes first, whether to be handed over or cut. On the same date, a lot in the cooler goes first.
 - What a step leaves over is ready for every order of that day, even one that was placed earlier.
 - Nothing is cut just to get meat with an earlier date. A plan doesn't make more of a cut while what it has will do.
@@ -50,4 +56,4 @@ The owner accepts that rules 6 and 8 can slip at the search's limits, which READ
 - A plan uses finished cuts, then meat that's already broken, and then whole carcasses, though with several orders it can miss a way to keep one whole. It reports what's still short, and doesn't propose what to buy.
 - Filling orders comes before avoiding surplus, so an order for bones can break a carcass.
 - Looking ahead has only run out of budget if it left a choice untried. Sparing has run out of rounds if its last round still changed something, or if a move that late rounds leave out would have. The warning is about the plan that's shown, and not a draft that lost to it.
-- A plan reserves nothing, and a piece is only committed when a cutter weighs it into a job. Staff may cut or sell any meat that's in date, and the next plan allows for it.
+- A plan or a sheet reserves nothing, and a piece is only committed when a cutter weighs it into a job. Staff may cut or sell any meat that's in date, and the next plan allows for it.
