@@ -87,7 +87,7 @@ table stored_as(purpose: Purpose) -> Str {
 }
 
 pub data Taking is Json { lot_id: Int, grams: Grams, pieces: Pieces = 0 }
-pub type Takings = List<Taking> where 1 <= it.size <= 200
+pub type Takings = List<Taking> where 1 <= it.size <= meat.max_lots
 
 pub fn total(takings: Takings) -> Amount {
   amounts = takings.map(taking => cuts.amount(taking.grams, taking.pieces))

@@ -724,12 +724,12 @@ test "the plan has a cutting list, each order's meat, and the surplus by date" {
 
     report = hire("ann", "cutter").get("/plan")
     expect report.int_at("cutting_list.size") == 2 and not report.contains("warning")
-    expect report.int_at("cutting_list.0.input.from.lot") == carcass
+    expect report.int_at("cutting_list.0.inputs.0.from.lot") == carcass
     expect report.int_at("cutting_list.0.outputs.size") == 2
     expect report.text_at("cutting_list.1.pattern") == "chops"
     expect report.text_at("cutting_list.1.cut_on") == "2027-03-02"
-    expect report.json_at("cutting_list.1.input")
-      == `{"from":{"step":1},"cut_id":2,"cut":"loin","grams":2000,"pieces":1,"use_by":"2027-03-10"}`
+    expect report.json_at("cutting_list.1.inputs")
+      == `[{"from":{"step":1},"cut_id":2,"cut":"loin","grams":2000,"pieces":1,"use_by":"2027-03-10"}]`
 
     expect report.int_at("orders.0.meat.0.from.lot") == tray
       and report.int_at("orders.0.short") == 0
@@ -794,10 +794,10 @@ test "a plan cuts more once real yields turn out lower" {
     chops = add_chops()
     _ = stock(loin, 4000, 2)
     _ = created(order(chop, 1600, "grams"))
-    expect plan().int_at("cutting_list.0.input.pieces") == 1
+    expect plan().int_at("cutting_list.0.inputs.0.pieces") == 1
 
     chop_a_loin(chops, [line(chop, 200, 1), line(trim, 1700)])
-    expect plan().int_at("cutting_list.0.input.pieces") == 2
+    expect plan().int_at("cutting_list.0.inputs.0.pieces") == 2
   })
 }
 
@@ -809,7 +809,7 @@ test "two loins that make one roast aren't promised as two" {
 
     report = plan()
     expect report.int_at("cutting_list.size") == 1
-    expect report.int_at("cutting_list.0.input.pieces") == 2
+    expect report.int_at("cutting_list.0.inputs.0.pieces") == 2
     expect report.int_at("orders.0.short") == 0 and report.int_at("orders.1.short") == 1
   })
 }

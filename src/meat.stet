@@ -20,7 +20,9 @@ pub type Days = Int where 0 <= it <= 3650
 pub data Cut { id: Int, kind: Kind, keeps_days: Days? = none }
 pub Cut is Row
 
+// The most that a job can take, and so a step of a plan or a batch too.
 pub const max_grams = 10_000_000  // ten tonnes
+pub const max_lots = 200
 
 pub type Grams = Int where 0 <= it <= max_grams
 pub type Pieces = Int where 0 <= it <= max_grams
@@ -95,6 +97,10 @@ pub fn Amount.plus(self, more: Amount) -> Amount {
 
 pub fn Amount.minus(self, part: Amount) -> Amount {
   Amount { grams: @grams - part.grams, pieces: @pieces - part.pieces }
+}
+
+pub fn total(amounts: [Amount]) -> Amount {
+  Amount { grams: amounts.sum(each => each.grams), pieces: amounts.sum(each => each.pieces) }
 }
 
 // Whether `part` is some of this, and leaves only whole pieces if this is counted.

@@ -1,7 +1,7 @@
 // Which meat an order takes from the shelves, whether to be handed over or to be cut.
 import ./chains { Chain, Stage }
 import ./meat { Amount, Quantity }
-import ./plan { Step }
+import ./plan { Draw, Step }
 import ./worksheet { Worksheet }
 
 // Fills the basket at this index up to `goal`, in its order's unit.
@@ -27,13 +27,13 @@ pub fn Picker.put_back_spare_pieces(self, edit sheet: Worksheet) {
   if @excess(sheet) <= 0 { return }
 
   var spare = sheet.baskets[@basket].entries.filter(at => @has_spare_piece(sheet, at))
-  spare.sort_by(at => sheet.turn_of(sheet.entries[at].step.lot))
+  spare.sort_by(at => sheet.turn_of(sheet.entries[at].step.lot()))
   for at in reverse spare {
     if not @has_spare_piece(sheet, at) { continue }
     step = sheet.entries[at].step
     kept = step.amount.minus(step.amount.pieces_within(@excess(sheet)))
     sheet.strike(at)
-    if not kept.is_empty() { sheet.hand_over(step.lot, kept, @basket) }
+    if not kept.is_empty() { sheet.hand_over(step.lot(), kept, @basket) }
   }
 }
 
@@ -72,7 +72,7 @@ pub fn Picker.serve_by_any(self, edit sheet: Worksheet, ways: [Chain]) {
 pub fn Picker.cut_through(self, edit sheet: Worksheet, stages: [Stage]) {
   var (at, amount) = @next(edit sheet, stages) else return
   for index, stage in stages {
-    made = sheet.cut(at, amount, @basket, stage.pattern)
+    made = sheet.cut([Draw { lot: at, amount }], @basket, stage.pattern)
     @serve(edit sheet)
 
     need = @need(sheet) else return
@@ -146,8 +146,8 @@ fn Picker.can_use(self, sheet: Worksheet, at: Size, stages: [Stage]) -> Bool {
 // that cuts may also give way to any meat that needs no cutting. Neither works the other way round,
 // so revising comes to an end.
 fn Redo.allows(self, sheet: Worksheet, at: Size, is_to_cut: Bool) -> Bool {
-  at == @step.lot
-    or sheet.turn_of(at) < sheet.turn_of(@step.lot)
+  at == @step.lot()
+    or sheet.turn_of(at) < sheet.turn_of(@step.lot())
     or (sheet.lots[at].origin is :step(maker) and maker >= @first_entry)
     or (@step.purpose != :hand_over and not is_to_cut)
 }

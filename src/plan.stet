@@ -20,10 +20,26 @@ pub fn Lot.is_in_cooler(self) -> Bool { @origin is :lot(_) }
 pub data Order { id: Int, cut_id: Int, quantity: Quantity, unit: Unit, day: Date }
 pub Order is Row
 
-// Some of the lot at index `lot`, which is taken for an order on that order's day. `basket` is the
-// order's index in the shop.
-pub data Step { lot: Size, amount: Amount, basket: Size, order: Order, purpose: Purpose }
+// Some of the lot at index `lot`.
+pub data Draw { lot: Size, amount: Amount }
+pub type Draws = List<Draw> where 1 <= it.size <= meat.max_lots
+
+pub fn total(draws: [Draw]) -> Amount {
+  Amount {
+    grams: draws.sum(draw => draw.amount.grams),
+    pieces: draws.sum(draw => draw.amount.pieces),
+  }
+}
+
+// Meat that's taken for an order on that order's day. `inputs` go from the earliest date to the
+// latest, and `amount` is their total. `basket` is the order's index in the shop.
+pub data Step { inputs: Draws, amount: Amount, basket: Size, order: Order, purpose: Purpose }
 pub type Purpose = hand_over | cut(pattern_id: Int, loss_grams: Grams)
+
+pub fn Step.is_pooled(self) -> Bool { @inputs.size > 1 }
+
+// The lot that it takes from, or the freshest if it pools several.
+pub fn Step.lot(self) -> Size { @inputs[@inputs.size - 1].lot }
 
 // What it gives its order, in that order's unit.
 pub fn Step.given(self) -> Int {
@@ -54,7 +70,10 @@ pub type Plan {
   pub unfinished: Unfinished = Unfinished {},
 }
   claim @left.size == @lots.size
-  claim every step in @steps { step.lot < @lots.size and step.amount.grams > 0 }
+  claim every step in @steps {
+    every input in step.inputs { input.lot < @lots.size and input.amount.grams > 0 }
+  }
+
   claim every lot in @lots {
     if lot.origin is :step(at) { at < @cut_count }
   }
@@ -62,6 +81,13 @@ pub type Plan {
   // The steps that cut come first.
   claim @cut_count <= @steps.size
   claim every at, step in @steps { (step.purpose is :hand_over) == (at >= @cut_count) }
+
+  // A step takes the total of its inputs, and only one that cuts has more than one.
+  claim every step in @steps {
+    step.amount.grams == step.inputs.sum(input => input.amount.grams)
+      and step.amount.pieces == step.inputs.sum(input => input.amount.pieces)
+      and (step.purpose is not :hand_over or step.inputs.size == 1)
+  }
 
   // A plan starts with all of the shop's meat, and any more is made by its steps.
   claim every method { identical(@shop, old @shop) }
@@ -75,7 +101,9 @@ pub type Plan {
 
   // Meat is only cut by a pattern that the shop has for it.
   claim every step in @steps {
-    if step.purpose is :cut(id, _) { takes(@shop.patterns, id, @lots[step.lot].meat.cut_id) }
+    every input in step.inputs {
+      if step.purpose is :cut(id, _) { takes(@shop.patterns, id, @lots[input.lot].meat.cut_id) }
+    }
   }
 
   // Each gram and each piece is either left over or has exactly one use.
@@ -93,11 +121,16 @@ pub type Plan {
   }
 
   claim every step in @steps {
-    if @lots[step.lot].meat.amount.pieces > 0 { step.amount.pieces > 0 }
+    every input in step.inputs {
+      if @lots[input.lot].meat.amount.pieces > 0 { input.amount.pieces > 0 }
+    }
   }
 
   // A lot's pieces weigh the same, to the gram, whether they're drawn or left.
-  claim every step in @steps { weighs_its_share(step.amount, @lots[step.lot].meat.amount) }
+  claim every step in @steps {
+    every input in step.inputs { weighs_its_share(input.amount, @lots[input.lot].meat.amount) }
+  }
+
   claim every at, lot in @lots { weighs_its_share(@left[at], lot.meat.amount) }
 
   // What a step makes and loses adds up to what it cuts.
@@ -106,21 +139,26 @@ pub type Plan {
       == if step.purpose is :cut(_, loss) { step.amount.grams - loss } else { 0 }
   }
 
-  // Nothing outlasts its source, or is ready before it's cut.
+  // Nothing outlasts any of its sources, or is ready before it's cut.
   claim every lot in @lots {
     if lot.origin is :step(at) {
-      lot.meat.use_by <= @lots[@steps[at].lot].meat.use_by and lot.ready_on == @steps[at].order.day
+      lot.ready_on == @steps[at].order.day
+        and every input in @steps[at].inputs { lot.meat.use_by <= @lots[input.lot].meat.use_by }
     }
   }
 
   // Meat is only used once it exists, and while it's in date.
   claim every step in @steps {
-    @lots[step.lot].ready_on <= step.order.day <= @lots[step.lot].meat.use_by
+    every input in step.inputs {
+      @lots[input.lot].ready_on <= step.order.day <= @lots[input.lot].meat.use_by
+    }
   }
 
   // A customer gets the cut that they asked for.
   claim every step in @steps {
-    if step.purpose is :hand_over { @lots[step.lot].meat.cut_id == step.order.cut_id }
+    every input in step.inputs {
+      if step.purpose is :hand_over { @lots[input.lot].meat.cut_id == step.order.cut_id }
+    }
   }
 
 pub spec fn takes(patterns: [Pattern], pattern_id: Int, cut_id: Int) -> Bool {
@@ -136,11 +174,19 @@ spec fn weighs_its_share(part: Amount, lot: Amount) -> Bool {
 }
 
 pub spec fn grams_drawn(steps: [Step], lot: Int) -> Int {
-  steps.sum(step => if step.lot == lot { step.amount.grams } else { 0 })
+  steps.sum(step => grams_of(step.inputs, lot))
 }
 
 pub spec fn pieces_drawn(steps: [Step], lot: Int) -> Int {
-  steps.sum(step => if step.lot == lot { step.amount.pieces } else { 0 })
+  steps.sum(step => pieces_of(step.inputs, lot))
+}
+
+pub spec fn grams_of(draws: [Draw], lot: Int) -> Int {
+  draws.sum(draw => if draw.lot == lot { draw.amount.grams } else { 0 })
+}
+
+pub spec fn pieces_of(draws: [Draw], lot: Int) -> Int {
+  draws.sum(draw => if draw.lot == lot { draw.amount.pieces } else { 0 })
 }
 
 pub spec fn given_to(steps: [Step], basket: Int) -> Int {
@@ -152,10 +198,11 @@ pub spec fn grams_made(lots: [Lot], step: Int) -> Int {
 }
 
 // No two steps get the same carcass or joint, whether to cut it or to hand it over.
-pub proof fn a_piece_has_one_use(plan: Plan, first: Size, second: Size) {
+pub proof fn a_piece_has_one_use(plan: Plan, first: Size, second: Size, one: Draw, other: Draw) {
   require first < second < plan.steps.size
-  require plan.lots[plan.steps[first].lot].meat.amount.pieces == 1
-  claim plan.steps[first].lot != plan.steps[second].lot
+  require plan.steps[first].inputs.has(one) and plan.steps[second].inputs.has(other)
+  require plan.lots[one.lot].meat.amount.pieces == 1
+  claim one.lot != other.lot
 }
 
 pub fn Plan.new(shop: Shop) -> Plan {
@@ -195,24 +242,42 @@ pub fn Plan.hand_over(edit self, at: Size, amount: Amount, basket: Size) {
   require @offers(at, amount, @shop.orders[basket].day)
   require @lots[at].meat.cut_id == @shop.orders[basket].cut_id
 
-  step = Step { lot: at, amount, basket, order: @shop.orders[basket], purpose: :hand_over }
+  order = @shop.orders[basket]
+  step = Step { inputs: [Draw { lot: at, amount }], amount, basket, order, purpose: :hand_over }
   @left[at] = @left[at].minus(amount)
   @given[basket] += step.given()
   @steps.push(step)
 }
 
+// Whether these are all of one cut and on offer, with each lot listed once and the earliest first.
+fn Plan.offers_all(self, inputs: Draws, day: Date) -> Bool {
+  inputs.all(input => @offers(input.lot, input.amount, day))
+    and inputs.all(input => @lots[input.lot].meat.cut_id == @lots[inputs[0].lot].meat.cut_id)
+    and Set.of(inputs.map(input => input.lot)).size == inputs.size
+    and inputs.map(input => @lots[input.lot].meat.use_by).is_sorted()
+}
+
 // The lots that this is expected to make go at the end of `lots`.
-pub fn Plan.cut(edit self, at: Size, amount: Amount, basket: Size, pattern_id: Int) {
-  require @offers(at, amount, @shop.orders[basket].day) and @cut_count == @steps.size
+pub fn Plan.cut(edit self, inputs: Draws, basket: Size, pattern_id: Int) {
+  require @offers_all(inputs, @shop.orders[basket].day) and @cut_count == @steps.size
 
   order = @shop.orders[basket]
-  pattern = @pattern_for(at, pattern_id) else panic("a lot is only cut by a pattern for its cut")
-  (made, loss_grams) = pattern.yield.forecast([Meat { ..@lots[at].meat, amount }], order.day)
-  origin = Origin.step(@steps.size)
+  pattern =
+    @pattern_for(inputs[0].lot, pattern_id) else panic("a lot is only cut by a pattern for its cut")
+  if inputs.size > 1 and not pattern.yield.gains_by_pooling(inputs.map(input => input.amount)) {
+    panic("a step only pools to make a piece that its inputs wouldn't make apart")
+  }
 
-  @left[at] = @left[at].minus(amount)
-  @steps.push(Step { lot: at, amount, basket, order, purpose: :cut(pattern_id, loss_grams) })
+  (made, loss_grams) = pattern.yield.forecast(meat_of(inputs, @lots), order.day)
+  (origin, purpose) = (Origin.step(@steps.size), Purpose.cut(pattern_id, loss_grams))
+
+  for input in inputs { @left[input.lot] = @left[input.lot].minus(input.amount) }
+  @steps.push(Step { inputs, amount: total(inputs), basket, order, purpose })
   @cut_count += 1
   @lots.append(made.map(meat => Lot { origin, meat, ready_on: order.day }))
   @left.append(made.map(meat => meat.amount))
+}
+
+pub fn meat_of(draws: [Draw], lots: [Lot]) -> List<Meat> {
+  draws.map(draw => Meat { ..lots[draw.lot].meat, amount: draw.amount })
 }

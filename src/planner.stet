@@ -128,7 +128,9 @@ fn cost_of(lots: [Lot], left: [Amount], steps: [Step], shortfalls: [Int], shop: 
     match step.purpose {
       :cut(_, loss_grams) => {
         unwanted_grams += loss_grams
-        if shop.carcass_cuts.has(lots[step.lot].meat.cut_id) { carcass_grams += step.amount.grams }
+        if shop.carcass_cuts.has(lots[step.lot()].meat.cut_id) {
+          carcass_grams += step.amount.grams
+        }
       }
 
       // The weights that were ordered are the same in any plans whose shortfalls tie, so this

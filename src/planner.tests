@@ -288,7 +288,7 @@ const fresh_loin = piece(2, loin, 1400, use_by_day: 7)
 // Each step that cuts, as its day and where its meat is from.
 fn Plan.sources(self) -> List<(Date, Origin)> {
   cuts = @steps.filter(step => step.purpose != :hand_over)
-  cuts.map(step => (step.order.day, @lots[step.lot].origin))
+  cuts.map(step => (step.order.day, @lots[step.lot()].origin))
 }
 
 test "an old lamb's loin is chopped before the cooler's fresh one" {
@@ -312,7 +312,7 @@ test "old chops on the block go before fresh ones, but on one date the cooler's 
     on_block = Lot { ..in_cooler(1, some_of(chop, 1120, 8), use_by_day), origin: :job(1) }
     plan = plan_lamb([on_block, tray], orders)
     expect plan.fills_everything()
-    expect plan.steps.map(step => plan.lots[step.lot].origin) == origins
+    expect plan.steps.map(step => plan.lots[step.lot()].origin) == origins
   }
 }
 
@@ -1018,7 +1018,7 @@ fn Plan.would_pad(self, shop: Shop, at: Size, input: Amount) -> Bool {
   used = shop.patterns.first_where(each => each.id == pattern_id) else panic("it's the shop's")
   users = @users_of(at).map(user => @steps[user])
   served = if users.any(user => user.order == step.order) { step.basket } else { @first_served(at) }
-  aims = users.filter(user => user.basket == served).map(user => @lots[user.lot].meat.cut_id)
+  aims = users.filter(user => user.basket == served).map(user => @lots[user.lot()].meat.cut_id)
   not aims.is_empty() and aims.all(cut_id => {
     share = used.yield.share_of(cut_id)
     without_last = used.yield.amount_of(share, input.split(input.pieces - 1).0)
@@ -1058,7 +1058,7 @@ test "no order is left short while unsold meat could be cut for it" (shops: Shop
 test "no order is short while a later one has meat that would have given it more" (shops: Shops) {
   shops.check_plans((shop, plan) => {
     for at, step in plan.steps {
-      meat = plan.spare(step.lot, step.amount.plus(plan.left[step.lot]))
+      meat = plan.spare(step.lot(), step.amount.plus(plan.left[step.lot()]))
       for basket, earlier in shop.orders[..plan.first_served(at)] {
         expect plan.short(basket) == 0 or not meat.could_serve(shop, earlier)
       }
@@ -1097,7 +1097,7 @@ fn Plan.unsold(self, cut_id: Int, day: Date, counts: fn(Lot) -> Bool) -> List<Am
 test "no plan uses fresher meat and leaves older meat unsold that would have done" (shops: Shops) {
   shops.check_plans((shop, plan) => {
     for at, step in plan.steps {
-      used = plan.lots[step.lot]
+      used = plan.lots[step.lot()]
       older = plan.unsold(used.meat.cut_id, plan.last_needed(at), lot => {
         lot.ready_on <= step.order.day
           and goes_before(lot, used)
@@ -1128,7 +1128,7 @@ fn goes_before(lot: Lot, other: Lot) -> Bool {
 fn Plan.users_of(self, at: Size) -> List<Size> {
   List
     .filled_by(@steps.size, user => Size(user))
-    .filter(user => @lots[@steps[user].lot].origin == :step(at))
+    .filter(user => @lots[@steps[user].lot()].origin == :step(at))
 }
 
 // The last day that anything is done with the meat that the step at this index takes.
@@ -1139,9 +1139,9 @@ fn Plan.last_needed(self, at: Size) -> Date {
 // Whether using `lot` for the step at this index would cut the same meat twice as one cut.
 fn Plan.would_come_round(self, lot: Lot, at: Size) -> Bool {
   :step(maker) = lot.origin else return false
-  source = @lots[@steps[maker].lot]
+  source = @lots[@steps[maker].lot()]
   @steps[at].purpose != :hand_over
-    and (source.meat.cut_id == @lots[@steps[at].lot].meat.cut_id
+    and (source.meat.cut_id == @lots[@steps[at].lot()].meat.cut_id
       or @would_come_round(source, at)
       or @users_of(at).any(user => @would_come_round(lot, user)))
 }
@@ -1161,7 +1161,7 @@ fn Plan.would_do(self, shop: Shop, steps: [Size], stock: Amount) -> Bool {
     :cut(pattern_id, _) => {
       used = shop.patterns.first_where(each => each.id == pattern_id) else panic("it's the shop's")
       used.yield.shares.all(share => {
-        users = @users_of(at).filter(user => @lots[@steps[user].lot].meat.cut_id == share.cut.id)
+        users = @users_of(at).filter(user => @lots[@steps[user].lot()].meat.cut_id == share.cut.id)
         @would_do(shop, users, used.yield.amount_of(share, amount))
       })
     }
@@ -1191,7 +1191,7 @@ data Want { step: Step, cut_id: Int, quantity: Int }
 fn Plan.could_cut_less(self, shop: Shop, at: Size) -> Bool {
   var family: List<Size> = [at], wants = List<Want>()
   for user, step in @steps {
-    lot = @lots[step.lot]
+    lot = @lots[step.lot()]
     if not family.any(maker => lot.origin == :step(maker)) { continue }
     family.push(user)
     if step.purpose != :hand_over {
@@ -1211,7 +1211,7 @@ fn Plan.could_cut_less(self, shop: Shop, at: Size) -> Bool {
   while @would_pad(shop, at, together) { together = kept.split(together.pieces - 1).0 }
 
   var pool =
-    [together, kept.minus(together)].flat_map(part => @spare(step.lot, part).cut_as(shop, step))
+    [together, kept.minus(together)].flat_map(part => @spare(step.lot(), part).cut_as(shop, step))
   var tries = max_tries
   for index, lot in @lots {
     if family.any(maker => lot.origin == :step(maker)) { continue }
@@ -1229,7 +1229,7 @@ fn Plan.spare(self, at: Size, amount: Amount) -> Spare {
   var spare = Spare { lot: @lots[at] }, source = at
   spare.lot.meat.amount = amount
   while @lots[source].origin is :step(maker) {
-    source = @steps[maker].lot
+    source = @steps[maker].lot()
     spare.made_from.push(@lots[source].meat.cut_id)
   }
 
@@ -1314,7 +1314,7 @@ test "no lamb is broken for an order that the shop could fill without its lambs"
 
         plan = propose(shop_with(shop.supplies, [only], shop.patterns), effort)
         expect plan.fills_everything()
-        expect plan.steps.all(step => plan.lots[step.lot].meat.cut_id != lamb.id)
+        expect plan.steps.all(step => plan.lots[step.lot()].meat.cut_id != lamb.id)
       }
     }
   }

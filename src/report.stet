@@ -2,7 +2,9 @@
 import json { Json }
 import time { Date }
 import ./meat { Amount, Grams, Pieces, Quantity, Unit }
-import ./plan { Order, Origin, Plan, Step, given_to, grams_drawn, grams_made, pieces_drawn, takes }
+import ./plan {
+  Draw, Order, Origin, Plan, Step, given_to, grams_drawn, grams_made, pieces_drawn, takes,
+}
 
 // By their ids.
 pub data Names { cuts: Map<Int, Text>, patterns: Map<Int, Text> }
@@ -36,7 +38,7 @@ data Job is Json {
   pattern_id: Int,
   pattern: Text,
   order_id: Int,
-  input: Item,
+  inputs: List<Item>,
   outputs: List<Item>,
   loss_grams: Grams,
 }
@@ -130,22 +132,24 @@ spec fn is_fit(item: Item, day: Date, plan: Plan) -> Bool {
 spec fn is_step(job: Job, at: Int, plan: Plan) -> Bool {
   step = plan.steps.get(at) else return false
   job.step == at + 1
-    and job.input.lot == step.lot
+    and job.inputs.size == step.inputs.size
+    and (every index, input in job.inputs { input.lot == step.inputs[index].lot })
     and job.order_id == step.order.id
     and job.cut_on == step.order.day
     and step.purpose == :cut(job.pattern_id, job.loss_grams)
 }
 
-// It cuts fit meat by a pattern for that cut, it adds up, and nothing outlasts its input.
+// It cuts fit meat by a pattern for that cut, it adds up, and nothing outlasts any input.
 spec fn is_sound(job: Job, plan: Plan) -> Bool {
-  is_fit(job.input, job.cut_on, plan)
-    and takes(plan.shop.patterns, job.pattern_id, job.input.cut_id)
-    and job.outputs.sum(output => output.grams) + job.loss_grams == job.input.grams
+  job.outputs.sum(output => output.grams) + job.loss_grams == job.inputs.sum(input => input.grams)
+    and (every input in job.inputs {
+      is_fit(input, job.cut_on, plan) and takes(plan.shop.patterns, job.pattern_id, input.cut_id)
+    })
     and every output in job.outputs {
       is_whole(output, plan)
         and output.from == :step(job.step)
-        and output.use_by <= job.input.use_by
         and plan.lots[output.lot].ready_on == job.cut_on
+        and every input in job.inputs { output.use_by <= input.use_by }
     }
 }
 
@@ -182,7 +186,7 @@ spec fn total(items: [Item], lot: Int, unit: Unit) -> Int {
 }
 
 spec fn to_cut(jobs: [Job], lot: Int, unit: Unit) -> Int {
-  jobs.sum(job => part(job.input, lot, unit))
+  jobs.sum(job => total(job.inputs, lot, unit))
 }
 
 spec fn to_hand_over(orders: [Supplied], lot: Int, unit: Unit) -> Int {
@@ -190,7 +194,11 @@ spec fn to_hand_over(orders: [Supplied], lot: Int, unit: Unit) -> Int {
 }
 
 spec fn drawn(steps: [Step], lot: Int, unit: Unit) -> Int {
-  steps.sum(step => if step.lot == lot { step.amount.measured_in(unit) } else { 0 })
+  steps.sum(step => taken(step.inputs, lot, unit))
+}
+
+spec fn taken(draws: [Draw], lot: Int, unit: Unit) -> Int {
+  draws.sum(draw => if draw.lot == lot { draw.amount.measured_in(unit) } else { 0 })
 }
 
 // ## The lists
@@ -220,7 +228,7 @@ fn cutting_list(plan: Plan, names: Names) -> List<Job> {
       pattern_id,
       pattern: names.patterns[pattern_id],
       order_id: step.order.id,
-      input: item_of(plan, step.lot, step.amount, names),
+      inputs: step.inputs.map(input => item_of(plan, input.lot, input.amount, names)),
       outputs: made[at],
       loss_grams,
     })
@@ -309,7 +317,7 @@ fn hand_overs(plan: Plan, names: Names) -> List<List<Item>> {
     }
 
     step = plan.steps[at]
-    meat[step.basket].push(item_of(plan, step.lot, step.amount, names))
+    meat[step.basket].push(item_of(plan, step.lot(), step.amount, names))
   }
 
   meat

@@ -2,6 +2,7 @@
 // this redoes those that turn out to have taken too much, or meat that's too fresh.
 import ./chains { Stage }
 import ./picking { Picker, Redo }
+import ./plan { Draw }
 import ./worksheet { Worksheet }
 
 // Nearly every draft settles in a few rounds. After this many, fewer changes are allowed.
@@ -50,7 +51,7 @@ fn top_up(edit sheet: Worksheet, basket: Size) -> Bool {
 // there's meat with an earlier turn than what it takes.
 fn is_doubtful(edit sheet: Worksheet, at: Size) -> Bool {
   if sheet.entries[at].is_struck { return false }
-  (lot, day) = (sheet.entries[at].step.lot, sheet.entries[at].step.order.day)
+  (lot, day) = (sheet.entries[at].step.lot(), sheet.entries[at].step.order.day)
   users = sheet.entries[at].users
   if users.any(user => sheet.entries[user].is_struck) { return true }
   if users.size > 0 and users.all(user => sheet.entries[user].step.order.day > day) { return true }
@@ -70,7 +71,7 @@ fn redo(edit sheet: Worksheet, at: Size, may_shave: Bool) -> Bool {
 
   taken = sheet.standing_from(redoing.first_entry)
     .map(each => sheet.entries[each].step)
-    .filter(each => each.lot == step.lot and each.order.day == step.order.day)
+    .filter(each => each.lot() == step.lot() and each.order.day == step.order.day)
     .sum(each => each.amount.grams)
   is_less = taken == 0 or (taken < step.amount.grams and (may_shave or step.purpose == :hand_over))
   is_less and replays.all(replay => replay.picker.need(sheet) is none)
@@ -83,10 +84,10 @@ fn cut_older(edit sheet: Worksheet, at: Size) -> Bool {
   step = sheet.entries[at].step
   family = sheet.with_dependents(at)
   days = family.map(each => sheet.entries[each].step.order.day)
-  (cut_id, count) = (sheet.lots[step.lot].meat.cut_id, step.amount.count())
+  (cut_id, count) = (sheet.lots[step.lot()].meat.cut_id, step.amount.count())
   var too_light = 0
   loop {
-    older = sheet.first_lot(cut_id, step.order.day, sheet.turn_of(step.lot), (seen, lot) => {
+    older = sheet.first_lot(cut_id, step.order.day, sheet.turn_of(step.lot()), (seen, lot) => {
       seen.left[lot].count() >= count
         and seen.left[lot].split(count).0.grams > too_light
         and days.all(day => day <= seen.lots[lot].meat.use_by)
@@ -104,15 +105,15 @@ fn repeat_on(edit sheet: Worksheet, family: [Size], source: Size) -> Bool {
   replays = replays_of(sheet, family, none)
   for each in reverse family { sheet.strike(each) }
 
-  var stand_ins = Map.of_pairs([(sheet.entries[family[0]].step.lot, source)])
+  var stand_ins = Map.of_pairs([(sheet.entries[family[0]].step.lot(), source)])
   for each in family {
     entry = copy sheet.entries[each]
-    lot = stand_ins.get(entry.step.lot) else return false
+    lot = stand_ins.get(entry.step.lot()) else return false
     if sheet.left[lot].count() < entry.step.amount.count() { return false }
     (amount, _) = sheet.left[lot].split(entry.step.amount.count())
     if entry.pattern is some(pattern) {
       if sheet.has_come_round(lot) { return false }
-      for new in sheet.cut(lot, amount, entry.step.basket, pattern) {
+      for new in sheet.cut([Draw { lot, amount }], entry.step.basket, pattern) {
         cut_id = sheet.lots[new].meat.cut_id
         replaced = entry.made.first_where(made => sheet.lots[made].meat.cut_id == cut_id)
         stand_ins[replaced else continue] = new
@@ -157,7 +158,7 @@ pub fn replays_of(sheet: Worksheet, family: [Size], redoing: Redo?) -> List<Repl
 fn stages_between(sheet: Worksheet, first: Size, last: Size) -> List<Stage> {
   var stages = List<Stage>(), at = last
   while at != first {
-    lot = sheet.lots[sheet.entries[at].step.lot]
+    lot = sheet.lots[sheet.entries[at].step.lot()]
     :step(maker) = lot.origin else panic("one step depends on the other")
     pattern = sheet.entries[maker].pattern else panic("only cutting makes a lot")
     stages.insert(0, Stage { pattern, output: pattern.yield.share_of(lot.meat.cut_id) })

@@ -2,7 +2,7 @@
 // the heavy or fresh piece that only another needs, so this tries other ways to share it out.
 import ./chains
 import ./picking { Picker }
-import ./plan { Order }
+import ./plan { Draw, Order }
 import ./worksheet { Entry, Worksheet }
 import ./yields { Pattern }
 
@@ -22,7 +22,7 @@ pub fn wants_of(sheet: Worksheet, entries: [Size]) -> List<Want> {
   for at in entries.sorted() {
     Entry { step, pattern, .. } = sheet.entries[at]
     basket = step.basket
-    (cut_id, is_counted) = (sheet.lots[step.lot].meat.cut_id, step.amount.is_counted())
+    (cut_id, is_counted) = (sheet.lots[step.lot()].meat.cut_id, step.amount.is_counted())
     want = Want { basket, cut_id, is_counted, quantity: step.amount.count(), pattern }
     if pattern is none {
       excess = max(sheet.baskets[basket].given - step.order.quantity, 0)
@@ -107,7 +107,7 @@ fn Want.take_from(self, edit sheet: Worksheet, lot: Size, need: Int) -> Int {
   stock = sheet.left[lot]
   if @pattern is some(used) {
     (amount, _) = stock.split(min(need, stock.count()))
-    _ = sheet.cut(lot, amount, @basket, used)
+    _ = sheet.cut([Draw { lot, amount }], @basket, used)
     return amount.count()
   }
 

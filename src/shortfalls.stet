@@ -67,11 +67,11 @@ fn take_back(
   for (first, at) in takers {
     if first <= picker.basket or picker.need(sheet) is none { return }
     step = sheet.entries[at].step
-    lot = sheet.lots[step.lot]
+    lot = sheet.lots[step.lot()]
     if sheet.entries[at].is_struck or lot.ready_on > day { continue }
 
     parts = parts_of(sheet, at)
-    var freed = sheet.left[step.lot]
+    var freed = sheet.left[step.lot()]
     for part in parts { freed = freed.plus(sheet.entries[part].step.amount) }
     if finder.way_from(lot.meat.cut_id, freed) is none { continue }
 
@@ -91,18 +91,18 @@ fn take_back(
 // to make one piece.
 fn parts_of(sheet: Worksheet, at: Size) -> List<Size> {
   step = sheet.entries[at].step
-  is_only_taker = step.amount.plus(sheet.left[step.lot]) == sheet.lots[step.lot].meat.amount
+  is_only_taker = step.amount.plus(sheet.left[step.lot()]) == sheet.lots[step.lot()].meat.amount
   if step.purpose != :hand_over or is_only_taker { return [at] }
   sheet.baskets[step.basket].entries.filter(each => {
     other = sheet.entries[each]
-    not other.is_struck and other.step.purpose == :hand_over and other.step.lot == step.lot
+    not other.is_struck and other.step.purpose == :hand_over and other.step.lot() == step.lot()
   })
 }
 
 fn takers_of(sheet: Worksheet) -> Takers {
   var takers = Takers()
   for at in sheet.standing_from(0) {
-    cut_id = sheet.lots[sheet.entries[at].step.lot].meat.cut_id
+    cut_id = sheet.lots[sheet.entries[at].step.lot()].meat.cut_id
     takers.get_or_insert(cut_id, []).push((first_served(sheet, at), at))
   }
 

@@ -3,6 +3,7 @@
 import ./chains { Stage }
 import ./draft { Demand }
 import ./meat { Amount }
+import ./plan { Draw }
 import ./revising { Replay }
 import ./sharing
 import ./shortfalls
@@ -116,7 +117,7 @@ fn do_without(
   first_new = sheet.entries.size
   ways_to_batch(kept, pattern).any(batches => sheet.attempt(redone => {
     for batch in batches {
-      _ = redone.cut(entry.step.lot, batch, entry.step.basket, pattern)
+      _ = redone.cut([Draw { lot: entry.step.lot(), amount: batch }], entry.step.basket, pattern)
     }
 
     is_served = (may_cut_more and redone.attempt(trial => serve_in_turn(edit trial, replays)))

@@ -1,9 +1,8 @@
 // The planner's rough copy of a plan, in which a step can be struck out again. Nothing here is
 // taken on trust, since `to_plan` writes each step that stands in a plan's books, which check it.
 import time { Date }
-import ./cutting { Meat }
 import ./meat { Amount, no_meat }
-import ./plan { Lot, Order, Origin, Plan, Shop, Step }
+import ./plan { Draw, Draws, Lot, Order, Origin, Plan, Shop, Step }
 import ./yields { Pattern }
 
 // `given` is in the order's unit. `entries` has those that were written for it, even if struck out.
@@ -54,23 +53,24 @@ pub fn Worksheet.new(supplies: [Lot]) -> Worksheet {
 pub fn Worksheet.add_basket(edit self, order: Order) { @baskets.push(Basket { order }) }
 
 pub fn Worksheet.hand_over(edit self, at: Size, amount: Amount, basket: Size) {
-  step = Step { lot: at, amount, basket, order: @baskets[basket].order, purpose: :hand_over }
+  order = @baskets[basket].order
+  step = Step { inputs: [Draw { lot: at, amount }], amount, basket, order, purpose: :hand_over }
   @add_entry(Entry { step })
 }
 
 // Returns the lots that this is expected to make.
 pub fn Worksheet.cut(
   edit self,
-  at: Size,
-  amount: Amount,
+  inputs: Draws,
   basket: Size,
   pattern: Frozen<Pattern>,
 ) -> List<Size> {
   order = @baskets[basket].order
-  (outputs, loss_grams) = pattern.yield.forecast([Meat { ..@lots[at].meat, amount }], order.day)
+  (outputs, loss_grams) = pattern.yield.forecast(plan.meat_of(inputs, @lots), order.day)
   origin = Origin.step(@entries.size)
   made = outputs.map(meat => @add_lot(Lot { origin, meat, ready_on: order.day }))
-  step = Step { lot: at, amount, basket, order, purpose: :cut(pattern.id, loss_grams) }
+  amount = plan.total(inputs)
+  step = Step { inputs, amount, basket, order, purpose: :cut(pattern.id, loss_grams) }
   @add_entry(Entry { step, pattern, made })
   made
 }
@@ -85,7 +85,10 @@ fn Worksheet.add_lot(edit self, lot: Lot) -> Size {
 fn Worksheet.add_entry(edit self, take entry: Entry) {
   at = @entries.size
   @baskets[entry.step.basket].entries.push(at)
-  if @lots[entry.step.lot].origin is :step(maker) { @entries[maker].users.push(at) }
+  for input in entry.step.inputs {
+    if @lots[input.lot].origin is :step(maker) { @entries[maker].users.push(at) }
+  }
+
   @entries.push(entry)
   @apply(at)
 }
@@ -94,7 +97,7 @@ fn Worksheet.apply(edit self, at: Size) {
   step = @entries[at].step
   @entries[at].is_struck = false
   @baskets[step.basket].given += step.given()
-  @set_left(step.lot, @left[step.lot].minus(step.amount))
+  for input in step.inputs { @set_left(input.lot, @left[input.lot].minus(input.amount)) }
   for lot in copy @entries[at].made { @set_left(lot, @lots[lot].meat.amount) }
 }
 
@@ -103,7 +106,7 @@ fn Worksheet.apply(edit self, at: Size) {
 pub fn Worksheet.has_come_round(self, at: Size) -> Bool {
   var source = at
   while @lots[source].origin is :step(maker) {
-    source = @entries[maker].step.lot
+    source = @entries[maker].step.lot()
     if @lots[source].meat.cut_id == @lots[at].meat.cut_id { return true }
   }
 
@@ -119,7 +122,7 @@ pub fn Worksheet.strike(edit self, at: Size) {
   step = @entries[at].step
   @entries[at].is_struck = true
   @baskets[step.basket].given -= step.given()
-  @set_left(step.lot, @left[step.lot].plus(step.amount))
+  for input in step.inputs { @set_left(input.lot, @left[input.lot].plus(input.amount)) }
   for lot in copy @entries[at].made { @set_left(lot, no_meat) }
   @struck.push(at)
 }
@@ -157,7 +160,9 @@ pub fn Worksheet.attempt(edit self, change: fn(edit Worksheet) -> Bool) -> Bool 
     if not @entries[at].is_struck { @strike(at) }
     entry = @entries.remove(at)
     _ = @baskets[entry.step.basket].entries.pop()
-    if @lots[entry.step.lot].origin is :step(maker) { _ = @entries[maker].users.pop() }
+    for input in entry.step.inputs {
+      if @lots[input.lot].origin is :step(maker) { _ = @entries[maker].users.pop() }
+    }
   }
 
   @lots.truncate(lot_count)
@@ -203,12 +208,13 @@ pub fn Worksheet.to_plan(self, shop: Shop) -> Plan {
   var handed_over = Map<(Size, Size), Amount>()
   for at in @standing_from(0).sorted_by(each => @entries[each].step.order.day) {
     entry = @entries[at]
-    (step, lot) = (entry.step, index_in_plan[entry.step.lot])
+    step = entry.step
     if entry.pattern is some(pattern) {
       for offset, made in entry.made { index_in_plan[made] = plan.lots.size + offset }
-      plan.cut(lot, step.amount, step.basket, pattern.id)
+      inputs = step.inputs.map(input => Draw { ..input, lot: index_in_plan[input.lot] })
+      plan.cut(inputs, step.basket, pattern.id)
     } else {
-      edit total = handed_over.get_or_insert((step.basket, lot), no_meat)
+      edit total = handed_over.get_or_insert((step.basket, index_in_plan[step.lot()]), no_meat)
       total = total.plus(step.amount)
     }
   }

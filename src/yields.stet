@@ -85,6 +85,14 @@ pub fn Yield.amount_of(self, share: Share, input: Amount) -> Amount {
   if 0 < pieces <= grams { Amount { grams, pieces } } else { no_meat }
 }
 
+// Whether `inputs` make a counted piece together that they wouldn't make apart.
+pub fn Yield.gains_by_pooling(self, inputs: [Amount]) -> Bool {
+  pooled = meat.total(inputs)
+  @shares.any(share => {
+    @amount_of(share, pooled).pieces > inputs.sum(input => @amount_of(share, input).pieces)
+  })
+}
+
 pub fn Yield.portions_of(self, input: Amount) -> List<Portion> {
   @shares
     .map(share => Portion { cut: share.cut, amount: @amount_of(share, input) })

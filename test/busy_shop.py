@@ -155,6 +155,10 @@ def count(item):
     return item["pieces"] or item["grams"]
 
 
+def grams_of(items):
+    return sum(item["grams"] for item in items)
+
+
 def audit(plan, may_stop_looking=False):
     """Every gram and piece that's in the cooler or is made has to have exactly one use."""
     if "warning" in plan:
@@ -166,12 +170,13 @@ def audit(plan, may_stop_looking=False):
     made += [each for job in under_way for each in expected_of(job)]
     used = plan["surplus"] + plan["expired"]
     for step in plan["cutting_list"]:
-        source, outputs = step["input"], step["outputs"]
-        assert sum(each["grams"] for each in outputs) + step["loss_grams"] == source["grams"], step
-        assert all(step["cut_on"] <= each["use_by"] <= source["use_by"] for each in outputs), step
-        assert patterns[step["pattern_id"]]["cut_id"] == source["cut_id"], step
+        inputs, outputs = step["inputs"], step["outputs"]
+        assert grams_of(outputs) + step["loss_grams"] == grams_of(inputs), step
+        for source in inputs:
+            assert all(step["cut_on"] <= each["use_by"] <= source["use_by"] for each in outputs), step
+            assert patterns[step["pattern_id"]]["cut_id"] == source["cut_id"], step
         made += outputs
-        used.append(source)
+        used += inputs
     for order in plan["orders"]:
         given = sum(each[order["unit"]] for each in order["meat"])
         assert order["short"] == max(order["quantity"] - given, 0), order
@@ -208,9 +213,10 @@ class Ledger:
         self.made_on = {}
         self.makers = collections.defaultdict(set)  # All the steps that each lot comes of.
         for step in plan["cutting_list"]:
+            makers = {step["step"]}.union(*(self.makers[key(each)] for each in step["inputs"]))
             for each in step["outputs"]:
                 self.made_on[key(each)] = step["cut_on"]
-                self.makers[key(each)] = self.makers[key(step["input"])] | {step["step"]}
+                self.makers[key(each)] = makers
 
         self.last_needed = {step["step"]: step["cut_on"] for step in plan["cutting_list"]}
         for order in plan["orders"]:
@@ -264,7 +270,7 @@ def audit_dates(plan, ledger):
             assert instead == 0 or excess + instead < each[unit] // count(each), (order, each)
 
     for step in plan["cutting_list"]:
-        source = step["input"]
+        source = step["inputs"][-1]
         for item in older(source, step["cut_on"], ledger.last_needed[step["step"]]):
             is_as_heavy = item["grams"] // count(item) >= source["grams"] / count(source)
             assert not (count(item) >= count(source) and is_as_heavy), (step, item)
@@ -307,7 +313,8 @@ def carry_out(plan):
         finish(job, made, job["grams"] - sum(each["grams"] for each in made))
     under_way.clear()
     for step in plan["cutting_list"]:
-        job = call("POST", "/jobs", {"pattern_id": step["pattern_id"], "inputs": [taking(step["input"])]})
+        inputs = list(map(taking, step["inputs"]))
+        job = call("POST", "/jobs", {"pattern_id": step["pattern_id"], "inputs": inputs})
         finish(job, step["outputs"], step["loss_grams"])
     for order in plan["orders"]:
         if order["meat"]:
