@@ -48,7 +48,7 @@ pub fn divide(sources: [Meat], cut_on: Date, portions: [Portion], loss_grams: Gr
 }
 
 // A cut's own shelf life can bring its source's date forward, and never put it back.
-fn use_by(source: Date, cut_on: Date, keeps_days: Days?) -> Date {
+pub fn use_by(source: Date, cut_on: Date, keeps_days: Days?) -> Date {
   claim result <= source
   claim if keeps_days is some(days) and cut_on.plus_days(days) is some(last_day) {
     result <= last_day and (result == last_day or result == source)

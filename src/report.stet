@@ -20,7 +20,7 @@ pub data Report is Json {
 
 // Some of the plan's lot at index `lot`. If it's `from` a step, that's a `step` of the cutting
 // list.
-data Item {
+pub data Item {
   lot: ProofOnly<Size> = proof_only(0),
   from: Origin,
   cut_id: Int,
@@ -32,7 +32,7 @@ data Item {
 
 Item is Json { skip lot }
 
-data Job is Json {
+pub data Job is Json {
   step: Size,
   cut_on: Date,
   pattern_id: Int,
