@@ -1,4 +1,3 @@
-import ./meat { Cut }
 import ./report { Item }
 import ./samples { bone, into_chops, into_mince, loin, march, mince, pattern, some_of, trim }
 

@@ -43,7 +43,8 @@ data Job is Json, Row {
 data JobView is Json { job: format.Flat<Job>, inputs: List<Withdrawal>, outputs: List<Lot> }
 
 // A job with no pattern may mix any cuts, as in grinding the day's leftovers.
-data NewJob is Json { pattern_id: Int?, inputs: Takings }
+pub data NewJob { pattern_id: Int?, inputs: Takings }
+pub NewJob is Json
 
 fn start(cutter: Cutter, edit tx: Tx, new: NewJob) -> Created<JobView> {
   total = cooler.total(new.inputs)

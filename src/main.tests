@@ -827,6 +827,7 @@ test "a plan too large to look ahead through warns of its short orders" {
     _ = (add_chops(), add_roast(), stock(loin, 1_600_000, 800), stock(lamb, 2_000_000, 200))
     _ = created(add_pattern("roast lamb", line(lamb, 10_000, 1), [line(roast, 3000, 2)]))
     expect plan().text_at("warning").starts_with("Looking ahead ran out of budget")
+    expect sheet().text_at("warning").starts_with("Looking ahead ran out of budget")
   })
 }
 
@@ -854,6 +855,163 @@ test "dates at the ends of the calendar don't upset a plan" {
     _ = created(order(chop, 10_000_000, "pieces", "9999-12-31"))
     expect plan().int_at("orders.0.short") == 9_999_992
     expect plan().text_at("expired.0.use_by") == "0001-01-01"
+  })
+}
+
+// ## The sheet
+
+// The cuts that `with_lamb_shop` has besides those of `with_shop`.
+const side = 8
+const breast = 9
+
+fn with_lamb_shop(scene: fn()) {
+  more_cuts: Sql = "insert into cut (name, kind) values ('side', 'cut'), ('breast', 'cut')"
+  keep_forever: Sql = "update cut set keeps_days = null"
+  test_db.run(
+    main,
+    database.Migrations.steps,
+    inserts: [shop_cuts, more_cuts, keep_forever],
+    () => {
+      joints = [line(side, 14_000, 2), line(loin, 2800, 2), line(breast, 2000, 2), line(trim, 900)]
+      _ = created(add_pattern("break", line(lamb, 20_000, 1), joints))
+      _ = created(add_pattern("chop", line(loin, 1400, 1), [line(chop, 1120, 8), line(trim, 170)]))
+      _ = created(add_pattern("bone", line(breast, 1000, 1), [line(trim, 700)]))
+      _ = created(add_pattern("grind", line(trim, 1000), [line(mince, 980)]))
+      scene()
+    },
+  )
+}
+
+// The date so many days from today.
+fn on_day(days: Int) -> Text { "2027-03-0{days + 1}" }
+
+fn sheet() -> Reply { owner().get("/sheet") }
+
+// One field of each item in a list, as JSON. It's "-" where an item doesn't have it.
+fn column(reply: Reply, list: Str, field: Str) -> Text {
+  items = json.decode<List<Map<Text, json.RawJson>>>(reply.json_at(list))
+  items.map(item => if item.get(field) is some(value) { json.encode(value) } else { "-" }).join(" ")
+}
+
+test "two lambs are broken in one batch, whose job starts it, and the sheet follows the work" {
+  with_lamb_shop(() => {
+    for grams in [20_000, 22_000] { _ = stock(lamb, grams, 1, on_day(5)) }
+    for due in [0, 0, 0, 1] { _ = created(order(chop, 8, "pieces", on_day(due))) }
+
+    first = sheet()
+    expect column(first, "batches", "pattern") == `"break" "chop" "chop"`
+    expect column(first, "batches", "cut_on") == `"2027-03-01" "2027-03-01" "2027-03-02"`
+    expect column(first, "batches", "steps") == "[1,4] [2,3,5] [6]"
+    expect column(first, "batches.0.outputs", "cut") == `"loin" "trim" "side" "breast"`
+    expect column(first, "batches.0.outputs", "grams") == "5880 1890 29400 4200"
+    expect column(first, "batches.0.outputs", "pieces") == "4 0 4 4"
+    expect first.int_at("batches.0.loss_grams") == 630
+    expect first.json_at("batches.1.inputs")
+      == `[{"from":{"batch":1},"cut_id":2,"cut":"loin","grams":4340,"pieces":3,"use_by":"2027-03-06"}]`
+    expect column(first, "batches.2.inputs", "pieces") == "1"
+    expect column(first, "to_sell", "cut") == `"trim" "side" "breast"`
+    expect column(first, "to_sell", "grams") == "2604 29400 4200"
+    expect column(first, "to_sell", "pieces") == "0 4 4"
+    expect column(first, "batches", "job")
+      == `{"pattern_id":1,"inputs":[{"lot_id":1,"grams":20000,"pieces":1},`
+        + `{"lot_id":2,"grams":22000,"pieces":1}]} - -`
+
+    job = created(hire("ann", "cutter").post("/jobs", first.json_at("batches.0.job")))
+    during = sheet()
+    expect column(during, "batches", "pattern") == `"chop" "chop"`
+    expect column(during, "batches", "job") == "- -"
+    for at in 0..2 {
+      expect column(during, "batches.{at}.inputs", "from") == `{"job":1}`
+    }
+
+    outputs = json.decode<List<cuts.Line>>(first.json_at("batches.0.outputs"))
+    expect finish_job(job, outputs, first.int_at("batches.0.loss_grams")).status() == 200
+    expect column(sheet(), "batches", "job")
+      == `{"pattern_id":2,"inputs":[{"lot_id":3,"grams":4410,"pieces":3}]} -`
+  })
+}
+
+test "old trimmings aren't ground with fresh ones, unless the mince keeps no longer anyway" {
+  with_lamb_shop(() => {
+    for days in [1, 5] {
+      _ = stock(trim, 1000, use_by: on_day(days))
+      _ = created(order(mince, 980, "grams", on_day(0)))
+    }
+
+    apart = sheet()
+    expect [0, 1].map(at => apart.text_at("batches.{at}.outputs.0.use_by"))
+      == [on_day(1), on_day(5)]
+    expect apart.json_at("to_sell") == "[]"
+    expect column(apart, "batches", "job")
+      == `{"pattern_id":4,"inputs":[{"lot_id":1,"grams":1000,"pieces":0}]} `
+        + `{"pattern_id":4,"inputs":[{"lot_id":2,"grams":1000,"pieces":0}]}`
+
+    expect owner().patch("/cuts/{mince}", `{"keeps_days":1}`).status() == 200
+    expect sheet().body
+      == `{"date":"2027-03-01","batches":[`
+        + `{"batch":1,"cut_on":"2027-03-01","pattern_id":4,"pattern":"grind","steps":[1,2],"inputs":[`
+        + `{"from":{"lot":1},"cut_id":5,"cut":"trim","grams":1000,"pieces":0,"use_by":"2027-03-02"},`
+        + `{"from":{"lot":2},"cut_id":5,"cut":"trim","grams":1000,"pieces":0,"use_by":"2027-03-06"}`
+        + `],"outputs":[`
+        + `{"from":{"batch":1},"cut_id":7,"cut":"mince","grams":1960,"pieces":0,"use_by":"2027-03-02"}`
+        + `],"loss_grams":40,"job":{"pattern_id":4,"inputs":[`
+        + `{"lot_id":1,"grams":1000,"pieces":0},{"lot_id":2,"grams":1000,"pieces":0}]}}],"to_sell":[]}`
+  })
+}
+
+test "grinding waits for the trimmings of a later step, and all staff get the same sheet" {
+  with_lamb_shop(() => {
+    _ = (stock(trim, 500, use_by: on_day(5)), stock(loin, 1400, 1, on_day(5)))
+    for (cut_id, quantity, unit) in [
+      (mince, 490, "grams"),
+      (chop, 8, "pieces"),
+      (mince, 147, "grams"),
+    ] {
+      _ = created(order(cut_id, quantity, unit, on_day(0)))
+    }
+
+    shown = hire("ann", "cutter").get("/sheet")
+    expect column(shown, "batches", "pattern") == `"chop" "grind"`
+    expect column(shown, "batches", "job")
+      == `{"pattern_id":2,"inputs":[{"lot_id":2,"grams":1400,"pieces":1}]} -`
+    expect column(shown, "batches.1.inputs", "from") == `{"lot":1} {"batch":1}`
+    expect column(shown, "batches.1.inputs", "grams") == "500 150"
+    expect column(shown, "batches.1.outputs", "grams") == "637"
+    expect shown.int_at("batches.1.loss_grams") == 13
+    expect shown.json_at("to_sell")
+      == `[{"cut_id":5,"cut":"trim","grams":20,"pieces":0,"use_by":"2027-03-06"}]`
+
+    expect hire("bob", "counter").get("/sheet").body == shown.body
+    expect anonymous().get("/sheet").status() == 401
+  })
+}
+
+test "250 tubs are ground in two batches, whose jobs two cutters can start at once" {
+  set_time_limit(120s)
+  with_lamb_shop(() => {
+    for _ in 0..250 { _ = stock(trim, 100, use_by: on_day(5)) }
+    _ = created(order(mince, 24_500, "grams", on_day(0)))
+
+    shown = sheet()
+    expect shown.int_at("batches.size") == 2
+    expect [0, 1].map(at => shown.int_at("batches.{at}.job.inputs.size")) == [200, 50]
+
+    cutters = [hire("ann", "cutter"), hire("bob", "cutter")]
+    expect tasks.map(
+      [0, 1],
+      at => cutters[at].post("/jobs", shown.json_at("batches.{at}.job")).status(),
+    ) == [201, 201]
+    expect sheet().json_at("batches") == "[]"
+  })
+}
+
+test "a line to sell may be over ten tonnes, and leaves out meat that's past its date" {
+  with_shop(() => {
+    for date in [on_day(1), on_day(0), on_day(1), "2027-02-28"] {
+      _ = stock(trim, 10_000_000, use_by: date)
+    }
+
+    expect column(sheet(), "to_sell", "grams") == "10000000 20000000"
   })
 }
 

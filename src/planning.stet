@@ -1,5 +1,5 @@
-// The route for the plan. It's worked out from one snapshot of the shop, and never stored, so there
-// is no older plan for it to conflict with.
+// The routes for the plan and its sheet. A plan is worked out from one snapshot of the shop, and
+// never stored, so there is no older plan for it to conflict with.
 import error
 import sql { Row }
 import tasks
@@ -8,6 +8,7 @@ import server/db { Tx }
 import server/http
 import server/verbs { Verbs }
 import ./access { Employee }
+import ./block_sheet { Sheet }
 import ./calendar
 import ./cooler
 import ./cutting { Meat }
@@ -17,11 +18,23 @@ import ./planner
 import ./report { Names, Report }
 
 pub fn add_routes(edit router: http.Router<Text>) {
-  router.with(http.Options { cpu: 10s }, group => group.read("GET /plan", show_plan))
+  router.with(http.Options { cpu: 10s }, group => {
+    group.read("GET /plan", show_plan)
+    group.read("GET /sheet", show_sheet)
+  })
 }
 
 fn show_plan(_: Employee, request: http.Request) -> Report {
   (shop, names) = db.snapshot(tx => (read_shop(edit tx), read_names(edit tx)))
+  plan_for(shop, names, request)
+}
+
+fn show_sheet(_: Employee, request: http.Request) -> Sheet {
+  (shop, names) = db.snapshot(tx => (read_shop(edit tx), read_names(edit tx)))
+  block_sheet.write(plan_for(shop, names, request), shop.patterns)
+}
+
+fn plan_for(shop: Shop, names: Names, request: http.Request) -> Report {
   best_or_first_draft(
     () => request.compute(() => report.write(planner.propose(shop), names)),
     () => request.compute(() => report.write(planner.first_draft(shop), names)),
