@@ -5,6 +5,8 @@ import ./yields { Pattern, Share }
 // A pattern, and the one of its outputs that's wanted.
 pub data Stage { pattern: Frozen<Pattern>, output: Share }
 
+pub fn Stage.may_pool(self) -> Bool { @pattern.yield.can_gain_pieces_of(@output) }
+
 // Each stage's output is the next one's input.
 pub data Chain { stages: List<Stage> } where not stages.is_empty()
 
@@ -100,7 +102,7 @@ fn pieces_made(stages: [Stage], input: Amount) -> Int {
 }
 
 // The least count that `is_enough`, given that `most` is, and that more is never worse.
-fn fewest(most: Quantity, is_enough: fn(Quantity) -> Bool) -> Quantity {
+pub fn fewest(most: Quantity, is_enough: fn(Quantity) -> Bool) -> Quantity {
   var too_few = 0, enough = most
   while too_few + 1 < enough {
     count = (too_few + enough) / 2

@@ -96,9 +96,9 @@ pub fn Draft.shortfalls(self) -> List<Int> { @sheet.baskets.map(basket => basket
 fn Draft.can_follow(edit self, demand: Demand, chain: Size) -> Bool {
   stages = demand.chains[demand.orders[@current].cut_id][chain].stages
   picker = @picker()
-  if picker.first_lot(edit @sheet, stages) is none { return false }
+  if not picker.can_start(edit @sheet, stages) { return false }
   for joined_at in 1..stages.size {
-    if picker.first_lot(edit @sheet, stages[joined_at..]) is not none { return false }
+    if picker.can_start(edit @sheet, stages[joined_at..]) { return false }
   }
 
   true

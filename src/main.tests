@@ -858,6 +858,24 @@ test "dates at the ends of the calendar don't upset a plan" {
   })
 }
 
+test "a step lists each lot that it pools, earliest first, and a job can take just those" {
+  with_shop(() => {
+    press = created(add_pattern("press", line(mince, 1200), [line(roast, 1200, 8)]))
+    for use_by in ["2027-03-03", "2027-03-02"] { _ = stock(mince, 100, 0, use_by) }
+    _ = created(order(roast, 1, "pieces", "2027-03-01"))
+
+    step = plan()
+    expect step.json_at("cutting_list.0.inputs")
+      == `[{"from":{"lot":2},"cut_id":7,"cut":"mince","grams":100,"pieces":0,"use_by":"2027-03-02"},`
+        + `{"from":{"lot":1},"cut_id":7,"cut":"mince","grams":50,"pieces":0,"use_by":"2027-03-03"}]`
+    expect step.text_at("cutting_list.0.outputs.0.use_by") == "2027-03-02"
+    expect not step.contains(`"input"`)
+
+    _ = created(start_job(press, [from(2, 100), from(1, 50)]))
+    expect plan().json_at("orders.0.meat").replace("job", "step") == step.json_at("orders.0.meat")
+  })
+}
+
 // ## The sheet
 
 // The cuts that `with_lamb_shop` has besides those of `with_shop`.

@@ -91,6 +91,13 @@ pub fn Amount.pieces_within(self, limit: Grams) -> Amount {
   }
 }
 
+// As much of it as `split` can give within `limit` grams.
+pub fn Amount.part_within(self, limit: Grams) -> Amount {
+  if @grams <= limit { return self }
+  count = Quantity.of(limit * @count() / @grams) else return no_meat
+  @split(count).0
+}
+
 pub fn Amount.plus(self, more: Amount) -> Amount {
   Amount { grams: @grams + more.grams, pieces: @pieces + more.pieces }
 }

@@ -1,14 +1,16 @@
 // Which meat an order takes from the shelves, whether to be handed over or to be cut.
 import ./chains { Chain, Stage }
 import ./meat { Amount, Quantity }
-import ./plan { Draw, Step }
+import ./plan { Draw, Draws, Order }
+import ./pooling { Aim }
 import ./worksheet { Worksheet }
 
 // Fills the basket at this index up to `goal`, in its order's unit.
 pub data Picker { basket: Size, goal: Int, redoing: Redo? = none }
 
-// A step that's being redone, by the entries from this index on.
-pub data Redo { step: Step, first_entry: Size }
+// A step that's being redone, by the entries from this index on. `pooled` has the lots that it or
+// any step that depends on it had pooled.
+pub data Redo { lot: Size, is_cut: Bool, pooled: List<Size>, first_entry: Size }
 
 // It's none once the basket has enough.
 pub fn Picker.need(self, sheet: Worksheet) -> Quantity? {
@@ -55,7 +57,7 @@ pub fn Picker.serve_by(self, edit sheet: Worksheet, stages: [Stage]) {
   var joined_at = stages.size
   while joined_at > 0 and @need(sheet) is not none {
     joined_at -= 1
-    if @first_lot(edit sheet, stages[joined_at..]) is none { continue }
+    if not @can_start(edit sheet, stages[joined_at..]) { continue }
     @cut_through(edit sheet, stages[joined_at..])
     joined_at = stages.size
   }
@@ -70,17 +72,45 @@ pub fn Picker.serve_by_any(self, edit sheet: Worksheet, ways: [Chain]) {
 // Cuts the next lot through `stages`, as far as the order needs. What each stage makes along the
 // way may already be enough.
 pub fn Picker.cut_through(self, edit sheet: Worksheet, stages: [Stage]) {
-  var (at, amount) = @next(edit sheet, stages) else return
+  var inputs = @first_inputs(edit sheet, stages) else return
   for index, stage in stages {
-    made = sheet.cut([Draw { lot: at, amount }], @basket, stage.pattern)
+    made = sheet.cut(inputs, @basket, stage.pattern)
     @serve(edit sheet)
 
     need = @need(sheet) else return
     at = made.first_where(lot => sheet.lots[lot].meat.cut_id == stage.output.cut.id)
       else panic("a lot is only picked if each stage gives something")
     if sheet.left[at].is_empty() { return }  // It was the order's own cut.
-    amount = @least_of(sheet, at, stages[index + 1..], need)
+    later = stages[index + 1..]
+    inputs = @pool(edit sheet, later, made: at)
+      else [Draw { lot: at, amount: @least_of(sheet, at, later, need) }]
   }
+}
+
+fn Picker.first_inputs(self, edit sheet: Worksheet, stages: [Stage]) -> Draws? {
+  alone = @next(edit sheet, stages)
+
+  // An old piece may be light, so an order by weight first takes what needs no pooling. Revising
+  // puts the old piece in afterward, if the order is none the shorter.
+  is_weighed = alone is some((_, amount))
+    and amount.is_counted()
+    and sheet.baskets[@basket].order.unit == :grams
+  if not is_weighed or @redoing is not none {
+    if @pool(edit sheet, stages) is some(inputs) { return inputs }
+  }
+
+  (lot, amount) = try alone
+  [Draw { lot, amount }]
+}
+
+// The lots to pool for the first of `stages`, if any. One that was `made` for it may be among them
+// even if it has come round.
+fn Picker.pool(self, edit sheet: Worksheet, stages: [Stage], made: Size? = none) -> Draws? {
+  if not (try stages.first()).may_pool() { return none }
+
+  Order { day, unit, .. } = sheet.baskets[@basket].order
+  aim = Aim { stages, day, need: try @need(sheet), unit }
+  pooling.inputs_for(edit sheet, aim, (seen, at) => at == made or @can_cut(seen, at))
 }
 
 // The lot to take from next, and how much of it.
@@ -128,26 +158,35 @@ fn Picker.least_of(self, sheet: Worksheet, at: Size, stages: [Stage], need: Quan
   sheet.left[at].split(chains.least_to_take(sheet.left[at], stages, need, unit)).0
 }
 
-// The first lot in turn that would give the order anything if it went through `stages`.
-pub fn Picker.first_lot(self, edit sheet: Worksheet, stages: [Stage]) -> Size? {
+// Whether there's meat that would give the order anything if it went through `stages`.
+pub fn Picker.can_start(self, edit sheet: Worksheet, stages: [Stage]) -> Bool {
+  @first_lot(edit sheet, stages) is not none or @pool(edit sheet, stages) is not none
+}
+
+// The first lot in turn that would do so alone.
+fn Picker.first_lot(self, edit sheet: Worksheet, stages: [Stage]) -> Size? {
   order = sheet.baskets[@basket].order
   cut_id = stages.first()?.pattern.cut_id else order.cut_id
   sheet.first_lot(cut_id, order.day, none, (seen, at) => @can_use(seen, at, stages))
 }
 
 fn Picker.can_use(self, sheet: Worksheet, at: Size, stages: [Stage]) -> Bool {
-  is_to_cut = not stages.is_empty()
-  if @redoing is some(redo) and not redo.allows(sheet, at, is_to_cut) { return false }
-  if not is_to_cut { return true }
-  not chains.output_of(stages, sheet.left[at]).is_empty() and not sheet.has_come_round(at)
+  if stages.is_empty() { return @may_take(sheet, at, is_to_cut: false) }
+  @can_cut(sheet, at) and not chains.output_of(stages, sheet.left[at]).is_empty()
 }
 
-// A step is redone from its own lot, those with an earlier turn, and what it makes of them. One
-// that cuts may also give way to any meat that needs no cutting. Neither works the other way round,
-// so revising comes to an end.
-fn Redo.allows(self, sheet: Worksheet, at: Size, is_to_cut: Bool) -> Bool {
-  at == @step.lot()
-    or sheet.turn_of(at) < sheet.turn_of(@step.lot())
-    or (sheet.lots[at].origin is :step(maker) and maker >= @first_entry)
-    or (@step.purpose != :hand_over and not is_to_cut)
+fn Picker.can_cut(self, sheet: Worksheet, at: Size) -> Bool {
+  @may_take(sheet, at, is_to_cut: true) and not sheet.has_come_round(at)
+}
+
+// A step is redone from its own lot, those with an earlier turn, what it makes of them, and what
+// that was pooled with. One that cuts may also give way to any meat that needs no cutting. Neither
+// works the other way round, so revising comes to an end.
+fn Picker.may_take(self, sheet: Worksheet, at: Size, is_to_cut: Bool) -> Bool {
+  redo = @redoing else return true
+  at == redo.lot
+    or sheet.turn_of(at) < sheet.turn_of(redo.lot)
+    or (sheet.lots[at].origin is :step(maker) and maker >= redo.first_entry)
+    or (redo.is_cut and not is_to_cut)
+    or redo.pooled.has(at)
 }

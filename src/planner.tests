@@ -735,14 +735,14 @@ test "however the work is split, no step promises pieces that its meat can't mak
   }
 }
 
-test "an order gets all the whole pieces that a lot can make for it" (
+test "an order gets all the whole pieces that its lots can make for it" (
   loins_in: Count,
   roasts_out: Count,
-  loins: Count,
+  lots: Counts,
   wanted: Count,
 ) {
-  plan = plan_roasts(loins_in, roasts_out, [loins], [wanted])
-  expect plan.short(0) == max(wanted - loins * roasts_out / loins_in, 0)
+  plan = plan_roasts(loins_in, roasts_out, lots, [wanted])
+  expect plan.short(0) == max(wanted - lots.sum() * roasts_out / loins_in, 0)
 }
 
 const rack = Cut { id: 12, kind: :cut }
@@ -810,6 +810,146 @@ test "an order by weight gets what whole crowns weigh, and no rack is cut that m
 
   useful_racks = (stock * crowns_out / racks_in * racks_in).ceil_div(crowns_out)
   expect plan.short(0) == max(grams - 900 * useful_racks, 0)
+}
+
+// ## Pooling
+
+const side = Cut { id: 14, kind: :cut }
+const breast = Cut { id: 15, kind: :cut }
+const haggis = Cut { id: 16, kind: :cut }
+const plain_mince = Cut { ..mince, keeps_days: none }
+const plain_burger = Cut { ..burger, keeps_days: none }
+
+const break_for_pooling = pattern(30, some_of(lamb, 20_000, 1), [
+  some_of(side, 14_000, 2),
+  some_of(loin, 2800, 2),
+  some_of(breast, 2000, 2),
+  some_of(trim, 900),
+])
+
+const chop_for_pooling = pattern(31, some_of(loin, 1400, 1), [
+  some_of(Cut { ..chop, keeps_days: none }, 1120, 8),
+  some_of(trim, 170),
+])
+
+const bone_breast = pattern(32, some_of(breast, 1000, 1), [some_of(trim, 700)])
+const grind_with_loss = pattern(33, some_of(trim, 1000), [some_of(plain_mince, 980)])
+const press = pattern(34, some_of(mince, 1200), [some_of(plain_burger, 1200, 8)])
+const stuff = pattern(35, some_of(trim, 2500), [some_of(haggis, 2400, 1)])
+
+const pooling_patterns: List<Pattern> = [
+  break_for_pooling,
+  chop_for_pooling,
+  bone_breast,
+  grind_with_loss,
+  press,
+  stuff,
+  tie_crown,
+]
+
+// A lot of one cut for each weight and use-by day. Each has one piece, if it's counted.
+fn lots_of(cut: Cut, lots: [(Int, Int)]) -> List<Lot> {
+  List.filled_by(lots.size, at => {
+    (grams, day) = lots[at]
+    in_cooler(100 * cut.id + at, some_of(cut, grams, Int(cut.kind.is_counted)), day)
+  })
+}
+
+const one_lamb: List<Lot> = [piece(1, lamb, 20_000)]
+
+fn plan_pooling(supplies: [Lot], orders: [Order]) -> Plan {
+  propose(shop_with(supplies, orders, pooling_patterns), each(usual_effort, 0))
+}
+
+// The grams of each input, for each step by this pattern.
+fn Plan.inputs_to(self, used: Pattern) -> List<List<Int>> {
+  @steps.filter_map(step => {
+    if not (step.purpose is :cut(id, _) and id == used.id) { return none }
+    step.inputs.map(input => Int(input.amount.grams))
+  })
+}
+
+test "two tubs of mince make a burger, and the lamb stays whole" {
+  stock = lots_of(mince, [(100, 2), (100, 3)]) + one_lamb
+  shop = shop_with(stock, [order(1, burger, 1, :pieces)], pooling_patterns)
+  plan = each(propose(shop), first_draft(shop))
+  expect plan.cuts() == [(press.id, 150)] and plan.inputs_to(press) == [[100, 50]]
+  expect plan.lots[3].meat
+    == Meat { cut_id: burger.id, amount: Amount { grams: 150, pieces: 1 }, use_by: march(2) }
+  expect plan.surplus(mince) == [(50, march(3))] and plan.spare_grams(lamb) == 20_000
+}
+
+test "three tubs make two haggises, or one if the first tub won't keep" {
+  tubs = lots_of(trim, [(2000, 4), (2000, 5), (2000, 6)])
+  all = plan_pooling(tubs, [order(1, haggis, 3, :pieces)])
+  expect all.grams_for(1).sum() == 4800 and all.short(0) == 1
+  expect all.surplus(trim) == [(1000, march(6))]
+
+  stale = lots_of(trim, [(2000, 1), (2000, 5), (2000, 6)])
+  late = plan_pooling(stale, [order(1, haggis, 3, :pieces, day: 2)])
+  expect late.grams_for(1) == [2400] and late.short(0) == 2
+  expect late.surplus(trim) == [(2000, march(1)), (1500, march(6))]
+}
+
+test "the two oldest racks make a crown, and the third doesn't make it heavier" {
+  stock = lots_of(rack, [(900, 3), (1100, 4), (1000, 6)])
+  plan = plan_pooling(stock, [order(1, crown, 2500, :grams)])
+  expect plan.inputs_to(tie_crown) == [[900, 1100]] and plan.lots[3].meat.use_by == march(3)
+  expect plan.grams_for(1) == [1800] and plan.short(0) == 700
+  expect plan.surplus(rack) == [(1000, march(6))]
+}
+
+test "lots that make as many pieces apart aren't pooled" {
+  tubs = lots_of(mince, [(300, 2), (100, 3), (100, 4), (150, 5)])
+  expect plan_pooling(tubs, [order(1, burger, 3, :pieces)]).inputs_to(press) == [[300], [100, 50]]
+
+  pairs = lots_of(rack, [(1000, 2), (1001, 3), (1002, 4), (1003, 5)])
+  expect plan_pooling(pairs, [order(1, crown, 2, :pieces)]).inputs_to(tie_crown)
+    == [[1000, 1001], [1002, 1003]]
+}
+
+test "an old scrap goes into a burger before more of a fresh tub does" {
+  plan = plan_pooling(lots_of(mince, [(100, 2), (1000, 6)]), [order(1, burger, 1, :pieces)])
+  expect plan.inputs_to(press) == [[100, 50]]
+}
+
+test "an old rack goes into a crown, unless it's so light that the order would be short" {
+  stock = lots_of(rack, [(500, 2)]) + [racks(2)]
+  cases: List<(Int, List<Int>)> = [(1350, [500, 1000]), (1351, [2000])]
+  for (grams, inputs) in cases {
+    plan = plan_pooling(stock, [order(1, crown, grams, :grams)])
+    expect plan.fills_everything() and plan.inputs_to(tie_crown) == [inputs]
+  }
+}
+
+test "an order by weight pools for another haggis, but not just for a heavier one" {
+  wanted = [order(1, haggis, 3000, :grams)]
+  cases: List<(Int, Int, List<Int>)> = [
+    (2000, 2000, [2000, 1125]),
+    (2600, 2400, [2600, 2400]),
+    (2600, 2399, [2600]),
+  ]
+  for (first, second, inputs) in cases {
+    expect plan_pooling(lots_of(trim, [(first, 2), (second, 3)]), wanted).inputs_to(stuff)
+      == [inputs]
+  }
+}
+
+test "a step pools at most 200 lots, and scraps don't hide a tub that would make up a haggis" {
+  wanted = [order(1, haggis, 1, :pieces)]
+  enough = lots_of(trim, List.filled(100, (12, 2)) + List.filled(100, (13, 2)))
+  expect plan_pooling(enough, wanted).inputs_to(stuff).map(inputs => inputs.size) == [200]
+
+  scraps = List.filled(300, (10, 2))
+  expect plan_pooling(lots_of(trim, scraps), wanted).steps.is_empty()
+  expect plan_pooling(lots_of(trim, scraps + [(600, 3)]), wanted).inputs_to(stuff)
+    == [List.filled(199, 10) + [510]]
+}
+
+test "a step pools at most ten tonnes" {
+  vats = lots_of(trim, List.filled(3, (9_999_999, 2)))
+  plan = plan_pooling(vats, [order(1, haggis, 12_000, :pieces)])
+  expect plan.short(0) == 1 and plan.cuts().all(((_, grams)) => grams <= 10_000_000)
 }
 
 // ## Crowded shops
@@ -945,12 +1085,12 @@ const test_effort = 200_000
 data Shops { any_shop: AnyShop, seed: u32 }
 
 fn Shops.check_plans(self, rule: fn(Shop, Plan)) {
-  var rng = random.new(@seed)
-  for shop in [@any_shop.shop()]
-      + lamb_shops(@seed)
-      + List.filled_by(20, _ => crown_shop(edit rng)) {
-    rule(shop, propose(shop, test_effort))
-  }
+  for shop in [@any_shop.shop()] + drawn_shops(@seed) { rule(shop, propose(shop, test_effort)) }
+}
+
+fn drawn_shops(seed: u32) -> List<Shop> {
+  var rng = random.new(seed)
+  lamb_shops(seed) + List.filled_by(20, _ => crown_shop(edit rng))
 }
 
 fn lamb_shops(seed: u32) -> List<Shop> {
@@ -983,9 +1123,7 @@ test "steps are listed by day, and each comes after the one that makes its input
   shops.check_plans((shop, proposed) => {
     for plan in [copy proposed, first_draft(shop)] {
       expect plan.sources().map(((day, _)) => day).is_sorted()
-      for at, (_, origin) in plan.sources() {
-        if origin is :step(maker) { expect maker < at }
-      }
+      for at, step in plan.steps { expect plan.makers_of(step).all(maker => maker < at) }
     }
   })
 }
@@ -1058,9 +1196,11 @@ test "no order is left short while unsold meat could be cut for it" (shops: Shop
 test "no order is short while a later one has meat that would have given it more" (shops: Shops) {
   shops.check_plans((shop, plan) => {
     for at, step in plan.steps {
-      meat = plan.spare(step.lot(), step.amount.plus(plan.left[step.lot()]))
-      for basket, earlier in shop.orders[..plan.first_served(at)] {
-        expect plan.short(basket) == 0 or not meat.could_serve(shop, earlier)
+      for input in step.inputs {
+        meat = plan.spare(input.lot, input.amount.plus(plan.left[input.lot]))
+        for basket, earlier in shop.orders[..plan.first_served(at)] {
+          expect plan.short(basket) == 0 or not meat.could_serve(shop, earlier)
+        }
       }
     }
   })
@@ -1078,7 +1218,7 @@ fn Spare.could_serve(self, shop: Shop, served: Order) -> Bool {
   if meat.cut_id == served.cut_id { return true }
   not @made_from.has(meat.cut_id) and shop.patterns.any(used => {
     used.cut_id == meat.cut_id
-      and @cut_by(used, served.day).any(made => made.could_serve(shop, served))
+      and cut_together([self], used, served.day).any(made => made.could_serve(shop, served))
   })
 }
 
@@ -1109,7 +1249,7 @@ test "no plan uses fresher meat and leaves older meat unsold that would have don
         instead = older.sum(amount => amount.measured_in(step.order.unit))
         expect plan.excess(step.order) + instead < step.least_part()
       } else {
-        expect not older.any(amount => plan.would_do(shop, [at], amount))
+        expect not older.any(amount => plan.would_do(shop, [at], step.lot(), amount))
       }
     }
   })
@@ -1124,11 +1264,17 @@ fn goes_before(lot: Lot, other: Lot) -> Bool {
     or (lot.meat.use_by == other.meat.use_by and lot.is_in_cooler() and not other.is_in_cooler())
 }
 
+fn Plan.makers_of(self, step: Step) -> List<Size> {
+  step.inputs.filter_map(input => if @lots[input.lot].origin is :step(maker) {
+    maker
+  } else {
+    none
+  })
+}
+
 // The steps that draw on what the step at this index makes.
 fn Plan.users_of(self, at: Size) -> List<Size> {
-  List
-    .filled_by(@steps.size, user => Size(user))
-    .filter(user => @lots[@steps[user].lot()].origin == :step(at))
+  List.filled_by(@steps.size, user => Size(user)).filter(user => @makers_of(@steps[user]).has(at))
 }
 
 // The last day that anything is done with the meat that the step at this index takes.
@@ -1139,35 +1285,44 @@ fn Plan.last_needed(self, at: Size) -> Date {
 // Whether using `lot` for the step at this index would cut the same meat twice as one cut.
 fn Plan.would_come_round(self, lot: Lot, at: Size) -> Bool {
   :step(maker) = lot.origin else return false
-  source = @lots[@steps[maker].lot()]
   @steps[at].purpose != :hand_over
-    and (source.meat.cut_id == @lots[@steps[at].lot()].meat.cut_id
-      or @would_come_round(source, at)
+    and (@cuts_behind(maker).has(@lots[@steps[at].lot()].meat.cut_id)
       or @users_of(at).any(user => @would_come_round(lot, user)))
 }
 
-// Whether these steps could all draw on `stock` instead, with no order the shorter for it.
-fn Plan.would_do(self, shop: Shop, steps: [Size], stock: Amount) -> Bool {
+// The cut that the step at this index takes, and all that its meat was made from.
+fn Plan.cuts_behind(self, at: Size) -> List<Int> {
+  step = @steps[at]
+  [@lots[step.lot()].meat.cut_id] + @makers_of(step).flat_map(maker => @cuts_behind(maker))
+}
+
+// Whether these steps could all draw on `stock` in place of the lot at `replaced`, with no order
+// the shorter for it.
+fn Plan.would_do(self, shop: Shop, steps: [Size], replaced: Size, stock: Amount) -> Bool {
   at = steps.first() else return true
   step = @steps[at]
-  if stock.count() < step.amount.count() { return false }
+  drawn = step.taken_from(replaced)
+  if stock.count() < drawn.count() { return false }
 
   // Whether a lot gives pieces of about a gram at all depends on how much of it is cut.
   if stock.grams < 2 * stock.pieces { return false }
 
-  (amount, rest) = stock.split(step.amount.count())
+  (amount, rest) = stock.split(drawn.count())
   is_enough = match step.purpose {
     :hand_over => amount.measured_in(step.order.unit) >= min(step.given(), step.order.quantity)
+    :cut(_, _) if step.is_pooled() => amount.grams >= drawn.grams
     :cut(pattern_id, _) => {
       used = shop.patterns.first_where(each => each.id == pattern_id) else panic("it's the shop's")
       used.yield.shares.all(share => {
-        users = @users_of(at).filter(user => @lots[@steps[user].lot()].meat.cut_id == share.cut.id)
-        @would_do(shop, users, used.yield.amount_of(share, amount))
+        made = @lots.find_where(lot => lot.origin == :step(at) and lot.meat.cut_id == share.cut.id)
+          else return true
+        users = @users_of(at).filter(user => not @steps[user].taken_from(made).is_empty())
+        @would_do(shop, users, made, used.yield.amount_of(share, amount))
       })
     }
   }
 
-  is_enough and @would_do(shop, steps[1..], rest)
+  is_enough and @would_do(shop, steps[1..], replaced, rest)
 }
 
 test "no piece is cut that spare meat would have saved" (shops: Shops) {
@@ -1184,7 +1339,7 @@ fn expect_nothing_to_spare(shop: Shop, plan: Plan) {
 data Spare { lot: Lot, made_from: List<Int> = [] }
 
 // What a step still has to take: parts to cut, or what to hand over in its order's unit.
-data Want { step: Step, cut_id: Int, quantity: Int }
+data Want { step: Step, cut_id: Int, quantity: Int, taken: List<Spare> = [] }
 
 // Whether the step at this index could cut a piece less, or a gram if its meat is loose, and
 // everything that comes of it be done with the rest and what's unsold.
@@ -1192,7 +1347,7 @@ fn Plan.could_cut_less(self, shop: Shop, at: Size) -> Bool {
   var family: List<Size> = [at], wants = List<Want>()
   for user, step in @steps {
     lot = @lots[step.lot()]
-    if not family.any(maker => lot.origin == :step(maker)) { continue }
+    if not @makers_of(step).any(maker => family.has(maker)) { continue }
     family.push(user)
     if step.purpose != :hand_over {
       wants.push(Want { step, cut_id: lot.meat.cut_id, quantity: step.amount.count() })
@@ -1206,12 +1361,11 @@ fn Plan.could_cut_less(self, shop: Shop, at: Size) -> Bool {
 
   // What would only pad the step has to be cut apart from it.
   step = @steps[at]
-  (_, kept) = step.amount.split(1)
-  var together = kept
-  while @would_pad(shop, at, together) { together = kept.split(together.pieces - 1).0 }
+  var together = step.inputs.map(input => @spare(input.lot, input.amount)), padding = List<Spare>()
+  _ = take_last_part(edit together)
+  while @would_pad(shop, at, total_of(together)) { padding.push(take_last_part(edit together)) }
 
-  var pool =
-    [together, kept.minus(together)].flat_map(part => @spare(step.lot(), part).cut_as(shop, step))
+  var pool = cut_as(together, shop, step) + cut_as(padding, shop, step)
   var tries = max_tries
   for index, lot in @lots {
     if family.any(maker => lot.origin == :step(maker)) { continue }
@@ -1221,34 +1375,53 @@ fn Plan.could_cut_less(self, shop: Shop, at: Size) -> Bool {
   can_meet(shop, wants, pool.filter(spare => not spare.lot.meat.amount.is_empty()), edit tries)
 }
 
+fn total_of(spares: [Spare]) -> Amount { meat.total(spares.map(spare => spare.lot.meat.amount)) }
+
+fn take_last_part(edit spares: List<Spare>) -> Spare {
+  var last = spares.pop() else panic("there's some"), part = copy last
+  (part.lot.meat.amount, last.lot.meat.amount) = last.lot.meat.amount.split(1)
+  if not last.lot.meat.amount.is_empty() { spares.push(last) }
+  part
+}
+
 fn Want.is_to_hand_over(self, served: Order) -> Bool {
   @step.purpose == :hand_over and @step.order == served
 }
 
 fn Plan.spare(self, at: Size, amount: Amount) -> Spare {
-  var spare = Spare { lot: @lots[at] }, source = at
+  var spare = Spare { lot: @lots[at] }
   spare.lot.meat.amount = amount
-  while @lots[source].origin is :step(maker) {
-    source = @steps[maker].lot()
-    spare.made_from.push(@lots[source].meat.cut_id)
-  }
-
+  if spare.lot.origin is :step(maker) { spare.made_from = @cuts_behind(maker) }
   spare
 }
 
 // What comes of this meat, by the pattern and on the day of `step`.
-fn Spare.cut_as(self, shop: Shop, step: Step) -> List<Spare> {
+fn cut_as(spares: [Spare], shop: Shop, step: Step) -> List<Spare> {
   :cut(pattern_id, _) = step.purpose else return []
-  if @lot.meat.amount.is_empty() { return [] }
   used = shop.patterns.first_where(each => each.id == pattern_id) else panic("it's the shop's")
-  @cut_by(used, step.order.day)
+  cut_by(spares, used, step.order.day)
 }
 
-fn Spare.cut_by(self, used: Pattern, day: Date) -> List<Spare> {
-  (made, _) = used.yield.forecast([@lot.meat], day)
+// It's pooled if a job could take it all, and would make more of some counted cut.
+fn cut_by(spares: [Spare], used: Pattern, day: Date) -> List<Spare> {
+  apart = spares.flat_map(spare => cut_together([spare], used, day))
+  grams = spares.sum(spare => spare.lot.meat.amount.grams)
+  if not 1 < spares.size <= 200 or grams > 10_000_000 { return apart }
+
+  pooled = cut_together(spares, used, day)
+  makes_more = pooled.map(spare => spare.lot.meat).any(made => {
+    same_cut = apart.filter(spare => spare.lot.meat.cut_id == made.cut_id)
+    made.amount.pieces > total_of(same_cut).pieces
+  })
+
+  if makes_more { pooled } else { apart }
+}
+
+fn cut_together(spares: [Spare], used: Pattern, day: Date) -> List<Spare> {
+  (made, _) = used.yield.forecast(spares.map(spare => spare.lot.meat), day)
   made.map(meat => Spare {
-    lot: Lot { ..@lot, meat: unpadded(meat, @lot.meat.amount, used), ready_on: day },
-    made_from: @made_from + [@lot.meat.cut_id],
+    lot: Lot { ..spares[0].lot, meat: unpadded(meat, total_of(spares), used), ready_on: day },
+    made_from: spares.flat_map(spare => spare.made_from) + [used.cut_id],
   })
 }
 
@@ -1270,7 +1443,9 @@ const max_tries = 2000
 // Tries the pool's lots in every order, for each want in turn.
 fn can_meet(shop: Shop, wants: [Want], pool: [Spare], edit tries: Int) -> Bool {
   want = wants.first() else return true
-  if want.quantity <= 0 { return can_meet(shop, wants[1..], pool, edit tries) }
+  if want.quantity <= 0 {
+    return can_meet(shop, wants[1..], pool + cut_as(want.taken, shop, want.step), edit tries)
+  }
 
   is_cut = want.step.purpose != :hand_over
   for at, spare in pool {
@@ -1285,7 +1460,8 @@ fn can_meet(shop: Shop, wants: [Want], pool: [Spare], edit tries: Int) -> Bool {
     var taken = copy spare, rest = copy pool, later = copy wants
     (taken.lot.meat.amount, rest[at].lot.meat.amount) = stock.split(count)
     later[0].quantity -= worth * count / stock.count()
-    if can_meet(shop, later, rest + taken.cut_as(shop, want.step), edit tries) { return true }
+    later[0].taken.push(taken)
+    if can_meet(shop, later, rest, edit tries) { return true }
   }
 
   false

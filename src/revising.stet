@@ -1,8 +1,8 @@
 // Second thoughts about a draft. Each step is chosen without knowing what the next will make, so
 // this redoes those that turn out to have taken too much, or meat that's too fresh.
-import ./chains { Stage }
+import ./chains { Chain, Stage }
 import ./picking { Picker, Redo }
-import ./plan { Draw }
+import ./plan { Draw, Draws }
 import ./worksheet { Worksheet }
 
 // Nearly every draft settles in a few rounds. After this many, fewer changes are allowed.
@@ -63,17 +63,20 @@ fn is_doubtful(edit sheet: Worksheet, at: Size) -> Bool {
 // patterns. Returns whether less of the step's lot is taken that day, with no order the shorter.
 fn redo(edit sheet: Worksheet, at: Size, may_shave: Bool) -> Bool {
   step = sheet.entries[at].step
-  redoing = Redo { step, first_entry: sheet.entries.size }
+  (lot, is_cut) = (step.lot(), step.purpose != :hand_over)
   family = sheet.with_dependents(at)
+  pooled = family
+    .filter(each => sheet.entries[each].step.is_pooled())
+    .flat_map(each => sheet.entries[each].step.inputs.map(input => input.lot))
+  redoing = Redo { lot, is_cut, pooled, first_entry: sheet.entries.size }
   replays = replays_of(sheet, family, redoing)
   for each in reverse family { sheet.strike(each) }
   for replay in replays { replay.serve(edit sheet) }
 
   taken = sheet.standing_from(redoing.first_entry)
-    .map(each => sheet.entries[each].step)
-    .filter(each => each.lot() == step.lot() and each.order.day == step.order.day)
-    .sum(each => each.amount.grams)
-  is_less = taken == 0 or (taken < step.amount.grams and (may_shave or step.purpose == :hand_over))
+    .filter(each => sheet.entries[each].step.order.day == step.order.day)
+    .sum(each => sheet.entries[each].step.taken_from(lot).grams)
+  is_less = taken == 0 or (taken < step.taken_from(lot).grams and (may_shave or not is_cut))
   is_less and replays.all(replay => replay.picker.need(sheet) is none)
 }
 
@@ -84,7 +87,7 @@ fn cut_older(edit sheet: Worksheet, at: Size) -> Bool {
   step = sheet.entries[at].step
   family = sheet.with_dependents(at)
   days = family.map(each => sheet.entries[each].step.order.day)
-  (cut_id, count) = (sheet.lots[step.lot()].meat.cut_id, step.amount.count())
+  (cut_id, count) = (sheet.lots[step.lot()].meat.cut_id, step.taken_from(step.lot()).count())
   var too_light = 0
   loop {
     older = sheet.first_lot(cut_id, step.order.day, sheet.turn_of(step.lot()), (seen, lot) => {
@@ -99,8 +102,8 @@ fn cut_older(edit sheet: Worksheet, at: Size) -> Bool {
   }
 }
 
-// Moves the first of `family` to the lot at `source`, and the rest to what comes of that. Returns
-// whether no order is the shorter.
+// Moves the first of `family` from its freshest lot to the one at `source`, and the rest to what
+// comes of that. Returns whether no order is the shorter.
 fn repeat_on(edit sheet: Worksheet, family: [Size], source: Size) -> Bool {
   replays = replays_of(sheet, family, none)
   for each in reverse family { sheet.strike(each) }
@@ -108,18 +111,17 @@ fn repeat_on(edit sheet: Worksheet, family: [Size], source: Size) -> Bool {
   var stand_ins = Map.of_pairs([(sheet.entries[family[0]].step.lot(), source)])
   for each in family {
     entry = copy sheet.entries[each]
-    lot = stand_ins.get(entry.step.lot()) else return false
-    if sheet.left[lot].count() < entry.step.amount.count() { return false }
-    (amount, _) = sheet.left[lot].split(entry.step.amount.count())
+    inputs = moved(sheet, entry.step.inputs, stand_ins) else return false
     if entry.pattern is some(pattern) {
-      if sheet.has_come_round(lot) { return false }
-      for new in sheet.cut([Draw { lot, amount }], entry.step.basket, pattern) {
+      if inputs.any(input => sheet.has_come_round(input.lot)) { return false }
+      if inputs.size > 1 and not worksheet.may_pool(inputs, pattern) { return false }
+      for new in sheet.cut(inputs, entry.step.basket, pattern) {
         cut_id = sheet.lots[new].meat.cut_id
         replaced = entry.made.first_where(made => sheet.lots[made].meat.cut_id == cut_id)
         stand_ins[replaced else continue] = new
       }
     } else {
-      sheet.hand_over(lot, amount, entry.step.basket)
+      sheet.hand_over(inputs[0].lot, inputs[0].amount, entry.step.basket)
     }
   }
 
@@ -127,10 +129,26 @@ fn repeat_on(edit sheet: Worksheet, family: [Size], source: Size) -> Bool {
   replays.all(replay => replay.picker.need(sheet) is none)
 }
 
-// How to make up for a hand-over that's been struck out.
-pub data Replay { picker: Picker, stages: List<Stage> }
+// As many parts of each input's stand-in, or of its own lot if it has none, if they're there.
+fn moved(sheet: Worksheet, inputs: Draws, stand_ins: Map<Size, Size>) -> Draws? {
+  var counts = Map<Size, Int>(), draws = List<Draw>()
+  for input in inputs {
+    counts.get_or_insert(stand_ins.get(input.lot) else input.lot, 0) += input.amount.count()
+  }
 
-pub fn Replay.serve(self, edit sheet: Worksheet) { @picker.serve_by(edit sheet, @stages) }
+  for lot, count in counts {
+    if sheet.left[lot].count() < count { return none }
+    draws.push(Draw { lot, amount: sheet.left[lot].split(count).0 })
+  }
+
+  draws
+}
+
+// How to make up for a hand-over that's been struck out. Its meat only came by more than one way if
+// it was pooled.
+pub data Replay { picker: Picker, ways: List<Chain> }
+
+pub fn Replay.serve(self, edit sheet: Worksheet) { @picker.serve_by_any(edit sheet, @ways) }
 
 // One for each hand-over that depends on the first of `family`, in the orders' turn.
 // Each only has to give what the order's later ones don't, and nothing over its quantity.
@@ -138,6 +156,7 @@ pub fn replays_of(sheet: Worksheet, family: [Size], redoing: Redo?) -> List<Repl
   hand_overs = family
     .filter(at => sheet.entries[at].pattern is none)
     .sorted_by(at => (sheet.entries[at].step.basket, at))
+  ways = ways_through(sheet, family)
   var replays = List<Replay>(), goals = Map<Size, Int>()
   for at in reverse hand_overs {
     basket = sheet.entries[at].step.basket
@@ -146,7 +165,7 @@ pub fn replays_of(sheet: Worksheet, family: [Size], redoing: Redo?) -> List<Repl
       min(sheet.baskets[basket].given, sheet.baskets[basket].order.quantity),
     )
     picker = Picker { basket, goal, redoing }
-    replays.push(Replay { picker, stages: stages_between(sheet, family[0], at) })
+    replays.push(Replay { picker, ways: ways[at] })
     goal -= sheet.entries[at].step.given()
   }
 
@@ -154,18 +173,29 @@ pub fn replays_of(sheet: Worksheet, family: [Size], redoing: Redo?) -> List<Repl
   replays
 }
 
-// How the meat that the entry at `last` takes was made from what the one at `first` takes.
-fn stages_between(sheet: Worksheet, first: Size, last: Size) -> List<Stage> {
-  var stages = List<Stage>(), at = last
-  while at != first {
-    lot = sheet.lots[sheet.entries[at].step.lot()]
-    :step(maker) = lot.origin else panic("one step depends on the other")
-    pattern = sheet.entries[maker].pattern else panic("only cutting makes a lot")
-    stages.insert(0, Stage { pattern, output: pattern.yield.share_of(lot.meat.cut_id) })
-    at = maker
+// For each of `family`, the ways that its meat was made from what the first takes.
+fn ways_through(sheet: Worksheet, family: [Size]) -> Map<Size, List<Chain>> {
+  var ways = Map<Size, List<Chain>>()
+  for at in family {
+    var own = List<Chain>()
+    for input in sheet.entries[at].step.inputs {
+      :step(maker) = sheet.lots[input.lot].origin else continue
+      earlier = ways.get(maker) else continue
+      last = stage_making(sheet, input.lot)
+      if maker == family[0] { own.push(Chain { stages: [last] }) }
+      for way in earlier { own.push_unique(Chain { stages: way.stages + [last] }) }
+    }
+
+    ways[at] = own
   }
 
-  stages
+  ways
+}
+
+fn stage_making(sheet: Worksheet, lot: Size) -> Stage {
+  :step(maker) = sheet.lots[lot].origin else panic("a step made it")
+  pattern = sheet.entries[maker].pattern else panic("only cutting makes a lot")
+  Stage { pattern, output: pattern.yield.share_of(sheet.lots[lot].meat.cut_id) }
 }
 
 // If an order has put back all that was cut for it, the step passes to one that uses it that day.
@@ -188,5 +218,10 @@ pub fn aims_of(sheet: Worksheet, at: Size) -> List<Stage> {
   basket = cut_for(sheet, at) else return []
   sheet.standing_users(at)
     .filter(user => sheet.entries[user].step.basket == basket)
-    .map(user => stages_between(sheet, at, user)[0])
+    .flat_map(
+      user => sheet.entries[user].step.inputs.filter(
+        input => sheet.lots[input.lot].origin == :step(at)
+      )
+    )
+    .map(input => stage_making(sheet, input.lot))
 }

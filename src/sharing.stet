@@ -62,6 +62,7 @@ fn meet(
 ) -> Bool {
   var followed = 0
   for want in wants {
+    first_entry = sheet.entries.size
     var need = want.quantity
     while need > 0 {
       if followed == picks.size {
@@ -76,6 +77,8 @@ fn meet(
       need -= want.take_from(edit sheet, lot, need)
       followed += 1
     }
+
+    want.pool_from(edit sheet, first_entry)
   }
 
   true
@@ -116,6 +119,18 @@ fn Want.take_from(self, edit sheet: Worksheet, lot: Size, need: Int) -> Int {
   sheet.hand_over(lot, amount, @basket)
   Picker { basket: @basket, goal: quantity }.put_back_spare_pieces(edit sheet)
   amount.measured_in(unit)
+}
+
+// Makes one step of those from this index on, if that makes a piece more.
+fn Want.pool_from(self, edit sheet: Worksheet, first_entry: Size) {
+  used = @pattern else return
+  if sheet.entries.size - first_entry < 2 { return }
+
+  apart = sheet.standing_from(first_entry)
+  inputs = apart.flat_map(at => sheet.entries[at].step.inputs)
+  if not worksheet.may_pool(inputs, used) { return }
+  for at in apart { sheet.strike(at) }
+  _ = sheet.cut(inputs, @basket, used)
 }
 
 const max_lots_per_pick = 8

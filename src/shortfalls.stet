@@ -66,14 +66,21 @@ fn take_back(
   day = sheet.baskets[picker.basket].order.day
   for (first, at) in takers {
     if first <= picker.basket or picker.need(sheet) is none { return }
-    step = sheet.entries[at].step
-    lot = sheet.lots[step.lot()]
-    if sheet.entries[at].is_struck or lot.ready_on > day { continue }
+    if sheet.entries[at].is_struck { continue }
 
     parts = parts_of(sheet, at)
-    var freed = sheet.left[step.lot()]
-    for part in parts { freed = freed.plus(sheet.entries[part].step.amount) }
-    if finder.way_from(lot.meat.cut_id, freed) is none { continue }
+    is_of_use = sheet.entries[at].step.inputs.any(input => {
+      lot = sheet.lots[input.lot]
+      if lot.ready_on > day { return false }
+      var freed = sheet.left[input.lot]
+      for part in parts {
+        freed = freed.plus(sheet.entries[part].step.taken_from(input.lot))
+      }
+
+      finder.way_from(lot.meat.cut_id, freed) is not none
+    })
+
+    if not is_of_use { continue }
 
     // An earlier order may have been given some of what it makes since `takers` was listed.
     if first_served(sheet, at) <= picker.basket { continue }
@@ -91,8 +98,9 @@ fn take_back(
 // to make one piece.
 fn parts_of(sheet: Worksheet, at: Size) -> List<Size> {
   step = sheet.entries[at].step
+  if step.purpose != :hand_over { return [at] }
   is_only_taker = step.amount.plus(sheet.left[step.lot()]) == sheet.lots[step.lot()].meat.amount
-  if step.purpose != :hand_over or is_only_taker { return [at] }
+  if is_only_taker { return [at] }
   sheet.baskets[step.basket].entries.filter(each => {
     other = sheet.entries[each]
     not other.is_struck and other.step.purpose == :hand_over and other.step.lot() == step.lot()

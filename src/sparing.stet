@@ -1,9 +1,9 @@
 // Leaves whole the pieces that turn out not to be needed. A step is planned before it's known what
 // later ones will leave over, and that may serve its orders as well.
-import ./chains { Stage }
+import ./chains { Chain, Stage }
 import ./draft { Demand }
-import ./meat { Amount }
 import ./plan { Draw }
+import ./pooling
 import ./revising { Replay }
 import ./sharing
 import ./shortfalls
@@ -96,9 +96,9 @@ fn cut_less(edit sheet: Worksheet, at: Size, demand: Demand, may_cut_more: Bool)
   most > 0 and sheet.attempt(trial => do_without(edit trial, at, most, demand, may_cut_more))
 }
 
-// Takes `count` of a step's pieces, or of its grams if it's loose, out of the step. Its orders are
-// served again from what's unsold, by the same later patterns, or by any if that keeps a carcass
-// whole. Returns whether none is the shorter.
+// Takes `count` of a step's pieces, or of its grams if it's loose, out of the step, freshest first.
+// Its orders are served again from what's unsold, by the same later patterns, or by any if that
+// keeps a carcass whole. Returns whether none is the shorter.
 fn do_without(
   edit sheet: Worksheet,
   at: Size,
@@ -111,14 +111,12 @@ fn do_without(
   family = sheet.with_dependents(at)
   replays = revising.replays_of(sheet, family, none).map(replay => after(replay, pattern.cut_id))
   wants = sharing.wants_of(sheet, family[1..])
-  (_, kept) = entry.step.amount.split(count)
+  kept = pooling.split(entry.step.inputs.reversed(), count).1.reversed()
 
   for each in reverse family { sheet.strike(each) }
   first_new = sheet.entries.size
   ways_to_batch(kept, pattern).any(batches => sheet.attempt(redone => {
-    for batch in batches {
-      _ = redone.cut([Draw { lot: entry.step.lot(), amount: batch }], entry.step.basket, pattern)
-    }
+    for batch in batches { redone.cut_all(batch, entry.step.basket, pattern) }
 
     is_served = (may_cut_more and redone.attempt(trial => serve_in_turn(edit trial, replays)))
       or sharing.share_out(edit redone, wants)
@@ -132,9 +130,13 @@ fn do_without(
 // The part of a replay that no longer cuts `cut_id`. Patterns can come round to the same cut, and
 // cutting another piece of it would spare nothing.
 fn after(replay: Replay, cut_id: Int) -> Replay {
-  last = replay.stages.find_last_where(stage => stage.pattern.cut_id == cut_id)
-    else panic("the step's own pattern is the first stage")
-  Replay { picker: replay.picker, stages: copy replay.stages[last + 1..] }
+  ways = replay.ways.filter_map(way => {
+    last = way.stages.find_last_where(stage => stage.pattern.cut_id == cut_id)
+      else panic("the step's own pattern is the first stage")
+    if last + 1 < way.stages.size { Chain { stages: copy way.stages[last + 1..] } } else { none }
+  })
+
+  Replay { picker: replay.picker, ways }
 }
 
 // Returns whether every order is served. Each has a second turn, since what's cut for a later one
@@ -177,13 +179,14 @@ fn is_padded(sheet: Worksheet, at: Size) -> Bool {
 
 // Meat may be cut in one step, or in two so that it pads nothing. Of three racks, two then make a
 // crown, and the third is only cut for what else it gives.
-fn ways_to_batch(input: Amount, pattern: Frozen<Pattern>) -> List<List<Amount>> {
-  if input.is_empty() { return [[]] }
+fn ways_to_batch(inputs: [Draw], pattern: Frozen<Pattern>) -> List<List<List<Draw>>> {
+  if inputs.is_empty() { return [[]] }
 
-  var ways: List<List<Amount>> = [[input]]
+  total = plan.total(inputs)
+  var ways: List<List<List<Draw>>> = [[copy inputs]]
   for output in pattern.yield.shares {
-    (useful, padding) =
-      input.split(chains.worth_cutting(input, input.count(), [Stage { pattern, output }]))
+    count = chains.worth_cutting(total, total.count(), [Stage { pattern, output }])
+    (useful, padding) = pooling.split(inputs, count)
     if not padding.is_empty() { ways.push_unique([useful, padding]) }
   }
 

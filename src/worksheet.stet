@@ -18,6 +18,9 @@ pub data Entry {
   pattern: Frozen<Pattern>? = none,
   made: List<Size> = [],
   users: List<Size> = [],
+
+  // The cut that it takes, and each that any of its meat was made from.
+  cuts_behind: List<Int> = [],
 }
 
 pub type Worksheet {
@@ -66,13 +69,35 @@ pub fn Worksheet.cut(
   pattern: Frozen<Pattern>,
 ) -> List<Size> {
   order = @baskets[basket].order
+  in_turn = inputs.sorted_by(input => (@turn_of(input.lot), input.lot))
   (outputs, loss_grams) = pattern.yield.forecast(plan.meat_of(inputs, @lots), order.day)
   origin = Origin.step(@entries.size)
   made = outputs.map(meat => @add_lot(Lot { origin, meat, ready_on: order.day }))
   amount = plan.total(inputs)
-  step = Step { inputs, amount, basket, order, purpose: :cut(pattern.id, loss_grams) }
-  @add_entry(Entry { step, pattern, made })
+  step = Step { inputs: in_turn, amount, basket, order, purpose: :cut(pattern.id, loss_grams) }
+  var cuts_behind: List<Int> = [pattern.cut_id]
+  for input in inputs {
+    :step(maker) = @lots[input.lot].origin else continue
+    for cut_id in @entries[maker].cuts_behind { cuts_behind.push_unique(cut_id) }
+  }
+
+  @add_entry(Entry { step, pattern, made, cuts_behind })
   made
+}
+
+// Cuts these in one step if it may pool them, and otherwise in a step each.
+pub fn Worksheet.cut_all(edit self, inputs: [Draw], basket: Size, pattern: Frozen<Pattern>) {
+  if may_pool(inputs, pattern) {
+    _ = @cut(copy inputs, basket, pattern)
+  } else {
+    for input in inputs { _ = @cut([input], basket, pattern) }
+  }
+}
+
+pub fn may_pool(inputs: [Draw], pattern: Frozen<Pattern>) -> Bool {
+  1 < inputs.size <= meat.max_lots
+    and inputs.sum(input => input.amount.grams) <= meat.max_grams
+    and pattern.yield.gains_by_pooling(inputs.map(input => input.amount))
 }
 
 fn Worksheet.add_lot(edit self, lot: Lot) -> Size {
@@ -104,13 +129,7 @@ fn Worksheet.apply(edit self, at: Size) {
 // Whether a lot is planned to be made from its own cut, as the trimmings left by grinding are. Such
 // a lot isn't cut again, or a plan could grind the same meat thousands of times.
 pub fn Worksheet.has_come_round(self, at: Size) -> Bool {
-  var source = at
-  while @lots[source].origin is :step(maker) {
-    source = @entries[maker].step.lot()
-    if @lots[source].meat.cut_id == @lots[at].meat.cut_id { return true }
-  }
-
-  false
+  @lots[at].origin is :step(maker) and @entries[maker].cuts_behind.has(@lots[at].meat.cut_id)
 }
 
 // ## Taking steps back
@@ -129,12 +148,17 @@ pub fn Worksheet.strike(edit self, at: Size) {
 
 // An entry, and all that use what comes of it. Each comes after the one that makes its meat.
 pub fn Worksheet.with_dependents(self, at: Size) -> List<Size> {
-  var family: List<Size> = [at], done = 0
+  var family: List<Size> = [at], pooled = Set<Size>(), done = 0
   while family.get(done) is some(maker) {
-    family += @standing_users(maker)
+    for user in @standing_users(maker) {
+      if not @entries[user].step.is_pooled() or pooled.add(user) { family.push(user) }
+    }
+
     done += 1
   }
 
+  // A step that pools may have been reached before another of its makers was.
+  if not pooled.is_empty() { family.sort() }
   family
 }
 
@@ -267,6 +291,24 @@ const looks_per_search = 8
 // The lots on one shelf that are still in date on `day`.
 fn Worksheet.in_date(self, shelf: [Size], day: Date) -> [Size] {
   shelf[shelf.partition_point(at => @lots[at].meat.use_by < day)..]
+}
+
+// Visits each lot that's ready and in date on `day`, in turn, for as long as `visit` returns true.
+pub fn Worksheet.visit_lots(edit self, cut_id: Int, day: Date, visit: fn(Worksheet, Size) -> Bool) {
+  @looks += looks_per_search
+  shelves = @shelves.get(cut_id) else return
+  var expected = @in_date(shelves[0], day), stocked = @in_date(shelves[1], day), looks = 0
+  while not (expected.is_empty() and stocked.is_empty()) {
+    is_stocked = expected.is_empty()
+      or (not stocked.is_empty() and @turn_of(stocked[0]) < @turn_of(expected[0]))
+    at = if is_stocked { stocked[0] } else { expected[0] }
+    if is_stocked { stocked = stocked[1..] } else { expected = expected[1..] }
+
+    looks += 1
+    if @lots[at].ready_on <= day and not visit(self, at) { break }
+  }
+
+  @looks += looks
 }
 
 // The lots that have the same shelf and date as this one, which is among them.

@@ -68,6 +68,12 @@ pub fn Yield.pools_pieces_for(self, share: Share) -> Bool {
   share.cut.kind.is_counted and share.pieces < @in_pieces
 }
 
+// Whether meat can give more of a share's pieces together than apart. It can't if each piece of it
+// gives a whole number of them.
+pub fn Yield.can_gain_pieces_of(self, share: Share) -> Bool {
+  share.cut.kind.is_counted and (@in_pieces == 0 or share.pieces % @in_pieces != 0)
+}
+
 // How much of one share's cut `input` should give. Weights round down. A counted input gives its
 // usual number of pieces whatever it weighs, since a heavy lamb still has two loins.
 pub fn Yield.amount_of(self, share: Share, input: Amount) -> Amount {

@@ -1,0 +1,153 @@
+// Which lots a step takes together, to make a piece that they wouldn't make apart.
+import time { Date }
+import ./chains { Stage }
+import ./meat { Amount, Quantity, Unit, no_meat }
+import ./plan { Draw, Draws }
+import ./worksheet { Worksheet }
+
+// So much of what comes out of `stages`, which are to be cut on `day`.
+pub data Aim { stages: [Stage], day: Date, need: Quantity, unit: Unit }
+
+// The inputs for the first of the aim's stages, from the lots that `suits` picks. It's none if the
+// next step does as well with one lot.
+pub fn inputs_for(edit sheet: Worksheet, aim: Aim, suits: fn(Worksheet, Size) -> Bool) -> Draws? {
+  stage = aim.stages[0]
+  lots = oldest_lots(edit sheet, stage, aim.day, suits, pool => aim.given_by(pool) >= aim.need)
+  if lots.size < 2 { return none }
+
+  inputs = aim.first_step(aim.least_of(lots))
+  if Pool.of(inputs, stage).gains(stage) { inputs } else { none }
+}
+
+// The first `count` of these draws' pieces, or of their grams if they're loose, and the rest.
+pub fn split(draws: [Draw], count: Int) -> (List<Draw>, List<Draw>) {
+  var first = List<Draw>(), rest = List<Draw>(), wanted = count
+  for draw in draws {
+    (taken, left) = if wanted == 0 {
+      (no_meat, draw.amount)
+    } else {
+      draw.amount.split(min(wanted, draw.amount.count()))
+    }
+
+    wanted -= taken.count()
+    if not taken.is_empty() { first.push(Draw { ..draw, amount: taken }) }
+    if not left.is_empty() { rest.push(Draw { ..draw, amount: left }) }
+  }
+
+  (first, rest)
+}
+
+// What some lots come to, and what a stage would make of them apart.
+data Pool { total: Amount = no_meat, apart: Amount = no_meat }
+
+fn Pool.of(draws: [Draw], stage: Stage) -> Pool {
+  var pool = Pool {}
+  for draw in draws { pool.add(draw.amount, stage) }
+  pool
+}
+
+fn Pool.add(edit self, amount: Amount, stage: Stage) {
+  @total = @total.plus(amount)
+  @apart = @apart.plus(chains.output_of([stage], amount))
+}
+
+fn Pool.pieces(self, stage: Stage) -> Int {
+  stage.pattern.yield.amount_of(stage.output, @total).pieces
+}
+
+fn Pool.gains(self, stage: Stage) -> Bool { @pieces(stage) > @apart.pieces }
+
+// What's left of the first lots in turn, until they're enough or a job could take no more.
+fn oldest_lots(
+  edit sheet: Worksheet,
+  stage: Stage,
+  day: Date,
+  suits: fn(Worksheet, Size) -> Bool,
+  is_enough: fn(Pool) -> Bool,
+) -> List<Draw> {
+  var lots = List<Draw>(), pool = Pool {}, smallest = 0
+  sheet.visit_lots(stage.pattern.cut_id, day, (seen, at) => {
+    if not suits(seen, at) { return true }
+
+    // So many scraps that they make nothing mustn't hide the larger lots behind them.
+    if lots.size == meat.max_lots {
+      if pool.pieces(stage) > 0 { return false }
+      if seen.left[at].count() <= smallest { return true }
+      _ = lots.remove(
+        lots.find_last_where(lot => lot.amount.count() == smallest)
+          else panic("one of them is the smallest")
+      )
+      pool = Pool.of(lots, stage)
+    }
+
+    amount = seen.left[at].part_within(meat.max_grams - pool.total.grams)
+    if amount.is_empty() { return false }
+    lots.push(Draw { lot: at, amount })
+    pool.add(amount, stage)
+    if lots.size == meat.max_lots {
+      smallest = lots.map(lot => lot.amount.count()).min() else panic("it's full")
+    }
+
+    not is_enough(pool)
+  })
+
+  lots
+}
+
+fn Aim.given_together(self, total: Amount) -> Int {
+  chains.output_of(@stages, total).measured_in(@unit)
+}
+
+fn Aim.given_apart(self, pool: Pool) -> Int {
+  chains.output_of(@stages[1..], pool.apart).measured_in(@unit)
+}
+
+// Lots are cut apart unless pooling them makes another piece.
+fn Aim.given_by(self, pool: Pool) -> Int {
+  if pool.gains(@stages[0]) { @given_together(pool.total) } else { @given_apart(pool) }
+}
+
+// The least of `lots`, oldest first, that gives what's needed, or as much as they all would.
+fn Aim.least_of(self, lots: [Draw]) -> List<Draw> {
+  stage = @stages[0]
+  all = Pool.of(lots, stage)
+  goal = min(@need, @given_together(plan.total(@worth_cutting(lots, all.total.count()))))
+  least = @least_where(lots, total => @given_together(total) >= goal)
+
+  // For an order by weight, that may only make the same pieces heavier, which isn't a reason to
+  // pool. One more piece is.
+  pool = Pool.of(least, stage)
+  if pool.gains(stage) or @given_apart(all) >= goal or all.pieces(stage) <= pool.pieces(stage) {
+    return least
+  }
+
+  @least_where(lots, total => Pool { total }.pieces(stage) > pool.pieces(stage))
+}
+
+fn Aim.least_where(self, lots: [Draw], is_enough: fn(Amount) -> Bool) -> List<Draw> {
+  @worth_cutting(lots, chains.fewest(plan.total(lots).count(), count => {
+    is_enough(plan.total(@worth_cutting(lots, count)))
+  }))
+}
+
+// The first `count` of these lots' parts, but for any that would only make a counted cut heavier.
+fn Aim.worth_cutting(self, lots: [Draw], count: Quantity) -> List<Draw> {
+  split(lots, chains.worth_cutting(plan.total(lots), count, @stages)).0
+}
+
+// The fewest of `inputs` that can be cut on their own with nothing lost. What the rest make then
+// keeps its own date.
+fn Aim.first_step(self, inputs: [Draw]) -> List<Draw> {
+  stage = @stages[0]
+  goal = min(@need, @given_by(Pool.of(inputs, stage)))
+  var first = Pool {}
+  for count in 1..inputs.size {
+    first.add(inputs[count - 1].amount, stage)
+    given = @given_by(first)
+    if given > 0 and given + @given_by(Pool.of(inputs[count..], stage)) >= goal {
+      return copy inputs[..count]
+    }
+  }
+
+  copy inputs
+}
