@@ -1,9 +1,20 @@
 // The ways to get from one cut to another, such as lamb to loin to chops.
-import ./meat { Amount, Quantity, Unit }
+import ./meat { Amount, Quantity, Unit, no_meat }
 import ./yields { Pattern, Share }
 
-// A pattern, and the one of its outputs that's wanted.
-pub data Stage { pattern: Frozen<Pattern>, output: Share }
+// A pattern, and the one of its outputs that's wanted. `scraps` of that cut may be waiting to be
+// pooled with it in the next stage.
+pub data Stage { pattern: Frozen<Pattern>, output: Share, scraps: Amount = no_meat }
+
+// What there is for the next stage, if this one cuts `input`.
+fn Stage.gives(self, input: Amount) -> Amount {
+  @with_scraps(@pattern.yield.amount_of(@output, input))
+}
+
+pub fn Stage.with_scraps(self, made: Amount) -> Amount {
+  if @scraps.is_empty() or made.is_empty() { return made }
+  @scraps.plus(made.part_within(meat.max_grams - @scraps.grams))
+}
 
 pub fn Stage.may_pool(self) -> Bool { @pattern.yield.can_gain_pieces_of(@output) }
 
@@ -11,6 +22,22 @@ pub fn Stage.may_pool(self) -> Bool { @pattern.yield.can_gain_pieces_of(@output)
 pub data Chain { stages: List<Stage> } where not stages.is_empty()
 
 pub fn Chain.source(self) -> Int { @stages[0].pattern.cut_id }
+
+// The stages after the one at this index, if there are any.
+pub fn Chain.after(self, at: Size) -> Chain? {
+  if at + 1 < @stages.size { Chain { stages: copy @stages[at + 1..] } } else { none }
+}
+
+pub fn Chain.may_pool(self) -> Bool { @stages.any(stage => stage.may_pool()) }
+
+// The stages as far as the next that may pool what they make.
+pub fn before_pooling(stages: [Stage]) -> [Stage] {
+  for at in 1..stages.size {
+    if stages[at].may_pool() { return stages[..at] }
+  }
+
+  stages
+}
 
 // Chains multiply with each level of patterns, so only the shortest few that start with any one
 // pattern are kept.
@@ -56,7 +83,7 @@ pub fn output_of(stages: [Stage], input: Amount) -> Amount {
       amount = amount.split(worth_cutting(amount, amount.pieces, stages[at..])).0
     }
 
-    amount = stage.pattern.yield.amount_of(stage.output, amount)
+    amount = stage.gives(amount)
   }
 
   amount
@@ -95,7 +122,7 @@ fn pieces_made(stages: [Stage], input: Amount) -> Int {
   var amount = input
   for stage in stages {
     if not stage.output.cut.kind.is_counted { break }
-    amount = stage.pattern.yield.amount_of(stage.output, amount)
+    amount = stage.gives(amount)
   }
 
   amount.pieces

@@ -53,7 +53,8 @@ pub fn Draft.advance(edit self, demand: Demand) -> Choice? {
 // Each order is settled before the next, and each day too, so that what one puts back is there for
 // those that follow.
 fn Draft.move_on(edit self, demand: Demand) {
-  day = demand.orders[@current].day
+  Order { day, cut_id, .. } = demand.orders[@current]
+  @picker().end_gathering(edit @sheet, demand.chains[cut_id], first_entry: 0)
   revising.settle(edit @sheet, @current)
   @current += 1
   if demand.orders.get(@current)?.day != day {

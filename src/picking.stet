@@ -6,7 +6,13 @@ import ./pooling { Aim }
 import ./worksheet { Worksheet }
 
 // Fills the basket at this index up to `goal`, in its order's unit.
-pub data Picker { basket: Size, goal: Int, redoing: Redo? = none }
+pub data Picker { basket: Size, goal: Int, redoing: Redo? = none, manner: Manner = :gathering }
+
+// A `gathering` picker also cuts meat that gives nothing yet, in the hope of pooling what it makes.
+// A `sure` one only cuts what gives the order something, and so does one that's `repooling`.
+pub type Manner = gathering | sure | repooling
+
+pub fn Picker.sure(self) -> Picker { Picker { ..self, manner: :sure } }
 
 // A step that's being redone, by the entries from this index on. `pooled` has the lots that it or
 // any step that depends on it had pooled.
@@ -51,28 +57,53 @@ fn Picker.excess(self, sheet: Worksheet) -> Int {
   sheet.baskets[@basket].given - sheet.baskets[@basket].order.quantity
 }
 
-// Serves the order, and cuts what it still needs by `stages`, which it joins as late as it can.
+// Serves the order, and cuts what it still needs by `stages`.
 pub fn Picker.serve_by(self, edit sheet: Worksheet, stages: [Stage]) {
   @serve(edit sheet)
-  var joined_at = stages.size
-  while joined_at > 0 and @need(sheet) is not none {
-    joined_at -= 1
-    if not @can_start(edit sheet, stages[joined_at..]) { continue }
-    @cut_through(edit sheet, stages[joined_at..])
-    joined_at = stages.size
-  }
+  while @cut_next(edit sheet, stages) {}
 }
 
 // Serves the order, and cuts what it still needs by each of `ways` in turn.
 pub fn Picker.serve_by_any(self, edit sheet: Worksheet, ways: [Chain]) {
+  if @manner != :gathering or not ways.any(way => way.may_pool()) {
+    return @serve_by_each(edit sheet, ways)
+  }
+
   @serve(edit sheet)
-  for chain in ways { @serve_by(edit sheet, chain.stages) }
+
+  // One pool may take meat that comes by several ways, so each lot goes by the first that's open.
+  (first_entry, given) = (sheet.entries.size, sheet.baskets[@basket].given)
+  _ = sheet.attempt(trial => {
+    while ways.any(way => @cut_next(edit trial, way.stages)) {}
+    @end_gathering(edit trial, ways, first_entry)
+    trial.baskets[@basket].given > given
+  })
 }
 
-// Cuts the next lot through `stages`, as far as the order needs. What each stage makes along the
-// way may already be enough.
+fn Picker.serve_by_each(self, edit sheet: Worksheet, ways: [Chain]) {
+  @serve(edit sheet)
+  for way in ways {
+    while @cut_next(edit sheet, way.stages) {}
+  }
+}
+
+// Joins `stages` as late as it can, if the order needs more. Returns whether it cut anything.
+fn Picker.cut_next(self, edit sheet: Worksheet, stages: [Stage]) -> Bool {
+  if @need(sheet) is none { return false }
+  for joined_at in reverse 0..stages.size {
+    if not @can_start(edit sheet, stages[joined_at..]) { continue }
+    @cut_through(edit sheet, stages[joined_at..])
+    return true
+  }
+
+  false
+}
+
+// Cuts the next lot or pool through `stages`, as far as the order needs. What each stage makes
+// along the way may already be enough, or may have to wait for more.
 pub fn Picker.cut_through(self, edit sheet: Worksheet, stages: [Stage]) {
-  var inputs = @first_inputs(edit sheet, stages) else return
+  first = @next(edit sheet, stages)
+  var inputs = @inputs(edit sheet, stages, first) else return
   for index, stage in stages {
     made = sheet.cut(inputs, @basket, stage.pattern)
     @serve(edit sheet)
@@ -81,22 +112,33 @@ pub fn Picker.cut_through(self, edit sheet: Worksheet, stages: [Stage]) {
     at = made.first_where(lot => sheet.lots[lot].meat.cut_id == stage.output.cut.id)
       else panic("a lot is only picked if each stage gives something")
     if sheet.left[at].is_empty() { return }  // It was the order's own cut.
+
     later = stages[index + 1..]
-    inputs = @pool(edit sheet, later, made: at)
-      else [Draw { lot: at, amount: @least_of(sheet, at, later, need) }]
+    alone = if @is_worth_cutting(sheet.left[at], later) {
+      some((at, @least_of(edit sheet, at, later, need)))
+    } else {
+      none
+    }
+
+    inputs = @inputs(edit sheet, later, alone, made: at) else return
   }
 }
 
-fn Picker.first_inputs(self, edit sheet: Worksheet, stages: [Stage]) -> Draws? {
-  alone = @next(edit sheet, stages)
-
+// A pool for the first of `stages`, or else the meat that would go through `alone`.
+fn Picker.inputs(
+  self,
+  edit sheet: Worksheet,
+  stages: [Stage],
+  alone: (Size, Amount)?,
+  made: Size? = none,
+) -> Draws? {
   // An old piece may be light, so an order by weight first takes what needs no pooling. Revising
   // puts the old piece in afterward, if the order is none the shorter.
   is_weighed = alone is some((_, amount))
     and amount.is_counted()
     and sheet.baskets[@basket].order.unit == :grams
-  if not is_weighed or @redoing is not none {
-    if @pool(edit sheet, stages) is some(inputs) { return inputs }
+  if not is_weighed or @redoing is not none or @manner == :repooling {
+    if @pool(edit sheet, stages, made) is some(inputs) { return inputs }
   }
 
   (lot, amount) = try alone
@@ -108,16 +150,25 @@ fn Picker.first_inputs(self, edit sheet: Worksheet, stages: [Stage]) -> Draws? {
 fn Picker.pool(self, edit sheet: Worksheet, stages: [Stage], made: Size? = none) -> Draws? {
   if not (try stages.first()).may_pool() { return none }
 
+  aim = @aim(edit sheet, stages, try @need(sheet))
+  aim.inputs(edit sheet, (seen, at) => at == made or @can_cut(seen, at))
+}
+
+fn Picker.aim(self, edit sheet: Worksheet, stages: [Stage], need: Quantity) -> Aim {
   Order { day, unit, .. } = sheet.baskets[@basket].order
-  aim = Aim { stages, day, need: try @need(sheet), unit }
-  pooling.inputs_for(edit sheet, aim, (seen, at) => at == made or @can_cut(seen, at))
+  var aim = Aim { stages: copy stages, day, need, unit, gathers: @manner == :gathering }
+  if aim.gathers {
+    aim.count_scraps(edit sheet, (seen, at) => @can_cut(seen, at))
+  }
+
+  aim
 }
 
 // The lot to take from next, and how much of it.
 fn Picker.next(self, edit sheet: Worksheet, stages: [Stage]) -> (Size, Amount)? {
   need = try @need(sheet)
   first = try @first_lot(edit sheet, stages)
-  amount = @least_of(sheet, first, stages, need)
+  amount = @least_of(edit sheet, first, stages, need)
   weighs_pieces = sheet.baskets[@basket].order.unit == :grams
     and amount.is_counted()
     and chains.output_of(stages, amount).is_counted()
@@ -146,24 +197,35 @@ fn Picker.among_ties(
 
   sheet.looks += looks
   if lightest is some((_, at)) { return (at, sheet.left[at].one_part()) }
-  (first, @least_of(sheet, first, stages, need - heaviest_other))
+  (first, @least_of(edit sheet, first, stages, need - heaviest_other))
 }
 
 fn grams_from_one(stock: Amount, stages: [Stage]) -> Int {
   chains.output_of(stages, stock.one_part()).grams
 }
 
-fn Picker.least_of(self, sheet: Worksheet, at: Size, stages: [Stage], need: Quantity) -> Amount {
+fn Picker.least_of(
+  self,
+  edit sheet: Worksheet,
+  at: Size,
+  stages: [Stage],
+  need: Quantity,
+) -> Amount {
+  if @must_pass(stages).size < stages.size {
+    aim = @aim(edit sheet, stages, need)
+    return aim.part_of(sheet.left[at])
+  }
+
   unit = sheet.baskets[@basket].order.unit
   sheet.left[at].split(chains.least_to_take(sheet.left[at], stages, need, unit)).0
 }
 
-// Whether there's meat that would give the order anything if it went through `stages`.
+// Whether there's meat that's worth putting through `stages`.
 pub fn Picker.can_start(self, edit sheet: Worksheet, stages: [Stage]) -> Bool {
   @first_lot(edit sheet, stages) is not none or @pool(edit sheet, stages) is not none
 }
 
-// The first lot in turn that would do so alone.
+// The first lot in turn that's worth it alone.
 fn Picker.first_lot(self, edit sheet: Worksheet, stages: [Stage]) -> Size? {
   order = sheet.baskets[@basket].order
   cut_id = stages.first()?.pattern.cut_id else order.cut_id
@@ -172,7 +234,16 @@ fn Picker.first_lot(self, edit sheet: Worksheet, stages: [Stage]) -> Size? {
 
 fn Picker.can_use(self, sheet: Worksheet, at: Size, stages: [Stage]) -> Bool {
   if stages.is_empty() { return @may_take(sheet, at, is_to_cut: false) }
-  @can_cut(sheet, at) and not chains.output_of(stages, sheet.left[at]).is_empty()
+  @can_cut(sheet, at) and @is_worth_cutting(sheet.left[at], stages)
+}
+
+fn Picker.is_worth_cutting(self, stock: Amount, stages: [Stage]) -> Bool {
+  not chains.output_of(@must_pass(stages), stock).is_empty()
+}
+
+// The stages that meat has to get through without the help of other lots.
+fn Picker.must_pass(self, stages: [Stage]) -> [Stage] {
+  if @manner == :gathering { chains.before_pooling(stages) } else { stages }
 }
 
 fn Picker.can_cut(self, sheet: Worksheet, at: Size) -> Bool {
@@ -189,4 +260,61 @@ fn Picker.may_take(self, sheet: Worksheet, at: Size, is_to_cut: Bool) -> Bool {
     or (sheet.lots[at].origin is :step(maker) and maker >= redo.first_entry)
     or (redo.is_cut and not is_to_cut)
     or redo.pooled.has(at)
+}
+
+// ## When there's no more to gather
+
+// Makes the most of what the order has cut by `ways`, and puts back what it gathered in vain, from
+// this entry on.
+pub fn Picker.end_gathering(self, edit sheet: Worksheet, ways: [Chain], first_entry: Size) {
+  cuts = @own_cuts(sheet)
+  if cuts.is_empty() or not ways.any(way => way.may_pool()) { return }
+
+  if @redoing is none and @need(sheet) is not none {
+    for pattern_id in Set.of(cuts.filter_map(at => sheet.entries[at].pattern?.id)) {
+      @repool(edit sheet, from_pool(ways, pattern_id) else continue)
+    }
+  }
+
+  var has_put_back = false
+  for at in reverse @own_cuts(sheet) {
+    if at < first_entry or not sheet.standing_users(at).is_empty() { continue }
+    sheet.strike(at)
+    has_put_back = true
+  }
+
+  // That meat may give something by another way.
+  if has_put_back { @sure().serve_by_each(edit sheet, ways) }
+}
+
+fn Picker.own_cuts(self, sheet: Worksheet) -> List<Size> {
+  sheet.baskets[@basket].entries.filter(at => {
+    not sheet.entries[at].is_struck and sheet.entries[at].pattern is not none
+  })
+}
+
+// The rest of the first way in which this pattern may pool.
+fn from_pool(ways: [Chain], pattern_id: Int) -> [Stage]? {
+  for way in ways {
+    at = way.stages.find_where(stage => stage.pattern.id == pattern_id and stage.may_pool())
+    if at is some(first) { return way.stages[first..] }
+  }
+
+  none
+}
+
+// Meat is cut as it comes, so each step may have used up part of a piece that a later one lacked.
+// This cuts it all again at once, if the order then gets more.
+fn Picker.repool(self, edit sheet: Worksheet, stages: [Stage]) {
+  steps = @own_cuts(sheet).filter(at => {
+    sheet.entries[at].pattern?.id == stages[0].pattern.id
+      and sheet.with_dependents(at).all(each => sheet.entries[each].step.basket == @basket)
+  })
+
+  given = sheet.baskets[@basket].given
+  _ = sheet.attempt(trial => {
+    for at in steps { trial.strike_with_dependents(at) }
+    Picker { ..self, manner: :repooling }.serve_by(edit trial, stages)
+    trial.baskets[@basket].given > given
+  })
 }

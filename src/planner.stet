@@ -49,8 +49,8 @@ pub fn propose(shop: Shop, effort: Int = usual_effort) -> Plan {
   plan
 }
 
-// Serves each order in the likeliest way, with no looking ahead, revising or sparing. It's for when
-// `propose` fails, so it shares as little with it as it can.
+// Serves each order in the likeliest way, with no gathering, looking ahead, revising or sparing.
+// It's for when `propose` fails, so it shares as little with it as it can.
 pub fn first_draft(shop: Shop) -> Plan {
   claim identical(result.shop, shop)
 
@@ -58,7 +58,7 @@ pub fn first_draft(shop: Shop) -> Plan {
   var sheet = Worksheet.new(shop.supplies)
   for basket, order in shop.orders {
     sheet.add_basket(order)
-    Picker { basket, goal: order.quantity }.serve_by_any(edit sheet, ways[order.cut_id])
+    Picker { basket, goal: order.quantity }.sure().serve_by_any(edit sheet, ways[order.cut_id])
   }
 
   sheet.to_plan(shop)

@@ -952,6 +952,65 @@ test "a step pools at most ten tonnes" {
   expect plan.short(0) == 1 and plan.cuts().all(((_, grams)) => grams <= 10_000_000)
 }
 
+// ## Gathering for a pool
+
+test "the trimmings of a lamb and its loins make eight burgers, so no breast is boned" {
+  orders = [order(1, chop, 16, :pieces), order(2, burger, 8, :pieces)]
+  plan = plan_pooling(one_lamb, each(orders, orders.reversed()))
+  expect plan.fills_everything() and plan.spare_grams(breast) == 2000
+  expect plan.spare_grams(mince) == 0
+}
+
+test "scraps of trimmings are ground apart and pressed together, so the lamb stays whole" {
+  stock = lots_of(trim, [(60, 2), (60, 3)]) + lots_of(mince, [(50, 4)]) + one_lamb
+  plan = plan_pooling(stock, [order(1, burger, 1, :pieces)])
+  expect plan.inputs_to(grind_with_loss) == [[60], [43]] and plan.inputs_to(press) == [[58, 42, 50]]
+  expect plan.fills_everything() and plan.spare_grams(lamb) == 20_000
+}
+
+test "no gram is lost to rounding where there are just enough trimmings" {
+  plan = plan_pooling(lots_of(trim, [(900, 2), (325, 3)]), [order(1, burger, 8, :pieces)])
+  expect plan.fills_everything()
+}
+
+test "one lamb makes a haggis from all of its trimmings, and a second isn't broken" {
+  plan = plan_pooling([in_cooler(1, some_of(lamb, 40_000, 2))], [order(1, haggis, 1, :pieces)])
+  expect plan.fills_everything() and plan.count_cut(break_for_pooling) == 1
+}
+
+test "two lambs of one rack each make a crown" {
+  split_lamb = pattern(1, some_of(lamb, 20_000, 1), [some_of(rack, 1000, 1)])
+  plan = propose(shop_with(two_lambs, [order(1, crown, 1, :pieces)], [split_lamb, tie_crown]))
+  expect plan.inputs_to(tie_crown) == [[1000, 1000]] and plan.fills_everything()
+}
+
+test "nothing is cut for a haggis that can't be made, so a later order has the breast" {
+  stock = lots_of(breast, [(1000, 2)]) + lots_of(trim, [(1000, 2)])
+  plan = plan_pooling(stock, [order(1, haggis, 1, :pieces), order(2, breast, 1, :pieces)])
+  expect plan.cuts().is_empty() and plan.shortfalls() == [1, 0]
+}
+
+test "an order that's left short only keeps the breasts that its haggis needs" {
+  stock = [in_cooler(1, some_of(breast, 6000, 6))]
+  plan = plan_pooling(stock, [order(1, haggis, 2, :pieces), order(2, breast, 2, :pieces)])
+  expect plan.count_cut(bone_breast) == 4 and plan.shortfalls() == [1, 0]
+}
+
+test "heavy burgers don't use up mince that would have made another with a scrap" {
+  stock = lots_of(trim, [(900, 2), (130, 3)]) + each(List<Lot>(), one_lamb)
+  plan = plan_pooling(stock, [order(1, burger, 1000, :grams)])
+  expect plan.grams_for(1).sum() == 1000 and plan.count_cut(break_for_pooling) == 0
+}
+
+test "loins are only pooled for the odd chop if the order needs it" {
+  odd = pattern(1, some_of(loin, 7000, 5), [some_of(chop, 5600, 37)])
+  loins = lots_of(loin, [(1400, 2), (1400, 3), (1400, 4)])
+  for (chops, steps) in [(21, 3), (22, 1)] {
+    plan = propose(shop_with(loins, [order(1, chop, chops, :pieces)], [odd]))
+    expect plan.fills_everything() and plan.cut_count == steps
+  }
+}
+
 // ## Crowded shops
 
 const burger = Cut { id: 11, kind: :cut, keeps_days: 2 }
@@ -1078,6 +1137,44 @@ fn crown_shop(edit rng: random.Rng) -> Shop {
   shop
 }
 
+// One with many small lots, few of which make a burger, a haggis or a crown alone.
+fn scrap_shop(edit rng: random.Rng) -> Shop {
+  var shop = shop_with([], [], pooling_patterns.filter(_ => rng.chance(0.9)))
+  stocked = [
+    some_of(mince, 50),
+    some_of(trim, 50),
+    some_of(trim, 600),
+    some_of(rack, 1000, 1),
+    some_of(breast, 1000, 1),
+    some_of(loin, 1400, 1),
+    some_of(lamb, 20_000, 1),
+  ]
+
+  (kinds, days) = (rng.between(2, stocked.size), rng.between(1, 3))
+  for id in 0..rng.between(2, 10) {
+    portion = roughly(stocked[rng.below(kinds)], edit rng)
+    lot = in_cooler(id, portion, rng.between(1, days + 2))
+    shop.supplies.push(if rng.chance(0.1) { Lot { ..lot, origin: :job(id) } } else { lot })
+  }
+
+  ordered = [
+    some_of(burger, 150, 1),
+    some_of(burger, 450, 3),
+    some_of(haggis, 2400, 1),
+    some_of(crown, 1800, 1),
+    some_of(chop, 560, 4),
+  ] + stocked[..6]
+  for id in 0..rng.between(1, 6) {
+    wanted = roughly(ordered[rng.below(if rng.chance(0.5) { 3 } else { ordered.size })], edit rng)
+    unit = if wanted.amount.is_counted() and rng.chance(0.6) { Unit.pieces } else { Unit.grams }
+    quantity = wanted.amount.measured_in(unit)
+    shop.orders.push(order(id, wanted.cut, quantity, unit, rng.between(1, days)))
+  }
+
+  shop.orders.sort_by(each => each.day)
+  shop
+}
+
 // ## Rules for every plan
 
 const test_effort = 200_000
@@ -1090,7 +1187,9 @@ fn Shops.check_plans(self, rule: fn(Shop, Plan)) {
 
 fn drawn_shops(seed: u32) -> List<Shop> {
   var rng = random.new(seed)
-  lamb_shops(seed) + List.filled_by(20, _ => crown_shop(edit rng))
+  lamb_shops(seed)
+    + List.filled_by(20, _ => crown_shop(edit rng))
+    + List.filled_by(20, _ => scrap_shop(edit rng))
 }
 
 fn lamb_shops(seed: u32) -> List<Shop> {
@@ -1193,6 +1292,66 @@ test "no order is left short while unsold meat could be cut for it" (shops: Shop
   })
 }
 
+test "no order is left short while unsold meat could be pooled for it" (shops: Shops) {
+  shops.check_plans((shop, plan) => {
+    unsold = List.filled_by(plan.lots.size, at => plan.spare(at, plan.left[at]))
+    for basket, each in shop.orders {
+      expect plan.short(basket) == 0 or not could_pool_for(shop, each, unsold)
+    }
+  })
+}
+
+// Whether this meat would make something for the order, if patterns took turns to cut all that
+// there is of their cut.
+fn could_pool_for(shop: Shop, served: Order, spares: [Spare]) -> Bool {
+  var tries = max_tries
+  fit = spares.filter(spare => {
+    not spare.lot.meat.amount.is_empty() and spare.lot.is_fit(spare.lot.meat.cut_id, served.day)
+  })
+
+  could_make(served, fit, shop.patterns, edit tries)
+}
+
+fn could_make(served: Order, spares: [Spare], patterns: [Pattern], edit tries: Int) -> Bool {
+  if spares.any(spare => spare.lot.meat.cut_id == served.cut_id) { return true }
+  for used in patterns {
+    taken = spares.filter(spare => spare.can_go_through(used))
+    if taken.is_empty() or tries == 0 { continue }
+    tries -= 1
+
+    rest = spares.filter(spare => not spare.can_go_through(used)) + cut_by(taken, used, served.day)
+    if could_make(served, rest, patterns, edit tries) { return true }
+  }
+
+  false
+}
+
+fn Spare.can_go_through(self, used: Pattern) -> Bool {
+  @lot.meat.cut_id == used.cut_id and not @made_from.has(used.cut_id)
+}
+
+test "a step only pools to make a piece that its inputs wouldn't make apart, as a job would" (
+  shops: Shops,
+) {
+  shops.check_plans((shop, proposed) => {
+    for plan in [copy proposed, first_draft(shop)] {
+      for at, step in plan.steps {
+        if not step.is_pooled() { continue }
+        inputs = step.inputs.map(input => plan.spare(input.lot, input.amount))
+        made = plan.lots.filter(lot => lot.origin == :step(at)).map(lot => lot.meat)
+        apart = inputs.flat_map(input => cut_as([input], shop, step))
+        expect made.any(meat => meat.amount.pieces > pieces_of(apart, meat.cut_id))
+        expect made.all(meat => meat.use_by <= inputs[0].lot.meat.use_by)
+        expect inputs.map(input => input.lot.meat.use_by).is_sorted()
+      }
+    }
+  })
+}
+
+fn pieces_of(spares: [Spare], cut_id: Int) -> Int {
+  total_of(spares.filter(spare => spare.lot.meat.cut_id == cut_id)).pieces
+}
+
 test "no order is short while a later one has meat that would have given it more" (shops: Shops) {
   shops.check_plans((shop, plan) => {
     for at, step in plan.steps {
@@ -1250,6 +1409,7 @@ test "no plan uses fresher meat and leaves older meat unsold that would have don
         expect plan.excess(step.order) + instead < step.least_part()
       } else {
         expect not older.any(amount => plan.would_do(shop, [at], step.lot(), amount))
+        expect not older.any(amount => plan.would_pool(shop, at, amount))
       }
     }
   })
@@ -1323,6 +1483,24 @@ fn Plan.would_do(self, shop: Shop, steps: [Size], replaced: Size, stock: Amount)
   }
 
   is_enough and @would_do(shop, steps[1..], replaced, rest)
+}
+
+// Whether the step at this index could pool `stock` in place of some of its freshest meat, and make
+// as many pieces that weigh as much.
+fn Plan.would_pool(self, shop: Shop, at: Size, stock: Amount) -> Bool {
+  step = @steps[at]
+  var inputs = step.inputs.map(input => @spare(input.lot, input.amount))
+  var older = inputs.pop() else panic("a step has an input"), rest = copy older
+  count = stock.count()
+  if count >= older.lot.meat.amount.count() { return false }
+
+  (older.lot.meat.amount, rest.lot.meat.amount) = (stock, rest.lot.meat.amount.split(count).1)
+  inputs += [older, rest]
+  apart = inputs.flat_map(input => cut_as([input], shop, step))
+  total_of(inputs).grams >= step.amount.grams and @users_of(at).any(user => {
+    cut_id = @lots[@steps[user].lot()].meat.cut_id
+    pieces_of(cut_as(inputs, shop, step), cut_id) > pieces_of(apart, cut_id)
+  })
 }
 
 test "no piece is cut that spare meat would have saved" (shops: Shops) {
@@ -1409,11 +1587,8 @@ fn cut_by(spares: [Spare], used: Pattern, day: Date) -> List<Spare> {
   if not 1 < spares.size <= 200 or grams > 10_000_000 { return apart }
 
   pooled = cut_together(spares, used, day)
-  makes_more = pooled.map(spare => spare.lot.meat).any(made => {
-    same_cut = apart.filter(spare => spare.lot.meat.cut_id == made.cut_id)
-    made.amount.pieces > total_of(same_cut).pieces
-  })
-
+  makes_more =
+    pooled.any(made => made.lot.meat.amount.pieces > pieces_of(apart, made.lot.meat.cut_id))
   if makes_more { pooled } else { apart }
 }
 

@@ -5,18 +5,52 @@ import ./meat { Amount, Quantity, Unit, no_meat }
 import ./plan { Draw, Draws }
 import ./worksheet { Worksheet }
 
-// So much of what comes out of `stages`, which are to be cut on `day`.
-pub data Aim { stages: [Stage], day: Date, need: Quantity, unit: Unit }
+// So much of what comes out of `stages`, which are to be cut on `day`. If it `gathers`, meat is
+// also worth cutting for what a later stage may pool.
+pub data Aim { stages: List<Stage>, day: Date, need: Quantity, unit: Unit, gathers: Bool }
 
-// The inputs for the first of the aim's stages, from the lots that `suits` picks. It's none if the
-// next step does as well with one lot.
-pub fn inputs_for(edit sheet: Worksheet, aim: Aim, suits: fn(Worksheet, Size) -> Bool) -> Draws? {
-  stage = aim.stages[0]
-  lots = oldest_lots(edit sheet, stage, aim.day, suits, pool => aim.given_by(pool) >= aim.need)
+// Counts on the lots that `suits` picks, where they're too little for a later stage on their own.
+pub fn Aim.count_scraps(edit self, edit sheet: Worksheet, suits: fn(Worksheet, Size) -> Bool) {
+  for at in 1..@stages.size {
+    stage = @stages[at]
+    if not stage.may_pool() { continue }
+
+    // One place is kept for the lot that they're waiting for.
+    lots =
+      oldest_lots(edit sheet, stage, @day, meat.max_lots - 1, suits, pool => pool.pieces(stage) > 0)
+    pool = Pool.of(lots, stage)
+    if pool.pieces(stage) == 0 { @stages[at - 1].scraps = pool.total }
+  }
+}
+
+// How much to take of one lot.
+pub fn Aim.part_of(self, stock: Amount) -> Amount {
+  aim = @given_only(@given_together(stock))
+  stock.split(chains.least_to_take(stock, aim.stages, aim.need, aim.unit)).0
+}
+
+// The inputs for the first stage, from the lots that `suits` picks. It's none if the next step does
+// as well with one lot.
+pub fn Aim.inputs(self, edit sheet: Worksheet, suits: fn(Worksheet, Size) -> Bool) -> Draws? {
+  stage = @stages[0]
+  lots =
+    oldest_lots(edit sheet, stage, @day, meat.max_lots, suits, pool => @given_by(pool) >= @need)
   if lots.size < 2 { return none }
 
+  aim = @given_only(@given_by(Pool.of(lots, stage)))
   inputs = aim.first_step(aim.least_of(lots))
   if Pool.of(inputs, stage).gains(stage) { inputs } else { none }
+}
+
+// If meat gives less than is needed, the aim is to gather all that it can for the next pool.
+fn Aim.given_only(self, given: Int) -> Aim {
+  var feed = copy chains.before_pooling(@stages)
+  if given >= @need or not @gathers or feed.size == @stages.size { return self }
+
+  edit last = feed[feed.size - 1]
+  last.scraps = no_meat
+  unit = if last.output.cut.kind.is_counted { @unit } else { Unit.grams }
+  Aim { ..self, stages: feed, need: meat.max_grams, unit }
 }
 
 // The first `count` of these draws' pieces, or of their grams if they're loose, and the rest.
@@ -48,7 +82,7 @@ fn Pool.of(draws: [Draw], stage: Stage) -> Pool {
 
 fn Pool.add(edit self, amount: Amount, stage: Stage) {
   @total = @total.plus(amount)
-  @apart = @apart.plus(chains.output_of([stage], amount))
+  @apart = @apart.plus(chains.output_of([Stage { ..stage, scraps: no_meat }], amount))
 }
 
 fn Pool.pieces(self, stage: Stage) -> Int {
@@ -62,6 +96,7 @@ fn oldest_lots(
   edit sheet: Worksheet,
   stage: Stage,
   day: Date,
+  max_lots: Int,
   suits: fn(Worksheet, Size) -> Bool,
   is_enough: fn(Pool) -> Bool,
 ) -> List<Draw> {
@@ -70,7 +105,7 @@ fn oldest_lots(
     if not suits(seen, at) { return true }
 
     // So many scraps that they make nothing mustn't hide the larger lots behind them.
-    if lots.size == meat.max_lots {
+    if lots.size == max_lots {
       if pool.pieces(stage) > 0 { return false }
       if seen.left[at].count() <= smallest { return true }
       _ = lots.remove(
@@ -84,7 +119,7 @@ fn oldest_lots(
     if amount.is_empty() { return false }
     lots.push(Draw { lot: at, amount })
     pool.add(amount, stage)
-    if lots.size == meat.max_lots {
+    if lots.size == max_lots {
       smallest = lots.map(lot => lot.amount.count()).min() else panic("it's full")
     }
 
@@ -99,7 +134,7 @@ fn Aim.given_together(self, total: Amount) -> Int {
 }
 
 fn Aim.given_apart(self, pool: Pool) -> Int {
-  chains.output_of(@stages[1..], pool.apart).measured_in(@unit)
+  chains.output_of(@stages[1..], @stages[0].with_scraps(pool.apart)).measured_in(@unit)
 }
 
 // Lots are cut apart unless pooling them makes another piece.

@@ -47,16 +47,29 @@ fn top_up(edit sheet: Worksheet, basket: Size) -> Bool {
   sheet.baskets[basket].short() < short
 }
 
-// Whether some of what a step makes has been put back, or none is used until a later day, or
-// there's meat with an earlier turn than what it takes.
+// Whether some of what a step makes has been put back, or none is used until a later day, or it
+// gathered too much, or there's meat with an earlier turn than what it takes.
 fn is_doubtful(edit sheet: Worksheet, at: Size) -> Bool {
   if sheet.entries[at].is_struck { return false }
   (lot, day) = (sheet.entries[at].step.lot(), sheet.entries[at].step.order.day)
   users = sheet.entries[at].users
   if users.any(user => sheet.entries[user].is_struck) { return true }
   if users.size > 0 and users.all(user => sheet.entries[user].step.order.day > day) { return true }
+  if has_gathered_too_much(sheet, at) { return true }
 
   sheet.first_lot(sheet.lots[lot].meat.cut_id, day, sheet.turn_of(lot), (_, _) => true) is not none
+}
+
+// An order that ends up short has gathered whole lots, of which its last piece may need only part.
+fn has_gathered_too_much(sheet: Worksheet, at: Size) -> Bool {
+  entry = sheet.entries[at]
+  sheet.baskets[entry.step.basket].short() > 0 and entry.users.any(user => {
+    used = sheet.entries[user].pattern else return false
+    used.yield.shares.any(share => used.yield.can_gain_pieces_of(share))
+      and entry.made.any(
+        lot => sheet.lots[lot].meat.cut_id == used.cut_id and not sheet.left[lot].is_empty()
+      )
+  })
 }
 
 // Strikes out a step and all that depends on it, and serves those orders again by the same
@@ -148,7 +161,13 @@ fn moved(sheet: Worksheet, inputs: Draws, stand_ins: Map<Size, Size>) -> Draws? 
 // it was pooled.
 pub data Replay { picker: Picker, ways: List<Chain> }
 
-pub fn Replay.serve(self, edit sheet: Worksheet) { @picker.serve_by_any(edit sheet, @ways) }
+pub fn Replay.serve(self, edit sheet: Worksheet) {
+  if @ways.size < 2 { return @picker.serve_by_any(edit sheet, @ways) }
+
+  // All that one lot makes is used before the next lot is cut.
+  onward = @ways.filter_map(way => way.after(0))
+  @picker.serve_by_any(edit sheet, onward + @ways)
+}
 
 // One for each hand-over that depends on the first of `family`, in the orders' turn.
 // Each only has to give what the order's later ones don't, and nothing over its quantity.

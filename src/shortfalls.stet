@@ -49,7 +49,7 @@ fn serve(edit sheet: Worksheet, picker: Picker, known: [Chain], edit finder: Fin
       }) else break
 
       way = finder.way_from(source, sheet.left[lot]) else panic("it was just found")
-      picker.serve_by(edit sheet, way)
+      picker.sure().serve_by(edit sheet, way)
     }
   }
 }
@@ -87,7 +87,7 @@ fn take_back(
 
     short = sheet.baskets[picker.basket].short()
     _ = sheet.attempt(trial => {
-      for each in reverse parts.flat_map(part => trial.with_dependents(part)) { trial.strike(each) }
+      for part in reverse parts { trial.strike_with_dependents(part) }
       serve(edit trial, picker, known, edit finder)
       trial.baskets[picker.basket].short() < short
     })

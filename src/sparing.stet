@@ -133,7 +133,7 @@ fn after(replay: Replay, cut_id: Int) -> Replay {
   ways = replay.ways.filter_map(way => {
     last = way.stages.find_last_where(stage => stage.pattern.cut_id == cut_id)
       else panic("the step's own pattern is the first stage")
-    if last + 1 < way.stages.size { Chain { stages: copy way.stages[last + 1..] } } else { none }
+    way.after(last)
   })
 
   Replay { picker: replay.picker, ways }
@@ -153,13 +153,11 @@ fn serve_in_turn(edit sheet: Worksheet, replays: [Replay]) -> Bool {
 fn serve_from_broken_meat(edit sheet: Worksheet, replays: [Replay], demand: Demand) -> Bool {
   for replay in replays {
     picker = replay.picker
-    picker.serve(edit sheet)
-    for chain in demand.chains[sheet.baskets[picker.basket].order.cut_id] {
-      if picker.need(sheet) is none { break }
-      if chain.stages.any(stage => demand.carcass_cuts.has(stage.pattern.cut_id)) { continue }
-      picker.serve_by(edit sheet, chain.stages)
-    }
+    ways = demand.chains[sheet.baskets[picker.basket].order.cut_id].filter(way => {
+      not way.stages.any(stage => demand.carcass_cuts.has(stage.pattern.cut_id))
+    })
 
+    picker.serve_by_any(edit sheet, ways)
     if picker.need(sheet) is not none { return false }
   }
 

@@ -146,6 +146,12 @@ pub fn Worksheet.strike(edit self, at: Size) {
   @struck.push(at)
 }
 
+// It may have been struck out already, as a dependent of another.
+pub fn Worksheet.strike_with_dependents(edit self, at: Size) {
+  if @entries[at].is_struck { return }
+  for each in reverse @with_dependents(at) { @strike(each) }
+}
+
 // An entry, and all that use what comes of it. Each comes after the one that makes its meat.
 pub fn Worksheet.with_dependents(self, at: Size) -> List<Size> {
   var family: List<Size> = [at], pooled = Set<Size>(), done = 0
