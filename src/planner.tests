@@ -666,6 +666,20 @@ test "racks that a later order was handed in two parts make a crown for an earli
   expect propose(shop_with(stock, orders, [tying])).shortfalls() == [0, 0, 4195 - 1652, 1832]
 }
 
+test "racks that a later order has from two lots make a crown for an earlier one" {
+  tying = pattern(1, some_of(rack, 5000, 5), [some_of(crown, 3500, 4), some_of(trim, 500)])
+  stock = [in_cooler(1, some_of(rack, 2700, 3), 4), in_cooler(2, some_of(rack, 3300, 3), 1)]
+  orders = [
+    order(1, crown, 2478, :grams),
+    order(2, crown, 4834, :grams),
+    order(3, rack, 3507, :grams),
+    order(4, trim, 418, :grams, day: 2),
+  ]
+
+  plan = propose(shop_with(stock, orders, [tying]))
+  expect plan.grams_for(2).sum() > 0 and plan.grams_for(3).sum() < 2000
+}
+
 // ## Any shop
 
 const all_cuts: List<Cut> = [lamb, loin, chop, roast, trim, bone, mince, shoulder]
@@ -1361,6 +1375,25 @@ test "no order is short while a later one has meat that would have given it more
           expect plan.short(basket) == 0 or not meat.could_serve(shop, earlier)
         }
       }
+    }
+  })
+}
+
+test "no order is short while later ones have meat that could be pooled for it" (shops: Shops) {
+  shops.check_plans((shop, plan) => {
+    for basket, earlier in shop.orders {
+      if plan.short(basket) == 0 { continue }
+      var free = copy plan.left
+      for at, step in reverse plan.steps {
+        if plan.first_served(at) <= basket { continue }
+        for input in step.inputs { free[input.lot] = free[input.lot].plus(input.amount) }
+        for made, lot in plan.lots {
+          if lot.origin == :step(at) { free[made] = meat.no_meat }
+        }
+      }
+
+      spares = List.filled_by(free.size, at => plan.spare(at, free[at]))
+      expect not could_pool_for(shop, earlier, spares)
     }
   })
 }

@@ -32,6 +32,10 @@ pub fn make_up(
       take_back(edit sheet, picker, known, edit finder, takers.get(source) else continue)
     }
 
+    if picker.need(sheet) is not none and known.any(way => way.may_pool()) {
+      take_back_all(edit sheet, picker, known, finder.sources(), takers)
+    }
+
     if sheet.baskets[basket].short() < short { has_changed = true }
   }
 
@@ -92,6 +96,37 @@ fn take_back(
       trial.baskets[picker.basket].short() < short
     })
   }
+}
+
+// Later orders may each have a scrap that's no use alone. This strikes out all that they take of
+// `sources`, if pooling it gives this order more.
+fn take_back_all(
+  edit sheet: Worksheet,
+  picker: Picker,
+  known: [Chain],
+  sources: [Int],
+  takers: Takers,
+) {
+  day = sheet.baskets[picker.basket].order.day
+  var later = List<Size>()
+  for source in sources {
+    for (first, at) in takers.get(source) else continue {
+      if first <= picker.basket { break }
+      entry = sheet.entries[at]
+      is_ready = entry.step.inputs.any(input => sheet.lots[input.lot].ready_on <= day)
+      if not entry.is_struck and is_ready and first_served(sheet, at) > picker.basket {
+        later.push(at)
+      }
+    }
+  }
+
+  if later.is_empty() { return }
+  short = sheet.baskets[picker.basket].short()
+  _ = sheet.attempt(trial => {
+    for at in later { trial.strike_with_dependents(at) }
+    picker.serve_by_any(edit trial, known)
+    trial.baskets[picker.basket].short() < short
+  })
 }
 
 // An entry, with any others that hand the same lot to the same order. It can take all of their meat
