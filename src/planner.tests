@@ -936,6 +936,33 @@ test "an old rack goes into a crown, unless it's so light that the order would b
   }
 }
 
+test "of racks with one date, the heavy ones are pooled if the first would be too light" {
+  stock = lots_of(rack, [(900, 2), (1100, 2), (1000, 2)])
+  expect plan_pooling(stock, [order(1, crown, 1800, :grams)]).grams_for(1) == [1800]
+  expect plan_pooling(stock, [order(1, crown, 1801, :grams)]).grams_for(1) == [1890]
+}
+
+test "old racks that come free go into the crowns, though those then need no pooling" {
+  tying = pattern(1, some_of(rack, 3000, 3), [some_of(crown, 2100, 1), some_of(trim, 300)])
+  stock = [
+    in_cooler(1, some_of(rack, 4824, 6), 3),
+    in_cooler(2, some_of(rack, 3552, 3), 4),
+    in_cooler(3, some_of(rack, 3702, 3), 1),
+  ]
+
+  orders = [order(1, trim, 179, :grams), order(2, crown, 3, :pieces)]
+  plan = propose(shop_with(stock, orders, [tying]))
+  expect plan.fills_everything() and plan.surplus(rack) == [(3552, march(4))]
+}
+
+test "a pool takes what there is of an old lot, even if another order shares its trimmings" {
+  tying = pattern(1, some_of(rack, 4000, 4), [some_of(crown, 2800, 1), some_of(trim, 400)])
+  stock = [in_cooler(1, some_of(rack, 4872, 4), 3), in_cooler(2, some_of(rack, 2403, 3), 4)]
+  orders = [order(1, trim, 364, :grams), order(2, crown, 1, :pieces)]
+  plan = propose(shop_with(stock, orders, [tying]))
+  expect plan.fills_everything() and plan.left[0].is_empty()
+}
+
 test "an order by weight pools for another haggis, but not just for a heavier one" {
   wanted = [order(1, haggis, 3000, :grams)]
   cases: List<(Int, Int, List<Int>)> = [
@@ -1414,16 +1441,14 @@ fn Spare.could_serve(self, shop: Shop, served: Order) -> Bool {
   })
 }
 
-// What's left of the lots of one cut that are ready and in date on `day`, and that `counts` picks.
-fn Plan.unsold(self, cut_id: Int, day: Date, counts: fn(Lot) -> Bool) -> List<Amount> {
-  var amounts = List<Amount>()
+// The lots of one cut that have meat left, are ready and in date on `day`, and that `counts` picks.
+fn Plan.unsold(self, cut_id: Int, day: Date, counts: fn(Lot) -> Bool) -> List<Size> {
+  var unsold = List<Size>()
   for at, lot in @lots {
-    if lot.is_fit(cut_id, day) and counts(lot) and not @left[at].is_empty() {
-      amounts.push(@left[at])
-    }
+    if lot.is_fit(cut_id, day) and counts(lot) and not @left[at].is_empty() { unsold.push(at) }
   }
 
-  amounts
+  unsold
 }
 
 test "no plan uses fresher meat and leaves older meat unsold that would have done" (shops: Shops) {
@@ -1438,11 +1463,11 @@ test "no plan uses fresher meat and leaves older meat unsold that would have don
 
       if older.is_empty() { continue }
       if step.purpose == :hand_over {
-        instead = older.sum(amount => amount.measured_in(step.order.unit))
+        instead = older.sum(lot => plan.left[lot].measured_in(step.order.unit))
         expect plan.excess(step.order) + instead < step.least_part()
       } else {
-        expect not older.any(amount => plan.would_do(shop, [at], step.lot(), amount))
-        expect not older.any(amount => plan.would_pool(shop, at, amount))
+        expect not older.any(lot => plan.would_do(shop, [at], step.lot(), plan.left[lot]))
+        expect not older.any(lot => plan.would_pool(shop, at, lot))
       }
     }
   })
@@ -1518,17 +1543,25 @@ fn Plan.would_do(self, shop: Shop, steps: [Size], replaced: Size, stock: Amount)
   is_enough and @would_do(shop, steps[1..], replaced, rest)
 }
 
-// Whether the step at this index could pool `stock` in place of some of its freshest meat, and make
-// as many pieces that weigh as much.
-fn Plan.would_pool(self, shop: Shop, at: Size, stock: Amount) -> Bool {
+// Whether the step at this index could pool all that's left of an `older` lot in place of some of
+// its freshest meat, and make as many pieces that weigh as much.
+fn Plan.would_pool(self, shop: Shop, at: Size, older: Size) -> Bool {
   step = @steps[at]
-  var inputs = step.inputs.map(input => @spare(input.lot, input.amount))
-  var older = inputs.pop() else panic("a step has an input"), rest = copy older
-  count = stock.count()
-  if count >= older.lot.meat.amount.count() { return false }
+  (stock, freshest) = (@left[older], step.taken_from(step.lot()))
+  if stock.count() >= freshest.count() { return false }
 
-  (older.lot.meat.amount, rest.lot.meat.amount) = (stock, rest.lot.meat.amount.split(count).1)
-  inputs += [older, rest]
+  inputs = step.inputs
+      .filter(input => input.lot != older and input.lot != step.lot())
+      .map(input => @spare(input.lot, input.amount))
+    + [
+      @spare(older, stock.plus(step.taken_from(older))),
+      @spare(step.lot(), freshest.split(stock.count()).1),
+    ]
+
+  if inputs.size > 200 or inputs.sum(input => input.lot.meat.amount.grams) > 10_000_000 {
+    return false
+  }
+
   apart = inputs.flat_map(input => cut_as([input], shop, step))
   total_of(inputs).grams >= step.amount.grams and @users_of(at).any(user => {
     cut_id = @lots[@steps[user].lot()].meat.cut_id

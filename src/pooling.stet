@@ -33,9 +33,14 @@ pub fn Aim.part_of(self, stock: Amount) -> Amount {
 // as well with one lot.
 pub fn Aim.inputs(self, edit sheet: Worksheet, suits: fn(Worksheet, Size) -> Bool) -> Draws? {
   stage = @stages[0]
-  lots =
+  var lots =
     oldest_lots(edit sheet, stage, @day, meat.max_lots, suits, pool => @given_by(pool) >= @need)
   if lots.size < 2 { return none }
+
+  // Where lots tie, an order by weight mustn't be short for having taken the light pieces.
+  if @unit == :grams and lots[0].amount.is_counted() and @most_from(lots) < @need {
+    lots.sort_by(draw => (sheet.turn_of(draw.lot), -draw.amount.one_part().grams))
+  }
 
   aim = @given_only(@given_by(Pool.of(lots, stage)))
   inputs = aim.first_step(aim.least_of(lots))
@@ -69,6 +74,10 @@ pub fn split(draws: [Draw], count: Int) -> (List<Draw>, List<Draw>) {
   }
 
   (first, rest)
+}
+
+pub fn without_last(draws: [Draw], count: Int) -> List<Draw> {
+  split(draws.reversed(), count).1.reversed()
 }
 
 // What some lots come to, and what a stage would make of them apart.
@@ -142,11 +151,15 @@ fn Aim.given_by(self, pool: Pool) -> Int {
   if pool.gains(@stages[0]) { @given_together(pool.total) } else { @given_apart(pool) }
 }
 
+fn Aim.most_from(self, lots: [Draw]) -> Int {
+  @given_together(plan.total(@worth_cutting(lots, plan.total(lots).count())))
+}
+
 // The least of `lots`, oldest first, that gives what's needed, or as much as they all would.
 fn Aim.least_of(self, lots: [Draw]) -> List<Draw> {
   stage = @stages[0]
   all = Pool.of(lots, stage)
-  goal = min(@need, @given_together(plan.total(@worth_cutting(lots, all.total.count()))))
+  goal = min(@need, @most_from(lots))
   least = @least_where(lots, total => @given_together(total) >= goal)
 
   // For an order by weight, that may only make the same pieces heavier, which isn't a reason to

@@ -1,8 +1,11 @@
 // Second thoughts about a draft. Each step is chosen without knowing what the next will make, so
 // this redoes those that turn out to have taken too much, or meat that's too fresh.
 import ./chains { Chain, Stage }
+import ./meat { Amount }
 import ./picking { Picker, Redo }
-import ./plan { Draw, Draws }
+import ./plan { Draw }
+import ./pooling
+import ./sharing
 import ./worksheet { Worksheet }
 
 // Nearly every draft settles in a few rounds. After this many, fewer changes are allowed.
@@ -101,33 +104,53 @@ fn cut_older(edit sheet: Worksheet, at: Size) -> Bool {
   family = sheet.with_dependents(at)
   days = family.map(each => sheet.entries[each].step.order.day)
   (cut_id, count) = (sheet.lots[step.lot()].meat.cut_id, step.taken_from(step.lot()).count())
+
+  // A step that can pool may take what there is of an older lot, and keep the rest of its own.
+  may_pool = stages_to(sheet, at, sheet.standing_users(at)).any(stage => stage.may_pool())
+  least = if step.is_pooled() or may_pool { 1 } else { count }
   var too_light = 0
   loop {
     older = sheet.first_lot(cut_id, step.order.day, sheet.turn_of(step.lot()), (seen, lot) => {
-      seen.left[lot].count() >= count
-        and seen.left[lot].split(count).0.grams > too_light
+      seen.left[lot].count() >= least
+        and up_to(count, seen.left[lot]).grams > too_light
         and days.all(day => day <= seen.lots[lot].meat.use_by)
         and not seen.has_come_round(lot)
     }) else return false
 
-    if sheet.attempt(trial => repeat_on(edit trial, family, older)) { return true }
-    too_light = sheet.left[older].split(count).0.grams
+    amount = up_to(count, sheet.left[older])
+    inputs = pooling.without_last(step.inputs, amount.count()) + [Draw { lot: older, amount }]
+    if sheet.attempt(trial => repeat_on(edit trial, family, inputs)) { return true }
+    too_light = amount.grams
   }
 }
 
-// Moves the first of `family` from its freshest lot to the one at `source`, and the rest to what
-// comes of that. Returns whether no order is the shorter.
-fn repeat_on(edit sheet: Worksheet, family: [Size], source: Size) -> Bool {
+fn up_to(count: Int, stock: Amount) -> Amount { stock.split(min(count, stock.count())).0 }
+
+// Moves the first of `family` to `sources`, and the rest to what comes of that. Returns whether no
+// order is the shorter.
+fn repeat_on(edit sheet: Worksheet, family: [Size], sources: [Draw]) -> Bool {
   replays = replays_of(sheet, family, none)
   for each in reverse family { sheet.strike(each) }
 
-  var stand_ins = Map.of_pairs([(sheet.entries[family[0]].step.lot(), source)])
-  for each in family {
+  var stand_ins = Map<Size, Size>()
+  for index, each in family {
     entry = copy sheet.entries[each]
-    inputs = moved(sheet, entry.step.inputs, stand_ins) else return false
+    wanted = if index == 0 { sources } else { entry.step.inputs[..] }
+    inputs = moved(sheet, wanted, stand_ins) else return false
     if entry.pattern is some(pattern) {
       if inputs.any(input => sheet.has_come_round(input.lot)) { return false }
-      if inputs.size > 1 and not worksheet.may_pool(inputs, pattern) { return false }
+
+      // With the older lot they may need no pooling, and then no one lot stands in for what it
+      // made.
+      if inputs.size > 1 and not worksheet.may_pool(inputs, pattern) {
+        sheet.cut_all(inputs, entry.step.basket, pattern)
+        if not sharing.share_out(edit sheet, sharing.wants_of(sheet, family[index + 1..])) {
+          return false
+        }
+
+        break
+      }
+
       for new in sheet.cut(inputs, entry.step.basket, pattern) {
         cut_id = sheet.lots[new].meat.cut_id
         replaced = entry.made.first_where(made => sheet.lots[made].meat.cut_id == cut_id)
@@ -143,7 +166,7 @@ fn repeat_on(edit sheet: Worksheet, family: [Size], source: Size) -> Bool {
 }
 
 // As many parts of each input's stand-in, or of its own lot if it has none, if they're there.
-fn moved(sheet: Worksheet, inputs: Draws, stand_ins: Map<Size, Size>) -> Draws? {
+fn moved(sheet: Worksheet, inputs: [Draw], stand_ins: Map<Size, Size>) -> List<Draw>? {
   var counts = Map<Size, Int>(), draws = List<Draw>()
   for input in inputs {
     counts.get_or_insert(stand_ins.get(input.lot) else input.lot, 0) += input.amount.count()
@@ -235,12 +258,13 @@ fn cut_for(sheet: Worksheet, at: Size) -> Size? {
 // The step's pattern, with each of its outputs that the step is cut for.
 pub fn aims_of(sheet: Worksheet, at: Size) -> List<Stage> {
   basket = cut_for(sheet, at) else return []
-  sheet.standing_users(at)
-    .filter(user => sheet.entries[user].step.basket == basket)
-    .flat_map(
-      user => sheet.entries[user].step.inputs.filter(
-        input => sheet.lots[input.lot].origin == :step(at)
-      )
-    )
-    .map(input => stage_making(sheet, input.lot))
+  users = sheet.standing_users(at).filter(user => sheet.entries[user].step.basket == basket)
+  stages_to(sheet, at, users)
+}
+
+// The step's pattern, with the output that each of these users takes.
+fn stages_to(sheet: Worksheet, at: Size, users: [Size]) -> List<Stage> {
+  sheet.entries[at].made
+    .filter(lot => users.any(user => not sheet.entries[user].step.taken_from(lot).is_empty()))
+    .map(lot => stage_making(sheet, lot))
 }

@@ -111,7 +111,7 @@ fn do_without(
   family = sheet.with_dependents(at)
   replays = revising.replays_of(sheet, family, none).map(replay => after(replay, pattern.cut_id))
   wants = sharing.wants_of(sheet, family[1..])
-  kept = pooling.split(entry.step.inputs.reversed(), count).1.reversed()
+  kept = pooling.without_last(entry.step.inputs, count)
 
   for each in reverse family { sheet.strike(each) }
   first_new = sheet.entries.size
