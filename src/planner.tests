@@ -963,6 +963,34 @@ test "a pool takes what there is of an old lot, even if another order shares its
   expect plan.fills_everything() and plan.left[0].is_empty()
 }
 
+test "one old rack that's heavy enough goes into a pool, though two older ones are too light" {
+  patterns = [
+    pattern(1, some_of(rack, 5000, 5), [some_of(crown, 3500, 1), some_of(trim, 500)]),
+    pattern(2, some_of(lamb, 20_000, 1), [
+      some_of(rack, 1000, 1),
+      some_of(loin, 2800, 2),
+      some_of(trim, 300),
+    ]),
+    pattern(3, some_of(crown, 1400, 1), [some_of(roast, 900, 2)]),
+  ]
+
+  stock = [
+    in_cooler(1, some_of(rack, 2421, 3), 1),
+    in_cooler(2, some_of(rack, 3240, 3), 4),
+    in_cooler(3, some_of(lamb, 42_160, 2), 2),
+    in_cooler(4, some_of(rack, 1784, 2), 4),
+    piece(5, rack, 1105, 3),
+  ]
+
+  orders = [
+    order(1, roast, 2205, :grams),
+    order(2, trim, 478, :grams),
+    order(3, loin, 2, :pieces, 2),
+  ]
+  plan = propose(shop_with(stock, orders, patterns))
+  expect plan.fills_everything() and plan.left[4].is_empty()
+}
+
 test "an order by weight pools for another haggis, but not just for a heavier one" {
   wanted = [order(1, haggis, 3000, :grams)]
   cases: List<(Int, Int, List<Int>)> = [

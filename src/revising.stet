@@ -103,28 +103,36 @@ fn cut_older(edit sheet: Worksheet, at: Size) -> Bool {
   step = sheet.entries[at].step
   family = sheet.with_dependents(at)
   days = family.map(each => sheet.entries[each].step.order.day)
-  (cut_id, count) = (sheet.lots[step.lot()].meat.cut_id, step.taken_from(step.lot()).count())
+  (cut_id, freshest) = (sheet.lots[step.lot()].meat.cut_id, step.taken_from(step.lot()))
 
   // A step that can pool may take what there is of an older lot, and keep the rest of its own.
   may_pool = stages_to(sheet, at, sheet.standing_users(at)).any(stage => stage.may_pool())
-  least = if step.is_pooled() or may_pool { 1 } else { count }
-  var too_light = 0
+  least = if step.is_pooled() or may_pool { 1 } else { freshest.count() }
+  var too_light = (-meat.max_grams, 0)
   loop {
     older = sheet.first_lot(cut_id, step.order.day, sheet.turn_of(step.lot()), (seen, lot) => {
       seen.left[lot].count() >= least
-        and up_to(count, seen.left[lot]).grams > too_light
+        and heft(seen.left[lot], freshest) > too_light
         and days.all(day => day <= seen.lots[lot].meat.use_by)
         and not seen.has_come_round(lot)
     }) else return false
 
-    amount = up_to(count, sheet.left[older])
+    amount = in_place_of(freshest, sheet.left[older])
     inputs = pooling.without_last(step.inputs, amount.count()) + [Draw { lot: older, amount }]
     if sheet.attempt(trial => repeat_on(edit trial, family, inputs)) { return true }
-    too_light = amount.grams
+    too_light = heft(sheet.left[older], freshest)
   }
 }
 
-fn up_to(count: Int, stock: Amount) -> Amount { stock.split(min(count, stock.count())).0 }
+fn in_place_of(drawn: Amount, stock: Amount) -> Amount {
+  stock.split(min(drawn.count(), stock.count())).0
+}
+
+// The grams that a step gains by taking `stock` in place of what it had `drawn`, and that it takes.
+fn heft(stock: Amount, drawn: Amount) -> (Int, Int) {
+  taken = in_place_of(drawn, stock)
+  (taken.grams - in_place_of(taken, drawn).grams, taken.grams)
+}
 
 // Moves the first of `family` to `sources`, and the rest to what comes of that. Returns whether no
 // order is the shorter.
