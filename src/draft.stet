@@ -74,9 +74,17 @@ pub fn Draft.finish(edit self, demand: Demand) {
   revising.pass_on_steps(edit @sheet)
 }
 
+// A choice that's only gathering goes on to the next lot, or a pool of three would take three
+// unlikely choices. It stops at one carcass, whose joints may give the rest.
 pub fn Draft.follow(edit self, demand: Demand, choice: Choice) {
-  stages = demand.chains[demand.orders[@current].cut_id][choice.chain].stages
-  @picker().cut_through(edit @sheet, stages)
+  chain = demand.chains[demand.orders[@current].cut_id][choice.chain]
+  given = @sheet.baskets[@current].given
+  loop {
+    @picker().cut_through(edit @sheet, chain.stages)
+    is_gathering = @sheet.baskets[@current].given == given and chain.may_pool()
+    if not is_gathering or demand.carcass_cuts.has(chain.source()) { return }
+    if not @can_follow(demand, choice.chain) { return }
+  }
 }
 
 // Every way to cut more for the order that `advance` stopped at, with the likeliest first.
@@ -87,6 +95,12 @@ pub fn Draft.choices(edit self, demand: Demand) -> List<Choice> {
   }
 
   choices
+}
+
+// Whether a choice gives the order something, with no more gathered for it.
+pub fn Draft.is_sure(edit self, demand: Demand, choice: Choice) -> Bool {
+  chain = demand.chains[demand.orders[@current].cut_id][choice.chain]
+  not chain.may_pool() or @picker().sure().can_start(edit @sheet, chain.stages)
 }
 
 // What each order still lacks, in its own unit.

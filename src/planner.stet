@@ -15,6 +15,10 @@ import ./yields { Pattern }
 // so.
 const usual_effort = 50_000_000
 
+// A pool can be gathered in many ways, a lot at a time. Trying those has a small budget of its own,
+// so that it can't hold up a large plan, or leave nothing for the other choices.
+const max_gathering_effort = 2_000_000
+
 // It has only run out once a choice has gone untried.
 data Budget { left: Int, has_run_out: Bool = false }
 
@@ -24,13 +28,16 @@ pub fn propose(shop: Shop, effort: Int = usual_effort) -> Plan {
 
   demand = demand_of(shop)
   var draft = Draft.new(shop.supplies), budget = Budget { left: effort }
+  var gathering = Budget { left: min(effort, max_gathering_effort) }
   var plain: Draft? = none  // The draft as it was before its first unlikely choice.
   while draft.advance(demand) is some(likeliest) {
     choices = if budget.has_run_out { List<Choice>() } else { draft.choices(demand) }
-    best = if choices.size > 1 {
-      best_of(choices, draft, demand, shop, edit budget)
-    } else {
+    best = if choices.size < 2 {
       likeliest
+    } else if choices.count(choice => draft.is_sure(demand, choice)) < 2 {
+      best_of(choices, draft, demand, shop, edit gathering)
+    } else {
+      best_of(choices, draft, demand, shop, edit budget)
     }
 
     if best != likeliest and plain is none { plain = copy draft }
@@ -45,7 +52,11 @@ pub fn propose(shop: Shop, effort: Int = usual_effort) -> Plan {
   }
 
   var plan = draft.sheet.to_plan(shop)
-  plan.unfinished = Unfinished { looking_ahead: budget.has_run_out, sparing: not draft.is_spared }
+  plan.unfinished = Unfinished {
+    looking_ahead: budget.has_run_out or gathering.has_run_out,
+    sparing: not draft.is_spared,
+  }
+
   plan
 }
 

@@ -1827,7 +1827,7 @@ fn cost_with(shop: Shop, effort: Int) -> Cost {
 
 // What the shop is told, which is empty if there's no warning.
 fn Plan.warning(self) -> Text {
-  cuts = Map.of_pairs(List.filled_by(14, id => (id, "cut {id}")))
+  cuts = Map.of_pairs(List.filled_by(17, id => (id, "cut {id}")))
   patterns = Map.of(@shop.patterns, each => (each.id, "pattern {each.id}"))
   report.write(self, Names { cuts, patterns }).warning else ""
 }
@@ -1862,6 +1862,26 @@ test "a plan that reaches no limit has no warning, even if an order is short" {
 
   short = propose(roasts_and_chops(2, 3))
   expect short.shortfalls() == [0, 0, 0, 0, 8] and short.warning() == ""
+}
+
+// Each haggis can be gathered from a breast or from loins, and a last order wants the breasts.
+fn haggises_and_breasts(count: Int) -> Shop {
+  bone_loin = pattern(1, some_of(loin, 1400, 1), [some_of(trim, 900)])
+  stock = lots_of(breast, List.filled(count, (1000, 3)))
+    + lots_of(loin, List.filled(3 * count, (1400, 3)))
+  orders = List.filled_by(count, id => order(id, haggis, 1, :pieces))
+    + [order(count, breast, count, :pieces)]
+  shop_with(stock, orders, [bone_breast, bone_loin, stuff])
+}
+
+test "looking ahead finds what to gather, and says so if its budget for that runs out" {
+  set_time_limit(120s)
+  small = propose(haggises_and_breasts(1))
+  expect small.fills_everything() and small.warning() == ""
+  expect not propose(haggises_and_breasts(1), effort: 0).fills_everything()
+
+  large = propose(haggises_and_breasts(200))
+  expect large.short_for(200) > 0 and large.warning().starts_with("Looking ahead ran out")
 }
 
 test "wherever looking ahead stops, orders are only short without a warning if it had finished" (
