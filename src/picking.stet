@@ -148,7 +148,9 @@ fn Picker.inputs(
 // The lots to pool for the first of `stages`, if any. One that was `made` for it may be among them
 // even if it has come round.
 fn Picker.pool(self, edit sheet: Worksheet, stages: [Stage], made: Size? = none) -> Draws? {
-  if not (try stages.first()).may_pool() { return none }
+  stage = try stages.first()
+  day = sheet.baskets[@basket].order.day
+  if not stage.may_pool() or sheet.count_lots(stage.pattern.cut_id, day) < 2 { return none }
 
   aim = @aim(edit sheet, stages, try @need(sheet))
   aim.inputs(edit sheet, (seen, at) => at == made or @can_cut(seen, at))
@@ -311,7 +313,8 @@ fn Picker.repool(self, edit sheet: Worksheet, stages: [Stage]) {
       and sheet.with_dependents(at).all(each => sheet.entries[each].step.basket == @basket)
   })
 
-  given = sheet.baskets[@basket].given
+  (given, day) = (sheet.baskets[@basket].given, sheet.baskets[@basket].order.day)
+  if not pooling.would_make_more(edit sheet, steps, stages[0], day) { return }
   _ = sheet.attempt(trial => {
     for at in steps { trial.strike_with_dependents(at) }
     Picker { ..self, manner: :repooling }.serve_by(edit trial, stages)

@@ -58,6 +58,19 @@ fn Aim.given_only(self, given: Int) -> Aim {
   Aim { ..self, stages: feed, need: meat.max_grams, unit }
 }
 
+// Whether the meat of some steps would make more pieces if it were all pooled with what's left.
+pub fn would_make_more(edit sheet: Worksheet, steps: [Size], stage: Stage, day: Date) -> Bool {
+  var amounts = steps.map(at => sheet.entries[at].step.amount)
+  made = amounts.sum(amount => Pool { total: amount }.pieces(stage))
+  sheet.visit_lots(stage.pattern.cut_id, day, (seen, at) => {
+    amounts.push(seen.left[at])
+    true
+  })
+
+  amounts.sum(amount => amount.grams) > meat.max_grams
+    or Pool { total: meat.total(amounts) }.pieces(stage) > made
+}
+
 // The first `count` of these draws' pieces, or of their grams if they're loose, and the rest.
 pub fn split(draws: [Draw], count: Int) -> (List<Draw>, List<Draw>) {
   var first = List<Draw>(), rest = List<Draw>(), wanted = count
@@ -152,7 +165,8 @@ fn Aim.given_by(self, pool: Pool) -> Int {
 }
 
 fn Aim.most_from(self, lots: [Draw]) -> Int {
-  @given_together(plan.total(@worth_cutting(lots, plan.total(lots).count())))
+  all = plan.total(lots)
+  @given_together(@worth_cutting(lots, all, all.count()))
 }
 
 // The least of `lots`, oldest first, that gives what's needed, or as much as they all would.
@@ -173,14 +187,16 @@ fn Aim.least_of(self, lots: [Draw]) -> List<Draw> {
 }
 
 fn Aim.least_where(self, lots: [Draw], is_enough: fn(Amount) -> Bool) -> List<Draw> {
-  @worth_cutting(lots, chains.fewest(plan.total(lots).count(), count => {
-    is_enough(plan.total(@worth_cutting(lots, count)))
-  }))
+  all = plan.total(lots)
+  count = chains.fewest(all.count(), each => is_enough(@worth_cutting(lots, all, each)))
+  split(lots, chains.worth_cutting(all, count, @stages)).0
 }
 
-// The first `count` of these lots' parts, but for any that would only make a counted cut heavier.
-fn Aim.worth_cutting(self, lots: [Draw], count: Quantity) -> List<Draw> {
-  split(lots, chains.worth_cutting(plan.total(lots), count, @stages)).0
+// What the first `count` parts of `lots` come to, but for any that would only make a counted cut
+// heavier. `all` is their total.
+fn Aim.worth_cutting(self, lots: [Draw], all: Amount, count: Quantity) -> Amount {
+  if not all.is_counted() { return Amount { grams: count } }
+  plan.total(split(lots, chains.worth_cutting(all, count, @stages)).0)
 }
 
 // The fewest of `inputs` that can be cut on their own with nothing lost. What the rest make then

@@ -140,9 +140,9 @@ fn after(replay: Replay, cut_id: Int) -> Replay {
 }
 
 // Returns whether every order is served. Each has a second turn, since what's cut for a later one
-// may leave it something.
+// may leave it something, if there is a later one.
 fn serve_in_turn(edit sheet: Worksheet, replays: [Replay]) -> Bool {
-  for _ in 0..2 {
+  for _ in 0..min(replays.size, 2) {
     for replay in replays { replay.serve(edit sheet) }
   }
 

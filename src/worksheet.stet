@@ -299,6 +299,12 @@ fn Worksheet.in_date(self, shelf: [Size], day: Date) -> [Size] {
   shelf[shelf.partition_point(at => @lots[at].meat.use_by < day)..]
 }
 
+// How many lots of a cut have meat left that's in date on `day`, whether or not it's ready.
+pub fn Worksheet.count_lots(self, cut_id: Int, day: Date) -> Int {
+  shelves = @shelves.get(cut_id) else return 0
+  shelves.sum(shelf => @in_date(shelf, day).size)
+}
+
 // Visits each lot that's ready and in date on `day`, in turn, for as long as `visit` returns true.
 pub fn Worksheet.visit_lots(edit self, cut_id: Int, day: Date, visit: fn(Worksheet, Size) -> Bool) {
   @looks += looks_per_search
