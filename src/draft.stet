@@ -1,7 +1,8 @@
 // A plan that's being written, one order at a time. It serves each from meat that's already cut,
 // and stops whenever there's a choice of what to cut next.
+import time { Date }
 import ./chains { Chain }
-import ./picking { Picker }
+import ./picking { Manner, Picker }
 import ./plan { Lot, Order }
 import ./revising
 import ./sparing
@@ -25,6 +26,10 @@ pub type Draft {
 
   // The index of the order that's being served.
   current: Size = 0,
+
+  // The cuts that an order has been left short of, with its day. Pooling again for the next would
+  // be in vain, and meat that turns up later is owed to the first.
+  run_out: Set<(Int, Date)> = Set(),
 
   // Whether sparing has been done, and came to its end within its limits.
   pub readonly is_spared: Bool = false,
@@ -56,6 +61,7 @@ fn Draft.move_on(edit self, demand: Demand) {
   Order { day, cut_id, .. } = demand.orders[@current]
   @picker().end_gathering(edit @sheet, demand.chains[cut_id], first_entry: 0)
   revising.settle(edit @sheet, @current)
+  if @sheet.baskets[@current].short() > 0 { @run_out.add((cut_id, day)) }
   @current += 1
   if demand.orders.get(@current)?.day != day {
     revising.settle(edit @sheet, demand.orders.partition_point(order => order.day < day))
@@ -120,5 +126,7 @@ fn Draft.can_follow(edit self, demand: Demand, chain: Size) -> Bool {
 }
 
 fn Draft.picker(self) -> Picker {
-  Picker { basket: @current, goal: @sheet.baskets[@current].order.quantity }
+  Order { cut_id, day, quantity, .. } = @sheet.baskets[@current].order
+  manner: Manner = if @run_out.has((cut_id, day)) { :apart } else { :gathering }
+  Picker { basket: @current, goal: quantity, manner }
 }

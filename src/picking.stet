@@ -9,10 +9,12 @@ import ./worksheet { Worksheet }
 pub data Picker { basket: Size, goal: Int, redoing: Redo? = none, manner: Manner = :gathering }
 
 // A `gathering` picker also cuts meat that gives nothing yet, in the hope of pooling what it makes.
-// A `sure` one only cuts what gives the order something, and so does one that's `repooling`.
-pub type Manner = gathering | sure | repooling
+// The others only cut what gives the order something, and one that cuts lots `apart` never pools.
+pub type Manner = gathering | sure | repooling | apart
 
-pub fn Picker.sure(self) -> Picker { Picker { ..self, manner: :sure } }
+pub fn Picker.sure(self) -> Picker {
+  if @manner == :gathering { Picker { ..self, manner: :sure } } else { self }
+}
 
 // A step that's being redone, by the entries from this index on. `pooled` has the lots that it or
 // any step that depends on it had pooled.
@@ -150,7 +152,8 @@ fn Picker.inputs(
 fn Picker.pool(self, edit sheet: Worksheet, stages: [Stage], made: Size? = none) -> Draws? {
   stage = try stages.first()
   day = sheet.baskets[@basket].order.day
-  if not stage.may_pool() or sheet.count_lots(stage.pattern.cut_id, day) < 2 { return none }
+  if @manner == :apart or not stage.may_pool() { return none }
+  if sheet.count_lots(stage.pattern.cut_id, day) < 2 { return none }
 
   aim = @aim(edit sheet, stages, try @need(sheet))
   aim.inputs(edit sheet, (seen, at) => at == made or @can_cut(seen, at))

@@ -1974,6 +1974,12 @@ test "revising any shop's plan takes no longer than looking ahead may" (any_shop
   expect looks_to_finish(shop) <= usual_effort + if steps > 500 { 25 * steps * steps } else { 0 }
 }
 
+test "scraps that can't make a haggis aren't gathered again for each of its orders" {
+  orders = List.filled_by(200, id => order(id, haggis, 1, :pieces))
+  shop = shop_with(lots_of(loin, List.filled(100, (100, 2))), orders, pooling_patterns)
+  expect looks_to_finish(shop) <= 500_000 and propose(shop).steps.is_empty()
+}
+
 test "a step that serves an order in two ways isn't shaved for hundreds of rounds" {
   both_ways = pattern(10, some_of(trim, 6837), [some_of(roast, 18, 10), some_of(loin, 3275, 1)])
   stock = [in_cooler(1, some_of(trim, 1_568_606), 1), in_cooler(2, some_of(roast, 2, 2), 2)]

@@ -1,7 +1,8 @@
 // Makes up what orders are still short of, once every one has had its turn. Meat can come free
 // after an order's turn, and a later order may have taken it since.
+import time { Date }
 import ./chains { Chain, Finder, Stage }
-import ./picking { Picker }
+import ./picking { Manner, Picker }
 import ./worksheet { Worksheet }
 import ./yields { Pattern }
 
@@ -19,12 +20,15 @@ pub fn make_up(
   if sheet.baskets.all(basket => basket.short() == 0) { return false }
 
   takers = takers_of(sheet)
-  var finders = Map<Int, Finder>(), has_changed = false
+  var finders = Map<Int, Finder>(), run_out = Set<(Int, Date)>(), has_changed = false
   for basket in 0..sheet.baskets.size {
     (order, short) = (sheet.baskets[basket].order, sheet.baskets[basket].short())
     if short == 0 { continue }
 
-    (picker, known) = (Picker { basket, goal: order.quantity }, ways[order.cut_id][..])
+    // What couldn't be pooled for one order can't be for the next, unless that has meat to add.
+    is_in_vain = short == order.quantity and run_out.has((order.cut_id, order.day))
+    manner: Manner = if is_in_vain { :apart } else { :gathering }
+    (picker, known) = (Picker { basket, goal: order.quantity, manner }, ways[order.cut_id][..])
     edit finder =
       finders.get_or_insert_by(order.cut_id, () => Finder.new(order.cut_id, known, patterns))
     serve(edit sheet, picker, known, edit finder)
@@ -32,11 +36,12 @@ pub fn make_up(
       take_back(edit sheet, picker, known, edit finder, takers.get(source) else continue)
     }
 
-    if picker.need(sheet) is not none and known.any(way => way.may_pool()) {
+    if not is_in_vain and picker.need(sheet) is not none and known.any(way => way.may_pool()) {
       take_back_all(edit sheet, picker, known, finder.sources(), takers)
     }
 
     if sheet.baskets[basket].short() < short { has_changed = true }
+    if sheet.baskets[basket].short() > 0 { run_out.add((order.cut_id, order.day)) }
   }
 
   has_changed
