@@ -37,6 +37,20 @@ pub type Draft {
 
 pub fn Draft.new(supplies: [Lot]) -> Draft { Draft { sheet: Worksheet.new(supplies) } }
 
+// Serves every order in the likeliest way, with no second thoughts.
+pub fn Draft.rough(supplies: [Lot], demand: Demand, manner: Manner) -> Draft {
+  var sheet = Worksheet.new(supplies)
+  for basket, order in demand.orders {
+    sheet.add_basket(order)
+    picker = Picker { basket, goal: order.quantity, manner }
+    picker.serve_by_any(edit sheet, demand.chains[order.cut_id])
+  }
+
+  Draft { sheet, current: demand.orders.size }
+}
+
+pub fn Draft.settle(edit self) { revising.settle(edit @sheet, 0) }
+
 // Serves orders until one needs more meat cut, and returns the likeliest way to do that. It returns
 // none once every order has had its turn.
 pub fn Draft.advance(edit self, demand: Demand) -> Choice? {

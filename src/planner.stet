@@ -5,9 +5,7 @@ import time { Date }
 import ./chains { Chain }
 import ./draft { Choice, Demand, Draft }
 import ./meat { Amount }
-import ./picking { Picker }
 import ./plan { Lot, Order, Plan, Shop, Step, Unfinished }
-import ./worksheet { Worksheet }
 import ./yields { Pattern }
 
 // The search is limited by a count and not by the clock, so the same shop always gets the same
@@ -51,6 +49,11 @@ pub fn propose(shop: Shop, effort: Int = usual_effort) -> Plan {
     if cost_of_draft(other, shop) < cost_of_draft(draft, shop) { draft = other }
   }
 
+  if pooled_last(draft, shop, demand) is some(other)
+      and cost_of_draft(other, shop) < cost_of_draft(draft, shop) {
+    draft = other
+  }
+
   var plan = draft.sheet.to_plan(shop)
   plan.unfinished = Unfinished {
     looking_ahead: budget.has_run_out or gathering.has_run_out,
@@ -65,14 +68,22 @@ pub fn propose(shop: Shop, effort: Int = usual_effort) -> Plan {
 pub fn first_draft(shop: Shop) -> Plan {
   claim identical(result.shop, shop)
 
-  ways = demand_of(shop).chains
-  var sheet = Worksheet.new(shop.supplies)
-  for basket, order in shop.orders {
-    sheet.add_basket(order)
-    Picker { basket, goal: order.quantity }.sure().serve_by_any(edit sheet, ways[order.cut_id])
-  }
+  Draft.rough(shop.supplies, demand_of(shop), :sure).sheet.to_plan(shop)
+}
 
-  sheet.to_plan(shop)
+// A scrap that's pooled for one order can be just what a later one needed, or shorten the life of
+// what the step leaves. So this is a draft that only pools once every order has had its turn, if
+// that fills orders which `draft` doesn't.
+fn pooled_last(draft: Draft, shop: Shop, demand: Demand) -> Draft? {
+  shortfalls = draft.shortfalls()
+  has_pooled = draft.sheet.entries.any(entry => entry.step.is_pooled())
+  if not has_pooled or shortfalls.all(short => short == 0) { return none }
+
+  var other = Draft.rough(shop.supplies, demand, :apart)
+  if other.shortfalls() >= shortfalls { return none }
+  other.settle()
+  other.finish(demand)
+  other
 }
 
 fn best_of(

@@ -991,6 +991,19 @@ test "one old rack that's heavy enough goes into a pool, though two older ones a
   expect plan.fills_everything() and plan.left[4].is_empty()
 }
 
+test "old racks aren't pooled if a later order needs them, or the chops that fresh ones leave" {
+  tying = pattern(1, some_of(rack, 3000, 3), [some_of(crown, 2100, 1), some_of(chop, 420, 5)])
+  stock = [in_cooler(1, some_of(rack, 2338, 2), 1), in_cooler(2, some_of(rack, 5748, 6), 3)]
+  later = each(order(2, rack, 2250, :grams), order(2, chop, 4, :pieces, day: 2))
+  expect propose(shop_with(stock, [order(1, crown, 2, :pieces), later], [tying])).fills_everything()
+}
+
+test "a scrap of mince isn't pressed if a later order needs it, and there's more to grind" {
+  stock = lots_of(mince, [(51, 4)]) + lots_of(trim, [(2134, 2)])
+  orders = [order(1, burger, 9, :pieces, day: 2), order(2, mince, 51, :grams, day: 3)]
+  expect plan_pooling(stock, orders).fills_everything()
+}
+
 test "an order by weight pools for another haggis, but not just for a heavier one" {
   wanted = [order(1, haggis, 3000, :grams)]
   cases: List<(Int, Int, List<Int>)> = [
