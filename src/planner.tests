@@ -1084,6 +1084,12 @@ test "heavy burgers don't use up mince that would have made another with a scrap
   expect plan.grams_for(1).sum() == 1000 and plan.count_cut(break_for_pooling) == 0
 }
 
+test "a scrap that adds no burger isn't counted on, so an order by weight gets all of a tub" {
+  stock = lots_of(mince, [(38, 2)]) + lots_of(trim, [(842, 2)])
+  plan = plan_pooling(stock, [order(1, burger, 832, :grams)])
+  expect plan.grams_for(1) == [825] and plan.spare_grams(mince) == 38
+}
+
 test "loins are only pooled for the odd chop if the order needs it" {
   odd = pattern(1, some_of(loin, 7000, 5), [some_of(chop, 5600, 37)])
   loins = lots_of(loin, [(1400, 2), (1400, 3), (1400, 4)])

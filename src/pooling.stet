@@ -23,8 +23,17 @@ pub fn Aim.count_scraps(edit self, edit sheet: Worksheet, suits: fn(Worksheet, S
   }
 }
 
-// How much to take of one lot.
+// How much to take of one lot. Scraps only count if they add a piece, or they won't be pooled.
 pub fn Aim.part_of(self, stock: Amount) -> Amount {
+  part = @least_part(stock)
+  if @stages.all(stage => stage.scraps.is_empty()) { return part }
+
+  alone = Aim { ..self, stages: @stages.map(stage => Stage { ..stage, scraps: no_meat }) }
+  pieces = chains.output_of(alone.stages, part).pieces
+  if 0 < pieces == chains.output_of(@stages, part).pieces { alone.least_part(stock) } else { part }
+}
+
+fn Aim.least_part(self, stock: Amount) -> Amount {
   aim = @given_only(@given_together(stock))
   stock.split(chains.least_to_take(stock, aim.stages, aim.need, aim.unit)).0
 }
