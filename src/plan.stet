@@ -207,6 +207,10 @@ pub proof fn a_piece_has_one_use(plan: Plan, first: Size, second: Size, one: Dra
   require plan.steps[first].inputs.has(one) and plan.steps[second].inputs.has(other)
   require plan.lots[one.lot].meat.amount.pieces == 1
   claim one.lot != other.lot
+
+  prove every step in plan.steps { pieces_of(step.inputs, one.lot) >= 0 }
+  prove pieces_of(plan.steps[first].inputs, one.lot) >= 1
+  prove if one.lot == other.lot { pieces_of(plan.steps[second].inputs, one.lot) >= 1 }
 }
 
 pub fn Plan.new(shop: Shop) -> Plan {
@@ -231,10 +235,12 @@ pub fn Plan.short(self, basket: Size) -> Int {
 // Whether the lot at `at` has `amount` that's fit to use on `day`.
 fn Plan.offers(self, at: Size, amount: Amount, day: Date) -> Bool {
   at < @lots.size
-    and @left[at].has(amount)
-    and amount.is_share_of(@lots[at].meat.amount)
-    and @left[at].minus(amount).is_share_of(@lots[at].meat.amount)
+    and can_draw(amount, @left[at], @lots[at].meat.amount)
     and @lots[at].ready_on <= day <= @lots[at].meat.use_by
+}
+
+fn can_draw(amount: Amount, left: Amount, lot: Amount) -> Bool {
+  left.has(amount) and amount.is_share_of(lot) and left.minus(amount).is_share_of(lot)
 }
 
 // The shop's pattern with this id, if it takes the cut of the lot at `at`.
@@ -273,15 +279,75 @@ pub fn Plan.cut(edit self, inputs: Draws, basket: Size, pattern_id: Int) {
   }
 
   (made, loss_grams) = pattern.yield.forecast(meat_of(inputs, @lots), order.day)
+  prove made.sum(each => each.amount.grams) + loss_grams == inputs.sum(input => input.amount.grams)
+  prove grams_made(@lots, @steps.size) == 0
   (origin, purpose) = (Origin.step(@steps.size), Purpose.cut(pattern_id, loss_grams))
 
-  for input in inputs { @left[input.lot] = @left[input.lot].minus(input.amount) }
+  draw_from(edit @left, @lots, inputs)
   @steps.push(Step { inputs, amount: total(inputs), basket, order, purpose })
   @cut_count += 1
+  proof undrawn_from(@steps, @lots.size)
   @lots.append(made.map(meat => Lot { origin, meat, ready_on: order.day }))
   @left.append(made.map(meat => meat.amount))
+  prove every at: Int {
+    grams_made(@lots, at)
+      == grams_made(old @lots, at)
+        + if at == (old @steps).size { made.sum(each => each.amount.grams) } else { 0 }
+  }
+}
+
+fn draw_from(edit left: List<Amount>, lots: [Lot], draws: [Draw]) {
+  require left.size == lots.size
+  claim left.size == lots.size
+  claim every at, was in old left { was.grams == left[at].grams + grams_of(draws, at) }
+  claim every at, was in old left { was.pieces == left[at].pieces + pieces_of(draws, at) }
+  claim every at, was in old left {
+    left[at] == was or is_whole_share(left[at], lots[at].meat.amount)
+  }
+
+  for done, draw in draws {
+    invariant left.size == lots.size
+    invariant every at, was in old left {
+      was.grams == left[at].grams + grams_of(draws[..done], at)
+    }
+
+    invariant every at, was in old left {
+      was.pieces == left[at].pieces + pieces_of(draws[..done], at)
+    }
+
+    invariant every at, was in old left {
+      left[at] == was or is_whole_share(left[at], lots[at].meat.amount)
+    }
+
+    if not can_draw(draw.amount, left[draw.lot], lots[draw.lot].meat.amount) {
+      panic("it was on offer")
+    }
+
+    left[draw.lot] = left[draw.lot].minus(draw.amount)
+  }
+}
+
+// No step has drawn on a lot that's yet to be made.
+proof fn undrawn_from(steps: [Step], first: Int) {
+  require every step in steps {
+    every input in step.inputs { input.lot < first }
+  }
+
+  claim every lot: Int {
+    if lot >= first {
+      grams_drawn(steps, lot) == 0 and pieces_drawn(steps, lot) == 0
+    }
+  }
+}
+
+spec fn is_whole_share(part: Amount, lot: Amount) -> Bool {
+  weighs_its_share(part, lot) and if lot.pieces > 0 and part.grams > 0 { part.pieces > 0 }
 }
 
 pub fn meat_of(draws: [Draw], lots: [Lot]) -> List<Meat> {
+  claim result.sum(each => each.amount.grams) == draws.sum(draw => draw.amount.grams)
+  claim result.size == draws.size
+  claim every at, draw in draws { result[at].use_by == lots[draw.lot].meat.use_by }
+
   draws.map(draw => Meat { ..lots[draw.lot].meat, amount: draw.amount })
 }

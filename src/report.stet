@@ -82,6 +82,7 @@ pub fn write(plan: Plan, names: Names) -> Report {
       or (plan.unfinished.looking_ahead and any supplied in result.orders { supplied.short > 0 }))
 
   today = plan.shop.today
+  proof drawn_by_unit(plan.steps)
   (surplus, expired) = by_date(unsold(plan, names), today)
   supplied = orders(plan, names)
   may_be_filled = plan.unfinished.looking_ahead and supplied.any(order => order.short > 0)
@@ -199,6 +200,11 @@ spec fn drawn(steps: [Step], lot: Int, unit: Unit) -> Int {
 
 spec fn taken(draws: [Draw], lot: Int, unit: Unit) -> Int {
   draws.sum(draw => if draw.lot == lot { draw.amount.measured_in(unit) } else { 0 })
+}
+
+proof fn drawn_by_unit(steps: [Step]) {
+  claim every lot: Int { drawn(steps, lot, :grams) == grams_drawn(steps, lot) }
+  claim every lot: Int { drawn(steps, lot, :pieces) == pieces_drawn(steps, lot) }
 }
 
 // ## The lists
