@@ -40,34 +40,71 @@ data Line is Json { cut_id: Int, cut: Text, grams: Int, pieces: Int, use_by: Dat
 
 // `patterns` are those that the plan was made with.
 pub fn write(plan: Report, patterns: [Pattern]) -> Sheet {
-  steps = plan.cutting_list[..]
-  var batches = add_up(steps, batching.assign(steps, patterns))
-  for edit batch in batches {
-    batch.outputs.sort_by(output => output.cut_id)
-    if batch.cut_on == plan.date { batch.job = job_for(batch) }
+  // Each step is listed as often as the plan lists it, which is once.
+  claim every number: Int {
+    result.batches.sum(batch => times_in(batch, number))
+      == plan.cutting_list.count(step => step.step == number)
   }
 
+  claim is_in_order(result.batches)
+
+  steps = plan.cutting_list[..]
+  batches = add_up(steps, batching.assign(steps, patterns))
+    .sorted_by(batch => batch.batch)
+    .map(batch => Batch {
+      ..batch,
+      outputs: batch.outputs.sorted_by(output => output.cut_id),
+      job: if batch.cut_on == plan.date { job_for(batch) } else { none },
+    })
+
+  if not is_in_order(batches) { panic("each batch comes after those that make its inputs") }
   Sheet { date: plan.date, warning: plan.warning, batches, to_sell: to_sell(plan.surplus) }
+}
+
+spec fn times_in(batch: Batch, number: Int) -> Int { batch.steps.count(step => step == number) }
+
+// Whether they're numbered from 1 and go by day, and none takes meat from itself or a later one.
+fn is_in_order(batches: [Batch]) -> Bool {
+  for at, batch in batches {
+    if batch.batch != at + 1 or (at > 0 and batch.cut_on < batches[at - 1].cut_on) { return false }
+    if batch.inputs.any(input => input.from is :batch(maker) and maker > at) { return false }
+  }
+
+  true
 }
 
 // `places` has the index of each step's batch.
 fn add_up(steps: [Job], places: [Size]) -> List<Batch> {
-  var batches = Map<Size, Batch>()
-  for at, step in steps {
-    edit batch = batches.get_or_insert_by(places[at], () => Batch {
-      batch: places[at] + 1,
-      cut_on: step.cut_on,
-      pattern_id: step.pattern_id,
-      pattern: step.pattern,
-    })
-
-    batch.steps.push(step.step)
-    batch.loss_grams += step.loss_grams
-    for input in step.inputs { add_to(edit batch.inputs, item_of(input, places)) }
-    for output in step.outputs { add_to(edit batch.outputs, item_of(output, places)) }
+  claim every number: Int {
+    result.sum(batch => times_in(batch, number)) == steps.count(step => step.step == number)
   }
 
-  batches.values().sorted_by(batch => batch.batch)
+  var batches = List<Batch>(), index_of = Map<Size, Size>()
+  for at, step in steps {
+    invariant every number: Int {
+      batches.sum(batch => times_in(batch, number))
+        == steps[..at].count(each => each.step == number)
+    }
+
+    index = index_of.get_or_insert(places[at], batches.size)
+    if index == batches.size {
+      Job { cut_on, pattern_id, pattern, .. } = step
+      batches.push(Batch { batch: places[at] + 1, cut_on, pattern_id, pattern })
+    }
+
+    batches[index].add(step, places)
+  }
+
+  batches
+}
+
+fn Batch.add(edit self, step: Job, places: [Size]) {
+  claim @steps == old @steps + [step.step]
+
+  @steps.push(step.step)
+  @loss_grams += step.loss_grams
+  for input in step.inputs { add_to(edit @inputs, item_of(input, places)) }
+  for output in step.outputs { add_to(edit @outputs, item_of(output, places)) }
 }
 
 fn item_of(planned: report.Item, places: [Size]) -> Item {

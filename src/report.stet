@@ -44,7 +44,7 @@ pub data Job is Json {
 }
 
 // `short` is in the order's unit.
-data Supplied is Json {
+pub data Supplied is Json {
   order_id: Int,
   cut: Text,
   quantity: Quantity,
