@@ -1,5 +1,5 @@
 #!/usr/bin/env python3
-"""Runs the built server on a busy shop, and audits its plans from the replies alone.
+"""Runs the built server on a busy shop, and audits its plans and sheets from the replies alone.
 
 An argument sets the number of orders in the largest plan.
 """
@@ -175,6 +175,7 @@ def audit(plan, may_stop_looking=False):
         for source in inputs:
             assert all(step["cut_on"] <= each["use_by"] <= source["use_by"] for each in outputs), step
             assert patterns[step["pattern_id"]]["cut_id"] == source["cut_id"], step
+        assert len(set(map(key, inputs))) == len(inputs) <= 200, step
         made += outputs
         used += inputs
     for order in plan["orders"]:
@@ -294,6 +295,27 @@ def audit_sparing(plan, ledger):
         assert not all(has_stand_in(step, each) for each in step["outputs"]), step
 
 
+def audit_sheet(sheet, plan):
+    """It has each step once, and the same meat, in an order that can be worked."""
+    steps = {step["step"]: step for step in plan["cutting_list"]}
+    assert sorted(number for batch in sheet["batches"] for number in batch["steps"]) == list(steps)
+    assert sheet.get("warning") == plan.get("warning")
+    assert grams_of(sheet["to_sell"]) == grams_of(plan["surplus"])
+
+    left = collections.Counter()
+    for batch in sheet["batches"]:
+        planned = [steps[number] for number in batch["steps"]]
+        for side in ["inputs", "outputs"]:
+            assert grams_of(batch[side]) == sum(grams_of(step[side]) for step in planned), batch
+        dates = {each["cut_id"]: each["use_by"] for each in batch["outputs"]}
+        assert all(dates[each["cut_id"]] == each["use_by"] for step in planned for each in step["outputs"])
+        for each in batch["inputs"]:
+            left[key(each)] -= each["grams"]
+            assert "batch" not in each["from"] or left[key(each)] >= 0, batch
+        left.update({key(each): each["grams"] for each in batch["outputs"]})
+    print(f"  {len(sheet['batches'])} batches")
+
+
 def carry_out(plan):
     """The cutters and the counter have to be able to do just what the plan says."""
     lot_ids = {}
@@ -332,6 +354,23 @@ def largest_job():
     timed("finish it as 200 lots", "POST", f"/jobs/{job['id']}/finish", outcome)
 
 
+def largest_pool():
+    """A piece takes 200 lots and ten tonnes, which is all that a job can."""
+    add_cut("ox trim", "trim")
+    add_cut("ox haggis", "cut")
+    add_pattern("ox haggis", line("ox trim", 10_000_000), line("ox haggis", 9_000_000, 1))
+    for _ in range(401):
+        call("POST", "/lots", {**line("ox trim", 50_000), "use_by": day(3)})
+    order = {"customer": "A giant", "cut_id": cuts["ox haggis"]["id"], "unit": "pieces", "quantity": 3}
+    call("POST", "/orders", {**order, "due": day(0)})
+
+    sheet = timed("a sheet with two pools of 200 lots", "GET", "/sheet")
+    jobs = [batch["job"] for batch in sheet["batches"] if batch["pattern"] == "ox haggis"]
+    assert [(len(job["inputs"]), grams_of(job["inputs"])) for job in jobs] == [(200, 10_000_000)] * 2
+    for job in reversed(jobs):
+        call("POST", "/jobs", job)
+
+
 def wait_until_up():
     for _ in range(300):
         try:
@@ -360,8 +399,11 @@ try:
     assert audit(plan, may_stop_looking=orders > 2000) > orders // 20
 
     add_business(0, carcass_count=orders // 5)
-    audit(timed(f"plan {orders} orders", "GET", "/plan"))
+    plan = timed(f"plan {orders} orders", "GET", "/plan")
+    audit(plan)
+    audit_sheet(timed("its sheet", "GET", "/sheet"), plan)
     largest_job()
+    largest_pool()
 finally:
     server.terminate()
     server.wait()
