@@ -881,9 +881,11 @@ test "a step lists each lot that it pools, earliest first, and a job can take ju
 // The cuts that `with_lamb_shop` has besides those of `with_shop`.
 const side = 8
 const breast = 9
+const burger = 10
 
 fn with_lamb_shop(scene: fn()) {
-  more_cuts: Sql = "insert into cut (name, kind) values ('side', 'cut'), ('breast', 'cut')"
+  more_cuts: Sql =
+    "insert into cut (name, kind) values ('side', 'cut'), ('breast', 'cut'), ('burger', 'cut')"
   keep_forever: Sql = "update cut set keeps_days = null"
   test_db.run(
     main,
@@ -946,6 +948,23 @@ test "two lambs are broken in one batch, whose job starts it, and the sheet foll
     expect finish_job(job, outputs, first.int_at("batches.0.loss_grams")).status() == 200
     expect column(sheet(), "batches", "job")
       == `{"pattern_id":2,"inputs":[{"lot_id":3,"grams":4410,"pieces":3}]} -`
+  })
+}
+
+test "a lamb's chops and burgers are four batches, and its breasts stay whole" {
+  with_lamb_shop(() => {
+    _ = created(add_pattern("press", line(mince, 1200), [line(burger, 1200, 8)]))
+    _ = stock(lamb, 20_000, 1, on_day(5))
+    for (cut_id, count) in [(chop, 16), (burger, 8)] {
+      _ = created(order(cut_id, count, "pieces", on_day(0)))
+    }
+
+    shown = sheet()
+    expect column(plan(), "orders", "short") == "0 0"
+    expect column(shown, "batches", "pattern") == `"break" "chop" "grind" "press"`
+    expect column(shown, "batches.3.inputs", "from") == `{"batch":3}`
+    expect column(shown, "to_sell", "cut") == `"trim" "side" "breast"`
+    expect column(shown, "to_sell", "grams") == "15 14000 2000"
   })
 }
 

@@ -1407,7 +1407,12 @@ fn could_make(served: Order, spares: [Spare], patterns: [Pattern], edit tries: I
     if taken.is_empty() or tries == 0 { continue }
     tries -= 1
 
-    rest = spares.filter(spare => not spare.can_go_through(used)) + cut_by(taken, used, served.day)
+    // Pooling is for the sake of a piece, and not for a gram that it saves from rounding.
+    apart = taken.flat_map(spare => cut_by([spare], used, served.day))
+    gained = cut_by(taken, used, served.day).filter(made => made.has_more_than(apart))
+    rest = spares.filter(spare => not spare.can_go_through(used))
+      + gained
+      + apart.filter(made => pieces_of(gained, made.lot.meat.cut_id) == 0)
     if could_make(served, rest, patterns, edit tries) { return true }
   }
 
@@ -1434,6 +1439,10 @@ test "a step only pools to make a piece that its inputs wouldn't make apart, as 
       }
     }
   })
+}
+
+fn Spare.has_more_than(self, others: [Spare]) -> Bool {
+  @lot.meat.amount.pieces > pieces_of(others, @lot.meat.cut_id)
 }
 
 fn pieces_of(spares: [Spare], cut_id: Int) -> Int {
@@ -1700,9 +1709,7 @@ fn cut_by(spares: [Spare], used: Pattern, day: Date) -> List<Spare> {
   if not 1 < spares.size <= 200 or grams > 10_000_000 { return apart }
 
   pooled = cut_together(spares, used, day)
-  makes_more =
-    pooled.any(made => made.lot.meat.amount.pieces > pieces_of(apart, made.lot.meat.cut_id))
-  if makes_more { pooled } else { apart }
+  if pooled.any(made => made.has_more_than(apart)) { pooled } else { apart }
 }
 
 fn cut_together(spares: [Spare], used: Pattern, day: Date) -> List<Spare> {
