@@ -1775,7 +1775,7 @@ test "nothing is cut for an order while what the shop has will do" (shops: Shops
 
 // Each order is tried alone. With others, which meat is left for it depends on the search.
 test "no lamb is broken for an order that the shop could fill without its lambs" (seed: u32) {
-  for shop in lamb_shops(seed) {
+  for shop in drawn_shops(seed) {
     broken = shop.supplies.filter(lot => lot.meat.cut_id != lamb.id)
     for only in shop.orders {
       for effort in [0, test_effort] {
@@ -1789,6 +1789,26 @@ test "no lamb is broken for an order that the shop could fill without its lambs"
       }
     }
   }
+}
+
+type Tubs = List<(u8, Day)> where it.size <= 8
+
+test "a lamb is broken for burgers just when all the tubs together wouldn't make them" (
+  minced: Tubs,
+  trimmed: Tubs,
+  burgers: Count,
+) {
+  (mince_tubs, trim_tubs) = (
+    minced.map(((grams, day)) => (Int(grams) + 1, Int(day))),
+    trimmed.map(((grams, day)) => (Int(grams) + 1, Int(day))),
+  )
+  at_hand =
+    mince_tubs.sum(((grams, _)) => grams) + trim_tubs.sum(((grams, _)) => grams * 980 / 1000)
+  stock = lots_of(mince, mince_tubs) + lots_of(trim, trim_tubs) + one_lamb
+  plan = plan_pooling(stock, [order(1, burger, burgers, :pieces)])
+  expect plan.fills_everything()
+  expect plan.count_cut(break_for_pooling) == if at_hand >= 150 * burgers { 0 } else { 1 }
+  expect plan.count_cut(press) == 150 * burgers
 }
 
 type Wanted = trimmings | ground | roasts
