@@ -1,7 +1,8 @@
 # Notes
 
 ## Open questions about the spec
-- Should an old scrap be pooled when a fresher lot would make the piece alone? The plan does pool it, for the sake of rule 8: with 100 g of old mince and 1,000 g of fresh, a burger takes the 100 g and 50 g of the fresh. So "wouldn't make apart" is read as being about the amounts that the step takes, and not the whole of their lots.
+- Should an old scrap be pooled when a fresher lot would make the piece alone? The plan does pool it, for the sake of rule 8: with 100 g of old mince and 1,000 g of fresh, a burger takes the 100 g and 50 g of the fresh. So "wouldn't make apart" is read as being about the amounts that the step takes, and not the whole of their lots. If that leaves a later order short, a plan that pools last is tried too.
+- May the search take more than twice as long where pooling gives it new choices? It does, up to its usual budget, in a shop whose haggises now use up the trimmings. README.md has the figures. A smaller budget would make other plans worse.
 
 ## Rules that must always hold
 1. A piece of meat is never planned for two conflicting cutting patterns, or for a pattern and a customer.
@@ -44,6 +45,8 @@ The owner accepts that rules 6 and 8 can slip at the search's limits, which READ
 - The cutting list is in order of day, and a step comes after any that makes its input.
 - Each step is planned for the day that its order is due. If that order does without it in the end, it passes to another that uses it. It stays as it is if moving it to a later day would leave an order shorter.
 - A step pools lots only to make a counted piece that its inputs wouldn't make apart, so tubs of trimmings are ground apart and their mince is pooled. It takes the oldest first, no more than it needs, and at most 200 lots and ten tonnes.
+- Meat is cut or ground to make up a pool, even from a whole carcass, but only if the pool then makes a piece.
+- An order by weight doesn't pool an old piece that's so light that it would be short, if fresher ones would do unpooled. Where it has to pool, it takes the oldest whatever they weigh, and of those that tie, the heaviest if the first would leave it short.
 - Steps of one day and pattern share a batch if the pattern would give each of its cuts the same use-by date from any of them, even a cut that a step is too small to give. They fill it in order, up to a job's limits, and all that comes from one earlier batch counts as one lot.
 - Where patterns go round in a circle, a step starts another batch only if joining one would leave that batch waiting for itself.
 - While the shop hasn't changed, all of a sheet's `job`s can be started, in any order.

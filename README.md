@@ -1,6 +1,6 @@
 # Selling the Whole Carcass
 
-An HTTP service on Postgres that chooses how a butcher should divide each carcass. Cutters weigh meat into and out of jobs, counter staff enter orders, and the service learns real yields. `GET /plan` gives a cutting list, the expected surplus and the dates by which it must sell.
+An HTTP service on Postgres that chooses how a butcher should divide each carcass. Cutters weigh meat into and out of jobs, counter staff enter orders, and the service learns real yields. `GET /plan` gives a cutting list, the expected surplus and the dates by which it must sell. `GET /sheet` gives the same work in batches, for the block.
 
 ## Running it
 
@@ -51,7 +51,7 @@ Every request needs a bearer token. The owner may do everything, and all staff m
 | `POST /orders/:id/fill`, `/cancel` | counter | `from`, the lots that were handed over |
 | `GET /cuts`, `/patterns`, `/lots`, `/jobs`, `/orders` | anyone | Pages, by `after` and `limit`. Lots take `cut_id`, and jobs and orders take `status` |
 | `GET /patterns/:id`, `/lots/:id`, `/jobs/:id`, `/orders/:id` | anyone | A pattern shows its learned yield as `expected` |
-| `GET /plan` | anyone | |
+| `GET /plan`, `/sheet` | anyone | |
 
 A write that's repeated with the same `Idempotency-Key` header is done once. An error is `{"error": …}`, usually with a `code`. A weight, or a job's total, is at most ten tonnes, and a list in a request has at most 200 items. `GET /healthz` needs no token.
 
@@ -59,67 +59,88 @@ A lot's last pieces may weigh less than the books say, and the difference is put
 
 A plan has four lists. Each item of meat in them is `from` a `lot` in the cooler, a `job` that's under way, or an earlier `step`.
 
-- `cutting_list`: the steps in order, each with its day, pattern, input, expected outputs and loss.
+- `cutting_list`: the steps in order, each with its day, pattern, `inputs`, expected outputs and loss. `inputs` has one item for each lot, earliest date first.
 - `orders`: the meat for each open order, and how much it's still `short`.
 - `surplus`: what no order takes, soonest first. Each has to sell by its `use_by`.
 - `expired`: what should be written off.
 
-The planner tries to fill orders, earliest first, then to break the least weight of whole carcasses, and then to make the least meat that nobody asked for. Of the meat that it has anyway, the oldest goes first, and an order by weight gets no piece that it can do without. Last, it leaves whole each piece whose orders can be served from what's unsold (NOTES.md has the rules), and gives what has come free to the earliest short order. It looks ahead at each choice until a budget is spent, which can take a few hundred orders, and doesn't promise the best possible plan. A plan for 2,000 varied orders took 0.2 s, and one for 20,000 took under 3 s. It can be far slower where hundreds of carcasses are one lot: one such plan for 2,400 orders took 19 s.
+A step pools several lots only to make a counted piece that its inputs wouldn't make apart, such as a burger from two small tubs. It's expected to give what a job with those inputs would. It takes the oldest first and no more than it needs, up to a job's 200 lots and ten tonnes. Meat is ground or cut to make up a pool, if the pool then makes a piece.
+
+The planner tries to fill orders, earliest first, then to break the least weight of whole carcasses, and then to make the least meat that nobody asked for. Of the meat that it has anyway, the oldest goes first, and an order by weight gets no piece that it can do without. Last, it leaves whole each piece whose orders can be served from what's unsold (NOTES.md has the rules), and gives what has come free to the earliest short order. It looks ahead at each choice until a budget is spent, which can take a few hundred orders, and doesn't promise the best possible plan. A plan for 2,000 varied orders took 0.3 s, or 2.3 s if it spent that budget, and one for 20,000 took up to 6 s. Those are 1.1 to 1.5 times what they took before pooling, and a week that's mostly burgers takes about twice as long. A shop whose haggises use up its trimmings has choices that it didn't have when none could be made, and can now spend the whole budget: one of 4,000 orders went from about 0.2 s to under 2 s. It can be far slower where hundreds of carcasses are one lot: one such plan for 2,400 orders took 19 s before pooling, and would now probably get a first draft.
 
 A plan has a `warning`, which says what happened, in three cases. One that reaches no limit has none, even if orders are short.
 
 - Looking ahead ran out of budget, and some order is short. There may be a way to fill it, so check before turning the customer away.
 - Sparing ran out of rounds or budget before it had finished. The plan may cut meat needlessly, or leave orders short.
-- The search failed, or hadn't ended after 20 s, which is also logged. The plan is then a first draft, made with no looking ahead and no second thoughts, so it may waste meat or leave orders short.
+- The search failed, or hadn't ended after 20 s, which is also logged. The plan is then a first draft, made with no looking ahead and no second thoughts, so it may waste meat or leave orders short. It pools lots that are there, but cuts nothing just to make up a pool.
+
+### The sheet
+
+`GET /sheet` is the plan that `GET /plan` would give, arranged for the block. It reserves nothing. It has the plan's `date` and any `warning`, and two lists.
+
+`batches` adds up the steps of one day and pattern, if the pattern would give each of its cuts the same use-by date from any of them, and as far as a job's limits allow. They go by day, and next is always the one with the lowest step among those whose inputs are made. Each has:
+
+- `batch`, counted from 1, and `cut_on`, `pattern_id` and `pattern`.
+- `steps`: its steps' numbers in the plan.
+- `inputs`, with one item for each source, `outputs`, with one for each cut, and `loss_grams`. An item is `from` a `lot`, a `job` or a `batch`.
+- `job`, if it's for today and all of its inputs are in the cooler. Send it to `POST /jobs` to start the batch.
+
+`to_sell` totals the surplus, with a line for each use-by date and cut: `cut_id`, `cut`, `grams`, `pieces` and `use_by`.
 
 ## What's proved, and what's tested
 
 ### Proved, for every input
 
-- In a plan's books, each gram and each piece is left over or has exactly one use, so no two steps get the same carcass or joint. The meat is the shop's own, or is made by a step. A lot's pieces are counted as weighing the same, to the gram. Meat is only used once it's ready and while it's in date, and is only cut by a pattern that the shop has for its cut. An order only gets its own cut. (src/plan.stet)
+- In a plan's books, each gram and each piece is left over or has exactly one use, so no two steps get the same carcass or joint, whether or not they pool it. The meat is the shop's own, or is made by a step. A lot's pieces are counted as weighing the same, to the gram. Meat is only used once it's ready and while it's in date, and is only cut by a pattern that the shop has for its cut. An order only gets its own cut. (src/plan.stet)
 - The plan that's shown says the same. It lists each gram and piece once: to be cut, handed over, sold or written off. It has every order that it was given, and each is `short` by just what its listed meat leaves. The surplus is all in date, and nothing in `expired` is. If the search reports that sparing stopped early, or that looking ahead did and an order is short, it has a warning. That the search reports those rightly is only tested. (src/report.stet)
-- A job's weights are accepted just when its outputs and loss add up to its inputs. Each step of a plan adds up too. (src/cutting.stet, src/plan.stet, src/report.stet)
+- A sheet lists each of its plan's steps in just one batch. (src/block_sheet.stet)
+- A job's weights are accepted just when its outputs and loss add up to its inputs. Each step of a plan adds up too, from all of its inputs. (src/cutting.stet, src/plan.stet, src/report.stet)
 - Nothing that a job or a step makes is dated later than any of its sources. (the same)
 - Taking meat from a lot works just when it's there and any new drying keeps the lot's total within a fifth. What's taken, what's left and what has dried add up to what there was. Looking up a lot's earlier drying is only tested. (src/meat.stet)
 - No route takes meat from a lot that's past its date, except as a write-off. That goes by the lot as it was read in the same transaction. (src/main.stet)
 
-The proofs stop at the handlers and SQL that feed those functions and save their answers, at reading the shop's date, and at the purpose that each route gives for taking meat. For a plan, they don't cover which cuts and how many pieces a step is expected to give, the order of the steps or of the surplus, the names or the JSON. Those are tested. They also don't say that a plan is made, or that it fills any order.
+The proofs stop at the handlers and SQL that feed those functions and save their answers, at reading the shop's date, and at the purpose that each route gives for taking meat. For a plan, they don't cover which cuts and how many pieces a step is expected to give, the order of the steps or of the surplus, the names or the JSON. Those are tested, and so are a sheet's weights and dates. They also don't say that a plan is made, or that it fills any order.
 
 ### Checked at run time
 
 - The planner's moves aren't proved. It works on a rough copy, and the books check each step that it ends with. If they refuse one, or the search doesn't end, the shop gets the first draft, which they check too. A fault in the code that picks lots, which both use, would still fail the request.
+- The books also check that a step which pools makes a piece that its inputs wouldn't make apart, and that it lists each lot once, earliest first, within a job's limits.
+- Each sheet is checked for going by day, for no batch taking meat from itself or a later one, and for adding up only meat that has one date. If a check failed, so would the request.
 - Postgres checks at each commit that lots and jobs add up, that no lot is overdrawn, that new drying keeps its lot within a fifth, that nothing outlasts its source, and that meat past its date is only written off (src/database.stet). For that last, it trusts the date that the server gives, unless that's before yesterday in UTC.
 
 ### Only tested
 
-- On drawn shops: that no order is short while its cut is unsold, while unsold meat could be cut for it, or while a later order has meat that it could use. Also using the cooler and older meat first, sparing pieces, giving no order a piece that it can do without, listing the steps by day with each after the one that makes its input, and that revising ends soon.
+- On drawn shops: that no order is short while its cut is unsold, while unsold meat could be cut or pooled for it, or while later orders have meat that it could use. Also using the cooler and older meat first, sparing pieces, giving no order a piece that it can do without, listing the steps by day with each after the one that makes its input, and that revising ends soon.
+- On drawn shops' sheets, including circles of patterns: that they can be worked as written and leave the plan's meat, that no date is shortened, which steps share a batch, the order of the batches, and that their jobs can be started in any order. A batch's limits are tested by examples.
 - On drawn budgets and wholesale shops: that a plan with a short order and no warning is the one that looking ahead to the end gives, and that one with no warning can't be spared further.
-- On drawn lamb shops, with one order at a time: that broken meat goes before a whole carcass, and that no more lambs are broken than it takes.
+- On drawn lamb shops, with one order at a time: that broken meat goes before a whole carcass, that no more lambs are broken than it takes, and that none is broken for burgers that tubs would make together.
 - On drawn patterns: that no step promises pieces which its meat can't make, or takes a piece that only makes the counted cut that it's for heavier. On drawn requests: that each account has one token that works, that only owners list accounts and see no token there, and that no route lets a lot dry by over a fifth.
 - By examples: learning yields, that `keeps_days` count from the day a job started, which plan is chosen, falling back on a first draft, that meat in date can be cut and sold, roles, retries and simultaneous requests.
-- test/busy_shop.py audits large plans from the built server, with jobs under way and with too few carcasses, and carries one out.
+- test/busy_shop.py audits large plans and a sheet from the built server, with jobs under way and with too few carcasses. It carries one plan out, and starts the largest pools.
 
 ### Where the search falls short
 
 An order can be short of meat that a cutter could make, with no warning:
 
-- A step takes from one lot. So if a haggis takes 2.5 kg of trimmings, three tubs of 2 kg make none, and nor do two racks in separate lots make a crown, until a cutter pools them in a job.
+- A pool is only for another piece. So it isn't used to make the same pieces heavier for an order by weight, or to save the gram that grinding each tub apart rounds off. Nor does it pass over an old rack because that's light.
+- Meat is gathered for a pool by the likeliest patterns, unless looking ahead finds better. That can miss a pool that needs two unlikely choices together.
 - The rest of a piece isn't cut again in the same plan. If a pattern takes four steaks off a loin and leaves a loin, an order for eight is four short until the first job is recorded.
 
-Where two racks make a crown, a step that's cut for crowns takes no third. But one that's cut for another order's trimmings may, and its one heavy crown can then be promised. It's sparing that takes the third rack out again if the trimmings are found elsewhere, so a first draft, or a plan whose sparing ran out, can miss that.
+Where two racks make a crown, a step that's cut for crowns takes no third. But one that's cut for another order's trimmings may, and its one heavy crown can then be promised. It's sparing that takes the third rack out again if the trimmings are found elsewhere, so a first draft, or a plan whose sparing ran out, can miss that. Loose meat is cut by the gram, so an order by weight can be promised one heavy haggis, from one tub or from a pool.
 
 The search is also limited by counts, so it can miss a piece to spare, leave older meat unsold, or leave an order short that could have had more (rules 6 and 8 in NOTES.md). Of these limits, only the first two give a warning:
 
-- Looking ahead has a fixed budget, and after it each order is cut the likeliest way.
+- Looking ahead has a fixed budget, and after it each order is cut the likeliest way. Comparing ways to gather a pool has its own budget, a twenty-fifth of that, which a few hundred orders with haggises can spend.
 - Sparing stops after 24 rounds, or once it has spent a budget of steps and of work that grows with the plan. After 4 rounds it no longer cuts more of one thing to spare another, and after 16 it no longer moves steps to older meat.
 - After 20 rounds of revising, a step that cuts is only redone if it then leaves its lot alone.
 - To spare a piece, it tries 100 ways to share out what's unsold, from 8 lots at each pick.
-- To find a way from a lot to a short order's cut, it follows up to 2,000 amounts of meat through the patterns.
+- To find a way from a lot to a short order's cut, it follows up to 2,000 amounts of meat through the patterns. To gather for a pool, it only tries the four shortest ways that start with each pattern.
 
 How often that matters:
 
-- Rules 6 and 8 slipped in none of 600,000 drawn lamb shops of about ten orders or fewer.
+- Rules 6 and 8 slipped in none of 400,000 drawn shops of about ten orders or fewer, with lambs, crowns or scraps to pool.
+- Of 120,000 such shops, pooling filled orders better in about 13,400. In 23 it left one shorter than before, as where an earlier order pooled the racks that a later one had.
 - Large shops can run out of rounds, where sparing one piece frees the next. Of 90,000 lamb shops with 130 times the quantities, 69 broke lambs that more rounds would have kept whole, in some cases hundreds of kilos. A plan warns of that.
-- They slip in a few shops with arbitrary patterns, as where those go round in a circle and loins can be made from roasts. A few such shops take seconds, and could reach the time limit.
+- The rules slip in a few shops with arbitrary patterns, as where those go round in a circle and loins can be made from roasts, or pieces weigh about a gram. That was about 30 of 60,000. A few such shops take seconds, and could reach the time limit.
 
-Apart from those limits, 13 of those 600,000 small shops broke a lamb though they could have filled every order with none.
+Apart from those limits, 13 of 600,000 small shops broke a lamb though they could have filled every order with none. That figure and the one for large shops are from before pooling.
