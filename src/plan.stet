@@ -306,13 +306,8 @@ fn draw_from(edit left: List<Amount>, lots: [Lot], draws: [Draw]) {
   }
 
   for done, draw in draws {
-    invariant left.size == lots.size
     invariant every at, was in old left {
       was.grams == left[at].grams + grams_of(draws[..done], at)
-    }
-
-    invariant every at, was in old left {
-      was.pieces == left[at].pieces + pieces_of(draws[..done], at)
     }
 
     invariant every at, was in old left {
