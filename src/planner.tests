@@ -1446,7 +1446,11 @@ fn Spare.has_more_than(self, others: [Spare]) -> Bool {
 }
 
 fn pieces_of(spares: [Spare], cut_id: Int) -> Int {
-  total_of(spares.filter(spare => spare.lot.meat.cut_id == cut_id)).pieces
+  spares.sum(spare => if spare.lot.meat.cut_id == cut_id {
+    spare.lot.meat.amount.pieces
+  } else {
+    0
+  })
 }
 
 test "no order is short while a later one has meat that would have given it more" (shops: Shops) {
