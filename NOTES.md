@@ -54,7 +54,7 @@ The owner accepts that rules 6 and 8 can slip at the search's limits, which READ
 - What a step leaves over is ready for every order of that day, even one that was placed earlier.
 - Nothing is cut just to get meat with an earlier date. A plan doesn't make more of a cut while what it has will do.
 - A plan counts on the expected outputs of a job that's under way, if it has a pattern.
-- What a plan makes from meat of the same cut, such as the trimmings left by grinding trimmings, isn't cut again in that plan, unless it was made just to be cut.
+- What a plan makes from meat of the same cut, such as the trimmings left by grinding trimmings, isn't cut again in that plan, unless it was made just to be cut. That goes for what a pool makes if any of its inputs came of that cut.
 - Carcasses and cuts are counted, and each piece has one use. Trimmings, bone and ground meat are loose, so one tub may be shared by weight.
 - A plan uses finished cuts, then meat that's already broken, and then whole carcasses, though with several orders it can miss a way to keep one whole. It reports what's still short, and doesn't propose what to buy.
 - Filling orders comes before avoiding surplus, so an order for bones can break a carcass.

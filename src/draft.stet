@@ -90,7 +90,7 @@ pub fn Draft.serve_rest(edit self, demand: Demand) {
 // Only once every order has had its turn is it known what meat is left to spare a piece with.
 pub fn Draft.finish(edit self, demand: Demand) {
   @serve_rest(demand)
-  @is_spared = sparing.spare_pieces(edit @sheet, demand)
+  @is_spared = sparing.spare_pieces(edit @sheet, demand) and not @sheet.has_gathered_too_long()
   revising.pass_on_steps(edit @sheet)
 }
 

@@ -71,12 +71,22 @@ pub fn Picker.serve_by_any(self, edit sheet: Worksheet, ways: [Chain]) {
     return @serve_by_each(edit sheet, ways)
   }
 
+  if sheet.has_gathered_too_long() {
+    return Picker { ..self, manner: :apart }.serve_by_each(edit sheet, ways)
+  }
+
   @serve(edit sheet)
 
   // One pool may take meat that comes by several ways, so each lot goes by the first that's open.
   (first_entry, given) = (sheet.entries.size, sheet.baskets[@basket].given)
   _ = sheet.attempt(trial => {
-    while ways.any(way => @cut_next(edit trial, way.stages)) {}
+    var has_cut = true
+    while has_cut and not trial.has_gathered_too_long() {
+      looks = trial.looks
+      has_cut = ways.any(way => @cut_next(edit trial, way.stages))
+      trial.gathering_looks += trial.looks - looks
+    }
+
     @end_gathering(edit trial, ways, first_entry)
     trial.baskets[@basket].given > given
   })
@@ -116,7 +126,7 @@ pub fn Picker.cut_through(self, edit sheet: Worksheet, stages: [Stage]) {
     if sheet.left[at].is_empty() { return }  // It was the order's own cut.
 
     later = stages[index + 1..]
-    alone = if @is_worth_cutting(sheet.left[at], later) {
+    alone = if @is_worth_cutting(sheet, at, later) {
       some((at, @least_of(edit sheet, at, later, need)))
     } else {
       none
@@ -216,7 +226,7 @@ fn Picker.least_of(
   stages: [Stage],
   need: Quantity,
 ) -> Amount {
-  if @must_pass(stages).size < stages.size {
+  if @must_pass(sheet, at, stages).size < stages.size {
     aim = @aim(edit sheet, stages, need)
     return aim.part_of(sheet.left[at])
   }
@@ -239,16 +249,22 @@ fn Picker.first_lot(self, edit sheet: Worksheet, stages: [Stage]) -> Size? {
 
 fn Picker.can_use(self, sheet: Worksheet, at: Size, stages: [Stage]) -> Bool {
   if stages.is_empty() { return @may_take(sheet, at, is_to_cut: false) }
-  @can_cut(sheet, at) and @is_worth_cutting(sheet.left[at], stages)
+  @can_cut(sheet, at) and @is_worth_cutting(sheet, at, stages)
 }
 
-fn Picker.is_worth_cutting(self, stock: Amount, stages: [Stage]) -> Bool {
-  not chains.output_of(@must_pass(stages), stock).is_empty()
+fn Picker.is_worth_cutting(self, sheet: Worksheet, at: Size, stages: [Stage]) -> Bool {
+  not chains.output_of(@must_pass(sheet, at, stages), sheet.left[at]).is_empty()
 }
 
-// The stages that meat has to get through without the help of other lots.
-fn Picker.must_pass(self, stages: [Stage]) -> [Stage] {
-  if @manner == :gathering { chains.before_pooling(stages) } else { stages }
+// The stages that a lot has to get through without the help of others. What has come round can't
+// wait for a pool, since it's only cut again at once.
+fn Picker.must_pass(self, sheet: Worksheet, at: Size, stages: [Stage]) -> [Stage] {
+  if @manner != :gathering { return stages }
+
+  feed = chains.before_pooling(stages)
+  pooled = stages.get(feed.size)?.pattern.cut_id else return stages
+  would_come_round = sheet.comes_of(at, pooled) or feed.any(stage => stage.pattern.cut_id == pooled)
+  if would_come_round { stages } else { feed }
 }
 
 fn Picker.can_cut(self, sheet: Worksheet, at: Size) -> Bool {
@@ -272,18 +288,18 @@ fn Picker.may_take(self, sheet: Worksheet, at: Size, is_to_cut: Bool) -> Bool {
 // Makes the most of what the order has cut by `ways`, and puts back what it gathered in vain, from
 // this entry on.
 pub fn Picker.end_gathering(self, edit sheet: Worksheet, ways: [Chain], first_entry: Size) {
-  cuts = @own_cuts(sheet)
-  if cuts.is_empty() or not ways.any(way => way.may_pool()) { return }
+  if not ways.any(way => way.may_pool()) { return }
 
   if @redoing is none and @need(sheet) is not none {
+    cuts = @own_cuts(sheet)
     for pattern_id in Set.of(cuts.filter_map(at => sheet.entries[at].pattern?.id)) {
       @repool(edit sheet, from_pool(ways, pattern_id) else continue)
     }
   }
 
   var has_put_back = false
-  for at in reverse @own_cuts(sheet) {
-    if at < first_entry or not sheet.standing_users(at).is_empty() { continue }
+  for at in reverse @own_cuts(sheet, first_entry) {
+    if not sheet.standing_users(at).is_empty() { continue }
     sheet.strike(at)
     has_put_back = true
   }
@@ -292,8 +308,9 @@ pub fn Picker.end_gathering(self, edit sheet: Worksheet, ways: [Chain], first_en
   if has_put_back { @sure().serve_by_each(edit sheet, ways) }
 }
 
-fn Picker.own_cuts(self, sheet: Worksheet) -> List<Size> {
-  sheet.baskets[@basket].entries.filter(at => {
+fn Picker.own_cuts(self, sheet: Worksheet, first_entry: Size = 0) -> List<Size> {
+  entries = sheet.baskets[@basket].entries
+  entries[entries.partition_point(at => at < first_entry)..].filter(at => {
     not sheet.entries[at].is_struck and sheet.entries[at].pattern is not none
   })
 }

@@ -2037,6 +2037,26 @@ test "a step that serves an order in two ways isn't shaved for hundreds of round
   expect looks_to_finish(shop) <= 15_000 and propose(shop).fills_everything()
 }
 
+test "a shop of circles and crumbs stops gathering soon, and says so" {
+  set_time_limit(120s)
+  var rng = random.new(3), shop = shop_with([], [])
+  for id in 10..rng.between(14, 28) {
+    outputs = List.filled_by(3, _ => crumb(edit rng, 0.08))
+    input = portion_of(rng.below(8), outputs.sum(each => each.amount.grams) + 5, rng.between(1, 12))
+    shop.patterns.push(pattern(id, input, outputs))
+  }
+
+  for id in 0..100 { shop.supplies.push(in_cooler(id, crumb(edit rng, 0.1))) }
+  for id, cut in all_cuts[1..4] { shop.orders.push(order(id, cut, 2_000_000, :grams)) }
+  expect looks_to_finish(shop) <= 20_000_000 and propose(shop, 0).warning().contains("Sparing")
+}
+
+// A few grams of any cut, or with this chance, up to two tonnes.
+fn crumb(edit rng: random.Rng, chance: F64) -> Portion {
+  grams = rng.between(1, if rng.chance(chance) { 2_000_000 } else { 12 })
+  portion_of(rng.below(8), grams, rng.between(1, 12))
+}
+
 // This took half a minute, and 128 million looks.
 test "sparing stops when a circle of patterns keeps splitting its steps" {
   set_time_limit(120s)

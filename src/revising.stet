@@ -30,6 +30,7 @@ fn revise(edit sheet: Worksheet, first_basket: Size, may_shave: Bool) -> Bool {
     if top_up(edit sheet, basket) { has_changed = true }
     for index in 0..sheet.baskets[basket].entries.size {
       at = sheet.baskets[basket].entries[index]
+      if sheet.has_gathered_too_long() { return false }
       if not is_doubtful(edit sheet, at) { continue }
       if sheet.attempt(trial => redo(edit trial, at, may_shave)) or cut_older(edit sheet, at) {
         has_changed = true
@@ -151,8 +152,13 @@ fn repeat_on(edit sheet: Worksheet, family: [Size], sources: [Draw]) -> Bool {
       // With the older lot they may need no pooling, and then no one lot stands in for what it
       // made.
       if inputs.size > 1 and not worksheet.may_pool(inputs, pattern) {
+        if not entry.step.is_pooled() { return false }
         sheet.cut_all(inputs, entry.step.basket, pattern)
-        if not sharing.share_out(edit sheet, sharing.wants_of(sheet, family[index + 1..])) {
+        if not sharing.share_out(
+          edit sheet,
+          sharing.wants_of(sheet, family[index + 1..]),
+          tries: 1,
+        ) {
           return false
         }
 

@@ -42,9 +42,9 @@ const max_tries = 100
 data Pick { want: Want, lots: List<Size> }
 
 // Meets every want from what's unsold and returns true, or else changes nothing.
-pub fn share_out(edit sheet: Worksheet, wants: [Want]) -> Bool {
+pub fn share_out(edit sheet: Worksheet, wants: [Want], tries: Int = max_tries) -> Bool {
   var picks = List<Pick>(), scarce_cuts = Set<Int>()
-  for _ in 0..max_tries {
+  for _ in 0..tries {
     if sheet.attempt(trial => meet(edit trial, wants, edit picks, edit scarce_cuts)) { return true }
     if not change_last_pick(edit picks, edit scarce_cuts) { break }
   }

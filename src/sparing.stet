@@ -31,7 +31,7 @@ fn Budget.new(sheet: Worksheet) -> Budget {
 }
 
 fn Budget.is_spent(self, sheet: Worksheet) -> Bool {
-  sheet.entries.size > @entries or sheet.looks > @looks
+  sheet.entries.size > @entries or sheet.looks > @looks or sheet.has_gathered_too_long()
 }
 
 // Spares what it can in a draft that's settled. Returns whether it finished within its limits.

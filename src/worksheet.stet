@@ -41,6 +41,16 @@ pub type Worksheet {
 
   // How many times a shelf or a lot has been looked at, as a measure of the time that it took.
   pub looks: Int = 0,
+
+  // Those of them that went on gathering for an order after its turn.
+  pub gathering_looks: Int = 0,
+}
+
+// Where patterns go round in circles, pools can tie most of a draft together, so that redoing any
+// step redoes them all. So second thoughts stop after far more gathering than a draft otherwise
+// needs.
+pub fn Worksheet.has_gathered_too_long(self) -> Bool {
+  @gathering_looks > 5_000_000 + 2000 * @baskets.size
 }
 
 pub fn Worksheet.new(supplies: [Lot]) -> Worksheet {
@@ -128,8 +138,10 @@ fn Worksheet.apply(edit self, at: Size) {
 
 // Whether a lot is planned to be made from its own cut, as the trimmings left by grinding are. Such
 // a lot isn't cut again, or a plan could grind the same meat thousands of times.
-pub fn Worksheet.has_come_round(self, at: Size) -> Bool {
-  @lots[at].origin is :step(maker) and @entries[maker].cuts_behind.has(@lots[at].meat.cut_id)
+pub fn Worksheet.has_come_round(self, at: Size) -> Bool { @comes_of(at, @lots[at].meat.cut_id) }
+
+pub fn Worksheet.comes_of(self, at: Size, cut_id: Int) -> Bool {
+  @lots[at].origin is :step(maker) and @entries[maker].cuts_behind.has(cut_id)
 }
 
 // ## Taking steps back
