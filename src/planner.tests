@@ -1004,6 +1004,17 @@ test "a scrap of mince isn't pressed if a later order needs it, and there's more
   expect plan_pooling(stock, orders).fills_everything()
 }
 
+test "the cooler's loin is pooled before a second one that has come round from chops" {
+  patterns = usual_patterns + [
+    pattern(10, some_of(loin, 7, 4), [some_of(lamb, 6, 6)]),
+    pattern(11, some_of(chop, 7, 1), [some_of(lamb, 2, 2), some_of(loin, 4, 1)]),
+  ]
+
+  orders = [order(1, chop, 1, :grams), order(2, lamb, 2, :pieces)]
+  plan = propose(shop_with([in_cooler(1, some_of(loin, 58, 2), 1)], orders, patterns))
+  expect plan.fills_everything() and plan.left[0].is_empty()
+}
+
 test "an order by weight pools for another haggis, but not just for a heavier one" {
   wanted = [order(1, haggis, 3000, :grams)]
   cases: List<(Int, Int, List<Int>)> = [

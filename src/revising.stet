@@ -147,7 +147,8 @@ fn repeat_on(edit sheet: Worksheet, family: [Size], sources: [Draw]) -> Bool {
     wanted = if index == 0 { sources } else { entry.step.inputs[..] }
     inputs = moved(sheet, wanted, stand_ins) else return false
     if entry.pattern is some(pattern) {
-      if inputs.any(input => sheet.has_come_round(input.lot)) { return false }
+      // What the first step keeps of its own meat may have been made just to be cut.
+      if index > 0 and inputs.any(input => sheet.has_come_round(input.lot)) { return false }
 
       // With the older lot they may need no pooling, and then no one lot stands in for what it
       // made.
