@@ -106,6 +106,13 @@ pub fn least_to_take(stock: Amount, stages: [Stage], need: Quantity, unit: Unit)
 // How many of `count` of `stock`'s parts are worth cutting. A piece isn't if it would only make a
 // counted cut heavier.
 pub fn worth_cutting(stock: Amount, count: Quantity, stages: [Stage]) -> Quantity {
+  if stages.size < 2 { return unpadded(stock, count, stages) }
+
+  // That goes for the first stage's own cut too, even if a later one could use the weight.
+  unpadded(stock, unpadded(stock, count, stages[..1]), stages)
+}
+
+fn unpadded(stock: Amount, count: Quantity, stages: [Stage]) -> Quantity {
   if count == 1 or not pools_pieces(stages, stock) { return count }
 
   made = pieces_made(stages, stock.split(count).0)

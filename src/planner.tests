@@ -805,6 +805,16 @@ test "a lamb isn't broken for a rack that makes no crown, however the grams roun
   expect plan.count_cut(split_lamb) == 2 and plan.count_cut(tie_crown) == 2
 }
 
+test "a third roast isn't cut just to make a loin heavy enough to chop" {
+  undo = pattern(10, some_of(roast, 6, 5), [some_of(loin, 3, 3)])
+  shop = shop_with(
+    [in_cooler(1, some_of(roast, 20, 3))],
+    [order(1, chop, 1, :grams)],
+    [into_chops, undo],
+  )
+  expect propose(shop).steps.is_empty() and propose(shop).warning() == ""
+}
+
 test "an order by weight gets what whole crowns weigh, and no rack is cut that makes none" (
   racks_in: Count,
   crowns_out: Count,
