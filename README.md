@@ -130,7 +130,7 @@ Where two racks make a crown, a step that's cut for crowns takes no third. But o
 
 The search is also limited by counts, so it can miss a piece to spare, leave older meat unsold, or leave an order short that could have had more (rules 6 and 8 in NOTES.md). Of these limits, only the first two give a warning:
 
-- Looking ahead has a fixed budget, and after it each order is cut the likeliest way. Comparing ways to gather a pool has its own budget, a twenty-fifth of that, which a few hundred orders with haggises can spend.
+- Looking ahead has a fixed budget, and after it each order is cut the likeliest way. Comparing ways to gather a pool has its own budget, a twenty-fifth of that, which was enough for weeks of 80 orders with haggises, and not for 800.
 - Sparing stops after 24 rounds, or once it has spent a budget of steps and of work that grows with the plan. Revising and sparing also stop once they've spent a budget for gathering pools, which grows with the orders. One order that's pooled from 5,000 tubs reached it, and so do some circles of patterns. After 4 rounds sparing no longer cuts more of one thing to spare another, and after 16 it no longer moves steps to older meat.
 - After 20 rounds of revising, a step that cuts is only redone if it then leaves its lot alone.
 - To spare a piece, it tries 100 ways to share out what's unsold, from 8 lots at each pick.
