@@ -1,8 +1,8 @@
 # Notes
 
 ## Open questions about the spec
-- Should an old scrap be pooled when a fresher lot would make the piece alone? The plan does pool it, for the sake of rule 8: with 100 g of old mince and 1,000 g of fresh, a burger takes the 100 g and 50 g of the fresh. So "wouldn't make apart" is read as being about the amounts that the step takes, and not the whole of their lots. If that leaves a later order short, a plan that pools last is tried too.
-- May the search take more than twice as long where pooling gives it new choices? It does, up to its usual budget, in a shop whose haggises now use up the trimmings. README.md has the figures. A smaller budget would make other plans worse.
+- May a correction let meat outlast what it was cut from? The ticket says that a date may be earlier or later, and doesn't mention rule 3, so that rule is kept. A lot that a job made can't be corrected to a day after its earliest source's, so the source has to be corrected first. And correcting a source to an earlier day brings forward all that was made from it.
+- Should a later date pass on to what was already made from the lot? It doesn't, since that meat may have its own reason for an early date. So to undo a correction that brought other lots forward, the owner corrects each of them too.
 
 ## Rules that must always hold
 1. A piece of meat is never planned for two conflicting cutting patterns, or for a pattern and a customer.
@@ -18,16 +18,19 @@
 11. A plan that stopped looking ahead never shows an order as short without a warning.
 12. Pooled meat is used once, adds up, and never outlasts its earliest source.
 13. The sheet can be worked as written. Each step is in just one batch, no batch needs meat that isn't made yet, and none shortens a date that the plan shows.
+14. Only an owner can correct a date.
+15. Correcting a date never changes a weight or a count of pieces.
 
 The owner accepts that rules 6 and 8 can slip at the search's limits, which README.md lists.
 
 ## Other rules
 - An account is never removed, and stays in the list after its token is replaced.
 - Meat is good through its use-by date. After that it can only be written off, though a job that has already started can be finished.
-- A cut's `keeps_days` count from the day that its job started. Changing them leaves existing lots as they are.
+- A cut's `keeps_days` count from the day that its job started. Changing them leaves existing lots as they are, and they don't limit a correction.
+- A lot's date can be corrected to any day that rule 3 allows, even one that has passed, and even once the lot is used up. Sales, jobs and fills that were already recorded stand, though the new date may be before them. A job that's under way goes by its sources' new dates.
 - When a lot's last pieces weigh less than the books say, the difference is recorded as `shrink_grams`, and a job starts from the weight on the scale. A weight above the books is refused.
 - The fifth that may dry is for the whole life of a lot, so its earlier drying counts. Canceling a job undoes the drying that it recorded. A lot that lost more before there was a limit can still be taken at its weight on the books.
-- A finished job, a sale or a write-off can't be undone. A mistaken delivery is written off.
+- A finished job, a sale or a write-off can't be undone. A mistaken delivery is written off, unless only its date is wrong.
 - A pattern's yield pools its 20 latest finished jobs by weight. The owner's estimate counts as the first job, until 20 real ones push it out. A job may give cuts that the estimate left out.
 - A counted input is expected to give its usual number of pieces whatever it weighs, to the nearest, but never more for each piece than the best of those jobs gave. So if two racks make a crown, one rack makes none.
 - A step that's cut for a counted cut takes no piece that adds nothing to the number of those it gives, so three racks make one crown and leave a rack. It's cut for whatever its own order takes from it. One that's cut for trimmings may still take a third rack, and is then expected to give a heavier crown, as is a job that's under way. Loose meat is cut by the gram, however many pieces it makes.
@@ -45,6 +48,8 @@ The owner accepts that rules 6 and 8 can slip at the search's limits, which READ
 - The cutting list is in order of day, and a step comes after any that makes its input.
 - Each step is planned for the day that its order is due. If that order does without it in the end, it passes to another that uses it. It stays as it is if moving it to a later day would leave an order shorter.
 - A step pools lots only to make a counted piece that its inputs wouldn't make apart, so tubs of trimmings are ground apart and their mince is pooled. It takes the oldest first, no more than it needs, and at most 200 lots and ten tonnes.
+- An old scrap is pooled even where a fresher lot would make the piece alone: with 100 g of old mince and 1,000 g of fresh, a burger takes the 100 g and 50 g of the fresh. If that leaves a later order short, a plan that pools last is tried too.
+- The search may take its usual budget where pooling gives it new choices.
 - Meat is cut or ground to make up a pool, even from a whole carcass, but only if the pool then makes a piece.
 - An order by weight doesn't pool an old piece that's so light that it would be short, if fresher ones would do unpooled. Where it has to pool, it takes the oldest whatever they weigh, and of those that tie, the heaviest if the first would leave it short.
 - Steps of one day and pattern share a batch if the pattern would give each of its cuts the same use-by date from any of them, even a cut that a step is too small to give. They fill it in order, up to a job's limits, and all that comes from one earlier batch counts as one lot.
