@@ -7,5 +7,5 @@ limits src/main.stet
 
   // One file says which rows a statement can reach. Plain SQL can reach any.
   only src/access may use server/tables
-  only src/cooler may use src/access.lots_for, src/access.withdrawals_for
+  only src/cooler may use src/access.lots_for, src/access.lot_dates_for, src/access.withdrawals_for
   nobody may use db.unchecked

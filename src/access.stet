@@ -103,11 +103,15 @@ pub type Lots {}
 
 Lots is tables.Shared {
   name = "lot"
-  fixed = ["cut_id", "grams", "pieces", "use_by"]
+  fixed = ["cut_id", "grams", "pieces"]
 }
 
 pub fn lots() -> sql.Rows<Lots> { Lots.rows().read_only() }
 pub fn lots_for(_: Employee) -> sql.Writable<Lots, sql.Everyone> { Lots.rows() }
+
+// A statement that corrects a date takes its rows from here. The others that change a lot all
+// change its weight, and the database refuses a new date along with that.
+pub fn lot_dates_for(_: Owner) -> sql.Writable<Lots, sql.Everyone> { Lots.rows() }
 
 pub type Withdrawals {}
 Withdrawals is tables.Shared { name = "withdrawal" }

@@ -8,7 +8,7 @@ import server/db { Page, Tx }
 import server/http { Created }
 import server/row
 import server/verbs { Verbs }
-import ./access { Counter, Cutter, Employee }
+import ./access { Counter, Cutter, Employee, Owner }
 import ./calendar
 import ./cuts { Line, Paging }
 import ./cutting { Meat }
@@ -18,6 +18,7 @@ pub fn add_routes(edit router: http.Router<Text>) {
   router.change("POST /lots", receive)
   router.read("GET /lots", list_lots)
   router.read("GET /lots/:id", show_lot)
+  router.change("PATCH /lots/:id", correct_date)
   router.change("POST /lots/:id/sales", sell)
   router.change("POST /lots/:id/write-offs", write_off)
 }
@@ -73,6 +74,18 @@ fn sell(counter: Counter, edit tx: Tx, id: Int, sold: Weighed) -> Created<Withdr
 
 fn write_off(caller: Employee, edit tx: Tx, id: Int, lost: Weighed) -> Created<Withdrawal> {
   Created(withdraw(edit tx, caller, id, cuts.amount(lost.grams, lost.pieces), :write_off))
+}
+
+// ## Correcting a date
+
+data Correction is Json { use_by: Date }
+
+fn correct_date(owner: Owner, edit tx: Tx, id: Int, correction: Correction) -> Lot {
+  rows = access.lot_dates_for(owner)
+  lot = error.found(tx.find_for_update<Lot>(rows, id))
+  corrected = Lot { ..lot, use_by: correction.use_by }
+  tx.save(rows, lot, corrected)
+  corrected
 }
 
 // ## Taking meat out

@@ -192,5 +192,17 @@ pub Migrations is db.Schema {
             <= (select grams from lot where lot.id = new.lot_id)
         """,
     ).ignorable(),
+
+    // An owner may correct a date either way. nothing_outlasts_its_source still holds.
+    db_rules.drop("use_by_is_never_extended").ignorable(),
+    db_rules.on_update(
+      "a_new_date_changes_no_amount",
+      "lot",
+      """
+        new.use_by = old.use_by
+          or (new.grams, new.pieces, new.left_grams, new.left_pieces)
+            = (old.grams, old.pieces, old.left_grams, old.left_pieces)
+        """,
+    ).ignorable(),
   ]
 }

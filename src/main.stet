@@ -37,6 +37,9 @@ claim never uses access.lots_for except [
   cooler.put_back,
 ]
 
+// Besides those, only an owner's correction changes a lot.
+claim never uses access.lot_dates_for except [cooler.correct_date]
+
 fn add_routes(edit router: http.Router<Text>) {
   accounts.add_routes(edit router)
   cuts.add_routes(edit router)

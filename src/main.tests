@@ -267,11 +267,12 @@ fn refusal_of(statement: Sql) -> Text {
   "it was saved"
 }
 
-test "the database refuses to lose meat or extend its date" {
+test "the database refuses to lose meat, or to change its weight along with its date" {
   with_shop(() => {
     _ = stock(trim, 500)
     expect refusal_of("update lot set left_grams = 499").contains("lot_adds_up")
-    expect refusal_of("update lot set use_by = use_by + 1").contains("use_by_is_never_extended")
+    expect refusal_of("update lot set use_by = use_by + 1, grams = 501, left_grams = 501")
+      .contains("a_new_date_changes_no_amount")
   })
 }
 
@@ -1052,6 +1053,154 @@ test "a line to sell may be over ten tonnes, and leaves out meat that's past its
   })
 }
 
+// ## Correcting a date
+
+// No cut has `keeps_days`, and the one pattern chops a loin.
+const chopping = 1
+
+fn with_chop_shop(scene: fn()) {
+  keep_forever: Sql = "update cut set keeps_days = null"
+  test_db.run(main, database.Migrations.steps, inserts: [shop_cuts, keep_forever], () => {
+    _ = created(add_pattern("chop", line(loin, 1400, 1), [line(chop, 1120, 8), line(trim, 260)]))
+    scene()
+  })
+}
+
+const yesterday: Str = "2027-02-28"
+
+fn stock_tray(days: Int) -> Int { stock(chop, 1120, 8, on_day(days)) }
+
+fn correct(lot_id: Int, use_by: Str, client: TestClient = owner()) -> Reply {
+  client.patch("/lots/{lot_id}", json.object().put("use_by", use_by).finish())
+}
+
+fn date_of(lot_id: Int) -> Text { owner().get("/lots/{lot_id}").text_at("use_by") }
+
+// Returns the lots of chops and of trimmings.
+fn chop_up(joint: Int) -> (Int, Int) {
+  job = created(start_job(chopping, [from(joint, 1400, 1)]))
+  done = finish_job(job, [line(chop, 1120, 8), line(trim, 260)], 20)
+  (done.int_at("outputs.0.id"), done.int_at("outputs.1.id"))
+}
+
+test "a loin that was entered with last year's date is good again once it's corrected" {
+  with_chop_shop(() => {
+    joint = stock(loin, 1400, 1, "2026-03-06")
+    _ = created(order(chop, 8, "pieces", on_day(0)))
+    expect plan().int_at("expired.0.from.lot") == joint and plan().int_at("orders.0.short") == 8
+
+    corrected = correct(joint, on_day(5))
+    expect corrected.status() == 200 and corrected.body == owner().get("/lots/{joint}").body
+    expect corrected.body
+      == `{"id":1,"cut_id":2,"grams":1400,"pieces":1,"left_grams":1400,"left_pieces":1,"use_by":"2027-03-06"}`
+    expect plan().json_at("expired") == "[]" and plan().int_at("orders.0.short") == 0
+
+    shown = sheet()
+    expect shown.int_at("batches.size") == 1 and shown.text_at("batches.0.outputs.0.cut") == "chop"
+    expect shown.text_at("batches.0.outputs.0.use_by") == on_day(5)
+    expect owner().post("/jobs", shown.json_at("batches.0.job")).status() == 201
+  })
+}
+
+test "a tray that's corrected to an earlier day is listed and handed over first" {
+  with_chop_shop(() => {
+    (first, second) = (stock_tray(3), stock_tray(6))
+    _ = created(order(chop, 8, "pieces", on_day(0)))
+    expect column(plan(), "orders.0.meat", "from") == `{"lot":1}`
+
+    expect correct(second, on_day(1)).status() == 200
+    expect column(owner().get("/lots"), "items", "id") == "{second} {first}"
+    expect column(plan(), "orders.0.meat", "from") == `{"lot":2}`
+    expect sheet().json_at("to_sell")
+      == `[{"cut_id":3,"cut":"chop","grams":1120,"pieces":8,"use_by":"2027-03-04"}]`
+  })
+}
+
+test "a tray that's corrected to yesterday can only be written off" {
+  with_chop_shop(() => {
+    tray = stock_tray(5)
+    expect correct(tray, yesterday).status() == 200
+    expect plan().int_at("expired.0.from.lot") == tray and plan().json_at("surplus") == "[]"
+
+    for refused in [
+      sell(owner(), tray, 140, 1),
+      start_job(none, [from(tray, 140, 1)]),
+      fill(created(order(chop, 1, "pieces")), [from(tray, 140, 1)]),
+    ] {
+      expect refused.status() == 409 and refused.text_at("code") == "expired"
+    }
+
+    expect write_off(tray, 1120, 8).status() == 201
+  })
+}
+
+test "a tray that's partly sold keeps its weights when it's corrected, once or twice" {
+  with_chop_shop(() => {
+    tray = stock_tray(2)
+    expect sell(owner(), tray, 420, 3).status() == 201
+    _ = created(order(chop, 5, "pieces", on_day(4)))
+    expect plan().int_at("orders.0.short") == 5
+
+    for _ in 0..2 {
+      corrected = correct(tray, on_day(4))
+      expect corrected.status() == 200 and corrected.body == owner().get("/lots/{tray}").body
+      expect corrected.body
+        == `{"id":1,"cut_id":3,"grams":1120,"pieces":8,"left_grams":700,"left_pieces":5,"use_by":"2027-03-05"}`
+      expect plan().int_at("orders.0.short") == 0
+    }
+  })
+}
+
+test "correcting a job's chops leaves its trimmings as they are" {
+  with_chop_shop(() => {
+    (chops, _) = chop_up(stock(loin, 1400, 1, on_day(5)))
+    expect correct(chops, on_day(2)).status() == 200
+    expect sheet().json_at("to_sell")
+      == `[{"cut_id":3,"cut":"chop","grams":1120,"pieces":8,"use_by":"2027-03-03"},`
+        + `{"cut_id":5,"cut":"trim","grams":260,"pieces":0,"use_by":"2027-03-06"}]`
+  })
+}
+
+test "a correction takes an owner, a lot, and a real date with nothing else" {
+  with_chop_shop(() => {
+    tray = stock_tray(5)
+    others = [hire("ann", "cutter"), hire("cy", "counter"), anonymous()]
+    expect others.map(who => correct(tray, on_day(3), who).status()) == [403, 403, 401]
+    for body in [
+      `{}`,
+      `{"use_by":null}`,
+      `{"use_by":"2027-02-30"}`,
+      `{"use_by":"0000-01-01"}`,
+      `{"use_by":"2027-03-04","left_grams":1}`,
+    ] {
+      expect owner().patch("/lots/{tray}", body).status() == 400
+    }
+
+    expect correct(999_999, on_day(3)).status() == 404 and date_of(tray) == on_day(5)
+
+    second_owner = hire("olga", "owner")
+    for date in ["0001-01-01", "9999-12-31"] {
+      expect correct(tray, date, second_owner).status() == 200 and date_of(tray) == date
+    }
+  })
+}
+
+test "a lot that an older build used up can be corrected, even to before its sale" {
+  older = database.Migrations.steps.first_items(18)  // as far as drying_is_at_most_a_fifth
+  sold_out: Sql = """
+    with tub as (
+      insert into lot (cut_id, grams, pieces, left_grams, left_pieces, use_by)
+      values (5, 500, 0, 0, 0, '2027-03-02') returning id)
+    insert into withdrawal (lot_id, grams, pieces, shrink_grams, purpose, taken_on)
+    select id, 500, 0, 0, 'sale', '2027-03-01' from tub
+    """
+  test_db.run(main, older, inserts: [shop_cuts, sold_out], () => {
+    for date in ["2027-03-09", "2027-02-01"] {
+      expect correct(1, date).status() == 200 and date_of(1) == date and grams_left(1) == 0
+    }
+  })
+}
+
 // ## Roles
 
 fn set_up_staff(name: Str) -> Customer {
@@ -1076,6 +1225,7 @@ fn set_up_staff(name: Str) -> Customer {
       path => [cutter, counter].map(who => (who, "POST PATCH DELETE {path}"))
     )
       + [cutter, counter].map(who => (who, "GET /accounts/*"))
+      + [cutter, counter].map(who => (who, "PATCH /lots/:id"))
       + [(cutter, "POST /orders/*"), (cutter, "POST /lots/:id/sales"), (counter, "POST /jobs/*")],
   }
 }
