@@ -83,9 +83,25 @@ data Correction is Json { use_by: Date }
 fn correct_date(owner: Owner, edit tx: Tx, id: Int, correction: Correction) -> Lot {
   rows = access.lot_dates_for(owner)
   lot = error.found(tx.find_for_update<Lot>(rows, id))
+  if earliest_source(edit tx, lot) is some(source) and source.use_by < correction.use_by {
+    fail error.conflict(
+      "Lot {id} can't outlast lot {source.id}, which it was made from.",
+      code: "outlasts_source",
+    )
+  }
+
   corrected = Lot { ..lot, use_by: correction.use_by }
   tx.save(rows, lot, corrected)
   corrected
+}
+
+// A delivery has none.
+fn earliest_source(edit tx: Tx, made: Lot) -> Lot? {
+  job_id = try made.job_id
+  tx.one<Lot>("""
+    select lot.* from {access.withdrawals()} join {access.lots()} on lot.id = withdrawal.lot_id
+    where withdrawal.job_id = {job_id} order by lot.use_by, lot.id limit 1
+    """)
 }
 
 // ## Taking meat out

@@ -1201,6 +1201,28 @@ test "a lot that an older build used up can be corrected, even to before its sal
   })
 }
 
+// Grinds these into one lot of mince, and returns that.
+fn grind(inputs: [cooler.Taking]) -> Int {
+  job = created(start_job(none, inputs))
+  finish_job(job, [line(mince, inputs.sum(input => input.grams))], 0).int_at("outputs.0.id")
+}
+
+test "mince can be corrected as far as its earliest source's date, whatever its shelf life" {
+  with_shop(() => {
+    (fresh, stale) = (stock(trim, 500, use_by: on_day(6)), stock(trim, 500, use_by: on_day(4)))
+    batch = grind([from(fresh, 500), from(stale, 500)])
+    refused = correct(batch, on_day(5))
+    expect refused.status() == 409 and refused.text_at("code") == "outlasts_source"
+    expect refused.text_at("error") == "Lot 3 can't outlast lot 2, which it was made from."
+    expect date_of(batch) == on_day(2)
+    expect correct(batch, on_day(4)).status() == 200
+
+    expect correct(stale, on_day(8)).status() == 200 and date_of(batch) == on_day(4)
+    expect correct(batch, on_day(7)).status() == 409
+    expect correct(batch, on_day(6)).status() == 200 and date_of(batch) == on_day(6)
+  })
+}
+
 // ## Roles
 
 fn set_up_staff(name: Str) -> Customer {
