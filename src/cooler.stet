@@ -92,7 +92,23 @@ fn correct_date(owner: Owner, edit tx: Tx, id: Int, correction: Correction) -> L
 
   corrected = Lot { ..lot, use_by: correction.use_by }
   tx.save(rows, lot, corrected)
+  bring_forward(edit tx, owner, corrected)
   corrected
+}
+
+// Gives a lot's date to all that was made from it and would outlast it, however many jobs lie
+// between. Nothing that comes of a lot that's early enough can be too late, so it stops there.
+fn bring_forward(edit tx: Tx, owner: Owner, source: Lot) {
+  var changed: List<Int> = [source.id]
+  while not changed.is_empty() {
+    changed = tx.execute_all<Int>("""
+      update {access.lot_dates_for(owner)} set use_by = {source.use_by}
+      where use_by > {source.use_by} and job_id in (
+        select withdrawal.job_id from {access.withdrawals()}
+        where withdrawal.lot_id = any({changed}))
+      returning id
+      """)
+  }
 }
 
 // A delivery has none.

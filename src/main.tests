@@ -1223,6 +1223,40 @@ test "mince can be corrected as far as its earliest source's date, whatever its 
   })
 }
 
+test "an earlier date passes to all that was made from a lot, and a later one doesn't" {
+  with_chop_shop(() => {
+    (joint, tub) = (stock(loin, 1400, 1, on_day(5)), stock(trim, 500, use_by: on_day(6)))
+    (chops, trimmings) = chop_up(joint)
+    (mixed, plain) = (grind([from(trimmings, 260), from(tub, 100)]), grind([from(tub, 100)]))
+    expect correct(chops, on_day(1)).status() == 200
+
+    expect correct(joint, on_day(3)).status() == 200
+    others = [chops, trimmings, mixed, tub, plain]
+    expect others.map(id => date_of(id)) == [1, 3, 3, 6, 6].map(days => on_day(days))
+    expect correct(joint, on_day(8)).status() == 200 and date_of(joint) == on_day(8)
+    expect others.map(id => date_of(id)) == [1, 3, 3, 6, 6].map(days => on_day(days))
+
+    expect correct(joint, yesterday).status() == 200
+    expect column(plan(), "expired", "from") == `{"lot":3} {"lot":5}`
+    expect sell(owner(), mixed, 100).text_at("code") == "expired"
+  })
+}
+
+test "a job that's under way goes by its source's new date, even one that has passed" {
+  with_chop_shop(() => {
+    joint = stock(loin, 1400, 1, on_day(2))
+    job = created(start_job(chopping, [from(joint, 1400, 1)]))
+    _ = created(order(chop, 8, "pieces", on_day(4)))
+    expect plan().int_at("orders.0.short") == 8
+    expect correct(joint, on_day(4)).status() == 200 and plan().int_at("orders.0.short") == 0
+
+    expect correct(joint, yesterday).status() == 200 and plan().int_at("orders.0.short") == 8
+    expect column(plan(), "expired", "from") == `{"job":1} {"job":1}`
+    expect sheet().json_at("to_sell") == "[]"
+    expect finish_job(job, [line(chop, 1120, 8)], 280).text_at("outputs.0.use_by") == yesterday
+  })
+}
+
 // ## Roles
 
 fn set_up_staff(name: Str) -> Customer {
