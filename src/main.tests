@@ -1257,6 +1257,83 @@ test "a job that's under way goes by its source's new date, even one that has pa
   })
 }
 
+// A lot is picked by counting back from the newest, which makes for long lines of descent.
+type Back = Int where 0 <= it <= 3
+type Soon = Int where 0 <= it <= 8
+type Event = mix(Back, Back) | correct(Back, Soon)
+type Events = List<Event> where it.size <= 12
+
+// `ancestors` are the ids of all that it came from, through any number of jobs.
+data Dated { id: Int, days: Int, ancestors: List<Int> = [] }
+
+fn amounts_on_the_books() -> List<List<Text?>> {
+  test_db.rows("select id, grams, pieces, left_grams, left_pieces from lot order by id")
+}
+
+test "corrections change no amount, and no more dates than keep meat from outlasting its source" (
+  events: Events,
+) {
+  with_chop_shop(() => {
+    var lots = [4, 6].map(days => Dated { id: stock(trim, 1_000_000, use_by: on_day(days)), days })
+    for at, event in events {
+      match event {
+        :mix(first, second) => {
+          sources = [first, second].map(back => lots[lots.size - 1 - back % lots.size])
+
+          // Each mix is smaller than the last, so no lot runs out.
+          id = grind(sources.map(source => from(source.id, Int(2).pow(events.size - at))))
+          lots.push(Dated {
+            id,
+            days: min(sources[0].days, sources[1].days),
+            ancestors: sources.flat_map(source => source.ancestors + [source.id]),
+          })
+        }
+        :correct(back, days) => {
+          (lot, before) = (lots[lots.size - 1 - back % lots.size], amounts_on_the_books())
+          outlasts = lots.any(other => lot.ancestors.has(other.id) and other.days < days)
+          expect correct(lot.id, on_day(days)).status() == if outlasts { 409 } else { 200 }
+          expect amounts_on_the_books() == before
+          if not outlasts {
+            for edit other in lots {
+              if other.id == lot.id { other.days = days }
+              if other.ancestors.has(lot.id) { other.days = min(other.days, days) }
+            }
+          }
+        }
+      }
+
+      expect test_db.rows("select use_by from lot order by id").map(row => row[0])
+        == lots.map(lot => some(on_day(lot.days)))
+    }
+  })
+}
+
+test "a loin's earlier date reaches its meat while others grind, sell and correct that" {
+  with_chop_shop(() => {
+    joint = stock(loin, 1400, 1, on_day(5))
+    (chops, trimmings) = chop_up(joint)
+    job = created(start_job(none, [from(trimmings, 260)]))
+    expect correct(chops, on_day(1)).status() == 200
+
+    statuses = simulate(only: [], () => tasks.map_index(4, who => {
+      reply = match who {
+        0 => correct(joint, on_day(2))
+        1 => finish_job(job, [line(mince, 260)], 0)
+        2 => sell(owner(), chops, 140, 1)
+        else => correct(chops, on_day(4))
+      }
+
+      reply.status()
+    }))
+
+    // The chops' later date was either refused, or accepted and then brought forward.
+    expect statuses[..3] == [200, 200, 201] and statuses[3] is 200 | 409
+    expect date_of(chops) == on_day(if statuses[3] == 200 { 2 } else { 1 })
+    expect owner().get("/jobs/{job}").text_at("outputs.0.use_by") == on_day(2)
+    expect date_of(trimmings) == on_day(2) and grams_left(chops) == 980
+  })
+}
+
 // ## Roles
 
 fn set_up_staff(name: Str) -> Customer {
