@@ -1257,8 +1257,8 @@ test "a job that's under way goes by its source's new date, even one that has pa
   })
 }
 
-// A lot is picked by counting back from the newest, which makes for long lines of descent.
-type Back = Int where 0 <= it <= 3
+// A lot is picked by counting back from the newest.
+type Back = Int where 0 <= it <= 7
 type Soon = Int where 0 <= it <= 8
 type Event = mix(Back, Back) | correct(Back, Soon)
 type Events = List<Event> where it.size <= 12
@@ -1271,9 +1271,11 @@ fn amounts_on_the_books() -> List<List<Text?>> {
 }
 
 test "corrections change no amount, and no more dates than keep meat from outlasting its source" (
-  events: Events,
+  drawn: Events,
 ) {
   with_chop_shop(() => {
+    // Drawn events seldom make a long line of descent, so they start with one.
+    events = List.filled(4, Event.mix(0, 1)) + drawn
     var lots = [4, 6].map(days => Dated { id: stock(trim, 1_000_000, use_by: on_day(days)), days })
     for at, event in events {
       match event {
