@@ -193,7 +193,7 @@ pub Migrations is db.Schema {
         """,
     ).ignorable(),
 
-    // An owner may correct a date either way. nothing_outlasts_its_source still holds.
+    // An owner may correct a date either way, so long as nothing then outlasts its source.
     db_rules.drop("use_by_is_never_extended").ignorable(),
     db_rules.on_update(
       "a_new_date_changes_no_amount",
@@ -204,5 +204,20 @@ pub Migrations is db.Schema {
             = (old.grams, old.pieces, old.left_grams, old.left_pieces)
         """,
     ).ignorable(),
+
+    // This says the same as the rule that it replaces, without comparing each output with each
+    // source. It's checked again for every lot that a correction brings forward.
+    db_rules.always(
+      "no_output_outlasts_a_source",
+      "job",
+      """
+        coalesce(
+          (select max(made.use_by) from lot made where made.job_id = job.id)
+            <= (select min(source.use_by) from withdrawal, lot source
+              where withdrawal.job_id = job.id and source.id = withdrawal.lot_id),
+          true)
+        """,
+    ).ignorable(),
+    db_rules.drop("nothing_outlasts_its_source").ignorable(),
   ]
 }

@@ -473,7 +473,18 @@ test "the database refuses a job that doesn't add up, or that outlasts its sourc
     expect finish_job(job, [line(mince, 490)], 10).status() == 200
     expect refusal_of("update job set loss_grams = 11").contains("job_adds_up")
     expect refusal_of("update lot set use_by = '2027-03-01' where job_id is null")
-      .contains("nothing_outlasts_its_source")
+      .contains("no_output_outlasts_a_source")
+  })
+}
+
+test "the database holds each of a job's outputs to each of its sources" {
+  with_shop(() => {
+    job = created(start_job(none, [1, 2].map(_ => from(stock(trim, 500), 500))))
+    expect finish_job(job, [line(mince, 500), line(trim, 500)], 0).status() == 200
+    expect refusal_of("update lot set use_by = use_by - 1 where id = 2")
+      .contains("no_output_outlasts_a_source")
+    expect refusal_of("update lot set use_by = use_by + 1 where id = 4")
+      .contains("no_output_outlasts_a_source")
   })
 }
 

@@ -371,6 +371,22 @@ def largest_pool():
         call("POST", "/jobs", job)
 
 
+def largest_correction(job_count):
+    """One tub's date has to reach a line of the largest jobs, each made from all of the last."""
+    tub = call("POST", "/lots", {**line("lamb trim", 10_000_000), "use_by": day(9)})
+    lots, jobs = [tub], []
+    for _ in range(job_count):
+        inputs = [{"lot_id": lot["id"], "grams": lot["grams"]} for lot in lots]
+        jobs.append(call("POST", "/jobs", {"inputs": inputs})["id"])
+        outcome = {"outputs": [line("lamb trim", 50_000)] * 200, "loss_grams": 0}
+        lots = call("POST", f"/jobs/{jobs[-1]}/finish", outcome)["outputs"]
+
+    before = [call("GET", f"/jobs/{job}")["outputs"] for job in jobs]
+    timed(f"correct {200 * job_count + 1} lots", "PATCH", f"/lots/{tub['id']}", {"use_by": day(2)})
+    for job, made in zip(jobs, before):
+        assert call("GET", f"/jobs/{job}")["outputs"] == [{**lot, "use_by": day(2)} for lot in made]
+
+
 def wait_until_up():
     for _ in range(300):
         try:
@@ -404,6 +420,7 @@ try:
     audit_sheet(timed("its sheet", "GET", "/sheet"), plan)
     largest_job()
     largest_pool()
+    largest_correction(job_count=10)
 finally:
     server.terminate()
     server.wait()
