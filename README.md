@@ -43,6 +43,7 @@ Every request needs a bearer token. The owner may do everything, and all staff m
 | `POST /cuts`, `PATCH /cuts/:id` | owner | `name`, `kind` (which can't change) and optional `keeps_days` after cutting |
 | `POST /patterns`, `DELETE /patterns/:id` | owner | `name`, `input` and `outputs`. Deleting retires it |
 | `POST /lots` | anyone | A delivery: `cut_id`, `grams`, `pieces`, `use_by` |
+| `PATCH /lots/:id` | owner | Corrects its `use_by`, and returns the lot |
 | `POST /lots/:id/sales` | counter | A sale with no order: `grams`, `pieces` |
 | `POST /lots/:id/write-offs` | anyone | `grams`, `pieces` |
 | `POST /jobs` | cutter | `inputs` and an optional `pattern_id`. With no pattern, it may mix cuts |
@@ -56,6 +57,14 @@ Every request needs a bearer token. The owner may do everything, and all staff m
 A write that's repeated with the same `Idempotency-Key` header is done once. An error is `{"error": …}`, usually with a `code`. A weight, or a job's total, is at most ten tonnes, and a list in a request has at most 200 items. `GET /healthz` needs no token.
 
 A lot's last pieces may weigh less than the books say, and the difference is put down to drying, as `shrink_grams`. That can be at most a fifth of the weight that the lot started with. A sale, write-off, job or fill that would record more gets 409 with the code `too_light`, and changes nothing. The error gives the weight on the books. If the scale is right, as when a slice is cut from a leg, weigh the piece into a job with no pattern, at the weight on the books, and finish it with what there really is. Meat that's past its date can't go into a job, so write that off at the weight on the books.
+
+A lot's date can be corrected to an earlier or a later day, even one that has passed, and even after the lot has been used. No weight or count changes. Meat still can't outlast what it was made from:
+
+- An earlier date also goes to every lot that was made from this one and would outlast it, through any number of jobs.
+- A later date is for this lot alone, so correct what was made from it afterwards.
+- A lot that a job made can't be given a later date than its earliest source's. That gets 409 with the code `outlasts_source`, and changes nothing. The error names the source, which has to be corrected first.
+
+A correction that reached 3,000 lots from one tub took 0.5 s. One that reached 12,000 through the largest jobs took 7 s, and one that went down a line of 3,000 jobs took 9 s. A request has 30 s.
 
 A plan has four lists. Each item of meat in them is `from` a `lot` in the cooler, a `job` that's under way, or an earlier `step`.
 
@@ -106,7 +115,7 @@ The proofs stop at the handlers and SQL that feed those functions and save their
 - The planner's moves aren't proved. It works on a rough copy, and the books check each step that it ends with. If they refuse one, or the search doesn't end, the shop gets the first draft, which they check too. A fault in the code that picks lots, which both use, would still fail the request.
 - The books also check that a step which pools makes a piece that its inputs wouldn't make apart, and that it lists each lot once, earliest first, within a job's limits.
 - Each sheet is checked for going by day, for no batch taking meat from itself or a later one, and for adding up only meat that has one date. If a check failed, so would the request.
-- Postgres checks at each commit that lots and jobs add up, that no lot is overdrawn, that new drying keeps its lot within a fifth, that nothing outlasts its source, and that meat past its date is only written off (src/database.stet). For that last, it trusts the date that the server gives, unless that's before yesterday in UTC.
+- Postgres checks at each commit that lots and jobs add up, that no lot is overdrawn, that new drying keeps its lot within a fifth, that nothing outlasts its source, even after a correction, that no update changes both a lot's date and its weight or pieces, and that meat past its date is only written off (src/database.stet). For that last, it trusts the date that the server gives, unless that's before yesterday in UTC.
 
 ### Only tested
 
@@ -115,8 +124,9 @@ The proofs stop at the handlers and SQL that feed those functions and save their
 - On drawn budgets and wholesale shops: that a plan with a short order and no warning is the one that looking ahead to the end gives, and that one with no warning can't be spared further.
 - On drawn lamb shops, with one order at a time: that broken meat goes before a whole carcass, that no more lambs are broken than it takes, and that none is broken for burgers that tubs would make together.
 - On drawn patterns: that no step promises pieces which its meat can't make, or takes a piece that only makes the counted cut that it's for heavier. On drawn requests: that each account has one token that works, that only owners list accounts and see no token there, and that no route lets a lot dry by over a fifth.
+- On drawn jobs and corrections: which corrections are refused, which lots are brought forward, and that no weight or count changes. That only an owner can correct a date, and that plans, sheets and sales go by the new one, are tested by examples.
 - By examples: learning yields, that `keeps_days` count from the day a job started, which plan is chosen, falling back on a first draft, that meat in date can be cut and sold, roles, retries and simultaneous requests.
-- test/busy_shop.py audits large plans and a sheet from the built server, with jobs under way and with too few carcasses. It carries one plan out, and starts the largest pools.
+- test/busy_shop.py audits large plans and a sheet from the built server, with jobs under way and with too few carcasses. It carries one plan out, starts the largest pools, and corrects a date that reaches 2,001 lots.
 
 ### Where the search falls short
 
