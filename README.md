@@ -100,15 +100,31 @@ A plan has a `warning`, which says what happened, in three cases. One that reach
 
 ### Proved, for every input
 
-- In a plan's books, each gram and each piece is left over or has exactly one use, so no two steps get the same carcass or joint, whether or not they pool it. The meat is the shop's own, or is made by a step. A lot's pieces are counted as weighing the same, to the gram. Meat is only used once it's ready and while it's in date, and is only cut by a pattern that the shop has for its cut. An order only gets its own cut. (src/plan.stet)
-- The plan that's shown says the same. It lists each gram and piece once: to be cut, handed over, sold or written off. It has every order that it was given, and each is `short` by just what its listed meat leaves. The surplus is all in date, and nothing in `expired` is. If the search reports that sparing stopped early, or that looking ahead did and an order is short, it has a warning. That the search reports those rightly is only tested. (src/report.stet)
-- A sheet lists each of its plan's steps in just one batch. (src/block_sheet.stet)
-- A job's weights are accepted just when its outputs and loss add up to its inputs. Each step of a plan adds up too, from all of its inputs. (src/cutting.stet, src/plan.stet, src/report.stet)
-- Nothing that a job or a step makes is dated later than any of its sources. (the same)
-- Taking meat from a lot works just when it's there and any new drying keeps the lot's total within a fifth. What's taken, what's left and what has dried add up to what there was. Looking up a lot's earlier drying is only tested. (src/meat.stet)
-- No route takes meat from a lot that's past its date, except as a write-off. That goes by the lot as it was read in the same transaction. (src/main.stet)
+The planner's search isn't proved. It proposes steps, and the plan's *books* check each one on every request. What's proved is that no plan which gets past them breaks these rules (src/plan.stet, src/report.stet):
 
-The proofs stop at the handlers and SQL that feed those functions and save their answers, at reading the shop's date, and at the purpose that each route gives for taking meat. For a plan, they don't cover which cuts and how many pieces a step is expected to give, the order of the steps or of the surplus, the names or the JSON. Those are tested, and so are a sheet's weights and dates. They also don't say that a plan is made, or that it fills any order.
+- Each gram and each piece is listed once: to be cut, handed over, sold or written off. So no two steps get the same carcass or joint, even if they pool it.
+- All of the meat is the shop's own, or is made by a step. The books count a lot's pieces as weighing the same, to the gram.
+- Meat is only cut or handed over once it's ready, and while it's in date. It's only cut by a pattern that the shop has for its cut.
+- Each order is listed, gets only its own cut, and is `short` by just what its listed meat leaves.
+- A step's outputs and loss add up to its inputs, and no output is dated later than any input. The loss is whatever the outputs leave, so this doesn't say that it's realistic.
+- All of the `surplus` is in date, and nothing in `expired` is.
+- A plan has a `warning` if the search says that it stopped sparing early, or that it stopped looking ahead and an order is short. That the search says so when it should is only tested.
+
+These are proved too:
+
+- A sheet lists each of its plan's steps in just one batch. Its weights, pieces and dates are only tested. (src/block_sheet.stet)
+- A job's weights are accepted just when its outputs and loss add up to its inputs. (src/cutting.stet)
+- When a job is finished, nothing that it makes is dated later than any of its sources. That this still holds after a date is corrected isn't proved, but Postgres checks it. (src/cutting.stet)
+- Meat can be taken from a lot just when it's there, and any new drying keeps the lot's total within a fifth of its first weight. What's taken, what's left and what has dried add up to what there was. Looking up earlier drying, and putting back a canceled job's meat, are only tested. (src/meat.stet)
+- No route takes meat from a lot that's past its recorded date, except as a write-off. That sales, jobs and fills don't pass themselves off as write-offs is only tested. (src/main.stet)
+
+The proofs don't cover:
+
+- Whether a plan is made at all, or is a good one. An order that's shown as short may be one that could be filled.
+- What a step is expected to give: its cuts, their weights and their pieces. So an order that's shown as filled may turn out short. REVIEWS.md has cases of both.
+- Correcting a date, or who may use each route.
+- The code around the proved functions, which reads requests, rows and the shop's date, saves the answers, and writes names and JSON.
+- The order of the steps, or of the surplus.
 
 ### Checked at run time
 
