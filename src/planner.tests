@@ -692,6 +692,9 @@ type Count = Int where 1 <= it <= 12
 data AnyMeat { cut: CutIndex, grams: Weight, pieces: Count }
 data AnyPattern { input: CutIndex, pieces: Count, outputs: [AnyMeat; 3], loss: Weight }
 data AnyOrder { meat: AnyMeat, unit: Unit, day: Day }
+
+// One of these can have hundreds of lots, and sparing may then spend its whole budget. Unoptimized,
+// that can outlast a test's usual time limit, so each test that draws one sets a longer limit.
 data AnyShop { patterns: List<AnyPattern>, stock: List<(AnyMeat, Day)>, orders: List<AnyOrder> }
 
 fn AnyMeat.portion(self) -> Portion { portion_of(@cut, @grams, @pieces) }
@@ -1317,6 +1320,7 @@ fn Plan.excess(self, served: Order) -> Int {
 fn Step.least_part(self) -> Int { @amount.measured_in(@order.unit) / @amount.count() }
 
 test "an order's shortfall is just what the plan doesn't give it" (shops: Shops) {
+  set_time_limit(120s)
   shops.check_plans((shop, plan) => {
     for each in shop.orders { expect plan.short_for(each.id) == max(-plan.excess(each), 0) }
 
@@ -1328,6 +1332,7 @@ test "an order's shortfall is just what the plan doesn't give it" (shops: Shops)
 }
 
 test "steps are listed by day, and each comes after the one that makes its input" (shops: Shops) {
+  set_time_limit(120s)
   shops.check_plans((shop, proposed) => {
     for plan in [copy proposed, first_draft(shop)] {
       expect plan.sources().map(((day, _)) => day).is_sorted()
@@ -1337,6 +1342,7 @@ test "steps are listed by day, and each comes after the one that makes its input
 }
 
 test "no order is given a piece that it can do without" (shops: Shops) {
+  set_time_limit(120s)
   shops.check_plans((shop, proposed) => {
     for plan in [copy proposed, first_draft(shop)] {
       for step in plan.steps {
@@ -1347,6 +1353,7 @@ test "no order is given a piece that it can do without" (shops: Shops) {
 }
 
 test "no step takes a piece that only makes a counted cut heavier" (shops: Shops) {
+  set_time_limit(120s)
   shops.check_plans(expect_no_padding)
 }
 
@@ -1384,6 +1391,7 @@ test "an order gets the lightest leg that will do, however they're listed" (
 }
 
 test "no order is left short while the plan has its cut to spare" (shops: Shops) {
+  set_time_limit(120s)
   shops.check_plans((shop, plan) => {
     for each in shop.orders {
       if plan.short_for(each.id) == 0 { continue }
@@ -1393,6 +1401,7 @@ test "no order is left short while the plan has its cut to spare" (shops: Shops)
 }
 
 test "no order is left short while unsold meat could be cut for it" (shops: Shops) {
+  set_time_limit(120s)
   shops.check_plans((shop, plan) => {
     for basket, each in shop.orders {
       if plan.short(basket) == 0 { continue }
@@ -1402,6 +1411,7 @@ test "no order is left short while unsold meat could be cut for it" (shops: Shop
 }
 
 test "no order is left short while unsold meat could be pooled for it" (shops: Shops) {
+  set_time_limit(120s)
   shops.check_plans((shop, plan) => {
     unsold = List.filled_by(plan.lots.size, at => plan.spare(at, plan.left[at]))
     for basket, each in shop.orders {
@@ -1447,6 +1457,7 @@ fn Spare.can_go_through(self, used: Pattern) -> Bool {
 test "a step only pools to make a piece that its inputs wouldn't make apart, as a job would" (
   shops: Shops,
 ) {
+  set_time_limit(120s)
   shops.check_plans((shop, proposed) => {
     for plan in [copy proposed, first_draft(shop)] {
       for at, step in plan.steps {
@@ -1475,6 +1486,7 @@ fn pieces_of(spares: [Spare], cut_id: Int) -> Int {
 }
 
 test "no order is short while a later one has meat that would have given it more" (shops: Shops) {
+  set_time_limit(120s)
   shops.check_plans((shop, plan) => {
     for at, step in plan.steps {
       for input in step.inputs {
@@ -1488,6 +1500,7 @@ test "no order is short while a later one has meat that would have given it more
 }
 
 test "no order is short while later ones have meat that could be pooled for it" (shops: Shops) {
+  set_time_limit(120s)
   shops.check_plans((shop, plan) => {
     for basket, earlier in shop.orders {
       if plan.short(basket) == 0 { continue }
@@ -1533,6 +1546,7 @@ fn Plan.unsold(self, cut_id: Int, day: Date, counts: fn(Lot) -> Bool) -> List<Si
 }
 
 test "no plan uses fresher meat and leaves older meat unsold that would have done" (shops: Shops) {
+  set_time_limit(120s)
   shops.check_plans((shop, plan) => {
     for at, step in plan.steps {
       used = plan.lots[step.lot()]
@@ -1651,6 +1665,7 @@ fn Plan.would_pool(self, shop: Shop, at: Size, older: Size) -> Bool {
 }
 
 test "no piece is cut that spare meat would have saved" (shops: Shops) {
+  set_time_limit(120s)
   shops.check_plans(expect_nothing_to_spare)
 }
 
@@ -1788,6 +1803,7 @@ fn can_meet(shop: Shop, wants: [Want], pool: [Spare], edit tries: Int) -> Bool {
 }
 
 test "nothing is cut for an order while what the shop has will do" (shops: Shops) {
+  set_time_limit(120s)
   shops.check_plans((shop, _) => {
     only = shop.orders.first() else return
     stock =
@@ -1874,6 +1890,7 @@ test "one order breaks just as many lambs as it takes, however they were deliver
 test "nothing is cut unless some of it is used, and by its own order if by any that day" (
   shops: Shops,
 ) {
+  set_time_limit(120s)
   shops.check_plans((_, plan) => {
     for at, step in plan.steps {
       if step.purpose == :hand_over { continue }
@@ -1885,6 +1902,7 @@ test "nothing is cut unless some of it is used, and by its own order if by any t
 }
 
 test "looking ahead never makes a plan worse, wherever it stops" (any_shop: AnyShop, effort: u16) {
+  set_time_limit(120s)
   shop = any_shop.shop()
   expect cost_with(shop, effort) <= cost_with(shop, 0)
 }
@@ -2038,6 +2056,7 @@ test "revising a lamb shop's plan ends soon, whatever its meat weighs" (seed: u3
 // A draft of hundreds of steps, counting those that revising struck out, gets longer, since sparing
 // each may search what all of the others leave over.
 test "revising any shop's plan takes no longer than looking ahead may" (any_shop: AnyShop) {
+  set_time_limit(120s)
   shop = any_shop.shop()
   var draft = Draft.new(shop.supplies)
   draft.serve_rest(demand_of(shop))
