@@ -52,3 +52,48 @@ These follow README.md or NOTES.md, or aren't ruled out by them. I saw each, and
 3. **A dropped zero is only caught on a lot's last piece.** From 2 loins (2,800 g), a sale of one at 140 g is accepted, and can't be undone. The plan then promises a loin of 2,660 g, and selling the real one at 1,400 g gets `too_light`.
 4. **A small piece is expected to give a full count.** A loin end of 200 g, such as is left by README.md's way to sell a slice, fills an order for 8 chops with chops of 20 g.
 5. **The limits that README.md lists do turn customers away, with no warning.** An order for 8 steaks is 4 short, while the rest of the loin that it was cut from is surplus. An order for 1,800 g of crown is 270 g short because an old rack of 700 g is pooled, though two fresher ones of 1,000 g would fill it. And an order for 4,500 g of haggis is promised as one, where the pattern's weighs 2,400 g.
+
+## 2027-01-08, second review, at 93ae0e0
+
+I ran the built server on Postgres, looking where the review above didn't, and found two more bugs, both in plans. The program hasn't changed since that review, so its three are still open.
+
+These gave no fault:
+- Two copies of the server on one database, with finishing, canceling, correcting and filling racing on the same job and order, 100 times. Just one of each set of rivals won. Also 32 callers on one lot.
+- 1,000 sales, retried across both copies while the database's connections were being cut. Each was recorded once.
+- The build from before date corrections, upgraded with a job under way, and then left running beside the new one.
+- Jobs and an order left overnight, by reading the shop from a zone where it was already tomorrow.
+- A history of 20,000 jobs, fills and sales. Nothing slowed down.
+- Eight plans and sheets at once that all reached the 20 s limit. Each got a first draft and its warning, and a sale meanwhile took 0.02 s.
+- Misspelled and repeated fields, NULs, huge ids, another list's page marker, and one `Idempotency-Key` used by two people or for two requests.
+- About 12,000 drawn shops, none of which got an error or a first draft. In 6,500, adding a later order never left an earlier one worse off, nor did adding a lot make the plan fill orders worse. In 2,000 with learned yields and jobs under way, every sheet's jobs started.
+
+Each case below starts with an empty shop. Lots are good to day 5 and orders are due today. **None of these plans had a warning.**
+
+### Bug 4. One gram in a past job makes a pattern lose a whole piece
+**Input.** A pattern turns 2,500 g of mince into one haggis (2,400 g) and 50 g of trim. Finish 20 jobs by it, each giving just that, and write off what they made. The first takes 2,501 g, and the other 19 take 2,500 g. Then enter a tub of 2,500 g, and an order for one haggis.
+
+**Right answer.** The order is filled. The owner's estimate says that 2,500 g makes a haggis, and so did each of the last 19 jobs. SPEC.md says that the service learns real yields.
+
+**What it did.** The order is short, and the tub is surplus. `GET /patterns/1` expects no haggis from 2,500 g, but 49 g of trim and **2,451 g of loss**, though no job lost over 51 g. Start the job anyway, and the order is still short, and the haggis is nowhere in the plan. A single job of 2,510 g on a new pattern loses the haggis too.
+
+Working the sheet exactly as written sets it off. A pattern turns 1,000 g of mince into 6 burgers (980 g). For an order of one burger, the sheet says to make 163 g of burger from 167 g of mince. Record just that, and fill the order. The pattern now expects 5 burgers from 1,000 g. With a tub of 1,000 g, an order for 6 is one short. If there's a lamb that gives trim to grind, all 20 kg of it is broken for 1 g of mince.
+
+### Bug 5. Which of two joints was booked in first decides whether an order is filled
+**Input.** There are no patterns. Enter a leg of 3,000 g, and then a leg of 2,000 g with the same date. Order 1 leg by the piece, and then 2,500 g of leg.
+
+**Right answer.** The first order gets the light leg and the second the heavy one, so both are filled with nothing cut. The program does that if the legs are entered the other way round. Their dates tie, so using older meat first doesn't decide it. README.md doesn't promise the best plan, but says that filling orders comes first, and this isn't among the limits that it lists.
+
+**What it did.** The order by the piece gets the heavy leg, and the other is **500 g short**. If there's a lamb that gives legs, it's broken, and the 2,000 g leg is left unsold. NOTES.md allows that a plan can miss a way to keep a carcass whole, but here no cutting was needed at all.
+
+It also happens where the second order is cut. A pattern turns a loin of 1,400 g into 8 chops (1,120 g) and 260 g of trim. Enter loins of 1,800 g and then 1,200 g, and order 1 loin and then 1,400 g of chops. The chops are 440 g short. With the loins entered the other way round, nothing is.
+
+### For the owner to decide
+These follow README.md or NOTES.md, or aren't ruled out by them. I saw each, and each could hurt. The first two use the chop pattern above.
+
+6. **The sheet's `job` books a guessed weight as if it had been weighed.** One lot has loins of 1,300 g and 1,500 g. For 8 chops, the `job` takes one loin at 1,400 g, and README.md says to send it as it is. Finishing with either loin's true weights then gets `unbalanced`. A cutter who gets past that by adding 100 g of loss to the light loin teaches the pattern that loss, and selling the other loin at its real 1,500 g gets `not_enough`. Should README.md say to put the scale's weights into the `job`, or the sheet mark those that are averages?
+7. **A slip in a finished job is learned, and can't be taken back.** Type 80 chops for 8 on a pattern's first job, and the next plan fills an order for 40 chops from one loin. Type the id of beef steak for that of chop, and it promises 4 beef steaks from a lamb loin. The slip counts until 20 more jobs push it out, unless the pattern is retired and entered again. Should the owner be able to leave a job out of the learning?
+8. **An order gets nothing while joints that would have freed its meat go unsold.** The cooler has one lot of 2 legs (5,474 g) and one of 3 loins (5,098 g). The orders are for 2 roasts, 2,600 g of sausages and 8 steaks, and the patterns are below. The plan uses both legs for the first two orders, has all 8 steaks short, and leaves 2 loins unsold. Add a fourth order, for 1,400 g of sausages, and it makes the roasts from loins and finds 6 of the steaks. README.md doesn't promise the best plan, but only warns of a short order when looking ahead runs out. Should every short order say that there may be a way to fill it?
+   - A loin of 1,400 g gives 8 chops (1,120 g) and 260 g of trim, or a roast (900 g), 200 g of trim and 280 g of bone.
+   - A leg of 2,500 g gives 6 steaks (1,800 g), 300 g of trim and 380 g of bone, or 2 roasts (1,900 g), 200 g of trim and 380 g of bone, or 2,000 g of trim and 480 g of bone.
+   - 1,000 g of trim gives 12 sausages (960 g).
+9. **A lamb is broken because a joint is 5 g light.** The cooler has a leg of 2,495 g and a 20 kg lamb, and the order is for 2,500 g of leg. The lamb is broken, and the leg that was there goes unsold, with the rest of the lamb. NOTES.md gives an order "at least its weight". Should a joint that's within a few percent do?
