@@ -1,0 +1,142 @@
+// Plans for an everyday shop, as its staff would read them. None of its cuts has a shelf life.
+import time { Date }
+import ./cutting { Meat, Portion }
+import ./meat { Amount, Cut, Quantity, Unit }
+import ./plan { Lot, Order, Shop }
+import ./planner
+import ./report { Item, Names, Report }
+import ./samples { march, some_of }
+import ./yields { Pattern, Sample }
+
+const lamb = Cut { id: 1, kind: :carcass }
+const leg = Cut { id: 2, kind: :cut }
+const side = Cut { id: 3, kind: :cut }
+const loin = Cut { id: 4, kind: :cut }
+const chop = Cut { id: 5, kind: :cut }
+const roast = Cut { id: 6, kind: :cut }
+const rack = Cut { id: 7, kind: :cut }
+const crown = Cut { id: 8, kind: :cut }
+const burger = Cut { id: 9, kind: :cut }
+const haggis = Cut { id: 10, kind: :cut }
+const trim = Cut { id: 11, kind: :trim }
+const mince = Cut { id: 12, kind: :ground }
+
+// A pattern, with the owner's estimate and then its past jobs.
+data Recipe { id: Int, cut: Cut, samples: List<Sample> }
+
+fn recipe(id: Int, input: Portion, outputs: [Portion]) -> Recipe {
+  Recipe { id, cut: input.cut, samples: [Sample { input: input.amount, portions: copy outputs }] }
+}
+
+fn Recipe.after(self, input: Portion, outputs: [Portion], times: Int = 1) -> Recipe {
+  job = Sample { input: input.amount, portions: copy outputs }
+  Recipe { ..self, samples: @samples + List.filled(times, job) }
+}
+
+fn Recipe.pattern(self) -> Pattern {
+  Pattern { id: @id, cut_id: @cut.id, yield: yields.learn(@samples) }
+}
+
+const breaking = recipe(1, some_of(lamb, 20_000, 1), [
+  some_of(leg, 6000, 2),
+  some_of(side, 12_000, 2),
+  some_of(trim, 1800),
+])
+
+const grinding = recipe(2, some_of(trim, 1000), [some_of(mince, 980)])
+const pressing = recipe(3, some_of(mince, 1000), [some_of(burger, 980, 6)])
+const a_haggis: List<Portion> = [some_of(haggis, 2400, 1), some_of(trim, 50)]
+const stuffing = recipe(4, some_of(mince, 2500), a_haggis)
+
+// Days count from today.
+fn day(number: Int) -> Date { march(1 + number) }
+
+fn lot(cut: Cut, grams: Int, pieces: Int = 0, good_to: Int = 5) -> Meat {
+  Meat { cut_id: cut.id, amount: Amount { grams, pieces }, use_by: day(good_to) }
+}
+
+const a_lamb = lot(lamb, 20_000, 1)
+
+fn order(quantity: Quantity, unit: Unit, cut: Cut, due: Int = 0) -> Order {
+  Order { id: 0, cut_id: cut.id, quantity, unit, day: day(due) }
+}
+
+// Lots and orders are numbered from 0, as they're listed.
+fn plan_for(recipes: [Recipe], lots: [Meat], orders: [Order]) -> Report {
+  shop = Shop {
+    today: day(0),
+    carcass_cuts: Set.of([lamb.id]),
+    patterns: recipes.map(each => each.pattern()),
+    supplies: List.filled_by(lots.size, id => Lot {
+      origin: :lot(id),
+      meat: lots[id],
+      ready_on: day(0),
+    }),
+    orders: List.filled_by(orders.size, id => Order { ..orders[id], id }),
+  }
+
+  names = Map.of_pairs(List.filled_by(13, id => (id, "name {id}")))
+  plan = report.write(planner.propose(shop), Names { cuts: names, patterns: names })
+  expect plan.warning is none
+  plan
+}
+
+fn Report.shortfalls(self) -> List<Int> { @orders.map(each => each.short) }
+fn Report.fills_everything(self) -> Bool { @orders.all(each => each.short == 0) }
+
+fn amount_of(items: [Item], cut: Cut) -> Amount {
+  meat.total(items
+    .filter(item => item.cut_id == cut.id)
+    .map(item => Amount { grams: item.grams, pieces: item.pieces }))
+}
+
+fn Report.unsold(self, cut: Cut) -> Amount { amount_of(@surplus, cut) }
+
+// What each step takes.
+fn Report.grams_cut(self) -> List<Int> {
+  @cutting_list.map(step => step.inputs.sum(input => input.grams))
+}
+
+// ## Jobs that take a little more than the estimate
+
+fn plan_haggis(learned: Recipe, tub_grams: Int) -> Report {
+  plan_for([learned], [lot(mince, tub_grams)], [order(1, :pieces, haggis)])
+}
+
+test "one gram in one job of twenty doesn't lose a haggis" {
+  learned =
+    stuffing.after(some_of(mince, 2501), a_haggis).after(some_of(mince, 2500), a_haggis, times: 19)
+  expected = [some_of(haggis, 2399, 1), some_of(trim, 49)]
+  expect learned.pattern().yield.portions_of(Amount { grams: 2500 }) == expected
+
+  plan = plan_haggis(learned, 2500)
+  expect plan.fills_everything() and plan.cutting_list[0].loss_grams == 52
+  expect amount_of(plan.orders[0].meat, haggis) == expected[0].amount
+}
+
+test "haggises go by the estimate until the average is over a fiftieth more" {
+  expect plan_haggis(stuffing.after(some_of(mince, 2600), a_haggis), 2500).fills_everything()
+
+  heavier = stuffing.after(some_of(mince, 2602), a_haggis)
+  expect [2500, 2550, 2551].map(grams => plan_haggis(heavier, grams).orders[0].short) == [1, 1, 0]
+}
+
+fn plan_burgers(learned: Recipe, count: Quantity) -> Report {
+  plan_for(
+    [breaking, grinding, learned],
+    [lot(mince, 1000), a_lamb],
+    [order(count, :pieces, burger)],
+  )
+}
+
+test "pressing single burgers as the sheet says doesn't break a lamb for the sixth" {
+  learned = pressing.after(some_of(mince, 167), [some_of(burger, 163, 1)], times: each(1, 20))
+  six = plan_burgers(learned, 6)
+  expect six.fills_everything() and six.grams_cut() == [1000] and six.unsold(lamb).pieces == 1
+  expect plan_burgers(learned, 1).grams_cut() == [167]
+}
+
+test "burgers that take less mince than the estimate go by the average" {
+  plan = plan_burgers(pressing.after(some_of(mince, 1000), [some_of(burger, 980, 8)]), 7)
+  expect plan.fills_everything() and plan.grams_cut() == [1000]
+}
