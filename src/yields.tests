@@ -55,6 +55,33 @@ test "loose meat gives only whole pieces" {
   expect expected([patties], Amount { grams: 124 }).is_empty()
 }
 
+type Count = Int where 1 <= it <= 12
+
+// Each job makes so many pieces, and takes from a fiftieth under the estimate to a fiftieth over.
+test "while its jobs keep within a fiftieth of the estimate, loose meat gives its pieces" (
+  estimate: (u16, Count),
+  jobs: List<(Count, u8)>,
+  tub: u16,
+) {
+  (grams, pieces) = (1000 + Int(estimate.0), estimate.1)
+  var samples: List<Sample> = [pressed(grams, pieces)]
+  for (made, share) in jobs {
+    (least, most) = ((49 * grams * made).ceil_div(50 * pieces), 51 * grams * made / (50 * pieces))
+    samples.push(pressed(most - (most - least) * share / 255, made))
+  }
+
+  for weight in [grams, Int(tub)] {
+    expect meat.total(expected(samples, Amount { grams: weight })).pieces >= weight * pieces / grams
+  }
+}
+
+fn pressed(grams: Grams, pieces: Count) -> Sample {
+  Sample {
+    input: Amount { grams },
+    portions: [Portion { cut: chop, amount: counted(grams * 9 / 10, pieces) }],
+  }
+}
+
 type Part = Int where 1 <= it <= 2_500_000
 
 test "a pattern is never expected to give more than goes in" (
