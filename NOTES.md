@@ -20,6 +20,7 @@
 13. The sheet can be worked as written. Each step is in just one batch, no batch needs meat that isn't made yet, and none shortens a date that the plan shows.
 14. Only an owner can correct a date.
 15. Correcting a date never changes a weight or a count of pieces.
+16. While its jobs keep within a fiftieth of the estimate, loose meat gives at least the estimate's pieces.
 
 The owner accepts that rules 6 and 8 can slip at the search's limits, which README.md lists.
 

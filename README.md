@@ -83,6 +83,12 @@ A plan has a `warning`, which says what happened, in three cases. One that reach
 - Sparing ran out of rounds or budget before it had finished. The plan may cut meat needlessly, or leave orders short.
 - The search failed, or hadn't ended after 20 s, which is also logged. The plan is then a first draft, made with no looking ahead and no second thoughts, so it may waste meat or leave orders short. It pools lots that are there, but cuts nothing just to make up a pool.
 
+### Yields
+
+A pattern's weights go by the average of its samples, which are its 20 latest jobs, with the owner's estimate as the first until they push it out.
+
+Loose meat gives whole pieces, rounded down. While the samples average more meat for each piece than the estimate, but by no more than a fiftieth, pieces go by the estimate. Otherwise they go by the average. So with an estimate of 2,500 g for a haggis, 2,500 g makes one until the average is over 2,550 g.
+
 ### The sheet
 
 `GET /sheet` is the plan that `GET /plan` would give, arranged for the block. It reserves nothing. It has the plan's `date` and any `warning`, and two lists.

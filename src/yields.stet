@@ -9,17 +9,28 @@ pub const max_samples = 20
 // One job's weights, or the owner's estimate of one. What the portions don't account for was lost.
 pub data Sample { input: Amount, portions: List<Portion> }
 
-// So many pieces `made` from so many that were `used`.
+fn Sample.pieces_of(self, cut_id: Int) -> Size {
+  @portions.sum(portion => if portion.cut.id == cut_id { portion.amount.pieces } else { 0 })
+}
+
+// So many pieces `made` from so many that were `used`, or from so many grams of loose meat.
 pub data Rate { made: Size, used: Int where it > 0 }
 
 fn Rate.beats(self, other: Rate) -> Bool { @made * other.used > other.made * @used }
 
-// The total of one cut, over all of the samples, and the `best` that any one of them did.
+// Whether it uses more for each piece than `other`, but by no more than a fiftieth.
+fn Rate.is_just_under(self, other: Rate) -> Bool {
+  other.beats(self) and 50 * @used * other.made <= 51 * other.used * @made
+}
+
+// The total of one cut, over all of the samples, and the `best` that any one of them did. It has
+// the owner's `estimate` while pieces of loose meat go by that.
 pub data Share {
   cut: Cut,
   grams: Size = 0,
   pieces: Size = 0,
   best: Rate = Rate { made: 0, used: 1 },
+  estimate: Rate? = none,
 }
 
 // The samples are pooled, so a heavy job counts for more than a light one.
@@ -27,7 +38,7 @@ pub type Yield { in_grams: Int where it > 0, in_pieces: Size, pub readonly share
 
 pub data Pattern { id: Int, cut_id: Int, yield: Yield }
 
-// `samples` go from oldest to newest.
+// `samples` are the owner's estimate, and then jobs from oldest to newest.
 pub fn learn(samples: [Sample]) -> Yield {
   require not samples.is_empty()
 
@@ -47,11 +58,18 @@ pub fn learn(samples: [Sample]) -> Yield {
     }
   }
 
-  Yield {
-    in_grams: latest.sum(sample => sample.input.grams),
-    in_pieces: latest.sum(sample => sample.input.pieces),
-    shares: shares.values(),
+  in_grams = latest.sum(sample => sample.input.grams)
+  in_pieces = latest.sum(sample => sample.input.pieces)
+  if in_pieces == 0 {
+    // Pieces of loose meat round down, so one gram too many in a job would lose a whole piece.
+    for cut_id, edit share in shares {
+      estimate = Rate { made: samples[0].pieces_of(cut_id), used: samples[0].input.grams }
+      average = Rate { made: share.pieces, used: in_grams }
+      if average.is_just_under(estimate) { share.estimate = estimate }
+    }
   }
+
+  Yield { in_grams, in_pieces, shares: shares.values() }
 }
 
 pub fn Yield.share_of(self, cut_id: Int) -> Share {
@@ -85,7 +103,8 @@ pub fn Yield.amount_of(self, share: Share, input: Amount) -> Amount {
     nearest = (2 * input.pieces * share.pieces + @in_pieces) / (2 * @in_pieces)
     min(nearest, input.pieces * share.best.made / share.best.used)
   } else {
-    input.grams * share.pieces / @in_grams
+    rate = share.estimate else Rate { made: share.pieces, used: @in_grams }
+    input.grams * rate.made / rate.used
   }
 
   if 0 < pieces <= grams { Amount { grams, pieces } } else { no_meat }
