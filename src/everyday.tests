@@ -47,6 +47,8 @@ const grinding = recipe(2, some_of(trim, 1000), [some_of(mince, 980)])
 const pressing = recipe(3, some_of(mince, 1000), [some_of(burger, 980, 6)])
 const a_haggis: List<Portion> = [some_of(haggis, 2400, 1), some_of(trim, 50)]
 const stuffing = recipe(4, some_of(mince, 2500), a_haggis)
+const tying = recipe(5, some_of(rack, 2000, 2), [some_of(crown, 1800, 1), some_of(trim, 180)])
+const chopping = recipe(6, some_of(loin, 1400, 1), [some_of(chop, 1120, 8), some_of(trim, 260)])
 
 // Days count from today.
 fn day(number: Int) -> Date { march(1 + number) }
@@ -139,4 +141,47 @@ test "pressing single burgers as the sheet says doesn't break a lamb for the six
 test "burgers that take less mince than the estimate go by the average" {
   plan = plan_burgers(pressing.after(some_of(mince, 1000), [some_of(burger, 980, 8)]), 7)
   expect plan.fills_everything() and plan.grams_cut() == [1000]
+}
+
+// ## Steps that are too small
+
+// What's unsold of each cut, as its id, grams and pieces.
+fn Report.left_over(self) -> List<(Int, Int, Int)> {
+  @surplus.map(item => (item.cut_id, Int(item.grams), Int(item.pieces)))
+}
+
+test "a rack isn't thrown away for its trimmings" {
+  (patterns, wanted) = ([tying, chopping, stuffing], [order(50, :grams, trim)])
+  plan = plan_for(patterns, [lot(rack, 1000, 1), lot(loin, 1400, 1)], wanted)
+  expect plan.left_over() == [(chop.id, 1120, 8), (rack.id, 1000, 1), (trim.id, 210, 0)]
+
+  short = plan_for(patterns, [lot(rack, 1000, 1)], wanted)
+  expect short.cutting_list.is_empty() and short.shortfalls() == [50]
+  expect short.left_over() == [(rack.id, 1000, 1)]
+}
+
+test "a step that's cut for trimmings takes enough mince for its haggis" {
+  plan = plan_for([tying, chopping, stuffing], [lot(mince, 5000)], [order(40, :grams, trim)])
+  expect plan.grams_cut() == [2500]
+  expect plan.left_over() == [(haggis.id, 2400, 1), (trim.id, 10, 0), (mince.id, 2500, 0)]
+}
+
+test "racks that are cut for trimmings still make their crown, from one lot or two" {
+  racks = each(List.filled(1, lot(rack, 2000, 2)), List.filled(2, lot(rack, 1000, 1)))
+  (count, grams, unsold) = each((1, 50, 130), (2, 80, 20))
+  trimmings = List.filled(count, order(grams, :grams, trim))
+  plan = plan_for([tying], racks, trimmings + [order(1, :pieces, crown)])
+  expect plan.fills_everything() and plan.left_over() == [(trim.id, unsold, 0)]
+}
+
+test "two lots of one rack are pooled for their trimmings" {
+  racks = [lot(rack, 1000, 1, good_to: 2), lot(rack, 1000, 1)]
+  plan = plan_for([tying], racks, [order(50, :grams, trim)])
+  expect plan.fills_everything() and plan.grams_cut() == [2000]
+}
+
+test "a step may be too small for a lighter output, which is then loss" {
+  sifting = recipe(9, some_of(trim, 1000), [some_of(mince, 800), some_of(burger, 150, 1)])
+  plan = plan_for([sifting], [lot(trim, 1000)], [order(400, :grams, mince)])
+  expect plan.grams_cut() == [500] and plan.cutting_list[0].loss_grams == 100
 }
