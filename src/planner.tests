@@ -1352,6 +1352,32 @@ test "no order is given a piece that it can do without" (shops: Shops) {
   })
 }
 
+test "each step makes some of its pattern's heaviest output, if that's counted" (shops: Shops) {
+  set_time_limit(120s)
+  shops.check_plans((shop, proposed) => {
+    for plan in [copy proposed, first_draft(shop)] {
+      for at, step in plan.steps[..plan.cut_count] {
+        made = plan.lots.filter(lot => lot.origin == :step(at)).map(lot => lot.meat)
+        expect has_heaviest(made, pattern_of(step, shop))
+      }
+    }
+  })
+}
+
+fn has_heaviest(made: [Meat], used: Pattern) -> Bool {
+  shares = used.yield.shares[..]
+  shares.all(share => {
+    not share.cut.kind.is_counted
+      or shares.any(other => other.grams > share.grams)
+      or made.any(each => each.cut_id == share.cut.id)
+  })
+}
+
+fn pattern_of(step: Step, shop: Shop) -> read Pattern {
+  :cut(pattern_id, _) = step.purpose else panic("it cuts")
+  shop.patterns.first_where(each => each.id == pattern_id) else panic("it's the shop's")
+}
+
 test "no step takes a piece that only makes a counted cut heavier" (shops: Shops) {
   set_time_limit(120s)
   shops.check_plans(expect_no_padding)
