@@ -21,6 +21,7 @@
 14. Only an owner can correct a date.
 15. Correcting a date never changes a weight or a count of pieces.
 16. While its jobs keep within a fiftieth of the estimate, loose meat gives at least the estimate's pieces.
+17. No step is too small to make a piece of its pattern's heaviest output, if that's counted.
 
 The owner accepts that rules 6 and 8 can slip at the search's limits, which README.md lists.
 
@@ -35,6 +36,7 @@ The owner accepts that rules 6 and 8 can slip at the search's limits, which READ
 - A pattern's yield pools its 20 latest finished jobs by weight. The owner's estimate counts as the first job, until 20 real ones push it out. A job may give cuts that the estimate left out.
 - A counted input is expected to give its usual number of pieces whatever it weighs, to the nearest, but never more for each piece than the best of those jobs gave. So if two racks make a crown, one rack makes none.
 - A step that's cut for a counted cut takes no piece that adds nothing to the number of those it gives, so three racks make one crown and leave a rack. It's cut for whatever its own order takes from it. One that's cut for trimmings may still take a third rack, and is then expected to give a heavier crown, as is a job that's under way. Loose meat is cut by the gram, however many pieces it makes.
+- If outputs tie for the heaviest, a step has to make a piece of each that's counted. Lots may be pooled to be enough for a step, whatever it's cut for. A job may be as small as the cutter likes.
 - A lot's pieces are planned as if they weighed the same. A lot isn't cut for pieces that would be under a gram each if it were all cut.
 - An order by weight for a counted cut gets whole pieces, and at least its weight where there's enough. A piece that it can do without is free for later orders, and nothing is cut just to make one. Loose meat can't be ordered by the piece.
 - A piece is spared if unsold meat would serve its orders as well. That's meat of the cuts that it was cut for, which the plan has without it, and which is ready and in date. It may be handed over, or go through the same later patterns, whichever order it was cut for. Loose meat is spared in the same way, by the gram.

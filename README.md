@@ -89,6 +89,8 @@ A pattern's weights go by the average of its samples, which are its 20 latest jo
 
 Loose meat gives whole pieces, rounded down. While the samples average more meat for each piece than the estimate, but by no more than a fiftieth, pieces go by the estimate. Otherwise they go by the average. So with an estimate of 2,500 g for a haggis, 2,500 g makes one until the average is over 2,550 g.
 
+Where a pattern's heaviest output is counted, a step makes at least one piece of it. It takes more meat, or isn't planned, even if an order is then short. A lighter output that a step is too small to give may still count as loss, and so isn't in the surplus.
+
 ### The sheet
 
 `GET /sheet` is the plan that `GET /plan` would give, arranged for the block. It reserves nothing. It has the plan's `date` and any `warning`, and two lists.
@@ -135,7 +137,7 @@ The proofs don't cover:
 ### Checked at run time
 
 - The planner's moves aren't proved. It works on a rough copy, and the books check each step that it ends with. If they refuse one, or the search doesn't end, the shop gets the first draft, which they check too. A fault in the code that picks lots, which both use, would still fail the request.
-- The books also check that a step which pools makes a piece that its inputs wouldn't make apart, and that it lists each lot once, earliest first, within a job's limits.
+- The books also check that each step makes a piece of its pattern's heaviest output, if that's counted, that a step which pools makes a piece that its inputs wouldn't make apart, and that it lists each lot once, earliest first, within a job's limits.
 - Each sheet is checked for going by day, for no batch taking meat from itself or a later one, and for adding up only meat that has one date. If a check failed, so would the request.
 - Postgres checks at each commit that lots and jobs add up, that no lot is overdrawn, that new drying keeps its lot within a fifth, that nothing outlasts its source, even after a correction, that no update changes both a lot's date and its weight or pieces, and that meat past its date is only written off (src/database.stet). For that last, it trusts the date that the server gives, unless that's before yesterday in UTC.
 

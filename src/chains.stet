@@ -8,7 +8,7 @@ pub data Stage { pattern: Frozen<Pattern>, output: Share, scraps: Amount = no_me
 
 // What there is for the next stage, if this one cuts `input`.
 fn Stage.gives(self, input: Amount) -> Amount {
-  @with_scraps(@pattern.yield.amount_of(@output, input))
+  @with_scraps(@pattern.yield.step_gives(@output, input))
 }
 
 pub fn Stage.with_scraps(self, made: Amount) -> Amount {
@@ -16,7 +16,19 @@ pub fn Stage.with_scraps(self, made: Amount) -> Amount {
   @scraps.plus(made.part_within(meat.max_grams - @scraps.grams))
 }
 
-pub fn Stage.may_pool(self) -> Bool { @pattern.yield.can_gain_pieces_of(@output) }
+// Lots may be pooled for more of the wanted pieces, or to be enough for a step at all.
+pub fn Stage.may_pool(self) -> Bool {
+  yield = @pattern.yield
+  yield.can_gain_pieces_of(@output) or yield.required.any(share => yield.can_gain_pieces_of(share))
+}
+
+// The pieces that a pool is judged by. If the wanted cut is loose, they're those that a step has to
+// make.
+pub fn Stage.pieces_from(self, input: Amount) -> Int {
+  yield = @pattern.yield
+  if @output.cut.kind.is_counted { return yield.step_gives(@output, input).pieces }
+  yield.required.sum(share => yield.step_gives(share, input).pieces)
+}
 
 // Each stage's output is the next one's input.
 pub data Chain { stages: List<Stage> } where not stages.is_empty()

@@ -278,6 +278,10 @@ pub fn Plan.cut(edit self, inputs: Draws, basket: Size, pattern_id: Int) {
     panic("a step only pools to make a piece that its inputs wouldn't make apart")
   }
 
+  if pattern.yield.is_too_little(total(inputs)) {
+    panic("a step makes a piece of its pattern's heaviest output, if that's counted")
+  }
+
   (made, loss_grams) = pattern.yield.forecast(meat_of(inputs, @lots), order.day)
   prove made.sum(each => each.amount.grams) + loss_grams == inputs.sum(input => input.amount.grams)
   prove grams_made(@lots, @steps.size) == 0

@@ -649,10 +649,13 @@ test "a loin that comes free is roasted for a short order, and not handed to the
 }
 
 test "racks that a later order was handed in two parts make a crown for an earlier one" {
+  // Where the bones weigh most, a single rack can be cut for its trimmings.
+  (bone_grams, crown_grams) = each((0, 3304), (1400, 550))
   tying = pattern(1, some_of(rack, 3000, 3), [
-    some_of(crown, 2100, 1),
+    some_of(crown, 2100 - bone_grams, 1),
     some_of(trim, 300),
     some_of(chop, 420, 2),
+    some_of(bone, bone_grams),
   ])
 
   stock = [in_cooler(1, some_of(rack, 4530, 6), 1), in_cooler(2, some_of(rack, 4722, 6), 2)]
@@ -663,7 +666,7 @@ test "racks that a later order was handed in two parts make a crown for an earli
     order(4, rack, 1832, :grams, day: 2),
   ]
 
-  expect propose(shop_with(stock, orders, [tying])).shortfalls() == [0, 0, 4195 - 1652, 1832]
+  expect propose(shop_with(stock, orders, [tying])).shortfalls() == [0, 0, 4195 - crown_grams, 1832]
 }
 
 test "racks that a later order has from two lots make a crown for an earlier one" {
@@ -1373,6 +1376,11 @@ fn has_heaviest(made: [Meat], used: Pattern) -> Bool {
   })
 }
 
+fn can_be_cut(input: Amount, used: Pattern) -> Bool {
+  source = Meat { cut_id: used.cut_id, amount: input, use_by: march(1) }
+  has_heaviest(used.yield.forecast([source], march(1)).0, used)
+}
+
 fn pattern_of(step: Step, shop: Shop) -> read Pattern {
   :cut(pattern_id, _) = step.purpose else panic("it cuts")
   shop.patterns.first_where(each => each.id == pattern_id) else panic("it's the shop's")
@@ -1400,8 +1408,9 @@ fn Plan.would_pad(self, shop: Shop, at: Size, input: Amount) -> Bool {
   aims = users.filter(user => user.basket == served).map(user => @lots[user.lot()].meat.cut_id)
   not aims.is_empty() and aims.all(cut_id => {
     share = used.yield.share_of(cut_id)
-    without_last = used.yield.amount_of(share, input.split(input.pieces - 1).0)
-    0 < without_last.pieces == used.yield.amount_of(share, input).pieces
+    fewer = input.split(input.pieces - 1).0
+    can_be_cut(fewer, used)
+      and 0 < used.yield.amount_of(share, fewer).pieces == used.yield.amount_of(share, input).pieces
   })
 }
 
@@ -1652,7 +1661,7 @@ fn Plan.would_do(self, shop: Shop, steps: [Size], replaced: Size, stock: Amount)
     :cut(_, _) if step.is_pooled() => amount.grams >= drawn.grams
     :cut(pattern_id, _) => {
       used = shop.patterns.first_where(each => each.id == pattern_id) else panic("it's the shop's")
-      used.yield.shares.all(share => {
+      can_be_cut(amount, used) and used.yield.shares.all(share => {
         made = @lots.find_where(lot => lot.origin == :step(at) and lot.meat.cut_id == share.cut.id)
           else return true
         users = @users_of(at).filter(user => not @steps[user].taken_from(made).is_empty())
@@ -1780,6 +1789,7 @@ fn cut_by(spares: [Spare], used: Pattern, day: Date) -> List<Spare> {
 
 fn cut_together(spares: [Spare], used: Pattern, day: Date) -> List<Spare> {
   (made, _) = used.yield.forecast(spares.map(spare => spare.lot.meat), day)
+  if not has_heaviest(made, used) { return [] }
   made.map(meat => Spare {
     lot: Lot { ..spares[0].lot, meat: unpadded(meat, total_of(spares), used), ready_on: day },
     made_from: spares.flat_map(spare => spare.made_from) + [used.cut_id],
@@ -1790,8 +1800,10 @@ fn cut_together(spares: [Spare], used: Pattern, day: Date) -> List<Spare> {
 fn unpadded(made: Meat, input: Amount, used: Pattern) -> Meat {
   var least = made
   for count in reverse 1..input.pieces {
-    amount = used.yield.amount_of(used.yield.share_of(made.cut_id), input.split(count).0)
+    fewer = input.split(count).0
+    amount = used.yield.amount_of(used.yield.share_of(made.cut_id), fewer)
     if not amount.is_counted() or amount.pieces < made.amount.pieces { break }
+    if not can_be_cut(fewer, used) { break }
     least.amount = amount
   }
 

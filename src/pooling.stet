@@ -103,7 +103,7 @@ pub fn without_last(draws: [Draw], count: Int) -> List<Draw> {
 }
 
 // What some lots come to, and what a stage would make of them apart.
-data Pool { total: Amount = no_meat, apart: Amount = no_meat }
+data Pool { total: Amount = no_meat, apart: Amount = no_meat, pieces_apart: Int = 0 }
 
 fn Pool.of(draws: [Draw], stage: Stage) -> Pool {
   var pool = Pool {}
@@ -114,13 +114,12 @@ fn Pool.of(draws: [Draw], stage: Stage) -> Pool {
 fn Pool.add(edit self, amount: Amount, stage: Stage) {
   @total = @total.plus(amount)
   @apart = @apart.plus(chains.output_of([Stage { ..stage, scraps: no_meat }], amount))
+  @pieces_apart += stage.pieces_from(amount)
 }
 
-fn Pool.pieces(self, stage: Stage) -> Int {
-  stage.pattern.yield.amount_of(stage.output, @total).pieces
-}
+fn Pool.pieces(self, stage: Stage) -> Int { stage.pieces_from(@total) }
 
-fn Pool.gains(self, stage: Stage) -> Bool { @pieces(stage) > @apart.pieces }
+fn Pool.gains(self, stage: Stage) -> Bool { @pieces(stage) > @pieces_apart }
 
 // What's left of the first lots in turn, until they're enough or a job could take no more.
 fn oldest_lots(

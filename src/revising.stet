@@ -166,6 +166,7 @@ fn repeat_on(edit sheet: Worksheet, family: [Size], sources: [Draw]) -> Bool {
         break
       }
 
+      if pattern.yield.is_too_little(plan.total(inputs)) { return false }
       for new in sheet.cut(inputs, entry.step.basket, pattern) {
         cut_id = sheet.lots[new].meat.cut_id
         replaced = entry.made.first_where(made => sheet.lots[made].meat.cut_id == cut_id)

@@ -121,16 +121,18 @@ fn Want.take_from(self, edit sheet: Worksheet, lot: Size, need: Int) -> Int {
   amount.measured_in(unit)
 }
 
-// Makes one step of those from this index on, if that makes a piece more.
+// Makes one step of those from this index on, if that makes a piece more. Otherwise it drops any
+// that's too small to stand alone.
 fn Want.pool_from(self, edit sheet: Worksheet, first_entry: Size) {
   used = @pattern else return
-  if sheet.entries.size - first_entry < 2 { return }
-
   apart = sheet.standing_from(first_entry)
   inputs = apart.flat_map(at => sheet.entries[at].step.inputs)
-  if not worksheet.may_pool(inputs, used) { return }
-  for at in apart { sheet.strike(at) }
-  _ = sheet.cut(inputs, @basket, used)
+  is_pooled = worksheet.may_pool(inputs, used)
+  for at in apart {
+    if is_pooled or used.yield.is_too_little(sheet.entries[at].step.amount) { sheet.strike(at) }
+  }
+
+  if is_pooled { _ = sheet.cut(inputs, @basket, used) }
 }
 
 const max_lots_per_pick = 8

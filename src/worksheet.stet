@@ -95,12 +95,14 @@ pub fn Worksheet.cut(
   made
 }
 
-// Cuts these in one step if it may pool them, and otherwise in a step each.
+// Cuts these in one step if it may pool them, and otherwise each that's enough in a step of its own.
 pub fn Worksheet.cut_all(edit self, inputs: [Draw], basket: Size, pattern: Frozen<Pattern>) {
   if may_pool(inputs, pattern) {
     _ = @cut(copy inputs, basket, pattern)
   } else {
-    for input in inputs { _ = @cut([input], basket, pattern) }
+    for input in inputs {
+      if not pattern.yield.is_too_little(input.amount) { _ = @cut([input], basket, pattern) }
+    }
   }
 }
 

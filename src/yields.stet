@@ -34,7 +34,14 @@ pub data Share {
 }
 
 // The samples are pooled, so a heavy job counts for more than a light one.
-pub type Yield { in_grams: Int where it > 0, in_pieces: Size, pub readonly shares: List<Share> }
+pub type Yield {
+  in_grams: Int where it > 0,
+  in_pieces: Size,
+  pub readonly shares: List<Share>,
+
+  // The heaviest share, or each that ties for that, if it's counted. A step has to make a piece.
+  pub readonly required: List<Share>,
+}
 
 pub data Pattern { id: Int, cut_id: Int, yield: Yield }
 
@@ -69,7 +76,10 @@ pub fn learn(samples: [Sample]) -> Yield {
     }
   }
 
-  Yield { in_grams, in_pieces, shares: shares.values() }
+  all = shares.values()
+  heaviest = all.map(share => share.grams).max()
+  required = all.filter(share => share.grams == heaviest and share.cut.kind.is_counted)
+  Yield { in_grams, in_pieces, shares: all, required }
 }
 
 pub fn Yield.share_of(self, cut_id: Int) -> Share {
@@ -110,11 +120,25 @@ pub fn Yield.amount_of(self, share: Share, input: Amount) -> Amount {
   if 0 < pieces <= grams { Amount { grams, pieces } } else { no_meat }
 }
 
+// Whether a step would throw most of `input` away, as one rack would where two make a crown.
+pub fn Yield.is_too_little(self, input: Amount) -> Bool {
+  @required.any(share => @amount_of(share, input).is_empty())
+}
+
+// What a step of a plan can get of one share's cut. It's nothing if there can be no such step.
+pub fn Yield.step_gives(self, share: Share, input: Amount) -> Amount {
+  is_too_little = @required.any(each => {
+    each.cut.id != share.cut.id and @amount_of(each, input).is_empty()
+  })
+
+  if is_too_little { no_meat } else { @amount_of(share, input) }
+}
+
 // Whether `inputs` make a counted piece together that they wouldn't make apart.
 pub fn Yield.gains_by_pooling(self, inputs: [Amount]) -> Bool {
   pooled = meat.total(inputs)
   @shares.any(share => {
-    @amount_of(share, pooled).pieces > inputs.sum(input => @amount_of(share, input).pieces)
+    @step_gives(share, pooled).pieces > inputs.sum(input => @step_gives(share, input).pieces)
   })
 }
 
