@@ -49,6 +49,7 @@ const a_haggis: List<Portion> = [some_of(haggis, 2400, 1), some_of(trim, 50)]
 const stuffing = recipe(4, some_of(mince, 2500), a_haggis)
 const tying = recipe(5, some_of(rack, 2000, 2), [some_of(crown, 1800, 1), some_of(trim, 180)])
 const chopping = recipe(6, some_of(loin, 1400, 1), [some_of(chop, 1120, 8), some_of(trim, 260)])
+const roasting = recipe(7, some_of(loin, 2800, 2), [some_of(roast, 2400, 3), some_of(trim, 380)])
 
 // Days count from today.
 fn day(number: Int) -> Date { march(1 + number) }
@@ -184,4 +185,76 @@ test "a step may be too small for a lighter output, which is then loss" {
   sifting = recipe(9, some_of(trim, 1000), [some_of(mince, 800), some_of(burger, 150, 1)])
   plan = plan_for([sifting], [lot(trim, 1000)], [order(400, :grams, mince)])
   expect plan.grams_cut() == [500] and plan.cutting_list[0].loss_grams == 100
+}
+
+// ## Cutting together
+
+const kitchen: List<Recipe> = [breaking, grinding, pressing, roasting]
+
+fn burger_orders(count: Int) -> List<Order> { List.filled(count, order(2, :pieces, burger)) }
+fn roast_orders(count: Int) -> List<Order> { List.filled(count, order(1, :pieces, roast)) }
+
+test "a tub that makes six burgers fills three orders for two, and the lamb stays whole" {
+  (tub, lambs) = (each(lot(mince, 1000), lot(trim, 1021)), each(0, 1))
+  plan = plan_for(kitchen, [tub] + List.filled(lambs, a_lamb), burger_orders(3))
+  expect plan.fills_everything() and plan.unsold(lamb).pieces == lambs
+}
+
+test "a hundred tubs' worth of burgers don't break a lamb, however many orders they're for" {
+  plan = plan_for(kitchen, [lot(mince, 100_000), a_lamb], burger_orders(300))
+  expect plan.fills_everything() and plan.grams_cut() == [100_000]
+}
+
+test "two loins fill three orders for a roast, and twenty fill thirty" {
+  (loins, lots) = each((2, 1), (2, 2), (20, 1), (20, 20))
+  stock = List.filled(lots, lot(loin, 1400 * loins / lots, loins / lots))
+  expect plan_for(kitchen, stock, roast_orders(loins * 3 / 2)).fills_everything()
+}
+
+test "no loin is cut for roasts that the others would give together" {
+  plan = plan_for(kitchen, [lot(loin, 42_000, 30)], roast_orders(30))
+  expect plan.fills_everything() and plan.unsold(loin).pieces == 10
+}
+
+test "a roast that today's orders leave goes to tomorrow's" {
+  orders = roast_orders(2) + [order(1, :pieces, roast, due: 1)]
+  plan = plan_for(kitchen, [lot(loin, 4200, 3)], orders)
+  expect plan.fills_everything() and plan.unsold(loin).pieces == 1
+}
+
+test "the last burger comes before a later order for the mince that makes it" {
+  plan = plan_for(kitchen, [lot(mince, 1000)], burger_orders(3) + [order(100, :grams, mince)])
+  expect plan.shortfalls() == [0, 0, 0, 100]
+}
+
+test "a lamb isn't broken for the grams that grinding or pressing apart rounds off" {
+  ground = [327, 327, 326].map(grams => order(grams, :grams, mince))
+  expect plan_for(kitchen, [lot(trim, 1000), a_lamb], ground).grams_cut() == [1000]
+
+  tubs = [lot(trim, 510), lot(trim, 510), a_lamb]
+  expect plan_for(kitchen, tubs, [order(999, :grams, mince)]).grams_cut() == [1020]
+
+  pressed = burger_orders(3) + [order(500, :grams, mince)]
+  expect plan_for(kitchen, [lot(mince, 1500), a_lamb], pressed).grams_cut() == [1000]
+}
+
+test "racks that were cut for trimmings are joined by one that makes a second crown" {
+  orders = [order(250, :grams, trim), order(2, :pieces, crown)]
+  expect plan_for([tying], [lot(rack, 4000, 4)], orders).fills_everything()
+}
+
+test "a rack that's too little for a step of its own joins a crown's, for its trimmings" {
+  stock = [lot(rack, 3000, 3)] + List.filled(each(0, 1), a_lamb)
+  plan = plan_for([breaking, tying], stock, [order(1, :pieces, crown), order(250, :grams, trim)])
+  expect plan.fills_everything() and plan.grams_cut() == [3000]
+}
+
+test "steps stay apart if joining them gains nothing, or they wouldn't share a batch" {
+  expect plan_for(kitchen, [lot(mince, 2000)], burger_orders(3)).grams_cut() == [334, 334, 334]
+
+  days = [0, 1, 2].map(due => order(2, :pieces, burger, due))
+  expect plan_for(kitchen, [lot(mince, 1000)], days).shortfalls() == [0, 0, 1]
+
+  loins = [lot(loin, 1400, 1, good_to: 2), lot(loin, 1400, 1)]
+  expect plan_for(kitchen, loins, roast_orders(2)).grams_cut() == [1400, 1400]
 }
