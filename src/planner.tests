@@ -1,9 +1,10 @@
 import random
 import time { Date }
+import ./batching
 import ./cutting { Meat, Portion }
 import ./meat { Cut, Quantity, Unit }
 import ./plan { Origin }
-import ./report { Names }
+import ./report { Names, Report }
 import ./samples {
   bone, pattern, break_lamb, chop, in_cooler, into_chops, into_mince, into_roast, lamb, loin, march,
   mince, order, roast, some_of, trim,
@@ -1890,6 +1891,89 @@ test "a lamb is broken for burgers just when all the tubs together wouldn't make
   expect plan.count_cut(press) == 150 * burgers
 }
 
+// The shop's meat has one date, so all the steps by a pattern would share a batch.
+test "however an order for pieces is split up, as much is filled and no more is cut" (seed: u32) {
+  var rng = random.new(seed)
+  for _ in 0..30 {
+    (loins_in, pieces_out) = (rng.between(1, 4), rng.between(1, 7))
+    patterns = [
+      pattern(1, some_of(lamb, 20_000, 1), [some_of(loin, 2800, 2), some_of(trim, 1800)]),
+      pattern(2, some_of(loin, 1400 * loins_in, loins_in), [some_of(roast, 900, pieces_out)]),
+      grind_with_loss,
+      pattern(3, some_of(mince, 1000), [some_of(plain_burger, 980, pieces_out)]),
+    ]
+
+    counts = List.filled_by(rng.between(2, 6), _ => rng.between(1, 4))
+
+    // There's about as much as it takes, so that what each step rounds off can matter.
+    minced = (1000 * counts.sum()).ceil_div(pieces_out) + rng.between(-2, 3)
+    loins = (loins_in * counts.sum()).ceil_div(pieces_out) + rng.below(3)
+    (wanted, source) = [
+      (burger, some_of(mince, minced)),
+      (burger, some_of(trim, (minced * 1000).ceil_div(980))),
+      (roast, some_of(loin, 1400 * loins, loins)),
+      (roast, some_of(loin, 1400 * (loins / 2 + 1), loins / 2 + 1)),
+    ][rng.below(4)]
+
+    stock = [in_cooler(1, source), in_cooler(2, some_of(lamb, 60_000, 3))][..rng.between(1, 2)]
+    orders = List.filled_by(counts.size, at => order(at, wanted, counts[at], :pieces))
+    split = propose(shop_with(stock, orders, patterns))
+    whole = propose(shop_with(stock, [order(1, wanted, counts.sum(), :pieces)], patterns))
+    expect split.shortfalls().sum() <= whole.short(0)
+    if whole.fills_everything() {
+      expect patterns[..2].all(used => split.count_cut(used) <= whole.count_cut(used))
+    }
+  }
+}
+
+test "no order for pieces is short of any that a batch's job would give" (shops: Shops) {
+  set_time_limit(120s)
+  shops.check_plans((shop, plan) => {
+    for batch in plan.batches() {
+      for made in plan.expected_of(batch) {
+        if made.amount.pieces <= plan.promised_by(batch, made.cut_id) { continue }
+
+        // Cutting together evens out the weights, which other uses of the meat may not allow.
+        users = batch.flat_map(at => plan.users_of(at)).map(user => plan.steps[user])
+        is_weighed = users.any(user => {
+          user.purpose != :hand_over or (user.order.unit == :grams and user.amount.is_counted())
+        })
+
+        is_circle = batch.any(at => plan.makers_of(plan.steps[at]).any(maker => {
+          plan.cuts_behind(maker).has(pattern_of(plan.steps[at], shop).cut_id)
+        }))
+
+        if is_weighed or is_circle { continue }
+        for basket, each in shop.orders {
+          is_fit = plan.steps[batch[0]].order.day <= each.day <= made.use_by
+          if is_fit and each.cut_id == made.cut_id and each.unit == :pieces {
+            expect plan.short(basket) == 0
+          }
+        }
+      }
+    }
+  })
+}
+
+// The steps of each batch on the plan's sheet.
+fn Plan.batches(self) -> List<List<Size>> {
+  places = batching.assign(@written().cutting_list, @shop.patterns)
+  List.filled_by(places.size, at => Size(at)).group_by(at => places[at]).values()
+}
+
+// What a batch's job would be expected to give, once it's under way.
+fn Plan.expected_of(self, batch: [Size]) -> List<Meat> {
+  first = @steps[batch[0]]
+  sources = batch.flat_map(at => plan.meat_of(@steps[at].inputs, @lots))
+  pattern_of(first, @shop).yield.forecast(sources, first.order.day).0
+}
+
+fn Plan.promised_by(self, batch: [Size], cut_id: Int) -> Int {
+  @lots
+    .filter(lot => lot.origin is :step(at) and batch.has(at) and lot.meat.cut_id == cut_id)
+    .sum(lot => lot.meat.amount.pieces)
+}
+
 type Wanted = trimmings | ground | roasts
 
 // The cut, its unit, and the most of it that a leg and a whole lamb can give.
@@ -1953,10 +2037,12 @@ fn cost_with(shop: Shop, effort: Int) -> Cost {
 // ## Warnings
 
 // What the shop is told, which is empty if there's no warning.
-fn Plan.warning(self) -> Text {
+fn Plan.warning(self) -> Text { @written().warning else "" }
+
+fn Plan.written(self) -> Report {
   cuts = Map.of_pairs(List.filled_by(17, id => (id, "cut {id}")))
   patterns = Map.of(@shop.patterns, each => (each.id, "pattern {each.id}"))
-  report.write(self, Names { cuts, patterns }).warning else ""
+  report.write(self, Names { cuts, patterns })
 }
 
 // Every order can be filled if the shoulders are roasted, though a loin is the likelier way.
