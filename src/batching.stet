@@ -1,35 +1,19 @@
 // Which of a plan's steps are done together as one job, and in what order.
-import time { Date }
-import ./cutting
 import ./meat
 import ./plan { Origin }
 import ./report { Job }
-import ./yields { Pattern }
+import ./yields { Likeness, Pattern }
 
 // Returns the index of each step's batch.
 pub fn assign(steps: [Job], patterns: [Pattern]) -> List<Size> {
   pattern_by_id = Map.of(patterns, pattern => (pattern.id, pattern))
   var groups = Groups {}
   for step in steps {
-    groups.add(step, likeness(step, pattern_by_id[step.pattern_id]))
+    groups.add(step, pattern_by_id[step.pattern_id].likeness(step.inputs[0].use_by, step.cut_on))
   }
 
   places = groups.places()
   groups.of_step.map(group => places[group])
-}
-
-// Steps may share a batch if they have the same day, pattern and dates for the pattern's cuts.
-data Likeness { cut_on: Date, pattern_id: Int, use_by: List<Date> }
-
-fn likeness(step: Job, pattern: Pattern) -> Likeness {
-  earliest = step.inputs[0].use_by
-  Likeness {
-    cut_on: step.cut_on,
-    pattern_id: pattern.id,
-    use_by: pattern.yield.shares.map(
-      share => cutting.use_by(earliest, step.cut_on, share.cut.keeps_days)
-    ),
-  }
 }
 
 // A batch that doesn't have its place yet. What it takes from another will be one lot, so that's

@@ -7,7 +7,7 @@ import ./yields { Pattern, Share }
 pub data Stage { pattern: Frozen<Pattern>, output: Share, scraps: Amount = no_meat }
 
 // What there is for the next stage, if this one cuts `input`.
-fn Stage.gives(self, input: Amount) -> Amount {
+pub fn Stage.gives(self, input: Amount) -> Amount {
   @with_scraps(@pattern.yield.step_gives(@output, input))
 }
 

@@ -274,8 +274,8 @@ pub fn Plan.cut(edit self, inputs: Draws, basket: Size, pattern_id: Int) {
   order = @shop.orders[basket]
   pattern =
     @pattern_for(inputs[0].lot, pattern_id) else panic("a lot is only cut by a pattern for its cut")
-  if inputs.size > 1 and not pattern.yield.gains_by_pooling(inputs.map(input => input.amount)) {
-    panic("a step only pools to make a piece that its inputs wouldn't make apart")
+  if not pattern.may_take(meat_of(inputs, @lots), order.day) {
+    panic("a step only pools for another piece, unless its lots would share a batch")
   }
 
   if pattern.yield.is_too_little(total(inputs)) {

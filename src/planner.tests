@@ -1490,7 +1490,7 @@ fn Spare.can_go_through(self, used: Pattern) -> Bool {
   @lot.meat.cut_id == used.cut_id and not @made_from.has(used.cut_id)
 }
 
-test "a step only pools to make a piece that its inputs wouldn't make apart, as a job would" (
+test "a step only pools lots that would share a batch, or make a piece that they wouldn't apart" (
   shops: Shops,
 ) {
   set_time_limit(120s)
@@ -1502,10 +1502,18 @@ test "a step only pools to make a piece that its inputs wouldn't make apart, as 
         made = plan.lots.filter(lot => lot.origin == :step(at)).map(lot => lot.meat)
         apart = inputs.flat_map(input => cut_as([input], shop, step))
         expect made.any(meat => meat.amount.pieces > pieces_of(apart, meat.cut_id))
+          or Set.of(inputs.map(input => input.dates_by(shop, step))).size == 1
         expect made.all(meat => meat.use_by <= inputs[0].lot.meat.use_by)
         expect inputs.map(input => input.lot.meat.use_by).is_sorted()
       }
     }
+  })
+}
+
+// The dates that the step's pattern would give each of its cuts, from this meat.
+fn Spare.dates_by(self, shop: Shop, step: Step) -> List<Date> {
+  pattern_of(step, shop).yield.shares.map(share => {
+    cutting.use_by(@lot.meat.use_by, step.order.day, share.cut.keeps_days)
   })
 }
 

@@ -7,6 +7,7 @@ import ./plan { Draw }
 import ./pooling
 import ./sharing
 import ./worksheet { Worksheet }
+import ./yields { Pattern }
 
 // Nearly every draft settles in a few rounds. After this many, fewer changes are allowed.
 const max_free_rounds = 20
@@ -140,43 +141,80 @@ fn heft(stock: Amount, drawn: Amount) -> (Int, Int) {
 fn repeat_on(edit sheet: Worksheet, family: [Size], sources: [Draw]) -> Bool {
   replays = replays_of(sheet, family, none)
   for each in reverse family { sheet.strike(each) }
+  repeat(edit sheet, family, sources, Map()) and top_up_all(edit sheet, replays)
+}
+
+// Cuts `inputs` in one step for this basket in place of `steps`, and moves all that used their meat
+// to what that makes. Returns whether no order is the shorter.
+pub fn join(
+  edit sheet: Worksheet,
+  steps: [Size],
+  inputs: [Draw],
+  basket: Size,
+  pattern: Frozen<Pattern>,
+) -> Bool {
+  dependents = Set.of(steps.flat_map(at => copy sheet.with_dependents(at)[1..])).keys().sorted()
+  replays = replays_of(sheet, dependents, none)
+  for each in reverse steps + dependents { sheet.strike(each) }
+  if inputs.is_empty() { return dependents.is_empty() }
+
+  day = sheet.baskets[basket].order.day
+  if not pattern.may_take(plan.meat_of(inputs, sheet.lots), day) { return false }
+  if pattern.yield.is_too_little(plan.total(inputs)) { return false }
 
   var stand_ins = Map<Size, Size>()
+  made = sheet.cut(copy inputs, basket, pattern)
+  for at in steps { stand_in(sheet, made, at, edit stand_ins) }
+  repeat(edit sheet, dependents, none, stand_ins) and top_up_all(edit sheet, replays)
+}
+
+// Writes entries that were struck out again, on the stand-ins for their lots. The first takes
+// `sources`, if there are any. Returns whether the meat was there.
+fn repeat(
+  edit sheet: Worksheet,
+  family: [Size],
+  sources: [Draw]?,
+  take known: Map<Size, Size>,
+) -> Bool {
+  var stand_ins = known
   for index, each in family {
     entry = copy sheet.entries[each]
-    wanted = if index == 0 { sources } else { entry.step.inputs[..] }
-    inputs = moved(sheet, wanted, stand_ins) else return false
-    if entry.pattern is some(pattern) {
-      // What the first step keeps of its own meat may have been made just to be cut.
-      if index > 0 and inputs.any(input => sheet.has_come_round(input.lot)) { return false }
-
-      // With the older lot they may need no pooling, and then no one lot stands in for what it
-      // made.
-      if inputs.size > 1 and not worksheet.may_pool(inputs, pattern) {
-        if not entry.step.is_pooled() { return false }
-        sheet.cut_all(inputs, entry.step.basket, pattern)
-        if not sharing.share_out(
-          edit sheet,
-          sharing.wants_of(sheet, family[index + 1..]),
-          tries: 1,
-        ) {
-          return false
-        }
-
-        break
-      }
-
-      if pattern.yield.is_too_little(plan.total(inputs)) { return false }
-      for new in sheet.cut(inputs, entry.step.basket, pattern) {
-        cut_id = sheet.lots[new].meat.cut_id
-        replaced = entry.made.first_where(made => sheet.lots[made].meat.cut_id == cut_id)
-        stand_ins[replaced else continue] = new
-      }
-    } else {
+    own = if index == 0 { sources } else { none }
+    inputs = moved(sheet, own else entry.step.inputs[..], stand_ins) else return false
+    pattern = entry.pattern else {
       sheet.hand_over(inputs[0].lot, inputs[0].amount, entry.step.basket)
+      continue
     }
+
+    // What the first step keeps of its own meat may have been made just to be cut.
+    if own is none and inputs.any(input => sheet.has_come_round(input.lot)) { return false }
+
+    // With the older lot they may need no pooling, and then no one lot stands in for what it made.
+    if inputs.size > 1 and not sheet.stays_together(entry, inputs) {
+      if not entry.step.is_pooled() { return false }
+      sheet.cut_all(inputs, entry.step.basket, pattern)
+      return sharing.share_out(edit sheet, sharing.wants_of(sheet, family[index + 1..]), tries: 1)
+    }
+
+    if pattern.yield.is_too_little(plan.total(inputs)) { return false }
+    made = sheet.cut(inputs, entry.step.basket, pattern)
+    stand_in(sheet, made, each, edit stand_ins)
   }
 
+  true
+}
+
+// Each lot that was `made` stands in for the one of its cut that the entry at this index made.
+fn stand_in(sheet: Worksheet, made: [Size], at: Size, edit stand_ins: Map<Size, Size>) {
+  for new in made {
+    cut_id = sheet.lots[new].meat.cut_id
+    replaced = sheet.entries[at].made.first_where(lot => sheet.lots[lot].meat.cut_id == cut_id)
+    stand_ins[replaced else continue] = new
+  }
+}
+
+// Returns whether each order has enough, once it has taken what's already cut.
+fn top_up_all(edit sheet: Worksheet, replays: [Replay]) -> Bool {
   for replay in replays { replay.picker.serve(edit sheet) }
   replays.all(replay => replay.picker.need(sheet) is none)
 }
@@ -269,6 +307,20 @@ fn cut_for(sheet: Worksheet, at: Size) -> Size? {
   users = sheet.standing_users(at).map(user => sheet.entries[user].step.basket)
   own = sheet.entries[at].step.basket
   if users.has(own) { own } else { users.min() }
+}
+
+// A piece is padding if it only adds weight to the counted cut that its step is cut for, as a third
+// rack does to a crown. No order picks one, but changing a step can leave one in it.
+pub fn is_padded(sheet: Worksheet, at: Size) -> Bool {
+  input = sheet.entries[at].step.amount
+  if input.pieces < 2 { return false }
+  useful = aims_of(sheet, at).map(aim => chains.worth_cutting(input, input.pieces, [aim]))
+  useful.max() is some(most) and most < input.pieces
+}
+
+// Whether any step from this index on has some.
+pub fn has_padding(sheet: Worksheet, first: Size) -> Bool {
+  sheet.standing_from(first).any(at => is_padded(sheet, at))
 }
 
 // The step's pattern, with each of its outputs that the step is cut for.

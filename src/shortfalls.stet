@@ -8,7 +8,7 @@ import ./yields { Pattern }
 
 // The entries that draw on each cut, as the first basket that each serves and its own index. Those
 // for the latest orders come first.
-type Takers = Map<Int, List<(Size, Size)>>
+pub type Takers = Map<Int, List<(Size, Size)>>
 
 // Gives each short order, in turn, what it can have. Returns whether any got more. `ways` has the
 // chains that make each ordered cut.
@@ -37,7 +37,9 @@ pub fn make_up(
     }
 
     if not is_in_vain and picker.need(sheet) is not none and known.any(way => way.may_pool()) {
-      take_back_all(edit sheet, picker, known, finder.sources(), takers)
+      take_back_all(edit sheet, picker, finder.sources(), takers, trial => {
+        picker.serve_by_any(edit trial, known)
+      })
     }
 
     if sheet.baskets[basket].short() < short { has_changed = true }
@@ -104,13 +106,13 @@ fn take_back(
 }
 
 // Later orders may each have a scrap that's no use alone. This strikes out all that they take of
-// `sources`, if pooling it gives this order more.
-fn take_back_all(
+// `sources`, if `serve_again` then gives this order more.
+pub fn take_back_all(
   edit sheet: Worksheet,
   picker: Picker,
-  known: [Chain],
   sources: [Int],
   takers: Takers,
+  serve_again: fn(edit Worksheet),
 ) {
   day = sheet.baskets[picker.basket].order.day
   var later = List<Size>()
@@ -129,7 +131,7 @@ fn take_back_all(
   short = sheet.baskets[picker.basket].short()
   _ = sheet.attempt(trial => {
     for at in later { trial.strike_with_dependents(at) }
-    picker.serve_by_any(edit trial, known)
+    serve_again(edit trial)
     trial.baskets[picker.basket].short() < short
   })
 }
@@ -147,7 +149,7 @@ fn parts_of(sheet: Worksheet, at: Size) -> List<Size> {
   })
 }
 
-fn takers_of(sheet: Worksheet) -> Takers {
+pub fn takers_of(sheet: Worksheet) -> Takers {
   var takers = Takers()
   for at in sheet.standing_from(0) {
     cut_id = sheet.lots[sheet.entries[at].step.lot()].meat.cut_id

@@ -4,6 +4,7 @@ import ./chains { Chain, Stage }
 import ./draft { Demand }
 import ./plan { Draw }
 import ./pooling
+import ./rescuing
 import ./revising { Replay }
 import ./sharing
 import ./shortfalls
@@ -12,6 +13,9 @@ import ./yields { Pattern }
 
 // Sparing one piece can let another be spared, but seldom for more than a few rounds.
 const max_rounds = 24
+
+// Each time that rescuing changes the draft, the rounds start again.
+const max_rescues = 12
 
 // If patterns go round in a circle, two cuts could each be spared by cutting more of the other. So
 // after this many rounds, no later pattern may cut more than it did.
@@ -37,6 +41,16 @@ fn Budget.is_spent(self, sheet: Worksheet) -> Bool {
 // Spares what it can in a draft that's settled. Returns whether it finished within its limits.
 pub fn spare_pieces(edit sheet: Worksheet, demand: Demand) -> Bool {
   budget = Budget.new(sheet)
+  for _ in 0..max_rescues {
+    if not spare_in_rounds(edit sheet, demand, budget) { return false }
+    if not rescuing.rescue(edit sheet, demand) { return true }
+    revising.settle(edit sheet, 0)
+  }
+
+  false
+}
+
+fn spare_in_rounds(edit sheet: Worksheet, demand: Demand, budget: Budget) -> Bool {
   for round in 0..max_rounds {
     var has_changed = false, has_skipped = false
     for at in sheet.standing_from(0) {
@@ -123,7 +137,7 @@ fn do_without(
       or (may_cut_more
         and demand.carcass_cuts.has(pattern.cut_id)
         and redone.attempt(trial => serve_from_broken_meat(edit trial, replays, demand)))
-    is_served and not redone.standing_from(first_new).any(each => is_padded(redone, each))
+    is_served and not revising.has_padding(redone, first_new)
   }))
 }
 
@@ -165,15 +179,6 @@ fn serve_from_broken_meat(edit sheet: Worksheet, replays: [Replay], demand: Dema
 }
 
 // ## Padding
-// A piece is padding if it only adds weight to the counted cut that its step is cut for, as a third
-// rack does to a crown. No order picks one, but changing a step can leave one in it.
-
-fn is_padded(sheet: Worksheet, at: Size) -> Bool {
-  input = sheet.entries[at].step.amount
-  if input.pieces < 2 { return false }
-  useful = revising.aims_of(sheet, at).map(aim => chains.worth_cutting(input, input.pieces, [aim]))
-  useful.max() is some(most) and most < input.pieces
-}
 
 // Meat may be cut in one step, or in two so that it pads nothing. Of three racks, two then make a
 // crown, and the third is only cut for what else it gives.
@@ -194,7 +199,7 @@ fn ways_to_batch(inputs: [Draw], pattern: Frozen<Pattern>) -> List<List<List<Dra
 // Three racks may be cut for trimmings that are then found elsewhere, so that the step is only for
 // its crown. Its orders are served afresh, even if one is then short. Returns whether they were.
 fn recut_if_padded(edit sheet: Worksheet, at: Size) -> Bool {
-  if not is_padded(sheet, at) { return false }
+  if not revising.is_padded(sheet, at) { return false }
 
   family = sheet.with_dependents(at)
   replays = revising.replays_of(sheet, family, none)

@@ -3,7 +3,7 @@
 import time { Date }
 import ./meat { Amount, no_meat }
 import ./plan { Draw, Draws, Lot, Order, Origin, Plan, Shop, Step }
-import ./yields { Pattern }
+import ./yields { Likeness, Pattern }
 
 // `given` is in the order's unit. `entries` has those that were written for it, even if struck out.
 pub data Basket { order: Order, given: Int = 0, entries: List<Size> = [] }
@@ -23,11 +23,17 @@ pub data Entry {
   cuts_behind: List<Int> = [],
 }
 
+// The entries that cut with one likeness, even if struck out.
+pub data Batch { entries: List<Size> = [] }
+
 pub type Worksheet {
   // A lot that's made by a step has that entry's index as its origin.
   pub readonly lots: List<Lot> = [],
   pub readonly left: List<Amount> = [],
   pub readonly entries: List<Entry> = [],
+
+  // By the id of their pattern.
+  pub readonly batches: Map<Int, Map<Likeness, Batch>> = Map(),
 
   // The entries that have been struck out, in the order that they were.
   struck: List<Size> = [],
@@ -106,9 +112,23 @@ pub fn Worksheet.cut_all(edit self, inputs: [Draw], basket: Size, pattern: Froze
   }
 }
 
+// Whether an entry that's moved to `inputs` is still one step. Lots that were joined stay so.
+pub fn Worksheet.stays_together(self, entry: Entry, inputs: [Draw]) -> Bool {
+  pattern = entry.pattern else panic("only a step that cuts has several inputs")
+  was_joined = entry.step.is_pooled() and not may_pool(entry.step.inputs, pattern)
+  may_pool(inputs, pattern)
+    or (was_joined
+      and fit_in_a_job(inputs)
+      and pattern.may_take(plan.meat_of(inputs, @lots), entry.step.order.day))
+}
+
+fn fit_in_a_job(inputs: [Draw]) -> Bool {
+  inputs.size <= meat.max_lots and inputs.sum(input => input.amount.grams) <= meat.max_grams
+}
+
 pub fn may_pool(inputs: [Draw], pattern: Frozen<Pattern>) -> Bool {
-  1 < inputs.size <= meat.max_lots
-    and inputs.sum(input => input.amount.grams) <= meat.max_grams
+  inputs.size > 1
+    and fit_in_a_job(inputs)
     and pattern.yield.gains_by_pooling(inputs.map(input => input.amount))
 }
 
@@ -126,8 +146,18 @@ fn Worksheet.add_entry(edit self, take entry: Entry) {
     if @lots[input.lot].origin is :step(maker) { @entries[maker].users.push(at) }
   }
 
+  if @likeness_of(entry) is some(likeness) { @batch(likeness).entries.push(at) }
   @entries.push(entry)
   @apply(at)
+}
+
+fn Worksheet.likeness_of(self, entry: Entry) -> Likeness? {
+  pattern = try entry.pattern
+  pattern.likeness(@lots[entry.step.inputs[0].lot].meat.use_by, entry.step.order.day)
+}
+
+fn Worksheet.batch(edit self, likeness: Likeness) -> edit Batch {
+  @batches.get_or_insert(likeness.pattern_id, Map()).get_or_insert(likeness, Batch {})
 }
 
 fn Worksheet.apply(edit self, at: Size) {
@@ -204,6 +234,7 @@ pub fn Worksheet.attempt(edit self, change: fn(edit Worksheet) -> Bool) -> Bool 
     if not @entries[at].is_struck { @strike(at) }
     entry = @entries.remove(at)
     _ = @baskets[entry.step.basket].entries.pop()
+    if @likeness_of(entry) is some(likeness) { _ = @batch(likeness).entries.pop() }
     for input in entry.step.inputs {
       if @lots[input.lot].origin is :step(maker) { _ = @entries[maker].users.pop() }
     }

@@ -45,6 +45,27 @@ pub type Yield {
 
 pub data Pattern { id: Int, cut_id: Int, yield: Yield }
 
+// Steps may share a batch if they have one day and pattern, and would give each of its cuts the
+// same date. They do just when they agree on the latest of those dates, which is `use_by`.
+pub data Likeness { cut_on: Date, pattern_id: Int, use_by: Date }
+
+// `earliest` is the date of a step's earliest input.
+pub fn Pattern.likeness(self, earliest: Date, cut_on: Date) -> Likeness {
+  var use_by = cut_on
+  for share in @yield.shares {
+    use_by = max(use_by, cutting.use_by(earliest, cut_on, share.cut.keeps_days))
+  }
+
+  Likeness { cut_on, pattern_id: @id, use_by }
+}
+
+// Whether one step may take all of `inputs`, which are from different lots. They have to make a
+// piece that they wouldn't make apart, or be such that they'd share a batch anyway.
+pub fn Pattern.may_take(self, inputs: [Meat], cut_on: Date) -> Bool {
+  inputs.all(each => @likeness(each.use_by, cut_on) == @likeness(inputs[0].use_by, cut_on))
+    or @yield.gains_by_pooling(inputs.map(input => input.amount))
+}
+
 // `samples` are the owner's estimate, and then jobs from oldest to newest.
 pub fn learn(samples: [Sample]) -> Yield {
   require not samples.is_empty()
@@ -86,6 +107,8 @@ pub fn Yield.share_of(self, cut_id: Int) -> Share {
   @shares.first_where(share => share.cut.id == cut_id)
     else panic("a pattern only makes its own outputs")
 }
+
+pub fn Yield.is_of_loose_meat(self) -> Bool { @in_pieces == 0 }
 
 // The part of the input's weight that has gone to one share's cut.
 pub fn Yield.fraction(self, share: Share) -> F64 { F64(share.grams) / F64(@in_grams) }

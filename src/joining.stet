@@ -1,0 +1,370 @@
+// Joins steps that would share a batch, where that gains something. Each order has its own steps,
+// and each step rounds down, so together they can give more, or take less.
+import time { Date }
+import ./chains { Chain, Stage }
+import ./meat { Amount, Quantity, no_meat }
+import ./picking { Picker }
+import ./plan { Draw }
+import ./pooling
+import ./revising
+import ./worksheet { Entry, Worksheet }
+import ./yields { Likeness, Pattern }
+import ./cutting
+
+// Steps that could be one. `inputs` has what they take of each lot, and `made` the parts that they
+// make of each cut.
+data Group {
+  pattern: Frozen<Pattern>,
+  likeness: Likeness,
+  steps: List<Size> = [],
+  inputs: Map<Size, Amount> = Map(),
+  total: Amount = no_meat,
+  made: Map<Int, Int> = Map(),
+}
+
+fn Group.has_room(self, draws: [Draw]) -> Bool {
+  @total.grams + draws.sum(draw => draw.amount.grams) <= meat.max_grams
+    and @inputs.size + draws.count(draw => not @inputs.has(draw.lot)) <= meat.max_lots
+}
+
+fn Group.add_input(edit self, draw: Draw) {
+  edit taken = @inputs.get_or_insert(draw.lot, no_meat)
+  taken = taken.plus(draw.amount)
+  @total = @total.plus(draw.amount)
+}
+
+fn Group.add_step(edit self, sheet: Worksheet, at: Size) {
+  @steps.push(at)
+  for input in sheet.entries[at].step.inputs { @add_input(input) }
+  for lot in sheet.entries[at].made {
+    @made.get_or_insert(sheet.lots[lot].meat.cut_id, 0) += sheet.lots[lot].meat.amount.count()
+  }
+}
+
+// A batch's steps, in as many groups as a job's limits call for. One whose meat has come round may
+// have to wait for the others.
+fn groups_in(sheet: Worksheet, likeness: Likeness, entries: [Size]) -> List<Group> {
+  var groups = List<Group>()
+  for at in entries {
+    entry = sheet.entries[at]
+    if entry.is_struck or entry.step.inputs.any(input => sheet.has_come_round(input.lot)) {
+      continue
+    }
+
+    if not (groups.last() is some(last) and last.has_room(entry.step.inputs)) {
+      groups.push(Group { pattern: entry.pattern else panic("it cuts"), likeness })
+    }
+
+    groups[groups.size - 1].add_step(sheet, at)
+  }
+
+  groups
+}
+
+// Those that are cut by `day`.
+fn groups_of(sheet: Worksheet, pattern_id: Int, day: Date) -> List<Group> {
+  var groups = List<Group>()
+  for likeness, batch in sheet.batches.get(pattern_id) else return [] {
+    if likeness.cut_on <= day { groups += groups_in(sheet, likeness, batch.entries) }
+  }
+
+  groups
+}
+
+// What cutting it all at once, with `more`, would add to the stage's cut.
+fn Group.gain(self, stage: Stage, more: Amount = no_meat) -> Amount {
+  given = stage.gives(topped_up(@total, more))
+  extra = Quantity.of(given.count() - (@made.get(stage.output.cut.id) else 0)) else return no_meat
+  given.split(extra).0
+}
+
+fn topped_up(amount: Amount, more: Amount) -> Amount {
+  amount.plus(more.part_within(meat.max_grams - amount.grams))
+}
+
+// Whether what it makes of the stage's cut keeps until `day`.
+fn Group.lasts(self, stage: Stage, day: Date) -> Bool {
+  day <= cutting.use_by(@likeness.use_by, @likeness.cut_on, stage.output.cut.keeps_days)
+}
+
+// Cuts the first `count` parts of its meat in one step for this basket, in place of its steps.
+// Returns whether it did, which it doesn't if an order would be the shorter.
+fn Group.cut_as_one(self, edit sheet: Worksheet, count: Int, basket: Size) -> Bool {
+  inputs = pooling.split(@draws(sheet), count).0
+  sheet.attempt(trial => revising.join(edit trial, @steps, inputs, basket, @pattern))
+}
+
+fn Group.draws(self, sheet: Worksheet) -> List<Draw> {
+  @inputs
+    .map((lot, amount) => Draw { lot, amount })
+    .sorted_by(draw => (sheet.turn_of(draw.lot), draw.lot))
+}
+
+// The order that its step would be for. One that wants loose meat comes first, since no piece that
+// the step takes is then padding.
+fn Group.basket(self, sheet: Worksheet) -> Size {
+  at = @steps.first_where(each => {
+    revising.aims_of(sheet, each).any(aim => not aim.output.cut.kind.is_counted)
+  })
+
+  sheet.entries[at else @steps[0]].step.basket
+}
+
+// Joining evens out the weights of the pieces. If an order can't have that, it leaves out the steps
+// whose pieces are wanted for their weight.
+fn Group.without_weighed(self, sheet: Worksheet) -> Group? {
+  var rest = Group { pattern: @pattern, likeness: @likeness }
+  for at in @steps {
+    if not is_weighed(sheet, at) { rest.add_step(sheet, at) }
+  }
+
+  if 0 < rest.steps.size < @steps.size { rest } else { none }
+}
+
+fn is_weighed(sheet: Worksheet, at: Size) -> Bool {
+  sheet.standing_users(at).any(user => {
+    step = sheet.entries[user].step
+    step.amount.is_counted() and (step.purpose != :hand_over or step.order.unit == :grams)
+  })
+}
+
+// ## Taking less
+
+// The fewest of its parts that would give all that's used of what it makes.
+fn Group.least_needed(self, sheet: Worksheet) -> Int {
+  var used = Map<Int, (Int, Int)>()
+  for at in @steps {
+    for lot in sheet.entries[at].made {
+      taken = sheet.lots[lot].meat.amount.minus(sheet.left[lot])
+      if taken.is_empty() { continue }
+      edit sum = used.get_or_insert(sheet.lots[lot].meat.cut_id, (0, 0))
+      sum = (sum.0 + taken.count(), sum.1 + taken.grams)
+    }
+  }
+
+  if used.is_empty() { return 0 }
+  keeps_weight = not @total.is_counted() and @steps.any(at => is_weighed(sheet, at))
+  (draws, yield) = (@draws(sheet), @pattern.yield)
+  chains.fewest(@total.count(), count => {
+    input = if @total.is_counted() {
+      plan.total(pooling.split(draws, count).0)
+    } else {
+      Amount { grams: count }
+    }
+
+    used.all((cut_id, wanted) => {
+      given = yield.step_gives(yield.share_of(cut_id), input)
+      given.count() >= wanted.0 and (not keeps_weight or given.grams >= wanted.1)
+    })
+  })
+}
+
+// Joins its steps if they then take less, and returns whether it did.
+fn Group.tighten(self, edit sheet: Worksheet) -> Bool {
+  count = @least_needed(sheet)
+  if count < @total.count() and @cut_as_one(edit sheet, count, @basket(sheet)) { return true }
+  @without_weighed(sheet) is some(rest) and rest.tighten(edit sheet)
+}
+
+// Tightens each batch whose pattern `counts`, and returns whether any took less.
+fn tighten_batches(edit sheet: Worksheet, counts: fn(Entry) -> Bool) -> Bool {
+  var has_changed = false
+  for pattern_id in sheet.batches.keys() {
+    for likeness in sheet.batches[pattern_id].keys() {
+      entries = copy sheet.batches[pattern_id][likeness].entries
+      if not (entries.first() is some(first) and counts(sheet.entries[first])) { continue }
+      for group in groups_in(sheet, likeness, entries) {
+        if group.is_standing(sheet) and group.tighten(edit sheet) { has_changed = true }
+      }
+    }
+  }
+
+  has_changed
+}
+
+// Where patterns go round in a circle, joining one group can redo the steps of another.
+fn Group.is_standing(self, sheet: Worksheet) -> Bool {
+  @steps.all(at => not sheet.entries[at].is_struck)
+}
+
+// ## Giving more
+
+// Gives the picker's order what it can by joining steps along `ways`. Unsold meat may be added to
+// them, if `may_add` its cut. Returns whether the order got more.
+pub fn serve(
+  edit sheet: Worksheet,
+  picker: Picker,
+  ways: [Chain],
+  may_add: fn(Int) -> Bool,
+) -> Bool {
+  has_gained = serve_by_ways(edit sheet, picker, ways, may_add)
+  if picker.need(sheet) is none { return has_gained }
+
+  // Other orders' steps may take a few grams more of the loose meat than they would together.
+  given = sheet.baskets[picker.basket].given
+  loose_cuts = loose_cuts_of(sheet, ways)
+  sheet.attempt(trial => {
+    var has_freed = false
+    while tighten_batches(edit trial, entry => loose_cuts.has(entry.pattern?.cut_id else 0)) {
+      has_freed = true
+    }
+
+    if not has_freed { return false }
+    picker.serve(edit trial)
+    _ = serve_by_ways(edit trial, picker, ways, may_add)
+    trial.baskets[picker.basket].given > given
+  }) or has_gained
+}
+
+// The loose cuts along these ways, and those that the plan makes from them.
+fn loose_cuts_of(sheet: Worksheet, ways: [Chain]) -> Set<Int> {
+  var cuts = Set<Int>()
+  for way in ways {
+    for stage in way.stages {
+      if stage.pattern.yield.is_of_loose_meat() { cuts.add(stage.pattern.cut_id) }
+      if not stage.output.cut.kind.is_counted { cuts.add(stage.output.cut.id) }
+    }
+  }
+
+  var known = 0
+  while known < cuts.size {
+    known = cuts.size
+    for _, batches in sheet.batches {
+      first = batches.filter_map((_, batch) => batch.entries.first()).first() else continue
+      pattern = sheet.entries[first].pattern else panic("it cuts")
+      if not cuts.has(pattern.cut_id) { continue }
+      for share in pattern.yield.shares {
+        if not share.cut.kind.is_counted { cuts.add(share.cut.id) }
+      }
+    }
+  }
+
+  cuts
+}
+
+fn serve_by_ways(
+  edit sheet: Worksheet,
+  picker: Picker,
+  ways: [Chain],
+  may_add: fn(Int) -> Bool,
+) -> Bool {
+  (day, given) = (sheet.baskets[picker.basket].order.day, sheet.baskets[picker.basket].given)
+  var prospects = Map<Int, Prospect>()
+  for way in ways {
+    if picker.need(sheet) is none { break }
+
+    // Joining is slow, so the sums are done first.
+    var gain = no_meat
+    for stage in way.stages {
+      gain = prospects
+        .get_or_insert_by(stage.pattern.id, () => Prospect.new(edit sheet, stage, day, may_add))
+        .gain(stage, day, if may_add(stage.pattern.cut_id) { gain } else { no_meat })
+    }
+
+    if gain.is_empty() { continue }
+    if sheet.attempt(trial => serve_by(edit trial, picker, way, may_add)) { prospects.clear() }
+  }
+
+  sheet.baskets[picker.basket].given > given
+}
+
+// A pattern's steps up to some day, and the `unsold` meat that could be added on that day.
+data Prospect { groups: List<Group>, unsold: Amount }
+
+fn Prospect.new(
+  edit sheet: Worksheet,
+  stage: Stage,
+  day: Date,
+  may_add: fn(Int) -> Bool,
+) -> Prospect {
+  var unsold = no_meat
+  if may_add(stage.pattern.cut_id) {
+    for draw in unsold_for(edit sheet, stage, day) { unsold = topped_up(unsold, draw.amount) }
+  }
+
+  Prospect { groups: groups_of(sheet, stage.pattern.id, day), unsold }
+}
+
+// About the most that joining could add to the stage's cut, if the stage before gave `more`.
+fn Prospect.gain(self, stage: Stage, day: Date, more: Amount) -> Amount {
+  spare = topped_up(@unsold, more)
+  var joined = no_meat, grown = stage.gives(spare)
+  for group in @groups {
+    if not group.lasts(stage, day) { continue }
+    joined = topped_up(joined, group.gain(stage))
+    if group.likeness.cut_on < day or spare.is_empty() { continue }
+    gain = group.gain(stage, spare)
+    if gain.count() > grown.count() { grown = gain }
+  }
+
+  topped_up(joined, grown)
+}
+
+fn unsold_for(edit sheet: Worksheet, stage: Stage, day: Date) -> List<Draw> {
+  var draws = List<Draw>()
+  sheet.visit_lots(stage.pattern.cut_id, day, (seen, lot) => {
+    if not seen.has_come_round(lot) { draws.push(Draw { lot, amount: seen.left[lot] }) }
+    draws.size < meat.max_lots
+  })
+
+  draws
+}
+
+// Makes all that it can at each stage, serves the order, and puts back what it then didn't need.
+// Returns whether the order got more.
+fn serve_by(edit sheet: Worksheet, picker: Picker, way: Chain, may_add: fn(Int) -> Bool) -> Bool {
+  (day, given) = (sheet.baskets[picker.basket].order.day, sheet.baskets[picker.basket].given)
+  first_new = sheet.entries.size
+  var grown = List<(Size, Likeness)>()
+  for stage in way.stages {
+    var unsold = Map<Likeness, List<Draw>>()
+    if may_add(stage.pattern.cut_id) {
+      unsold = unsold_for(edit sheet, stage, day).group_by(draw => {
+        stage.pattern.likeness(sheet.lots[draw.lot].meat.use_by, day)
+      })
+    }
+
+    var groups = groups_of(sheet, stage.pattern.id, day).filter(group => group.lasts(stage, day))
+    for likeness, _ in unsold { groups.push(Group { pattern: stage.pattern, likeness }) }
+
+    for group in groups {
+      if not group.is_standing(sheet) { continue }
+      at = sheet.entries.size
+      more = unsold.get(group.likeness) else []
+      if group.make_more(edit sheet, stage, more, picker.basket) {
+        grown.push((at, group.likeness))
+      }
+    }
+  }
+
+  picker.serve(edit sheet)
+  if sheet.baskets[picker.basket].given <= given { return false }
+  for (at, likeness) in reverse grown {
+    for group in groups_in(sheet, likeness, [at]) { _ = group.tighten(edit sheet) }
+  }
+
+  sheet.baskets[picker.basket].given > given and not revising.has_padding(sheet, first_new)
+}
+
+// Joins its steps if that gives more of the stage's cut, with what's still unsold of the lots in
+// `more` if that gives more again. Returns whether it added those, in a step for this basket.
+fn Group.make_more(self, edit sheet: Worksheet, stage: Stage, more: [Draw], basket: Size) -> Bool {
+  var larger = copy self
+  for draw in more {
+    amount = sheet.left[draw.lot].part_within(meat.max_grams - larger.total.grams)
+    if not amount.is_empty() and larger.has_room([Draw { ..draw, amount }]) {
+      larger.add_input(Draw { ..draw, amount })
+    }
+  }
+
+  if larger.gain(stage).count() > @gain(stage).count()
+      and larger.cut_as_one(edit sheet, larger.total.count(), basket) {
+    return true
+  }
+
+  if not @gain(stage).is_empty() and @cut_as_one(edit sheet, @total.count(), @basket(sheet)) {
+    return false
+  }
+
+  @without_weighed(sheet) is some(rest) and rest.make_more(edit sheet, stage, more, basket)
+}
