@@ -10,10 +10,12 @@ import ./worksheet { Worksheet }
 import ./yields { Pattern }
 
 // `orders` are in the order that they're served, so their days never go back. `chains` has the ways
-// to make each ordered cut, with the likeliest first.
+// to make each ordered cut, with the likeliest first, and `broken_ways` those of them that break no
+// carcass.
 pub data Demand {
   orders: List<Order>,
   chains: Map<Int, List<Chain>>,
+  broken_ways: Map<Int, List<Chain>>,
   patterns: List<Frozen<Pattern>>,
   carcass_cuts: Set<Int>,
 }

@@ -7,7 +7,7 @@ import ./picking { Picker }
 import ./plan { Draw }
 import ./pooling
 import ./revising
-import ./worksheet { Entry, Worksheet }
+import ./worksheet { Worksheet }
 import ./yields { Likeness, Pattern }
 import ./cutting
 
@@ -61,11 +61,12 @@ fn groups_in(sheet: Worksheet, likeness: Likeness, entries: [Size]) -> List<Grou
   groups
 }
 
-// Those that are cut by `day`.
-fn groups_of(sheet: Worksheet, pattern_id: Int, day: Date) -> List<Group> {
+// A pattern's groups, or just those that are cut by some day.
+fn groups_of(sheet: Worksheet, pattern_id: Int, by_day: Date? = none) -> List<Group> {
   var groups = List<Group>()
   for likeness, batch in sheet.batches.get(pattern_id) else return [] {
-    if likeness.cut_on <= day { groups += groups_in(sheet, likeness, batch.entries) }
+    if by_day is some(day) and likeness.cut_on > day { continue }
+    groups += groups_in(sheet, likeness, batch.entries)
   }
 
   groups
@@ -166,16 +167,12 @@ fn Group.tighten(self, edit sheet: Worksheet) -> Bool {
   @without_weighed(sheet) is some(rest) and rest.tighten(edit sheet)
 }
 
-// Tightens each batch whose pattern `counts`, and returns whether any took less.
-fn tighten_batches(edit sheet: Worksheet, counts: fn(Entry) -> Bool) -> Bool {
+// Joins each batch by these patterns that then takes less, and returns whether there were any.
+pub fn tighten_all(edit sheet: Worksheet, patterns: [Frozen<Pattern>]) -> Bool {
   var has_changed = false
-  for pattern_id in sheet.batches.keys() {
-    for likeness in sheet.batches[pattern_id].keys() {
-      entries = copy sheet.batches[pattern_id][likeness].entries
-      if not (entries.first() is some(first) and counts(sheet.entries[first])) { continue }
-      for group in groups_in(sheet, likeness, entries) {
-        if group.is_standing(sheet) and group.tighten(edit sheet) { has_changed = true }
-      }
+  for pattern in patterns {
+    for group in groups_of(sheet, pattern.id) {
+      if group.is_standing(sheet) and group.tighten(edit sheet) { has_changed = true }
     }
   }
 
@@ -189,26 +186,53 @@ fn Group.is_standing(self, sheet: Worksheet) -> Bool {
 
 // ## Giving more
 
+// For each cut, about the most parts of it that joining could find for one order.
+pub fn reach(edit sheet: Worksheet, patterns: [Frozen<Pattern>]) -> Map<Int, Int> {
+  var most = Map<Int, Int>()
+  for pattern in patterns {
+    for group in groups_of(sheet, pattern.id) {
+      // A step of loose meat rounds off up to a gram of what it takes, and of what it makes.
+      if pattern.yield.is_of_loose_meat() { most.get_or_insert(pattern.cut_id, 0) += 2 * group.steps.size }
+
+      unsold = unsold_total(edit sheet, pattern, group.likeness.cut_on)
+      for output in pattern.yield.shares {
+        stage = Stage { pattern, output }
+        grown = group.gain(stage, unsold).count() - stage.gives(unsold).count()
+        most.get_or_insert(output.cut.id, 0) += max(group.gain(stage).count(), grown)
+      }
+    }
+  }
+
+  // Mince that's found saves the trimmings that it would be ground from.
+  for pattern in patterns {
+    if not pattern.yield.is_of_loose_meat() { continue }
+    for share in pattern.yield.shares {
+      if share.cut.kind.is_counted { continue }
+      most.get_or_insert(pattern.cut_id, 0) += 2 * (copy most.get(share.cut.id) else 0)
+    }
+  }
+
+  most
+}
+
 // Gives the picker's order what it can by joining steps along `ways`. Unsold meat may be added to
-// them, if `may_add` its cut. Returns whether the order got more.
+// them, if `may_add` to their pattern. Returns whether the order got more.
 pub fn serve(
   edit sheet: Worksheet,
   picker: Picker,
   ways: [Chain],
-  may_add: fn(Int) -> Bool,
+  patterns: [Frozen<Pattern>],
+  may_add: fn(Pattern) -> Bool,
 ) -> Bool {
   has_gained = serve_by_ways(edit sheet, picker, ways, may_add)
   if picker.need(sheet) is none { return has_gained }
 
   // Other orders' steps may take a few grams more of the loose meat than they would together.
   given = sheet.baskets[picker.basket].given
-  loose_cuts = loose_cuts_of(sheet, ways)
+  rivals = rivals_of(ways, patterns)
   sheet.attempt(trial => {
     var has_freed = false
-    while tighten_batches(edit trial, entry => loose_cuts.has(entry.pattern?.cut_id else 0)) {
-      has_freed = true
-    }
-
+    while tighten_all(edit trial, rivals) { has_freed = true }
     if not has_freed { return false }
     picker.serve(edit trial)
     _ = serve_by_ways(edit trial, picker, ways, may_add)
@@ -216,37 +240,28 @@ pub fn serve(
   }) or has_gained
 }
 
-// The loose cuts along these ways, and those that the plan makes from them.
-fn loose_cuts_of(sheet: Worksheet, ways: [Chain]) -> Set<Int> {
-  var cuts = Set<Int>()
+// The patterns that take loose meat which is along these ways, or is made from such meat.
+fn rivals_of(ways: [Chain], patterns: [Frozen<Pattern>]) -> List<Frozen<Pattern>> {
+  var cuts = Set<Int>(), rivals = List<Frozen<Pattern>>()
   for way in ways {
-    for stage in way.stages {
-      if stage.pattern.yield.is_of_loose_meat() { cuts.add(stage.pattern.cut_id) }
-      if not stage.output.cut.kind.is_counted { cuts.add(stage.output.cut.id) }
-    }
+    for stage in way.stages { cuts.extend([stage.pattern.cut_id, stage.output.cut.id]) }
   }
 
-  var known = 0
-  while known < cuts.size {
-    known = cuts.size
-    for _, batches in sheet.batches {
-      first = batches.filter_map((_, batch) => batch.entries.first()).first() else continue
-      pattern = sheet.entries[first].pattern else panic("it cuts")
-      if not cuts.has(pattern.cut_id) { continue }
-      for share in pattern.yield.shares {
-        if not share.cut.kind.is_counted { cuts.add(share.cut.id) }
-      }
-    }
+  var others = patterns.filter(pattern => pattern.yield.is_of_loose_meat())
+  while others.find_where(pattern => cuts.has(pattern.cut_id)) is some(at) {
+    rival = others.remove(at)
+    cuts.extend(rival.yield.shares.map(share => share.cut.id))
+    rivals.push(rival)
   }
 
-  cuts
+  rivals
 }
 
 fn serve_by_ways(
   edit sheet: Worksheet,
   picker: Picker,
   ways: [Chain],
-  may_add: fn(Int) -> Bool,
+  may_add: fn(Pattern) -> Bool,
 ) -> Bool {
   (day, given) = (sheet.baskets[picker.basket].order.day, sheet.baskets[picker.basket].given)
   var prospects = Map<Int, Prospect>()
@@ -258,7 +273,7 @@ fn serve_by_ways(
     for stage in way.stages {
       gain = prospects
         .get_or_insert_by(stage.pattern.id, () => Prospect.new(edit sheet, stage, day, may_add))
-        .gain(stage, day, if may_add(stage.pattern.cut_id) { gain } else { no_meat })
+        .gain(stage, day, if may_add(stage.pattern) { gain } else { no_meat })
     }
 
     if gain.is_empty() { continue }
@@ -275,13 +290,9 @@ fn Prospect.new(
   edit sheet: Worksheet,
   stage: Stage,
   day: Date,
-  may_add: fn(Int) -> Bool,
+  may_add: fn(Pattern) -> Bool,
 ) -> Prospect {
-  var unsold = no_meat
-  if may_add(stage.pattern.cut_id) {
-    for draw in unsold_for(edit sheet, stage, day) { unsold = topped_up(unsold, draw.amount) }
-  }
-
+  unsold = if may_add(stage.pattern) { unsold_total(edit sheet, stage.pattern, day) } else { no_meat }
   Prospect { groups: groups_of(sheet, stage.pattern.id, day), unsold }
 }
 
@@ -300,9 +311,15 @@ fn Prospect.gain(self, stage: Stage, day: Date, more: Amount) -> Amount {
   topped_up(joined, grown)
 }
 
-fn unsold_for(edit sheet: Worksheet, stage: Stage, day: Date) -> List<Draw> {
+fn unsold_total(edit sheet: Worksheet, pattern: Pattern, day: Date) -> Amount {
+  var total = no_meat
+  for draw in unsold_for(edit sheet, pattern, day) { total = topped_up(total, draw.amount) }
+  total
+}
+
+fn unsold_for(edit sheet: Worksheet, pattern: Pattern, day: Date) -> List<Draw> {
   var draws = List<Draw>()
-  sheet.visit_lots(stage.pattern.cut_id, day, (seen, lot) => {
+  sheet.visit_lots(pattern.cut_id, day, (seen, lot) => {
     if not seen.has_come_round(lot) { draws.push(Draw { lot, amount: seen.left[lot] }) }
     draws.size < meat.max_lots
   })
@@ -312,14 +329,14 @@ fn unsold_for(edit sheet: Worksheet, stage: Stage, day: Date) -> List<Draw> {
 
 // Makes all that it can at each stage, serves the order, and puts back what it then didn't need.
 // Returns whether the order got more.
-fn serve_by(edit sheet: Worksheet, picker: Picker, way: Chain, may_add: fn(Int) -> Bool) -> Bool {
+fn serve_by(edit sheet: Worksheet, picker: Picker, way: Chain, may_add: fn(Pattern) -> Bool) -> Bool {
   (day, given) = (sheet.baskets[picker.basket].order.day, sheet.baskets[picker.basket].given)
   first_new = sheet.entries.size
   var grown = List<(Size, Likeness)>()
   for stage in way.stages {
     var unsold = Map<Likeness, List<Draw>>()
-    if may_add(stage.pattern.cut_id) {
-      unsold = unsold_for(edit sheet, stage, day).group_by(draw => {
+    if may_add(stage.pattern) {
+      unsold = unsold_for(edit sheet, stage.pattern, day).group_by(draw => {
         stage.pattern.likeness(sheet.lots[draw.lot].meat.use_by, day)
       })
     }

@@ -166,12 +166,15 @@ fn cost_of(lots: [Lot], left: [Amount], steps: [Step], shortfalls: [Int], shop: 
 
 fn demand_of(shop: Shop) -> Demand {
   patterns = shop.patterns.map(pattern => Frozen.of(pattern))
-  var ways = Map<Int, List<Chain>>()
+  var ways = Map<Int, List<Chain>>(), broken_ways = Map<Int, List<Chain>>()
   for cut_id in Set.of(shop.orders.map(order => order.cut_id)) {
     ways[cut_id] = chains.leading_to(cut_id, patterns).sorted_by(chain => rank(chain, shop))
+    broken_ways[cut_id] = ways[cut_id].filter(way => {
+      not way.stages.any(stage => shop.carcass_cuts.has(stage.pattern.cut_id))
+    })
   }
 
-  Demand { orders: shop.orders, chains: ways, patterns, carcass_cuts: shop.carcass_cuts }
+  Demand { orders: shop.orders, chains: ways, broken_ways, patterns, carcass_cuts: shop.carcass_cuts }
 }
 
 // Broken meat comes before a whole carcass, and then the chain that gives the most of what's

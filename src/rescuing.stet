@@ -1,15 +1,23 @@
 // The last things to try for a draft that sparing can do no more for. They change steps that other
 // orders were content with, so they're only kept if an order gets more or a piece stays whole.
 import time { Date }
+import ./cutting { Meat }
 import ./draft { Demand }
 import ./joining
 import ./picking { Picker }
-import ./shortfalls { Takers }
-import ./worksheet { Worksheet }
+import ./revising { Replay }
+import ./shortfalls
+import ./sparing
+import ./worksheet { Entry, Worksheet }
 
 // Returns whether anything changed.
 pub fn rescue(edit sheet: Worksheet, demand: Demand) -> Bool {
-  fill_short_orders(edit sheet, demand)
+  of_pieces = demand.patterns.filter(pattern => not pattern.yield.is_of_loose_meat())
+  has_tightened = joining.tighten_all(edit sheet, of_pieces)
+  has_filled = fill_short_orders(edit sheet, demand)
+
+  // Meat that has just come free may spare a piece with less trouble.
+  has_tightened or has_filled or spare_pieces(edit sheet, demand)
 }
 
 fn fill_short_orders(edit sheet: Worksheet, demand: Demand) -> Bool {
@@ -27,11 +35,11 @@ fn fill_short_orders(edit sheet: Worksheet, demand: Demand) -> Bool {
 
     (picker, ways) = (Picker { basket, goal: order.quantity }, demand.chains[order.cut_id][..])
     if has_changed { picker.serve_by_any(edit sheet, ways) }
-    _ = joining.serve(edit sheet, picker, ways, _ => true)
+    _ = joining.serve(edit sheet, picker, ways, demand.patterns, _ => true)
     if picker.need(sheet) is not none and ways.any(way => way.may_pool()) {
       sources = Set.of(ways.map(way => way.source())).keys()
       shortfalls.take_back_all(edit sheet, picker, sources, takers, trial => {
-        _ = joining.serve(edit trial, picker, ways, _ => true)
+        _ = joining.serve(edit trial, picker, ways, demand.patterns, _ => true)
       })
     }
 
@@ -40,4 +48,77 @@ fn fill_short_orders(edit sheet: Worksheet, demand: Demand) -> Bool {
   }
 
   has_changed
+}
+
+// Has each step do without one piece, if it then can. Returns whether any did.
+fn spare_pieces(edit sheet: Worksheet, demand: Demand) -> Bool {
+  reach = joining.reach(edit sheet, demand.patterns)
+  var has_changed = false
+  for at in sheet.standing_from(0) {
+    entry = sheet.entries[at]
+    if entry.is_struck or entry.pattern is none or not entry.step.amount.is_counted() { continue }
+    if not is_nearly_spare(edit sheet, at, reach) { continue }
+
+    is_carcass = demand.carcass_cuts.has(sheet.lots[sheet.entries[at].step.lot()].meat.cut_id)
+    is_spared = sheet.attempt(trial => {
+      sparing.take_out(edit trial, trial.with_dependents(at), 1, (redone, replays) => {
+        serve_by_joining(edit redone, replays, demand, is_carcass)
+      })
+    })
+
+    if is_spared { has_changed = true }
+  }
+
+  has_changed
+}
+
+// Whether all that's used of a step's last piece is within what's unsold and joining's `reach`.
+fn is_nearly_spare(edit sheet: Worksheet, at: Size, reach: Map<Int, Int>) -> Bool {
+  Entry { step, pattern, made, .. } = copy sheet.entries[at]
+  yield = (pattern else panic("it cuts")).yield
+  kept = step.amount.split(1).1
+  var needs_joining = false
+  for lot in made {
+    Meat { cut_id, amount, .. } = sheet.lots[lot].meat
+    used = amount.count() - sheet.left[lot].count()
+    within_reach = copy reach.get(cut_id) else 0
+    if used > 0 and within_reach > 0 { needs_joining = true }
+
+    var lack = used - yield.step_gives(yield.share_of(cut_id), kept).count() - within_reach
+    sheet.visit_lots(cut_id, step.order.day, (seen, other) => {
+      if other != lot { lack -= seen.left[other].count() }
+      lack > 0
+    })
+
+    if lack > 0 { return false }
+  }
+
+  needs_joining
+}
+
+// Returns whether every order is served. As in sparing, more meat only goes through the same later
+// patterns, and only if it's loose, unless that keeps a carcass whole.
+fn serve_by_joining(
+  edit sheet: Worksheet,
+  replays: [Replay],
+  demand: Demand,
+  is_for_carcass: Bool,
+) -> Bool {
+  for replay in replays { replay.serve(edit sheet) }
+  for replay in replays {
+    picker = replay.picker
+    replay.serve(edit sheet)
+    if picker.need(sheet) is none { continue }
+
+    ways = demand.chains[sheet.baskets[picker.basket].order.cut_id][..]
+    _ = joining.serve(edit sheet, picker, ways, demand.patterns, pattern => {
+      if is_for_carcass { return not demand.carcass_cuts.has(pattern.cut_id) }
+      pattern.yield.is_of_loose_meat()
+        and replay.ways.any(way => way.stages.any(stage => stage.pattern.id == pattern.id))
+    })
+
+    if picker.need(sheet) is not none { return false }
+  }
+
+  true
 }

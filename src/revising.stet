@@ -192,7 +192,7 @@ fn repeat(
     // With the older lot they may need no pooling, and then no one lot stands in for what it made.
     if inputs.size > 1 and not sheet.stays_together(entry, inputs) {
       if not entry.step.is_pooled() { return false }
-      sheet.cut_all(inputs, entry.step.basket, pattern)
+      sheet.cut_all(inputs, entry)
       return sharing.share_out(edit sheet, sharing.wants_of(sheet, family[index + 1..]), tries: 1)
     }
 

@@ -110,9 +110,8 @@ fn cut_less(edit sheet: Worksheet, at: Size, demand: Demand, may_cut_more: Bool)
   most > 0 and sheet.attempt(trial => do_without(edit trial, at, most, demand, may_cut_more))
 }
 
-// Takes `count` of a step's pieces, or of its grams if it's loose, out of the step, freshest first.
-// Its orders are served again from what's unsold, by the same later patterns, or by any if that
-// keeps a carcass whole. Returns whether none is the shorter.
+// Does without `count` of a step's parts. Its orders are served again from what's unsold, by the
+// same later patterns, or by any if that keeps a carcass whole. Returns whether none is the shorter.
 fn do_without(
   edit sheet: Worksheet,
   at: Size,
@@ -120,24 +119,36 @@ fn do_without(
   demand: Demand,
   may_cut_more: Bool,
 ) -> Bool {
-  entry = sheet.entries[at]
-  pattern = entry.pattern else panic("only a step that cuts is spared")
+  is_carcass = demand.carcass_cuts.has(sheet.lots[sheet.entries[at].step.lot()].meat.cut_id)
   family = sheet.with_dependents(at)
-  replays = revising.replays_of(sheet, family, none).map(replay => after(replay, pattern.cut_id))
   wants = sharing.wants_of(sheet, family[1..])
+  take_out(edit sheet, family, count, (redone, replays) => {
+    (may_cut_more and redone.attempt(trial => serve_in_turn(edit trial, replays)))
+      or sharing.share_out(edit redone, wants)
+      or (may_cut_more
+        and is_carcass
+        and redone.attempt(trial => serve_from_broken_meat(edit trial, replays, demand)))
+  })
+}
+
+// Strikes out a step and the rest of its `family`, and cuts it again with `count` fewer pieces, or
+// grams if it's loose, freshest first. Returns whether `serve` can then make up for that.
+pub fn take_out(
+  edit sheet: Worksheet,
+  family: [Size],
+  count: Int,
+  serve: fn(edit Worksheet, [Replay]) -> Bool,
+) -> Bool {
+  entry = sheet.entries[family[0]]
+  pattern = entry.pattern else panic("only a step that cuts is spared")
+  replays = revising.replays_of(sheet, family, none).map(replay => after(replay, pattern.cut_id))
   kept = pooling.without_last(entry.step.inputs, count)
 
   for each in reverse family { sheet.strike(each) }
   first_new = sheet.entries.size
   ways_to_batch(kept, pattern).any(batches => sheet.attempt(redone => {
-    for batch in batches { redone.cut_all(batch, entry.step.basket, pattern) }
-
-    is_served = (may_cut_more and redone.attempt(trial => serve_in_turn(edit trial, replays)))
-      or sharing.share_out(edit redone, wants)
-      or (may_cut_more
-        and demand.carcass_cuts.has(pattern.cut_id)
-        and redone.attempt(trial => serve_from_broken_meat(edit trial, replays, demand)))
-    is_served and not revising.has_padding(redone, first_new)
+    for batch in batches { redone.cut_all(batch, entry) }
+    serve(edit redone, replays) and not revising.has_padding(redone, first_new)
   }))
 }
 
@@ -167,11 +178,7 @@ fn serve_in_turn(edit sheet: Worksheet, replays: [Replay]) -> Bool {
 fn serve_from_broken_meat(edit sheet: Worksheet, replays: [Replay], demand: Demand) -> Bool {
   for replay in replays {
     picker = replay.picker
-    ways = demand.chains[sheet.baskets[picker.basket].order.cut_id].filter(way => {
-      not way.stages.any(stage => demand.carcass_cuts.has(stage.pattern.cut_id))
-    })
-
-    picker.serve_by_any(edit sheet, ways)
+    picker.serve_by_any(edit sheet, demand.broken_ways[sheet.baskets[picker.basket].order.cut_id])
     if picker.need(sheet) is not none { return false }
   }
 

@@ -101,9 +101,11 @@ pub fn Worksheet.cut(
   made
 }
 
-// Cuts these in one step if it may pool them, and otherwise each that's enough in a step of its own.
-pub fn Worksheet.cut_all(edit self, inputs: [Draw], basket: Size, pattern: Frozen<Pattern>) {
-  if may_pool(inputs, pattern) {
+// Cuts these as `entry` cut its own. That's in one step if they stay together, and otherwise in a
+// step for each that's enough.
+pub fn Worksheet.cut_all(edit self, inputs: [Draw], entry: Entry) {
+  (basket, pattern) = (entry.step.basket, entry.pattern else panic("it cuts"))
+  if @stays_together(entry, inputs) {
     _ = @cut(copy inputs, basket, pattern)
   } else {
     for input in inputs {
@@ -119,6 +121,7 @@ pub fn Worksheet.stays_together(self, entry: Entry, inputs: [Draw]) -> Bool {
   may_pool(inputs, pattern)
     or (was_joined
       and fit_in_a_job(inputs)
+      and not pattern.yield.is_too_little(plan.total(inputs))
       and pattern.may_take(plan.meat_of(inputs, @lots), entry.step.order.day))
 }
 
