@@ -50,6 +50,7 @@ const stuffing = recipe(4, some_of(mince, 2500), a_haggis)
 const tying = recipe(5, some_of(rack, 2000, 2), [some_of(crown, 1800, 1), some_of(trim, 180)])
 const chopping = recipe(6, some_of(loin, 1400, 1), [some_of(chop, 1120, 8), some_of(trim, 260)])
 const roasting = recipe(7, some_of(loin, 2800, 2), [some_of(roast, 2400, 3), some_of(trim, 380)])
+const rolling = recipe(8, some_of(loin, 1400, 1), [some_of(roast, 900, 1), some_of(trim, 480)])
 
 // Days count from today.
 fn day(number: Int) -> Date { march(1 + number) }
@@ -257,4 +258,58 @@ test "steps stay apart if joining them gains nothing, or they wouldn't share a b
 
   loins = [lot(loin, 1400, 1, good_to: 2), lot(loin, 1400, 1)]
   expect plan_for(kitchen, loins, roast_orders(2)).grams_cut() == [1400, 1400]
+}
+
+// ## Pieces that round up
+
+const a_loin = some_of(loin, 1400, 1)
+const seven_chops: List<Portion> = [some_of(chop, 1120, 7), some_of(trim, 260)]
+
+// A lot of this many loins, or a lot for each.
+fn loins(count: Int) -> List<Meat> {
+  lots = each(1, count)
+  List.filled(lots, lot(loin, 1400 * count / lots, count / lots))
+}
+
+fn Report.made(self, cut: Cut) -> Amount {
+  amount_of(@cutting_list.flat_map(step => step.outputs), cut)
+}
+
+test "ten loins that average seven and a half chops are promised as 75" {
+  orders = List.filled(10, order(8, :pieces, chop))
+  plan = plan_for([chopping.after(a_loin, seven_chops), rolling], loins(10), orders)
+  expect plan.made(chop).pieces == 75 and plan.shortfalls() == List.filled(9, 0) + [5]
+}
+
+test "one job of seven chops in twenty doesn't stop a loin from giving eight" {
+  learned =
+    chopping.after(a_loin, seven_chops).after(a_loin, chopping.samples[0].portions, times: 19)
+  expect plan_for([learned, rolling], loins(1), [order(8, :pieces, chop)]).fills_everything()
+
+  // Twenty loins give 159.
+  plan = plan_for([learned], loins(20), List.filled(20, order(8, :pieces, chop)))
+  expect plan.shortfalls() == List.filled(19, 0) + [1]
+}
+
+const spoiled = rolling.after(a_loin, [some_of(trim, 1380)])
+
+test "one spoiled job doesn't stop a loin from giving a roast, but ten loins give five" {
+  expect plan_for([chopping, spoiled], loins(1), roast_orders(1)).fills_everything()
+
+  plan = plan_for([chopping, spoiled], loins(10), roast_orders(10))
+  expect plan.shortfalls() == List.filled(5, 0) + List.filled(5, 1)
+}
+
+test "each batch rounds on its own" {
+  two_dates = [lot(loin, 1400, 1, good_to: 2), lot(loin, 1400, 1)]
+  expect plan_for([spoiled], two_dates, roast_orders(2)).fills_everything()
+}
+
+test "lambs that nearly always give two legs aren't broken for one each" {
+  (usual, one_leg) =
+    (breaking.samples[0].portions, [some_of(leg, 3000, 1), some_of(side, 12_000, 2)])
+  whole = some_of(lamb, 20_000, 1)
+  learned = breaking.after(whole, one_leg).after(whole, usual, times: 19)
+  plan = plan_for([learned], List.filled(80, a_lamb), List.filled(39, order(2, :pieces, leg)))
+  expect plan.fills_everything() and plan.unsold(lamb).pieces == 40
 }

@@ -963,6 +963,23 @@ test "two lambs are broken in one batch, whose job starts it, and the sheet foll
   })
 }
 
+test "a batch is promised the chops that its job is expected to give, before and after it starts" {
+  with_shop(() => {
+    chops = add_chops()
+    job = created(start_job(chops, [from(stock(loin, 2000, 1), 2000, 1)]))
+    tray = finish_job(job, [line(chop, 1600, 7)], 400).int_at("outputs.0.id")
+    expect sell(owner(), tray, 1600, 7).status() == 201
+    _ = stock(loin, 20_000, 10)
+    for _ in 0..10 { _ = created(order(chop, 8, "pieces", on_day(0))) }
+
+    before = sheet()
+    expect before.int_at("batches.size") == 1 and before.int_at("batches.0.outputs.0.pieces") == 75
+    expect column(plan(), "orders", "short") == "0 0 0 0 0 0 0 0 0 5"
+    _ = created(owner().post("/jobs", before.json_at("batches.0.job")))
+    expect column(plan(), "orders", "short") == "0 0 0 0 0 0 0 0 0 5"
+  })
+}
+
 test "a lamb's chops and burgers are four batches, and its breasts stay whole" {
   with_lamb_shop(() => {
     _ = created(add_pattern("press", line(mince, 1200), [line(burger, 1200, 8)]))
