@@ -174,7 +174,13 @@ fn demand_of(shop: Shop) -> Demand {
     })
   }
 
-  Demand { orders: shop.orders, chains: ways, broken_ways, patterns, carcass_cuts: shop.carcass_cuts }
+  Demand {
+    orders: shop.orders,
+    chains: ways,
+    broken_ways,
+    patterns,
+    carcass_cuts: shop.carcass_cuts,
+  }
 }
 
 // Broken meat comes before a whole carcass, and then the chain that gives the most of what's

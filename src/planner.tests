@@ -5,6 +5,7 @@ import ./cutting { Meat, Portion }
 import ./meat { Cut, Quantity, Unit }
 import ./plan { Origin }
 import ./report { Names, Report }
+import ./yields { Sample }
 import ./samples {
   bone, pattern, break_lamb, chop, in_cooler, into_chops, into_mince, into_roast, lamb, loin, march,
   mince, order, roast, some_of, trim,
@@ -1291,6 +1292,37 @@ fn scrap_shop(edit rng: random.Rng) -> Shop {
   shop
 }
 
+// The same shop, once some of its patterns have had jobs that gave a piece more or less, or none.
+fn after_jobs(shop: Shop, edit rng: random.Rng) -> Shop {
+  var learned = copy shop
+  for edit used in learned.patterns {
+    estimate = estimate_of(used)
+    var samples = [estimate] + List.filled(rng.below(3), estimate)
+    for _ in 0..rng.below(3) {
+      portions = estimate.portions.filter_map(portion => {
+        Amount { grams, pieces } = portion.amount
+        if pieces == 0 { return portion }
+        count = min(pieces + rng.between(-1, 1), grams)
+        if count > 0 { some_of(portion.cut, grams, count) } else { none }
+      })
+
+      samples.push(Sample { ..estimate, portions })
+    }
+
+    used.yield = yields.learn(samples)
+  }
+
+  learned
+}
+
+fn estimate_of(unlearned: Pattern) -> Sample {
+  yield = unlearned.yield
+  Sample {
+    input: Amount { grams: yield.in_grams, pieces: yield.in_pieces },
+    portions: yield.shares.map(share => some_of(share.cut, share.grams, share.pieces)),
+  }
+}
+
 // ## Rules for every plan
 
 const test_effort = 200_000
@@ -1299,6 +1331,14 @@ data Shops { any_shop: AnyShop, seed: u32 }
 
 fn Shops.check_plans(self, rule: fn(Shop, Plan)) {
   for shop in [@any_shop.shop()] + drawn_shops(@seed) { rule(shop, propose(shop, test_effort)) }
+}
+
+fn Shops.check_learned_plans(self, rule: fn(Shop, Plan)) {
+  var rng = random.new(@seed)
+  for shop in [@any_shop.shop()] + drawn_shops(@seed) {
+    learned = after_jobs(shop, edit rng)
+    rule(learned, propose(learned, test_effort))
+  }
 }
 
 fn drawn_shops(seed: u32) -> List<Shop> {
@@ -1358,14 +1398,17 @@ test "no order is given a piece that it can do without" (shops: Shops) {
 
 test "each step makes some of its pattern's heaviest output, if that's counted" (shops: Shops) {
   set_time_limit(120s)
-  shops.check_plans((shop, proposed) => {
-    for plan in [copy proposed, first_draft(shop)] {
-      for at, step in plan.steps[..plan.cut_count] {
-        made = plan.lots.filter(lot => lot.origin == :step(at)).map(lot => lot.meat)
-        expect has_heaviest(made, pattern_of(step, shop))
-      }
+  shops.check_plans(expect_heaviest_outputs)
+  shops.check_learned_plans(expect_heaviest_outputs)
+}
+
+fn expect_heaviest_outputs(shop: Shop, proposed: Plan) {
+  for plan in [copy proposed, first_draft(shop)] {
+    for at, step in plan.steps[..plan.cut_count] {
+      made = plan.lots.filter(lot => lot.origin == :step(at)).map(lot => lot.meat)
+      expect has_heaviest(made, pattern_of(step, shop))
     }
-  })
+  }
 }
 
 fn has_heaviest(made: [Meat], used: Pattern) -> Bool {
@@ -1934,9 +1977,24 @@ test "however an order for pieces is split up, as much is filled and no more is 
   }
 }
 
+test "no batch is promised more pieces than its job would be expected to give" (shops: Shops) {
+  set_time_limit(120s)
+  shops.check_learned_plans((shop, proposed) => {
+    for plan in [copy proposed, first_draft(shop)] {
+      for batch in plan.batches() {
+        expected = plan.expected_of(batch)
+        for share in pattern_of(plan.steps[batch[0]], shop).yield.shares {
+          expect plan.promised_by(batch, share.cut.id)
+            <= expected.filter(made => made.cut_id == share.cut.id).sum(made => made.amount.pieces)
+        }
+      }
+    }
+  })
+}
+
 test "no order for pieces is short of any that a batch's job would give" (shops: Shops) {
   set_time_limit(120s)
-  shops.check_plans((shop, plan) => {
+  shops.check_learned_plans((shop, plan) => {
     for batch in plan.batches() {
       for made in plan.expected_of(batch) {
         if made.amount.pieces <= plan.promised_by(batch, made.cut_id) { continue }

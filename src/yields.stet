@@ -35,8 +35,8 @@ pub data Share {
 
 // The samples are pooled, so a heavy job counts for more than a light one.
 pub type Yield {
-  in_grams: Int where it > 0,
-  in_pieces: Size,
+  pub readonly in_grams: Int where it > 0,
+  pub readonly in_pieces: Size,
   pub readonly shares: List<Share>,
 
   // The heaviest share, or each that ties for that, if it's counted. A step has to make a piece.
