@@ -22,6 +22,7 @@
 15. Correcting a date never changes a weight or a count of pieces.
 16. While its jobs keep within a fiftieth of the estimate, loose meat gives at least the estimate's pieces.
 17. No step is too small to make a piece of its pattern's heaviest output, if that's counted.
+18. No batch is promised more pieces than its job would be expected to give.
 
 The owner accepts that rules 6 and 8 can slip at the search's limits, which README.md lists.
 
@@ -37,7 +38,7 @@ The owner accepts that rules 6 and 8 can slip at the search's limits, which READ
 - A counted input is expected to give its usual number of pieces whatever it weighs, to the nearest, but never more for each piece than the best of those jobs gave. So if two racks make a crown, one rack makes none.
 - A step that's cut for a counted cut takes no piece that adds nothing to the number of those it gives, so three racks make one crown and leave a rack. It's cut for whatever its own order takes from it. One that's cut for trimmings may still take a third rack, and is then expected to give a heavier crown, as is a job that's under way. Loose meat is cut by the gram, however many pieces it makes.
 - If outputs tie for the heaviest, a step has to make a piece of each that's counted. Lots may be pooled to be enough for a step, whatever it's cut for. A job may be as small as the cutter likes.
-- A lot's pieces are planned as if they weighed the same. A lot isn't cut for pieces that would be under a gram each if it were all cut.
+- A lot's pieces are planned as if they weighed the same. A lot isn't cut for pieces that would be under a gram each if it were all cut, though a job that's under way is expected to give as many as weigh a gram.
 - An order by weight for a counted cut gets whole pieces, and at least its weight where there's enough. A piece that it can do without is free for later orders, and nothing is cut just to make one. Loose meat can't be ordered by the piece.
 - A piece is spared if unsold meat would serve its orders as well. That's meat of the cuts that it was cut for, which the plan has without it, and which is ready and in date. It may be handed over, or go through the same later patterns, whichever order it was cut for. Loose meat is spared in the same way, by the gram.
 - A carcass is also spared if broken meat that's unsold would serve its orders by any patterns. So a plan bones legs and chops loins for trimmings before it breaks another lamb.

@@ -87,6 +87,8 @@ A plan has a `warning`, which says what happened, in three cases. One that reach
 
 A pattern's weights go by the average of its samples, which are its 20 latest jobs, with the owner's estimate as the first until they push it out.
 
+Counted meat gives its average number of pieces, rounded to the nearest, but never more for each piece than the best sample gave. **The steps of a batch round up by at most half a piece between them,** as its job would. So if loins average 7.5 chops, one gives 8, and ten give 75 however many orders they're for.
+
 Loose meat gives whole pieces, rounded down. While the samples average more meat for each piece than the estimate, but by no more than a fiftieth, pieces go by the estimate. Otherwise they go by the average. So with an estimate of 2,500 g for a haggis, 2,500 g makes one until the average is over 2,550 g.
 
 Where a pattern's heaviest output is counted, a step makes at least one piece of it. It takes more meat, or isn't planned, even if an order is then short. A lighter output that a step is too small to give may still count as loss, and so isn't in the surplus.

@@ -43,7 +43,7 @@ fn Group.add_step(edit self, sheet: Worksheet, at: Size) {
 
 // A batch's steps, in as many groups as a job's limits call for. One whose meat has come round may
 // have to wait for the others.
-fn groups_in(sheet: Worksheet, likeness: Likeness, entries: [Size]) -> List<Group> {
+fn groups_in(sheet: Worksheet, pattern: Frozen<Pattern>, likeness: Likeness, entries: [Size]) -> List<Group> {
   var groups = List<Group>()
   for at in entries {
     entry = sheet.entries[at]
@@ -52,7 +52,7 @@ fn groups_in(sheet: Worksheet, likeness: Likeness, entries: [Size]) -> List<Grou
     }
 
     if not (groups.last() is some(last) and last.has_room(entry.step.inputs)) {
-      groups.push(Group { pattern: entry.pattern else panic("it cuts"), likeness })
+      groups.push(Group { pattern, likeness })
     }
 
     groups[groups.size - 1].add_step(sheet, at)
@@ -62,11 +62,11 @@ fn groups_in(sheet: Worksheet, likeness: Likeness, entries: [Size]) -> List<Grou
 }
 
 // A pattern's groups, or just those that are cut by some day.
-fn groups_of(sheet: Worksheet, pattern_id: Int, by_day: Date? = none) -> List<Group> {
+fn groups_of(sheet: Worksheet, pattern: Frozen<Pattern>, by_day: Date? = none) -> List<Group> {
   var groups = List<Group>()
-  for likeness, batch in sheet.batches.get(pattern_id) else return [] {
+  for likeness, batch in sheet.batches.get(pattern.id) else return [] {
     if by_day is some(day) and likeness.cut_on > day { continue }
-    groups += groups_in(sheet, likeness, batch.entries)
+    groups += groups_in(sheet, pattern, likeness, batch.entries)
   }
 
   groups
@@ -162,16 +162,19 @@ fn Group.least_needed(self, sheet: Worksheet) -> Int {
 
 // Joins its steps if they then take less, and returns whether it did.
 fn Group.tighten(self, edit sheet: Worksheet) -> Bool {
+  @take_less(edit sheet) or (@without_weighed(sheet) is some(rest) and rest.take_less(edit sheet))
+}
+
+fn Group.take_less(self, edit sheet: Worksheet) -> Bool {
   count = @least_needed(sheet)
-  if count < @total.count() and @cut_as_one(edit sheet, count, @basket(sheet)) { return true }
-  @without_weighed(sheet) is some(rest) and rest.tighten(edit sheet)
+  count < @total.count() and @cut_as_one(edit sheet, count, @basket(sheet))
 }
 
 // Joins each batch by these patterns that then takes less, and returns whether there were any.
 pub fn tighten_all(edit sheet: Worksheet, patterns: [Frozen<Pattern>]) -> Bool {
   var has_changed = false
   for pattern in patterns {
-    for group in groups_of(sheet, pattern.id) {
+    for group in groups_of(sheet, pattern) {
       if group.is_standing(sheet) and group.tighten(edit sheet) { has_changed = true }
     }
   }
@@ -190,7 +193,7 @@ fn Group.is_standing(self, sheet: Worksheet) -> Bool {
 pub fn reach(edit sheet: Worksheet, patterns: [Frozen<Pattern>]) -> Map<Int, Int> {
   var most = Map<Int, Int>()
   for pattern in patterns {
-    for group in groups_of(sheet, pattern.id) {
+    for group in groups_of(sheet, pattern) {
       // A step of loose meat rounds off up to a gram of what it takes, and of what it makes.
       if pattern.yield.is_of_loose_meat() { most.get_or_insert(pattern.cut_id, 0) += 2 * group.steps.size }
 
@@ -293,7 +296,7 @@ fn Prospect.new(
   may_add: fn(Pattern) -> Bool,
 ) -> Prospect {
   unsold = if may_add(stage.pattern) { unsold_total(edit sheet, stage.pattern, day) } else { no_meat }
-  Prospect { groups: groups_of(sheet, stage.pattern.id, day), unsold }
+  Prospect { groups: groups_of(sheet, stage.pattern, day), unsold }
 }
 
 // About the most that joining could add to the stage's cut, if the stage before gave `more`.
@@ -332,7 +335,7 @@ fn unsold_for(edit sheet: Worksheet, pattern: Pattern, day: Date) -> List<Draw> 
 fn serve_by(edit sheet: Worksheet, picker: Picker, way: Chain, may_add: fn(Pattern) -> Bool) -> Bool {
   (day, given) = (sheet.baskets[picker.basket].order.day, sheet.baskets[picker.basket].given)
   first_new = sheet.entries.size
-  var grown = List<(Size, Likeness)>()
+  var grown = List<(Size, Frozen<Pattern>, Likeness)>()
   for stage in way.stages {
     var unsold = Map<Likeness, List<Draw>>()
     if may_add(stage.pattern) {
@@ -341,31 +344,36 @@ fn serve_by(edit sheet: Worksheet, picker: Picker, way: Chain, may_add: fn(Patte
       })
     }
 
-    var groups = groups_of(sheet, stage.pattern.id, day).filter(group => group.lasts(stage, day))
+    var groups = groups_of(sheet, stage.pattern, day).filter(group => group.lasts(stage, day))
     for likeness, _ in unsold { groups.push(Group { pattern: stage.pattern, likeness }) }
 
     for group in groups {
       if not group.is_standing(sheet) { continue }
       at = sheet.entries.size
       more = unsold.get(group.likeness) else []
-      if group.make_more(edit sheet, stage, more, picker.basket) {
-        grown.push((at, group.likeness))
+      var outcome = group.make_more(edit sheet, stage, more, picker.basket)
+      if outcome == :unchanged and group.without_weighed(sheet) is some(rest) {
+        outcome = rest.make_more(edit sheet, stage, more, picker.basket)
       }
+
+      if outcome == :grown { grown.push((at, stage.pattern, group.likeness)) }
     }
   }
 
   picker.serve(edit sheet)
   if sheet.baskets[picker.basket].given <= given { return false }
-  for (at, likeness) in reverse grown {
-    for group in groups_in(sheet, likeness, [at]) { _ = group.tighten(edit sheet) }
+  for (at, pattern, likeness) in reverse grown {
+    for group in groups_in(sheet, pattern, likeness, [at]) { _ = group.tighten(edit sheet) }
   }
 
   sheet.baskets[picker.basket].given > given and not revising.has_padding(sheet, first_new)
 }
 
-// Joins its steps if that gives more of the stage's cut, with what's still unsold of the lots in
-// `more` if that gives more again. Returns whether it added those, in a step for this basket.
-fn Group.make_more(self, edit sheet: Worksheet, stage: Stage, more: [Draw], basket: Size) -> Bool {
+type Outcome = unchanged | joined | grown
+
+// Joins its steps if that gives more of the stage's cut. If what's still unsold of the lots in
+// `more` gives more again, it's grown by that, into a step for this basket.
+fn Group.make_more(self, edit sheet: Worksheet, stage: Stage, more: [Draw], basket: Size) -> Outcome {
   var larger = copy self
   for draw in more {
     amount = sheet.left[draw.lot].part_within(meat.max_grams - larger.total.grams)
@@ -376,12 +384,9 @@ fn Group.make_more(self, edit sheet: Worksheet, stage: Stage, more: [Draw], bask
 
   if larger.gain(stage).count() > @gain(stage).count()
       and larger.cut_as_one(edit sheet, larger.total.count(), basket) {
-    return true
+    return :grown
   }
 
-  if not @gain(stage).is_empty() and @cut_as_one(edit sheet, @total.count(), @basket(sheet)) {
-    return false
-  }
-
-  @without_weighed(sheet) is some(rest) and rest.make_more(edit sheet, stage, more, basket)
+  is_joined = not @gain(stage).is_empty() and @cut_as_one(edit sheet, @total.count(), @basket(sheet))
+  if is_joined { :joined } else { :unchanged }
 }

@@ -4,6 +4,7 @@ import ./meat { Amount, Quantity }
 import ./plan { Draw, Draws, Order }
 import ./pooling { Aim }
 import ./worksheet { Worksheet }
+import ./cutting
 
 // Fills the basket at this index up to `goal`, in its order's unit.
 pub data Picker { basket: Size, goal: Int, redoing: Redo? = none, manner: Manner = :gathering }
@@ -165,8 +166,35 @@ fn Picker.pool(self, edit sheet: Worksheet, stages: [Stage], made: Size? = none)
   if @manner == :apart or not stage.may_pool() { return none }
   if sheet.count_lots(stage.pattern.cut_id, day) < 2 { return none }
 
-  aim = @aim(edit sheet, stages, try @need(sheet))
-  aim.inputs(edit sheet, (seen, at) => at == made or @can_cut(seen, at))
+  var rounded: List<Stage>? = none
+  if depend_on_rounding(stages) {
+    first = try sheet.first_lot(stage.pattern.cut_id, day, none, (_, _) => true)
+    rounded = @as_rounded(sheet, first, stages)
+  }
+
+  aim = @aim(edit sheet, rounded else stages, try @need(sheet))
+  inputs = try aim.inputs(edit sheet, (seen, at) => at == made or @can_cut(seen, at))
+  if sheet.may_cut(inputs, stage.pattern, day) { inputs } else { none }
+}
+
+// A step may give a piece fewer than it was picked for, if its batch has rounded up already. The
+// order then just cuts more, so that's only allowed for where it could leave a step with none.
+fn depend_on_rounding(stages: [Stage]) -> Bool {
+  stages.any(stage => stage.pattern.yield.can_round_up_from_none)
+}
+
+// These stages as they'd round for the meat of this lot, if that matters.
+fn Picker.as_rounded(self, sheet: Worksheet, at: Size, stages: [Stage]) -> List<Stage>? {
+  if not depend_on_rounding(stages) { return none }
+
+  day = sheet.baskets[@basket].order.day
+  var use_by = sheet.lots[at].meat.use_by, rounded = List<Stage>()
+  for stage in stages {
+    rounded.push(Stage { ..stage, pattern: sheet.as_rounded(stage.pattern, use_by, day) })
+    use_by = cutting.use_by(use_by, day, stage.output.cut.keeps_days)
+  }
+
+  rounded
 }
 
 fn Picker.aim(self, edit sheet: Worksheet, stages: [Stage], need: Quantity) -> Aim {
@@ -187,7 +215,9 @@ fn Picker.next(self, edit sheet: Worksheet, stages: [Stage]) -> (Size, Amount)? 
   weighs_pieces = sheet.baskets[@basket].order.unit == :grams
     and amount.is_counted()
     and chains.output_of(stages, amount).is_counted()
-  if weighs_pieces { @among_ties(edit sheet, first, stages, need) } else { (first, amount) }
+  if not weighs_pieces { return (first, amount) }
+  rounded = @as_rounded(sheet, first, stages)
+  @among_ties(edit sheet, first, rounded else stages, need)
 }
 
 // Of the lots that tie with `first`, an order by weight gets the lightest piece that finishes it.
@@ -223,9 +253,11 @@ fn Picker.least_of(
   self,
   edit sheet: Worksheet,
   at: Size,
-  stages: [Stage],
+  usual: [Stage],
   need: Quantity,
 ) -> Amount {
+  rounded = @as_rounded(sheet, at, usual)
+  stages = rounded else usual
   if @must_pass(sheet, at, stages).size < stages.size {
     aim = @aim(edit sheet, stages, need)
     return aim.part_of(sheet.left[at])
@@ -253,7 +285,8 @@ fn Picker.can_use(self, sheet: Worksheet, at: Size, stages: [Stage]) -> Bool {
 }
 
 fn Picker.is_worth_cutting(self, sheet: Worksheet, at: Size, stages: [Stage]) -> Bool {
-  not chains.output_of(@must_pass(sheet, at, stages), sheet.left[at]).is_empty()
+  rounded = @as_rounded(sheet, at, stages)
+  not chains.output_of(@must_pass(sheet, at, rounded else stages), sheet.left[at]).is_empty()
 }
 
 // The stages that a lot has to get through without the help of others. What has come round can't

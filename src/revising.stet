@@ -157,10 +157,7 @@ pub fn join(
   replays = replays_of(sheet, dependents, none)
   for each in reverse steps + dependents { sheet.strike(each) }
   if inputs.is_empty() { return dependents.is_empty() }
-
-  day = sheet.baskets[basket].order.day
-  if not pattern.may_take(plan.meat_of(inputs, sheet.lots), day) { return false }
-  if pattern.yield.is_too_little(plan.total(inputs)) { return false }
+  if not sheet.may_cut(inputs, pattern, sheet.baskets[basket].order.day) { return false }
 
   var stand_ins = Map<Size, Size>()
   made = sheet.cut(copy inputs, basket, pattern)
@@ -196,7 +193,7 @@ fn repeat(
       return sharing.share_out(edit sheet, sharing.wants_of(sheet, family[index + 1..]), tries: 1)
     }
 
-    if pattern.yield.is_too_little(plan.total(inputs)) { return false }
+    if not sheet.may_cut(inputs, pattern, entry.step.order.day) { return false }
     made = sheet.cut(inputs, entry.step.basket, pattern)
     stand_in(sheet, made, each, edit stand_ins)
   }

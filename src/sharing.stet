@@ -127,12 +127,19 @@ fn Want.pool_from(self, edit sheet: Worksheet, first_entry: Size) {
   used = @pattern else return
   apart = sheet.standing_from(first_entry)
   inputs = apart.flat_map(at => sheet.entries[at].step.inputs)
-  is_pooled = worksheet.may_pool(inputs, used)
-  for at in apart {
-    if is_pooled or used.yield.is_too_little(sheet.entries[at].step.amount) { sheet.strike(at) }
-  }
+  day = sheet.baskets[@basket].order.day
+  if apart.size == 1 and not is_too_small(sheet.entries[apart[0]]) { return }
 
-  if is_pooled { _ = sheet.cut(inputs, @basket, used) }
+  for at in apart { sheet.strike(at) }
+  if sheet.may_pool(inputs, used, day) {
+    _ = sheet.cut(inputs, @basket, used)
+  } else {
+    sheet.cut_apart(inputs, @basket, used)
+  }
+}
+
+fn is_too_small(entry: Entry) -> Bool {
+  entry.pattern is some(used) and used.yield.is_too_little(entry.step.amount)
 }
 
 const max_lots_per_pick = 8

@@ -60,7 +60,9 @@ fn serve(edit sheet: Worksheet, picker: Picker, known: [Chain], edit finder: Fin
       }) else break
 
       way = finder.way_from(source, sheet.left[lot]) else panic("it was just found")
+      steps = sheet.entries.size
       picker.sure().serve_by(edit sheet, way)
+      if sheet.entries.size == steps { break }  // It needed rounding up that its batch has used.
     }
   }
 }

@@ -23,8 +23,9 @@ pub data Entry {
   cuts_behind: List<Int> = [],
 }
 
-// The entries that cut with one likeness, even if struck out.
-pub data Batch { entries: List<Size> = [] }
+// The entries that cut with one likeness, even if struck out, and how far those that stand have
+// rounded up between them.
+pub data Batch { entries: List<Size> = [], rounded_up: Size = 0 }
 
 pub type Worksheet {
   // A lot that's made by a step has that entry's index as its origin.
@@ -82,10 +83,11 @@ pub fn Worksheet.cut(
   edit self,
   inputs: Draws,
   basket: Size,
-  pattern: Frozen<Pattern>,
+  chosen: Frozen<Pattern>,
 ) -> List<Size> {
   order = @baskets[basket].order
   in_turn = inputs.sorted_by(input => (@turn_of(input.lot), input.lot))
+  pattern = @as_rounded(chosen, @lots[in_turn[0].lot].meat.use_by, order.day)
   (outputs, loss_grams) = pattern.yield.forecast(plan.meat_of(inputs, @lots), order.day)
   origin = Origin.step(@entries.size)
   made = outputs.map(meat => @add_lot(Lot { origin, meat, ready_on: order.day }))
@@ -101,38 +103,68 @@ pub fn Worksheet.cut(
   made
 }
 
-// Cuts these as `entry` cut its own. That's in one step if they stay together, and otherwise in a
-// step for each that's enough.
+// The pattern as it rounds for one more step, whose earliest input has this date.
+pub fn Worksheet.as_rounded(
+  self,
+  pattern: Frozen<Pattern>,
+  earliest: Date,
+  day: Date,
+) -> Frozen<Pattern> {
+  if not pattern.yield.can_round_up { return pattern }
+  batch = @batches.get(pattern.id) else return rounded(pattern, 0)
+  rounded(pattern, batch.get(pattern.likeness(earliest, day))?.rounded_up else 0)
+}
+
+fn rounded(pattern: Frozen<Pattern>, rounded_up: Size) -> Frozen<Pattern> {
+  if pattern.yield.rounded_up == rounded_up { pattern } else { Frozen.of(pattern.after(rounded_up)) }
+}
+
+fn Worksheet.pattern_for(self, inputs: [Draw], pattern: Frozen<Pattern>, day: Date) -> Frozen<Pattern> {
+  earliest = inputs.map(input => @lots[input.lot].meat.use_by).min() else panic("there's an input")
+  @as_rounded(pattern, earliest, day)
+}
+
+// Whether the books would accept one step that cuts these.
+pub fn Worksheet.may_cut(self, inputs: [Draw], pattern: Frozen<Pattern>, day: Date) -> Bool {
+  if inputs.size > meat.max_lots or inputs.sum(input => input.amount.grams) > meat.max_grams {
+    return false
+  }
+
+  used = @pattern_for(inputs, pattern, day)
+  not used.yield.is_too_little(plan.total(inputs))
+    and (inputs.size == 1 or used.may_take(plan.meat_of(inputs, @lots), day))
+}
+
+// Whether these make a piece in one step that they wouldn't make apart.
+pub fn Worksheet.may_pool(self, inputs: [Draw], pattern: Frozen<Pattern>, day: Date) -> Bool {
+  inputs.size > 1
+    and @may_cut(inputs, pattern, day)
+    and @pattern_for(inputs, pattern, day).yield.gains_by_pooling(inputs.map(input => input.amount))
+}
+
+// Whether an entry that's moved to `inputs` is still one step. Lots that were joined stay so.
+pub fn Worksheet.stays_together(self, entry: Entry, inputs: [Draw]) -> Bool {
+  (pattern, day) = (entry.pattern else panic("it cuts"), entry.step.order.day)
+  was_joined = entry.step.is_pooled()
+    and not pattern.yield.gains_by_pooling(entry.step.inputs.map(input => input.amount))
+  if was_joined { @may_cut(inputs, pattern, day) } else { @may_pool(inputs, pattern, day) }
+}
+
+// Cuts these as `entry` cut its own. That's in one step if they stay together, and otherwise apart.
 pub fn Worksheet.cut_all(edit self, inputs: [Draw], entry: Entry) {
   (basket, pattern) = (entry.step.basket, entry.pattern else panic("it cuts"))
   if @stays_together(entry, inputs) {
     _ = @cut(copy inputs, basket, pattern)
   } else {
-    for input in inputs {
-      if not pattern.yield.is_too_little(input.amount) { _ = @cut([input], basket, pattern) }
-    }
+    @cut_apart(inputs, basket, pattern)
   }
 }
 
-// Whether an entry that's moved to `inputs` is still one step. Lots that were joined stay so.
-pub fn Worksheet.stays_together(self, entry: Entry, inputs: [Draw]) -> Bool {
-  pattern = entry.pattern else panic("only a step that cuts has several inputs")
-  was_joined = entry.step.is_pooled() and not may_pool(entry.step.inputs, pattern)
-  may_pool(inputs, pattern)
-    or (was_joined
-      and fit_in_a_job(inputs)
-      and not pattern.yield.is_too_little(plan.total(inputs))
-      and pattern.may_take(plan.meat_of(inputs, @lots), entry.step.order.day))
-}
-
-fn fit_in_a_job(inputs: [Draw]) -> Bool {
-  inputs.size <= meat.max_lots and inputs.sum(input => input.amount.grams) <= meat.max_grams
-}
-
-pub fn may_pool(inputs: [Draw], pattern: Frozen<Pattern>) -> Bool {
-  inputs.size > 1
-    and fit_in_a_job(inputs)
-    and pattern.yield.gains_by_pooling(inputs.map(input => input.amount))
+// Cuts each of these that's enough for a step of its own.
+pub fn Worksheet.cut_apart(edit self, inputs: [Draw], basket: Size, pattern: Frozen<Pattern>) {
+  for input in inputs {
+    if @may_cut([input], pattern, @baskets[basket].order.day) { _ = @cut([input], basket, pattern) }
+  }
 }
 
 fn Worksheet.add_lot(edit self, lot: Lot) -> Size {
@@ -167,8 +199,16 @@ fn Worksheet.apply(edit self, at: Size) {
   step = @entries[at].step
   @entries[at].is_struck = false
   @baskets[step.basket].given += step.given()
+  @count_rounding(at, 1)
   for input in step.inputs { @set_left(input.lot, @left[input.lot].minus(input.amount)) }
   for lot in copy @entries[at].made { @set_left(lot, @lots[lot].meat.amount) }
+}
+
+// Adds what an entry rounds up to its batch's total, or takes it away.
+fn Worksheet.count_rounding(edit self, at: Size, sign: Int) {
+  entry = @entries[at]
+  parts = (entry.pattern else return).yield.rounds_up_by(entry.step.amount)
+  if parts > 0 and @likeness_of(entry) is some(likeness) { @batch(likeness).rounded_up += sign * parts }
 }
 
 // Whether a lot is planned to be made from its own cut, as the trimmings left by grinding are. Such
@@ -188,6 +228,7 @@ pub fn Worksheet.strike(edit self, at: Size) {
   step = @entries[at].step
   @entries[at].is_struck = true
   @baskets[step.basket].given -= step.given()
+  @count_rounding(at, -1)
   for input in step.inputs { @set_left(input.lot, @left[input.lot].plus(input.amount)) }
   for lot in copy @entries[at].made { @set_left(lot, no_meat) }
   @struck.push(at)
@@ -290,7 +331,7 @@ pub fn Worksheet.to_plan(self, shop: Shop) -> Plan {
     if entry.pattern is some(pattern) {
       for offset, made in entry.made { index_in_plan[made] = plan.lots.size + offset }
       inputs = step.inputs.map(input => Draw { ..input, lot: index_in_plan[input.lot] })
-      plan.cut(inputs, step.basket, pattern.id)
+      plan.cut(inputs, step.basket, pattern.id, pattern.yield.rounded_up)
     } else {
       edit total = handed_over.get_or_insert((step.basket, index_in_plan[step.lot()]), no_meat)
       total = total.plus(step.amount)

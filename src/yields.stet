@@ -41,6 +41,14 @@ pub type Yield {
 
   // The heaviest share, or each that ties for that, if it's counted. A step has to make a piece.
   pub readonly required: List<Share>,
+
+  // Whether any cut's pieces can round up, and whether a step can owe its only one to that.
+  pub readonly can_round_up: Bool,
+  pub readonly can_round_up_from_none: Bool,
+
+  // How far other steps of the batch have rounded up, in parts of which `in_pieces` make a piece.
+  pub readonly rounded_up: Size = 0,
+  is_for_job: Bool = false,
 }
 
 pub data Pattern { id: Int, cut_id: Int, yield: Yield }
@@ -100,7 +108,20 @@ pub fn learn(samples: [Sample]) -> Yield {
   all = shares.values()
   heaviest = all.map(share => share.grams).max()
   required = all.filter(share => share.grams == heaviest and share.cut.kind.is_counted)
-  Yield { in_grams, in_pieces, shares: all, required }
+
+  // Pieces only round up as far as some job has gone.
+  uneven = all.filter(share => {
+    in_pieces > 0 and share.best.beats(Rate { made: share.pieces, used: in_pieces })
+  })
+
+  Yield {
+    in_grams,
+    in_pieces,
+    shares: all,
+    required,
+    can_round_up: not uneven.is_empty(),
+    can_round_up_from_none: uneven.any(share => share.pieces < in_pieces),
+  }
 }
 
 pub fn Yield.share_of(self, cut_id: Int) -> Share {
@@ -133,15 +154,47 @@ pub fn Yield.amount_of(self, share: Share, input: Amount) -> Amount {
 
   pieces = if @in_pieces > 0 {
     // One spoiled job doesn't stop a loin from giving a roast, but half of a crown isn't a crown.
-    nearest = (2 * input.pieces * share.pieces + @in_pieces) / (2 * @in_pieces)
+    nearest = (2 * (input.pieces * share.pieces - @rounded_up) + @in_pieces) / (2 * @in_pieces)
     min(nearest, input.pieces * share.best.made / share.best.used)
   } else {
     rate = share.estimate else Rate { made: share.pieces, used: @in_grams }
     input.grams * rate.made / rate.used
   }
 
-  if 0 < pieces <= grams { Amount { grams, pieces } } else { no_meat }
+  if pieces == 0 or (pieces > grams and not @is_for_job) { return no_meat }
+  Amount { grams, pieces: min(pieces, grams) }
 }
+
+// ## Rounding up
+// A job's pieces go to the nearest, so it rounds up by at most half a piece. The steps of a batch
+// share that half between them, and so any of them together give no more than their job would.
+
+// The pattern, for a step whose batch has already rounded up this far.
+pub fn Pattern.after(self, rounded_up: Size) -> Pattern {
+  require @yield.may_round_up_by(rounded_up)
+
+  Pattern { ..self, yield: Yield { ..@yield, rounded_up } }
+}
+
+// No step is expected to give pieces of under a gram. A job gives as many as weigh one, or a step of
+// crumbs could leave it with none of what the batch's other steps were promised.
+pub fn Yield.for_job(self) -> Yield { Yield { ..self, is_for_job: true } }
+
+pub fn Yield.may_round_up_by(self, parts: Size) -> Bool { 2 * parts <= @in_pieces }
+
+// The most that any cut's pieces are over the average, if `input` is cut.
+pub fn Yield.rounds_up_by(self, input: Amount) -> Size {
+  if not @can_round_up { return 0 }
+
+  var most = 0
+  for share in @shares {
+    most = max(most, @amount_of(share, input).pieces * @in_pieces - input.pieces * share.pieces)
+  }
+
+  most
+}
+
+// ## Steps
 
 // Whether a step would throw most of `input` away, as one rack would where two make a crown.
 pub fn Yield.is_too_little(self, input: Amount) -> Bool {
