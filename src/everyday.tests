@@ -2,7 +2,7 @@
 import time { Date }
 import ./cutting { Meat, Portion }
 import ./meat { Amount, Cut, Quantity, Unit }
-import ./plan { Lot, Order, Shop }
+import ./plan { Lot, Order, Origin, Shop }
 import ./planner
 import ./report { Item, Names, Report }
 import ./samples { march, some_of }
@@ -312,4 +312,63 @@ test "lambs that nearly always give two legs aren't broken for one each" {
   learned = breaking.after(whole, one_leg).after(whole, usual, times: 19)
   plan = plan_for([learned], List.filled(80, a_lamb), List.filled(39, order(2, :pieces, leg)))
   expect plan.fills_everything() and plan.unsold(lamb).pieces == 40
+}
+
+// ## Meat that a later order needs
+
+fn Report.given(self) -> List<Int> { @orders.map(each => each.meat.sum(item => item.grams)) }
+
+test "an order for any leg leaves the heavy one for an order by weight, and the lamb whole" {
+  lambs = each(0, 1)
+  stock = [lot(leg, 3000, 1), lot(leg, 2000, 1)] + List.filled(lambs, a_lamb)
+  plan = plan_for([breaking, chopping], stock, [order(1, :pieces, leg), order(2500, :grams, leg)])
+  expect plan.given() == [2000, 3000] and plan.unsold(lamb).pieces == lambs
+}
+
+test "an order for any loin, or any chops, leaves the heavy loin for chops by weight" {
+  (first, grams) = each((order(1, :pieces, loin), 1200), (order(8, :pieces, chop), 960))
+  stock = [lot(loin, 1800, 1), lot(loin, 1200, 1)]
+  plan = plan_for([breaking, chopping], stock, [first, order(1400, :grams, chop)])
+  expect plan.given() == [grams, 1440] and amount_of(plan.orders[1].meat, chop).pieces == 8
+}
+
+const tray_and_old_loin: List<Meat> = [
+  lot(chop, 1120, 8, good_to: 6),
+  lot(loin, 1400, 1, good_to: 1),
+]
+
+test "an old loin is chopped today if a later order needs the fresh tray" {
+  orders = [order(8, :pieces, chop), order(8, :pieces, chop, due: 4)]
+  plan = plan_for([chopping], tray_and_old_loin, orders)
+  expect plan.fills_everything() and plan.cutting_list.map(step => step.cut_on) == [day(0)]
+  expect plan.orders.map(each => each.meat[0].from) == [Origin.step(1), :lot(0)]
+  expect plan.left_over() == [(trim.id, 260, 0)] and plan.surplus[0].use_by == day(1)
+}
+
+test "old trimmings are ground today if that keeps a lamb whole later" {
+  stock = [lot(mince, 980), lot(trim, 1000, good_to: 1), a_lamb]
+  orders = [order(980, :grams, mince), order(980, :grams, mince, due: 4)]
+  plan = plan_for(kitchen, stock, orders)
+  expect plan.fills_everything() and plan.grams_cut() == [1000]
+}
+
+test "an old loin stays whole if no later order gains by it" {
+  plan = plan_for([chopping], tray_and_old_loin, [order(8, :pieces, chop)])
+  expect plan.cutting_list.is_empty() and plan.orders[0].meat[0].from == :lot(0)
+}
+
+test "an order keeps the heavy leg if it would be short with the light one" {
+  legs = [lot(leg, 3000, 1), lot(leg, 2000, 1)]
+  plan = plan_for([], legs, [order(2001, :grams, leg), order(2500, :grams, leg)])
+  expect plan.shortfalls() == [0, 500]
+}
+
+test "hundreds of orders each swap with another" {
+  legs = List.filled(200, lot(leg, 3000, 1)) + List.filled(200, lot(leg, 2000, 1))
+  orders = List.filled(200, order(1, :pieces, leg)) + List.filled(200, order(2500, :grams, leg))
+  expect plan_for([], legs, orders).fills_everything()
+
+  trays = [lot(chop, 224_000, 1600, good_to: 6), lot(loin, 280_000, 200, good_to: 1)]
+  chops = [0, 4].flat_map(due => List.filled(200, order(8, :pieces, chop, due)))
+  expect plan_for([chopping], trays, chops).fills_everything()
 }
