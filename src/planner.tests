@@ -2040,6 +2040,55 @@ fn Plan.promised_by(self, batch: [Size], cut_id: Int) -> Int {
     .sum(lot => lot.meat.amount.pieces)
 }
 
+// The lots that last for both orders have one date, and the rest are loins.
+fn two_order_shop(edit rng: random.Rng) -> Shop {
+  var shop = shop_with([], [], [chop_loin, roast_loin, quarter_lamb])
+  later_day = rng.between(1, 2)
+  for id in 0..rng.between(2, 3) {
+    typical = typical_lots[rng.between(1, 3)]
+    grams = typical.amount.grams * rng.between(600, 1400) / 1000
+    is_old = typical.cut == loin and later_day == 2 and rng.chance(0.5)
+    portion = some_of(typical.cut, grams, typical.amount.pieces)
+    shop.supplies.push(in_cooler(id, portion, if is_old { 1 } else { 5 }))
+  }
+
+  if rng.chance(0.3) {
+    shop.supplies.push(piece(shop.supplies.size, lamb, 20_000, 5))
+  }
+
+  for id, day in [1, later_day] {
+    wanted = typical_lots[rng.between(1, 3)]
+    shop.orders.push(
+      if rng.chance(0.5) {
+        order(id, wanted.cut, wanted.amount.pieces, :pieces, day)
+      } else {
+        order(id, wanted.cut, wanted.amount.grams * rng.between(600, 1400) / 1000, :grams, day)
+      }
+    )
+  }
+
+  shop
+}
+
+test "two orders are filled as well as by any way to divide the lots between them" (seed: u32) {
+  var rng = random.new(seed)
+  for _ in 0..100 {
+    shop = two_order_shop(edit rng)
+    plan = propose(shop)
+    for division in 0..1 << shop.supplies.size {
+      apart = [0, 1].map(basket => {
+        lots =
+          shop.supplies.filter(lot => lot.origin is :lot(id) and (division >> id) & 1 == basket)
+        propose(shop_with(lots, [shop.orders[basket]], shop.patterns))
+      })
+
+      if not apart.all(each => each.fills_everything()) { continue }
+      expect plan.fills_everything()
+      expect plan.count_cut(quarter_lamb) <= apart.sum(each => each.count_cut(quarter_lamb))
+    }
+  }
+}
+
 type Wanted = trimmings | ground | roasts
 
 // The cut, its unit, and the most of it that a leg and a whole lamb can give.
