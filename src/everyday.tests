@@ -363,9 +363,9 @@ test "an order keeps the heavy leg if it would be short with the light one" {
   expect plan.shortfalls() == [0, 500]
 }
 
-test "hundreds of orders each swap with another" {
+test "hundreds of orders give up meat that later ones need" {
   legs = List.filled(200, lot(leg, 3000, 1)) + List.filled(200, lot(leg, 2000, 1))
-  orders = List.filled(200, order(1, :pieces, leg)) + List.filled(200, order(2500, :grams, leg))
+  orders = List.filled(200, order(1, :pieces, leg)) + [order(600_000, :grams, leg)]
   expect plan_for([], legs, orders).fills_everything()
 
   trays = [lot(chop, 224_000, 1600, good_to: 6), lot(loin, 280_000, 200, good_to: 1)]

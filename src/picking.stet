@@ -6,8 +6,15 @@ import ./pooling { Aim }
 import ./worksheet { Worksheet }
 import ./cutting
 
-// Fills the basket at this index up to `goal`, in its order's unit.
-pub data Picker { basket: Size, goal: Int, redoing: Redo? = none, manner: Manner = :gathering }
+// Fills the basket at this index up to `goal`, in its order's unit, from any lot but one that it
+// `shuns`.
+pub data Picker {
+  basket: Size,
+  goal: Int,
+  redoing: Redo? = none,
+  manner: Manner = :gathering,
+  shuns: Size? = none,
+}
 
 // A `gathering` picker also cuts meat that gives nothing yet, in the hope of pooling what it makes.
 // The others only cut what gives the order something, and one that cuts lots `apart` never pools.
@@ -308,6 +315,7 @@ fn Picker.can_cut(self, sheet: Worksheet, at: Size) -> Bool {
 // that was pooled with. One that cuts may also give way to any meat that needs no cutting. Neither
 // works the other way round, so revising comes to an end.
 fn Picker.may_take(self, sheet: Worksheet, at: Size, is_to_cut: Bool) -> Bool {
+  if at == @shuns { return false }
   redo = @redoing else return true
   at == redo.lot
     or sheet.turn_of(at) < sheet.turn_of(redo.lot)
@@ -330,6 +338,12 @@ pub fn Picker.end_gathering(self, edit sheet: Worksheet, ways: [Chain], first_en
     }
   }
 
+  // That meat may give something by another way.
+  if @put_back_unused_cuts(edit sheet, first_entry) { @sure().serve_by_each(edit sheet, ways) }
+}
+
+// Returns whether the order had any, from this entry on.
+pub fn Picker.put_back_unused_cuts(self, edit sheet: Worksheet, first_entry: Size) -> Bool {
   var has_put_back = false
   for at in reverse @own_cuts(sheet, first_entry) {
     if not sheet.standing_users(at).is_empty() { continue }
@@ -337,8 +351,7 @@ pub fn Picker.end_gathering(self, edit sheet: Worksheet, ways: [Chain], first_en
     has_put_back = true
   }
 
-  // That meat may give something by another way.
-  if has_put_back { @sure().serve_by_each(edit sheet, ways) }
+  has_put_back
 }
 
 fn Picker.own_cuts(self, sheet: Worksheet, first_entry: Size = 0) -> List<Size> {

@@ -167,7 +167,7 @@ test "the roast comes from the shoulder when a later order needs the loin" {
   orders = [order(1, roast, 1, :pieces), order(2, chop, 8, :pieces, day: 2)]
   shop = shop_with([one_loin, one_shoulder], orders, usual_patterns + [roll_shoulder])
   expect propose(shop).cuts() == [(roll_shoulder.id, 3000), (into_chops.id, 2000)]
-  expect not propose(shop, effort: 0).fills_everything()
+  expect not first_draft(shop).fills_everything()
 
   // Nor is a carcass broken to make up for the wrong choice.
   expect propose(Shop { ..shop, supplies: shop.supplies + [whole_lamb] }).spare_grams(lamb)
@@ -624,16 +624,17 @@ test "sparing comes before older meat when patterns go round in a circle" {
 // ## Meat that comes free
 
 test "a loin that comes free goes to today's short order, and not to a later day's" {
+  (later_grams, short) = each((874, 0), (3000, 0))
   orders = [
     order(1, roast, 2948, :grams),
     order(2, roast, 2219, :grams),
     order(3, chop, 427, :grams),
-    order(4, chop, 874, :grams, day: 3),
+    order(4, chop, later_grams, :grams, day: 3),
   ]
 
   stock = [Lot { ..piece(1, loin, 1470, 5), origin: :job(1) }, piece(2, lamb, 24_380, 4)]
   plan = propose(shop_with(stock, orders, lamb_patterns + [other_patterns[2]]))
-  expect plan.shortfalls() == [0, 0, 0, 139]
+  expect plan.shortfalls() == [0, 0, 0, short]
 }
 
 test "a loin that comes free is roasted for a short order, and not handed to the next" {
@@ -2206,9 +2207,12 @@ test "looking ahead finds what to gather, and says so if its budget for that run
   set_time_limit(120s)
   small = propose(haggises_and_breasts(1))
   expect small.fills_everything() and small.warning() == ""
-  expect not propose(haggises_and_breasts(1), effort: 0).fills_everything()
+  expect not first_draft(haggises_and_breasts(1)).fills_everything()
 
-  large = propose(haggises_and_breasts(200))
+  // Swapping makes up for what looking ahead missed, so there has to be a breast too few.
+  var shop = haggises_and_breasts(200)
+  shop.orders[200].quantity += 1
+  large = propose(shop)
   expect large.short_for(200) > 0 and large.warning().starts_with("Looking ahead ran out")
 }
 

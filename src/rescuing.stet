@@ -8,6 +8,7 @@ import ./picking { Picker }
 import ./revising { Replay }
 import ./shortfalls
 import ./sparing
+import ./swapping { Swapper }
 import ./worksheet { Entry, Worksheet }
 
 // Returns whether anything changed.
@@ -24,6 +25,7 @@ fn fill_short_orders(edit sheet: Worksheet, demand: Demand) -> Bool {
   if sheet.baskets.all(basket => basket.short() == 0) { return false }
 
   takers = shortfalls.takers_of(sheet)
+  swapper = Swapper.new(edit sheet, demand.chains, takers)
   var run_out = Set<(Int, Date)>(), has_changed = false
   for basket in 0..sheet.baskets.size {
     (order, short) = (sheet.baskets[basket].order, sheet.baskets[basket].short())
@@ -36,6 +38,7 @@ fn fill_short_orders(edit sheet: Worksheet, demand: Demand) -> Bool {
     (picker, ways) = (Picker { basket, goal: order.quantity }, demand.chains[order.cut_id][..])
     if has_changed { picker.serve_by_any(edit sheet, ways) }
     _ = joining.serve(edit sheet, picker, ways, demand.patterns, _ => true)
+    swapper.serve(edit sheet, picker, first_kept: basket)
     if picker.need(sheet) is not none and ways.any(way => way.may_pool()) {
       sources = Set.of(ways.map(way => way.source())).keys()
       shortfalls.take_back_all(edit sheet, picker, sources, takers, trial => {
@@ -53,23 +56,28 @@ fn fill_short_orders(edit sheet: Worksheet, demand: Demand) -> Bool {
 // Has each step do without one piece, if it then can. Returns whether any did.
 fn spare_pieces(edit sheet: Worksheet, demand: Demand) -> Bool {
   reach = joining.reach(edit sheet, demand.patterns)
+  swapper = Swapper.new(edit sheet, demand.broken_ways, shortfalls.takers_of(sheet))
   var has_changed = false
   for at in sheet.standing_from(0) {
     entry = sheet.entries[at]
     if entry.is_struck or entry.pattern is none or not entry.step.amount.is_counted() { continue }
-    if not is_nearly_spare(edit sheet, at, reach) { continue }
-
-    is_carcass = demand.carcass_cuts.has(sheet.lots[sheet.entries[at].step.lot()].meat.cut_id)
-    is_spared = sheet.attempt(trial => {
-      sparing.take_out(edit trial, trial.with_dependents(at), 1, (redone, replays) => {
-        serve_by_joining(edit redone, replays, demand, is_carcass)
-      })
-    })
-
+    is_carcass = demand.carcass_cuts.has(sheet.lots[entry.step.lot()].meat.cut_id)
+    is_spared = (is_nearly_spare(edit sheet, at, reach)
+        and without_a_piece(edit sheet, at, (redone, replays) => {
+          serve_by_joining(edit redone, replays, demand, is_carcass)
+        }))
+      or (is_carcass
+        and without_a_piece(edit sheet, at, (redone, replays) => {
+          serve_by_swapping(edit redone, replays, demand, swapper)
+        }))
     if is_spared { has_changed = true }
   }
 
   has_changed
+}
+
+fn without_a_piece(edit sheet: Worksheet, at: Size, serve: fn(edit Worksheet, [Replay]) -> Bool) -> Bool {
+  sheet.attempt(trial => sparing.take_out(edit trial, trial.with_dependents(at), 1, serve))
 }
 
 // Whether all that's used of a step's last piece is within what's unsold and joining's `reach`.
@@ -121,4 +129,25 @@ fn serve_by_joining(
   }
 
   true
+}
+
+// Returns whether every order is served from broken meat, though one may have to swap for it.
+fn serve_by_swapping(
+  edit sheet: Worksheet,
+  replays: [Replay],
+  demand: Demand,
+  swapper: Swapper,
+) -> Bool {
+  var lacking: Picker? = none
+  for replay in replays {
+    picker = replay.picker
+    picker.serve_by_any(edit sheet, demand.broken_ways[sheet.baskets[picker.basket].order.cut_id])
+    if picker.need(sheet) is none { continue }
+    if lacking is some(first) and first.basket != picker.basket { return false }
+    lacking = picker
+  }
+
+  picker = lacking else return true
+  swapper.serve(edit sheet, picker, first_kept: sheet.baskets.size)
+  picker.need(sheet) is none
 }
