@@ -269,7 +269,7 @@ fn serve_by_ways(
   (day, given) = (sheet.baskets[picker.basket].order.day, sheet.baskets[picker.basket].given)
   var prospects = Map<Int, Prospect>()
   for way in ways {
-    if picker.need(sheet) is none { break }
+    need = picker.need(sheet) else break
 
     // Joining is slow, so the sums are done first.
     var gain = no_meat
@@ -280,6 +280,12 @@ fn serve_by_ways(
     }
 
     if gain.is_empty() { continue }
+
+    // Joints aren't cut together just for a few grams of trimmings, unless those fill the order.
+    first = way.stages[0].pattern
+    is_rounding = not first.yield.is_of_loose_meat() and prospects[first.id].unsold.is_empty()
+    if is_rounding and not gain.is_counted() and gain.grams < need { continue }
+
     if sheet.attempt(trial => serve_by(edit trial, picker, way, may_add)) { prospects.clear() }
   }
 

@@ -16,9 +16,8 @@ pub fn rescue(edit sheet: Worksheet, demand: Demand) -> Bool {
   of_pieces = demand.patterns.filter(pattern => not pattern.yield.is_of_loose_meat())
   has_tightened = joining.tighten_all(edit sheet, of_pieces)
   has_filled = fill_short_orders(edit sheet, demand)
-
-  // Meat that has just come free may spare a piece with less trouble.
-  has_tightened or has_filled or spare_pieces(edit sheet, demand)
+  has_spared = spare_pieces(edit sheet, demand)
+  has_tightened or has_filled or has_spared
 }
 
 fn fill_short_orders(edit sheet: Worksheet, demand: Demand) -> Bool {
