@@ -4,13 +4,22 @@ import ./plan { Origin }
 import ./report { Job }
 import ./yields { Likeness, Pattern }
 
+// What batching goes by, for one step. A source that's a step has its number, counted from 1.
+pub data Work { likeness: Likeness, grams: Int, sources: List<Origin> }
+
 // Returns the index of each step's batch.
 pub fn assign(steps: [Job], patterns: [Pattern]) -> List<Size> {
   pattern_by_id = Map.of(patterns, pattern => (pattern.id, pattern))
+  assign_work(steps.map(step => Work {
+    likeness: pattern_by_id[step.pattern_id].likeness(step.inputs[0].use_by, step.cut_on),
+    grams: step.inputs.sum(input => input.grams),
+    sources: step.inputs.map(input => input.from),
+  }))
+}
+
+pub fn assign_work(steps: [Work]) -> List<Size> {
   var groups = Groups {}
-  for step in steps {
-    groups.add(step, pattern_by_id[step.pattern_id].likeness(step.inputs[0].use_by, step.cut_on))
-  }
+  for step in steps { groups.add(step) }
 
   places = groups.places()
   groups.of_step.map(group => places[group])
@@ -34,18 +43,18 @@ data Groups {
   open: Map<Likeness, List<Size>> = Map(),
 }
 
-fn Groups.add(edit self, step: Job, alike: Likeness) {
-  var alone = Group { grams: step.inputs.sum(input => input.grams) }
-  for input in step.inputs {
-    if input.from is :step(number) {
+fn Groups.add(edit self, step: Work) {
+  var alone = Group { grams: step.grams }
+  for source in step.sources {
+    if source is :step(number) {
       alone.sources.add(:step(@of_step[number - 1]))
       alone.makers.add(@of_step[number - 1])
     } else {
-      alone.sources.add(input.from)
+      alone.sources.add(source)
     }
   }
 
-  at = @group_for(alone, alike)
+  at = @group_for(alone, step.likeness)
   @of_step.push(at)
   edit group = @all[at]
   group.grams += alone.grams

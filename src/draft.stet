@@ -4,6 +4,7 @@ import time { Date }
 import ./chains { Chain }
 import ./picking { Manner, Picker }
 import ./plan { Lot, Order }
+import ./promising
 import ./revising
 import ./sparing
 import ./worksheet { Worksheet }
@@ -48,6 +49,7 @@ pub fn Draft.rough(supplies: [Lot], demand: Demand, manner: Manner) -> Draft {
     picker.serve_by_any(edit sheet, demand.chains[order.cut_id])
   }
 
+  promising.keep_promises(edit sheet, demand)
   Draft { sheet, current: demand.orders.size }
 }
 
@@ -92,7 +94,9 @@ pub fn Draft.serve_rest(edit self, demand: Demand) {
 // Only once every order has had its turn is it known what meat is left to spare a piece with.
 pub fn Draft.finish(edit self, demand: Demand) {
   @serve_rest(demand)
+  promising.keep_promises(edit @sheet, demand)
   @is_spared = sparing.spare_pieces(edit @sheet, demand) and not @sheet.has_gathered_too_long()
+  promising.keep_promises(edit @sheet, demand)
   revising.pass_on_steps(edit @sheet)
 }
 

@@ -314,6 +314,18 @@ test "lambs that nearly always give two legs aren't broken for one each" {
   expect plan.fills_everything() and plan.unsold(lamb).pieces == 40
 }
 
+test "a lamb that's promised one leg, as its batch has rounded up, doesn't make the rest give one" {
+  whole = some_of(lamb, 20_000, 1)
+  learned = breaking
+    .after(whole, [some_of(leg, 6000, 1), some_of(side, 12_000, 2)])
+    .after(whole, breaking.samples[0].portions, times: 3)
+  boning = recipe(9, some_of(leg, 3000, 1), [some_of(mince, 2000)])
+  orders =
+    List.filled(10, [order(1, :pieces, leg), order(2000, :grams, mince)]).flat_map(two => copy two)
+  plan = plan_for([learned, boning], List.filled(30, a_lamb), orders)
+  expect plan.fills_everything() and plan.unsold(lamb).pieces >= 19
+}
+
 // ## Meat that a later order needs
 
 fn Report.given(self) -> List<Int> { @orders.map(each => each.meat.sum(item => item.grams)) }

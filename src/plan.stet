@@ -5,7 +5,7 @@ import sql { Row }
 import time { Date }
 import ./cutting { Meat }
 import ./meat { Amount, Grams, Quantity, Unit }
-import ./yields { Likeness, Pattern }
+import ./yields { Pattern, Rounding }
 
 // The id of a lot in the cooler or of a job that's under way, or the index of one of the plan's
 // steps.
@@ -71,7 +71,6 @@ pub type Plan {
   pub readonly steps: List<Step> = [],
   pub readonly cut_count: Size = 0,
   given: List<Int>,
-  rounded_up: Map<Likeness, Size> = Map(),
   pub unfinished: Unfinished = Unfinished {},
 }
   claim @left.size == @lots.size
@@ -269,15 +268,15 @@ fn Plan.offers_all(self, inputs: Draws, day: Date) -> Bool {
 }
 
 // The lots that this is expected to make go at the end of `lots`. Its pieces are rounded as if the
-// rest of its batch had already `rounded_up` so far.
-pub fn Plan.cut(edit self, inputs: Draws, basket: Size, pattern_id: Int, rounded_up: Size = 0) {
+// rest of its batch had the rounding `before`.
+pub fn Plan.cut(edit self, inputs: Draws, basket: Size, pattern_id: Int, before: Rounding = Rounding {}) {
   require @offers_all(inputs, @shop.orders[basket].day) and @cut_count == @steps.size
 
   order = @shop.orders[basket]
   known =
     @pattern_for(inputs[0].lot, pattern_id) else panic("a lot is only cut by a pattern for its cut")
-  pattern = known.after(rounded_up)
-  check_step(pattern, meat_of(inputs, @lots), order.day, edit @rounded_up)
+  pattern = known.after(before)
+  check_step(pattern, meat_of(inputs, @lots), order.day)
 
   (made, loss_grams) = pattern.yield.forecast(meat_of(inputs, @lots), order.day)
   prove made.sum(each => each.amount.grams) + loss_grams == inputs.sum(input => input.amount.grams)
@@ -297,21 +296,13 @@ pub fn Plan.cut(edit self, inputs: Draws, basket: Size, pattern_id: Int, rounded
   }
 }
 
-// `rounded_up` has how far the steps that could share each batch have rounded up between them.
-fn check_step(pattern: Pattern, inputs: [Meat], day: Date, edit rounded_up: Map<Likeness, Size>) {
-  amount = meat.total(inputs.map(input => input.amount))
-  if pattern.yield.is_too_little(amount) {
+fn check_step(pattern: Pattern, inputs: [Meat], day: Date) {
+  if pattern.yield.is_too_little(meat.total(inputs.map(input => input.amount))) {
     panic("a step makes a piece of its pattern's heaviest output, if that's counted")
   }
 
   if not pattern.may_take(inputs, day) {
     panic("a step only pools for another piece, unless its lots would share a batch")
-  }
-
-  edit so_far = rounded_up.get_or_insert(pattern.likeness(inputs[0].use_by, day), 0)
-  so_far += pattern.yield.rounds_up_by(amount)
-  if not pattern.yield.may_round_up_by(so_far) {
-    panic("a batch's steps round up by at most half a piece between them")
   }
 }
 

@@ -1980,17 +1980,27 @@ test "however an order for pieces is split up, as much is filled and no more is 
 
 test "no batch is promised more pieces than its job would be expected to give" (shops: Shops) {
   set_time_limit(120s)
-  shops.check_learned_plans((shop, proposed) => {
-    for plan in [copy proposed, first_draft(shop)] {
-      for batch in plan.batches() {
-        expected = plan.expected_of(batch)
-        for share in pattern_of(plan.steps[batch[0]], shop).yield.shares {
-          expect plan.promised_by(batch, share.cut.id)
-            <= expected.filter(made => made.cut_id == share.cut.id).sum(made => made.amount.pieces)
-        }
+  shops.check_learned_plans(expect_promises_kept)
+}
+
+fn expect_promises_kept(shop: Shop, proposed: Plan) {
+  for plan in [copy proposed, first_draft(shop)] {
+    for batch in plan.batches() {
+      expected = plan.expected_of(batch)
+      for share in pattern_of(plan.steps[batch[0]], shop).yield.shares {
+        expect plan.promised_by(batch, share.cut.id)
+          <= expected.filter(made => made.cut_id == share.cut.id).sum(made => made.amount.pieces)
       }
     }
-  })
+  }
+}
+
+test "nor is either part of a batch that's too large for one job" (seed: u32) {
+  var rng = random.new(seed)
+  loins = lots_of(loin, List.filled(rng.between(201, 230), (1400, 5)))
+  orders = List.filled_by(30, id => order(id, chop, rng.between(50, 70), :pieces))
+  shop = after_jobs(shop_with(loins, orders, [chop_loin]), edit rng)
+  expect_promises_kept(shop, propose(shop))
 }
 
 test "no order for pieces is short of any that a batch's job would give" (shops: Shops) {

@@ -3,7 +3,7 @@
 import time { Date }
 import ./meat { Amount, no_meat }
 import ./plan { Draw, Draws, Lot, Order, Origin, Plan, Shop, Step }
-import ./yields { Likeness, Pattern }
+import ./yields { Likeness, Pattern, Rounding }
 
 // `given` is in the order's unit. `entries` has those that were written for it, even if struck out.
 pub data Basket { order: Order, given: Int = 0, entries: List<Size> = [] }
@@ -23,9 +23,9 @@ pub data Entry {
   cuts_behind: List<Int> = [],
 }
 
-// The entries that cut with one likeness, even if struck out, and how far those that stand have
-// rounded up between them.
-pub data Batch { entries: List<Size> = [], rounded_up: Size = 0 }
+// The entries that cut with one likeness, even if struck out, and the rounding of those that
+// stand.
+pub data Batch { entries: List<Size> = [], rounding: Rounding = Rounding {} }
 
 pub type Worksheet {
   // A lot that's made by a step has that entry's index as its origin.
@@ -35,6 +35,10 @@ pub type Worksheet {
 
   // By the id of their pattern.
   pub readonly batches: Map<Int, Map<Likeness, Batch>> = Map(),
+
+  // Striking out a step that rounded down can leave its batch promised this many pieces too many.
+  pieces_over: Int = 0,
+  pub only_rounds_down: Bool = false,
 
   // The entries that have been struck out, in the order that they were.
   struck: List<Size> = [],
@@ -111,12 +115,14 @@ pub fn Worksheet.as_rounded(
   day: Date,
 ) -> Frozen<Pattern> {
   if not pattern.yield.can_round_up { return pattern }
-  batch = @batches.get(pattern.id) else return rounded(pattern, 0)
-  rounded(pattern, batch.get(pattern.likeness(earliest, day))?.rounded_up else 0)
-}
+  if @only_rounds_down { return Frozen.of(pattern.after(pattern.yield.all_rounded_up())) }
 
-fn rounded(pattern: Frozen<Pattern>, rounded_up: Size) -> Frozen<Pattern> {
-  if pattern.yield.rounded_up == rounded_up { pattern } else { Frozen.of(pattern.after(rounded_up)) }
+  if @batches.get(pattern.id) is some(batches)
+      and batches.get(pattern.likeness(earliest, day)) is some(batch) {
+    return Frozen.of(pattern.after(batch.rounding))
+  }
+
+  if pattern.yield.before.parts.is_empty() { pattern } else { Frozen.of(pattern.after(Rounding {})) }
 }
 
 fn Worksheet.pattern_for(self, inputs: [Draw], pattern: Frozen<Pattern>, day: Date) -> Frozen<Pattern> {
@@ -186,7 +192,7 @@ fn Worksheet.add_entry(edit self, take entry: Entry) {
   @apply(at)
 }
 
-fn Worksheet.likeness_of(self, entry: Entry) -> Likeness? {
+pub fn Worksheet.likeness_of(self, entry: Entry) -> Likeness? {
   pattern = try entry.pattern
   pattern.likeness(@lots[entry.step.inputs[0].lot].meat.use_by, entry.step.order.day)
 }
@@ -204,11 +210,18 @@ fn Worksheet.apply(edit self, at: Size) {
   for lot in copy @entries[at].made { @set_left(lot, @lots[lot].meat.amount) }
 }
 
-// Adds what an entry rounds up to its batch's total, or takes it away.
+// Adds an entry's rounding to its batch's, or takes it away.
 fn Worksheet.count_rounding(edit self, at: Size, sign: Int) {
   entry = @entries[at]
-  parts = (entry.pattern else return).yield.rounds_up_by(entry.step.amount)
-  if parts > 0 and @likeness_of(entry) is some(likeness) { @batch(likeness).rounded_up += sign * parts }
+  if entry.pattern?.yield.can_round_up != true { return }
+
+  pattern = copy entry.pattern else panic("it cuts")
+  rounding = pattern.yield.rounding_of(entry.step.amount)
+  likeness = @likeness_of(entry) else panic("it cuts")
+  edit batch = @batch(likeness)
+  was_over = pattern.yield.pieces_over(batch.rounding)
+  batch.rounding.add(rounding, times: sign)
+  @pieces_over += pattern.yield.pieces_over(batch.rounding) - was_over
 }
 
 // Whether a lot is planned to be made from its own cut, as the trimmings left by grinding are. Such
@@ -269,10 +282,11 @@ pub fn Worksheet.pass_on(edit self, at: Size, basket: Size) {
   @entries[at].step.order = @baskets[basket].order
 }
 
-// Keeps the steps that `change` adds and strikes out only if it returns true.
+// Keeps the steps that `change` adds and strikes out only if it returns true, and promises no batch
+// more pieces than it would give.
 pub fn Worksheet.attempt(edit self, change: fn(edit Worksheet) -> Bool) -> Bool {
   (lot_count, entry_count, struck_count) = (@lots.size, @entries.size, @struck.size)
-  if change(edit self) { return true }
+  if @works(change) { return true }
 
   for at in reverse entry_count..@entries.size {
     if not @entries[at].is_struck { @strike(at) }
@@ -292,11 +306,16 @@ pub fn Worksheet.attempt(edit self, change: fn(edit Worksheet) -> Bool) -> Bool 
   false
 }
 
-// Returns what `change` does, and keeps none of its steps.
+fn Worksheet.works(edit self, change: fn(edit Worksheet) -> Bool) -> Bool {
+  pieces_over = @pieces_over
+  change(edit self) and @pieces_over <= pieces_over
+}
+
+// Returns what `attempt` would, and keeps none of the steps.
 pub fn Worksheet.would_work(edit self, change: fn(edit Worksheet) -> Bool) -> Bool {
   var has_worked = false
   _ = @attempt(trial => {
-    has_worked = change(edit trial)
+    has_worked = trial.works(change)
     false
   })
 
@@ -314,6 +333,10 @@ pub fn Worksheet.standing_from(self, first: Size) -> List<Size> {
   standing
 }
 
+pub fn Worksheet.in_plan_order(self) -> List<Size> {
+  @standing_from(0).sorted_by(at => @entries[at].step.order.day)
+}
+
 pub fn Worksheet.steps(self) -> List<Step> { @standing_from(0).map(at => @entries[at].step) }
 
 // `shop` is the one whose supplies it started with.
@@ -325,13 +348,13 @@ pub fn Worksheet.to_plan(self, shop: Shop) -> Plan {
 
   // An order may come back to a lot, and has one step for all that it takes of it.
   var handed_over = Map<(Size, Size), Amount>()
-  for at in @standing_from(0).sorted_by(each => @entries[each].step.order.day) {
+  for at in @in_plan_order() {
     entry = @entries[at]
     step = entry.step
     if entry.pattern is some(pattern) {
       for offset, made in entry.made { index_in_plan[made] = plan.lots.size + offset }
       inputs = step.inputs.map(input => Draw { ..input, lot: index_in_plan[input.lot] })
-      plan.cut(inputs, step.basket, pattern.id, pattern.yield.rounded_up)
+      plan.cut(inputs, step.basket, pattern.id, pattern.yield.before)
     } else {
       edit total = handed_over.get_or_insert((step.basket, index_in_plan[step.lot()]), no_meat)
       total = total.plus(step.amount)

@@ -27,6 +27,7 @@ fn Rate.is_just_under(self, other: Rate) -> Bool {
 // the owner's `estimate` while pieces of loose meat go by that.
 pub data Share {
   cut: Cut,
+  place: Size,  // among the yield's shares
   grams: Size = 0,
   pieces: Size = 0,
   best: Rate = Rate { made: 0, used: 1 },
@@ -46,8 +47,8 @@ pub type Yield {
   pub readonly can_round_up: Bool,
   pub readonly can_round_up_from_none: Bool,
 
-  // How far other steps of the batch have rounded up, in parts of which `in_pieces` make a piece.
-  pub readonly rounded_up: Size = 0,
+  // How the rest of the batch was rounded, if this is for one of its steps.
+  pub readonly before: Rounding = Rounding {},
   is_for_job: Bool = false,
 }
 
@@ -83,7 +84,8 @@ pub fn learn(samples: [Sample]) -> Yield {
   for sample in latest {
     var made = Map<Int, Size>()  // A job may weigh out one cut on several trays.
     for portion in sample.portions {
-      edit share = shares.get_or_insert(portion.cut.id, Share { cut: portion.cut })
+      place = shares.size
+      edit share = shares.get_or_insert(portion.cut.id, Share { cut: portion.cut, place })
       share.grams += portion.amount.grams
       share.pieces += portion.amount.pieces
       if not sample.input.is_counted() { continue }
@@ -154,7 +156,8 @@ pub fn Yield.amount_of(self, share: Share, input: Amount) -> Amount {
 
   pieces = if @in_pieces > 0 {
     // One spoiled job doesn't stop a loin from giving a roast, but half of a crown isn't a crown.
-    nearest = (2 * (input.pieces * share.pieces - @rounded_up) + @in_pieces) / (2 * @in_pieces)
+    half = (@in_pieces - 2 * @before.of(share)).clamp(0, @in_pieces)  // what's left of it
+    nearest = (2 * input.pieces * share.pieces + half) / (2 * @in_pieces)
     min(nearest, input.pieces * share.best.made / share.best.used)
   } else {
     rate = share.estimate else Rate { made: share.pieces, used: @in_grams }
@@ -165,33 +168,46 @@ pub fn Yield.amount_of(self, share: Share, input: Amount) -> Amount {
   Amount { grams, pieces: min(pieces, grams) }
 }
 
-// ## Rounding up
-// A job's pieces go to the nearest, so it rounds up by at most half a piece. The steps of a batch
-// share that half between them, and so any of them together give no more than their job would.
-
-// The pattern, for a step whose batch has already rounded up this far.
-pub fn Pattern.after(self, rounded_up: Size) -> Pattern {
-  require @yield.may_round_up_by(rounded_up)
-
-  Pattern { ..self, yield: Yield { ..@yield, rounded_up } }
-}
-
-// No step is expected to give pieces of under a gram. A job gives as many as weigh one, or a step of
-// crumbs could leave it with none of what the batch's other steps were promised.
+// No step is expected to give pieces of under a gram. A job gives as many as weigh one, or a step
+// of crumbs could leave it with none of what the batch's other steps were promised.
 pub fn Yield.for_job(self) -> Yield { Yield { ..self, is_for_job: true } }
 
-pub fn Yield.may_round_up_by(self, parts: Size) -> Bool { 2 * parts <= @in_pieces }
+// ## Rounding up
+// A job's pieces go to the nearest, so it rounds up by at most half a piece. The steps of a batch
+// share that half, so one that would take them over it rounds down.
 
-// The most that any cut's pieces are over the average, if `input` is cut.
-pub fn Yield.rounds_up_by(self, input: Amount) -> Size {
-  if not @can_round_up { return 0 }
+// How far some steps' pieces are over the average, for each share in turn. It counts in parts, of
+// which `in_pieces` make a piece, and any that it doesn't list are 0.
+pub data Rounding { parts: List<Int> = [] }
 
-  var most = 0
-  for share in @shares {
-    most = max(most, @amount_of(share, input).pieces * @in_pieces - input.pieces * share.pieces)
+fn Rounding.of(self, share: Share) -> Int { @parts.get(share.place) else 0 }
+
+pub fn Rounding.add(edit self, more: Rounding, times: Int) {
+  @parts.grow_to(max(@parts.size, more.parts.size), 0)
+  for at, parts in more.parts { @parts[at] += times * parts }
+}
+
+// The pattern, for one more step of a batch that has this rounding so far.
+pub fn Pattern.after(self, take rounding: Rounding) -> Pattern {
+  Pattern { ..self, yield: Yield { ..@yield, before: rounding } }
+}
+
+// A rounding after which every share rounds down.
+pub fn Yield.all_rounded_up(self) -> Rounding {
+  Rounding { parts: List.filled(@shares.size, Int(@in_pieces)) }
+}
+
+pub fn Yield.rounding_of(self, input: Amount) -> Rounding {
+  Rounding {
+    parts: @shares.map(share => {
+      @amount_of(share, input).pieces * @in_pieces - input.pieces * share.pieces
+    }),
   }
+}
 
-  most
+// How many more pieces some steps are promised than rounding their total could give.
+pub fn Yield.pieces_over(self, rounding: Rounding) -> Int {
+  rounding.parts.sum(parts => max(2 * parts - @in_pieces, 0).ceil_div(2 * @in_pieces))
 }
 
 // ## Steps

@@ -1,0 +1,80 @@
+// Sees to it that no batch is promised more pieces than its job would be expected to give. Each
+// step is rounded with its batch in mind, but steps can be put back, and a sheet may have to split
+// a batch.
+import ./batching { Work }
+import ./draft { Demand }
+import ./picking { Picker }
+import ./plan { Origin }
+import ./worksheet { Worksheet }
+import ./yields
+import ./meat
+
+// After this many rounds, steps only round down. Those can't be to blame, so the rounds end.
+const max_free_rounds = 3
+
+// Serves again the orders of each step that's to blame, even if they're then short.
+pub fn keep_promises(edit sheet: Worksheet, demand: Demand) {
+  if not demand.patterns.any(pattern => pattern.yield.can_round_up) { return }
+
+  var round = 0
+  loop {
+    blamed = batches_of(sheet).filter_map(batch => step_to_blame(sheet, batch))
+    if blamed.is_empty() { break }
+
+    round += 1
+    sheet.only_rounds_down = round > max_free_rounds
+    family = blamed.flat_map(at => sheet.with_dependents(at))
+    for at in blamed { sheet.strike_with_dependents(at) }
+    for basket in Set.of(family.map(at => sheet.entries[at].step.basket)).keys().sorted() {
+      order = sheet.baskets[basket].order
+      picker = Picker { basket, goal: order.quantity, manner: :sure }
+      picker.serve_by_any(edit sheet, demand.chains[order.cut_id])
+      _ = picker.put_back_unused_cuts(edit sheet, first_entry: 0)
+    }
+  }
+
+  sheet.only_rounds_down = false
+}
+
+// The entries of each batch that the plan's sheet would have.
+fn batches_of(sheet: Worksheet) -> List<List<Size>> {
+  var numbers = Map<Size, Size>(), steps = List<Work>()
+  for at in sheet.in_plan_order() {
+    step = sheet.entries[at].step
+    likeness = sheet.likeness_of(sheet.entries[at]) else continue
+    sources = step.inputs.map(input => {
+      origin = sheet.lots[input.lot].origin
+      if origin is :step(maker) { Origin.step(numbers[maker]) } else { origin }
+    })
+
+    steps.push(Work { likeness, grams: step.amount.grams, sources })
+    numbers[at] = steps.size
+  }
+
+  places = batching.assign_work(steps)
+  numbers.keys().group_by(at => places[numbers[at] - 1]).values()
+}
+
+// If the batch is promised too many of some cut, the step that least depends on, of those that
+// round that cut up.
+fn step_to_blame(sheet: Worksheet, batch: [Size]) -> Size? {
+  pattern = sheet.entries[batch[0]].pattern else panic("it cuts")
+  job = pattern.after(yields.Rounding {}).yield.for_job()
+  total = meat.total(batch.map(at => sheet.entries[at].step.amount))
+  over = try job.shares.first_where(share => {
+    batch.sum(at => pieces_made(sheet, at, share.cut.id)) > job.amount_of(share, total).pieces
+  })
+
+  rounded_up = batch.filter(at => {
+    pieces_made(sheet, at, over.cut.id) * job.in_pieces
+      > sheet.entries[at].step.amount.pieces * over.pieces
+  })
+
+  copy rounded_up.reversed().min_by(at => sheet.with_dependents(at).size)
+    else panic("steps that round down give no more than their total")
+}
+
+fn pieces_made(sheet: Worksheet, at: Size, cut_id: Int) -> Int {
+  lot = sheet.entries[at].made.first_where(made => sheet.lots[made].meat.cut_id == cut_id)
+  sheet.lots[lot else return 0].meat.amount.pieces
+}
