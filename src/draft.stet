@@ -5,6 +5,7 @@ import ./chains { Chain }
 import ./picking { Manner, Picker }
 import ./plan { Lot, Order }
 import ./promising
+import ./rescuing
 import ./revising
 import ./sparing
 import ./worksheet { Worksheet }
@@ -95,7 +96,24 @@ pub fn Draft.serve_rest(edit self, demand: Demand) {
 pub fn Draft.finish(edit self, demand: Demand) {
   @serve_rest(demand)
   promising.keep_promises(edit @sheet, demand)
-  @is_spared = sparing.spare_pieces(edit @sheet, demand) and not @sheet.has_gathered_too_long()
+  @is_spared = sparing.spare_pieces(edit @sheet, demand)
+  @rescue(demand, if demand.is_large() { 0 } else { max_rescues })
+}
+
+// Rescuing is slow in a large shop, so there it's only done to the draft that's chosen, and briefly.
+pub fn Draft.finish_as_chosen(edit self, demand: Demand) {
+  if demand.is_large() { @rescue(demand, max_large_rescues) }
+}
+
+fn Demand.is_large(self) -> Bool { @orders.size > 500 }
+
+const max_rescues = 12
+const max_large_rescues = 2
+
+fn Draft.rescue(edit self, demand: Demand, passes: Int) {
+  @is_spared = @is_spared
+    and rescuing.rescue(edit @sheet, demand, passes)
+    and not @sheet.has_gathered_too_long()
   promising.keep_promises(edit @sheet, demand)
   revising.pass_on_steps(edit @sheet)
 }

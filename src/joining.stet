@@ -43,7 +43,12 @@ fn Group.add_step(edit self, sheet: Worksheet, at: Size) {
 
 // A batch's steps, in as many groups as a job's limits call for. One whose meat has come round may
 // have to wait for the others.
-fn groups_in(sheet: Worksheet, pattern: Frozen<Pattern>, likeness: Likeness, entries: [Size]) -> List<Group> {
+fn groups_in(
+  sheet: Worksheet,
+  pattern: Frozen<Pattern>,
+  likeness: Likeness,
+  entries: [Size],
+) -> List<Group> {
   var groups = List<Group>()
   for at in entries {
     entry = sheet.entries[at]
@@ -195,7 +200,9 @@ pub fn reach(edit sheet: Worksheet, patterns: [Frozen<Pattern>]) -> Map<Int, Int
   for pattern in patterns {
     for group in groups_of(sheet, pattern) {
       // A step of loose meat rounds off up to a gram of what it takes, and of what it makes.
-      if pattern.yield.is_of_loose_meat() { most.get_or_insert(pattern.cut_id, 0) += 2 * group.steps.size }
+      if pattern.yield.is_of_loose_meat() {
+        most.get_or_insert(pattern.cut_id, 0) += 2 * group.steps.size
+      }
 
       unsold = unsold_total(edit sheet, pattern, group.likeness.cut_on)
       for output in pattern.yield.shares {
@@ -301,7 +308,12 @@ fn Prospect.new(
   day: Date,
   may_add: fn(Pattern) -> Bool,
 ) -> Prospect {
-  unsold = if may_add(stage.pattern) { unsold_total(edit sheet, stage.pattern, day) } else { no_meat }
+  unsold = if may_add(stage.pattern) {
+    unsold_total(edit sheet, stage.pattern, day)
+  } else {
+    no_meat
+  }
+
   Prospect { groups: groups_of(sheet, stage.pattern, day), unsold }
 }
 
@@ -338,7 +350,12 @@ fn unsold_for(edit sheet: Worksheet, pattern: Pattern, day: Date) -> List<Draw> 
 
 // Makes all that it can at each stage, serves the order, and puts back what it then didn't need.
 // Returns whether the order got more.
-fn serve_by(edit sheet: Worksheet, picker: Picker, way: Chain, may_add: fn(Pattern) -> Bool) -> Bool {
+fn serve_by(
+  edit sheet: Worksheet,
+  picker: Picker,
+  way: Chain,
+  may_add: fn(Pattern) -> Bool,
+) -> Bool {
   (day, given) = (sheet.baskets[picker.basket].order.day, sheet.baskets[picker.basket].given)
   first_new = sheet.entries.size
   var grown = List<(Size, Frozen<Pattern>, Likeness)>()
@@ -379,7 +396,13 @@ type Outcome = unchanged | joined | grown
 
 // Joins its steps if that gives more of the stage's cut. If what's still unsold of the lots in
 // `more` gives more again, it's grown by that, into a step for this basket.
-fn Group.make_more(self, edit sheet: Worksheet, stage: Stage, more: [Draw], basket: Size) -> Outcome {
+fn Group.make_more(
+  self,
+  edit sheet: Worksheet,
+  stage: Stage,
+  more: [Draw],
+  basket: Size,
+) -> Outcome {
   var larger = copy self
   for draw in more {
     amount = sheet.left[draw.lot].part_within(meat.max_grams - larger.total.grams)
@@ -393,6 +416,7 @@ fn Group.make_more(self, edit sheet: Worksheet, stage: Stage, more: [Draw], bask
     return :grown
   }
 
-  is_joined = not @gain(stage).is_empty() and @cut_as_one(edit sheet, @total.count(), @basket(sheet))
+  is_joined =
+    not @gain(stage).is_empty() and @cut_as_one(edit sheet, @total.count(), @basket(sheet))
   if is_joined { :joined } else { :unchanged }
 }

@@ -269,7 +269,13 @@ fn Plan.offers_all(self, inputs: Draws, day: Date) -> Bool {
 
 // The lots that this is expected to make go at the end of `lots`. Its pieces are rounded as if the
 // rest of its batch had the rounding `before`.
-pub fn Plan.cut(edit self, inputs: Draws, basket: Size, pattern_id: Int, before: Rounding = Rounding {}) {
+pub fn Plan.cut(
+  edit self,
+  inputs: Draws,
+  basket: Size,
+  pattern_id: Int,
+  before: Rounding = Rounding {},
+) {
   require @offers_all(inputs, @shop.orders[basket].day) and @cut_count == @steps.size
 
   order = @shop.orders[basket]

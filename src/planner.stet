@@ -46,7 +46,7 @@ pub fn propose(shop: Shop, effort: Int = usual_effort) -> Plan {
   draft.finish(demand)
   if edit plain is some(other) {
     other.finish(demand)
-    if cost_of_draft(other, shop) < cost_of_draft(draft, shop) { draft = other }
+    if cost_of_draft(other, shop) < cost_of_draft(draft, shop) { draft = copy other }
   }
 
   if pooled_last(draft, shop, demand) is some(other)
@@ -54,6 +54,7 @@ pub fn propose(shop: Shop, effort: Int = usual_effort) -> Plan {
     draft = other
   }
 
+  draft.finish_as_chosen(demand)
   var plan = draft.sheet.to_plan(shop)
   plan.unfinished = Unfinished {
     looking_ahead: budget.has_run_out or gathering.has_run_out,

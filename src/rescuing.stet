@@ -9,10 +9,21 @@ import ./revising { Replay }
 import ./shortfalls
 import ./sparing
 import ./swapping { Swapper }
-import ./worksheet { Entry, Worksheet }
+import ./worksheet { Worksheet }
+
+// Spares again after each pass that changes anything. Returns whether that kept within its limits.
+pub fn rescue(edit sheet: Worksheet, demand: Demand, passes: Int) -> Bool {
+  for _ in 0..passes {
+    if not try_everything(edit sheet, demand) { break }
+    revising.settle(edit sheet, 0)
+    if not sparing.spare_pieces(edit sheet, demand) { return false }
+  }
+
+  true
+}
 
 // Returns whether anything changed.
-pub fn rescue(edit sheet: Worksheet, demand: Demand) -> Bool {
+fn try_everything(edit sheet: Worksheet, demand: Demand) -> Bool {
   of_pieces = demand.patterns.filter(pattern => not pattern.yield.is_of_loose_meat())
   has_tightened = joining.tighten_all(edit sheet, of_pieces)
   has_filled = fill_short_orders(edit sheet, demand)
@@ -61,46 +72,37 @@ fn spare_pieces(edit sheet: Worksheet, demand: Demand) -> Bool {
     entry = sheet.entries[at]
     if entry.is_struck or entry.pattern is none or not entry.step.amount.is_counted() { continue }
     is_carcass = demand.carcass_cuts.has(sheet.lots[entry.step.lot()].meat.cut_id)
-    is_spared = (is_nearly_spare(edit sheet, at, reach)
+    is_spared = (is_within(reach, sheet, at)
+        and sparing.is_nearly_spare(edit sheet, at, reach)
         and without_a_piece(edit sheet, at, (redone, replays) => {
           serve_by_joining(edit redone, replays, demand, is_carcass)
         }))
       or (is_carcass
+        and not sheet.is_unwieldy(at)
         and without_a_piece(edit sheet, at, (redone, replays) => {
           serve_by_swapping(edit redone, replays, demand, swapper)
         }))
+
     if is_spared { has_changed = true }
   }
 
   has_changed
 }
 
-fn without_a_piece(edit sheet: Worksheet, at: Size, serve: fn(edit Worksheet, [Replay]) -> Bool) -> Bool {
+fn without_a_piece(
+  edit sheet: Worksheet,
+  at: Size,
+  serve: fn(edit Worksheet, [Replay]) -> Bool,
+) -> Bool {
   sheet.attempt(trial => sparing.take_out(edit trial, trial.with_dependents(at), 1, serve))
 }
 
-// Whether all that's used of a step's last piece is within what's unsold and joining's `reach`.
-fn is_nearly_spare(edit sheet: Worksheet, at: Size, reach: Map<Int, Int>) -> Bool {
-  Entry { step, pattern, made, .. } = copy sheet.entries[at]
-  yield = (pattern else panic("it cuts")).yield
-  kept = step.amount.split(1).1
-  var needs_joining = false
-  for lot in made {
+// Whether joining can find any of a cut that's used of a step.
+fn is_within(reach: Map<Int, Int>, sheet: Worksheet, at: Size) -> Bool {
+  sheet.entries[at].made.any(lot => {
     Meat { cut_id, amount, .. } = sheet.lots[lot].meat
-    used = amount.count() - sheet.left[lot].count()
-    within_reach = copy reach.get(cut_id) else 0
-    if used > 0 and within_reach > 0 { needs_joining = true }
-
-    var lack = used - yield.step_gives(yield.share_of(cut_id), kept).count() - within_reach
-    sheet.visit_lots(cut_id, step.order.day, (seen, other) => {
-      if other != lot { lack -= seen.left[other].count() }
-      lack > 0
-    })
-
-    if lack > 0 { return false }
-  }
-
-  needs_joining
+    sheet.left[lot] != amount and (reach.get(cut_id) else 0) > 0
+  })
 }
 
 // Returns whether every order is served. As in sparing, more meat only goes through the same later

@@ -33,9 +33,9 @@ fn revise(edit sheet: Worksheet, first_basket: Size, may_shave: Bool) -> Bool {
       at = sheet.baskets[basket].entries[index]
       if sheet.has_gathered_too_long() { return false }
       if not is_doubtful(edit sheet, at) { continue }
-      if sheet.attempt(trial => redo(edit trial, at, may_shave)) or cut_older(edit sheet, at) {
-        has_changed = true
-      }
+      is_redone =
+        not sheet.is_unwieldy(at) and sheet.attempt(trial => redo(edit trial, at, may_shave))
+      if is_redone or cut_older(edit sheet, at) { has_changed = true }
     }
   }
 
@@ -159,6 +159,7 @@ pub fn join(
   if inputs.is_empty() { return dependents.is_empty() }
   if not sheet.may_cut(inputs, pattern, sheet.baskets[basket].order.day) { return false }
 
+  if steps.size > 1 { sheet.has_joined = true }
   var stand_ins = Map<Size, Size>()
   made = sheet.cut(copy inputs, basket, pattern)
   for at in steps { stand_in(sheet, made, at, edit stand_ins) }

@@ -1,21 +1,18 @@
 // Leaves whole the pieces that turn out not to be needed. A step is planned before it's known what
 // later ones will leave over, and that may serve its orders as well.
 import ./chains { Chain, Stage }
+import ./cutting { Meat }
 import ./draft { Demand }
 import ./plan { Draw }
 import ./pooling
-import ./rescuing
 import ./revising { Replay }
 import ./sharing
 import ./shortfalls
-import ./worksheet { Worksheet }
+import ./worksheet { Entry, Worksheet }
 import ./yields { Pattern }
 
 // Sparing one piece can let another be spared, but seldom for more than a few rounds.
 const max_rounds = 24
-
-// Each time that rescuing changes the draft, the rounds start again.
-const max_rescues = 12
 
 // If patterns go round in a circle, two cuts could each be spared by cutting more of the other. So
 // after this many rounds, no later pattern may cut more than it did.
@@ -41,16 +38,6 @@ fn Budget.is_spent(self, sheet: Worksheet) -> Bool {
 // Spares what it can in a draft that's settled. Returns whether it finished within its limits.
 pub fn spare_pieces(edit sheet: Worksheet, demand: Demand) -> Bool {
   budget = Budget.new(sheet)
-  for _ in 0..max_rescues {
-    if not spare_in_rounds(edit sheet, demand, budget) { return false }
-    if not rescuing.rescue(edit sheet, demand) { return true }
-    revising.settle(edit sheet, 0)
-  }
-
-  false
-}
-
-fn spare_in_rounds(edit sheet: Worksheet, demand: Demand, budget: Budget) -> Bool {
   for round in 0..max_rounds {
     var has_changed = false, has_skipped = false
     for at in sheet.standing_from(0) {
@@ -74,6 +61,27 @@ fn spare_in_rounds(edit sheet: Worksheet, demand: Demand, budget: Budget) -> Boo
   false
 }
 
+// Whether all that's used of a step's last part is within what's unsold, and `more` of each cut.
+pub fn is_nearly_spare(edit sheet: Worksheet, at: Size, more: Map<Int, Int>) -> Bool {
+  Entry { step, pattern, made, .. } = copy sheet.entries[at]
+  yield = (pattern else panic("it cuts")).yield
+  kept = step.amount.split(1).1
+  for lot in made {
+    Meat { cut_id, amount, .. } = sheet.lots[lot].meat
+    used = amount.count() - sheet.left[lot].count()
+    var lack =
+      used - yield.step_gives(yield.share_of(cut_id), kept).count() - (more.get(cut_id) else 0)
+    sheet.visit_lots(cut_id, step.order.day, (seen, other) => {
+      if other != lot { lack -= seen.left[other].count() }
+      lack > 0
+    })
+
+    if lack > 0 { return false }
+  }
+
+  true
+}
+
 // A late round may only change nothing because it has fewer moves. This tries the others, and keeps
 // none of them.
 fn is_held_back(edit sheet: Worksheet, demand: Demand, round: Int, budget: Budget) -> Bool {
@@ -94,6 +102,7 @@ fn is_held_back(edit sheet: Worksheet, demand: Demand, round: Int, budget: Budge
 // Has a step cut only as much as it must, and returns whether that's less than it did.
 fn cut_less(edit sheet: Worksheet, at: Size, demand: Demand, may_cut_more: Bool) -> Bool {
   if sheet.entries[at].is_struck or sheet.entries[at].pattern is none { return false }
+  if sheet.is_unwieldy(at) and not is_nearly_spare(edit sheet, at, Map()) { return false }
 
   // Most steps can't do without even one piece, so that's tried first.
   var most = 0, count = 1, too_many = sheet.entries[at].step.amount.count() + 1
@@ -111,7 +120,8 @@ fn cut_less(edit sheet: Worksheet, at: Size, demand: Demand, may_cut_more: Bool)
 }
 
 // Does without `count` of a step's parts. Its orders are served again from what's unsold, by the
-// same later patterns, or by any if that keeps a carcass whole. Returns whether none is the shorter.
+// same later patterns, or by any if that keeps a carcass whole. Returns whether none is the
+// shorter.
 fn do_without(
   edit sheet: Worksheet,
   at: Size,

@@ -40,6 +40,9 @@ pub type Worksheet {
   pieces_over: Int = 0,
   pub only_rounds_down: Bool = false,
 
+  // Whether any steps have been joined.
+  pub has_joined: Bool = false,
+
   // The entries that have been struck out, in the order that they were.
   struck: List<Size> = [],
 
@@ -115,17 +118,28 @@ pub fn Worksheet.as_rounded(
   day: Date,
 ) -> Frozen<Pattern> {
   if not pattern.yield.can_round_up { return pattern }
-  if @only_rounds_down { return Frozen.of(pattern.after(pattern.yield.all_rounded_up())) }
+  if @only_rounds_down {
+    return Frozen.of(pattern.after(pattern.yield.all_rounded_up()))
+  }
 
   if @batches.get(pattern.id) is some(batches)
       and batches.get(pattern.likeness(earliest, day)) is some(batch) {
     return Frozen.of(pattern.after(batch.rounding))
   }
 
-  if pattern.yield.before.parts.is_empty() { pattern } else { Frozen.of(pattern.after(Rounding {})) }
+  if pattern.yield.before.parts.is_empty() {
+    pattern
+  } else {
+    Frozen.of(pattern.after(Rounding {}))
+  }
 }
 
-fn Worksheet.pattern_for(self, inputs: [Draw], pattern: Frozen<Pattern>, day: Date) -> Frozen<Pattern> {
+fn Worksheet.pattern_for(
+  self,
+  inputs: [Draw],
+  pattern: Frozen<Pattern>,
+  day: Date,
+) -> Frozen<Pattern> {
   earliest = inputs.map(input => @lots[input.lot].meat.use_by).min() else panic("there's an input")
   @as_rounded(pattern, earliest, day)
 }
@@ -269,6 +283,14 @@ pub fn Worksheet.with_dependents(self, at: Size) -> List<Size> {
   family
 }
 
+// Joining can tie hundreds of entries to each step that makes some of their meat, and it's slow to
+// serve all of their orders again. So fewer moves are tried for such a step.
+pub fn Worksheet.is_unwieldy(self, at: Size) -> Bool {
+  @has_joined and @with_dependents(at).size > max_dependents
+}
+
+const max_dependents = 64
+
 pub fn Worksheet.standing_users(self, at: Size) -> List<Size> {
   @entries[at].users.filter(user => not @entries[user].is_struck)
 }
@@ -286,7 +308,10 @@ pub fn Worksheet.pass_on(edit self, at: Size, basket: Size) {
 // more pieces than it would give.
 pub fn Worksheet.attempt(edit self, change: fn(edit Worksheet) -> Bool) -> Bool {
   (lot_count, entry_count, struck_count) = (@lots.size, @entries.size, @struck.size)
+  has_joined = @has_joined
   if @works(change) { return true }
+
+  @has_joined = has_joined
 
   for at in reverse entry_count..@entries.size {
     if not @entries[at].is_struck { @strike(at) }
