@@ -1129,6 +1129,14 @@ test "loins are only pooled for the odd chop if the order needs it" {
   }
 }
 
+test "lots that were joined are cut apart again if that spares a rack" {
+  tying = pattern(1, some_of(rack, 3000, 3), [some_of(crown, 2100, 2)])
+  stock = [in_cooler(1, some_of(rack, 3408, 3), 1), in_cooler(2, some_of(rack, 2388, 3), 1)]
+  orders = [order(1, crown, 1, :pieces), order(2, crown, 1176, :grams), order(3, crown, 3, :pieces)]
+  shop = shop_with(stock, orders, [tying])
+  expect_nothing_to_spare(shop, propose(shop))
+}
+
 // ## Crowded shops
 
 const burger = Cut { id: 11, kind: :cut, keeps_days: 2 }
@@ -1649,11 +1657,23 @@ test "no plan uses fresher meat and leaves older meat unsold that would have don
         instead = older.sum(lot => plan.left[lot].measured_in(step.order.unit))
         expect plan.excess(step.order) + instead < step.least_part()
       } else {
-        expect not older.any(lot => plan.would_do(shop, [at], step.lot(), plan.left[lot]))
+        expect not older.any(lot => {
+          plan.could_join(shop, step, lot) and plan.would_do(shop, [at], step.lot(), plan.left[lot])
+        })
+
         expect not older.any(lot => plan.would_pool(shop, at, lot))
       }
     }
   })
+}
+
+// Lots that make no piece by being together are only one step because they'd share a batch. Another
+// lot can't be among them unless it would too.
+fn Plan.could_join(self, shop: Shop, step: Step, lot: Size) -> Bool {
+  amounts = step.inputs.map(input => input.amount)
+  if not step.is_pooled() or pattern_of(step, shop).yield.gains_by_pooling(amounts) { return true }
+  @spare(lot, @left[lot]).dates_by(shop, step)
+    == @spare(step.lot(), amounts[0]).dates_by(shop, step)
 }
 
 fn Lot.is_fit(self, cut_id: Int, day: Date) -> Bool {
@@ -2006,29 +2026,30 @@ test "nor is either part of a batch that's too large for one job" (seed: u32) {
 test "no order for pieces is short of any that a batch's job would give" (shops: Shops) {
   set_time_limit(120s)
   shops.check_learned_plans((shop, plan) => {
-    for batch in plan.batches() {
+    for batch in plan.batches().filter(steps => plan.is_plain(steps)) {
       for made in plan.expected_of(batch) {
-        if made.amount.pieces <= plan.promised_by(batch, made.cut_id) { continue }
-
-        // Cutting together evens out the weights, which other uses of the meat may not allow.
-        users = batch.flat_map(at => plan.users_of(at)).map(user => plan.steps[user])
-        is_weighed = users.any(user => {
-          user.purpose != :hand_over or (user.order.unit == :grams and user.amount.is_counted())
+        is_wanted = shop.orders.any(each => {
+          each.cut_id == made.cut_id
+            and each.unit == :pieces
+            and plan.steps[batch[0]].order.day <= each.day <= made.use_by
+            and plan.short_for(each.id) > 0
         })
 
-        is_circle = batch.any(at => plan.makers_of(plan.steps[at]).any(maker => {
-          plan.cuts_behind(maker).has(pattern_of(plan.steps[at], shop).cut_id)
-        }))
-
-        if is_weighed or is_circle { continue }
-        for basket, each in shop.orders {
-          is_fit = plan.steps[batch[0]].order.day <= each.day <= made.use_by
-          if is_fit and each.cut_id == made.cut_id and each.unit == :pieces {
-            expect plan.short(basket) == 0
-          }
-        }
+        expect not is_wanted or made.amount.pieces == plan.promised_by(batch, made.cut_id)
       }
     }
+  })
+}
+
+// Whether none of a batch's meat has come round, and all that's used of it is handed over, with no
+// piece wanted for its weight. Cutting together evens out the weights.
+fn Plan.is_plain(self, batch: [Size]) -> Bool {
+  batch.all(at => {
+    cut_id = pattern_of(@steps[at], @shop).cut_id
+    not @makers_of(@steps[at]).any(maker => @cuts_behind(maker).has(cut_id))
+      and @users_of(at).map(user => @steps[user]).all(user => {
+        user.purpose == :hand_over and (user.order.unit == :pieces or not user.amount.is_counted())
+      })
   })
 }
 

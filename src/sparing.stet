@@ -154,9 +154,13 @@ pub fn take_out(
   replays = revising.replays_of(sheet, family, none).map(replay => after(replay, pattern.cut_id))
   kept = pooling.without_last(entry.step.inputs, count)
 
+  // Joining evens out the weights of the pieces, so with less meat, lots may do better apart.
+  var ways = ways_to_batch(kept, pattern)
+  if entry.joins_lots() { ways.push_unique(kept.map(input => List.filled(1, input))) }
+
   for each in reverse family { sheet.strike(each) }
   first_new = sheet.entries.size
-  ways_to_batch(kept, pattern).any(batches => sheet.attempt(redone => {
+  ways.any(batches => sheet.attempt(redone => {
     for batch in batches { redone.cut_all(batch, entry) }
     serve(edit redone, replays) and not revising.has_padding(redone, first_new)
   }))

@@ -23,6 +23,13 @@ pub data Entry {
   cuts_behind: List<Int> = [],
 }
 
+// Whether it only takes several lots because they'd share a batch.
+pub fn Entry.joins_lots(self) -> Bool {
+  @step.is_pooled()
+    and @pattern is some(used)
+    and not used.yield.gains_by_pooling(@step.inputs.map(input => input.amount))
+}
+
 // The entries that cut with one likeness, even if struck out, and the rounding of those that
 // stand.
 pub data Batch { entries: List<Size> = [], rounding: Rounding = Rounding {} }
@@ -165,9 +172,7 @@ pub fn Worksheet.may_pool(self, inputs: [Draw], pattern: Frozen<Pattern>, day: D
 // Whether an entry that's moved to `inputs` is still one step. Lots that were joined stay so.
 pub fn Worksheet.stays_together(self, entry: Entry, inputs: [Draw]) -> Bool {
   (pattern, day) = (entry.pattern else panic("it cuts"), entry.step.order.day)
-  was_joined = entry.step.is_pooled()
-    and not pattern.yield.gains_by_pooling(entry.step.inputs.map(input => input.amount))
-  if was_joined { @may_cut(inputs, pattern, day) } else { @may_pool(inputs, pattern, day) }
+  if entry.joins_lots() { @may_cut(inputs, pattern, day) } else { @may_pool(inputs, pattern, day) }
 }
 
 // Cuts these as `entry` cut its own. That's in one step if they stay together, and otherwise apart.
