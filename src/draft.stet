@@ -100,15 +100,14 @@ pub fn Draft.finish(edit self, demand: Demand) {
   @rescue(demand, if demand.is_large() { 0 } else { max_rescues })
 }
 
-// Rescuing is slow in a large shop, so there it's only done to the draft that's chosen, and briefly.
+// Rescuing is slow in a large shop, so there it's only done to the draft that's chosen, and once.
 pub fn Draft.finish_as_chosen(edit self, demand: Demand) {
-  if demand.is_large() { @rescue(demand, max_large_rescues) }
+  if demand.is_large() { @rescue(demand, passes: 1) }
 }
 
 fn Demand.is_large(self) -> Bool { @orders.size > 500 }
 
 const max_rescues = 12
-const max_large_rescues = 2
 
 fn Draft.rescue(edit self, demand: Demand, passes: Int) {
   @is_spared = @is_spared

@@ -2,6 +2,7 @@
 // and each step rounds down, so together they can give more, or take less.
 import time { Date }
 import ./chains { Chain, Stage }
+import ./cutting
 import ./meat { Amount, Quantity, no_meat }
 import ./picking { Picker }
 import ./plan { Draw }
@@ -9,7 +10,6 @@ import ./pooling
 import ./revising
 import ./worksheet { Worksheet }
 import ./yields { Likeness, Pattern }
-import ./cutting
 
 // Steps that could be one. `inputs` has what they take of each lot, and `made` the parts that they
 // make of each cut.

@@ -1,10 +1,10 @@
 // Which meat an order takes from the shelves, whether to be handed over or to be cut.
 import ./chains { Chain, Stage }
+import ./cutting
 import ./meat { Amount, Quantity }
 import ./plan { Draw, Draws, Order }
 import ./pooling { Aim }
 import ./worksheet { Worksheet }
-import ./cutting
 
 // Fills the basket at this index up to `goal`, in its order's unit, from any lot but one that it
 // `shuns`.

@@ -3,11 +3,11 @@
 // a batch.
 import ./batching { Work }
 import ./draft { Demand }
+import ./meat
 import ./picking { Picker }
 import ./plan { Origin }
 import ./worksheet { Worksheet }
-import ./yields
-import ./meat
+import ./yields { Rounding }
 
 // After this many rounds, steps only round down. Those can't be to blame, so the rounds end.
 const max_free_rounds = 3
@@ -59,7 +59,7 @@ fn batches_of(sheet: Worksheet) -> List<List<Size>> {
 // round that cut up.
 fn step_to_blame(sheet: Worksheet, batch: [Size]) -> Size? {
   pattern = sheet.entries[batch[0]].pattern else panic("it cuts")
-  job = pattern.after(yields.Rounding {}).yield.for_job()
+  job = pattern.after(Rounding {}).yield.for_job()
   total = meat.total(batch.map(at => sheet.entries[at].step.amount))
   over = try job.shares.first_where(share => {
     batch.sum(at => pieces_made(sheet, at, share.cut.id)) > job.amount_of(share, total).pieces

@@ -4,6 +4,7 @@
 An argument sets the number of orders in the largest plan.
 """
 import collections, datetime, http.client, json, os, random, subprocess, sys, time
+from fractions import Fraction
 
 TOKEN = "the owner's token for this script"
 PORT = int(os.environ["PORT"])
@@ -116,8 +117,9 @@ def start_jobs(job_count):
 
 
 def expected_of(job):
-    """What a job should give, by the rules for yields in NOTES.md."""
+    """What a job should give, by the rules for yields in README.md."""
     samples = patterns[job["pattern_id"]]["samples"][-20:]
+    typical, estimated = patterns[job["pattern_id"]]["samples"][0]
     grams_in, pieces_in = (sum(source[unit] for source, _ in samples) for unit in ["grams", "pieces"])
     for cut in cuts.values():
         made = [each for _, outputs in samples for each in outputs if each["cut_id"] == cut["id"]]
@@ -132,10 +134,15 @@ def expected_of(job):
             ))
         else:
             pieces = job["grams"] * pieces_out // grams_in
+            usual = sum(each["pieces"] for each in estimated if each["cut_id"] == cut["id"])
+            if pieces_out and usual:
+                average, estimate = Fraction(grams_in, pieces_out), Fraction(typical["grams"], usual)
+                if estimate < average <= estimate * Fraction(51, 50):
+                    pieces = job["grams"] // estimate
         kept_for = datetime.timedelta(cut.get("keeps_days", 3650))
         use_by = min(job["use_by"], str(datetime.date.fromisoformat(job["started_on"]) + kept_for))
         if grams and bool(pieces) == bool(pieces_out):
-            yield {**line(cut["name"], grams, pieces), "from": {"job": job["id"]}, "use_by": use_by}
+            yield {**line(cut["name"], grams, min(pieces, grams)), "from": {"job": job["id"]}, "use_by": use_by}
 
 
 def all_lots():
@@ -313,7 +320,16 @@ def audit_sheet(sheet, plan):
             left[key(each)] -= each["grams"]
             assert "batch" not in each["from"] or left[key(each)] >= 0, batch
         left.update({key(each): each["grams"] for each in batch["outputs"]})
+        audit_promise(batch)
     print(f"  {len(sheet['batches'])} batches")
+
+
+def audit_promise(batch):
+    """It has no more pieces than its job would be expected to give."""
+    job = {unit: sum(each[unit] for each in batch["inputs"]) for unit in ["grams", "pieces"]}
+    job.update(id=0, pattern_id=batch["pattern_id"], started_on=batch["cut_on"], use_by=batch["cut_on"])
+    expected = {each["cut_id"]: each["pieces"] for each in expected_of(job)}
+    assert all(each["pieces"] <= expected[each["cut_id"]] for each in batch["outputs"]), batch
 
 
 def carry_out(plan):
