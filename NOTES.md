@@ -1,8 +1,7 @@
 # Notes
 
 ## Open questions about the spec
-- May a correction let meat outlast what it was cut from? The ticket says that a date may be earlier or later, and doesn't mention rule 3, so that rule is kept. A lot that a job made can't be corrected to a day after its earliest source's, so the source has to be corrected first. And correcting a source to an earlier day brings forward all that was made from it.
-- Should a later date pass on to what was already made from the lot? It doesn't, since that meat may have its own reason for an early date. So to undo a correction that brought other lots forward, the owner corrects each of them too.
+None.
 
 ## Rules that must always hold
 1. A piece of meat is never planned for two conflicting cutting patterns, or for a pattern and a customer.
@@ -10,7 +9,7 @@
 3. Cutting or grinding never gives meat a later use-by date than its earliest-dated source.
 4. No meat leaves the cooler twice, and none goes missing from the books.
 5. Meat that's past its use-by date is never cut, sold or promised to a customer.
-6. No order is left short while the plan has its cut to spare, and no piece is cut that spare meat would have saved. Unsold meat that would serve if pooled is meat to spare, also where it must be ground first.
+6. No order is left short while the plan has its cut to spare, and no piece is cut that spare meat would have saved. Unsold meat that would serve if pooled is meat to spare, also where it must be ground first, and so is what cutting a batch's steps together would give.
 7. No order is given a piece that it can do without.
 8. No plan uses fresher meat and leaves unsold older meat of the same cut, if that was ready, in date, and would have done instead.
 9. No more than a fifth of a lot is ever newly put down to drying.
@@ -35,8 +34,9 @@ The owner accepts that rules 6 and 8 can slip at the search's limits, which READ
 - The fifth that may dry is for the whole life of a lot, so its earlier drying counts. Canceling a job undoes the drying that it recorded. A lot that lost more before there was a limit can still be taken at its weight on the books.
 - A finished job, a sale or a write-off can't be undone. A mistaken delivery is written off, unless only its date is wrong.
 - A pattern's yield pools its 20 latest finished jobs by weight. The owner's estimate counts as the first job, until 20 real ones push it out. A job may give cuts that the estimate left out.
-- A counted input is expected to give its usual number of pieces whatever it weighs, to the nearest, but never more for each piece than the best of those jobs gave. So if two racks make a crown, one rack makes none.
-- A step that's cut for a counted cut takes no piece that adds nothing to the number of those it gives, so three racks make one crown and leave a rack. It's cut for whatever its own order takes from it. One that's cut for trimmings may still take a third rack, and is then expected to give a heavier crown, as is a job that's under way. Loose meat is cut by the gram, however many pieces it makes.
+- If two racks make a crown, one rack makes none. A step that rounds down for its batch's sake gives the same weight in fewer pieces.
+- Whether loose meat's pieces go by the estimate is decided for each cut, and still is once 20 jobs have pushed the estimate out of the samples.
+- A step that's cut for a counted cut takes no piece that adds nothing to the number of those it gives, so three racks make one crown and leave a rack. It's cut for whatever its own order takes from it. One that's cut for trimmings may still take a third rack, even by joining a crown's step, and is then expected to give a heavier crown, as is a job that's under way. Loose meat is cut by the gram, however many pieces it makes.
 - If outputs tie for the heaviest, a step has to make a piece of each that's counted. Lots may be pooled to be enough for a step, whatever it's cut for. A job may be as small as the cutter likes.
 - A lot's pieces are planned as if they weighed the same. A lot isn't cut for pieces that would be under a gram each if it were all cut, though a job that's under way is expected to give as many as weigh a gram.
 - An order by weight for a counted cut gets whole pieces, and at least its weight where there's enough. A piece that it can do without is free for later orders, and nothing is cut just to make one. Loose meat can't be ordered by the piece.
@@ -51,7 +51,7 @@ The owner accepts that rules 6 and 8 can slip at the search's limits, which READ
 - When meat is short, it goes to the order that's due first, and then to the one that was placed first, even if that only part fills it. That includes meat which comes free as the plan is revised.
 - The cutting list is in order of day, and a step comes after any that makes its input.
 - Each step is planned for the day that its order is due. If that order does without it in the end, it passes to another that uses it. It stays as it is if moving it to a later day would leave an order shorter.
-- A step pools lots only to make a counted piece that its inputs wouldn't make apart, so tubs of trimmings are ground apart and their mince is pooled. It takes the oldest first, no more than it needs, and at most 200 lots and ten tonnes.
+- Unless it joins what would share a batch, a step pools lots only to make a counted piece that its inputs wouldn't make apart, so tubs of trimmings are ground apart and their mince is pooled. It takes the oldest first, no more than it needs, and at most 200 lots and ten tonnes.
 - An old scrap is pooled even where a fresher lot would make the piece alone: with 100 g of old mince and 1,000 g of fresh, a burger takes the 100 g and 50 g of the fresh. If that leaves a later order short, a plan that pools last is tried too.
 - The search may take its usual budget where pooling gives it new choices.
 - Meat is cut or ground to make up a pool, even from a whole carcass, but only if the pool then makes a piece.
@@ -61,7 +61,8 @@ The owner accepts that rules 6 and 8 can slip at the search's limits, which READ
 - While the shop hasn't changed, all of a sheet's `job`s can be started, in any order.
 - Of the meat of one cut that a plan has anyway, in the cooler, from jobs or left by its steps, the earliest use-by date goes first, whether to be handed over or cut. On the same date, a lot in the cooler goes first.
 - What a step leaves over is ready for every order of that day, even one that was placed earlier.
-- Nothing is cut just to get meat with an earlier date. A plan doesn't make more of a cut while what it has will do.
+- Nothing is cut just to get meat with an earlier date, and a plan doesn't make more of a cut while what it has will do, unless that frees meat which fills more of a later order or keeps a carcass whole. To fill more, even a carcass may be broken for the earlier order.
+- Steps are only joined, or meat swapped, if no order is then the shorter. What joining finds goes to the earliest short order, which may be for a later day than the steps.
 - A plan counts on the expected outputs of a job that's under way, if it has a pattern.
 - What a plan makes from meat of the same cut, such as the trimmings left by grinding trimmings, isn't cut again in that plan, unless it was made just to be cut. That goes for what a pool makes if any of its inputs came of that cut.
 - Carcasses and cuts are counted, and each piece has one use. Trimmings, bone and ground meat are loose, so one tub may be shared by weight.

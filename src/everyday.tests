@@ -250,6 +250,18 @@ test "a rack that's too little for a step of its own joins a crown's, for its tr
   expect plan.fills_everything() and plan.grams_cut() == [3000]
 }
 
+test "three orders for two burgers keep a lamb whole, whatever its date and the other orders" {
+  stock = [lot(mince, 1000), lot(lamb, 20_000, 1, each(1, 5, 8)), lot(loin, 2800, 2)]
+  others = List.filled(each(0, 3), order(1, :pieces, roast))
+  plan = plan_for(kitchen, stock, each(others + burger_orders(3), burger_orders(3) + others))
+  expect plan.fills_everything() and plan.unsold(lamb).pieces == 1
+}
+
+test "orders by weight share a batch's pieces too" {
+  orders = List.filled(3, order(800, :grams, roast))
+  expect plan_for(kitchen, [lot(loin, 2800, 2)], orders).given() == [800, 800, 800]
+}
+
 test "steps stay apart if joining them gains nothing, or they wouldn't share a batch" {
   expect plan_for(kitchen, [lot(mince, 2000)], burger_orders(3)).grams_cut() == [334, 334, 334]
 

@@ -45,6 +45,8 @@ pub type Worksheet {
 
   // Striking out a step that rounded down can leave its batch promised this many pieces too many.
   pieces_over: Int = 0,
+
+  // While this is set, no new step rounds up.
   pub only_rounds_down: Bool = false,
 
   // Whether any steps have been joined.
