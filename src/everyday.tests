@@ -338,6 +338,13 @@ test "a lamb that's promised one leg, as its batch has rounded up, doesn't make 
   expect plan.fills_everything() and plan.unsold(lamb).pieces >= 19
 }
 
+test "a lamb isn't broken for a pair of racks if its batch would only have it give one" {
+  whole = some_of(lamb, 20_000, 1)
+  learned = recipe(9, whole, [some_of(rack, 2000, 2)]).after(whole, [some_of(rack, 2000, 1)])
+  plan = plan_for([learned, tying], [a_lamb, a_lamb], List.filled(2, order(1, :pieces, crown)))
+  expect plan.shortfalls() == [0, 1] and plan.unsold(lamb).pieces == 1
+}
+
 // ## Meat that a later order needs
 
 fn Report.given(self) -> List<Int> { @orders.map(each => each.meat.sum(item => item.grams)) }

@@ -185,9 +185,16 @@ fn Picker.pool(self, edit sheet: Worksheet, stages: [Stage], made: Size? = none)
 }
 
 // A step may give a piece fewer than it was picked for, if its batch has rounded up already. The
-// order then just cuts more, so that's only allowed for where it could leave a step with none.
+// order then just cuts more, so that's only foreseen where it could leave some stage with none.
 fn depend_on_rounding(stages: [Stage]) -> Bool {
-  stages.any(stage => stage.pattern.yield.can_round_up_from_none)
+  var may_be_fewer = false
+  for stage in stages {
+    yield = stage.pattern.yield
+    if yield.can_round_up { may_be_fewer = true }
+    if may_be_fewer and yield.may_need_several { return true }
+  }
+
+  false
 }
 
 // These stages as they'd round for the meat of this lot, if that matters.

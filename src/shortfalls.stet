@@ -60,9 +60,15 @@ fn serve(edit sheet: Worksheet, picker: Picker, known: [Chain], edit finder: Fin
       }) else break
 
       way = finder.way_from(source, sheet.left[lot]) else panic("it was just found")
-      steps = sheet.entries.size
-      picker.sure().serve_by(edit sheet, way)
-      if sheet.entries.size == steps { break }  // It needed rounding up that its batch has used.
+
+      // The way may need a piece that a batch can't round up to.
+      given = sheet.baskets[picker.basket].given
+      has_gained = sheet.attempt(trial => {
+        picker.sure().serve_by(edit trial, way)
+        trial.baskets[picker.basket].given > given
+      })
+
+      if not has_gained { break }
     }
   }
 }

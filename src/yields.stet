@@ -43,9 +43,9 @@ pub type Yield {
   // The heaviest share, or each that ties for that, if it's counted. A step has to make a piece.
   pub readonly required: List<Share>,
 
-  // Whether any cut's pieces can round up, and whether a step can owe its only one to that.
+  // Whether any cut's pieces can round up, and whether any averages under one for each that's cut.
   pub readonly can_round_up: Bool,
-  pub readonly can_round_up_from_none: Bool,
+  pub readonly may_need_several: Bool,
 
   // How the rest of the batch was rounded, if this is for one of its steps.
   pub readonly before: Rounding = Rounding {},
@@ -112,7 +112,7 @@ pub fn learn(samples: [Sample]) -> Yield {
   required = all.filter(share => share.grams == heaviest and share.cut.kind.is_counted)
 
   // Pieces only round up as far as some job has gone.
-  uneven = all.filter(share => {
+  can_round_up = all.any(share => {
     in_pieces > 0 and share.best.beats(Rate { made: share.pieces, used: in_pieces })
   })
 
@@ -121,8 +121,8 @@ pub fn learn(samples: [Sample]) -> Yield {
     in_pieces,
     shares: all,
     required,
-    can_round_up: not uneven.is_empty(),
-    can_round_up_from_none: uneven.any(share => share.pieces < in_pieces),
+    can_round_up,
+    may_need_several: all.any(share => 0 < share.pieces < in_pieces),
   }
 }
 
