@@ -239,6 +239,12 @@ test "a lamb isn't broken for the grams that grinding or pressing apart rounds o
   expect plan_for(kitchen, [lot(mince, 1500), a_lamb], pressed).grams_cut() == [1000]
 }
 
+test "the gram that two tubs save by being ground together makes up a pool with older mince" {
+  stock = [lot(mince, 24, good_to: 1), lot(trim, 73), lot(trim, 73), a_lamb]
+  plan = plan_for(kitchen, stock, [order(1, :pieces, burger)])
+  expect plan.fills_everything() and plan.grams_cut() == [146, 167]
+}
+
 test "racks that were cut for trimmings are joined by one that makes a second crown" {
   orders = [order(250, :grams, trim), order(2, :pieces, crown)]
   expect plan_for([tying], [lot(rack, 4000, 4)], orders).fills_everything()

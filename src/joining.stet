@@ -360,20 +360,10 @@ fn serve_by(
   first_new = sheet.entries.size
   var grown = List<(Size, Frozen<Pattern>, Likeness)>()
   for stage in way.stages {
-    var unsold = Map<Likeness, List<Draw>>()
-    if may_add(stage.pattern) {
-      unsold = unsold_for(edit sheet, stage.pattern, day).group_by(draw => {
-        stage.pattern.likeness(sheet.lots[draw.lot].meat.use_by, day)
-      })
-    }
-
-    var groups = groups_of(sheet, stage.pattern, day).filter(group => group.lasts(stage, day))
-    for likeness, _ in unsold { groups.push(Group { pattern: stage.pattern, likeness }) }
-
-    for group in groups {
+    unsold = if may_add(stage.pattern) { unsold_for(edit sheet, stage.pattern, day) } else { [] }
+    for (group, more) in options(sheet, stage, day, unsold) {
       if not group.is_standing(sheet) { continue }
       at = sheet.entries.size
-      more = unsold.get(group.likeness) else []
       var outcome = group.make_more(edit sheet, stage, more, picker.basket)
       if outcome == :unchanged and group.without_weighed(sheet) is some(rest) {
         outcome = rest.make_more(edit sheet, stage, more, picker.basket)
@@ -390,6 +380,26 @@ fn serve_by(
   }
 
   sheet.baskets[picker.basket].given > given and not revising.has_padding(sheet, first_new)
+}
+
+// The groups that might give more of the stage's cut, each with the `unsold` meat that it could
+// take. Some have no steps yet.
+fn options(sheet: Worksheet, stage: Stage, day: Date, unsold: [Draw]) -> List<(Group, List<Draw>)> {
+  pattern = stage.pattern
+  alike = unsold.group_by(draw => pattern.likeness(sheet.lots[draw.lot].meat.use_by, day))
+  var all = List<(Group, List<Draw>)>()
+
+  // What joining has found may be just what a pool of several dates lacked.
+  if alike.size > 1 and sheet.may_pool(unsold, pattern, day) {
+    all.push((Group { pattern, likeness: alike.keys()[0] }, copy unsold))
+  }
+
+  for group in groups_of(sheet, pattern, day) {
+    if group.lasts(stage, day) { all.push((group, copy alike.get(group.likeness) else [])) }
+  }
+
+  for likeness, draws in alike { all.push((Group { pattern, likeness }, draws)) }
+  all
 }
 
 type Outcome = unchanged | joined | grown

@@ -1954,8 +1954,10 @@ test "a lamb is broken for burgers just when all the tubs together wouldn't make
     minced.map(((grams, day)) => (Int(grams) + 1, Int(day))),
     trimmed.map(((grams, day)) => (Int(grams) + 1, Int(day))),
   )
-  at_hand =
-    mince_tubs.sum(((grams, _)) => grams) + trim_tubs.sum(((grams, _)) => grams * 980 / 1000)
+
+  // Tubs of one date would share a batch, so they can be ground together.
+  batches = trim_tubs.group_by(((_, day)) => day).map((_, tubs) => tubs.sum(((grams, _)) => grams))
+  at_hand = mince_tubs.sum(((grams, _)) => grams) + batches.sum(grams => grams * 980 / 1000)
   stock = lots_of(mince, mince_tubs) + lots_of(trim, trim_tubs) + one_lamb
   plan = plan_pooling(stock, [order(1, burger, burgers, :pieces)])
   expect plan.fills_everything()
