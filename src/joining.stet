@@ -214,11 +214,12 @@ pub fn reach(edit sheet: Worksheet, patterns: [Frozen<Pattern>]) -> Map<Int, Int
   }
 
   // Mince that's found saves the trimmings that it would be ground from.
+  found = copy most
   for pattern in patterns {
     if not pattern.yield.is_of_loose_meat() { continue }
     for share in pattern.yield.shares {
       if share.cut.kind.is_counted { continue }
-      most.get_or_insert(pattern.cut_id, 0) += 2 * (copy most.get(share.cut.id) else 0)
+      most.get_or_insert(pattern.cut_id, 0) += 2 * (found.get(share.cut.id) else 0)
     }
   }
 

@@ -155,6 +155,12 @@ test "a short order gets a chop from bones, though dozens of shorter ways give n
   expect propose(shop_with([piece(1, lamb, 84)], orders, patterns)).fills_everything()
 }
 
+test "dozens of patterns that give back their own loose meat don't upset joining" {
+  sifting = List.filled_by(70, id => pattern(id, some_of(trim, 10), [some_of(mince, 5), some_of(trim, 5)]))
+  shop = shop_with([in_cooler(1, some_of(trim, 100))], [order(1, mince, 50, :grams)], sifting)
+  expect propose(shop).fills_everything()
+}
+
 // ## Looking ahead
 
 const shoulder = Cut { id: 8, kind: :cut }
