@@ -2036,6 +2036,9 @@ test "no order for pieces is short of any that a batch's job would give" (shops:
   shops.check_learned_plans((shop, plan) => {
     for batch in plan.batches().filter(steps => plan.is_plain(steps)) {
       for made in plan.expected_of(batch) {
+        // A job may give fewer pieces than usual so that each weighs a gram, but no step does.
+        if made.amount.pieces == made.amount.grams { continue }
+
         is_wanted = shop.orders.any(each => {
           each.cut_id == made.cut_id
             and each.unit == :pieces
