@@ -105,7 +105,7 @@ pub fn Draft.finish_as_chosen(edit self, demand: Demand) {
   if demand.is_large() { @rescue(demand, passes: 1) }
 }
 
-fn Demand.is_large(self) -> Bool { @orders.size > 500 }
+pub fn Demand.is_large(self) -> Bool { @orders.size > 500 }
 
 const max_rescues = 12
 

@@ -1143,6 +1143,21 @@ test "lots that were joined are cut apart again if that spares a rack" {
   expect_nothing_to_spare(shop, propose(shop))
 }
 
+test "a seventh rack joins six others for its trimmings, and an older lamb stays whole" {
+  patterns = [
+    pattern(1, some_of(rack, 2000, 2), [some_of(crown, 1400, 1), some_of(chop, 280, 3), some_of(trim, 200)]),
+    pattern(2, some_of(lamb, 20_000, 1), [some_of(rack, 2000, 2), some_of(trim, 300)]),
+  ]
+
+  stock = [
+    piece(1, rack, 814, 3),
+    in_cooler(2, some_of(rack, 4776, 6), 3),
+    in_cooler(3, some_of(lamb, 55_620, 3), 1),
+  ]
+
+  expect plan_trim(stock, [order(1, trim, 487, :grams)], patterns).spare_grams(lamb) == 55_620
+}
+
 // ## Crowded shops
 
 const burger = Cut { id: 11, kind: :cut, keeps_days: 2 }

@@ -80,7 +80,7 @@ fn spare_pieces(edit sheet: Worksheet, demand: Demand) -> Bool {
       or (is_carcass
         and not sheet.is_unwieldy(at)
         and without_a_piece(edit sheet, at, (redone, replays) => {
-          serve_by_swapping(edit redone, replays, demand, swapper)
+          serve_without_carcass(edit redone, replays, demand, swapper)
         }))
 
     if is_spared { has_changed = true }
@@ -132,23 +132,29 @@ fn serve_by_joining(
   true
 }
 
-// Returns whether every order is served from broken meat, though one may have to swap for it.
-fn serve_by_swapping(
+// Returns whether every order is served from broken meat, though one may have to swap for it, or
+// in a small shop, join what has just been cut for it.
+fn serve_without_carcass(
   edit sheet: Worksheet,
   replays: [Replay],
   demand: Demand,
   swapper: Swapper,
 ) -> Bool {
   var lacking: Picker? = none
-  for replay in replays {
-    picker = replay.picker
+  for parts in replays.chunks_by(replay => replay.picker.basket) {
+    picker = parts[parts.size - 1].picker  // An order's last replay is for all that it lacks.
     picker.serve_by_any(edit sheet, demand.broken_ways[sheet.baskets[picker.basket].order.cut_id])
     if picker.need(sheet) is none { continue }
-    if lacking is some(first) and first.basket != picker.basket { return false }
+    if lacking is not none { return false }
     lacking = picker
   }
 
   picker = lacking else return true
+  if not demand.is_large() {
+    ways = demand.broken_ways[sheet.baskets[picker.basket].order.cut_id][..]
+    _ = joining.serve(edit sheet, picker, ways, demand.patterns, _ => true)
+  }
+
   swapper.serve(edit sheet, picker, first_kept: sheet.baskets.size)
   picker.need(sheet) is none
 }
