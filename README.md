@@ -193,7 +193,7 @@ The search is also limited by counts, so it can miss a piece to spare, leave old
 
 How often that matters:
 
-- Of 180,000 drawn shops of about ten orders or fewer, with lambs, crowns or scraps to pool, rule 6 slipped in none. Rule 8 slipped in one, which pooled 53 g of fresh trimmings and left older ones.
+- Of 360,000 drawn shops of about ten orders or fewer, with lambs, crowns or scraps to pool, rule 6 slipped in none. Rule 8 slipped in two, which pooled a fresh scrap into a haggis that was ordered by weight, and left older trimmings.
 - Of 150,000 shops with crowns or scraps, 3 broke a lamb for a lone order that pooling racks of several dates would have filled.
 - With past jobs that gave a piece more or less, 7 of 50,000 such shops ran out of rounds, and warned of it. Rules 6 and 8 can also slip there if moving or sparing a step that rounded down would leave its batch promised too many.
 - Of 120,000 such shops, pooling filled orders better in about 13,400. In 24 it left one shorter than before, as where an earlier order pooled the racks that a later one had.

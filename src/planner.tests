@@ -156,7 +156,8 @@ test "a short order gets a chop from bones, though dozens of shorter ways give n
 }
 
 test "dozens of patterns that give back their own loose meat don't upset joining" {
-  sifting = List.filled_by(70, id => pattern(id, some_of(trim, 10), [some_of(mince, 5), some_of(trim, 5)]))
+  sifting =
+    List.filled_by(70, id => pattern(id, some_of(trim, 10), [some_of(mince, 5), some_of(trim, 5)]))
   shop = shop_with([in_cooler(1, some_of(trim, 100))], [order(1, mince, 50, :grams)], sifting)
   expect propose(shop).fills_everything()
 }
@@ -1145,7 +1146,11 @@ test "lots that were joined are cut apart again if that spares a rack" {
 
 test "a seventh rack joins six others for its trimmings, and an older lamb stays whole" {
   patterns = [
-    pattern(1, some_of(rack, 2000, 2), [some_of(crown, 1400, 1), some_of(chop, 280, 3), some_of(trim, 200)]),
+    pattern(1, some_of(rack, 2000, 2), [
+      some_of(crown, 1400, 1),
+      some_of(chop, 280, 3),
+      some_of(trim, 200),
+    ]),
     pattern(2, some_of(lamb, 20_000, 1), [some_of(rack, 2000, 2), some_of(trim, 300)]),
   ]
 
