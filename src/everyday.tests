@@ -188,6 +188,17 @@ test "a step may be too small for a lighter output, which is then loss" {
   expect plan.grams_cut() == [500] and plan.cutting_list[0].loss_grams == 100
 }
 
+test "a step makes a piece of an output that ties for the heaviest, or isn't planned" {
+  splitting = recipe(9, some_of(trim, 1000), [some_of(mince, 450), some_of(haggis, 450, 1)])
+  wanted = [order(45, :grams, mince)]
+  plan = plan_for([splitting], [lot(trim, 2000)], wanted)
+  expect plan.grams_cut() == [1000] and plan.cutting_list[0].loss_grams == 100
+  expect plan.left_over() == [(haggis.id, 450, 1), (trim.id, 1000, 0), (mince.id, 405, 0)]
+
+  short = plan_for([splitting], [lot(trim, 999)], wanted)
+  expect short.cutting_list.is_empty() and short.shortfalls() == [45]
+}
+
 // ## Cutting together
 
 const kitchen: List<Recipe> = [breaking, grinding, pressing, roasting]
@@ -398,6 +409,15 @@ test "an order keeps the heavy leg if it would be short with the light one" {
   legs = [lot(leg, 3000, 1), lot(leg, 2000, 1)]
   plan = plan_for([], legs, [order(2001, :grams, leg), order(2500, :grams, leg)])
   expect plan.shortfalls() == [0, 500]
+}
+
+test "a swap isn't made if it would leave another order shorter" {
+  stock = [lot(rack, 700, 1), lot(rack, 2000, 2), lot(rack, 1000, 1), lot(crown, 2600, 2)]
+  orders = [order(200, :grams, trim), order(2, :pieces, crown), order(1400, :grams, rack, due: 2)]
+  plan = plan_for([tying], stock, orders)
+  expect plan.cutting_list.size == 1 and plan.grams_cut() == [2700]
+  expect plan.cutting_list[0].inputs.map(input => input.from) == [Origin.lot(0), :lot(1)]
+  expect plan.shortfalls() == [0, 0, 400] and plan.given()[2] == 1000
 }
 
 test "hundreds of orders give up meat that later ones need" {

@@ -522,6 +522,35 @@ test "a pattern only learns from its own finished jobs" {
   })
 }
 
+test "one job can leave a haggis going by the estimate, and burgers by the average" {
+  with_lamb_shop(() => {
+    haggis = created(owner().post("/cuts", `{"name":"haggis","kind":"cut"}`))
+    outputs = [line(haggis, 2000, 1), line(burger, 900, 6)]
+    both = created(add_pattern("both", line(mince, 3000), outputs))
+    job = created(start_job(both, [from(stock(mince, 3030), 3030)]))
+    expect finish_job(job, [line(haggis, 2000, 1), line(burger, 900, 5)], 130).status() == 200
+
+    pattern = owner().get("/patterns/{both}")
+    expect pattern.json_at("expected") == json.encode([line(haggis, 1990, 1), line(burger, 895, 5)])
+    expect pattern.int_at("expected_loss_grams") == 115
+  })
+}
+
+test "a pattern that's retired while a job is under way still learns from it" {
+  with_chop_shop(() => {
+    job = created(start_job(chopping, [from(stock(loin, 1400, 1, on_day(5)), 1400, 1)]))
+    expect owner().delete("/patterns/{chopping}").status() == 204
+    expect finish_job(job, [line(chop, 1000, 6), line(trim, 380)], 20).status() == 200
+    expect column(owner().get("/jobs?status=finished"), "items", "id") == "{job}"
+    expect owner().get("/jobs").int_at("items.size") == 0
+    expect owner().get("/patterns").int_at("items.size") == 0
+
+    pattern = owner().get("/patterns/{chopping}")
+    expect pattern.json_at("is_retired") == "true" and pattern.int_at("expected_loss_grams") == 20
+    expect pattern.json_at("expected") == json.encode([line(chop, 1060, 7), line(trim, 320)])
+  })
+}
+
 // ## Orders
 
 fn order(
@@ -565,6 +594,21 @@ test "an order is filled from lots of its own cut that are in date" {
     expect fill(id, [from(small, 200, 1), from(large, 610, 3)]).int_at("filled_grams") == 810
     expect grams_left(small) == 0 and grams_left(large) == 590
     expect owner().get("/orders/{id}").text_at("status") == "filled"
+  })
+}
+
+test "an order that's filled with less than it asked for is closed, and leaves the plan" {
+  with_shop(() => {
+    (tray, id) = (stock_tray(5), created(order(chop, 8, "pieces", on_day(0))))
+    filled = fill(id, [from(tray, 420, 3)])
+    expect filled.text_at("status") == "filled"
+    expect filled.int_at("filled_grams") == 420 and filled.int_at("filled_pieces") == 3
+    expect column(owner().get("/orders?status=filled"), "items", "id") == "{id}"
+    expect owner().get("/orders").int_at("items.size") == 0
+
+    report = plan()
+    expect report.int_at("orders.size") == 0
+    expect column(report, "surplus", "grams") == "700" and report.int_at("surplus.0.pieces") == 5
   })
 }
 
@@ -798,6 +842,21 @@ test "mince keeps from the day that its job started, in the plan and once it's f
     expect report.int_at("surplus.0.from.job") == job and report.int_at("orders.0.short") == 500
     expect report.text_at("surplus.0.use_by") == "2027-03-03"
     expect finish_job(job, [line(mince, 1000)], 0).text_at("outputs.0.use_by") == "2027-03-03"
+  })
+}
+
+test "a plan goes by a cut's shelf life, which a patch only changes if it names it" {
+  with_shop(() => {
+    _ = created(add_pattern("grind", line(trim, 1000), [line(mince, 980)]))
+    _ = (stock(trim, 1000, use_by: on_day(5)), created(order(mince, 490, "grams", on_day(0))))
+    for (patch, days) in [
+      (`{"keeps_days":0}`, 0),
+      (`{"name":"lamb mince"}`, 0),
+      (`{"keeps_days":null}`, 5),
+    ] {
+      expect owner().patch("/cuts/{mince}", patch).status() == 200
+      expect plan().text_at("orders.0.meat.0.use_by") == on_day(days)
+    }
   })
 }
 
@@ -1078,6 +1137,21 @@ test "a line to sell may be over ten tonnes, and leaves out meat that's past its
     }
 
     expect column(sheet(), "to_sell", "grams") == "10000000 20000000"
+  })
+}
+
+test "three loins that average seven and a half chops are one batch of 23" {
+  with_chop_shop(() => {
+    job = created(start_job(chopping, [from(stock(loin, 1400, 1), 1400, 1)]))
+    done = finish_job(job, [line(chop, 1120, 7), line(trim, 260)], 20)
+    expect write_off(done.int_at("outputs.0.id"), 1120, 7).status() == 201
+    expect write_off(done.int_at("outputs.1.id"), 260).status() == 201
+    _ = stock(loin, 4200, 3, on_day(5))
+    for _ in 0..3 { _ = created(order(chop, 8, "pieces", on_day(0))) }
+
+    expect sheet().int_at("batches.size") == 1
+      and sheet().int_at("batches.0.outputs.0.pieces") == 23
+    expect column(plan(), "orders", "short") == "0 0 1"
   })
 }
 
