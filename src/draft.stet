@@ -26,7 +26,7 @@ pub data Demand {
 pub data Choice { chain: Size }
 
 pub type Draft {
-  pub readonly sheet: Worksheet,
+  pub readonly worksheet: Worksheet,
 
   // The index of the order that's being served.
   current: Size = 0,
@@ -39,30 +39,30 @@ pub type Draft {
   pub readonly is_spared: Bool = false,
 }
 
-pub fn Draft.new(supplies: [Lot]) -> Draft { Draft { sheet: Worksheet.new(supplies) } }
+pub fn Draft.new(supplies: [Lot]) -> Draft { Draft { worksheet: Worksheet.new(supplies) } }
 
 // Serves every order in the likeliest way, with no second thoughts.
 pub fn Draft.rough(supplies: [Lot], demand: Demand, manner: Manner) -> Draft {
-  var sheet = Worksheet.new(supplies)
+  var worksheet = Worksheet.new(supplies)
   for basket, order in demand.orders {
-    sheet.add_basket(order)
+    worksheet.add_basket(order)
     picker = Picker { basket, goal: order.quantity, manner }
-    picker.serve_by_any(edit sheet, demand.chains[order.cut_id])
+    picker.serve_by_any(edit worksheet, demand.chains[order.cut_id])
   }
 
-  promising.keep_promises(edit sheet, demand)
-  Draft { sheet, current: demand.orders.size }
+  promising.keep_promises(edit worksheet, demand)
+  Draft { worksheet, current: demand.orders.size }
 }
 
-pub fn Draft.settle(edit self) { revising.settle(edit @sheet, 0) }
+pub fn Draft.settle(edit self) { revising.settle(edit @worksheet, 0) }
 
 // Serves orders until one needs more meat cut, and returns the likeliest way to do that. It returns
 // none once every order has had its turn.
 pub fn Draft.advance(edit self, demand: Demand) -> Choice? {
   while demand.orders.get(@current) is some(order) {
-    if @sheet.baskets.size == @current { @sheet.add_basket(order) }
-    @picker().serve(edit @sheet)
-    if @picker().need(@sheet) is not none {
+    if @worksheet.baskets.size == @current { @worksheet.add_basket(order) }
+    @picker().serve(edit @worksheet)
+    if @picker().need(@worksheet) is not none {
       for chain in 0..demand.chains[order.cut_id].size {
         if @can_follow(demand, chain) { return Choice { chain } }
       }
@@ -78,12 +78,12 @@ pub fn Draft.advance(edit self, demand: Demand) -> Choice? {
 // those that follow.
 fn Draft.move_on(edit self, demand: Demand) {
   Order { day, cut_id, .. } = demand.orders[@current]
-  @picker().end_gathering(edit @sheet, demand.chains[cut_id], first_entry: 0)
-  revising.settle(edit @sheet, @current)
-  if @sheet.baskets[@current].short() > 0 { @run_out.add((cut_id, day)) }
+  @picker().end_gathering(edit @worksheet, demand.chains[cut_id], first_entry: 0)
+  revising.settle(edit @worksheet, @current)
+  if @worksheet.baskets[@current].short() > 0 { @run_out.add((cut_id, day)) }
   @current += 1
   if demand.orders.get(@current)?.day != day {
-    revising.settle(edit @sheet, demand.orders.partition_point(order => order.day < day))
+    revising.settle(edit @worksheet, demand.orders.partition_point(order => order.day < day))
   }
 }
 
@@ -95,8 +95,8 @@ pub fn Draft.serve_rest(edit self, demand: Demand) {
 // Only once every order has had its turn is it known what meat is left to spare a piece with.
 pub fn Draft.finish(edit self, demand: Demand) {
   @serve_rest(demand)
-  promising.keep_promises(edit @sheet, demand)
-  @is_spared = sparing.spare_pieces(edit @sheet, demand)
+  promising.keep_promises(edit @worksheet, demand)
+  @is_spared = sparing.spare_pieces(edit @worksheet, demand)
   @rescue(demand, if demand.is_large() { 0 } else { max_rescues })
 }
 
@@ -111,20 +111,20 @@ const max_rescues = 12
 
 fn Draft.rescue(edit self, demand: Demand, passes: Int) {
   @is_spared = @is_spared
-    and rescuing.rescue(edit @sheet, demand, passes)
-    and not @sheet.has_gathered_too_long()
-  promising.keep_promises(edit @sheet, demand)
-  revising.pass_on_steps(edit @sheet)
+    and rescuing.rescue(edit @worksheet, demand, passes)
+    and not @worksheet.has_gathered_too_long()
+  promising.keep_promises(edit @worksheet, demand)
+  revising.pass_on_steps(edit @worksheet)
 }
 
 // A choice that's only gathering goes on to the next lot, or a pool of three would take three
 // unlikely choices. It stops at one carcass, whose joints may give the rest.
 pub fn Draft.follow(edit self, demand: Demand, choice: Choice) {
   chain = demand.chains[demand.orders[@current].cut_id][choice.chain]
-  given = @sheet.baskets[@current].given
+  given = @worksheet.baskets[@current].given
   loop {
-    @picker().cut_through(edit @sheet, chain.stages)
-    is_gathering = @sheet.baskets[@current].given == given and chain.may_pool()
+    @picker().cut_through(edit @worksheet, chain.stages)
+    is_gathering = @worksheet.baskets[@current].given == given and chain.may_pool()
     if not is_gathering or demand.carcass_cuts.has(chain.source()) { return }
     if not @can_follow(demand, choice.chain) { return }
   }
@@ -143,27 +143,27 @@ pub fn Draft.choices(edit self, demand: Demand) -> List<Choice> {
 // Whether a choice gives the order something, with no more gathered for it.
 pub fn Draft.is_sure(edit self, demand: Demand, choice: Choice) -> Bool {
   chain = demand.chains[demand.orders[@current].cut_id][choice.chain]
-  not chain.may_pool() or @picker().sure().can_start(edit @sheet, chain.stages)
+  not chain.may_pool() or @picker().sure().can_start(edit @worksheet, chain.stages)
 }
 
 // What each order still lacks, in its own unit.
-pub fn Draft.shortfalls(self) -> List<Int> { @sheet.baskets.map(basket => basket.short()) }
+pub fn Draft.shortfalls(self) -> List<Int> { @worksheet.baskets.map(basket => basket.short()) }
 
 // A chain isn't a choice if it could be joined partway, since that would make a loin, say, while
 // there's one on the shelf.
 fn Draft.can_follow(edit self, demand: Demand, chain: Size) -> Bool {
   stages = demand.chains[demand.orders[@current].cut_id][chain].stages
   picker = @picker()
-  if not picker.can_start(edit @sheet, stages) { return false }
+  if not picker.can_start(edit @worksheet, stages) { return false }
   for joined_at in 1..stages.size {
-    if picker.can_start(edit @sheet, stages[joined_at..]) { return false }
+    if picker.can_start(edit @worksheet, stages[joined_at..]) { return false }
   }
 
   true
 }
 
 fn Draft.picker(self) -> Picker {
-  Order { cut_id, day, quantity, .. } = @sheet.baskets[@current].order
+  Order { cut_id, day, quantity, .. } = @worksheet.baskets[@current].order
   manner: Manner = if @run_out.has((cut_id, day)) { :apart } else { :gathering }
   Picker { basket: @current, goal: quantity, manner }
 }

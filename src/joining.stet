@@ -33,26 +33,29 @@ fn Group.add_input(edit self, draw: Draw) {
   @total = @total.plus(draw.amount)
 }
 
-fn Group.add_step(edit self, sheet: Worksheet, at: Size) {
+fn Group.add_step(edit self, worksheet: Worksheet, at: Size) {
   @steps.push(at)
-  for input in sheet.entries[at].step.inputs { @add_input(input) }
-  for lot in sheet.entries[at].made {
-    @made.get_or_insert(sheet.lots[lot].meat.cut_id, 0) += sheet.lots[lot].meat.amount.count()
+  for input in worksheet.entries[at].step.inputs { @add_input(input) }
+  for lot in worksheet.entries[at].made {
+    @made.get_or_insert(
+      worksheet.lots[lot].meat.cut_id,
+      0,
+    ) += worksheet.lots[lot].meat.amount.count()
   }
 }
 
 // A batch's steps, in as many groups as a job's limits call for. One whose meat has come round may
 // have to wait for the others.
 fn groups_in(
-  sheet: Worksheet,
+  worksheet: Worksheet,
   pattern: Frozen<Pattern>,
   likeness: Likeness,
   entries: [Size],
 ) -> List<Group> {
   var groups = List<Group>()
   for at in entries {
-    entry = sheet.entries[at]
-    if entry.is_struck or entry.step.inputs.any(input => sheet.has_come_round(input.lot)) {
+    entry = worksheet.entries[at]
+    if entry.is_struck or entry.step.inputs.any(input => worksheet.has_come_round(input.lot)) {
       continue
     }
 
@@ -60,18 +63,18 @@ fn groups_in(
       groups.push(Group { pattern, likeness })
     }
 
-    groups[groups.size - 1].add_step(sheet, at)
+    groups[groups.size - 1].add_step(worksheet, at)
   }
 
   groups
 }
 
 // A pattern's groups, or just those that are cut by some day.
-fn groups_of(sheet: Worksheet, pattern: Frozen<Pattern>, by_day: Date? = none) -> List<Group> {
+fn groups_of(worksheet: Worksheet, pattern: Frozen<Pattern>, by_day: Date? = none) -> List<Group> {
   var groups = List<Group>()
-  for likeness, batch in sheet.batches.get(pattern.id) else return [] {
+  for likeness, batch in worksheet.batches.get(pattern.id) else return [] {
     if by_day is some(day) and likeness.cut_on > day { continue }
-    groups += groups_in(sheet, pattern, likeness, batch.entries)
+    groups += groups_in(worksheet, pattern, likeness, batch.entries)
   }
 
   groups
@@ -95,41 +98,41 @@ fn Group.lasts(self, stage: Stage, day: Date) -> Bool {
 
 // Cuts the first `count` parts of its meat in one step for this basket, in place of its steps.
 // Returns whether it did, which it doesn't if an order would be the shorter.
-fn Group.cut_as_one(self, edit sheet: Worksheet, count: Int, basket: Size) -> Bool {
-  inputs = pooling.split(@draws(sheet), count).0
-  sheet.attempt(trial => revising.join(edit trial, @steps, inputs, basket, @pattern))
+fn Group.cut_as_one(self, edit worksheet: Worksheet, count: Int, basket: Size) -> Bool {
+  inputs = pooling.split(@draws(worksheet), count).0
+  worksheet.attempt(trial => revising.join(edit trial, @steps, inputs, basket, @pattern))
 }
 
-fn Group.draws(self, sheet: Worksheet) -> List<Draw> {
+fn Group.draws(self, worksheet: Worksheet) -> List<Draw> {
   @inputs
     .map((lot, amount) => Draw { lot, amount })
-    .sorted_by(draw => (sheet.turn_of(draw.lot), draw.lot))
+    .sorted_by(draw => (worksheet.turn_of(draw.lot), draw.lot))
 }
 
 // The order that its step would be for. One that wants loose meat comes first, since no piece that
 // the step takes is then padding.
-fn Group.basket(self, sheet: Worksheet) -> Size {
+fn Group.basket(self, worksheet: Worksheet) -> Size {
   at = @steps.first_where(each => {
-    revising.aims_of(sheet, each).any(aim => not aim.output.cut.kind.is_counted)
+    revising.aims_of(worksheet, each).any(aim => not aim.output.cut.kind.is_counted)
   })
 
-  sheet.entries[at else @steps[0]].step.basket
+  worksheet.entries[at else @steps[0]].step.basket
 }
 
 // Joining evens out the weights of the pieces. If an order can't have that, it leaves out the steps
 // whose pieces are wanted for their weight.
-fn Group.without_weighed(self, sheet: Worksheet) -> Group? {
+fn Group.without_weighed(self, worksheet: Worksheet) -> Group? {
   var rest = Group { pattern: @pattern, likeness: @likeness }
   for at in @steps {
-    if not is_weighed(sheet, at) { rest.add_step(sheet, at) }
+    if not is_weighed(worksheet, at) { rest.add_step(worksheet, at) }
   }
 
   if 0 < rest.steps.size < @steps.size { rest } else { none }
 }
 
-fn is_weighed(sheet: Worksheet, at: Size) -> Bool {
-  sheet.standing_users(at).any(user => {
-    step = sheet.entries[user].step
+fn is_weighed(worksheet: Worksheet, at: Size) -> Bool {
+  worksheet.standing_users(at).any(user => {
+    step = worksheet.entries[user].step
     step.amount.is_counted() and (step.purpose != :hand_over or step.order.unit == :grams)
   })
 }
@@ -137,20 +140,20 @@ fn is_weighed(sheet: Worksheet, at: Size) -> Bool {
 // ## Taking less
 
 // The fewest of its parts that would give all that's used of what it makes.
-fn Group.least_needed(self, sheet: Worksheet) -> Int {
+fn Group.least_needed(self, worksheet: Worksheet) -> Int {
   var used = Map<Int, (Int, Int)>()
   for at in @steps {
-    for lot in sheet.entries[at].made {
-      taken = sheet.lots[lot].meat.amount.minus(sheet.left[lot])
+    for lot in worksheet.entries[at].made {
+      taken = worksheet.lots[lot].meat.amount.minus(worksheet.left[lot])
       if taken.is_empty() { continue }
-      edit sum = used.get_or_insert(sheet.lots[lot].meat.cut_id, (0, 0))
+      edit sum = used.get_or_insert(worksheet.lots[lot].meat.cut_id, (0, 0))
       sum = (sum.0 + taken.count(), sum.1 + taken.grams)
     }
   }
 
   if used.is_empty() { return 0 }
-  keeps_weight = not @total.is_counted() and @steps.any(at => is_weighed(sheet, at))
-  (draws, yield) = (@draws(sheet), @pattern.yield)
+  keeps_weight = not @total.is_counted() and @steps.any(at => is_weighed(worksheet, at))
+  (draws, yield) = (@draws(worksheet), @pattern.yield)
   chains.fewest(@total.count(), count => {
     input = if @total.is_counted() {
       plan.total(pooling.split(draws, count).0)
@@ -166,21 +169,22 @@ fn Group.least_needed(self, sheet: Worksheet) -> Int {
 }
 
 // Joins its steps if they then take less, and returns whether it did.
-fn Group.tighten(self, edit sheet: Worksheet) -> Bool {
-  @take_less(edit sheet) or (@without_weighed(sheet) is some(rest) and rest.take_less(edit sheet))
+fn Group.tighten(self, edit worksheet: Worksheet) -> Bool {
+  @take_less(edit worksheet)
+    or (@without_weighed(worksheet) is some(rest) and rest.take_less(edit worksheet))
 }
 
-fn Group.take_less(self, edit sheet: Worksheet) -> Bool {
-  count = @least_needed(sheet)
-  count < @total.count() and @cut_as_one(edit sheet, count, @basket(sheet))
+fn Group.take_less(self, edit worksheet: Worksheet) -> Bool {
+  count = @least_needed(worksheet)
+  count < @total.count() and @cut_as_one(edit worksheet, count, @basket(worksheet))
 }
 
 // Joins each batch by these patterns that then takes less, and returns whether there were any.
-pub fn tighten_all(edit sheet: Worksheet, patterns: [Frozen<Pattern>]) -> Bool {
+pub fn tighten_all(edit worksheet: Worksheet, patterns: [Frozen<Pattern>]) -> Bool {
   var has_changed = false
   for pattern in patterns {
-    for group in groups_of(sheet, pattern) {
-      if group.is_standing(sheet) and group.tighten(edit sheet) { has_changed = true }
+    for group in groups_of(worksheet, pattern) {
+      if group.is_standing(worksheet) and group.tighten(edit worksheet) { has_changed = true }
     }
   }
 
@@ -188,23 +192,23 @@ pub fn tighten_all(edit sheet: Worksheet, patterns: [Frozen<Pattern>]) -> Bool {
 }
 
 // Where patterns go round in a circle, joining one group can redo the steps of another.
-fn Group.is_standing(self, sheet: Worksheet) -> Bool {
-  @steps.all(at => not sheet.entries[at].is_struck)
+fn Group.is_standing(self, worksheet: Worksheet) -> Bool {
+  @steps.all(at => not worksheet.entries[at].is_struck)
 }
 
 // ## Giving more
 
 // For each cut, about the most parts of it that joining could find for one order.
-pub fn reach(edit sheet: Worksheet, patterns: [Frozen<Pattern>]) -> Map<Int, Int> {
+pub fn reach(edit worksheet: Worksheet, patterns: [Frozen<Pattern>]) -> Map<Int, Int> {
   var most = Map<Int, Int>()
   for pattern in patterns {
-    for group in groups_of(sheet, pattern) {
+    for group in groups_of(worksheet, pattern) {
       // A step of loose meat rounds off up to a gram of what it takes, and of what it makes.
       if pattern.yield.is_of_loose_meat() {
         most.get_or_insert(pattern.cut_id, 0) += 2 * group.steps.size
       }
 
-      unsold = unsold_total(edit sheet, pattern, group.likeness.cut_on)
+      unsold = unsold_total(edit worksheet, pattern, group.likeness.cut_on)
       for output in pattern.yield.shares {
         stage = Stage { pattern, output }
         grown = group.gain(stage, unsold).count() - stage.gives(unsold).count()
@@ -229,19 +233,19 @@ pub fn reach(edit sheet: Worksheet, patterns: [Frozen<Pattern>]) -> Map<Int, Int
 // Gives the picker's order what it can by joining steps along `ways`. Unsold meat may be added to
 // them, if `may_add` to their pattern. Returns whether the order got more.
 pub fn serve(
-  edit sheet: Worksheet,
+  edit worksheet: Worksheet,
   picker: Picker,
   ways: [Chain],
   patterns: [Frozen<Pattern>],
   may_add: fn(Pattern) -> Bool,
 ) -> Bool {
-  has_gained = serve_by_ways(edit sheet, picker, ways, may_add)
-  if picker.need(sheet) is none { return has_gained }
+  has_gained = serve_by_ways(edit worksheet, picker, ways, may_add)
+  if picker.need(worksheet) is none { return has_gained }
 
   // Other orders' steps may take a few grams more of the loose meat than they would together.
-  given = sheet.baskets[picker.basket].given
+  given = worksheet.baskets[picker.basket].given
   rivals = rivals_of(ways, patterns)
-  sheet.attempt(trial => {
+  worksheet.attempt(trial => {
     var has_freed = false
     while tighten_all(edit trial, rivals) { has_freed = true }
     if not has_freed { return false }
@@ -269,21 +273,22 @@ fn rivals_of(ways: [Chain], patterns: [Frozen<Pattern>]) -> List<Frozen<Pattern>
 }
 
 fn serve_by_ways(
-  edit sheet: Worksheet,
+  edit worksheet: Worksheet,
   picker: Picker,
   ways: [Chain],
   may_add: fn(Pattern) -> Bool,
 ) -> Bool {
-  (day, given) = (sheet.baskets[picker.basket].order.day, sheet.baskets[picker.basket].given)
+  (day, given) =
+    (worksheet.baskets[picker.basket].order.day, worksheet.baskets[picker.basket].given)
   var prospects = Map<Int, Prospect>()
   for way in ways {
-    need = picker.need(sheet) else break
+    need = picker.need(worksheet) else break
 
     // Joining is slow, so the sums are done first.
     var gain = no_meat
     for stage in way.stages {
       gain = prospects
-        .get_or_insert_by(stage.pattern.id, () => Prospect.new(edit sheet, stage, day, may_add))
+        .get_or_insert_by(stage.pattern.id, () => Prospect.new(edit worksheet, stage, day, may_add))
         .gain(stage, day, if may_add(stage.pattern) { gain } else { no_meat })
     }
 
@@ -294,28 +299,28 @@ fn serve_by_ways(
     is_rounding = not first.yield.is_of_loose_meat() and prospects[first.id].unsold.is_empty()
     if is_rounding and not gain.is_counted() and gain.grams < need { continue }
 
-    if sheet.attempt(trial => serve_by(edit trial, picker, way, may_add)) { prospects.clear() }
+    if worksheet.attempt(trial => serve_by(edit trial, picker, way, may_add)) { prospects.clear() }
   }
 
-  sheet.baskets[picker.basket].given > given
+  worksheet.baskets[picker.basket].given > given
 }
 
 // A pattern's steps up to some day, and the `unsold` meat that could be added on that day.
 data Prospect { groups: List<Group>, unsold: Amount }
 
 fn Prospect.new(
-  edit sheet: Worksheet,
+  edit worksheet: Worksheet,
   stage: Stage,
   day: Date,
   may_add: fn(Pattern) -> Bool,
 ) -> Prospect {
   unsold = if may_add(stage.pattern) {
-    unsold_total(edit sheet, stage.pattern, day)
+    unsold_total(edit worksheet, stage.pattern, day)
   } else {
     no_meat
   }
 
-  Prospect { groups: groups_of(sheet, stage.pattern, day), unsold }
+  Prospect { groups: groups_of(worksheet, stage.pattern, day), unsold }
 }
 
 // About the most that joining could add to the stage's cut, if the stage before gave `more`.
@@ -333,15 +338,15 @@ fn Prospect.gain(self, stage: Stage, day: Date, more: Amount) -> Amount {
   topped_up(joined, grown)
 }
 
-fn unsold_total(edit sheet: Worksheet, pattern: Pattern, day: Date) -> Amount {
+fn unsold_total(edit worksheet: Worksheet, pattern: Pattern, day: Date) -> Amount {
   var total = no_meat
-  for draw in unsold_for(edit sheet, pattern, day) { total = topped_up(total, draw.amount) }
+  for draw in unsold_for(edit worksheet, pattern, day) { total = topped_up(total, draw.amount) }
   total
 }
 
-fn unsold_for(edit sheet: Worksheet, pattern: Pattern, day: Date) -> List<Draw> {
+fn unsold_for(edit worksheet: Worksheet, pattern: Pattern, day: Date) -> List<Draw> {
   var draws = List<Draw>()
-  sheet.visit_lots(pattern.cut_id, day, (seen, lot) => {
+  worksheet.visit_lots(pattern.cut_id, day, (seen, lot) => {
     if not seen.has_come_round(lot) { draws.push(Draw { lot, amount: seen.left[lot] }) }
     draws.size < meat.max_lots
   })
@@ -352,50 +357,61 @@ fn unsold_for(edit sheet: Worksheet, pattern: Pattern, day: Date) -> List<Draw> 
 // Makes all that it can at each stage, serves the order, and puts back what it then didn't need.
 // Returns whether the order got more.
 fn serve_by(
-  edit sheet: Worksheet,
+  edit worksheet: Worksheet,
   picker: Picker,
   way: Chain,
   may_add: fn(Pattern) -> Bool,
 ) -> Bool {
-  (day, given) = (sheet.baskets[picker.basket].order.day, sheet.baskets[picker.basket].given)
-  first_new = sheet.entries.size
+  (day, given) =
+    (worksheet.baskets[picker.basket].order.day, worksheet.baskets[picker.basket].given)
+  first_new = worksheet.entries.size
   var grown = List<(Size, Frozen<Pattern>, Likeness)>()
   for stage in way.stages {
-    unsold = if may_add(stage.pattern) { unsold_for(edit sheet, stage.pattern, day) } else { [] }
-    for (group, more) in options(sheet, stage, day, unsold) {
-      if not group.is_standing(sheet) { continue }
-      at = sheet.entries.size
-      var outcome = group.make_more(edit sheet, stage, more, picker.basket)
-      if outcome == :unchanged and group.without_weighed(sheet) is some(rest) {
-        outcome = rest.make_more(edit sheet, stage, more, picker.basket)
+    unsold = if may_add(stage.pattern) {
+      unsold_for(edit worksheet, stage.pattern, day)
+    } else {
+      []
+    }
+
+    for (group, more) in options(worksheet, stage, day, unsold) {
+      if not group.is_standing(worksheet) { continue }
+      at = worksheet.entries.size
+      var outcome = group.make_more(edit worksheet, stage, more, picker.basket)
+      if outcome == :unchanged and group.without_weighed(worksheet) is some(rest) {
+        outcome = rest.make_more(edit worksheet, stage, more, picker.basket)
       }
 
       if outcome == :grown { grown.push((at, stage.pattern, group.likeness)) }
     }
   }
 
-  picker.serve(edit sheet)
-  if sheet.baskets[picker.basket].given <= given { return false }
+  picker.serve(edit worksheet)
+  if worksheet.baskets[picker.basket].given <= given { return false }
   for (at, pattern, likeness) in reverse grown {
-    for group in groups_in(sheet, pattern, likeness, [at]) { _ = group.tighten(edit sheet) }
+    for group in groups_in(worksheet, pattern, likeness, [at]) { _ = group.tighten(edit worksheet) }
   }
 
-  sheet.baskets[picker.basket].given > given and not revising.has_padding(sheet, first_new)
+  worksheet.baskets[picker.basket].given > given and not revising.has_padding(worksheet, first_new)
 }
 
 // The groups that might give more of the stage's cut, each with the `unsold` meat that it could
 // take. Some have no steps yet.
-fn options(sheet: Worksheet, stage: Stage, day: Date, unsold: [Draw]) -> List<(Group, List<Draw>)> {
+fn options(
+  worksheet: Worksheet,
+  stage: Stage,
+  day: Date,
+  unsold: [Draw],
+) -> List<(Group, List<Draw>)> {
   pattern = stage.pattern
-  alike = unsold.group_by(draw => pattern.likeness(sheet.lots[draw.lot].meat.use_by, day))
+  alike = unsold.group_by(draw => pattern.likeness(worksheet.lots[draw.lot].meat.use_by, day))
   var all = List<(Group, List<Draw>)>()
 
   // What joining has found may be just what a pool of several dates lacked.
-  if alike.size > 1 and sheet.may_pool(unsold, pattern, day) {
+  if alike.size > 1 and worksheet.may_pool(unsold, pattern, day) {
     all.push((Group { pattern, likeness: alike.keys()[0] }, copy unsold))
   }
 
-  for group in groups_of(sheet, pattern, day) {
+  for group in groups_of(worksheet, pattern, day) {
     if group.lasts(stage, day) { all.push((group, copy alike.get(group.likeness) else [])) }
   }
 
@@ -409,25 +425,25 @@ type Outcome = unchanged | joined | grown
 // `more` gives more again, it's grown by that, into a step for this basket.
 fn Group.make_more(
   self,
-  edit sheet: Worksheet,
+  edit worksheet: Worksheet,
   stage: Stage,
   more: [Draw],
   basket: Size,
 ) -> Outcome {
   var larger = copy self
   for draw in more {
-    amount = sheet.left[draw.lot].part_within(meat.max_grams - larger.total.grams)
+    amount = worksheet.left[draw.lot].part_within(meat.max_grams - larger.total.grams)
     if not amount.is_empty() and larger.has_room([Draw { ..draw, amount }]) {
       larger.add_input(Draw { ..draw, amount })
     }
   }
 
   if larger.gain(stage).count() > @gain(stage).count()
-      and larger.cut_as_one(edit sheet, larger.total.count(), basket) {
+      and larger.cut_as_one(edit worksheet, larger.total.count(), basket) {
     return :grown
   }
 
   is_joined =
-    not @gain(stage).is_empty() and @cut_as_one(edit sheet, @total.count(), @basket(sheet))
+    not @gain(stage).is_empty() and @cut_as_one(edit worksheet, @total.count(), @basket(worksheet))
   if is_joined { :joined } else { :unchanged }
 }

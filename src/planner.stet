@@ -55,7 +55,7 @@ pub fn propose(shop: Shop, effort: Int = usual_effort) -> Plan {
   }
 
   draft.finish_as_chosen(demand)
-  var plan = draft.sheet.to_plan(shop)
+  var plan = draft.worksheet.to_plan(shop)
   plan.unfinished = Unfinished {
     looking_ahead: budget.has_run_out or gathering.has_run_out,
     sparing: not draft.is_spared,
@@ -69,7 +69,7 @@ pub fn propose(shop: Shop, effort: Int = usual_effort) -> Plan {
 pub fn first_draft(shop: Shop) -> Plan {
   claim identical(result.shop, shop)
 
-  Draft.rough(shop.supplies, demand_of(shop), :sure).sheet.to_plan(shop)
+  Draft.rough(shop.supplies, demand_of(shop), :sure).worksheet.to_plan(shop)
 }
 
 // A scrap that's pooled for one order can be just what a later one needed, or shorten the life of
@@ -77,7 +77,7 @@ pub fn first_draft(shop: Shop) -> Plan {
 // that fills orders which `draft` doesn't.
 fn pooled_last(draft: Draft, shop: Shop, demand: Demand) -> Draft? {
   shortfalls = draft.shortfalls()
-  has_pooled = draft.sheet.entries.any(entry => entry.step.is_pooled())
+  has_pooled = draft.worksheet.entries.any(entry => entry.step.is_pooled())
   if not has_pooled or shortfalls.all(short => short == 0) { return none }
 
   var other = Draft.rough(shop.supplies, demand, :apart)
@@ -104,12 +104,12 @@ fn best_of(
     var trial = copy draft
     trial.follow(demand, choice)
     trial.serve_rest(demand)
-    sheet = trial.sheet
-    budget.left -= sheet.looks
-      - draft.sheet.looks
-      + sheet.lots.size
+    worksheet = trial.worksheet
+    budget.left -= worksheet.looks
+      - draft.worksheet.looks
+      + worksheet.lots.size
       + demand.orders.size
-      + effort_per_step * (sheet.entries.size - draft.sheet.entries.size)
+      + effort_per_step * (worksheet.entries.size - draft.worksheet.entries.size)
 
     cost = cost_of_draft(trial, shop)
     if least is some(so_far) and so_far <= cost { continue }
@@ -138,7 +138,13 @@ data Cost {
 Cost is Ordered
 
 fn cost_of_draft(draft: Draft, shop: Shop) -> Cost {
-  cost_of(draft.sheet.lots, draft.sheet.left, draft.sheet.steps(), draft.shortfalls(), shop)
+  cost_of(
+    draft.worksheet.lots,
+    draft.worksheet.left,
+    draft.worksheet.steps(),
+    draft.shortfalls(),
+    shop,
+  )
 }
 
 fn cost_of(lots: [Lot], left: [Amount], steps: [Step], shortfalls: [Int], shop: Shop) -> Cost {

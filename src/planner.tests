@@ -1406,7 +1406,7 @@ test "an order's shortfall is just what the plan doesn't give it" (shops: Shops)
     // Drafts are compared by a count of their own.
     var draft = Draft.new(shop.supplies)
     draft.finish(demand_of(shop))
-    expect draft.shortfalls() == draft.sheet.to_plan(shop).shortfalls()
+    expect draft.shortfalls() == draft.worksheet.to_plan(shop).shortfalls()
   })
 }
 
@@ -2320,7 +2320,7 @@ test "a plan is only without a warning if sparing it over again would change not
     for _ in 0..2 { draft.finish(demand_of(shop)) }
 
     plan = propose(shop, effort: 0)
-    expect plan.steps == draft.sheet.to_plan(shop).steps or plan.warning().contains("Sparing")
+    expect plan.steps == draft.worksheet.to_plan(shop).steps or plan.warning().contains("Sparing")
   }
 }
 
@@ -2330,7 +2330,7 @@ test "a plan is only without a warning if sparing it over again would change not
 fn looks_to_finish(shop: Shop) -> Int {
   var draft = Draft.new(shop.supplies)
   draft.finish(demand_of(shop))
-  draft.sheet.looks
+  draft.worksheet.looks
 }
 
 // A hundred times the weights, but for some lots that are scraps. A step that was redone a gram at
@@ -2365,7 +2365,7 @@ test "revising any shop's plan takes no longer than looking ahead may" (any_shop
   shop = any_shop.shop()
   var draft = Draft.new(shop.supplies)
   draft.serve_rest(demand_of(shop))
-  steps = draft.sheet.entries.size
+  steps = draft.worksheet.entries.size
   expect looks_to_finish(shop) <= usual_effort + if steps > 500 { 25 * steps * steps } else { 0 }
 }
 

@@ -10,14 +10,20 @@ import ./worksheet { Worksheet }
 pub data Aim { stages: List<Stage>, day: Date, need: Quantity, unit: Unit, gathers: Bool }
 
 // Counts on the lots that `suits` picks, where they're too little for a later stage on their own.
-pub fn Aim.count_scraps(edit self, edit sheet: Worksheet, suits: fn(Worksheet, Size) -> Bool) {
+pub fn Aim.count_scraps(edit self, edit worksheet: Worksheet, suits: fn(Worksheet, Size) -> Bool) {
   for at in 1..@stages.size {
     stage = @stages[at]
     if not stage.may_pool() { continue }
 
     // One place is kept for the lot that they're waiting for.
-    lots =
-      oldest_lots(edit sheet, stage, @day, meat.max_lots - 1, suits, pool => pool.pieces(stage) > 0)
+    lots = oldest_lots(
+      edit worksheet,
+      stage,
+      @day,
+      meat.max_lots - 1,
+      suits,
+      pool => pool.pieces(stage) > 0,
+    )
     pool = Pool.of(lots, stage)
     if pool.pieces(stage) == 0 { @stages[at - 1].scraps = pool.total }
   }
@@ -40,15 +46,15 @@ fn Aim.least_part(self, stock: Amount) -> Amount {
 
 // The inputs for the first stage, from the lots that `suits` picks. It's none if the next step does
 // as well with one lot.
-pub fn Aim.inputs(self, edit sheet: Worksheet, suits: fn(Worksheet, Size) -> Bool) -> Draws? {
+pub fn Aim.inputs(self, edit worksheet: Worksheet, suits: fn(Worksheet, Size) -> Bool) -> Draws? {
   stage = @stages[0]
   var lots =
-    oldest_lots(edit sheet, stage, @day, meat.max_lots, suits, pool => @given_by(pool) >= @need)
+    oldest_lots(edit worksheet, stage, @day, meat.max_lots, suits, pool => @given_by(pool) >= @need)
   if lots.size < 2 { return none }
 
   // Where lots tie, an order by weight mustn't be short for having taken the light pieces.
   if @unit == :grams and lots[0].amount.is_counted() and @most_from(lots) < @need {
-    lots.sort_by(draw => (sheet.turn_of(draw.lot), -draw.amount.one_part().grams))
+    lots.sort_by(draw => (worksheet.turn_of(draw.lot), -draw.amount.one_part().grams))
   }
 
   aim = @given_only(@given_by(Pool.of(lots, stage)))
@@ -68,10 +74,10 @@ fn Aim.given_only(self, given: Int) -> Aim {
 }
 
 // Whether the meat of some steps would make more pieces if it were all pooled with what's left.
-pub fn would_make_more(edit sheet: Worksheet, steps: [Size], stage: Stage, day: Date) -> Bool {
-  var amounts = steps.map(at => sheet.entries[at].step.amount)
+pub fn would_make_more(edit worksheet: Worksheet, steps: [Size], stage: Stage, day: Date) -> Bool {
+  var amounts = steps.map(at => worksheet.entries[at].step.amount)
   made = amounts.sum(amount => Pool { total: amount }.pieces(stage))
-  sheet.visit_lots(stage.pattern.cut_id, day, (seen, at) => {
+  worksheet.visit_lots(stage.pattern.cut_id, day, (seen, at) => {
     amounts.push(seen.left[at])
     true
   })
@@ -123,7 +129,7 @@ fn Pool.gains(self, stage: Stage) -> Bool { @pieces(stage) > @pieces_apart }
 
 // What's left of the first lots in turn, until they're enough or a job could take no more.
 fn oldest_lots(
-  edit sheet: Worksheet,
+  edit worksheet: Worksheet,
   stage: Stage,
   day: Date,
   max_lots: Int,
@@ -131,7 +137,7 @@ fn oldest_lots(
   is_enough: fn(Pool) -> Bool,
 ) -> List<Draw> {
   var lots = List<Draw>(), pool = Pool {}, smallest = 0
-  sheet.visit_lots(stage.pattern.cut_id, day, (seen, at) => {
+  worksheet.visit_lots(stage.pattern.cut_id, day, (seen, at) => {
     if not suits(seen, at) { return true }
 
     // So many scraps that they make nothing mustn't hide the larger lots behind them.

@@ -13,37 +13,37 @@ import ./yields { Rounding }
 const max_free_rounds = 3
 
 // Serves again the orders of each step that's to blame, even if they're then short.
-pub fn keep_promises(edit sheet: Worksheet, demand: Demand) {
+pub fn keep_promises(edit worksheet: Worksheet, demand: Demand) {
   if not demand.patterns.any(pattern => pattern.yield.can_round_up) { return }
 
   var round = 0
   loop {
-    blamed = batches_of(sheet).filter_map(batch => step_to_blame(sheet, batch))
+    blamed = batches_of(worksheet).filter_map(batch => step_to_blame(worksheet, batch))
     if blamed.is_empty() { break }
 
     round += 1
-    sheet.only_rounds_down = round > max_free_rounds
-    family = blamed.flat_map(at => sheet.with_dependents(at))
-    for at in blamed { sheet.strike_with_dependents(at) }
-    for basket in Set.of(family.map(at => sheet.entries[at].step.basket)).keys().sorted() {
-      order = sheet.baskets[basket].order
+    worksheet.only_rounds_down = round > max_free_rounds
+    family = blamed.flat_map(at => worksheet.with_dependents(at))
+    for at in blamed { worksheet.strike_with_dependents(at) }
+    for basket in Set.of(family.map(at => worksheet.entries[at].step.basket)).keys().sorted() {
+      order = worksheet.baskets[basket].order
       picker = Picker { basket, goal: order.quantity, manner: :sure }
-      picker.serve_by_any(edit sheet, demand.chains[order.cut_id])
-      _ = picker.put_back_unused_cuts(edit sheet, first_entry: 0)
+      picker.serve_by_any(edit worksheet, demand.chains[order.cut_id])
+      _ = picker.put_back_unused_cuts(edit worksheet, first_entry: 0)
     }
   }
 
-  sheet.only_rounds_down = false
+  worksheet.only_rounds_down = false
 }
 
 // The entries of each batch that the plan's sheet would have.
-fn batches_of(sheet: Worksheet) -> List<List<Size>> {
+fn batches_of(worksheet: Worksheet) -> List<List<Size>> {
   var numbers = Map<Size, Size>(), steps = List<Work>()
-  for at in sheet.in_plan_order() {
-    step = sheet.entries[at].step
-    likeness = sheet.likeness_of(sheet.entries[at]) else continue
+  for at in worksheet.in_plan_order() {
+    step = worksheet.entries[at].step
+    likeness = worksheet.likeness_of(worksheet.entries[at]) else continue
     sources = step.inputs.map(input => {
-      origin = sheet.lots[input.lot].origin
+      origin = worksheet.lots[input.lot].origin
       if origin is :step(maker) { Origin.step(numbers[maker]) } else { origin }
     })
 
@@ -57,24 +57,24 @@ fn batches_of(sheet: Worksheet) -> List<List<Size>> {
 
 // If the batch is promised too many of some cut, the step that least depends on, of those that
 // round that cut up.
-fn step_to_blame(sheet: Worksheet, batch: [Size]) -> Size? {
-  pattern = sheet.entries[batch[0]].pattern else panic("it cuts")
+fn step_to_blame(worksheet: Worksheet, batch: [Size]) -> Size? {
+  pattern = worksheet.entries[batch[0]].pattern else panic("it cuts")
   job = pattern.after(Rounding {}).yield.for_job()
-  total = meat.total(batch.map(at => sheet.entries[at].step.amount))
+  total = meat.total(batch.map(at => worksheet.entries[at].step.amount))
   over = try job.shares.first_where(share => {
-    batch.sum(at => pieces_made(sheet, at, share.cut.id)) > job.amount_of(share, total).pieces
+    batch.sum(at => pieces_made(worksheet, at, share.cut.id)) > job.amount_of(share, total).pieces
   })
 
   rounded_up = batch.filter(at => {
-    pieces_made(sheet, at, over.cut.id) * job.in_pieces
-      > sheet.entries[at].step.amount.pieces * over.pieces
+    pieces_made(worksheet, at, over.cut.id) * job.in_pieces
+      > worksheet.entries[at].step.amount.pieces * over.pieces
   })
 
-  copy rounded_up.reversed().min_by(at => sheet.with_dependents(at).size)
+  copy rounded_up.reversed().min_by(at => worksheet.with_dependents(at).size)
     else panic("steps that round down give no more than their total")
 }
 
-fn pieces_made(sheet: Worksheet, at: Size, cut_id: Int) -> Int {
-  lot = sheet.entries[at].made.first_where(made => sheet.lots[made].meat.cut_id == cut_id)
-  sheet.lots[lot else return 0].meat.amount.pieces
+fn pieces_made(worksheet: Worksheet, at: Size, cut_id: Int) -> Int {
+  lot = worksheet.entries[at].made.first_where(made => worksheet.lots[made].meat.cut_id == cut_id)
+  worksheet.lots[lot else return 0].meat.amount.pieces
 }

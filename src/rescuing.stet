@@ -12,33 +12,33 @@ import ./swapping { Swapper }
 import ./worksheet { Worksheet }
 
 // Spares again after each pass that changes anything. Returns whether that kept within its limits.
-pub fn rescue(edit sheet: Worksheet, demand: Demand, passes: Int) -> Bool {
+pub fn rescue(edit worksheet: Worksheet, demand: Demand, passes: Int) -> Bool {
   for _ in 0..passes {
-    if not try_everything(edit sheet, demand) { break }
-    revising.settle(edit sheet, 0)
-    if not sparing.spare_pieces(edit sheet, demand) { return false }
+    if not try_everything(edit worksheet, demand) { break }
+    revising.settle(edit worksheet, 0)
+    if not sparing.spare_pieces(edit worksheet, demand) { return false }
   }
 
   true
 }
 
 // Returns whether anything changed.
-fn try_everything(edit sheet: Worksheet, demand: Demand) -> Bool {
+fn try_everything(edit worksheet: Worksheet, demand: Demand) -> Bool {
   of_pieces = demand.patterns.filter(pattern => not pattern.yield.is_of_loose_meat())
-  has_tightened = joining.tighten_all(edit sheet, of_pieces)
-  has_filled = fill_short_orders(edit sheet, demand)
-  has_spared = spare_pieces(edit sheet, demand)
+  has_tightened = joining.tighten_all(edit worksheet, of_pieces)
+  has_filled = fill_short_orders(edit worksheet, demand)
+  has_spared = spare_pieces(edit worksheet, demand)
   has_tightened or has_filled or has_spared
 }
 
-fn fill_short_orders(edit sheet: Worksheet, demand: Demand) -> Bool {
-  if sheet.baskets.all(basket => basket.short() == 0) { return false }
+fn fill_short_orders(edit worksheet: Worksheet, demand: Demand) -> Bool {
+  if worksheet.baskets.all(basket => basket.short() == 0) { return false }
 
-  takers = shortfalls.takers_of(sheet)
-  swapper = Swapper.new(edit sheet, demand.chains, takers)
+  takers = shortfalls.takers_of(worksheet)
+  swapper = Swapper.new(edit worksheet, demand.chains, takers)
   var run_out = Set<(Int, Date)>(), has_changed = false
-  for basket in 0..sheet.baskets.size {
-    (order, short) = (sheet.baskets[basket].order, sheet.baskets[basket].short())
+  for basket in 0..worksheet.baskets.size {
+    (order, short) = (worksheet.baskets[basket].order, worksheet.baskets[basket].short())
 
     // What couldn't be found for one order can't be for the next, unless that has meat to add.
     if short == 0 or (short == order.quantity and run_out.has((order.cut_id, order.day))) {
@@ -46,40 +46,40 @@ fn fill_short_orders(edit sheet: Worksheet, demand: Demand) -> Bool {
     }
 
     (picker, ways) = (Picker { basket, goal: order.quantity }, demand.chains[order.cut_id][..])
-    if has_changed { picker.serve_by_any(edit sheet, ways) }
-    _ = joining.serve(edit sheet, picker, ways, demand.patterns, _ => true)
-    swapper.serve(edit sheet, picker, first_kept: basket)
-    if picker.need(sheet) is not none and ways.any(way => way.may_pool()) {
+    if has_changed { picker.serve_by_any(edit worksheet, ways) }
+    _ = joining.serve(edit worksheet, picker, ways, demand.patterns, _ => true)
+    swapper.serve(edit worksheet, picker, first_kept: basket)
+    if picker.need(worksheet) is not none and ways.any(way => way.may_pool()) {
       sources = Set.of(ways.map(way => way.source())).keys()
-      shortfalls.take_back_all(edit sheet, picker, sources, takers, trial => {
+      shortfalls.take_back_all(edit worksheet, picker, sources, takers, trial => {
         _ = joining.serve(edit trial, picker, ways, demand.patterns, _ => true)
       })
     }
 
-    if sheet.baskets[basket].short() < short { has_changed = true }
-    if sheet.baskets[basket].short() > 0 { run_out.add((order.cut_id, order.day)) }
+    if worksheet.baskets[basket].short() < short { has_changed = true }
+    if worksheet.baskets[basket].short() > 0 { run_out.add((order.cut_id, order.day)) }
   }
 
   has_changed
 }
 
 // Has each step do without one piece, if it then can. Returns whether any did.
-fn spare_pieces(edit sheet: Worksheet, demand: Demand) -> Bool {
-  reach = joining.reach(edit sheet, demand.patterns)
-  swapper = Swapper.new(edit sheet, demand.broken_ways, shortfalls.takers_of(sheet))
+fn spare_pieces(edit worksheet: Worksheet, demand: Demand) -> Bool {
+  reach = joining.reach(edit worksheet, demand.patterns)
+  swapper = Swapper.new(edit worksheet, demand.broken_ways, shortfalls.takers_of(worksheet))
   var has_changed = false
-  for at in sheet.standing_from(0) {
-    entry = sheet.entries[at]
+  for at in worksheet.standing_from(0) {
+    entry = worksheet.entries[at]
     if entry.is_struck or entry.pattern is none or not entry.step.amount.is_counted() { continue }
-    is_carcass = demand.carcass_cuts.has(sheet.lots[entry.step.lot()].meat.cut_id)
-    is_spared = (is_within(reach, sheet, at)
-        and sparing.is_nearly_spare(edit sheet, at, reach)
-        and without_a_piece(edit sheet, at, (redone, replays) => {
+    is_carcass = demand.carcass_cuts.has(worksheet.lots[entry.step.lot()].meat.cut_id)
+    is_spared = (is_within(reach, worksheet, at)
+        and sparing.is_nearly_spare(edit worksheet, at, reach)
+        and without_a_piece(edit worksheet, at, (redone, replays) => {
           serve_by_joining(edit redone, replays, demand, is_carcass)
         }))
       or (is_carcass
-        and not sheet.is_unwieldy(at)
-        and without_a_piece(edit sheet, at, (redone, replays) => {
+        and not worksheet.is_unwieldy(at)
+        and without_a_piece(edit worksheet, at, (redone, replays) => {
           serve_without_carcass(edit redone, replays, demand, swapper)
         }))
 
@@ -90,43 +90,43 @@ fn spare_pieces(edit sheet: Worksheet, demand: Demand) -> Bool {
 }
 
 fn without_a_piece(
-  edit sheet: Worksheet,
+  edit worksheet: Worksheet,
   at: Size,
   serve: fn(edit Worksheet, [Replay]) -> Bool,
 ) -> Bool {
-  sheet.attempt(trial => sparing.take_out(edit trial, trial.with_dependents(at), 1, serve))
+  worksheet.attempt(trial => sparing.take_out(edit trial, trial.with_dependents(at), 1, serve))
 }
 
 // Whether joining can find any of a cut that's used of a step.
-fn is_within(reach: Map<Int, Int>, sheet: Worksheet, at: Size) -> Bool {
-  sheet.entries[at].made.any(lot => {
-    Meat { cut_id, amount, .. } = sheet.lots[lot].meat
-    sheet.left[lot] != amount and (reach.get(cut_id) else 0) > 0
+fn is_within(reach: Map<Int, Int>, worksheet: Worksheet, at: Size) -> Bool {
+  worksheet.entries[at].made.any(lot => {
+    Meat { cut_id, amount, .. } = worksheet.lots[lot].meat
+    worksheet.left[lot] != amount and (reach.get(cut_id) else 0) > 0
   })
 }
 
 // Returns whether every order is served. As in sparing, more meat only goes through the same later
 // patterns, and only if it's loose, unless that keeps a carcass whole.
 fn serve_by_joining(
-  edit sheet: Worksheet,
+  edit worksheet: Worksheet,
   replays: [Replay],
   demand: Demand,
   is_for_carcass: Bool,
 ) -> Bool {
-  for replay in replays { replay.serve(edit sheet) }
+  for replay in replays { replay.serve(edit worksheet) }
   for replay in replays {
     picker = replay.picker
-    replay.serve(edit sheet)
-    if picker.need(sheet) is none { continue }
+    replay.serve(edit worksheet)
+    if picker.need(worksheet) is none { continue }
 
-    ways = demand.chains[sheet.baskets[picker.basket].order.cut_id][..]
-    _ = joining.serve(edit sheet, picker, ways, demand.patterns, pattern => {
+    ways = demand.chains[worksheet.baskets[picker.basket].order.cut_id][..]
+    _ = joining.serve(edit worksheet, picker, ways, demand.patterns, pattern => {
       if is_for_carcass { return not demand.carcass_cuts.has(pattern.cut_id) }
       pattern.yield.is_of_loose_meat()
         and replay.ways.any(way => way.stages.any(stage => stage.pattern.id == pattern.id))
     })
 
-    if picker.need(sheet) is not none { return false }
+    if picker.need(worksheet) is not none { return false }
   }
 
   true
@@ -135,7 +135,7 @@ fn serve_by_joining(
 // Returns whether every order is served from broken meat, though one may have to swap for it, or
 // in a small shop, join what has just been cut for it.
 fn serve_without_carcass(
-  edit sheet: Worksheet,
+  edit worksheet: Worksheet,
   replays: [Replay],
   demand: Demand,
   swapper: Swapper,
@@ -143,18 +143,21 @@ fn serve_without_carcass(
   var lacking: Picker? = none
   for parts in replays.chunks_by(replay => replay.picker.basket) {
     picker = parts[parts.size - 1].picker  // An order's last replay is for all that it lacks.
-    picker.serve_by_any(edit sheet, demand.broken_ways[sheet.baskets[picker.basket].order.cut_id])
-    if picker.need(sheet) is none { continue }
+    picker.serve_by_any(
+      edit worksheet,
+      demand.broken_ways[worksheet.baskets[picker.basket].order.cut_id],
+    )
+    if picker.need(worksheet) is none { continue }
     if lacking is not none { return false }
     lacking = picker
   }
 
   picker = lacking else return true
   if not demand.is_large() {
-    ways = demand.broken_ways[sheet.baskets[picker.basket].order.cut_id][..]
-    _ = joining.serve(edit sheet, picker, ways, demand.patterns, _ => true)
+    ways = demand.broken_ways[worksheet.baskets[picker.basket].order.cut_id][..]
+    _ = joining.serve(edit worksheet, picker, ways, demand.patterns, _ => true)
   }
 
-  swapper.serve(edit sheet, picker, first_kept: sheet.baskets.size)
-  picker.need(sheet) is none
+  swapper.serve(edit worksheet, picker, first_kept: worksheet.baskets.size)
+  picker.need(worksheet) is none
 }

@@ -13,29 +13,29 @@ import ./yields { Pattern }
 const max_free_rounds = 20
 
 // Revises the baskets from this index on, until none of their steps can be improved.
-pub fn settle(edit sheet: Worksheet, first_basket: Size) {
+pub fn settle(edit worksheet: Worksheet, first_basket: Size) {
   // A step that serves an order in two ways can lose a few grams in each round, almost without end.
   // So in late rounds, one that cuts is only redone if it then leaves its lot alone.
   var round = 0
-  while revise(edit sheet, first_basket, may_shave: round < max_free_rounds) { round += 1 }
+  while revise(edit worksheet, first_basket, may_shave: round < max_free_rounds) { round += 1 }
 }
 
-pub fn is_settled(edit sheet: Worksheet) -> Bool {
-  not sheet.would_work(trial => revise(edit trial, 0, may_shave: false))
+pub fn is_settled(edit worksheet: Worksheet) -> Bool {
+  not worksheet.would_work(trial => revise(edit trial, 0, may_shave: false))
 }
 
 // Returns whether anything changed.
-fn revise(edit sheet: Worksheet, first_basket: Size, may_shave: Bool) -> Bool {
+fn revise(edit worksheet: Worksheet, first_basket: Size, may_shave: Bool) -> Bool {
   var has_changed = false
-  for basket in first_basket..sheet.baskets.size {
-    if top_up(edit sheet, basket) { has_changed = true }
-    for index in 0..sheet.baskets[basket].entries.size {
-      at = sheet.baskets[basket].entries[index]
-      if sheet.has_gathered_too_long() { return false }
-      if not is_doubtful(edit sheet, at) { continue }
-      is_redone =
-        not sheet.is_unwieldy(at) and sheet.attempt(trial => redo(edit trial, at, may_shave))
-      if is_redone or cut_older(edit sheet, at) { has_changed = true }
+  for basket in first_basket..worksheet.baskets.size {
+    if top_up(edit worksheet, basket) { has_changed = true }
+    for index in 0..worksheet.baskets[basket].entries.size {
+      at = worksheet.baskets[basket].entries[index]
+      if worksheet.has_gathered_too_long() { return false }
+      if not is_doubtful(edit worksheet, at) { continue }
+      is_redone = not worksheet.is_unwieldy(at)
+        and worksheet.attempt(trial => redo(edit trial, at, may_shave))
+      if is_redone or cut_older(edit worksheet, at) { has_changed = true }
     }
   }
 
@@ -43,86 +43,95 @@ fn revise(edit sheet: Worksheet, first_basket: Size, may_shave: Bool) -> Bool {
 }
 
 // Gives a short order any of its cut that has come free since its turn, and returns whether it did.
-fn top_up(edit sheet: Worksheet, basket: Size) -> Bool {
-  short = sheet.baskets[basket].short()
+fn top_up(edit worksheet: Worksheet, basket: Size) -> Bool {
+  short = worksheet.baskets[basket].short()
   if short > 0 {
-    Picker { basket, goal: sheet.baskets[basket].order.quantity }.serve(edit sheet)
+    Picker { basket, goal: worksheet.baskets[basket].order.quantity }.serve(edit worksheet)
   }
 
-  sheet.baskets[basket].short() < short
+  worksheet.baskets[basket].short() < short
 }
 
 // Whether some of what a step makes has been put back, or none is used until a later day, or it
 // gathered too much, or there's meat with an earlier turn than what it takes.
-fn is_doubtful(edit sheet: Worksheet, at: Size) -> Bool {
-  if sheet.entries[at].is_struck { return false }
-  (lot, day) = (sheet.entries[at].step.lot(), sheet.entries[at].step.order.day)
-  users = sheet.entries[at].users
-  if users.any(user => sheet.entries[user].is_struck) { return true }
-  if users.size > 0 and users.all(user => sheet.entries[user].step.order.day > day) { return true }
-  if has_gathered_too_much(sheet, at) { return true }
+fn is_doubtful(edit worksheet: Worksheet, at: Size) -> Bool {
+  if worksheet.entries[at].is_struck { return false }
+  (lot, day) = (worksheet.entries[at].step.lot(), worksheet.entries[at].step.order.day)
+  users = worksheet.entries[at].users
+  if users.any(user => worksheet.entries[user].is_struck) { return true }
+  if users.size > 0 and users.all(user => worksheet.entries[user].step.order.day > day) {
+    return true
+  }
 
-  sheet.first_lot(sheet.lots[lot].meat.cut_id, day, sheet.turn_of(lot), (_, _) => true) is not none
+  if has_gathered_too_much(worksheet, at) { return true }
+
+  worksheet.first_lot(worksheet.lots[lot].meat.cut_id, day, worksheet.turn_of(lot), (_, _) => true)
+    is not none
 }
 
 // An order that ends up short has gathered whole lots, of which its last piece may need only part.
-fn has_gathered_too_much(sheet: Worksheet, at: Size) -> Bool {
-  entry = sheet.entries[at]
-  sheet.baskets[entry.step.basket].short() > 0 and entry.users.any(user => {
-    used = sheet.entries[user].pattern else return false
+fn has_gathered_too_much(worksheet: Worksheet, at: Size) -> Bool {
+  entry = worksheet.entries[at]
+  worksheet.baskets[entry.step.basket].short() > 0 and entry.users.any(user => {
+    used = worksheet.entries[user].pattern else return false
     used.yield.shares.any(share => used.yield.can_gain_pieces_of(share))
       and entry.made.any(
-        lot => sheet.lots[lot].meat.cut_id == used.cut_id and not sheet.left[lot].is_empty()
+        lot => worksheet.lots[lot].meat.cut_id == used.cut_id and not worksheet.left[lot].is_empty()
       )
   })
 }
 
 // Strikes out a step and all that depends on it, and serves those orders again by the same
 // patterns. Returns whether less of the step's lot is taken that day, with no order the shorter.
-fn redo(edit sheet: Worksheet, at: Size, may_shave: Bool) -> Bool {
-  step = sheet.entries[at].step
+fn redo(edit worksheet: Worksheet, at: Size, may_shave: Bool) -> Bool {
+  step = worksheet.entries[at].step
   (lot, is_cut) = (step.lot(), step.purpose != :hand_over)
-  family = sheet.with_dependents(at)
+  family = worksheet.with_dependents(at)
   pooled = family
-    .filter(each => sheet.entries[each].step.is_pooled())
-    .flat_map(each => sheet.entries[each].step.inputs.map(input => input.lot))
-  redoing = Redo { lot, is_cut, pooled, first_entry: sheet.entries.size }
-  replays = replays_of(sheet, family, redoing)
-  for each in reverse family { sheet.strike(each) }
-  for replay in replays { replay.serve(edit sheet) }
+    .filter(each => worksheet.entries[each].step.is_pooled())
+    .flat_map(each => worksheet.entries[each].step.inputs.map(input => input.lot))
+  redoing = Redo { lot, is_cut, pooled, first_entry: worksheet.entries.size }
+  replays = replays_of(worksheet, family, redoing)
+  for each in reverse family { worksheet.strike(each) }
+  for replay in replays { replay.serve(edit worksheet) }
 
-  taken = sheet.standing_from(redoing.first_entry)
-    .filter(each => sheet.entries[each].step.order.day == step.order.day)
-    .sum(each => sheet.entries[each].step.taken_from(lot).grams)
+  taken = worksheet.standing_from(redoing.first_entry)
+    .filter(each => worksheet.entries[each].step.order.day == step.order.day)
+    .sum(each => worksheet.entries[each].step.taken_from(lot).grams)
   is_less = taken == 0 or (taken < step.taken_from(lot).grams and (may_shave or not is_cut))
-  is_less and replays.all(replay => replay.picker.need(sheet) is none)
+  is_less and replays.all(replay => replay.picker.need(worksheet) is none)
 }
 
 // When a step is redone, one order may take what another needs, so that it fails though the very
 // same steps would work on older meat. This tries those, and returns whether they did.
-fn cut_older(edit sheet: Worksheet, at: Size) -> Bool {
-  if sheet.entries[at].pattern is none { return false }
-  step = sheet.entries[at].step
-  family = sheet.with_dependents(at)
-  days = family.map(each => sheet.entries[each].step.order.day)
-  (cut_id, freshest) = (sheet.lots[step.lot()].meat.cut_id, step.taken_from(step.lot()))
+fn cut_older(edit worksheet: Worksheet, at: Size) -> Bool {
+  if worksheet.entries[at].pattern is none { return false }
+  step = worksheet.entries[at].step
+  family = worksheet.with_dependents(at)
+  days = family.map(each => worksheet.entries[each].step.order.day)
+  (cut_id, freshest) = (worksheet.lots[step.lot()].meat.cut_id, step.taken_from(step.lot()))
 
   // A step that can pool may take what there is of an older lot, and keep the rest of its own.
-  may_pool = stages_to(sheet, at, sheet.standing_users(at)).any(stage => stage.may_pool())
+  may_pool = stages_to(worksheet, at, worksheet.standing_users(at)).any(stage => stage.may_pool())
   least = if step.is_pooled() or may_pool { 1 } else { freshest.count() }
   var too_light = (-meat.max_grams, 0)
   loop {
-    older = sheet.first_lot(cut_id, step.order.day, sheet.turn_of(step.lot()), (seen, lot) => {
-      seen.left[lot].count() >= least
-        and heft(seen.left[lot], freshest) > too_light
-        and days.all(day => day <= seen.lots[lot].meat.use_by)
-        and not seen.has_come_round(lot)
-    }) else return false
+    older = worksheet.first_lot(
+      cut_id,
+      step.order.day,
+      worksheet.turn_of(step.lot()),
+      (seen, lot) => {
+        seen.left[lot].count() >= least
+          and heft(seen.left[lot], freshest) > too_light
+          and days.all(day => day <= seen.lots[lot].meat.use_by)
+          and not seen.has_come_round(lot)
+      },
+    ) else return false
 
-    amount = in_place_of(freshest, sheet.left[older])
+    amount = in_place_of(freshest, worksheet.left[older])
     inputs = pooling.without_last(step.inputs, amount.count()) + [Draw { lot: older, amount }]
-    if sheet.attempt(trial => repeat_on(edit trial, family, inputs)) { return true }
-    too_light = heft(sheet.left[older], freshest)
+    if worksheet.attempt(trial => repeat_on(edit trial, family, inputs)) { return true }
+    too_light = heft(worksheet.left[older], freshest)
   }
 }
 
@@ -138,95 +147,100 @@ fn heft(stock: Amount, drawn: Amount) -> (Int, Int) {
 
 // Moves the first of `family` to `sources`, and the rest to what comes of that. Returns whether no
 // order is the shorter.
-fn repeat_on(edit sheet: Worksheet, family: [Size], sources: [Draw]) -> Bool {
-  replays = replays_of(sheet, family, none)
-  for each in reverse family { sheet.strike(each) }
-  repeat(edit sheet, family, sources, Map()) and top_up_all(edit sheet, replays)
+fn repeat_on(edit worksheet: Worksheet, family: [Size], sources: [Draw]) -> Bool {
+  replays = replays_of(worksheet, family, none)
+  for each in reverse family { worksheet.strike(each) }
+  repeat(edit worksheet, family, sources, Map()) and top_up_all(edit worksheet, replays)
 }
 
 // Cuts `inputs` in one step for this basket in place of `steps`, and moves all that used their meat
 // to what that makes. Returns whether no order is the shorter.
 pub fn join(
-  edit sheet: Worksheet,
+  edit worksheet: Worksheet,
   steps: [Size],
   inputs: [Draw],
   basket: Size,
   pattern: Frozen<Pattern>,
 ) -> Bool {
-  dependents = Set.of(steps.flat_map(at => copy sheet.with_dependents(at)[1..])).keys().sorted()
-  replays = replays_of(sheet, dependents, none)
-  for each in reverse steps + dependents { sheet.strike(each) }
+  dependents = Set.of(steps.flat_map(at => copy worksheet.with_dependents(at)[1..])).keys().sorted()
+  replays = replays_of(worksheet, dependents, none)
+  for each in reverse steps + dependents { worksheet.strike(each) }
   if inputs.is_empty() { return dependents.is_empty() }
-  if not sheet.may_cut(inputs, pattern, sheet.baskets[basket].order.day) { return false }
+  if not worksheet.may_cut(inputs, pattern, worksheet.baskets[basket].order.day) { return false }
 
-  if steps.size > 1 { sheet.has_joined = true }
+  if steps.size > 1 { worksheet.has_joined = true }
   var stand_ins = Map<Size, Size>()
-  made = sheet.cut(copy inputs, basket, pattern)
-  for at in steps { stand_in(sheet, made, at, edit stand_ins) }
-  repeat(edit sheet, dependents, none, stand_ins) and top_up_all(edit sheet, replays)
+  made = worksheet.cut(copy inputs, basket, pattern)
+  for at in steps { stand_in(worksheet, made, at, edit stand_ins) }
+  repeat(edit worksheet, dependents, none, stand_ins) and top_up_all(edit worksheet, replays)
 }
 
 // Writes entries that were struck out again, on the stand-ins for their lots. The first takes
 // `sources`, if there are any. Returns whether the meat was there.
 fn repeat(
-  edit sheet: Worksheet,
+  edit worksheet: Worksheet,
   family: [Size],
   sources: [Draw]?,
   take known: Map<Size, Size>,
 ) -> Bool {
   var stand_ins = known
   for index, each in family {
-    entry = copy sheet.entries[each]
+    entry = copy worksheet.entries[each]
     own = if index == 0 { sources } else { none }
-    inputs = moved(sheet, own else entry.step.inputs[..], stand_ins) else return false
+    inputs = moved(worksheet, own else entry.step.inputs[..], stand_ins) else return false
     pattern = entry.pattern else {
-      sheet.hand_over(inputs[0].lot, inputs[0].amount, entry.step.basket)
+      worksheet.hand_over(inputs[0].lot, inputs[0].amount, entry.step.basket)
       continue
     }
 
     // What the first step keeps of its own meat may have been made just to be cut.
-    if own is none and inputs.any(input => sheet.has_come_round(input.lot)) { return false }
+    if own is none and inputs.any(input => worksheet.has_come_round(input.lot)) { return false }
 
     // With the older lot they may need no pooling, and then no one lot stands in for what it made.
-    if inputs.size > 1 and not sheet.stays_together(entry, inputs) {
+    if inputs.size > 1 and not worksheet.stays_together(entry, inputs) {
       if not entry.step.is_pooled() { return false }
-      sheet.cut_all(inputs, entry)
-      return sharing.share_out(edit sheet, sharing.wants_of(sheet, family[index + 1..]), tries: 1)
+      worksheet.cut_all(inputs, entry)
+      return sharing.share_out(
+        edit worksheet,
+        sharing.wants_of(worksheet, family[index + 1..]),
+        tries: 1,
+      )
     }
 
-    if not sheet.may_cut(inputs, pattern, entry.step.order.day) { return false }
-    made = sheet.cut(inputs, entry.step.basket, pattern)
-    stand_in(sheet, made, each, edit stand_ins)
+    if not worksheet.may_cut(inputs, pattern, entry.step.order.day) { return false }
+    made = worksheet.cut(inputs, entry.step.basket, pattern)
+    stand_in(worksheet, made, each, edit stand_ins)
   }
 
   true
 }
 
 // Each lot that was `made` stands in for the one of its cut that the entry at this index made.
-fn stand_in(sheet: Worksheet, made: [Size], at: Size, edit stand_ins: Map<Size, Size>) {
+fn stand_in(worksheet: Worksheet, made: [Size], at: Size, edit stand_ins: Map<Size, Size>) {
   for new in made {
-    cut_id = sheet.lots[new].meat.cut_id
-    replaced = sheet.entries[at].made.first_where(lot => sheet.lots[lot].meat.cut_id == cut_id)
+    cut_id = worksheet.lots[new].meat.cut_id
+    replaced =
+      worksheet.entries[at].made.first_where(lot => worksheet.lots[lot].meat.cut_id == cut_id)
     stand_ins[replaced else continue] = new
   }
 }
 
 // Returns whether each order has enough, once it has taken what's already cut.
-fn top_up_all(edit sheet: Worksheet, replays: [Replay]) -> Bool {
-  for replay in replays { replay.picker.serve(edit sheet) }
-  replays.all(replay => replay.picker.need(sheet) is none)
+fn top_up_all(edit worksheet: Worksheet, replays: [Replay]) -> Bool {
+  for replay in replays { replay.picker.serve(edit worksheet) }
+  replays.all(replay => replay.picker.need(worksheet) is none)
 }
 
 // As many parts of each input's stand-in, or of its own lot if it has none, if they're there.
-fn moved(sheet: Worksheet, inputs: [Draw], stand_ins: Map<Size, Size>) -> List<Draw>? {
+fn moved(worksheet: Worksheet, inputs: [Draw], stand_ins: Map<Size, Size>) -> List<Draw>? {
   var counts = Map<Size, Int>(), draws = List<Draw>()
   for input in inputs {
     counts.get_or_insert(stand_ins.get(input.lot) else input.lot, 0) += input.amount.count()
   }
 
   for lot, count in counts {
-    if sheet.left[lot].count() < count { return none }
-    draws.push(Draw { lot, amount: sheet.left[lot].split(count).0 })
+    if worksheet.left[lot].count() < count { return none }
+    draws.push(Draw { lot, amount: worksheet.left[lot].split(count).0 })
   }
 
   draws
@@ -236,31 +250,31 @@ fn moved(sheet: Worksheet, inputs: [Draw], stand_ins: Map<Size, Size>) -> List<D
 // it was pooled.
 pub data Replay { picker: Picker, ways: List<Chain> }
 
-pub fn Replay.serve(self, edit sheet: Worksheet) {
-  if @ways.size < 2 { return @picker.serve_by_any(edit sheet, @ways) }
+pub fn Replay.serve(self, edit worksheet: Worksheet) {
+  if @ways.size < 2 { return @picker.serve_by_any(edit worksheet, @ways) }
 
   // All that one lot makes is used before the next lot is cut.
   onward = @ways.filter_map(way => way.after(0))
-  @picker.serve_by_any(edit sheet, onward + @ways)
+  @picker.serve_by_any(edit worksheet, onward + @ways)
 }
 
 // One for each hand-over that depends on the first of `family`, in the orders' turn.
 // Each only has to give what the order's later ones don't, and nothing over its quantity.
-pub fn replays_of(sheet: Worksheet, family: [Size], redoing: Redo?) -> List<Replay> {
+pub fn replays_of(worksheet: Worksheet, family: [Size], redoing: Redo?) -> List<Replay> {
   hand_overs = family
-    .filter(at => sheet.entries[at].pattern is none)
-    .sorted_by(at => (sheet.entries[at].step.basket, at))
-  ways = ways_through(sheet, family)
+    .filter(at => worksheet.entries[at].pattern is none)
+    .sorted_by(at => (worksheet.entries[at].step.basket, at))
+  ways = ways_through(worksheet, family)
   var replays = List<Replay>(), goals = Map<Size, Int>()
   for at in reverse hand_overs {
-    basket = sheet.entries[at].step.basket
+    basket = worksheet.entries[at].step.basket
     edit goal = goals.get_or_insert(
       basket,
-      min(sheet.baskets[basket].given, sheet.baskets[basket].order.quantity),
+      min(worksheet.baskets[basket].given, worksheet.baskets[basket].order.quantity),
     )
     picker = Picker { basket, goal, redoing }
     replays.push(Replay { picker, ways: ways[at] })
-    goal -= sheet.entries[at].step.given()
+    goal -= worksheet.entries[at].step.given()
   }
 
   replays.reverse()
@@ -268,14 +282,14 @@ pub fn replays_of(sheet: Worksheet, family: [Size], redoing: Redo?) -> List<Repl
 }
 
 // For each of `family`, the ways that its meat was made from what the first takes.
-fn ways_through(sheet: Worksheet, family: [Size]) -> Map<Size, List<Chain>> {
+fn ways_through(worksheet: Worksheet, family: [Size]) -> Map<Size, List<Chain>> {
   var ways = Map<Size, List<Chain>>()
   for at in family {
     var own = List<Chain>()
-    for input in sheet.entries[at].step.inputs {
-      :step(maker) = sheet.lots[input.lot].origin else continue
+    for input in worksheet.entries[at].step.inputs {
+      :step(maker) = worksheet.lots[input.lot].origin else continue
       earlier = ways.get(maker) else continue
-      last = stage_making(sheet, input.lot)
+      last = stage_making(worksheet, input.lot)
       if maker == family[0] { own.push(Chain { stages: [last] }) }
       for way in earlier { own.push_unique(Chain { stages: way.stages + [last] }) }
     }
@@ -286,51 +300,53 @@ fn ways_through(sheet: Worksheet, family: [Size]) -> Map<Size, List<Chain>> {
   ways
 }
 
-fn stage_making(sheet: Worksheet, lot: Size) -> Stage {
-  :step(maker) = sheet.lots[lot].origin else panic("a step made it")
-  pattern = sheet.entries[maker].pattern else panic("only cutting makes a lot")
-  Stage { pattern, output: pattern.yield.share_of(sheet.lots[lot].meat.cut_id) }
+fn stage_making(worksheet: Worksheet, lot: Size) -> Stage {
+  :step(maker) = worksheet.lots[lot].origin else panic("a step made it")
+  pattern = worksheet.entries[maker].pattern else panic("only cutting makes a lot")
+  Stage { pattern, output: pattern.yield.share_of(worksheet.lots[lot].meat.cut_id) }
 }
 
 // If an order has put back all that was cut for it, the step passes to one that uses it that day.
-pub fn pass_on_steps(edit sheet: Worksheet) {
-  for at in reverse sheet.standing_from(0) {
-    heir = cut_for(sheet, at) else continue
-    if sheet.baskets[heir].order.day == sheet.entries[at].step.order.day { sheet.pass_on(at, heir) }
+pub fn pass_on_steps(edit worksheet: Worksheet) {
+  for at in reverse worksheet.standing_from(0) {
+    heir = cut_for(worksheet, at) else continue
+    if worksheet.baskets[heir].order.day == worksheet.entries[at].step.order.day {
+      worksheet.pass_on(at, heir)
+    }
   }
 }
 
 // The basket that a step is cut for. That's its own, or else the first that uses what it makes.
-fn cut_for(sheet: Worksheet, at: Size) -> Size? {
-  users = sheet.standing_users(at).map(user => sheet.entries[user].step.basket)
-  own = sheet.entries[at].step.basket
+fn cut_for(worksheet: Worksheet, at: Size) -> Size? {
+  users = worksheet.standing_users(at).map(user => worksheet.entries[user].step.basket)
+  own = worksheet.entries[at].step.basket
   if users.has(own) { own } else { users.min() }
 }
 
 // A piece is padding if it only adds weight to the counted cut that its step is cut for, as a third
 // rack does to a crown. No order picks one, but changing a step can leave one in it.
-pub fn is_padded(sheet: Worksheet, at: Size) -> Bool {
-  input = sheet.entries[at].step.amount
+pub fn is_padded(worksheet: Worksheet, at: Size) -> Bool {
+  input = worksheet.entries[at].step.amount
   if input.pieces < 2 { return false }
-  useful = aims_of(sheet, at).map(aim => chains.worth_cutting(input, input.pieces, [aim]))
+  useful = aims_of(worksheet, at).map(aim => chains.worth_cutting(input, input.pieces, [aim]))
   useful.max() is some(most) and most < input.pieces
 }
 
 // Whether any step from this index on has some.
-pub fn has_padding(sheet: Worksheet, first: Size) -> Bool {
-  sheet.standing_from(first).any(at => is_padded(sheet, at))
+pub fn has_padding(worksheet: Worksheet, first: Size) -> Bool {
+  worksheet.standing_from(first).any(at => is_padded(worksheet, at))
 }
 
 // The step's pattern, with each of its outputs that the step is cut for.
-pub fn aims_of(sheet: Worksheet, at: Size) -> List<Stage> {
-  basket = cut_for(sheet, at) else return []
-  users = sheet.standing_users(at).filter(user => sheet.entries[user].step.basket == basket)
-  stages_to(sheet, at, users)
+pub fn aims_of(worksheet: Worksheet, at: Size) -> List<Stage> {
+  basket = cut_for(worksheet, at) else return []
+  users = worksheet.standing_users(at).filter(user => worksheet.entries[user].step.basket == basket)
+  stages_to(worksheet, at, users)
 }
 
 // The step's pattern, with the output that each of these users takes.
-fn stages_to(sheet: Worksheet, at: Size, users: [Size]) -> List<Stage> {
-  sheet.entries[at].made
-    .filter(lot => users.any(user => not sheet.entries[user].step.taken_from(lot).is_empty()))
-    .map(lot => stage_making(sheet, lot))
+fn stages_to(worksheet: Worksheet, at: Size, users: [Size]) -> List<Stage> {
+  worksheet.entries[at].made
+    .filter(lot => users.any(user => not worksheet.entries[user].step.taken_from(lot).is_empty()))
+    .map(lot => stage_making(worksheet, lot))
 }

@@ -17,22 +17,22 @@ pub type Want {
 }
 
 // What it would take to stand in for these entries. Each day's cutting comes before its hand-overs.
-pub fn wants_of(sheet: Worksheet, entries: [Size]) -> List<Want> {
+pub fn wants_of(worksheet: Worksheet, entries: [Size]) -> List<Want> {
   var cuts = List<Want>(), hand_overs = Map<Size, Want>()
   for at in entries.sorted() {
-    Entry { step, pattern, .. } = sheet.entries[at]
+    Entry { step, pattern, .. } = worksheet.entries[at]
     basket = step.basket
-    (cut_id, is_counted) = (sheet.lots[step.lot()].meat.cut_id, step.amount.is_counted())
+    (cut_id, is_counted) = (worksheet.lots[step.lot()].meat.cut_id, step.amount.is_counted())
     want = Want { basket, cut_id, is_counted, quantity: step.amount.count(), pattern }
     if pattern is none {
-      excess = max(sheet.baskets[basket].given - step.order.quantity, 0)
+      excess = max(worksheet.baskets[basket].given - step.order.quantity, 0)
       hand_overs.get_or_insert(basket, Want { ..want, quantity: -excess }).quantity += step.given()
     } else {
       cuts.push(want)
     }
   }
 
-  (cuts + hand_overs.values()).sorted_by(want => sheet.baskets[want.basket].order.day)
+  (cuts + hand_overs.values()).sorted_by(want => worksheet.baskets[want.basket].order.day)
 }
 
 // There can be too many ways to share out pieces of different weights to try them all.
@@ -42,10 +42,13 @@ const max_tries = 100
 data Pick { want: Want, lots: List<Size> }
 
 // Meets every want from what's unsold and returns true, or else changes nothing.
-pub fn share_out(edit sheet: Worksheet, wants: [Want], tries: Int = max_tries) -> Bool {
+pub fn share_out(edit worksheet: Worksheet, wants: [Want], tries: Int = max_tries) -> Bool {
   var picks = List<Pick>(), scarce_cuts = Set<Int>()
   for _ in 0..tries {
-    if sheet.attempt(trial => meet(edit trial, wants, edit picks, edit scarce_cuts)) { return true }
+    if worksheet.attempt(trial => meet(edit trial, wants, edit picks, edit scarce_cuts)) {
+      return true
+    }
+
     if not change_last_pick(edit picks, edit scarce_cuts) { break }
   }
 
@@ -55,18 +58,18 @@ pub fn share_out(edit sheet: Worksheet, wants: [Want], tries: Int = max_tries) -
 // Follows `picks`, and adds to them when they run out. Returns whether that meets every want, and
 // if not, adds the cut that ran out to `scarce_cuts`.
 fn meet(
-  edit sheet: Worksheet,
+  edit worksheet: Worksheet,
   wants: [Want],
   edit picks: List<Pick>,
   edit scarce_cuts: Set<Int>,
 ) -> Bool {
   var followed = 0
   for want in wants {
-    first_entry = sheet.entries.size
+    first_entry = worksheet.entries.size
     var need = want.quantity
     while need > 0 {
       if followed == picks.size {
-        picks.push(Pick { want, lots: want.unlike_lots(edit sheet) })
+        picks.push(Pick { want, lots: want.unlike_lots(edit worksheet) })
       }
 
       lot = picks[followed].lots.first() else {
@@ -74,11 +77,11 @@ fn meet(
         return false
       }
 
-      need -= want.take_from(edit sheet, lot, need)
+      need -= want.take_from(edit worksheet, lot, need)
       followed += 1
     }
 
-    want.pool_from(edit sheet, first_entry)
+    want.pool_from(edit worksheet, first_entry)
   }
 
   true
@@ -106,35 +109,35 @@ fn Want.makes_any(self, cut_ids: Set<Int>) -> Bool {
 }
 
 // Takes as much of `need` as the lot has, and returns how much that is.
-fn Want.take_from(self, edit sheet: Worksheet, lot: Size, need: Int) -> Int {
-  stock = sheet.left[lot]
+fn Want.take_from(self, edit worksheet: Worksheet, lot: Size, need: Int) -> Int {
+  stock = worksheet.left[lot]
   if @pattern is some(used) {
     (amount, _) = stock.split(min(need, stock.count()))
-    _ = sheet.cut([Draw { lot, amount }], @basket, used)
+    _ = worksheet.cut([Draw { lot, amount }], @basket, used)
     return amount.count()
   }
 
-  Order { quantity, unit, .. } = sheet.baskets[@basket].order
+  Order { quantity, unit, .. } = worksheet.baskets[@basket].order
   (amount, _) = stock.split(chains.least_to_take(stock, [], need, unit))
-  sheet.hand_over(lot, amount, @basket)
-  Picker { basket: @basket, goal: quantity }.put_back_spare_pieces(edit sheet)
+  worksheet.hand_over(lot, amount, @basket)
+  Picker { basket: @basket, goal: quantity }.put_back_spare_pieces(edit worksheet)
   amount.measured_in(unit)
 }
 
 // Makes one step of those from this index on, if that makes a piece more. Otherwise it drops any
 // that's too small to stand alone.
-fn Want.pool_from(self, edit sheet: Worksheet, first_entry: Size) {
+fn Want.pool_from(self, edit worksheet: Worksheet, first_entry: Size) {
   used = @pattern else return
-  apart = sheet.standing_from(first_entry)
-  inputs = apart.flat_map(at => sheet.entries[at].step.inputs)
-  day = sheet.baskets[@basket].order.day
-  if apart.size == 1 and not is_too_small(sheet.entries[apart[0]]) { return }
+  apart = worksheet.standing_from(first_entry)
+  inputs = apart.flat_map(at => worksheet.entries[at].step.inputs)
+  day = worksheet.baskets[@basket].order.day
+  if apart.size == 1 and not is_too_small(worksheet.entries[apart[0]]) { return }
 
-  for at in apart { sheet.strike(at) }
-  if sheet.may_pool(inputs, used, day) {
-    _ = sheet.cut(inputs, @basket, used)
+  for at in apart { worksheet.strike(at) }
+  if worksheet.may_pool(inputs, used, day) {
+    _ = worksheet.cut(inputs, @basket, used)
   } else {
-    sheet.cut_apart(inputs, @basket, used)
+    worksheet.cut_apart(inputs, @basket, used)
   }
 }
 
@@ -145,10 +148,10 @@ fn is_too_small(entry: Entry) -> Bool {
 const max_lots_per_pick = 8
 
 // The first few lots in turn that it could take from, without those that are just like another.
-fn Want.unlike_lots(self, edit sheet: Worksheet) -> List<Size> {
+fn Want.unlike_lots(self, edit worksheet: Worksheet) -> List<Size> {
   var lots = List<Size>()
   while lots.size < max_lots_per_pick {
-    found = sheet.first_lot(@cut_id, sheet.baskets[@basket].order.day, none, (seen, at) => {
+    found = worksheet.first_lot(@cut_id, worksheet.baskets[@basket].order.day, none, (seen, at) => {
       if @pattern is not none and seen.has_come_round(at) { return false }
       (left, turn) = (seen.left[at], seen.turn_of(at))
       not lots.any(other => seen.left[other] == left and seen.turn_of(other) == turn)

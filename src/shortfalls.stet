@@ -13,16 +13,16 @@ pub type Takers = Map<Int, List<(Size, Size)>>
 // Gives each short order, in turn, what it can have. Returns whether any got more. `ways` has the
 // chains that make each ordered cut.
 pub fn make_up(
-  edit sheet: Worksheet,
+  edit worksheet: Worksheet,
   ways: Map<Int, List<Chain>>,
   patterns: [Frozen<Pattern>],
 ) -> Bool {
-  if sheet.baskets.all(basket => basket.short() == 0) { return false }
+  if worksheet.baskets.all(basket => basket.short() == 0) { return false }
 
-  takers = takers_of(sheet)
+  takers = takers_of(worksheet)
   var finders = Map<Int, Finder>(), run_out = Set<(Int, Date)>(), has_changed = false
-  for basket in 0..sheet.baskets.size {
-    (order, short) = (sheet.baskets[basket].order, sheet.baskets[basket].short())
+  for basket in 0..worksheet.baskets.size {
+    (order, short) = (worksheet.baskets[basket].order, worksheet.baskets[basket].short())
     if short == 0 { continue }
 
     // What couldn't be pooled for one order can't be for the next, unless that has meat to add.
@@ -31,39 +31,39 @@ pub fn make_up(
     (picker, known) = (Picker { basket, goal: order.quantity, manner }, ways[order.cut_id][..])
     edit finder =
       finders.get_or_insert_by(order.cut_id, () => Finder.new(order.cut_id, known, patterns))
-    serve(edit sheet, picker, known, edit finder)
+    serve(edit worksheet, picker, known, edit finder)
     for source in finder.sources() {
-      take_back(edit sheet, picker, known, edit finder, takers.get(source) else continue)
+      take_back(edit worksheet, picker, known, edit finder, takers.get(source) else continue)
     }
 
-    if not is_in_vain and picker.need(sheet) is not none and known.any(way => way.may_pool()) {
-      take_back_all(edit sheet, picker, finder.sources(), takers, trial => {
+    if not is_in_vain and picker.need(worksheet) is not none and known.any(way => way.may_pool()) {
+      take_back_all(edit worksheet, picker, finder.sources(), takers, trial => {
         picker.serve_by_any(edit trial, known)
       })
     }
 
-    if sheet.baskets[basket].short() < short { has_changed = true }
-    if sheet.baskets[basket].short() > 0 { run_out.add((order.cut_id, order.day)) }
+    if worksheet.baskets[basket].short() < short { has_changed = true }
+    if worksheet.baskets[basket].short() > 0 { run_out.add((order.cut_id, order.day)) }
   }
 
   has_changed
 }
 
 // Serves an order from what's unsold, by the known ways and then by any other.
-fn serve(edit sheet: Worksheet, picker: Picker, known: [Chain], edit finder: Finder) {
-  picker.serve_by_any(edit sheet, known)
-  day = sheet.baskets[picker.basket].order.day
+fn serve(edit worksheet: Worksheet, picker: Picker, known: [Chain], edit finder: Finder) {
+  picker.serve_by_any(edit worksheet, known)
+  day = worksheet.baskets[picker.basket].order.day
   for source in finder.sources() {
-    while picker.need(sheet) is not none {
-      lot = sheet.first_lot(source, day, none, (seen, at) => {
+    while picker.need(worksheet) is not none {
+      lot = worksheet.first_lot(source, day, none, (seen, at) => {
         not seen.has_come_round(at) and finder.way_from(source, seen.left[at]) is not none
       }) else break
 
-      way = finder.way_from(source, sheet.left[lot]) else panic("it was just found")
+      way = finder.way_from(source, worksheet.left[lot]) else panic("it was just found")
 
       // The way may need a piece that a batch can't round up to.
-      given = sheet.baskets[picker.basket].given
-      has_gained = sheet.attempt(trial => {
+      given = worksheet.baskets[picker.basket].given
+      has_gained = worksheet.attempt(trial => {
         picker.sure().serve_by(edit trial, way)
         trial.baskets[picker.basket].given > given
       })
@@ -76,24 +76,24 @@ fn serve(edit sheet: Worksheet, picker: Picker, known: [Chain], edit finder: Fin
 // Strikes out those of `takers` that are for later orders, if their meat would give this one
 // something, until it has enough. Those orders are made up in their own turn.
 fn take_back(
-  edit sheet: Worksheet,
+  edit worksheet: Worksheet,
   picker: Picker,
   known: [Chain],
   edit finder: Finder,
   takers: [(Size, Size)],
 ) {
-  day = sheet.baskets[picker.basket].order.day
+  day = worksheet.baskets[picker.basket].order.day
   for (first, at) in takers {
-    if first <= picker.basket or picker.need(sheet) is none { return }
-    if sheet.entries[at].is_struck { continue }
+    if first <= picker.basket or picker.need(worksheet) is none { return }
+    if worksheet.entries[at].is_struck { continue }
 
-    parts = parts_of(sheet, at)
-    is_of_use = sheet.entries[at].step.inputs.any(input => {
-      lot = sheet.lots[input.lot]
+    parts = parts_of(worksheet, at)
+    is_of_use = worksheet.entries[at].step.inputs.any(input => {
+      lot = worksheet.lots[input.lot]
       if lot.ready_on > day { return false }
-      var freed = sheet.left[input.lot]
+      var freed = worksheet.left[input.lot]
       for part in parts {
-        freed = freed.plus(sheet.entries[part].step.taken_from(input.lot))
+        freed = freed.plus(worksheet.entries[part].step.taken_from(input.lot))
       }
 
       finder.way_from(lot.meat.cut_id, freed) is not none
@@ -102,10 +102,10 @@ fn take_back(
     if not is_of_use { continue }
 
     // An earlier order may have been given some of what it makes since `takers` was listed.
-    if first_served(sheet, at) <= picker.basket { continue }
+    if first_served(worksheet, at) <= picker.basket { continue }
 
-    short = sheet.baskets[picker.basket].short()
-    _ = sheet.attempt(trial => {
+    short = worksheet.baskets[picker.basket].short()
+    _ = worksheet.attempt(trial => {
       for part in reverse parts { trial.strike_with_dependents(part) }
       serve(edit trial, picker, known, edit finder)
       trial.baskets[picker.basket].short() < short
@@ -116,28 +116,28 @@ fn take_back(
 // Later orders may each have a scrap that's no use alone. This strikes out all that they take of
 // `sources`, if `serve_again` then gives this order more.
 pub fn take_back_all(
-  edit sheet: Worksheet,
+  edit worksheet: Worksheet,
   picker: Picker,
   sources: [Int],
   takers: Takers,
   serve_again: fn(edit Worksheet),
 ) {
-  day = sheet.baskets[picker.basket].order.day
+  day = worksheet.baskets[picker.basket].order.day
   var later = List<Size>()
   for source in sources {
     for (first, at) in takers.get(source) else continue {
       if first <= picker.basket { break }
-      entry = sheet.entries[at]
-      is_ready = entry.step.inputs.any(input => sheet.lots[input.lot].ready_on <= day)
-      if not entry.is_struck and is_ready and first_served(sheet, at) > picker.basket {
+      entry = worksheet.entries[at]
+      is_ready = entry.step.inputs.any(input => worksheet.lots[input.lot].ready_on <= day)
+      if not entry.is_struck and is_ready and first_served(worksheet, at) > picker.basket {
         later.push(at)
       }
     }
   }
 
   if later.is_empty() { return }
-  short = sheet.baskets[picker.basket].short()
-  _ = sheet.attempt(trial => {
+  short = worksheet.baskets[picker.basket].short()
+  _ = worksheet.attempt(trial => {
     for at in later { trial.strike_with_dependents(at) }
     serve_again(edit trial)
     trial.baskets[picker.basket].short() < short
@@ -146,22 +146,23 @@ pub fn take_back_all(
 
 // An entry, with any others that hand the same lot to the same order. It can take all of their meat
 // to make one piece.
-fn parts_of(sheet: Worksheet, at: Size) -> List<Size> {
-  step = sheet.entries[at].step
+fn parts_of(worksheet: Worksheet, at: Size) -> List<Size> {
+  step = worksheet.entries[at].step
   if step.purpose != :hand_over { return [at] }
-  is_only_taker = step.amount.plus(sheet.left[step.lot()]) == sheet.lots[step.lot()].meat.amount
+  is_only_taker =
+    step.amount.plus(worksheet.left[step.lot()]) == worksheet.lots[step.lot()].meat.amount
   if is_only_taker { return [at] }
-  sheet.baskets[step.basket].entries.filter(each => {
-    other = sheet.entries[each]
+  worksheet.baskets[step.basket].entries.filter(each => {
+    other = worksheet.entries[each]
     not other.is_struck and other.step.purpose == :hand_over and other.step.lot() == step.lot()
   })
 }
 
-pub fn takers_of(sheet: Worksheet) -> Takers {
+pub fn takers_of(worksheet: Worksheet) -> Takers {
   var takers = Takers()
-  for at in sheet.standing_from(0) {
-    cut_id = sheet.lots[sheet.entries[at].step.lot()].meat.cut_id
-    takers.get_or_insert(cut_id, []).push((first_served(sheet, at), at))
+  for at in worksheet.standing_from(0) {
+    cut_id = worksheet.lots[worksheet.entries[at].step.lot()].meat.cut_id
+    takers.get_or_insert(cut_id, []).push((first_served(worksheet, at), at))
   }
 
   for _, edit entries in takers { entries.sort_with((a, b) => a > b) }
@@ -169,7 +170,7 @@ pub fn takers_of(sheet: Worksheet) -> Takers {
 }
 
 // The first basket that gets any of what comes of an entry. It's past the last if none does.
-fn first_served(sheet: Worksheet, at: Size) -> Size {
-  hand_overs = sheet.with_dependents(at).filter(each => sheet.entries[each].pattern is none)
-  hand_overs.map(each => sheet.entries[each].step.basket).min() else sheet.baskets.size
+fn first_served(worksheet: Worksheet, at: Size) -> Size {
+  hand_overs = worksheet.with_dependents(at).filter(each => worksheet.entries[each].pattern is none)
+  hand_overs.map(each => worksheet.entries[each].step.basket).min() else worksheet.baskets.size
 }

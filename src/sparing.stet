@@ -26,52 +26,52 @@ const max_settled_rounds = 16
 // sparing stops at this many entries or looks, which are far more than a draft otherwise needs.
 data Budget { entries: Int, looks: Int }
 
-fn Budget.new(sheet: Worksheet) -> Budget {
-  size = sheet.entries.size
-  Budget { entries: 10_000 + 10 * size, looks: sheet.looks + 40_000_000 + 20 * size * size }
+fn Budget.new(worksheet: Worksheet) -> Budget {
+  size = worksheet.entries.size
+  Budget { entries: 10_000 + 10 * size, looks: worksheet.looks + 40_000_000 + 20 * size * size }
 }
 
-fn Budget.is_spent(self, sheet: Worksheet) -> Bool {
-  sheet.entries.size > @entries or sheet.looks > @looks or sheet.has_gathered_too_long()
+fn Budget.is_spent(self, worksheet: Worksheet) -> Bool {
+  worksheet.entries.size > @entries or worksheet.looks > @looks or worksheet.has_gathered_too_long()
 }
 
 // Spares what it can in a draft that's settled. Returns whether it finished within its limits.
-pub fn spare_pieces(edit sheet: Worksheet, demand: Demand) -> Bool {
-  budget = Budget.new(sheet)
+pub fn spare_pieces(edit worksheet: Worksheet, demand: Demand) -> Bool {
+  budget = Budget.new(worksheet)
   for round in 0..max_rounds {
     var has_changed = false, has_skipped = false
-    for at in sheet.standing_from(0) {
-      has_skipped = budget.is_spent(sheet)
+    for at in worksheet.standing_from(0) {
+      has_skipped = budget.is_spent(worksheet)
       if has_skipped { break }
-      if cut_less(edit sheet, at, demand, may_cut_more: round < max_free_rounds)
-          or recut_if_padded(edit sheet, at) {
+      if cut_less(edit worksheet, at, demand, may_cut_more: round < max_free_rounds)
+          or recut_if_padded(edit worksheet, at) {
         has_changed = true
       }
     }
 
-    if shortfalls.make_up(edit sheet, demand.chains, demand.patterns) { has_changed = true }
+    if shortfalls.make_up(edit worksheet, demand.chains, demand.patterns) { has_changed = true }
     if not has_changed {
-      return not has_skipped and not is_held_back(edit sheet, demand, round, budget)
+      return not has_skipped and not is_held_back(edit worksheet, demand, round, budget)
     }
 
-    if budget.is_spent(sheet) { return false }
-    if round < max_settled_rounds { revising.settle(edit sheet, 0) }
+    if budget.is_spent(worksheet) { return false }
+    if round < max_settled_rounds { revising.settle(edit worksheet, 0) }
   }
 
   false
 }
 
 // Whether all that's used of a step's last part is within what's unsold, and `more` of each cut.
-pub fn is_nearly_spare(edit sheet: Worksheet, at: Size, more: Map<Int, Int>) -> Bool {
-  Entry { step, pattern, made, .. } = copy sheet.entries[at]
+pub fn is_nearly_spare(edit worksheet: Worksheet, at: Size, more: Map<Int, Int>) -> Bool {
+  Entry { step, pattern, made, .. } = copy worksheet.entries[at]
   yield = (pattern else panic("it cuts")).yield
   kept = step.amount.split(1).1
   for lot in made {
-    Meat { cut_id, amount, .. } = sheet.lots[lot].meat
-    used = amount.count() - sheet.left[lot].count()
+    Meat { cut_id, amount, .. } = worksheet.lots[lot].meat
+    used = amount.count() - worksheet.left[lot].count()
     var lack =
       used - yield.step_gives(yield.share_of(cut_id), kept).count() - (more.get(cut_id) else 0)
-    sheet.visit_lots(cut_id, step.order.day, (seen, other) => {
+    worksheet.visit_lots(cut_id, step.order.day, (seen, other) => {
       if other != lot { lack -= seen.left[other].count() }
       lack > 0
     })
@@ -84,14 +84,16 @@ pub fn is_nearly_spare(edit sheet: Worksheet, at: Size, more: Map<Int, Int>) -> 
 
 // A late round may only change nothing because it has fewer moves. This tries the others, and keeps
 // none of them.
-fn is_held_back(edit sheet: Worksheet, demand: Demand, round: Int, budget: Budget) -> Bool {
+fn is_held_back(edit worksheet: Worksheet, demand: Demand, round: Int, budget: Budget) -> Bool {
   if round < max_free_rounds { return false }
-  if round > max_settled_rounds and not revising.is_settled(edit sheet) { return true }
+  if round > max_settled_rounds and not revising.is_settled(edit worksheet) { return true }
 
-  for at in sheet.standing_from(0) {
-    if sheet.entries[at].pattern is none { continue }
-    if budget.is_spent(sheet)
-        or sheet.would_work(trial => do_without(edit trial, at, 1, demand, may_cut_more: true)) {
+  for at in worksheet.standing_from(0) {
+    if worksheet.entries[at].pattern is none { continue }
+    if budget.is_spent(worksheet)
+        or worksheet.would_work(
+          trial => do_without(edit trial, at, 1, demand, may_cut_more: true)
+        ) {
       return true
     }
   }
@@ -100,14 +102,14 @@ fn is_held_back(edit sheet: Worksheet, demand: Demand, round: Int, budget: Budge
 }
 
 // Has a step cut only as much as it must, and returns whether that's less than it did.
-fn cut_less(edit sheet: Worksheet, at: Size, demand: Demand, may_cut_more: Bool) -> Bool {
-  if sheet.entries[at].is_struck or sheet.entries[at].pattern is none { return false }
-  if sheet.is_unwieldy(at) and not is_nearly_spare(edit sheet, at, Map()) { return false }
+fn cut_less(edit worksheet: Worksheet, at: Size, demand: Demand, may_cut_more: Bool) -> Bool {
+  if worksheet.entries[at].is_struck or worksheet.entries[at].pattern is none { return false }
+  if worksheet.is_unwieldy(at) and not is_nearly_spare(edit worksheet, at, Map()) { return false }
 
   // Most steps can't do without even one piece, so that's tried first.
-  var most = 0, count = 1, too_many = sheet.entries[at].step.amount.count() + 1
+  var most = 0, count = 1, too_many = worksheet.entries[at].step.amount.count() + 1
   while most < count {
-    if sheet.would_work(trial => do_without(edit trial, at, count, demand, may_cut_more)) {
+    if worksheet.would_work(trial => do_without(edit trial, at, count, demand, may_cut_more)) {
       most = count
     } else {
       too_many = count
@@ -116,23 +118,23 @@ fn cut_less(edit sheet: Worksheet, at: Size, demand: Demand, may_cut_more: Bool)
     count = (most + too_many) / 2
   }
 
-  most > 0 and sheet.attempt(trial => do_without(edit trial, at, most, demand, may_cut_more))
+  most > 0 and worksheet.attempt(trial => do_without(edit trial, at, most, demand, may_cut_more))
 }
 
 // Does without `count` of a step's parts. Its orders are served again from what's unsold, by the
 // same later patterns, or by any if that keeps a carcass whole. Returns whether none is the
 // shorter.
 fn do_without(
-  edit sheet: Worksheet,
+  edit worksheet: Worksheet,
   at: Size,
   count: Int,
   demand: Demand,
   may_cut_more: Bool,
 ) -> Bool {
-  is_carcass = demand.carcass_cuts.has(sheet.lots[sheet.entries[at].step.lot()].meat.cut_id)
-  family = sheet.with_dependents(at)
-  wants = sharing.wants_of(sheet, family[1..])
-  take_out(edit sheet, family, count, (redone, replays) => {
+  is_carcass = demand.carcass_cuts.has(worksheet.lots[worksheet.entries[at].step.lot()].meat.cut_id)
+  family = worksheet.with_dependents(at)
+  wants = sharing.wants_of(worksheet, family[1..])
+  take_out(edit worksheet, family, count, (redone, replays) => {
     (may_cut_more and redone.attempt(trial => serve_in_turn(edit trial, replays)))
       or sharing.share_out(edit redone, wants)
       or (may_cut_more
@@ -144,23 +146,24 @@ fn do_without(
 // Strikes out a step and the rest of its `family`, and cuts it again with `count` fewer pieces, or
 // grams if it's loose, freshest first. Returns whether `serve` can then make up for that.
 pub fn take_out(
-  edit sheet: Worksheet,
+  edit worksheet: Worksheet,
   family: [Size],
   count: Int,
   serve: fn(edit Worksheet, [Replay]) -> Bool,
 ) -> Bool {
-  entry = sheet.entries[family[0]]
+  entry = worksheet.entries[family[0]]
   pattern = entry.pattern else panic("only a step that cuts is spared")
-  replays = revising.replays_of(sheet, family, none).map(replay => after(replay, pattern.cut_id))
+  replays =
+    revising.replays_of(worksheet, family, none).map(replay => after(replay, pattern.cut_id))
   kept = pooling.without_last(entry.step.inputs, count)
 
   // Joining evens out the weights of the pieces, so with less meat, lots may do better apart.
   var ways = ways_to_batch(kept, pattern)
   if entry.joins_lots() { ways.push_unique(kept.map(input => List.filled(1, input))) }
 
-  for each in reverse family { sheet.strike(each) }
-  first_new = sheet.entries.size
-  ways.any(batches => sheet.attempt(redone => {
+  for each in reverse family { worksheet.strike(each) }
+  first_new = worksheet.entries.size
+  ways.any(batches => worksheet.attempt(redone => {
     for batch in batches { redone.cut_all(batch, entry) }
     serve(edit redone, replays) and not revising.has_padding(redone, first_new)
   }))
@@ -180,20 +183,23 @@ fn after(replay: Replay, cut_id: Int) -> Replay {
 
 // Returns whether every order is served. Each has a second turn, since what's cut for a later one
 // may leave it something, if there is a later one.
-fn serve_in_turn(edit sheet: Worksheet, replays: [Replay]) -> Bool {
+fn serve_in_turn(edit worksheet: Worksheet, replays: [Replay]) -> Bool {
   for _ in 0..min(replays.size, 2) {
-    for replay in replays { replay.serve(edit sheet) }
+    for replay in replays { replay.serve(edit worksheet) }
   }
 
-  replays.all(replay => replay.picker.need(sheet) is none)
+  replays.all(replay => replay.picker.need(worksheet) is none)
 }
 
 // Returns whether every order is served, by any ways that break no carcass.
-fn serve_from_broken_meat(edit sheet: Worksheet, replays: [Replay], demand: Demand) -> Bool {
+fn serve_from_broken_meat(edit worksheet: Worksheet, replays: [Replay], demand: Demand) -> Bool {
   for replay in replays {
     picker = replay.picker
-    picker.serve_by_any(edit sheet, demand.broken_ways[sheet.baskets[picker.basket].order.cut_id])
-    if picker.need(sheet) is not none { return false }
+    picker.serve_by_any(
+      edit worksheet,
+      demand.broken_ways[worksheet.baskets[picker.basket].order.cut_id],
+    )
+    if picker.need(worksheet) is not none { return false }
   }
 
   true
@@ -219,12 +225,12 @@ fn ways_to_batch(inputs: [Draw], pattern: Frozen<Pattern>) -> List<List<List<Dra
 
 // Three racks may be cut for trimmings that are then found elsewhere, so that the step is only for
 // its crown. Its orders are served afresh, even if one is then short. Returns whether they were.
-fn recut_if_padded(edit sheet: Worksheet, at: Size) -> Bool {
-  if not revising.is_padded(sheet, at) { return false }
+fn recut_if_padded(edit worksheet: Worksheet, at: Size) -> Bool {
+  if not revising.is_padded(worksheet, at) { return false }
 
-  family = sheet.with_dependents(at)
-  replays = revising.replays_of(sheet, family, none)
-  for each in reverse family { sheet.strike(each) }
-  for replay in replays { replay.serve(edit sheet) }
+  family = worksheet.with_dependents(at)
+  replays = revising.replays_of(worksheet, family, none)
+  for each in reverse family { worksheet.strike(each) }
+  for replay in replays { replay.serve(edit worksheet) }
   true
 }

@@ -18,15 +18,19 @@ pub type Swapper {
   has_unsold: Set<(Int, Date)>,
 }
 
-pub fn Swapper.new(edit sheet: Worksheet, ways: Map<Int, List<Chain>>, takers: Takers) -> Swapper {
+pub fn Swapper.new(
+  edit worksheet: Worksheet,
+  ways: Map<Int, List<Chain>>,
+  takers: Takers,
+) -> Swapper {
   var seen = Set<(Int, Date)>(), has_unsold = Set<(Int, Date)>()
-  for basket in 0..sheet.baskets.size {
-    Order { cut_id, day, quantity, .. } = sheet.baskets[basket].order
+  for basket in 0..worksheet.baskets.size {
+    Order { cut_id, day, quantity, .. } = worksheet.baskets[basket].order
     if not seen.add((cut_id, day)) { continue }
 
-    picker = Picker { basket, goal: sheet.baskets[basket].given + quantity }
-    if picker.can_start(edit sheet, [])
-        or ways[cut_id].any(way => picker.can_start(edit sheet, way.stages)) {
+    picker = Picker { basket, goal: worksheet.baskets[basket].given + quantity }
+    if picker.can_start(edit worksheet, [])
+        or ways[cut_id].any(way => picker.can_start(edit worksheet, way.stages)) {
       has_unsold.add((cut_id, day))
     }
   }
@@ -42,11 +46,11 @@ pub fn Swapper.new(edit sheet: Worksheet, ways: Map<Int, List<Chain>>, takers: T
 const max_failures = 16
 
 // Gives the picker's order what it can by swapping with the orders before `first_kept`.
-pub fn Swapper.serve(self, edit sheet: Worksheet, picker: Picker, first_kept: Size) {
-  if picker.need(sheet) is none { return }
+pub fn Swapper.serve(self, edit worksheet: Worksheet, picker: Picker, first_kept: Size) {
+  if picker.need(worksheet) is none { return }
 
-  order = sheet.baskets[picker.basket].order
-  var failed = Set<Try>(), held = held_by(sheet, picker.basket)
+  order = worksheet.baskets[picker.basket].order
+  var failed = Set<Try>(), held = held_by(worksheet, picker.basket)
   for source in @sources[order.cut_id] {
     for (first, taker) in @takers.get(source) else continue {
       if first >= first_kept or first == picker.basket { continue }
@@ -54,17 +58,17 @@ pub fn Swapper.serve(self, edit sheet: Worksheet, picker: Picker, first_kept: Si
       // What the other order takes in place of one entry may be worth swapping too.
       var wanted: List<Size> = [taker]
       while wanted.pop() is some(at) {
-        first_new = sheet.entries.size
-        if @swap_any(edit sheet, picker, at, first, held, edit failed) {
+        first_new = worksheet.entries.size
+        if @swap_any(edit worksheet, picker, at, first, held, edit failed) {
           failed.clear()
-          held = held_by(sheet, picker.basket)
-          wanted += sheet.standing_from(first_new).filter(each => {
-            step = sheet.entries[each].step
-            step.basket == first and sheet.lots[step.lot()].meat.cut_id == source
+          held = held_by(worksheet, picker.basket)
+          wanted += worksheet.standing_from(first_new).filter(each => {
+            step = worksheet.entries[each].step
+            step.basket == first and worksheet.lots[step.lot()].meat.cut_id == source
           })
         }
 
-        if failed.size >= max_failures or picker.need(sheet) is none { return }
+        if failed.size >= max_failures or picker.need(worksheet) is none { return }
       }
     }
   }
@@ -77,55 +81,56 @@ data Try { order: Order, lot: Size, offer: Size? }
 // may stand in for it, and then for nothing. Returns whether that worked.
 fn Swapper.swap_any(
   self,
-  edit sheet: Worksheet,
+  edit worksheet: Worksheet,
   picker: Picker,
   at: Size,
   other: Size,
   held: [Size],
   edit failed: Set<Try>,
 ) -> Bool {
-  (lot, day) = (sheet.entries[at].step.lot(), sheet.baskets[picker.basket].order.day)
-  if sheet.entries[at].is_struck { return false }
-  if not sheet.lots[lot].ready_on <= day <= sheet.lots[lot].meat.use_by { return false }
+  (lot, day) = (worksheet.entries[at].step.lot(), worksheet.baskets[picker.basket].order.day)
+  if worksheet.entries[at].is_struck { return false }
+  if not worksheet.lots[lot].ready_on <= day <= worksheet.lots[lot].meat.use_by { return false }
 
-  order = Order { ..sheet.baskets[other].order, id: 0 }
+  order = Order { ..worksheet.baskets[other].order, id: 0 }
   has_unsold = @has_unsold.has((order.cut_id, order.day))
-  var offers = held.filter(own => may_stand_in(sheet, own, at, has_unsold)).map(own => some(own))
+  var offers =
+    held.filter(own => may_stand_in(worksheet, own, at, has_unsold)).map(own => some(own))
   if has_unsold { offers.push(none) }
   offers.any(offer => {
     failed.size < max_failures
       and failed.add(Try { order, lot, offer })
-      and sheet.attempt(trial => @swap(edit trial, picker, at, offer))
+      and worksheet.attempt(trial => @swap(edit trial, picker, at, offer))
   })
 }
 
 // The entries that take pieces for this basket.
-fn held_by(sheet: Worksheet, basket: Size) -> List<Size> {
-  sheet.baskets[basket].entries.filter(at => {
-    not sheet.entries[at].is_struck and sheet.entries[at].step.amount.is_counted()
+fn held_by(worksheet: Worksheet, basket: Size) -> List<Size> {
+  worksheet.baskets[basket].entries.filter(at => {
+    not worksheet.entries[at].is_struck and worksheet.entries[at].step.amount.is_counted()
   })
 }
 
 // Whether one entry has pieces that are worth swapping for another's. They have that one's cut and
 // date, or it makes that cut, and so its meat could be cut for the other order instead.
-fn may_stand_in(sheet: Worksheet, own: Size, wanted: Size, has_unsold: Bool) -> Bool {
-  (offered, step) = (sheet.entries[own].step, sheet.entries[wanted].step)
-  meat = sheet.lots[step.lot()].meat
-  is_alike = sheet.lots[offered.lot()].meat.cut_id == meat.cut_id
-    and sheet.lots[offered.lot()].meat.use_by == meat.use_by
+fn may_stand_in(worksheet: Worksheet, own: Size, wanted: Size, has_unsold: Bool) -> Bool {
+  (offered, step) = (worksheet.entries[own].step, worksheet.entries[wanted].step)
+  meat = worksheet.lots[step.lot()].meat
+  is_alike = worksheet.lots[offered.lot()].meat.cut_id == meat.cut_id
+    and worksheet.lots[offered.lot()].meat.use_by == meat.use_by
   lot = if is_alike {
     offered.lot()
   } else {
-    sheet.entries[own].made.first_where(made => sheet.lots[made].meat.cut_id == meat.cut_id)
+    worksheet.entries[own].made.first_where(made => worksheet.lots[made].meat.cut_id == meat.cut_id)
       else return false
   }
 
-  stock = sheet.lots[lot].meat.amount
+  stock = worksheet.lots[lot].meat.amount
   lighter_by = meat.amount.one_part().grams - stock.one_part().grams
   if step.order.unit == :pieces or lighter_by == 0 { return lighter_by > 0 }
 
   // An order by weight may need fewer heavy pieces, and has to make up for light ones.
-  basket = sheet.baskets[step.basket]
+  basket = worksheet.baskets[step.basket]
   if lighter_by < 0 { return basket.entries.size > 1 or step.amount.pieces > 1 }
   has_unsold
     or stock.pieces > 1
@@ -138,33 +143,36 @@ const max_orders = 3
 
 // Strikes out the entry at this index and any `offer`, and serves their other orders again, from
 // the entry's lot last. Returns whether the picker's order then gets more, and no other gets less.
-fn Swapper.swap(self, edit sheet: Worksheet, picker: Picker, at: Size, offer: Size?) -> Bool {
-  var family = sheet.with_dependents(at)
-  if offer is some(own) { family += sheet.with_dependents(own) }
+fn Swapper.swap(self, edit worksheet: Worksheet, picker: Picker, at: Size, offer: Size?) -> Bool {
+  var family = worksheet.with_dependents(at)
+  if offer is some(own) { family += worksheet.with_dependents(own) }
 
-  baskets = Set.of(family.map(each => sheet.entries[each].step.basket)).keys().sorted()
+  baskets = Set.of(family.map(each => worksheet.entries[each].step.basket)).keys().sorted()
   others = baskets.filter(basket => basket != picker.basket).map(basket => Picker {
     basket,
-    goal: min(sheet.baskets[basket].given, sheet.baskets[basket].order.quantity),
+    goal: min(worksheet.baskets[basket].given, worksheet.baskets[basket].order.quantity),
   })
 
   if others.size >= max_orders { return false }
-  (given, first_new) = (sheet.baskets[picker.basket].given, sheet.entries.size)
-  lot = sheet.entries[at].step.lot()
-  for each in family { sheet.strike_with_dependents(each) }
-  _ = picker.put_back_unused_cuts(edit sheet, first_entry: 0)
-  for other in others { @serve_usually(edit sheet, Picker { ..other, shuns: lot }) }
+  (given, first_new) = (worksheet.baskets[picker.basket].given, worksheet.entries.size)
+  lot = worksheet.entries[at].step.lot()
+  for each in family { worksheet.strike_with_dependents(each) }
+  _ = picker.put_back_unused_cuts(edit worksheet, first_entry: 0)
   for other in others {
-    @serve_usually(edit sheet, other)
-    if other.need(sheet) is not none { return false }
-    _ = other.put_back_unused_cuts(edit sheet, first_entry: 0)
+    @serve_usually(edit worksheet, Picker { ..other, shuns: lot })
   }
 
-  @serve_usually(edit sheet, picker)
-  sheet.baskets[picker.basket].given > given and not revising.has_padding(sheet, first_new)
+  for other in others {
+    @serve_usually(edit worksheet, other)
+    if other.need(worksheet) is not none { return false }
+    _ = other.put_back_unused_cuts(edit worksheet, first_entry: 0)
+  }
+
+  @serve_usually(edit worksheet, picker)
+  worksheet.baskets[picker.basket].given > given and not revising.has_padding(worksheet, first_new)
 }
 
-fn Swapper.serve_usually(self, edit sheet: Worksheet, picker: Picker) {
-  if picker.need(sheet) is none { return }
-  picker.serve_by_any(edit sheet, @ways[sheet.baskets[picker.basket].order.cut_id])
+fn Swapper.serve_usually(self, edit worksheet: Worksheet, picker: Picker) {
+  if picker.need(worksheet) is none { return }
+  picker.serve_by_any(edit worksheet, @ways[worksheet.baskets[picker.basket].order.cut_id])
 }

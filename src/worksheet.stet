@@ -77,13 +77,13 @@ pub fn Worksheet.has_gathered_too_long(self) -> Bool {
 }
 
 pub fn Worksheet.new(supplies: [Lot]) -> Worksheet {
-  var sheet = Worksheet {}
+  var worksheet = Worksheet {}
   for lot in supplies {
-    at = sheet.add_lot(lot)
-    sheet.set_left(at, lot.meat.amount)
+    at = worksheet.add_lot(lot)
+    worksheet.set_left(at, lot.meat.amount)
   }
 
-  sheet
+  worksheet
 }
 
 pub fn Worksheet.add_basket(edit self, order: Order) { @baskets.push(Basket { order }) }
