@@ -8,7 +8,7 @@ import server/http { Created }
 import server/row
 import server/verbs { Verbs }
 import ./access { Owner, Role }
-import ./cuts { Paging }
+import ./cuts { Name, Paging }
 
 pub fn add_routes(edit router: http.Router<Text>) {
   router.change("POST /accounts", add_account)
@@ -17,8 +17,6 @@ pub fn add_routes(edit router: http.Router<Text>) {
   // A token is never stored, so a retry can't be sent the same one. It gets a new one.
   router.change("POST /accounts/:id/token", replace_token, key: :ignored)
 }
-
-type Name = Text where 1 <= it.char_count() <= 100
 
 data NewAccount is Json { name: Name, role: Role }
 data Added is Json, Row { id: Int }

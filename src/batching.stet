@@ -1,14 +1,14 @@
 // Which of a plan's steps are done together as one job, and in what order.
 import ./meat
 import ./plan { Origin }
-import ./report { Job }
+import ./report { PlannedStep }
 import ./yields { Likeness, Pattern }
 
 // What batching goes by, for one step. A source that's a step has its number, counted from 1.
 pub data Work { likeness: Likeness, grams: Int, sources: List<Origin> }
 
 // Returns the index of each step's batch.
-pub fn assign(steps: [Job], patterns: [Pattern]) -> List<Size> {
+pub fn assign(steps: [PlannedStep], patterns: [Pattern]) -> List<Size> {
   pattern_by_id = Map.of(patterns, pattern => (pattern.id, pattern))
   assign_work(steps.map(step => Work {
     likeness: pattern_by_id[step.pattern_id].likeness(step.inputs[0].use_by, step.cut_on),

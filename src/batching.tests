@@ -7,9 +7,15 @@ const crumble = pattern(6, some_of(mince, 1000), [some_of(trim, 1000)])
 const patterns: List<Pattern> = [into_chops, into_mince, sift, crumble]
 
 // A step with just what batching looks at. Its mince keeps for two days.
-fn step(used: Pattern, from: Origin, grams: Int = 100, use_by: Int = 9, day: Int = 1) -> Job {
+fn step(
+  used: Pattern,
+  from: Origin,
+  grams: Int = 100,
+  use_by: Int = 9,
+  day: Int = 1,
+) -> PlannedStep {
   input = Item { from, cut_id: used.cut_id, cut: "", grams, pieces: 0, use_by: march(use_by) }
-  Job {
+  PlannedStep {
     step: 0,
     cut_on: march(day),
     pattern_id: used.id,

@@ -5,7 +5,7 @@ import ./batching
 import ./cooler { Taking }
 import ./jobs { NewJob }
 import ./meat { Grams, Pieces }
-import ./report { Job, Report }
+import ./report { PlannedStep, Report }
 import ./yields { Pattern }
 
 pub data Sheet is Json { date: Date, warning: Text?, batches: List<Batch>, to_sell: List<Line> }
@@ -74,7 +74,7 @@ fn is_in_order(batches: [Batch]) -> Bool {
 }
 
 // `places` has the index of each step's batch.
-fn add_up(steps: [Job], places: [Size]) -> List<Batch> {
+fn add_up(steps: [PlannedStep], places: [Size]) -> List<Batch> {
   claim every number: Int {
     result.sum(batch => times_in(batch, number)) == steps.count(step => step.step == number)
   }
@@ -88,7 +88,7 @@ fn add_up(steps: [Job], places: [Size]) -> List<Batch> {
 
     index = index_of.get_or_insert(places[at], batches.size)
     if index == batches.size {
-      Job { cut_on, pattern_id, pattern, .. } = step
+      PlannedStep { cut_on, pattern_id, pattern, .. } = step
       batches.push(Batch { batch: places[at] + 1, cut_on, pattern_id, pattern })
     }
 
@@ -98,7 +98,7 @@ fn add_up(steps: [Job], places: [Size]) -> List<Batch> {
   batches
 }
 
-fn Batch.add(edit self, step: Job, places: [Size]) {
+fn Batch.add(edit self, step: PlannedStep, places: [Size]) {
   claim @steps == old @steps + [step.step]
 
   @steps.push(step.step)

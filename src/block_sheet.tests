@@ -68,7 +68,7 @@ fn check_sheets(seed: u32, rule: fn(Shop, Report, Sheet)) {
   }
 }
 
-fn Batch.planned(self, plan: Report) -> List<Job> {
+fn Batch.planned(self, plan: Report) -> List<PlannedStep> {
   @steps.map(number => plan.cutting_list[number - 1])
 }
 

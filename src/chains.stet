@@ -91,7 +91,7 @@ pub fn leading_to(target: Int, patterns: [Frozen<Pattern>]) -> List<Chain> {
 pub fn output_of(stages: [Stage], input: Amount) -> Amount {
   var amount = input
   for at, stage in stages {
-    if pools_pieces(stages[at..], amount) {
+    if may_be_padded(stages[at..], amount) {
       amount = amount.split(worth_cutting(amount, amount.pieces, stages[at..])).0
     }
 
@@ -125,15 +125,15 @@ pub fn worth_cutting(stock: Amount, count: Quantity, stages: [Stage]) -> Quantit
 }
 
 fn unpadded(stock: Amount, count: Quantity, stages: [Stage]) -> Quantity {
-  if count == 1 or not pools_pieces(stages, stock) { return count }
+  if count == 1 or not may_be_padded(stages, stock) { return count }
 
   made = pieces_made(stages, stock.split(count).0)
   if made == 0 or pieces_made(stages, stock.split(count - 1).0) < made { return count }
   fewest(count - 1, fewer => pieces_made(stages, stock.split(fewer).0) >= made)
 }
 
-fn pools_pieces(stages: [Stage], input: Amount) -> Bool {
-  input.pieces > 1 and stages.any(stage => stage.pattern.yield.pools_pieces_for(stage.output))
+fn may_be_padded(stages: [Stage], input: Amount) -> Bool {
+  input.pieces > 1 and stages.any(stage => stage.pattern.yield.takes_several_for(stage.output))
 }
 
 // The pieces that come of `input`, as far along `stages` as the meat is counted.

@@ -16,8 +16,12 @@ pub data Picker {
   shuns: Size? = none,
 }
 
-// A `gathering` picker also cuts meat that gives nothing yet, in the hope of pooling what it makes.
-// The others only cut what gives the order something, and one that cuts lots `apart` never pools.
+// How far a picker goes to pool lots.
+// - `gathering` also cuts meat that gives nothing yet, in the hope of pooling what it makes.
+// - `sure` only cuts what gives the order something, alone or pooled with what's there.
+// - `repooling` is for cutting an order's meat again all at once. It's like `sure`, but pools even
+//   where an order by weight would otherwise take a piece that does alone.
+// - `apart` is like `sure`, but never pools.
 pub type Manner = gathering | sure | repooling | apart
 
 pub fn Picker.sure(self) -> Picker {

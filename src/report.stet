@@ -12,7 +12,7 @@ pub data Names { cuts: Map<Int, Text>, patterns: Map<Int, Text> }
 pub data Report is Json {
   date: Date,
   warning: Text? = none,
-  cutting_list: List<Job>,
+  cutting_list: List<PlannedStep>,
   orders: List<Supplied>,
   surplus: List<Item>,
   expired: List<Item>,
@@ -32,7 +32,8 @@ pub data Item {
 
 Item is Json { skip lot }
 
-pub data Job is Json {
+// One line of the cutting list.
+pub data PlannedStep is Json {
   step: Size,
   cut_on: Date,
   pattern_id: Int,
@@ -66,7 +67,10 @@ pub fn write(plan: Plan, names: Names) -> Report {
     }
   }
 
-  claim every at, job in result.cutting_list { is_step(job, at, plan) and is_sound(job, plan) }
+  claim every at, planned in result.cutting_list {
+    is_step(planned, at, plan) and is_sound(planned, plan)
+  }
+
   claim result.orders.size == plan.shop.orders.size
   claim every basket, supplied in result.orders {
     answers(supplied, plan.shop.orders[basket], plan)
@@ -130,27 +134,29 @@ spec fn is_fit(item: Item, day: Date, plan: Plan) -> Bool {
 }
 
 // It's the plan's step at this index.
-spec fn is_step(job: Job, at: Int, plan: Plan) -> Bool {
+spec fn is_step(planned: PlannedStep, at: Int, plan: Plan) -> Bool {
   step = plan.steps.get(at) else return false
-  job.step == at + 1
-    and job.inputs.size == step.inputs.size
-    and (every index, input in job.inputs { input.lot == step.inputs[index].lot })
-    and job.order_id == step.order.id
-    and job.cut_on == step.order.day
-    and step.purpose == :cut(job.pattern_id, job.loss_grams)
+  planned.step == at + 1
+    and planned.inputs.size == step.inputs.size
+    and (every index, input in planned.inputs { input.lot == step.inputs[index].lot })
+    and planned.order_id == step.order.id
+    and planned.cut_on == step.order.day
+    and step.purpose == :cut(planned.pattern_id, planned.loss_grams)
 }
 
 // It cuts fit meat by a pattern for that cut, it adds up, and nothing outlasts any input.
-spec fn is_sound(job: Job, plan: Plan) -> Bool {
-  job.outputs.sum(output => output.grams) + job.loss_grams == job.inputs.sum(input => input.grams)
-    and (every input in job.inputs {
-      is_fit(input, job.cut_on, plan) and takes(plan.shop.patterns, job.pattern_id, input.cut_id)
+spec fn is_sound(planned: PlannedStep, plan: Plan) -> Bool {
+  planned.outputs.sum(output => output.grams) + planned.loss_grams
+      == planned.inputs.sum(input => input.grams)
+    and (every input in planned.inputs {
+      is_fit(input, planned.cut_on, plan)
+        and takes(plan.shop.patterns, planned.pattern_id, input.cut_id)
     })
-    and every output in job.outputs {
+    and every output in planned.outputs {
       is_whole(output, plan)
-        and output.from == :step(job.step)
-        and plan.lots[output.lot].ready_on == job.cut_on
-        and every input in job.inputs { output.use_by <= input.use_by }
+        and output.from == :step(planned.step)
+        and plan.lots[output.lot].ready_on == planned.cut_on
+        and every input in planned.inputs { output.use_by <= input.use_by }
     }
 }
 
@@ -186,8 +192,8 @@ spec fn total(items: [Item], lot: Int, unit: Unit) -> Int {
   items.sum(item => part(item, lot, unit))
 }
 
-spec fn to_cut(jobs: [Job], lot: Int, unit: Unit) -> Int {
-  jobs.sum(job => total(job.inputs, lot, unit))
+spec fn to_cut(listed: [PlannedStep], lot: Int, unit: Unit) -> Int {
+  listed.sum(planned => total(planned.inputs, lot, unit))
 }
 
 spec fn to_hand_over(orders: [Supplied], lot: Int, unit: Unit) -> Int {
@@ -209,26 +215,28 @@ proof fn drawn_by_unit(steps: [Step]) {
 
 // ## The lists
 
-fn cutting_list(plan: Plan, names: Names) -> List<Job> {
+fn cutting_list(plan: Plan, names: Names) -> List<PlannedStep> {
   claim every lot: Int, unit: Unit {
     to_cut(result, lot, unit) == drawn(plan.steps[..plan.cut_count], lot, unit)
   }
 
-  claim every at, job in result { is_step(job, at, plan) and is_sound(job, plan) }
+  claim every at, planned in result { is_step(planned, at, plan) and is_sound(planned, plan) }
 
   made = outputs(plan, names)
-  var jobs = List<Job>()
+  var listed = List<PlannedStep>()
   for at in 0..plan.cut_count {
-    invariant jobs.size == at
+    invariant listed.size == at
     invariant every lot: Int, unit: Unit {
-      to_cut(jobs, lot, unit) == drawn(plan.steps[..at], lot, unit)
+      to_cut(listed, lot, unit) == drawn(plan.steps[..at], lot, unit)
     }
 
-    invariant every index, job in jobs { is_step(job, index, plan) and is_sound(job, plan) }
+    invariant every index, planned in listed {
+      is_step(planned, index, plan) and is_sound(planned, plan)
+    }
 
     step = plan.steps[at]
     :cut(pattern_id, loss_grams) = step.purpose else panic("the steps that cut come first")
-    jobs.push(Job {
+    listed.push(PlannedStep {
       step: at + 1,
       cut_on: step.order.day,
       pattern_id,
@@ -240,7 +248,7 @@ fn cutting_list(plan: Plan, names: Names) -> List<Job> {
     })
   }
 
-  jobs
+  listed
 }
 
 // What each step that cuts makes.

@@ -138,7 +138,7 @@ pub fn Yield.fraction(self, share: Share) -> F64 { F64(share.grams) / F64(@in_gr
 
 // Whether a piece of the input can add nothing to the number of a share's pieces, as a third rack
 // doesn't where two make a crown.
-pub fn Yield.pools_pieces_for(self, share: Share) -> Bool {
+pub fn Yield.takes_several_for(self, share: Share) -> Bool {
   share.cut.kind.is_counted and share.pieces < @in_pieces
 }
 
