@@ -35,7 +35,7 @@ fn Group.add_input(edit self, draw: Draw) {
 
 fn Group.add_step(edit self, worksheet: Worksheet, at: Size) {
   @steps.push(at)
-  for input in worksheet.entries[at].step.inputs { @add_input(input) }
+  for input in worksheet.entries[at].inputs { @add_input(input) }
   for lot in worksheet.entries[at].made {
     @made.get_or_insert(
       worksheet.lots[lot].meat.cut_id,
@@ -55,11 +55,11 @@ fn groups_in(
   var groups = List<Group>()
   for at in entries {
     entry = worksheet.entries[at]
-    if entry.is_struck or entry.step.inputs.any(input => worksheet.has_come_round(input.lot)) {
+    if entry.is_struck or entry.inputs.any(input => worksheet.has_come_round(input.lot)) {
       continue
     }
 
-    if not (groups.last() is some(last) and last.has_room(entry.step.inputs)) {
+    if not (groups.last() is some(last) and last.has_room(entry.inputs)) {
       groups.push(Group { pattern, likeness })
     }
 
@@ -116,7 +116,7 @@ fn Group.basket(self, worksheet: Worksheet) -> Size {
     revising.aims_of(worksheet, each).any(aim => not aim.output.cut.kind.is_counted)
   })
 
-  worksheet.entries[at else @steps[0]].step.basket
+  worksheet.entries[at else @steps[0]].basket
 }
 
 // Joining evens out the weights of the pieces. If an order can't have that, it leaves out the steps
@@ -132,8 +132,8 @@ fn Group.without_weighed(self, worksheet: Worksheet) -> Group? {
 
 fn is_weighed(worksheet: Worksheet, at: Size) -> Bool {
   worksheet.standing_users(at).any(user => {
-    step = worksheet.entries[user].step
-    step.amount.is_counted() and (step.purpose != :hand_over or step.order.unit == :grams)
+    entry = worksheet.entries[user]
+    entry.amount.is_counted() and (not entry.is_hand_over() or entry.order.unit == :grams)
   })
 }
 

@@ -28,9 +28,9 @@ pub fn Picker.sure(self) -> Picker {
   if @manner == :gathering { Picker { ..self, manner: :sure } } else { self }
 }
 
-// A step that's being redone, by the entries from this index on. `pooled` has the lots that it or
-// any step that depends on it had pooled.
-pub data Redo { lot: Size, is_cut: Bool, pooled: List<Size>, first_entry: Size }
+// A step that's being redone, by the entries from this index on. `companions` has the lots that it
+// or any step that depends on it had taken together with others.
+pub data Redo { lot: Size, is_cut: Bool, companions: List<Size>, first_entry: Size }
 
 // It's none once the basket has enough.
 pub fn Picker.need(self, worksheet: Worksheet) -> Quantity? {
@@ -49,21 +49,21 @@ pub fn Picker.put_back_spare_pieces(self, edit worksheet: Worksheet) {
   if @excess(worksheet) <= 0 { return }
 
   var spare = worksheet.baskets[@basket].entries.filter(at => @has_spare_piece(worksheet, at))
-  spare.sort_by(at => worksheet.turn_of(worksheet.entries[at].step.lot()))
+  spare.sort_by(at => worksheet.turn_of(worksheet.entries[at].freshest_lot()))
   for at in reverse spare {
     if not @has_spare_piece(worksheet, at) { continue }
-    step = worksheet.entries[at].step
-    kept = step.amount.minus(step.amount.pieces_within(@excess(worksheet)))
+    (lot, amount) = (worksheet.entries[at].freshest_lot(), worksheet.entries[at].amount)
+    kept = amount.minus(amount.pieces_within(@excess(worksheet)))
     worksheet.strike(at)
-    if not kept.is_empty() { worksheet.hand_over(step.lot(), kept, @basket) }
+    if not kept.is_empty() { worksheet.hand_over(lot, kept, @basket) }
   }
 }
 
 fn Picker.has_spare_piece(self, worksheet: Worksheet, at: Size) -> Bool {
   entry = worksheet.entries[at]
   not entry.is_struck
-    and entry.step.purpose == :hand_over
-    and entry.step.amount.one_part().grams <= @excess(worksheet)
+    and entry.is_hand_over()
+    and entry.amount.one_part().grams <= @excess(worksheet)
 }
 
 // The grams over the order's weight. Only whole pieces that are ordered by weight can go over.
@@ -325,7 +325,7 @@ fn Picker.can_cut(self, worksheet: Worksheet, at: Size) -> Bool {
 }
 
 // A step is redone from its own lot, those with an earlier turn, what it makes of them, and what
-// that was pooled with. One that cuts may also give way to any meat that needs no cutting. Neither
+// that was cut with. One that cuts may also give way to any meat that needs no cutting. Neither
 // works the other way round, so revising comes to an end.
 fn Picker.may_take(self, worksheet: Worksheet, at: Size, is_to_cut: Bool) -> Bool {
   if at == @shuns { return false }
@@ -334,7 +334,7 @@ fn Picker.may_take(self, worksheet: Worksheet, at: Size, is_to_cut: Bool) -> Boo
     or worksheet.turn_of(at) < worksheet.turn_of(redo.lot)
     or (worksheet.lots[at].origin is :step(maker) and maker >= redo.first_entry)
     or (redo.is_cut and not is_to_cut)
-    or redo.pooled.has(at)
+    or redo.companions.has(at)
 }
 
 // ## When there's no more to gather
@@ -346,7 +346,7 @@ pub fn Picker.end_gathering(self, edit worksheet: Worksheet, ways: [Chain], firs
 
   if @redoing is none and @need(worksheet) is not none {
     cuts = @own_cuts(worksheet)
-    for pattern_id in Set.of(cuts.filter_map(at => worksheet.entries[at].pattern?.id)) {
+    for pattern_id in Set.of(cuts.filter_map(at => worksheet.entries[at].cutting?.pattern.id)) {
       @repool(edit worksheet, from_pool(ways, pattern_id) else continue)
     }
   }
@@ -372,7 +372,7 @@ pub fn Picker.put_back_unused_cuts(self, edit worksheet: Worksheet, first_entry:
 fn Picker.own_cuts(self, worksheet: Worksheet, first_entry: Size = 0) -> List<Size> {
   entries = worksheet.baskets[@basket].entries
   entries[entries.partition_point(at => at < first_entry)..].filter(at => {
-    not worksheet.entries[at].is_struck and worksheet.entries[at].pattern is not none
+    not worksheet.entries[at].is_struck and worksheet.entries[at].cutting is not none
   })
 }
 
@@ -390,8 +390,8 @@ fn from_pool(ways: [Chain], pattern_id: Int) -> [Stage]? {
 // This cuts it all again at once, if the order then gets more.
 fn Picker.repool(self, edit worksheet: Worksheet, stages: [Stage]) {
   steps = @own_cuts(worksheet).filter(at => {
-    worksheet.entries[at].pattern?.id == stages[0].pattern.id
-      and worksheet.with_dependents(at).all(each => worksheet.entries[each].step.basket == @basket)
+    worksheet.entries[at].cutting?.pattern.id == stages[0].pattern.id
+      and worksheet.with_dependents(at).all(each => worksheet.entries[each].basket == @basket)
   })
 
   (given, day) = (worksheet.baskets[@basket].given, worksheet.baskets[@basket].order.day)

@@ -36,15 +36,6 @@ pub fn total(draws: [Draw]) -> Amount {
 pub data Step { inputs: Draws, amount: Amount, basket: Size, order: Order, purpose: Purpose }
 pub type Purpose = hand_over | cut(pattern_id: Int, loss_grams: Grams)
 
-pub fn Step.is_pooled(self) -> Bool { @inputs.size > 1 }
-
-// The lot that it takes from, or the freshest if it pools several.
-pub fn Step.lot(self) -> Size { @inputs[@inputs.size - 1].lot }
-
-pub fn Step.taken_from(self, lot: Size) -> Amount {
-  @inputs.first_where(input => input.lot == lot)?.amount else meat.no_meat
-}
-
 // What it gives its order, in that order's unit.
 pub fn Step.given(self) -> Int {
   if @purpose is :hand_over { @amount.measured_in(@order.unit) } else { 0 }

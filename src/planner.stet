@@ -4,8 +4,7 @@
 import time { Date }
 import ./chains { Chain }
 import ./draft { Choice, Demand, Draft }
-import ./meat { Amount }
-import ./plan { Lot, Order, Plan, Shop, Step, Unfinished }
+import ./plan { Order, Plan, Shop, Unfinished }
 import ./yields { Pattern }
 
 // The search is limited by a count and not by the clock, so the same shop always gets the same
@@ -46,11 +45,11 @@ pub fn propose(shop: Shop, effort: Int = usual_effort) -> Plan {
   draft.finish(demand)
   if edit plain is some(other) {
     other.finish(demand)
-    if cost_of_draft(other, shop) < cost_of_draft(draft, shop) { draft = copy other }
+    if cost_of(other, shop) < cost_of(draft, shop) { draft = copy other }
   }
 
   if pooled_last(draft, shop, demand) is some(other)
-      and cost_of_draft(other, shop) < cost_of_draft(draft, shop) {
+      and cost_of(other, shop) < cost_of(draft, shop) {
     draft = other
   }
 
@@ -77,8 +76,8 @@ pub fn first_draft(shop: Shop) -> Plan {
 // that fills orders which `draft` doesn't.
 fn pooled_last(draft: Draft, shop: Shop, demand: Demand) -> Draft? {
   shortfalls = draft.shortfalls()
-  has_pooled = draft.worksheet.entries.any(entry => entry.step.is_pooled())
-  if not has_pooled or shortfalls.all(short => short == 0) { return none }
+  takes_several_lots = draft.worksheet.entries.any(entry => entry.has_several_lots())
+  if not takes_several_lots or shortfalls.all(short => short == 0) { return none }
 
   var other = Draft.rough(shop.supplies, demand, :apart)
   if other.shortfalls() >= shortfalls { return none }
@@ -111,7 +110,7 @@ fn best_of(
       + demand.orders.size
       + effort_per_step * (worksheet.entries.size - draft.worksheet.entries.size)
 
-    cost = cost_of_draft(trial, shop)
+    cost = cost_of(trial, shop)
     if least is some(so_far) and so_far <= cost { continue }
     best = choice
     least = cost
@@ -137,38 +136,26 @@ data Cost {
 
 Cost is Ordered
 
-fn cost_of_draft(draft: Draft, shop: Shop) -> Cost {
-  cost_of(
-    draft.worksheet.lots,
-    draft.worksheet.left,
-    draft.worksheet.steps(),
-    draft.shortfalls(),
-    shop,
-  )
-}
-
-fn cost_of(lots: [Lot], left: [Amount], steps: [Step], shortfalls: [Int], shop: Shop) -> Cost {
+fn cost_of(draft: Draft, shop: Shop) -> Cost {
+  worksheet = draft.worksheet
   var carcass_grams = 0, unwanted_grams = 0
-  for at, lot in lots {
-    if lot.origin is not :lot(_) { unwanted_grams += left[at].grams }
+  for at, lot in worksheet.lots {
+    if not lot.is_in_cooler() { unwanted_grams += worksheet.left[at].grams }
   }
 
-  for step in steps {
-    match step.purpose {
-      :cut(_, loss_grams) => {
-        unwanted_grams += loss_grams
-        if shop.carcass_cuts.has(lots[step.lot()].meat.cut_id) {
-          carcass_grams += step.amount.grams
-        }
-      }
-
+  for entry in worksheet.entries {
+    if entry.is_struck { continue }
+    if entry.cutting is some(cutting) {
+      unwanted_grams += cutting.loss_grams
+      if shop.carcass_cuts.has(cutting.pattern.cut_id) { carcass_grams += entry.amount.grams }
+    } else if entry.order.unit == :grams {
       // The weights that were ordered are the same in any plans whose shortfalls tie, so this
       // differs by just what's given over them.
-      :hand_over => if step.order.unit == :grams { unwanted_grams += step.amount.grams }
+      unwanted_grams += entry.amount.grams
     }
   }
 
-  Cost { shortfalls: copy shortfalls, carcass_grams, unwanted_grams }
+  Cost { shortfalls: draft.shortfalls(), carcass_grams, unwanted_grams }
 }
 
 fn demand_of(shop: Shop) -> Demand {

@@ -2,14 +2,14 @@ import random
 import time { Date }
 import ./batching
 import ./cutting { Meat, Portion }
-import ./meat { Cut, Quantity, Unit }
-import ./plan { Origin }
+import ./meat { Amount, Cut, Quantity, Unit }
+import ./plan { Lot, Origin, Step }
 import ./report { Names, Report }
-import ./yields { Sample }
 import ./samples {
   bone, pattern, break_lamb, chop, in_cooler, into_chops, into_mince, into_roast, lamb, loin, march,
   mince, order, roast, some_of, trim,
 }
+import ./yields { Sample }
 
 const usual_patterns: List<Pattern> = [into_chops, into_roast, into_mince, break_lamb]
 
@@ -53,6 +53,13 @@ fn Plan.short_for(self, order_id: Int) -> Int {
 }
 
 fn Plan.fills_everything(self) -> Bool { @shortfalls().all(short => short == 0) }
+
+fn Step.has_several_lots(self) -> Bool { @inputs.size > 1 }
+fn Step.freshest_lot(self) -> Size { @inputs[@inputs.size - 1].lot }
+
+fn Step.taken_from(self, lot: Size) -> Amount {
+  @inputs.first_where(input => input.lot == lot)?.amount else meat.no_meat
+}
 
 const whole_lamb = in_cooler(1, some_of(lamb, 10_000, 1))
 const one_loin = in_cooler(2, some_of(loin, 2000, 1))
@@ -297,7 +304,7 @@ const fresh_loin = piece(2, loin, 1400, use_by_day: 7)
 // Each step that cuts, as its day and where its meat is from.
 fn Plan.sources(self) -> List<(Date, Origin)> {
   cuts = @steps.filter(step => step.purpose != :hand_over)
-  cuts.map(step => (step.order.day, @lots[step.lot()].origin))
+  cuts.map(step => (step.order.day, @lots[step.freshest_lot()].origin))
 }
 
 test "an old lamb's loin is chopped before the cooler's fresh one" {
@@ -321,7 +328,7 @@ test "old chops on the block go before fresh ones, but on one date the cooler's 
     on_block = Lot { ..in_cooler(1, some_of(chop, 1120, 8), use_by_day), origin: :job(1) }
     plan = plan_lamb([on_block, tray], orders)
     expect plan.fills_everything()
-    expect plan.steps.map(step => plan.lots[step.lot()].origin) == origins
+    expect plan.steps.map(step => plan.lots[step.freshest_lot()].origin) == origins
   }
 }
 
@@ -1484,7 +1491,8 @@ fn Plan.would_pad(self, shop: Shop, at: Size, input: Amount) -> Bool {
   used = shop.patterns.first_where(each => each.id == pattern_id) else panic("it's the shop's")
   users = @users_of(at).map(user => @steps[user])
   served = if users.any(user => user.order == step.order) { step.basket } else { @first_served(at) }
-  aims = users.filter(user => user.basket == served).map(user => @lots[user.lot()].meat.cut_id)
+  aims =
+    users.filter(user => user.basket == served).map(user => @lots[user.freshest_lot()].meat.cut_id)
   not aims.is_empty() and aims.all(cut_id => {
     share = used.yield.share_of(cut_id)
     fewer = input.split(input.pieces - 1).0
@@ -1575,7 +1583,7 @@ test "a step only pools lots that would share a batch, or make a piece that they
   shops.check_plans((shop, proposed) => {
     for plan in [copy proposed, first_draft(shop)] {
       for at, step in plan.steps {
-        if not step.is_pooled() { continue }
+        if not step.has_several_lots() { continue }
         inputs = step.inputs.map(input => plan.spare(input.lot, input.amount))
         made = plan.lots.filter(lot => lot.origin == :step(at)).map(lot => lot.meat)
         apart = inputs.flat_map(input => cut_as([input], shop, step))
@@ -1671,7 +1679,7 @@ test "no plan uses fresher meat and leaves older meat unsold that would have don
   set_time_limit(120s)
   shops.check_plans((shop, plan) => {
     for at, step in plan.steps {
-      used = plan.lots[step.lot()]
+      used = plan.lots[step.freshest_lot()]
       older = plan.unsold(used.meat.cut_id, plan.last_needed(at), lot => {
         lot.ready_on <= step.order.day
           and goes_before(lot, used)
@@ -1684,7 +1692,8 @@ test "no plan uses fresher meat and leaves older meat unsold that would have don
         expect plan.excess(step.order) + instead < step.least_part()
       } else {
         expect not older.any(lot => {
-          plan.could_join(shop, step, lot) and plan.would_do(shop, [at], step.lot(), plan.left[lot])
+          plan.could_join(shop, step, lot)
+            and plan.would_do(shop, [at], step.freshest_lot(), plan.left[lot])
         })
 
         expect not older.any(lot => plan.would_pool(shop, at, lot))
@@ -1697,9 +1706,12 @@ test "no plan uses fresher meat and leaves older meat unsold that would have don
 // lot can't be among them unless it would too.
 fn Plan.could_join(self, shop: Shop, step: Step, lot: Size) -> Bool {
   amounts = step.inputs.map(input => input.amount)
-  if not step.is_pooled() or pattern_of(step, shop).yield.gains_by_pooling(amounts) { return true }
+  if not step.has_several_lots() or pattern_of(step, shop).yield.gains_by_pooling(amounts) {
+    return true
+  }
+
   @spare(lot, @left[lot]).dates_by(shop, step)
-    == @spare(step.lot(), amounts[0]).dates_by(shop, step)
+    == @spare(step.freshest_lot(), amounts[0]).dates_by(shop, step)
 }
 
 fn Lot.is_fit(self, cut_id: Int, day: Date) -> Bool {
@@ -1733,14 +1745,14 @@ fn Plan.last_needed(self, at: Size) -> Date {
 fn Plan.would_come_round(self, lot: Lot, at: Size) -> Bool {
   :step(maker) = lot.origin else return false
   @steps[at].purpose != :hand_over
-    and (@cuts_behind(maker).has(@lots[@steps[at].lot()].meat.cut_id)
+    and (@cuts_behind(maker).has(@lots[@steps[at].freshest_lot()].meat.cut_id)
       or @users_of(at).any(user => @would_come_round(lot, user)))
 }
 
 // The cut that the step at this index takes, and all that its meat was made from.
 fn Plan.cuts_behind(self, at: Size) -> List<Int> {
   step = @steps[at]
-  [@lots[step.lot()].meat.cut_id] + @makers_of(step).flat_map(maker => @cuts_behind(maker))
+  [@lots[step.freshest_lot()].meat.cut_id] + @makers_of(step).flat_map(maker => @cuts_behind(maker))
 }
 
 // Whether these steps could all draw on `stock` in place of the lot at `replaced`, with no order
@@ -1757,7 +1769,7 @@ fn Plan.would_do(self, shop: Shop, steps: [Size], replaced: Size, stock: Amount)
   (amount, rest) = stock.split(drawn.count())
   is_enough = match step.purpose {
     :hand_over => amount.measured_in(step.order.unit) >= min(step.given(), step.order.quantity)
-    :cut(_, _) if step.is_pooled() => amount.grams >= drawn.grams
+    :cut(_, _) if step.has_several_lots() => amount.grams >= drawn.grams
     :cut(pattern_id, _) => {
       used = shop.patterns.first_where(each => each.id == pattern_id) else panic("it's the shop's")
       can_be_cut(amount, used) and used.yield.shares.all(share => {
@@ -1776,15 +1788,15 @@ fn Plan.would_do(self, shop: Shop, steps: [Size], replaced: Size, stock: Amount)
 // its freshest meat, and make as many pieces that weigh as much.
 fn Plan.would_pool(self, shop: Shop, at: Size, older: Size) -> Bool {
   step = @steps[at]
-  (stock, freshest) = (@left[older], step.taken_from(step.lot()))
+  (stock, freshest) = (@left[older], step.taken_from(step.freshest_lot()))
   if stock.count() >= freshest.count() { return false }
 
   inputs = step.inputs
-      .filter(input => input.lot != older and input.lot != step.lot())
+      .filter(input => input.lot != older and input.lot != step.freshest_lot())
       .map(input => @spare(input.lot, input.amount))
     + [
       @spare(older, stock.plus(step.taken_from(older))),
-      @spare(step.lot(), freshest.split(stock.count()).1),
+      @spare(step.freshest_lot(), freshest.split(stock.count()).1),
     ]
 
   if inputs.size > 200 or inputs.sum(input => input.lot.meat.amount.grams) > 10_000_000 {
@@ -1793,7 +1805,7 @@ fn Plan.would_pool(self, shop: Shop, at: Size, older: Size) -> Bool {
 
   apart = inputs.flat_map(input => cut_as([input], shop, step))
   total_of(inputs).grams >= step.amount.grams and @users_of(at).any(user => {
-    cut_id = @lots[@steps[user].lot()].meat.cut_id
+    cut_id = @lots[@steps[user].freshest_lot()].meat.cut_id
     pieces_of(cut_as(inputs, shop, step), cut_id) > pieces_of(apart, cut_id)
   })
 }
@@ -1820,7 +1832,7 @@ data Want { step: Step, cut_id: Int, quantity: Int, taken: List<Spare> = [] }
 fn Plan.could_cut_less(self, shop: Shop, at: Size) -> Bool {
   var family: List<Size> = [at], wants = List<Want>()
   for user, step in @steps {
-    lot = @lots[step.lot()]
+    lot = @lots[step.freshest_lot()]
     if not @makers_of(step).any(maker => family.has(maker)) { continue }
     family.push(user)
     if step.purpose != :hand_over {
@@ -1963,7 +1975,7 @@ test "no lamb is broken for an order that the shop could fill without its lambs"
 
         plan = propose(shop_with(shop.supplies, [only], shop.patterns), effort)
         expect plan.fills_everything()
-        expect plan.steps.all(step => plan.lots[step.lot()].meat.cut_id != lamb.id)
+        expect plan.steps.all(step => plan.lots[step.freshest_lot()].meat.cut_id != lamb.id)
       }
     }
   }
@@ -2207,9 +2219,24 @@ test "looking ahead never makes a plan worse, wherever it stops" (any_shop: AnyS
   expect cost_with(shop, effort) <= cost_with(shop, 0)
 }
 
-fn cost_with(shop: Shop, effort: Int) -> Cost {
+// What's short, the weight of carcasses that's broken, and the weight that nobody asked for.
+fn cost_with(shop: Shop, effort: Int) -> (List<Int>, Int, Int) {
   plan = propose(shop, effort)
-  cost_of(plan.lots, plan.left, plan.steps, plan.shortfalls(), shop)
+  var carcass_grams = 0, unwanted_grams = 0
+  for at, lot in plan.lots {
+    if not lot.is_in_cooler() { unwanted_grams += plan.left[at].grams }
+  }
+
+  for step in plan.steps {
+    if step.purpose is :cut(_, loss_grams) {
+      unwanted_grams += loss_grams
+      if shop.carcass_cuts.has(pattern_of(step, shop).cut_id) { carcass_grams += step.amount.grams }
+    } else if step.order.unit == :grams {
+      unwanted_grams += step.amount.grams
+    }
+  }
+
+  (plan.shortfalls(), carcass_grams, unwanted_grams)
 }
 
 // ## Warnings

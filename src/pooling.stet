@@ -75,7 +75,7 @@ fn Aim.given_only(self, given: Int) -> Aim {
 
 // Whether the meat of some steps would make more pieces if it were all pooled with what's left.
 pub fn would_make_more(edit worksheet: Worksheet, steps: [Size], stage: Stage, day: Date) -> Bool {
-  var amounts = steps.map(at => worksheet.entries[at].step.amount)
+  var amounts = steps.map(at => worksheet.entries[at].amount)
   made = amounts.sum(amount => Pool { total: amount }.pieces(stage))
   worksheet.visit_lots(stage.pattern.cut_id, day, (seen, at) => {
     amounts.push(seen.left[at])

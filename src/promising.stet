@@ -6,7 +6,7 @@ import ./draft { Demand }
 import ./meat
 import ./picking { Picker }
 import ./plan { Origin }
-import ./worksheet { Worksheet }
+import ./worksheet { Cutting, Worksheet }
 import ./yields { Rounding }
 
 // After this many rounds, steps only round down. Those can't be to blame, so the rounds end.
@@ -25,7 +25,7 @@ pub fn keep_promises(edit worksheet: Worksheet, demand: Demand) {
     worksheet.only_rounds_down = round > max_free_rounds
     family = blamed.flat_map(at => worksheet.with_dependents(at))
     for at in blamed { worksheet.strike_with_dependents(at) }
-    for basket in Set.of(family.map(at => worksheet.entries[at].step.basket)).keys().sorted() {
+    for basket in Set.of(family.map(at => worksheet.entries[at].basket)).keys().sorted() {
       order = worksheet.baskets[basket].order
       picker = Picker { basket, goal: order.quantity, manner: :sure }
       picker.serve_by_any(edit worksheet, demand.chains[order.cut_id])
@@ -36,38 +36,39 @@ pub fn keep_promises(edit worksheet: Worksheet, demand: Demand) {
   worksheet.only_rounds_down = false
 }
 
-// The entries of each batch that the plan's sheet would have.
-fn batches_of(worksheet: Worksheet) -> List<List<Size>> {
-  var numbers = Map<Size, Size>(), steps = List<Work>()
+// The steps of each batch that the plan's sheet would have.
+fn batches_of(worksheet: Worksheet) -> List<List<Cutting>> {
+  var numbers = Map<Size, Size>(), cuttings = List<Cutting>(), steps = List<Work>()
   for at in worksheet.in_plan_order() {
-    step = worksheet.entries[at].step
-    likeness = worksheet.likeness_of(worksheet.entries[at]) else continue
-    sources = step.inputs.map(input => {
+    entry = worksheet.entries[at]
+    cutting = entry.cutting else continue
+    sources = entry.inputs.map(input => {
       origin = worksheet.lots[input.lot].origin
       if origin is :step(maker) { Origin.step(numbers[maker]) } else { origin }
     })
 
-    steps.push(Work { likeness, grams: step.amount.grams, sources })
+    cuttings.push(cutting)
+    steps.push(Work { likeness: cutting.likeness, grams: entry.amount.grams, sources })
     numbers[at] = steps.size
   }
 
   places = batching.assign_work(steps)
-  numbers.keys().group_by(at => places[numbers[at] - 1]).values()
+  cuttings.group_by(cutting => places[numbers[cutting.at] - 1]).values()
 }
 
 // If the batch is promised too many of some cut, the step that least depends on, of those that
 // round that cut up.
-fn step_to_blame(worksheet: Worksheet, batch: [Size]) -> Size? {
-  pattern = worksheet.entries[batch[0]].pattern else panic("it cuts")
-  job = pattern.after(Rounding {}).yield.for_job()
-  total = meat.total(batch.map(at => worksheet.entries[at].step.amount))
+fn step_to_blame(worksheet: Worksheet, cuttings: [Cutting]) -> Size? {
+  batch = cuttings.map(cutting => cutting.at)
+  job = cuttings[0].pattern.after(Rounding {}).yield.for_job()
+  total = meat.total(batch.map(at => worksheet.entries[at].amount))
   over = try job.shares.first_where(share => {
     batch.sum(at => pieces_made(worksheet, at, share.cut.id)) > job.amount_of(share, total).pieces
   })
 
   rounded_up = batch.filter(at => {
     pieces_made(worksheet, at, over.cut.id) * job.in_pieces
-      > worksheet.entries[at].step.amount.pieces * over.pieces
+      > worksheet.entries[at].amount.pieces * over.pieces
   })
 
   copy rounded_up.reversed().min_by(at => worksheet.with_dependents(at).size)

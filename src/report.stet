@@ -331,7 +331,7 @@ fn hand_overs(plan: Plan, names: Names) -> List<List<Item>> {
     }
 
     step = plan.steps[at]
-    meat[step.basket].push(item_of(plan, step.lot(), step.amount, names))
+    meat[step.basket].push(item_of(plan, step.inputs[0].lot, step.amount, names))
   }
 
   meat

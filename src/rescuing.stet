@@ -9,7 +9,7 @@ import ./revising { Replay }
 import ./shortfalls
 import ./sparing
 import ./swapping { Swapper }
-import ./worksheet { Worksheet }
+import ./worksheet { Cutting, Worksheet }
 
 // Spares again after each pass that changes anything. Returns whether that kept within its limits.
 pub fn rescue(edit worksheet: Worksheet, demand: Demand, passes: Int) -> Bool {
@@ -70,16 +70,17 @@ fn spare_pieces(edit worksheet: Worksheet, demand: Demand) -> Bool {
   var has_changed = false
   for at in worksheet.standing_from(0) {
     entry = worksheet.entries[at]
-    if entry.is_struck or entry.pattern is none or not entry.step.amount.is_counted() { continue }
-    is_carcass = demand.carcass_cuts.has(worksheet.lots[entry.step.lot()].meat.cut_id)
+    if entry.is_struck or not entry.amount.is_counted() { continue }
+    cutting = entry.cutting else continue
+    is_carcass = demand.carcass_cuts.has(cutting.pattern.cut_id)
     is_spared = (is_within(reach, worksheet, at)
-        and sparing.is_nearly_spare(edit worksheet, at, reach)
-        and without_a_piece(edit worksheet, at, (redone, replays) => {
+        and sparing.is_nearly_spare(edit worksheet, cutting, reach)
+        and without_a_piece(edit worksheet, cutting, (redone, replays) => {
           serve_by_joining(edit redone, replays, demand, is_carcass)
         }))
       or (is_carcass
         and not worksheet.is_unwieldy(at)
-        and without_a_piece(edit worksheet, at, (redone, replays) => {
+        and without_a_piece(edit worksheet, cutting, (redone, replays) => {
           serve_without_carcass(edit redone, replays, demand, swapper)
         }))
 
@@ -91,10 +92,12 @@ fn spare_pieces(edit worksheet: Worksheet, demand: Demand) -> Bool {
 
 fn without_a_piece(
   edit worksheet: Worksheet,
-  at: Size,
+  cutting: Cutting,
   serve: fn(edit Worksheet, [Replay]) -> Bool,
 ) -> Bool {
-  worksheet.attempt(trial => sparing.take_out(edit trial, trial.with_dependents(at), 1, serve))
+  worksheet.attempt(
+    trial => sparing.take_out(edit trial, cutting, trial.with_dependents(cutting.at), 1, serve)
+  )
 }
 
 // Whether joining can find any of a cut that's used of a step.

@@ -56,12 +56,10 @@ fn top_up(edit worksheet: Worksheet, basket: Size) -> Bool {
 // gathered too much, or there's meat with an earlier turn than what it takes.
 fn is_doubtful(edit worksheet: Worksheet, at: Size) -> Bool {
   if worksheet.entries[at].is_struck { return false }
-  (lot, day) = (worksheet.entries[at].step.lot(), worksheet.entries[at].step.order.day)
+  (lot, day) = (worksheet.entries[at].freshest_lot(), worksheet.entries[at].order.day)
   users = worksheet.entries[at].users
   if users.any(user => worksheet.entries[user].is_struck) { return true }
-  if users.size > 0 and users.all(user => worksheet.entries[user].step.order.day > day) {
-    return true
-  }
+  if users.size > 0 and users.all(user => worksheet.entries[user].order.day > day) { return true }
 
   if has_gathered_too_much(worksheet, at) { return true }
 
@@ -72,8 +70,8 @@ fn is_doubtful(edit worksheet: Worksheet, at: Size) -> Bool {
 // An order that ends up short has gathered whole lots, of which its last piece may need only part.
 fn has_gathered_too_much(worksheet: Worksheet, at: Size) -> Bool {
   entry = worksheet.entries[at]
-  worksheet.baskets[entry.step.basket].short() > 0 and entry.users.any(user => {
-    used = worksheet.entries[user].pattern else return false
+  worksheet.baskets[entry.basket].short() > 0 and entry.users.any(user => {
+    used = worksheet.entries[user].cutting?.pattern else return false
     used.yield.shares.any(share => used.yield.can_gain_pieces_of(share))
       and entry.made.any(
         lot => worksheet.lots[lot].meat.cut_id == used.cut_id and not worksheet.left[lot].is_empty()
@@ -84,42 +82,43 @@ fn has_gathered_too_much(worksheet: Worksheet, at: Size) -> Bool {
 // Strikes out a step and all that depends on it, and serves those orders again by the same
 // patterns. Returns whether less of the step's lot is taken that day, with no order the shorter.
 fn redo(edit worksheet: Worksheet, at: Size, may_shave: Bool) -> Bool {
-  step = worksheet.entries[at].step
-  (lot, is_cut) = (step.lot(), step.purpose != :hand_over)
+  entry = worksheet.entries[at]
+  (lot, day, is_cut) = (entry.freshest_lot(), entry.order.day, not entry.is_hand_over())
+  drawn = entry.taken_from(lot).grams
   family = worksheet.with_dependents(at)
-  pooled = family
-    .filter(each => worksheet.entries[each].step.is_pooled())
-    .flat_map(each => worksheet.entries[each].step.inputs.map(input => input.lot))
-  redoing = Redo { lot, is_cut, pooled, first_entry: worksheet.entries.size }
+  companions = family
+    .filter(each => worksheet.entries[each].has_several_lots())
+    .flat_map(each => worksheet.entries[each].inputs.map(input => input.lot))
+  redoing = Redo { lot, is_cut, companions, first_entry: worksheet.entries.size }
   replays = replays_of(worksheet, family, redoing)
   for each in reverse family { worksheet.strike(each) }
   for replay in replays { replay.serve(edit worksheet) }
 
   taken = worksheet.standing_from(redoing.first_entry)
-    .filter(each => worksheet.entries[each].step.order.day == step.order.day)
-    .sum(each => worksheet.entries[each].step.taken_from(lot).grams)
-  is_less = taken == 0 or (taken < step.taken_from(lot).grams and (may_shave or not is_cut))
+    .filter(each => worksheet.entries[each].order.day == day)
+    .sum(each => worksheet.entries[each].taken_from(lot).grams)
+  is_less = taken == 0 or (taken < drawn and (may_shave or not is_cut))
   is_less and replays.all(replay => replay.picker.need(worksheet) is none)
 }
 
 // When a step is redone, one order may take what another needs, so that it fails though the very
 // same steps would work on older meat. This tries those, and returns whether they did.
 fn cut_older(edit worksheet: Worksheet, at: Size) -> Bool {
-  if worksheet.entries[at].pattern is none { return false }
-  step = worksheet.entries[at].step
+  if worksheet.entries[at].is_hand_over() { return false }
+  step = worksheet.entries[at]
   family = worksheet.with_dependents(at)
-  days = family.map(each => worksheet.entries[each].step.order.day)
-  (cut_id, freshest) = (worksheet.lots[step.lot()].meat.cut_id, step.taken_from(step.lot()))
+  days = family.map(each => worksheet.entries[each].order.day)
+  (cut_id, freshest) = (worksheet.cut_taken_by(step), step.taken_from(step.freshest_lot()))
 
   // A step that can pool may take what there is of an older lot, and keep the rest of its own.
   may_pool = stages_to(worksheet, at, worksheet.standing_users(at)).any(stage => stage.may_pool())
-  least = if step.is_pooled() or may_pool { 1 } else { freshest.count() }
+  least = if step.has_several_lots() or may_pool { 1 } else { freshest.count() }
   var too_light = (-meat.max_grams, 0)
   loop {
     older = worksheet.first_lot(
       cut_id,
       step.order.day,
-      worksheet.turn_of(step.lot()),
+      worksheet.turn_of(step.freshest_lot()),
       (seen, lot) => {
         seen.left[lot].count() >= least
           and heft(seen.left[lot], freshest) > too_light
@@ -187,9 +186,9 @@ fn repeat(
   for index, each in family {
     entry = copy worksheet.entries[each]
     own = if index == 0 { sources } else { none }
-    inputs = moved(worksheet, own else entry.step.inputs[..], stand_ins) else return false
-    pattern = entry.pattern else {
-      worksheet.hand_over(inputs[0].lot, inputs[0].amount, entry.step.basket)
+    inputs = moved(worksheet, own else entry.inputs[..], stand_ins) else return false
+    cutting = entry.cutting else {
+      worksheet.hand_over(inputs[0].lot, inputs[0].amount, entry.basket)
       continue
     }
 
@@ -197,9 +196,9 @@ fn repeat(
     if own is none and inputs.any(input => worksheet.has_come_round(input.lot)) { return false }
 
     // With the older lot they may need no pooling, and then no one lot stands in for what it made.
-    if inputs.size > 1 and not worksheet.stays_together(entry, inputs) {
-      if not entry.step.is_pooled() { return false }
-      worksheet.cut_all(inputs, entry)
+    if inputs.size > 1 and not worksheet.stays_together(cutting, inputs) {
+      if not entry.has_several_lots() { return false }
+      worksheet.cut_all(inputs, cutting)
       return sharing.share_out(
         edit worksheet,
         sharing.wants_of(worksheet, family[index + 1..]),
@@ -207,8 +206,8 @@ fn repeat(
       )
     }
 
-    if not worksheet.may_cut(inputs, pattern, entry.step.order.day) { return false }
-    made = worksheet.cut(inputs, entry.step.basket, pattern)
+    if not worksheet.may_cut(inputs, cutting.pattern, entry.order.day) { return false }
+    made = worksheet.cut(inputs, entry.basket, cutting.pattern)
     stand_in(worksheet, made, each, edit stand_ins)
   }
 
@@ -262,19 +261,19 @@ pub fn Replay.serve(self, edit worksheet: Worksheet) {
 // Each only has to give what the order's later ones don't, and nothing over its quantity.
 pub fn replays_of(worksheet: Worksheet, family: [Size], redoing: Redo?) -> List<Replay> {
   hand_overs = family
-    .filter(at => worksheet.entries[at].pattern is none)
-    .sorted_by(at => (worksheet.entries[at].step.basket, at))
+    .filter(at => worksheet.entries[at].is_hand_over())
+    .sorted_by(at => (worksheet.entries[at].basket, at))
   ways = ways_through(worksheet, family)
   var replays = List<Replay>(), goals = Map<Size, Int>()
   for at in reverse hand_overs {
-    basket = worksheet.entries[at].step.basket
+    basket = worksheet.entries[at].basket
     edit goal = goals.get_or_insert(
       basket,
       min(worksheet.baskets[basket].given, worksheet.baskets[basket].order.quantity),
     )
     picker = Picker { basket, goal, redoing }
     replays.push(Replay { picker, ways: ways[at] })
-    goal -= worksheet.entries[at].step.given()
+    goal -= worksheet.entries[at].given()
   }
 
   replays.reverse()
@@ -286,7 +285,7 @@ fn ways_through(worksheet: Worksheet, family: [Size]) -> Map<Size, List<Chain>> 
   var ways = Map<Size, List<Chain>>()
   for at in family {
     var own = List<Chain>()
-    for input in worksheet.entries[at].step.inputs {
+    for input in worksheet.entries[at].inputs {
       :step(maker) = worksheet.lots[input.lot].origin else continue
       earlier = ways.get(maker) else continue
       last = stage_making(worksheet, input.lot)
@@ -302,7 +301,7 @@ fn ways_through(worksheet: Worksheet, family: [Size]) -> Map<Size, List<Chain>> 
 
 fn stage_making(worksheet: Worksheet, lot: Size) -> Stage {
   :step(maker) = worksheet.lots[lot].origin else panic("a step made it")
-  pattern = worksheet.entries[maker].pattern else panic("only cutting makes a lot")
+  pattern = worksheet.entries[maker].cutting?.pattern else panic("only cutting makes a lot")
   Stage { pattern, output: pattern.yield.share_of(worksheet.lots[lot].meat.cut_id) }
 }
 
@@ -310,7 +309,7 @@ fn stage_making(worksheet: Worksheet, lot: Size) -> Stage {
 pub fn pass_on_steps(edit worksheet: Worksheet) {
   for at in reverse worksheet.standing_from(0) {
     heir = cut_for(worksheet, at) else continue
-    if worksheet.baskets[heir].order.day == worksheet.entries[at].step.order.day {
+    if worksheet.baskets[heir].order.day == worksheet.entries[at].order.day {
       worksheet.pass_on(at, heir)
     }
   }
@@ -318,15 +317,15 @@ pub fn pass_on_steps(edit worksheet: Worksheet) {
 
 // The basket that a step is cut for. That's its own, or else the first that uses what it makes.
 fn cut_for(worksheet: Worksheet, at: Size) -> Size? {
-  users = worksheet.standing_users(at).map(user => worksheet.entries[user].step.basket)
-  own = worksheet.entries[at].step.basket
+  users = worksheet.standing_users(at).map(user => worksheet.entries[user].basket)
+  own = worksheet.entries[at].basket
   if users.has(own) { own } else { users.min() }
 }
 
 // A piece is padding if it only adds weight to the counted cut that its step is cut for, as a third
 // rack does to a crown. No order picks one, but changing a step can leave one in it.
 pub fn is_padded(worksheet: Worksheet, at: Size) -> Bool {
-  input = worksheet.entries[at].step.amount
+  input = worksheet.entries[at].amount
   if input.pieces < 2 { return false }
   useful = aims_of(worksheet, at).map(aim => chains.worth_cutting(input, input.pieces, [aim]))
   useful.max() is some(most) and most < input.pieces
@@ -340,13 +339,13 @@ pub fn has_padding(worksheet: Worksheet, first: Size) -> Bool {
 // The step's pattern, with each of its outputs that the step is cut for.
 pub fn aims_of(worksheet: Worksheet, at: Size) -> List<Stage> {
   basket = cut_for(worksheet, at) else return []
-  users = worksheet.standing_users(at).filter(user => worksheet.entries[user].step.basket == basket)
+  users = worksheet.standing_users(at).filter(user => worksheet.entries[user].basket == basket)
   stages_to(worksheet, at, users)
 }
 
 // The step's pattern, with the output that each of these users takes.
 fn stages_to(worksheet: Worksheet, at: Size, users: [Size]) -> List<Stage> {
   worksheet.entries[at].made
-    .filter(lot => users.any(user => not worksheet.entries[user].step.taken_from(lot).is_empty()))
+    .filter(lot => users.any(user => not worksheet.entries[user].taken_from(lot).is_empty()))
     .map(lot => stage_making(worksheet, lot))
 }

@@ -20,13 +20,13 @@ pub type Want {
 pub fn wants_of(worksheet: Worksheet, entries: [Size]) -> List<Want> {
   var cuts = List<Want>(), hand_overs = Map<Size, Want>()
   for at in entries.sorted() {
-    Entry { step, pattern, .. } = worksheet.entries[at]
-    basket = step.basket
-    (cut_id, is_counted) = (worksheet.lots[step.lot()].meat.cut_id, step.amount.is_counted())
-    want = Want { basket, cut_id, is_counted, quantity: step.amount.count(), pattern }
+    entry = worksheet.entries[at]
+    (basket, pattern) = (entry.basket, entry.cutting?.pattern)
+    (cut_id, is_counted) = (worksheet.cut_taken_by(entry), entry.amount.is_counted())
+    want = Want { basket, cut_id, is_counted, quantity: entry.amount.count(), pattern }
     if pattern is none {
-      excess = max(worksheet.baskets[basket].given - step.order.quantity, 0)
-      hand_overs.get_or_insert(basket, Want { ..want, quantity: -excess }).quantity += step.given()
+      excess = max(worksheet.baskets[basket].given - entry.order.quantity, 0)
+      hand_overs.get_or_insert(basket, Want { ..want, quantity: -excess }).quantity += entry.given()
     } else {
       cuts.push(want)
     }
@@ -129,7 +129,7 @@ fn Want.take_from(self, edit worksheet: Worksheet, lot: Size, need: Int) -> Int 
 fn Want.pool_from(self, edit worksheet: Worksheet, first_entry: Size) {
   used = @pattern else return
   apart = worksheet.standing_from(first_entry)
-  inputs = apart.flat_map(at => worksheet.entries[at].step.inputs)
+  inputs = apart.flat_map(at => worksheet.entries[at].inputs)
   day = worksheet.baskets[@basket].order.day
   if apart.size == 1 and not is_too_small(worksheet.entries[apart[0]]) { return }
 
@@ -142,7 +142,7 @@ fn Want.pool_from(self, edit worksheet: Worksheet, first_entry: Size) {
 }
 
 fn is_too_small(entry: Entry) -> Bool {
-  entry.pattern is some(used) and used.yield.is_too_little(entry.step.amount)
+  entry.cutting is some(cutting) and cutting.pattern.yield.is_too_little(entry.amount)
 }
 
 const max_lots_per_pick = 8

@@ -88,12 +88,12 @@ fn take_back(
     if worksheet.entries[at].is_struck { continue }
 
     parts = parts_of(worksheet, at)
-    is_of_use = worksheet.entries[at].step.inputs.any(input => {
+    is_of_use = worksheet.entries[at].inputs.any(input => {
       lot = worksheet.lots[input.lot]
       if lot.ready_on > day { return false }
       var freed = worksheet.left[input.lot]
       for part in parts {
-        freed = freed.plus(worksheet.entries[part].step.taken_from(input.lot))
+        freed = freed.plus(worksheet.entries[part].taken_from(input.lot))
       }
 
       finder.way_from(lot.meat.cut_id, freed) is not none
@@ -128,7 +128,7 @@ pub fn take_back_all(
     for (first, at) in takers.get(source) else continue {
       if first <= picker.basket { break }
       entry = worksheet.entries[at]
-      is_ready = entry.step.inputs.any(input => worksheet.lots[input.lot].ready_on <= day)
+      is_ready = entry.inputs.any(input => worksheet.lots[input.lot].ready_on <= day)
       if not entry.is_struck and is_ready and first_served(worksheet, at) > picker.basket {
         later.push(at)
       }
@@ -147,21 +147,21 @@ pub fn take_back_all(
 // An entry, with any others that hand the same lot to the same order. It can take all of their meat
 // to make one piece.
 fn parts_of(worksheet: Worksheet, at: Size) -> List<Size> {
-  step = worksheet.entries[at].step
-  if step.purpose != :hand_over { return [at] }
-  is_only_taker =
-    step.amount.plus(worksheet.left[step.lot()]) == worksheet.lots[step.lot()].meat.amount
+  entry = worksheet.entries[at]
+  if not entry.is_hand_over() { return [at] }
+  is_only_taker = entry.amount.plus(worksheet.left[entry.freshest_lot()])
+    == worksheet.lots[entry.freshest_lot()].meat.amount
   if is_only_taker { return [at] }
-  worksheet.baskets[step.basket].entries.filter(each => {
+  worksheet.baskets[entry.basket].entries.filter(each => {
     other = worksheet.entries[each]
-    not other.is_struck and other.step.purpose == :hand_over and other.step.lot() == step.lot()
+    not other.is_struck and other.is_hand_over() and other.freshest_lot() == entry.freshest_lot()
   })
 }
 
 pub fn takers_of(worksheet: Worksheet) -> Takers {
   var takers = Takers()
   for at in worksheet.standing_from(0) {
-    cut_id = worksheet.lots[worksheet.entries[at].step.lot()].meat.cut_id
+    cut_id = worksheet.cut_taken_by(worksheet.entries[at])
     takers.get_or_insert(cut_id, []).push((first_served(worksheet, at), at))
   }
 
@@ -171,6 +171,6 @@ pub fn takers_of(worksheet: Worksheet) -> Takers {
 
 // The first basket that gets any of what comes of an entry. It's past the last if none does.
 fn first_served(worksheet: Worksheet, at: Size) -> Size {
-  hand_overs = worksheet.with_dependents(at).filter(each => worksheet.entries[each].pattern is none)
-  hand_overs.map(each => worksheet.entries[each].step.basket).min() else worksheet.baskets.size
+  hand_overs = worksheet.with_dependents(at).filter(each => worksheet.entries[each].is_hand_over())
+  hand_overs.map(each => worksheet.entries[each].basket).min() else worksheet.baskets.size
 }

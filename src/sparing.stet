@@ -8,7 +8,7 @@ import ./pooling
 import ./revising { Replay }
 import ./sharing
 import ./shortfalls
-import ./worksheet { Entry, Worksheet }
+import ./worksheet { Cutting, Worksheet }
 import ./yields { Pattern }
 
 // Sparing one piece can let another be spared, but seldom for more than a few rounds.
@@ -62,16 +62,15 @@ pub fn spare_pieces(edit worksheet: Worksheet, demand: Demand) -> Bool {
 }
 
 // Whether all that's used of a step's last part is within what's unsold, and `more` of each cut.
-pub fn is_nearly_spare(edit worksheet: Worksheet, at: Size, more: Map<Int, Int>) -> Bool {
-  Entry { step, pattern, made, .. } = copy worksheet.entries[at]
-  yield = (pattern else panic("it cuts")).yield
-  kept = step.amount.split(1).1
-  for lot in made {
+pub fn is_nearly_spare(edit worksheet: Worksheet, cutting: Cutting, more: Map<Int, Int>) -> Bool {
+  entry = worksheet.entries[cutting.at]
+  (yield, day, kept) = (cutting.pattern.yield, entry.order.day, entry.amount.split(1).1)
+  for lot in copy entry.made {
     Meat { cut_id, amount, .. } = worksheet.lots[lot].meat
     used = amount.count() - worksheet.left[lot].count()
     var lack =
       used - yield.step_gives(yield.share_of(cut_id), kept).count() - (more.get(cut_id) else 0)
-    worksheet.visit_lots(cut_id, step.order.day, (seen, other) => {
+    worksheet.visit_lots(cut_id, day, (seen, other) => {
       if other != lot { lack -= seen.left[other].count() }
       lack > 0
     })
@@ -89,10 +88,10 @@ fn is_held_back(edit worksheet: Worksheet, demand: Demand, round: Int, budget: B
   if round > max_settled_rounds and not revising.is_settled(edit worksheet) { return true }
 
   for at in worksheet.standing_from(0) {
-    if worksheet.entries[at].pattern is none { continue }
+    cutting = worksheet.entries[at].cutting else continue
     if budget.is_spent(worksheet)
         or worksheet.would_work(
-          trial => do_without(edit trial, at, 1, demand, may_cut_more: true)
+          trial => do_without(edit trial, cutting, 1, demand, may_cut_more: true)
         ) {
       return true
     }
@@ -103,13 +102,16 @@ fn is_held_back(edit worksheet: Worksheet, demand: Demand, round: Int, budget: B
 
 // Has a step cut only as much as it must, and returns whether that's less than it did.
 fn cut_less(edit worksheet: Worksheet, at: Size, demand: Demand, may_cut_more: Bool) -> Bool {
-  if worksheet.entries[at].is_struck or worksheet.entries[at].pattern is none { return false }
-  if worksheet.is_unwieldy(at) and not is_nearly_spare(edit worksheet, at, Map()) { return false }
+  if worksheet.entries[at].is_struck { return false }
+  cutting = worksheet.entries[at].cutting else return false
+  if worksheet.is_unwieldy(at) and not is_nearly_spare(edit worksheet, cutting, Map()) {
+    return false
+  }
 
   // Most steps can't do without even one piece, so that's tried first.
-  var most = 0, count = 1, too_many = worksheet.entries[at].step.amount.count() + 1
+  var most = 0, count = 1, too_many = worksheet.entries[at].amount.count() + 1
   while most < count {
-    if worksheet.would_work(trial => do_without(edit trial, at, count, demand, may_cut_more)) {
+    if worksheet.would_work(trial => do_without(edit trial, cutting, count, demand, may_cut_more)) {
       most = count
     } else {
       too_many = count
@@ -118,7 +120,8 @@ fn cut_less(edit worksheet: Worksheet, at: Size, demand: Demand, may_cut_more: B
     count = (most + too_many) / 2
   }
 
-  most > 0 and worksheet.attempt(trial => do_without(edit trial, at, most, demand, may_cut_more))
+  most > 0
+    and worksheet.attempt(trial => do_without(edit trial, cutting, most, demand, may_cut_more))
 }
 
 // Does without `count` of a step's parts. Its orders are served again from what's unsold, by the
@@ -126,15 +129,15 @@ fn cut_less(edit worksheet: Worksheet, at: Size, demand: Demand, may_cut_more: B
 // shorter.
 fn do_without(
   edit worksheet: Worksheet,
-  at: Size,
+  cutting: Cutting,
   count: Int,
   demand: Demand,
   may_cut_more: Bool,
 ) -> Bool {
-  is_carcass = demand.carcass_cuts.has(worksheet.lots[worksheet.entries[at].step.lot()].meat.cut_id)
-  family = worksheet.with_dependents(at)
+  is_carcass = demand.carcass_cuts.has(cutting.pattern.cut_id)
+  family = worksheet.with_dependents(cutting.at)
   wants = sharing.wants_of(worksheet, family[1..])
-  take_out(edit worksheet, family, count, (redone, replays) => {
+  take_out(edit worksheet, cutting, family, count, (redone, replays) => {
     (may_cut_more and redone.attempt(trial => serve_in_turn(edit trial, replays)))
       or sharing.share_out(edit redone, wants)
       or (may_cut_more
@@ -147,24 +150,24 @@ fn do_without(
 // grams if it's loose, freshest first. Returns whether `serve` can then make up for that.
 pub fn take_out(
   edit worksheet: Worksheet,
+  cutting: Cutting,
   family: [Size],
   count: Int,
   serve: fn(edit Worksheet, [Replay]) -> Bool,
 ) -> Bool {
-  entry = worksheet.entries[family[0]]
-  pattern = entry.pattern else panic("only a step that cuts is spared")
+  pattern = cutting.pattern
   replays =
     revising.replays_of(worksheet, family, none).map(replay => after(replay, pattern.cut_id))
-  kept = pooling.without_last(entry.step.inputs, count)
+  kept = pooling.without_last(worksheet.entries[cutting.at].inputs, count)
 
   // Joining evens out the weights of the pieces, so with less meat, lots may do better apart.
   var ways = ways_to_batch(kept, pattern)
-  if entry.joins_lots() { ways.push_unique(kept.map(input => List.filled(1, input))) }
+  if worksheet.joins_lots(cutting) { ways.push_unique(kept.map(input => List.filled(1, input))) }
 
   for each in reverse family { worksheet.strike(each) }
   first_new = worksheet.entries.size
   ways.any(batches => worksheet.attempt(redone => {
-    for batch in batches { redone.cut_all(batch, entry) }
+    for batch in batches { redone.cut_all(batch, cutting) }
     serve(edit redone, replays) and not revising.has_padding(redone, first_new)
   }))
 }

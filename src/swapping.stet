@@ -63,8 +63,8 @@ pub fn Swapper.serve(self, edit worksheet: Worksheet, picker: Picker, first_kept
           failed.clear()
           held = held_by(worksheet, picker.basket)
           wanted += worksheet.standing_from(first_new).filter(each => {
-            step = worksheet.entries[each].step
-            step.basket == first and worksheet.lots[step.lot()].meat.cut_id == source
+            entry = worksheet.entries[each]
+            entry.basket == first and worksheet.cut_taken_by(entry) == source
           })
         }
 
@@ -88,7 +88,7 @@ fn Swapper.swap_any(
   held: [Size],
   edit failed: Set<Try>,
 ) -> Bool {
-  (lot, day) = (worksheet.entries[at].step.lot(), worksheet.baskets[picker.basket].order.day)
+  (lot, day) = (worksheet.entries[at].freshest_lot(), worksheet.baskets[picker.basket].order.day)
   if worksheet.entries[at].is_struck { return false }
   if not worksheet.lots[lot].ready_on <= day <= worksheet.lots[lot].meat.use_by { return false }
 
@@ -107,19 +107,19 @@ fn Swapper.swap_any(
 // The entries that take pieces for this basket.
 fn held_by(worksheet: Worksheet, basket: Size) -> List<Size> {
   worksheet.baskets[basket].entries.filter(at => {
-    not worksheet.entries[at].is_struck and worksheet.entries[at].step.amount.is_counted()
+    not worksheet.entries[at].is_struck and worksheet.entries[at].amount.is_counted()
   })
 }
 
 // Whether one entry has pieces that are worth swapping for another's. They have that one's cut and
 // date, or it makes that cut, and so its meat could be cut for the other order instead.
 fn may_stand_in(worksheet: Worksheet, own: Size, wanted: Size, has_unsold: Bool) -> Bool {
-  (offered, step) = (worksheet.entries[own].step, worksheet.entries[wanted].step)
-  meat = worksheet.lots[step.lot()].meat
-  is_alike = worksheet.lots[offered.lot()].meat.cut_id == meat.cut_id
-    and worksheet.lots[offered.lot()].meat.use_by == meat.use_by
+  (offered, entry) = (worksheet.entries[own], worksheet.entries[wanted])
+  meat = worksheet.lots[entry.freshest_lot()].meat
+  is_alike = worksheet.cut_taken_by(offered) == meat.cut_id
+    and worksheet.lots[offered.freshest_lot()].meat.use_by == meat.use_by
   lot = if is_alike {
-    offered.lot()
+    offered.freshest_lot()
   } else {
     worksheet.entries[own].made.first_where(made => worksheet.lots[made].meat.cut_id == meat.cut_id)
       else return false
@@ -127,14 +127,14 @@ fn may_stand_in(worksheet: Worksheet, own: Size, wanted: Size, has_unsold: Bool)
 
   stock = worksheet.lots[lot].meat.amount
   lighter_by = meat.amount.one_part().grams - stock.one_part().grams
-  if step.order.unit == :pieces or lighter_by == 0 { return lighter_by > 0 }
+  if entry.order.unit == :pieces or lighter_by == 0 { return lighter_by > 0 }
 
   // An order by weight may need fewer heavy pieces, and has to make up for light ones.
-  basket = worksheet.baskets[step.basket]
-  if lighter_by < 0 { return basket.entries.size > 1 or step.amount.pieces > 1 }
+  basket = worksheet.baskets[entry.basket]
+  if lighter_by < 0 { return basket.entries.size > 1 or entry.amount.pieces > 1 }
   has_unsold
     or stock.pieces > 1
-    or step.purpose != :hand_over
+    or not entry.is_hand_over()
     or lighter_by <= basket.given - basket.order.quantity
 }
 
@@ -147,7 +147,7 @@ fn Swapper.swap(self, edit worksheet: Worksheet, picker: Picker, at: Size, offer
   var family = worksheet.with_dependents(at)
   if offer is some(own) { family += worksheet.with_dependents(own) }
 
-  baskets = Set.of(family.map(each => worksheet.entries[each].step.basket)).keys().sorted()
+  baskets = Set.of(family.map(each => worksheet.entries[each].basket)).keys().sorted()
   others = baskets.filter(basket => basket != picker.basket).map(basket => Picker {
     basket,
     goal: min(worksheet.baskets[basket].given, worksheet.baskets[basket].order.quantity),
@@ -155,7 +155,7 @@ fn Swapper.swap(self, edit worksheet: Worksheet, picker: Picker, at: Size, offer
 
   if others.size >= max_orders { return false }
   (given, first_new) = (worksheet.baskets[picker.basket].given, worksheet.entries.size)
-  lot = worksheet.entries[at].step.lot()
+  lot = worksheet.entries[at].freshest_lot()
   for each in family { worksheet.strike_with_dependents(each) }
   _ = picker.put_back_unused_cuts(edit worksheet, first_entry: 0)
   for other in others {

@@ -1,8 +1,8 @@
 // The planner's rough copy of a plan, in which a step can be struck out again. Nothing here is
 // taken on trust, since `to_plan` writes each step that stands in a plan's books, which check it.
 import time { Date }
-import ./meat { Amount, no_meat }
-import ./plan { Draw, Draws, Lot, Order, Origin, Plan, Shop, Step }
+import ./meat { Amount, Grams, no_meat }
+import ./plan { Draw, Draws, Lot, Order, Origin, Plan, Shop }
 import ./yields { Likeness, Pattern, Rounding }
 
 // `given` is in the order's unit. `entries` has those that were written for it, even if struck out.
@@ -10,24 +10,43 @@ pub data Basket { order: Order, given: Int = 0, entries: List<Size> = [] }
 
 pub fn Basket.short(self) -> Int { max(@order.quantity - @given, 0) }
 
+// Meat that's taken for the order in `basket`. `inputs` are in turn, and `amount` is their total.
 pub data Entry {
-  step: Step,
+  inputs: Draws,
+  amount: Amount,
+  basket: Size,
+  order: Order,
   is_struck: Bool = false,
 
-  // One that cuts has a pattern, the lots that it makes, and the entries that have drawn on those.
-  pattern: Frozen<Pattern>? = none,
+  // The meat is handed over unless it has this.
+  cutting: Cutting? = none,
+
+  // The lots that it makes, and the entries that have drawn on those.
   made: List<Size> = [],
   users: List<Size> = [],
 
-  // The cut that it takes, and each that any of its meat was made from.
+  // The cut that it cuts, and each that any of its meat was made from.
   cuts_behind: List<Int> = [],
 }
 
-// Whether it only takes several lots because they'd share a batch.
-pub fn Entry.joins_lots(self) -> Bool {
-  @step.is_pooled()
-    and @pattern is some(used)
-    and not used.yield.gains_by_pooling(@step.inputs.map(input => input.amount))
+// How the entry at index `at` cuts its meat. A function that's only for a step that cuts takes this
+// in place of the index.
+pub data Cutting { at: Size, pattern: Frozen<Pattern>, likeness: Likeness, loss_grams: Grams }
+
+pub fn Entry.is_hand_over(self) -> Bool { @cutting is none }
+
+// They may have been pooled for a piece, or only joined because they'd share a batch.
+pub fn Entry.has_several_lots(self) -> Bool { @inputs.size > 1 }
+
+pub fn Entry.freshest_lot(self) -> Size { @inputs[@inputs.size - 1].lot }
+
+pub fn Entry.taken_from(self, lot: Size) -> Amount {
+  @inputs.first_where(input => input.lot == lot)?.amount else no_meat
+}
+
+// What it gives its order, in that order's unit.
+pub fn Entry.given(self) -> Int {
+  if @is_hand_over() { @amount.measured_in(@order.unit) } else { 0 }
 }
 
 // The entries that cut with one likeness, even if struck out, and the rounding of those that
@@ -90,8 +109,7 @@ pub fn Worksheet.add_basket(edit self, order: Order) { @baskets.push(Basket { or
 
 pub fn Worksheet.hand_over(edit self, at: Size, amount: Amount, basket: Size) {
   order = @baskets[basket].order
-  step = Step { inputs: [Draw { lot: at, amount }], amount, basket, order, purpose: :hand_over }
-  @add_entry(Entry { step })
+  @add_entry(Entry { inputs: [Draw { lot: at, amount }], amount, basket, order })
 }
 
 // Returns the lots that this is expected to make.
@@ -103,19 +121,21 @@ pub fn Worksheet.cut(
 ) -> List<Size> {
   order = @baskets[basket].order
   in_turn = inputs.sorted_by(input => (@turn_of(input.lot), input.lot))
-  pattern = @as_rounded(chosen, @lots[in_turn[0].lot].meat.use_by, order.day)
+  earliest = @lots[in_turn[0].lot].meat.use_by
+  pattern = @as_rounded(chosen, earliest, order.day)
   (outputs, loss_grams) = pattern.yield.forecast(plan.meat_of(inputs, @lots), order.day)
   origin = Origin.step(@entries.size)
   made = outputs.map(meat => @add_lot(Lot { origin, meat, ready_on: order.day }))
-  amount = plan.total(inputs)
-  step = Step { inputs: in_turn, amount, basket, order, purpose: :cut(pattern.id, loss_grams) }
+  likeness = pattern.likeness(earliest, order.day)
+  cutting = Cutting { at: @entries.size, pattern, likeness, loss_grams }
   var cuts_behind: List<Int> = [pattern.cut_id]
   for input in inputs {
     :step(maker) = @lots[input.lot].origin else continue
     for cut_id in @entries[maker].cuts_behind { cuts_behind.push_unique(cut_id) }
   }
 
-  @add_entry(Entry { step, pattern, made, cuts_behind })
+  amount = plan.total(inputs)
+  @add_entry(Entry { inputs: in_turn, amount, basket, order, cutting, made, cuts_behind })
   made
 }
 
@@ -171,19 +191,30 @@ pub fn Worksheet.may_pool(self, inputs: [Draw], pattern: Frozen<Pattern>, day: D
     and @pattern_for(inputs, pattern, day).yield.gains_by_pooling(inputs.map(input => input.amount))
 }
 
-// Whether an entry that's moved to `inputs` is still one step. Lots that were joined stay so.
-pub fn Worksheet.stays_together(self, entry: Entry, inputs: [Draw]) -> Bool {
-  (pattern, day) = (entry.pattern else panic("it cuts"), entry.step.order.day)
-  if entry.joins_lots() { @may_cut(inputs, pattern, day) } else { @may_pool(inputs, pattern, day) }
+// Whether a step only takes several lots because they'd share a batch.
+pub fn Worksheet.joins_lots(self, cutting: Cutting) -> Bool {
+  entry = @entries[cutting.at]
+  entry.has_several_lots()
+    and not cutting.pattern.yield.gains_by_pooling(entry.inputs.map(input => input.amount))
 }
 
-// Cuts these as `entry` cut its own. That's in one step if they stay together, and otherwise apart.
-pub fn Worksheet.cut_all(edit self, inputs: [Draw], entry: Entry) {
-  (basket, pattern) = (entry.step.basket, entry.pattern else panic("it cuts"))
-  if @stays_together(entry, inputs) {
-    _ = @cut(copy inputs, basket, pattern)
+// Whether a step that's moved to `inputs` is still one step. Lots that were joined stay so.
+pub fn Worksheet.stays_together(self, cutting: Cutting, inputs: [Draw]) -> Bool {
+  (pattern, day) = (cutting.pattern, @entries[cutting.at].order.day)
+  if @joins_lots(cutting) {
+    @may_cut(inputs, pattern, day)
   } else {
-    @cut_apart(inputs, basket, pattern)
+    @may_pool(inputs, pattern, day)
+  }
+}
+
+// Cuts these as a step cut its own. That's in one step if they stay together, and otherwise apart.
+pub fn Worksheet.cut_all(edit self, inputs: [Draw], cutting: Cutting) {
+  basket = @entries[cutting.at].basket
+  if @stays_together(cutting, inputs) {
+    _ = @cut(copy inputs, basket, cutting.pattern)
+  } else {
+    @cut_apart(inputs, basket, cutting.pattern)
   }
 }
 
@@ -203,19 +234,14 @@ fn Worksheet.add_lot(edit self, lot: Lot) -> Size {
 
 fn Worksheet.add_entry(edit self, take entry: Entry) {
   at = @entries.size
-  @baskets[entry.step.basket].entries.push(at)
-  for input in entry.step.inputs {
+  @baskets[entry.basket].entries.push(at)
+  for input in entry.inputs {
     if @lots[input.lot].origin is :step(maker) { @entries[maker].users.push(at) }
   }
 
-  if @likeness_of(entry) is some(likeness) { @batch(likeness).entries.push(at) }
+  if entry.cutting is some(cutting) { @batch(cutting.likeness).entries.push(at) }
   @entries.push(entry)
   @apply(at)
-}
-
-pub fn Worksheet.likeness_of(self, entry: Entry) -> Likeness? {
-  pattern = try entry.pattern
-  pattern.likeness(@lots[entry.step.inputs[0].lot].meat.use_by, entry.step.order.day)
 }
 
 fn Worksheet.batch(edit self, likeness: Likeness) -> edit Batch {
@@ -223,27 +249,30 @@ fn Worksheet.batch(edit self, likeness: Likeness) -> edit Batch {
 }
 
 fn Worksheet.apply(edit self, at: Size) {
-  step = @entries[at].step
   @entries[at].is_struck = false
-  @baskets[step.basket].given += step.given()
+  @baskets[@entries[at].basket].given += @entries[at].given()
   @count_rounding(at, 1)
-  for input in step.inputs { @set_left(input.lot, @left[input.lot].minus(input.amount)) }
+  for input in copy @entries[at].inputs {
+    @set_left(input.lot, @left[input.lot].minus(input.amount))
+  }
+
   for lot in copy @entries[at].made { @set_left(lot, @lots[lot].meat.amount) }
 }
 
 // Adds an entry's rounding to its batch's, or takes it away.
 fn Worksheet.count_rounding(edit self, at: Size, sign: Int) {
-  entry = @entries[at]
-  if entry.pattern?.yield.can_round_up != true { return }
+  cutting = @entries[at].cutting else return
+  yield = cutting.pattern.yield
+  if not yield.can_round_up { return }
 
-  pattern = copy entry.pattern else panic("it cuts")
-  rounding = pattern.yield.rounding_of(entry.step.amount)
-  likeness = @likeness_of(entry) else panic("it cuts")
-  edit batch = @batch(likeness)
-  was_over = pattern.yield.pieces_over(batch.rounding)
+  rounding = yield.rounding_of(@entries[at].amount)
+  edit batch = @batches[cutting.pattern.id][cutting.likeness]
+  was_over = yield.pieces_over(batch.rounding)
   batch.rounding.add(rounding, times: sign)
-  @pieces_over += pattern.yield.pieces_over(batch.rounding) - was_over
+  @pieces_over += yield.pieces_over(batch.rounding) - was_over
 }
+
+pub fn Worksheet.cut_taken_by(self, entry: Entry) -> Int { @lots[entry.freshest_lot()].meat.cut_id }
 
 // Whether a lot is planned to be made from its own cut, as the trimmings left by grinding are. Such
 // a lot isn't cut again, or a plan could grind the same meat thousands of times.
@@ -259,11 +288,13 @@ pub fn Worksheet.comes_of(self, at: Size, cut_id: Int) -> Bool {
 pub fn Worksheet.strike(edit self, at: Size) {
   require not @entries[at].is_struck and @entries[at].users.all(user => @entries[user].is_struck)
 
-  step = @entries[at].step
   @entries[at].is_struck = true
-  @baskets[step.basket].given -= step.given()
+  @baskets[@entries[at].basket].given -= @entries[at].given()
   @count_rounding(at, -1)
-  for input in step.inputs { @set_left(input.lot, @left[input.lot].plus(input.amount)) }
+  for input in copy @entries[at].inputs {
+    @set_left(input.lot, @left[input.lot].plus(input.amount))
+  }
+
   for lot in copy @entries[at].made { @set_left(lot, no_meat) }
   @struck.push(at)
 }
@@ -276,17 +307,17 @@ pub fn Worksheet.strike_with_dependents(edit self, at: Size) {
 
 // An entry, and all that use what comes of it. Each comes after the one that makes its meat.
 pub fn Worksheet.with_dependents(self, at: Size) -> List<Size> {
-  var family: List<Size> = [at], pooled = Set<Size>(), done = 0
+  var family: List<Size> = [at], of_several = Set<Size>(), done = 0
   while family.get(done) is some(maker) {
     for user in @standing_users(maker) {
-      if not @entries[user].step.is_pooled() or pooled.add(user) { family.push(user) }
+      if not @entries[user].has_several_lots() or of_several.add(user) { family.push(user) }
     }
 
     done += 1
   }
 
-  // A step that pools may have been reached before another of its makers was.
-  if not pooled.is_empty() { family.sort() }
+  // A step of several lots may have been reached before another of its makers was.
+  if not of_several.is_empty() { family.sort() }
   family
 }
 
@@ -304,11 +335,10 @@ pub fn Worksheet.standing_users(self, at: Size) -> List<Size> {
 
 // Makes a step that cuts count as being for another order of its day.
 pub fn Worksheet.pass_on(edit self, at: Size, basket: Size) {
-  require @entries[at].pattern is not none
-    and @baskets[basket].order.day == @entries[at].step.order.day
+  require @entries[at].cutting is not none and @baskets[basket].order.day == @entries[at].order.day
 
-  @entries[at].step.basket = basket
-  @entries[at].step.order = @baskets[basket].order
+  @entries[at].basket = basket
+  @entries[at].order = @baskets[basket].order
 }
 
 // Keeps the steps that `change` adds and strikes out only if it returns true, and promises no batch
@@ -323,9 +353,9 @@ pub fn Worksheet.attempt(edit self, change: fn(edit Worksheet) -> Bool) -> Bool 
   for at in reverse entry_count..@entries.size {
     if not @entries[at].is_struck { @strike(at) }
     entry = @entries.remove(at)
-    _ = @baskets[entry.step.basket].entries.pop()
-    if @likeness_of(entry) is some(likeness) { _ = @batch(likeness).entries.pop() }
-    for input in entry.step.inputs {
+    _ = @baskets[entry.basket].entries.pop()
+    if entry.cutting is some(cutting) { _ = @batch(cutting.likeness).entries.pop() }
+    for input in entry.inputs {
       if @lots[input.lot].origin is :step(maker) { _ = @entries[maker].users.pop() }
     }
   }
@@ -366,10 +396,8 @@ pub fn Worksheet.standing_from(self, first: Size) -> List<Size> {
 }
 
 pub fn Worksheet.in_plan_order(self) -> List<Size> {
-  @standing_from(0).sorted_by(at => @entries[at].step.order.day)
+  @standing_from(0).sorted_by(at => @entries[at].order.day)
 }
-
-pub fn Worksheet.steps(self) -> List<Step> { @standing_from(0).map(at => @entries[at].step) }
 
 // `shop` is the one whose supplies it started with.
 pub fn Worksheet.to_plan(self, shop: Shop) -> Plan {
@@ -382,14 +410,14 @@ pub fn Worksheet.to_plan(self, shop: Shop) -> Plan {
   var handed_over = Map<(Size, Size), Amount>()
   for at in @in_plan_order() {
     entry = @entries[at]
-    step = entry.step
-    if entry.pattern is some(pattern) {
+    if entry.cutting is some(cutting) {
       for offset, made in entry.made { index_in_plan[made] = plan.lots.size + offset }
-      inputs = step.inputs.map(input => Draw { ..input, lot: index_in_plan[input.lot] })
-      plan.cut(inputs, step.basket, pattern.id, pattern.yield.before)
+      inputs = entry.inputs.map(input => Draw { ..input, lot: index_in_plan[input.lot] })
+      plan.cut(inputs, entry.basket, cutting.pattern.id, cutting.pattern.yield.before)
     } else {
-      edit total = handed_over.get_or_insert((step.basket, index_in_plan[step.lot()]), no_meat)
-      total = total.plus(step.amount)
+      lot = index_in_plan[entry.freshest_lot()]
+      edit total = handed_over.get_or_insert((entry.basket, lot), no_meat)
+      total = total.plus(entry.amount)
     }
   }
 
