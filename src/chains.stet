@@ -1,14 +1,21 @@
 // The ways to get from one cut to another, such as lamb to loin to chops.
 import ./meat { Amount, Quantity, Unit, no_meat }
+import ./rounding { Rounding }
 import ./yields { Pattern, Share }
 
 // A pattern, and the one of its outputs that's wanted. `scraps` of that cut may be waiting to be
-// pooled with it in the next stage.
-pub data Stage { pattern: Frozen<Pattern>, output: Share, scraps: Amount = no_meat }
+// pooled with it in the next stage. Its pieces are rounded as if its batch had the rounding
+// `before`.
+pub data Stage {
+  pattern: Frozen<Pattern>,
+  output: Share,
+  scraps: Amount = no_meat,
+  before: Rounding = Rounding {},
+}
 
 // What there is for the next stage, if this one cuts `input`.
 pub fn Stage.gives(self, input: Amount) -> Amount {
-  @with_scraps(@pattern.yield.step_gives(@output, input))
+  @with_scraps(@pattern.yield.step_gives(@output, input, @before))
 }
 
 pub fn Stage.with_scraps(self, made: Amount) -> Amount {
@@ -26,8 +33,8 @@ pub fn Stage.may_pool(self) -> Bool {
 // make.
 pub fn Stage.pieces_from(self, input: Amount) -> Int {
   yield = @pattern.yield
-  if @output.cut.kind.is_counted { return yield.step_gives(@output, input).pieces }
-  yield.required.sum(share => yield.step_gives(share, input).pieces)
+  if @output.cut.kind.is_counted { return yield.step_gives(@output, input, @before).pieces }
+  yield.required.sum(share => yield.step_gives(share, input, @before).pieces)
 }
 
 // Each stage's output is the next one's input.

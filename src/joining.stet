@@ -72,7 +72,7 @@ fn groups_in(
 // A pattern's groups, or just those that are cut by some day.
 fn groups_of(worksheet: Worksheet, pattern: Frozen<Pattern>, by_day: Date? = none) -> List<Group> {
   var groups = List<Group>()
-  for likeness, batch in worksheet.batches.get(pattern.id) else return [] {
+  for likeness, batch in worksheet.batches.by_pattern.get(pattern.id) else return [] {
     if by_day is some(day) and likeness.cut_on > day { continue }
     groups += groups_in(worksheet, pattern, likeness, batch.entries)
   }

@@ -1,9 +1,9 @@
 // Which meat an order takes from the shelves, whether to be handed over or to be cut.
 import ./chains { Chain, Stage }
-import ./cutting
 import ./meat { Amount, Quantity }
 import ./plan { Draw, Draws, Order }
 import ./pooling { Aim }
+import ./rounding
 import ./worksheet { Worksheet }
 
 // Fills the basket at this index up to `goal`, in its order's unit, from any lot but one that it
@@ -177,42 +177,23 @@ fn Picker.pool(self, edit worksheet: Worksheet, stages: [Stage], made: Size? = n
   if @manner == :apart or not stage.may_pool() { return none }
   if worksheet.count_lots(stage.pattern.cut_id, day) < 2 { return none }
 
-  var rounded: List<Stage>? = none
-  if depend_on_rounding(stages) {
+  var foreseen: List<Stage>? = none
+  if rounding.matters_to(stages) {
     first = try worksheet.first_lot(stage.pattern.cut_id, day, none, (_, _) => true)
-    rounded = @as_rounded(worksheet, first, stages)
+    foreseen = @foresee(worksheet, first, stages)
   }
 
-  aim = @aim(edit worksheet, rounded else stages, try @need(worksheet))
+  aim = @aim(edit worksheet, foreseen else stages, try @need(worksheet))
   inputs = try aim.inputs(edit worksheet, (seen, at) => at == made or @can_cut(seen, at))
   if worksheet.may_cut(inputs, stage.pattern, day) { inputs } else { none }
 }
 
-// A step may give a piece fewer than it was picked for, if its batch has rounded up already. The
-// order then just cuts more, so that's only foreseen where it could leave some stage with none.
-fn depend_on_rounding(stages: [Stage]) -> Bool {
-  var may_be_fewer = false
-  for stage in stages {
-    yield = stage.pattern.yield
-    if yield.can_round_up { may_be_fewer = true }
-    if may_be_fewer and yield.may_need_several { return true }
-  }
-
-  false
-}
-
 // These stages as they'd round for the meat of this lot, if that matters.
-fn Picker.as_rounded(self, worksheet: Worksheet, at: Size, stages: [Stage]) -> List<Stage>? {
-  if not depend_on_rounding(stages) { return none }
+fn Picker.foresee(self, worksheet: Worksheet, at: Size, stages: [Stage]) -> List<Stage>? {
+  if not rounding.matters_to(stages) { return none }
 
   day = worksheet.baskets[@basket].order.day
-  var use_by = worksheet.lots[at].meat.use_by, rounded = List<Stage>()
-  for stage in stages {
-    rounded.push(Stage { ..stage, pattern: worksheet.as_rounded(stage.pattern, use_by, day) })
-    use_by = cutting.use_by(use_by, day, stage.output.cut.keeps_days)
-  }
-
-  rounded
+  worksheet.batches.foresee(stages, worksheet.lots[at].meat.use_by, day)
 }
 
 fn Picker.aim(self, edit worksheet: Worksheet, stages: [Stage], need: Quantity) -> Aim {
@@ -234,8 +215,8 @@ fn Picker.next(self, edit worksheet: Worksheet, stages: [Stage]) -> (Size, Amoun
     and amount.is_counted()
     and chains.output_of(stages, amount).is_counted()
   if not weighs_pieces { return (first, amount) }
-  rounded = @as_rounded(worksheet, first, stages)
-  @among_ties(edit worksheet, first, rounded else stages, need)
+  foreseen = @foresee(worksheet, first, stages)
+  @among_ties(edit worksheet, first, foreseen else stages, need)
 }
 
 // Of the lots that tie with `first`, an order by weight gets the lightest piece that finishes it.
@@ -274,8 +255,8 @@ fn Picker.least_of(
   usual: [Stage],
   need: Quantity,
 ) -> Amount {
-  rounded = @as_rounded(worksheet, at, usual)
-  stages = rounded else usual
+  foreseen = @foresee(worksheet, at, usual)
+  stages = foreseen else usual
   if @must_pass(worksheet, at, stages).size < stages.size {
     aim = @aim(edit worksheet, stages, need)
     return aim.part_of(worksheet.left[at])
@@ -303,8 +284,8 @@ fn Picker.can_use(self, worksheet: Worksheet, at: Size, stages: [Stage]) -> Bool
 }
 
 fn Picker.is_worth_cutting(self, worksheet: Worksheet, at: Size, stages: [Stage]) -> Bool {
-  rounded = @as_rounded(worksheet, at, stages)
-  not chains.output_of(@must_pass(worksheet, at, rounded else stages), worksheet.left[at])
+  foreseen = @foresee(worksheet, at, stages)
+  not chains.output_of(@must_pass(worksheet, at, foreseen else stages), worksheet.left[at])
     .is_empty()
 }
 

@@ -5,7 +5,8 @@ import sql { Row }
 import time { Date }
 import ./cutting { Meat }
 import ./meat { Amount, Grams, Quantity, Unit }
-import ./yields { Pattern, Rounding }
+import ./rounding { Rounding }
+import ./yields { Pattern }
 
 // The id of a lot in the cooler or of a job that's under way, or the index of one of the plan's
 // steps.
@@ -270,12 +271,11 @@ pub fn Plan.cut(
   require @offers_all(inputs, @shop.orders[basket].day) and @cut_count == @steps.size
 
   order = @shop.orders[basket]
-  known =
+  pattern =
     @pattern_for(inputs[0].lot, pattern_id) else panic("a lot is only cut by a pattern for its cut")
-  pattern = known.after(before)
-  check_step(pattern, meat_of(inputs, @lots), order.day)
+  check_step(pattern, meat_of(inputs, @lots), order.day, before)
 
-  (made, loss_grams) = pattern.yield.forecast(meat_of(inputs, @lots), order.day)
+  (made, loss_grams) = pattern.yield.forecast(meat_of(inputs, @lots), order.day, before)
   prove made.sum(each => each.amount.grams) + loss_grams == inputs.sum(input => input.amount.grams)
   prove grams_made(@lots, @steps.size) == 0
   (origin, purpose) = (Origin.step(@steps.size), Purpose.cut(pattern_id, loss_grams))
@@ -293,12 +293,12 @@ pub fn Plan.cut(
   }
 }
 
-fn check_step(pattern: Pattern, inputs: [Meat], day: Date) {
-  if pattern.yield.is_too_little(meat.total(inputs.map(input => input.amount))) {
+fn check_step(pattern: Pattern, inputs: [Meat], day: Date, before: Rounding) {
+  if pattern.yield.is_too_little(meat.total(inputs.map(input => input.amount)), before) {
     panic("a step makes a piece of its pattern's heaviest output, if that's counted")
   }
 
-  if not pattern.may_take(inputs, day) {
+  if not pattern.may_take(inputs, day, before) {
     panic("a step only pools for another piece, unless its lots would share a batch")
   }
 }

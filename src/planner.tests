@@ -2106,7 +2106,7 @@ fn Plan.batches(self) -> List<List<Size>> {
 fn Plan.expected_of(self, batch: [Size]) -> List<Meat> {
   first = @steps[batch[0]]
   sources = batch.flat_map(at => plan.meat_of(@steps[at].inputs, @lots))
-  pattern_of(first, @shop).yield.for_job().forecast(sources, first.order.day).0
+  pattern_of(first, @shop).yield.forecast_job(sources, first.order.day).0
 }
 
 fn Plan.promised_by(self, batch: [Size], cut_id: Int) -> Int {

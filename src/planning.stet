@@ -99,7 +99,7 @@ fn on_the_block(edit tx: Tx, today: Date) -> List<Lot> {
   var lots = List<Lot>()
   for job in jobs {
     sources = cooler.sources_of(edit tx, job.id)
-    (made, _) = followed[job.pattern_id].yield.for_job().forecast(sources, job.started_on)
+    (made, _) = followed[job.pattern_id].yield.forecast_job(sources, job.started_on)
     for meat in made {
       lots.push(Lot { origin: :job(job.id), meat, ready_on: today })
     }

@@ -1,16 +1,14 @@
-// Sees to it that no batch is promised more pieces than its job would be expected to give. Each
-// step is rounded with its batch in mind, but steps can be put back, and a sheet may have to split
-// a batch.
+// Sees to it that no batch is promised more pieces than its job would be expected to give. It's the
+// last of the safeguards that rounding.stet lists, and the only one that goes by the real sheet.
 import ./batching { Work }
 import ./draft { Demand }
 import ./meat
 import ./picking { Picker }
 import ./plan { Origin }
 import ./worksheet { Cutting, Worksheet }
-import ./yields { Rounding }
 
 // After this many rounds, steps only round down. Those can't be to blame, so the rounds end.
-const max_free_rounds = 3
+const max_rounds_rounding_up = 3
 
 // Serves again the orders of each step that's to blame, even if they're then short.
 pub fn keep_promises(edit worksheet: Worksheet, demand: Demand) {
@@ -19,21 +17,26 @@ pub fn keep_promises(edit worksheet: Worksheet, demand: Demand) {
   var round = 0
   loop {
     blamed = batches_of(worksheet).filter_map(batch => step_to_blame(worksheet, batch))
-    if blamed.is_empty() { break }
+    if blamed.is_empty() { return }
 
     round += 1
-    worksheet.only_rounds_down = round > max_free_rounds
-    family = blamed.flat_map(at => worksheet.with_dependents(at))
-    for at in blamed { worksheet.strike_with_dependents(at) }
-    for basket in Set.of(family.map(at => worksheet.entries[at].basket)).keys().sorted() {
-      order = worksheet.baskets[basket].order
-      picker = Picker { basket, goal: order.quantity, manner: :sure }
-      picker.serve_by_any(edit worksheet, demand.chains[order.cut_id])
-      _ = picker.put_back_unused_cuts(edit worksheet, first_entry: 0)
+    if round <= max_rounds_rounding_up {
+      serve_again(edit worksheet, blamed, demand)
+    } else {
+      worksheet.rounding_down(careful => serve_again(edit careful, blamed, demand))
     }
   }
+}
 
-  worksheet.only_rounds_down = false
+fn serve_again(edit worksheet: Worksheet, blamed: [Size], demand: Demand) {
+  family = blamed.flat_map(at => worksheet.with_dependents(at))
+  for at in blamed { worksheet.strike_with_dependents(at) }
+  for basket in Set.of(family.map(at => worksheet.entries[at].basket)).keys().sorted() {
+    order = worksheet.baskets[basket].order
+    picker = Picker { basket, goal: order.quantity, manner: :sure }
+    picker.serve_by_any(edit worksheet, demand.chains[order.cut_id])
+    _ = picker.put_back_unused_cuts(edit worksheet, first_entry: 0)
+  }
 }
 
 // The steps of each batch that the plan's sheet would have.
@@ -60,14 +63,14 @@ fn batches_of(worksheet: Worksheet) -> List<List<Cutting>> {
 // round that cut up.
 fn step_to_blame(worksheet: Worksheet, cuttings: [Cutting]) -> Size? {
   batch = cuttings.map(cutting => cutting.at)
-  job = cuttings[0].pattern.after(Rounding {}).yield.for_job()
+  yield = cuttings[0].pattern.yield
   total = meat.total(batch.map(at => worksheet.entries[at].amount))
-  over = try job.shares.first_where(share => {
-    batch.sum(at => pieces_made(worksheet, at, share.cut.id)) > job.amount_of(share, total).pieces
+  over = try yield.shares.first_where(share => {
+    batch.sum(at => pieces_made(worksheet, at, share.cut.id)) > yield.job_gives(share, total).pieces
   })
 
   rounded_up = batch.filter(at => {
-    pieces_made(worksheet, at, over.cut.id) * job.in_pieces
+    pieces_made(worksheet, at, over.cut.id) * yield.in_pieces
       > worksheet.entries[at].amount.pieces * over.pieces
   })
 

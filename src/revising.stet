@@ -301,8 +301,8 @@ fn ways_through(worksheet: Worksheet, family: [Size]) -> Map<Size, List<Chain>> 
 
 fn stage_making(worksheet: Worksheet, lot: Size) -> Stage {
   :step(maker) = worksheet.lots[lot].origin else panic("a step made it")
-  pattern = worksheet.entries[maker].cutting?.pattern else panic("only cutting makes a lot")
-  Stage { pattern, output: pattern.yield.share_of(worksheet.lots[lot].meat.cut_id) }
+  cutting = worksheet.entries[maker].cutting else panic("only cutting makes a lot")
+  cutting.stage_for(cutting.pattern.yield.share_of(worksheet.lots[lot].meat.cut_id))
 }
 
 // If an order has put back all that was cut for it, the step passes to one that uses it that day.

@@ -142,7 +142,8 @@ fn Want.pool_from(self, edit worksheet: Worksheet, first_entry: Size) {
 }
 
 fn is_too_small(entry: Entry) -> Bool {
-  entry.cutting is some(cutting) and cutting.pattern.yield.is_too_little(entry.amount)
+  entry.cutting is some(cutting)
+    and cutting.pattern.yield.is_too_little(entry.amount, cutting.before)
 }
 
 const max_lots_per_pick = 8

@@ -68,8 +68,9 @@ pub fn is_nearly_spare(edit worksheet: Worksheet, cutting: Cutting, more: Map<In
   for lot in copy entry.made {
     Meat { cut_id, amount, .. } = worksheet.lots[lot].meat
     used = amount.count() - worksheet.left[lot].count()
-    var lack =
-      used - yield.step_gives(yield.share_of(cut_id), kept).count() - (more.get(cut_id) else 0)
+    var lack = used
+      - yield.step_gives(yield.share_of(cut_id), kept, cutting.before).count()
+      - (more.get(cut_id) else 0)
     worksheet.visit_lots(cut_id, day, (seen, other) => {
       if other != lot { lack -= seen.left[other].count() }
       lack > 0
@@ -161,7 +162,7 @@ pub fn take_out(
   kept = pooling.without_last(worksheet.entries[cutting.at].inputs, count)
 
   // Joining evens out the weights of the pieces, so with less meat, lots may do better apart.
-  var ways = ways_to_batch(kept, pattern)
+  var ways = ways_to_batch(kept, cutting)
   if worksheet.joins_lots(cutting) { ways.push_unique(kept.map(input => List.filled(1, input))) }
 
   for each in reverse family { worksheet.strike(each) }
@@ -212,13 +213,13 @@ fn serve_from_broken_meat(edit worksheet: Worksheet, replays: [Replay], demand: 
 
 // Meat may be cut in one step, or in two so that it pads nothing. Of three racks, two then make a
 // crown, and the third is only cut for what else it gives.
-fn ways_to_batch(inputs: [Draw], pattern: Frozen<Pattern>) -> List<List<List<Draw>>> {
+fn ways_to_batch(inputs: [Draw], cutting: Cutting) -> List<List<List<Draw>>> {
   if inputs.is_empty() { return [[]] }
 
   total = plan.total(inputs)
   var ways: List<List<List<Draw>>> = [[copy inputs]]
-  for output in pattern.yield.shares {
-    count = chains.worth_cutting(total, total.count(), [Stage { pattern, output }])
+  for output in cutting.pattern.yield.shares {
+    count = chains.worth_cutting(total, total.count(), [cutting.stage_for(output)])
     (useful, padding) = pooling.split(inputs, count)
     if not padding.is_empty() { ways.push_unique([useful, padding]) }
   }

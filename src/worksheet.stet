@@ -1,9 +1,11 @@
 // The planner's rough copy of a plan, in which a step can be struck out again. Nothing here is
 // taken on trust, since `to_plan` writes each step that stands in a plan's books, which check it.
 import time { Date }
+import ./chains { Stage }
 import ./meat { Amount, Grams, no_meat }
 import ./plan { Draw, Draws, Lot, Order, Origin, Plan, Shop }
-import ./yields { Likeness, Pattern, Rounding }
+import ./rounding { Batches, Rounding }
+import ./yields { Likeness, Pattern, Share }
 
 // `given` is in the order's unit. `entries` has those that were written for it, even if struck out.
 pub data Basket { order: Order, given: Int = 0, entries: List<Size> = [] }
@@ -31,7 +33,20 @@ pub data Entry {
 
 // How the entry at index `at` cuts its meat. A function that's only for a step that cuts takes this
 // in place of the index.
-pub data Cutting { at: Size, pattern: Frozen<Pattern>, likeness: Likeness, loss_grams: Grams }
+pub data Cutting {
+  at: Size,
+  pattern: Frozen<Pattern>,
+  loss_grams: Grams,
+
+  // Its batch, and how the rest of that was rounded when this step was written.
+  likeness: Likeness,
+  before: Rounding,
+}
+
+// The step's pattern, as it rounded, with one of its outputs.
+pub fn Cutting.stage_for(self, output: Share) -> Stage {
+  Stage { pattern: @pattern, output, before: @before }
+}
 
 pub fn Entry.is_hand_over(self) -> Bool { @cutting is none }
 
@@ -49,24 +64,12 @@ pub fn Entry.given(self) -> Int {
   if @is_hand_over() { @amount.measured_in(@order.unit) } else { 0 }
 }
 
-// The entries that cut with one likeness, even if struck out, and the rounding of those that
-// stand.
-pub data Batch { entries: List<Size> = [], rounding: Rounding = Rounding {} }
-
 pub type Worksheet {
   // A lot that's made by a step has that entry's index as its origin.
   pub readonly lots: List<Lot> = [],
   pub readonly left: List<Amount> = [],
   pub readonly entries: List<Entry> = [],
-
-  // By the id of their pattern.
-  pub readonly batches: Map<Int, Map<Likeness, Batch>> = Map(),
-
-  // Striking out a step that rounded down can leave its batch promised this many pieces too many.
-  pieces_over: Int = 0,
-
-  // While this is set, no new step rounds up.
-  pub only_rounds_down: Bool = false,
+  pub readonly batches: Batches = Batches.new(),
 
   // Whether any steps have been joined.
   pub has_joined: Bool = false,
@@ -117,17 +120,17 @@ pub fn Worksheet.cut(
   edit self,
   inputs: Draws,
   basket: Size,
-  chosen: Frozen<Pattern>,
+  pattern: Frozen<Pattern>,
 ) -> List<Size> {
   order = @baskets[basket].order
   in_turn = inputs.sorted_by(input => (@turn_of(input.lot), input.lot))
   earliest = @lots[in_turn[0].lot].meat.use_by
-  pattern = @as_rounded(chosen, earliest, order.day)
-  (outputs, loss_grams) = pattern.yield.forecast(plan.meat_of(inputs, @lots), order.day)
+  before = @batches.rounding_before(pattern, earliest, order.day)
+  (outputs, loss_grams) = pattern.yield.forecast(plan.meat_of(inputs, @lots), order.day, before)
   origin = Origin.step(@entries.size)
   made = outputs.map(meat => @add_lot(Lot { origin, meat, ready_on: order.day }))
   likeness = pattern.likeness(earliest, order.day)
-  cutting = Cutting { at: @entries.size, pattern, likeness, loss_grams }
+  cutting = Cutting { at: @entries.size, pattern, loss_grams, likeness, before }
   var cuts_behind: List<Int> = [pattern.cut_id]
   for input in inputs {
     :step(maker) = @lots[input.lot].origin else continue
@@ -139,38 +142,16 @@ pub fn Worksheet.cut(
   made
 }
 
-// The pattern as it rounds for one more step, whose earliest input has this date.
-pub fn Worksheet.as_rounded(
-  self,
-  pattern: Frozen<Pattern>,
-  earliest: Date,
-  day: Date,
-) -> Frozen<Pattern> {
-  if not pattern.yield.can_round_up { return pattern }
-  if @only_rounds_down {
-    return Frozen.of(pattern.after(pattern.yield.all_rounded_up()))
-  }
-
-  if @batches.get(pattern.id) is some(batches)
-      and batches.get(pattern.likeness(earliest, day)) is some(batch) {
-    return Frozen.of(pattern.after(batch.rounding))
-  }
-
-  if pattern.yield.before.parts.is_empty() {
-    pattern
-  } else {
-    Frozen.of(pattern.after(Rounding {}))
-  }
+fn Worksheet.rounding_before(self, inputs: [Draw], pattern: Pattern, day: Date) -> Rounding {
+  earliest = inputs.map(input => @lots[input.lot].meat.use_by).min() else panic("there's an input")
+  @batches.rounding_before(pattern, earliest, day)
 }
 
-fn Worksheet.pattern_for(
-  self,
-  inputs: [Draw],
-  pattern: Frozen<Pattern>,
-  day: Date,
-) -> Frozen<Pattern> {
-  earliest = inputs.map(input => @lots[input.lot].meat.use_by).min() else panic("there's an input")
-  @as_rounded(pattern, earliest, day)
+// No step that `change` writes rounds up.
+pub fn Worksheet.rounding_down(edit self, change: fn(edit Worksheet)) {
+  @batches.only_round_down = true
+  change(edit self)
+  @batches.only_round_down = false
 }
 
 // Whether the books would accept one step that cuts these.
@@ -179,23 +160,27 @@ pub fn Worksheet.may_cut(self, inputs: [Draw], pattern: Frozen<Pattern>, day: Da
     return false
   }
 
-  used = @pattern_for(inputs, pattern, day)
-  not used.yield.is_too_little(plan.total(inputs))
-    and (inputs.size == 1 or used.may_take(plan.meat_of(inputs, @lots), day))
+  before = @rounding_before(inputs, pattern, day)
+  not pattern.yield.is_too_little(plan.total(inputs), before)
+    and (inputs.size == 1 or pattern.may_take(plan.meat_of(inputs, @lots), day, before))
 }
 
 // Whether these make a piece in one step that they wouldn't make apart.
 pub fn Worksheet.may_pool(self, inputs: [Draw], pattern: Frozen<Pattern>, day: Date) -> Bool {
-  inputs.size > 1
-    and @may_cut(inputs, pattern, day)
-    and @pattern_for(inputs, pattern, day).yield.gains_by_pooling(inputs.map(input => input.amount))
+  if inputs.size < 2 or not @may_cut(inputs, pattern, day) { return false }
+
+  before = @rounding_before(inputs, pattern, day)
+  pattern.yield.gains_by_pooling(inputs.map(input => input.amount), before)
 }
 
 // Whether a step only takes several lots because they'd share a batch.
 pub fn Worksheet.joins_lots(self, cutting: Cutting) -> Bool {
   entry = @entries[cutting.at]
   entry.has_several_lots()
-    and not cutting.pattern.yield.gains_by_pooling(entry.inputs.map(input => input.amount))
+    and not cutting.pattern.yield.gains_by_pooling(
+      entry.inputs.map(input => input.amount),
+      cutting.before,
+    )
 }
 
 // Whether a step that's moved to `inputs` is still one step. Lots that were joined stay so.
@@ -239,37 +224,20 @@ fn Worksheet.add_entry(edit self, take entry: Entry) {
     if @lots[input.lot].origin is :step(maker) { @entries[maker].users.push(at) }
   }
 
-  if entry.cutting is some(cutting) { @batch(cutting.likeness).entries.push(at) }
+  if entry.cutting is some(cutting) { @batches.add_entry(cutting.likeness, at) }
   @entries.push(entry)
   @apply(at)
-}
-
-fn Worksheet.batch(edit self, likeness: Likeness) -> edit Batch {
-  @batches.get_or_insert(likeness.pattern_id, Map()).get_or_insert(likeness, Batch {})
 }
 
 fn Worksheet.apply(edit self, at: Size) {
   @entries[at].is_struck = false
   @baskets[@entries[at].basket].given += @entries[at].given()
-  @count_rounding(at, 1)
+  if @entries[at].cutting is some(cutting) { @batches.count(cutting, @entries[at].amount, 1) }
   for input in copy @entries[at].inputs {
     @set_left(input.lot, @left[input.lot].minus(input.amount))
   }
 
   for lot in copy @entries[at].made { @set_left(lot, @lots[lot].meat.amount) }
-}
-
-// Adds an entry's rounding to its batch's, or takes it away.
-fn Worksheet.count_rounding(edit self, at: Size, sign: Int) {
-  cutting = @entries[at].cutting else return
-  yield = cutting.pattern.yield
-  if not yield.can_round_up { return }
-
-  rounding = yield.rounding_of(@entries[at].amount)
-  edit batch = @batches[cutting.pattern.id][cutting.likeness]
-  was_over = yield.pieces_over(batch.rounding)
-  batch.rounding.add(rounding, times: sign)
-  @pieces_over += yield.pieces_over(batch.rounding) - was_over
 }
 
 pub fn Worksheet.cut_taken_by(self, entry: Entry) -> Int { @lots[entry.freshest_lot()].meat.cut_id }
@@ -290,7 +258,7 @@ pub fn Worksheet.strike(edit self, at: Size) {
 
   @entries[at].is_struck = true
   @baskets[@entries[at].basket].given -= @entries[at].given()
-  @count_rounding(at, -1)
+  if @entries[at].cutting is some(cutting) { @batches.count(cutting, @entries[at].amount, -1) }
   for input in copy @entries[at].inputs {
     @set_left(input.lot, @left[input.lot].plus(input.amount))
   }
@@ -354,7 +322,7 @@ pub fn Worksheet.attempt(edit self, change: fn(edit Worksheet) -> Bool) -> Bool 
     if not @entries[at].is_struck { @strike(at) }
     entry = @entries.remove(at)
     _ = @baskets[entry.basket].entries.pop()
-    if entry.cutting is some(cutting) { _ = @batch(cutting.likeness).entries.pop() }
+    if entry.cutting is some(cutting) { @batches.remove_last_entry(cutting.likeness) }
     for input in entry.inputs {
       if @lots[input.lot].origin is :step(maker) { _ = @entries[maker].users.pop() }
     }
@@ -369,8 +337,8 @@ pub fn Worksheet.attempt(edit self, change: fn(edit Worksheet) -> Bool) -> Bool 
 }
 
 fn Worksheet.works(edit self, change: fn(edit Worksheet) -> Bool) -> Bool {
-  pieces_over = @pieces_over
-  change(edit self) and @pieces_over <= pieces_over
+  pieces_over = @batches.pieces_over
+  change(edit self) and @batches.pieces_over <= pieces_over
 }
 
 // Returns what `attempt` would, and keeps none of the steps.
@@ -413,7 +381,7 @@ pub fn Worksheet.to_plan(self, shop: Shop) -> Plan {
     if entry.cutting is some(cutting) {
       for offset, made in entry.made { index_in_plan[made] = plan.lots.size + offset }
       inputs = entry.inputs.map(input => Draw { ..input, lot: index_in_plan[input.lot] })
-      plan.cut(inputs, entry.basket, cutting.pattern.id, cutting.pattern.yield.before)
+      plan.cut(inputs, entry.basket, cutting.pattern.id, cutting.before)
     } else {
       lot = index_in_plan[entry.freshest_lot()]
       edit total = handed_over.get_or_insert((entry.basket, lot), no_meat)

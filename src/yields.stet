@@ -2,6 +2,7 @@
 import time { Date }
 import ./cutting { Meat, Portion }
 import ./meat { Amount, Cut, Grams, no_meat }
+import ./rounding { Rounding }
 
 // Only this many of the latest samples count, so that a new supplier or cutter soon shows.
 pub const max_samples = 20
@@ -46,10 +47,6 @@ pub type Yield {
   // Whether any cut's pieces can round up, and whether any averages under one for each that's cut.
   pub readonly can_round_up: Bool,
   pub readonly may_need_several: Bool,
-
-  // How the rest of the batch was rounded, if this is for one of its steps.
-  pub readonly before: Rounding = Rounding {},
-  is_for_job: Bool = false,
 }
 
 pub data Pattern { id: Int, cut_id: Int, yield: Yield }
@@ -70,9 +67,9 @@ pub fn Pattern.likeness(self, earliest: Date, cut_on: Date) -> Likeness {
 
 // Whether one step may take all of `inputs`, which are from different lots. They have to make a
 // piece that they wouldn't make apart, or be such that they'd share a batch anyway.
-pub fn Pattern.may_take(self, inputs: [Meat], cut_on: Date) -> Bool {
+pub fn Pattern.may_take(self, inputs: [Meat], cut_on: Date, before: Rounding) -> Bool {
   inputs.all(each => @likeness(each.use_by, cut_on) == @likeness(inputs[0].use_by, cut_on))
-    or @yield.gains_by_pooling(inputs.map(input => input.amount))
+    or @yield.gains_by_pooling(inputs.map(input => input.amount), before)
 }
 
 // `samples` are the owner's estimate, and then jobs from oldest to newest.
@@ -148,112 +145,127 @@ pub fn Yield.can_gain_pieces_of(self, share: Share) -> Bool {
   share.cut.kind.is_counted and (@in_pieces == 0 or share.pieces % @in_pieces != 0)
 }
 
-// How much of one share's cut `input` should give. Weights round down. A counted input gives its
-// usual number of pieces whatever it weighs, since a heavy lamb still has two loins.
-pub fn Yield.amount_of(self, share: Share, input: Amount) -> Amount {
-  grams = input.grams * share.grams / @in_grams
+// ## What meat should give
+// Where a function takes the rounding `before`, it's for one step of a batch, and rounding.stet
+// says how that's rounded. If it's left out, the step is the batch's first.
+
+// Weights round down.
+fn Yield.grams_of(self, share: Share, input: Amount) -> Int {
+  input.grams * share.grams / @in_grams
+}
+
+// A counted input gives its usual number of pieces whatever it weighs, since a heavy lamb still has
+// two loins. Loose meat gives whole pieces, rounded down.
+fn Yield.pieces_of(self, share: Share, input: Amount, before: Rounding) -> Int {
+  if not @is_of_loose_meat() { return rounding.pieces_of(self, share, input.pieces, before) }
+
+  rate = share.estimate else Rate { made: share.pieces, used: @in_grams }
+  input.grams * rate.made / rate.used
+}
+
+// How much of one share's cut a step should give. It gives no pieces of under a gram.
+pub fn Yield.amount_of(
+  self,
+  share: Share,
+  input: Amount,
+  before: Rounding = Rounding {},
+) -> Amount {
+  grams = @grams_of(share, input)
   if not share.cut.kind.is_counted { return Amount { grams } }
 
-  pieces = if @in_pieces > 0 {
-    // One spoiled job doesn't stop a loin from giving a roast, but half of a crown isn't a crown.
-    half = (@in_pieces - 2 * @before.of(share)).clamp(0, @in_pieces)  // what's left of it
-    nearest = (2 * input.pieces * share.pieces + half) / (2 * @in_pieces)
-    min(nearest, input.pieces * share.best.made / share.best.used)
-  } else {
-    rate = share.estimate else Rate { made: share.pieces, used: @in_grams }
-    input.grams * rate.made / rate.used
-  }
-
-  if pieces == 0 or (pieces > grams and not @is_for_job) { return no_meat }
-  Amount { grams, pieces: min(pieces, grams) }
+  pieces = @pieces_of(share, input, before)
+  if 0 < pieces <= grams { Amount { grams, pieces } } else { no_meat }
 }
 
-// No step is expected to give pieces of under a gram. A job gives as many as weigh one, or a step
-// of crumbs could leave it with none of what the batch's other steps were promised.
-pub fn Yield.for_job(self) -> Yield { Yield { ..self, is_for_job: true } }
+// A job gives as many pieces as weigh a gram, or one step of crumbs could leave it with none of
+// what the batch's other steps were promised.
+pub fn Yield.job_gives(self, share: Share, input: Amount) -> Amount {
+  grams = @grams_of(share, input)
+  if not share.cut.kind.is_counted { return Amount { grams } }
 
-// ## Rounding up
-// A job's pieces go to the nearest, so it rounds up by at most half a piece. The steps of a batch
-// share that half, so one that would take them over it rounds down.
-
-// How far some steps' pieces are over the average, for each share in turn. It counts in parts, of
-// which `in_pieces` make a piece, and any that it doesn't list are 0.
-pub data Rounding { parts: List<Int> = [] }
-
-fn Rounding.of(self, share: Share) -> Int { @parts.get(share.place) else 0 }
-
-pub fn Rounding.add(edit self, more: Rounding, times: Int) {
-  @parts.grow_to(max(@parts.size, more.parts.size), 0)
-  for at, parts in more.parts { @parts[at] += times * parts }
+  pieces = min(@pieces_of(share, input, Rounding {}), grams)
+  if pieces > 0 { Amount { grams, pieces } } else { no_meat }
 }
-
-// The pattern, for one more step of a batch that has this rounding so far.
-pub fn Pattern.after(self, take rounding: Rounding) -> Pattern {
-  Pattern { ..self, yield: Yield { ..@yield, before: rounding } }
-}
-
-// A rounding after which every share rounds down.
-pub fn Yield.all_rounded_up(self) -> Rounding {
-  Rounding { parts: List.filled(@shares.size, Int(@in_pieces)) }
-}
-
-pub fn Yield.rounding_of(self, input: Amount) -> Rounding {
-  Rounding {
-    parts: @shares.map(share => {
-      @amount_of(share, input).pieces * @in_pieces - input.pieces * share.pieces
-    }),
-  }
-}
-
-// How many more pieces some steps are promised than rounding their total could give.
-pub fn Yield.pieces_over(self, rounding: Rounding) -> Int {
-  rounding.parts.sum(parts => max(2 * parts - @in_pieces, 0).ceil_div(2 * @in_pieces))
-}
-
-// ## Steps
 
 // Whether a step would throw most of `input` away, as one rack would where two make a crown.
-pub fn Yield.is_too_little(self, input: Amount) -> Bool {
-  @required.any(share => @amount_of(share, input).is_empty())
+pub fn Yield.is_too_little(self, input: Amount, before: Rounding) -> Bool {
+  @required.any(share => @amount_of(share, input, before).is_empty())
 }
 
 // What a step of a plan can get of one share's cut. It's nothing if there can be no such step.
-pub fn Yield.step_gives(self, share: Share, input: Amount) -> Amount {
+pub fn Yield.step_gives(
+  self,
+  share: Share,
+  input: Amount,
+  before: Rounding = Rounding {},
+) -> Amount {
   is_too_little = @required.any(each => {
-    each.cut.id != share.cut.id and @amount_of(each, input).is_empty()
+    each.cut.id != share.cut.id and @amount_of(each, input, before).is_empty()
   })
 
-  if is_too_little { no_meat } else { @amount_of(share, input) }
+  if is_too_little { no_meat } else { @amount_of(share, input, before) }
 }
 
 // Whether `inputs` make a counted piece together that they wouldn't make apart.
-pub fn Yield.gains_by_pooling(self, inputs: [Amount]) -> Bool {
+pub fn Yield.gains_by_pooling(self, inputs: [Amount], before: Rounding = Rounding {}) -> Bool {
   pooled = meat.total(inputs)
   @shares.any(share => {
-    @step_gives(share, pooled).pieces > inputs.sum(input => @step_gives(share, input).pieces)
+    @step_gives(share, pooled, before).pieces
+      > inputs.sum(input => @step_gives(share, input, before).pieces)
   })
 }
 
-pub fn Yield.portions_of(self, input: Amount) -> List<Portion> {
+pub fn Yield.portions_of(self, input: Amount, before: Rounding = Rounding {}) -> List<Portion> {
+  @portions_by(share => @amount_of(share, input, before))
+}
+
+fn Yield.portions_by(self, gives: fn(Share) -> Amount) -> List<Portion> {
   @shares
-    .map(share => Portion { cut: share.cut, amount: @amount_of(share, input) })
+    .map(share => Portion { cut: share.cut, amount: gives(share) })
     .filter(portion => not portion.amount.is_empty())
 }
 
-// Returns the meat that's expected of cutting `sources`, and the grams that are lost.
-pub fn Yield.forecast(self, sources: [Meat], cut_on: Date) -> (List<Meat>, Grams) {
+// Returns the meat that's expected of a step that cuts `sources`, and the grams that are lost.
+pub fn Yield.forecast(
+  self,
+  sources: [Meat],
+  cut_on: Date,
+  before: Rounding = Rounding {},
+) -> (List<Meat>, Grams) {
   claim result.0.sum(made => made.amount.grams) + result.1 == sources.sum(each => each.amount.grams)
   claim every made in result.0 {
     every source in sources { made.use_by <= source.use_by }
   }
 
-  input = Amount {
+  divide_with_loss(sources, cut_on, @portions_of(total_of(sources), before))
+}
+
+// The same, for a job that's under way.
+pub fn Yield.forecast_job(self, sources: [Meat], cut_on: Date) -> (List<Meat>, Grams) {
+  claim result.0.sum(made => made.amount.grams) + result.1 == sources.sum(each => each.amount.grams)
+  claim every made in result.0 {
+    every source in sources { made.use_by <= source.use_by }
+  }
+
+  input = total_of(sources)
+  divide_with_loss(sources, cut_on, @portions_by(share => @job_gives(share, input)))
+}
+
+fn total_of(sources: [Meat]) -> Amount {
+  Amount {
     grams: sources.sum(each => each.amount.grams),
     pieces: sources.sum(each => each.amount.pieces),
   }
+}
 
-  portions = @portions_of(input)
-  loss_grams = Grams.of(input.grams - portions.sum(portion => portion.amount.grams))
+fn divide_with_loss(sources: [Meat], cut_on: Date, portions: [Portion]) -> (List<Meat>, Grams) {
+  claim result.0.sum(made => made.amount.grams) + result.1 == sources.sum(each => each.amount.grams)
+  claim every made in result.0 {
+    every source in sources { made.use_by <= source.use_by }
+  }
+
+  in_grams = sources.sum(each => each.amount.grams)
+  loss_grams = Grams.of(in_grams - portions.sum(portion => portion.amount.grams))
     else panic("no sample gave more than went in")
   made = cutting.divide(sources, cut_on, portions, loss_grams) catch _ {
     panic("the loss is whatever the portions leave")
