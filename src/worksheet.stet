@@ -1,10 +1,13 @@
 // The planner's rough copy of a plan, in which a step can be struck out again. Nothing here is
 // taken on trust, since `to_plan` writes each step that stands in a plan's books, which check it.
+part striking
+
 import time { Date }
 import ./chains { Stage }
 import ./meat { Amount, Grams, no_meat }
 import ./plan { Draw, Draws, Lot, Order, Origin, Plan, Shop }
 import ./rounding { Batches, Rounding }
+import ./shelves { Shelves, Turn }
 import ./yields { Likeness, Pattern, Share }
 
 // `given` is in the order's unit. `entries` has those that were written for it, even if struck out.
@@ -80,9 +83,7 @@ pub type Worksheet {
   // There's one for each order that the planner has come to.
   pub readonly baskets: List<Basket> = [],
 
-  // The lots that have meat left, earliest date first. Each cut has one shelf for what's expected,
-  // and a second for what's in the cooler.
-  shelves: Map<Int, [List<Size>; 2]> = Map(),
+  shelves: Shelves = Shelves.new(),
 
   // How many times a shelf or a lot has been looked at, as a measure of the time that it took.
   pub looks: Int = 0,
@@ -240,6 +241,11 @@ fn Worksheet.apply(edit self, at: Size) {
   for lot in copy @entries[at].made { @set_left(lot, @lots[lot].meat.amount) }
 }
 
+fn Worksheet.set_left(edit self, at: Size, amount: Amount) {
+  was_empty = replace(edit @left[at], amount).is_empty()
+  if was_empty != amount.is_empty() { @shelves.update(@lots, at, has_meat: was_empty) }
+}
+
 pub fn Worksheet.cut_taken_by(self, entry: Entry) -> Int { @lots[entry.freshest_lot()].meat.cut_id }
 
 // Whether a lot is planned to be made from its own cut, as the trimmings left by grinding are. Such
@@ -250,45 +256,6 @@ pub fn Worksheet.comes_of(self, at: Size, cut_id: Int) -> Bool {
   @lots[at].origin is :step(maker) and @entries[maker].cuts_behind.has(cut_id)
 }
 
-// ## Taking steps back
-
-// Puts a step's meat back, and takes away what it made.
-pub fn Worksheet.strike(edit self, at: Size) {
-  require not @entries[at].is_struck and @entries[at].users.all(user => @entries[user].is_struck)
-
-  @entries[at].is_struck = true
-  @baskets[@entries[at].basket].given -= @entries[at].given()
-  if @entries[at].cutting is some(cutting) { @batches.count(cutting, @entries[at].amount, -1) }
-  for input in copy @entries[at].inputs {
-    @set_left(input.lot, @left[input.lot].plus(input.amount))
-  }
-
-  for lot in copy @entries[at].made { @set_left(lot, no_meat) }
-  @struck.push(at)
-}
-
-// It may have been struck out already, as a dependent of another.
-pub fn Worksheet.strike_with_dependents(edit self, at: Size) {
-  if @entries[at].is_struck { return }
-  for each in reverse @with_dependents(at) { @strike(each) }
-}
-
-// An entry, and all that use what comes of it. Each comes after the one that makes its meat.
-pub fn Worksheet.with_dependents(self, at: Size) -> List<Size> {
-  var family: List<Size> = [at], of_several = Set<Size>(), done = 0
-  while family.get(done) is some(maker) {
-    for user in @standing_users(maker) {
-      if not @entries[user].has_several_lots() or of_several.add(user) { family.push(user) }
-    }
-
-    done += 1
-  }
-
-  // A step of several lots may have been reached before another of its makers was.
-  if not of_several.is_empty() { family.sort() }
-  family
-}
-
 // Joining can tie hundreds of entries to each step that makes some of their meat, and it's slow to
 // serve all of their orders again. So fewer moves are tried for such a step.
 pub fn Worksheet.is_unwieldy(self, at: Size) -> Bool {
@@ -297,59 +264,12 @@ pub fn Worksheet.is_unwieldy(self, at: Size) -> Bool {
 
 const max_dependents = 64
 
-pub fn Worksheet.standing_users(self, at: Size) -> List<Size> {
-  @entries[at].users.filter(user => not @entries[user].is_struck)
-}
-
 // Makes a step that cuts count as being for another order of its day.
 pub fn Worksheet.pass_on(edit self, at: Size, basket: Size) {
   require @entries[at].cutting is not none and @baskets[basket].order.day == @entries[at].order.day
 
   @entries[at].basket = basket
   @entries[at].order = @baskets[basket].order
-}
-
-// Keeps the steps that `change` adds and strikes out only if it returns true, and promises no batch
-// more pieces than it would give.
-pub fn Worksheet.attempt(edit self, change: fn(edit Worksheet) -> Bool) -> Bool {
-  (lot_count, entry_count, struck_count) = (@lots.size, @entries.size, @struck.size)
-  has_joined = @has_joined
-  if @works(change) { return true }
-
-  @has_joined = has_joined
-
-  for at in reverse entry_count..@entries.size {
-    if not @entries[at].is_struck { @strike(at) }
-    entry = @entries.remove(at)
-    _ = @baskets[entry.basket].entries.pop()
-    if entry.cutting is some(cutting) { @batches.remove_last_entry(cutting.likeness) }
-    for input in entry.inputs {
-      if @lots[input.lot].origin is :step(maker) { _ = @entries[maker].users.pop() }
-    }
-  }
-
-  @lots.truncate(lot_count)
-  for at in reverse @struck.split_off(struck_count) {
-    if at < entry_count { @apply(at) }
-  }
-
-  false
-}
-
-fn Worksheet.works(edit self, change: fn(edit Worksheet) -> Bool) -> Bool {
-  pieces_over = @batches.pieces_over
-  change(edit self) and @batches.pieces_over <= pieces_over
-}
-
-// Returns what `attempt` would, and keeps none of the steps.
-pub fn Worksheet.would_work(edit self, change: fn(edit Worksheet) -> Bool) -> Bool {
-  var has_worked = false
-  _ = @attempt(trial => {
-    has_worked = trial.works(change)
-    false
-  })
-
-  has_worked
 }
 
 // ## The steps that stand
@@ -393,18 +313,11 @@ pub fn Worksheet.to_plan(self, shop: Shop) -> Plan {
   plan
 }
 
-// ## Shelves
+// ## Finding meat
+// These only see lots that have meat left. Each says more in shelves.stet.
 
-// Meat is used in this order: the earliest date first, and on one date, what's in the cooler.
-pub data Turn { use_by: Date, is_expected: Bool }
-pub Turn is Ordered
+pub fn Worksheet.turn_of(self, at: Size) -> Turn { shelves.turn_of(@lots[at]) }
 
-pub fn Worksheet.turn_of(self, at: Size) -> Turn {
-  Turn { use_by: @lots[at].meat.use_by, is_expected: not @lots[at].is_in_cooler() }
-}
-
-// The first lot in turn that's ready and in date on `day`, and that `suits`. If there's a turn that
-// it has to come `before`, no others are looked at.
 pub fn Worksheet.first_lot(
   edit self,
   cut_id: Int,
@@ -412,70 +325,18 @@ pub fn Worksheet.first_lot(
   before: Turn?,
   suits: fn(Worksheet, Size) -> Bool,
 ) -> Size? {
-  @looks += looks_per_search
-  shelves = try @shelves.get(cut_id)
-  var first: Size? = none, to_beat = before, looks = 0
-  for shelf in shelves {
-    for at in @in_date(shelf, day) {
-      turn = @turn_of(at)
-      if to_beat is some(best) and best <= turn { break }
-      looks += 1
-      if @lots[at].ready_on <= day and suits(self, at) {
-        first = at
-        to_beat = turn
-      }
-    }
-  }
-
+  (first, looks) = @shelves.first(@lots, cut_id, day, before, at => suits(self, at))
   @looks += looks
   first
 }
 
-// About how many looks it takes to find a day's place on a cut's shelves.
-const looks_per_search = 8
-
-// The lots on one shelf that are still in date on `day`.
-fn Worksheet.in_date(self, shelf: [Size], day: Date) -> [Size] {
-  shelf[shelf.partition_point(at => @lots[at].meat.use_by < day)..]
-}
-
-// How many lots of a cut have meat left that's in date on `day`, whether or not it's ready.
-pub fn Worksheet.count_lots(self, cut_id: Int, day: Date) -> Int {
-  shelves = @shelves.get(cut_id) else return 0
-  shelves.sum(shelf => @in_date(shelf, day).size)
-}
-
-// Visits each lot that's ready and in date on `day`, in turn, for as long as `visit` returns true.
 pub fn Worksheet.visit_lots(edit self, cut_id: Int, day: Date, visit: fn(Worksheet, Size) -> Bool) {
-  @looks += looks_per_search
-  shelves = @shelves.get(cut_id) else return
-  var expected = @in_date(shelves[0], day), stocked = @in_date(shelves[1], day), looks = 0
-  while not (expected.is_empty() and stocked.is_empty()) {
-    is_stocked = expected.is_empty()
-      or (not stocked.is_empty() and @turn_of(stocked[0]) < @turn_of(expected[0]))
-    at = if is_stocked { stocked[0] } else { expected[0] }
-    if is_stocked { stocked = stocked[1..] } else { expected = expected[1..] }
-
-    looks += 1
-    if @lots[at].ready_on <= day and not visit(self, at) { break }
-  }
-
+  looks = @shelves.visit(@lots, cut_id, day, at => visit(self, at))
   @looks += looks
 }
 
-// The lots that have the same shelf and date as this one, which is among them.
-pub fn Worksheet.tied_with(self, at: Size) -> [Size] {
-  lot = @lots[at]
-  shelf = @in_date(@shelves[lot.meat.cut_id][Int(lot.is_in_cooler())], lot.meat.use_by)
-  shelf[..shelf.partition_point(other => @lots[other].meat.use_by == lot.meat.use_by)]
+pub fn Worksheet.count_lots(self, cut_id: Int, day: Date) -> Int {
+  @shelves.count(@lots, cut_id, day)
 }
 
-fn Worksheet.set_left(edit self, at: Size, amount: Amount) {
-  was_empty = replace(edit @left[at], amount).is_empty()
-  if was_empty == amount.is_empty() { return }
-
-  lot = @lots[at]
-  edit shelf = @shelves.get_or_insert(lot.meat.cut_id, [[], []])[Int(lot.is_in_cooler())]
-  place = shelf.partition_point(other => (@lots[other].meat.use_by, other) < (lot.meat.use_by, at))
-  if was_empty { shelf.insert(place, at) } else { _ = shelf.remove(place) }
-}
+pub fn Worksheet.tied_with(self, at: Size) -> [Size] { @shelves.tied_with(@lots, at) }
