@@ -2,6 +2,7 @@
 // and stops whenever there's a choice of what to cut next.
 import time { Date }
 import ./chains { Chain }
+import ./effort
 import ./picking { Manner, Picker }
 import ./plan { Lot, Order }
 import ./promising
@@ -112,7 +113,7 @@ const max_rescues = 12
 fn Draft.rescue(edit self, demand: Demand, passes: Int) {
   @is_spared = @is_spared
     and rescuing.rescue(edit @worksheet, demand, passes)
-    and not @worksheet.has_gathered_too_long()
+    and not effort.has_gathered_too_long(@worksheet)
   promising.keep_promises(edit @worksheet, demand)
   revising.pass_on_steps(edit @worksheet)
 }

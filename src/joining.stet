@@ -407,7 +407,7 @@ fn options(
   var all = List<(Group, List<Draw>)>()
 
   // What joining has found may be just what a pool of several dates lacked.
-  if alike.size > 1 and worksheet.may_pool(unsold, pattern, day) {
+  if alike.size > 1 and pooling.may_pool(worksheet, unsold, pattern, day) {
     all.push((Group { pattern, likeness: alike.keys()[0] }, copy unsold))
   }
 

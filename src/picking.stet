@@ -1,5 +1,6 @@
 // Which meat an order takes from the shelves, whether to be handed over or to be cut.
 import ./chains { Chain, Stage }
+import ./effort
 import ./meat { Amount, Quantity }
 import ./plan { Draw, Draws, Order }
 import ./pooling { Aim }
@@ -83,7 +84,7 @@ pub fn Picker.serve_by_any(self, edit worksheet: Worksheet, ways: [Chain]) {
     return @serve_by_each(edit worksheet, ways)
   }
 
-  if worksheet.has_gathered_too_long() {
+  if effort.has_gathered_too_long(worksheet) {
     return Picker { ..self, manner: :apart }.serve_by_each(edit worksheet, ways)
   }
 
@@ -93,10 +94,10 @@ pub fn Picker.serve_by_any(self, edit worksheet: Worksheet, ways: [Chain]) {
   (first_entry, given) = (worksheet.entries.size, worksheet.baskets[@basket].given)
   _ = worksheet.attempt(trial => {
     var has_cut = true
-    while has_cut and not trial.has_gathered_too_long() {
-      looks = trial.looks
+    while has_cut and not effort.has_gathered_too_long(trial) {
+      looks = trial.effort.looks
       has_cut = ways.any(way => @cut_next(edit trial, way.stages))
-      trial.gathering_looks += trial.looks - looks
+      trial.effort.gathering_looks += trial.effort.looks - looks
     }
 
     @end_gathering(edit trial, ways, first_entry)
@@ -185,7 +186,7 @@ fn Picker.pool(self, edit worksheet: Worksheet, stages: [Stage], made: Size? = n
 
   aim = @aim(edit worksheet, foreseen else stages, try @need(worksheet))
   inputs = try aim.inputs(edit worksheet, (seen, at) => at == made or @can_cut(seen, at))
-  if worksheet.may_cut(inputs, stage.pattern, day) { inputs } else { none }
+  if pooling.may_cut(worksheet, inputs, stage.pattern, day) { inputs } else { none }
 }
 
 // These stages as they'd round for the meat of this lot, if that matters.
@@ -239,7 +240,7 @@ fn Picker.among_ties(
     if grams >= need { lightest = min(lightest else (grams, at), (grams, at)) }
   }
 
-  worksheet.looks += looks
+  worksheet.effort.looks += looks
   if lightest is some((_, at)) { return (at, worksheet.left[at].one_part()) }
   (first, @least_of(edit worksheet, first, stages, need - heaviest_other))
 }

@@ -104,8 +104,8 @@ fn best_of(
     trial.follow(demand, choice)
     trial.serve_rest(demand)
     worksheet = trial.worksheet
-    budget.left -= worksheet.looks
-      - draft.worksheet.looks
+    budget.left -= worksheet.effort.looks
+      - draft.worksheet.effort.looks
       + worksheet.lots.size
       + demand.orders.size
       + effort_per_step * (worksheet.entries.size - draft.worksheet.entries.size)

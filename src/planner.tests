@@ -2357,7 +2357,7 @@ test "a plan is only without a warning if sparing it over again would change not
 fn looks_to_finish(shop: Shop) -> Int {
   var draft = Draft.new(shop.supplies)
   draft.finish(demand_of(shop))
-  draft.worksheet.looks
+  draft.worksheet.effort.looks
 }
 
 // A hundred times the weights, but for some lots that are scraps. A step that was redone a gram at

@@ -1,9 +1,85 @@
-// Which lots a step takes together, to make a piece that they wouldn't make apart.
+// Which lots a step may take together, and which it should, to make a piece that they wouldn't make
+// apart.
 import time { Date }
 import ./chains { Stage }
 import ./meat { Amount, Quantity, Unit, no_meat }
 import ./plan { Draw, Draws }
-import ./worksheet { Worksheet }
+import ./rounding { Rounding }
+import ./worksheet { Cutting, Worksheet }
+import ./yields { Pattern }
+
+// ## What one step may take
+
+// Whether the books would accept one step that cuts these.
+pub fn may_cut(worksheet: Worksheet, inputs: [Draw], pattern: Frozen<Pattern>, day: Date) -> Bool {
+  if inputs.size > meat.max_lots or inputs.sum(input => input.amount.grams) > meat.max_grams {
+    return false
+  }
+
+  before = rounding_before(worksheet, inputs, pattern, day)
+  not pattern.yield.is_too_little(plan.total(inputs), before)
+    and (inputs.size == 1 or pattern.may_take(plan.meat_of(inputs, worksheet.lots), day, before))
+}
+
+// Whether these make a piece in one step that they wouldn't make apart.
+pub fn may_pool(worksheet: Worksheet, inputs: [Draw], pattern: Frozen<Pattern>, day: Date) -> Bool {
+  if inputs.size < 2 or not may_cut(worksheet, inputs, pattern, day) { return false }
+
+  before = rounding_before(worksheet, inputs, pattern, day)
+  pattern.yield.gains_by_pooling(inputs.map(input => input.amount), before)
+}
+
+// Whether a step only takes several lots because they'd share a batch.
+pub fn joins_lots(worksheet: Worksheet, cutting: Cutting) -> Bool {
+  entry = worksheet.entries[cutting.at]
+  entry.has_several_lots()
+    and not cutting.pattern.yield.gains_by_pooling(
+      entry.inputs.map(input => input.amount),
+      cutting.before,
+    )
+}
+
+// Whether a step that's moved to `inputs` is still one step. Lots that were joined stay so.
+pub fn stays_together(worksheet: Worksheet, cutting: Cutting, inputs: [Draw]) -> Bool {
+  (pattern, day) = (cutting.pattern, worksheet.entries[cutting.at].order.day)
+  if joins_lots(worksheet, cutting) {
+    may_cut(worksheet, inputs, pattern, day)
+  } else {
+    may_pool(worksheet, inputs, pattern, day)
+  }
+}
+
+// Cuts these as a step cut its own. That's in one step if they stay together, and otherwise apart.
+pub fn cut_all(edit worksheet: Worksheet, cutting: Cutting, inputs: [Draw]) {
+  basket = worksheet.entries[cutting.at].basket
+  if stays_together(worksheet, cutting, inputs) {
+    _ = worksheet.cut(copy inputs, basket, cutting.pattern)
+  } else {
+    cut_apart(edit worksheet, inputs, basket, cutting.pattern)
+  }
+}
+
+// Cuts each of these that's enough for a step of its own.
+pub fn cut_apart(
+  edit worksheet: Worksheet,
+  inputs: [Draw],
+  basket: Size,
+  pattern: Frozen<Pattern>,
+) {
+  for input in inputs {
+    if may_cut(worksheet, [input], pattern, worksheet.baskets[basket].order.day) {
+      _ = worksheet.cut([input], basket, pattern)
+    }
+  }
+}
+
+fn rounding_before(worksheet: Worksheet, inputs: [Draw], pattern: Pattern, day: Date) -> Rounding {
+  earliest =
+    inputs.map(input => worksheet.lots[input.lot].meat.use_by).min() else panic("there's an input")
+  worksheet.batches.rounding_before(pattern, earliest, day)
+}
+
+// ## Choosing a pool
 
 // So much of what comes out of `stages`, which are to be cut on `day`. If it `gathers`, meat is
 // also worth cutting for what a later stage may pool.

@@ -3,6 +3,7 @@
 import time { Date }
 import ./cutting { Meat }
 import ./draft { Demand }
+import ./effort
 import ./joining
 import ./picking { Picker }
 import ./revising { Replay }
@@ -79,7 +80,7 @@ fn spare_pieces(edit worksheet: Worksheet, demand: Demand) -> Bool {
           serve_by_joining(edit redone, replays, demand, is_carcass)
         }))
       or (is_carcass
-        and not worksheet.is_unwieldy(at)
+        and not effort.is_unwieldy(worksheet, at)
         and without_a_piece(edit worksheet, cutting, (redone, replays) => {
           serve_without_carcass(edit redone, replays, demand, swapper)
         }))

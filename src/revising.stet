@@ -1,6 +1,7 @@
 // Second thoughts about a draft. Each step is chosen without knowing what the next will make, so
 // this redoes those that turn out to have taken too much, or meat that's too fresh.
 import ./chains { Chain, Stage }
+import ./effort
 import ./meat { Amount }
 import ./picking { Picker, Redo }
 import ./plan { Draw }
@@ -31,9 +32,9 @@ fn revise(edit worksheet: Worksheet, first_basket: Size, may_shave: Bool) -> Boo
     if top_up(edit worksheet, basket) { has_changed = true }
     for index in 0..worksheet.baskets[basket].entries.size {
       at = worksheet.baskets[basket].entries[index]
-      if worksheet.has_gathered_too_long() { return false }
+      if effort.has_gathered_too_long(worksheet) { return false }
       if not is_doubtful(edit worksheet, at) { continue }
-      is_redone = not worksheet.is_unwieldy(at)
+      is_redone = not effort.is_unwieldy(worksheet, at)
         and worksheet.attempt(trial => redo(edit trial, at, may_shave))
       if is_redone or cut_older(edit worksheet, at) { has_changed = true }
     }
@@ -165,9 +166,11 @@ pub fn join(
   replays = replays_of(worksheet, dependents, none)
   for each in reverse steps + dependents { worksheet.strike(each) }
   if inputs.is_empty() { return dependents.is_empty() }
-  if not worksheet.may_cut(inputs, pattern, worksheet.baskets[basket].order.day) { return false }
+  if not pooling.may_cut(worksheet, inputs, pattern, worksheet.baskets[basket].order.day) {
+    return false
+  }
 
-  if steps.size > 1 { worksheet.has_joined = true }
+  if steps.size > 1 { worksheet.effort.has_joined = true }
   var stand_ins = Map<Size, Size>()
   made = worksheet.cut(copy inputs, basket, pattern)
   for at in steps { stand_in(worksheet, made, at, edit stand_ins) }
@@ -196,9 +199,9 @@ fn repeat(
     if own is none and inputs.any(input => worksheet.has_come_round(input.lot)) { return false }
 
     // With the older lot they may need no pooling, and then no one lot stands in for what it made.
-    if inputs.size > 1 and not worksheet.stays_together(cutting, inputs) {
+    if inputs.size > 1 and not pooling.stays_together(worksheet, cutting, inputs) {
       if not entry.has_several_lots() { return false }
-      worksheet.cut_all(inputs, cutting)
+      pooling.cut_all(edit worksheet, cutting, inputs)
       return sharing.share_out(
         edit worksheet,
         sharing.wants_of(worksheet, family[index + 1..]),
@@ -206,7 +209,7 @@ fn repeat(
       )
     }
 
-    if not worksheet.may_cut(inputs, cutting.pattern, entry.order.day) { return false }
+    if not pooling.may_cut(worksheet, inputs, cutting.pattern, entry.order.day) { return false }
     made = worksheet.cut(inputs, entry.basket, cutting.pattern)
     stand_in(worksheet, made, each, edit stand_ins)
   }

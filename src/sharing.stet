@@ -3,6 +3,7 @@
 import ./chains
 import ./picking { Picker }
 import ./plan { Draw, Order }
+import ./pooling
 import ./worksheet { Entry, Worksheet }
 import ./yields { Pattern }
 
@@ -134,10 +135,10 @@ fn Want.pool_from(self, edit worksheet: Worksheet, first_entry: Size) {
   if apart.size == 1 and not is_too_small(worksheet.entries[apart[0]]) { return }
 
   for at in apart { worksheet.strike(at) }
-  if worksheet.may_pool(inputs, used, day) {
+  if pooling.may_pool(worksheet, inputs, used, day) {
     _ = worksheet.cut(inputs, @basket, used)
   } else {
-    worksheet.cut_apart(inputs, @basket, used)
+    pooling.cut_apart(edit worksheet, inputs, @basket, used)
   }
 }
 

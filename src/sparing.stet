@@ -3,6 +3,7 @@
 import ./chains { Chain, Stage }
 import ./cutting { Meat }
 import ./draft { Demand }
+import ./effort
 import ./plan { Draw }
 import ./pooling
 import ./revising { Replay }
@@ -28,11 +29,16 @@ data Budget { entries: Int, looks: Int }
 
 fn Budget.new(worksheet: Worksheet) -> Budget {
   size = worksheet.entries.size
-  Budget { entries: 10_000 + 10 * size, looks: worksheet.looks + 40_000_000 + 20 * size * size }
+  Budget {
+    entries: 10_000 + 10 * size,
+    looks: worksheet.effort.looks + 40_000_000 + 20 * size * size,
+  }
 }
 
 fn Budget.is_spent(self, worksheet: Worksheet) -> Bool {
-  worksheet.entries.size > @entries or worksheet.looks > @looks or worksheet.has_gathered_too_long()
+  worksheet.entries.size > @entries
+    or worksheet.effort.looks > @looks
+    or effort.has_gathered_too_long(worksheet)
 }
 
 // Spares what it can in a draft that's settled. Returns whether it finished within its limits.
@@ -105,7 +111,7 @@ fn is_held_back(edit worksheet: Worksheet, demand: Demand, round: Int, budget: B
 fn cut_less(edit worksheet: Worksheet, at: Size, demand: Demand, may_cut_more: Bool) -> Bool {
   if worksheet.entries[at].is_struck { return false }
   cutting = worksheet.entries[at].cutting else return false
-  if worksheet.is_unwieldy(at) and not is_nearly_spare(edit worksheet, cutting, Map()) {
+  if effort.is_unwieldy(worksheet, at) and not is_nearly_spare(edit worksheet, cutting, Map()) {
     return false
   }
 
@@ -163,12 +169,14 @@ pub fn take_out(
 
   // Joining evens out the weights of the pieces, so with less meat, lots may do better apart.
   var ways = ways_to_batch(kept, cutting)
-  if worksheet.joins_lots(cutting) { ways.push_unique(kept.map(input => List.filled(1, input))) }
+  if pooling.joins_lots(worksheet, cutting) {
+    ways.push_unique(kept.map(input => List.filled(1, input)))
+  }
 
   for each in reverse family { worksheet.strike(each) }
   first_new = worksheet.entries.size
   ways.any(batches => worksheet.attempt(redone => {
-    for batch in batches { redone.cut_all(batch, cutting) }
+    for batch in batches { pooling.cut_all(edit redone, cutting, batch) }
     serve(edit redone, replays) and not revising.has_padding(redone, first_new)
   }))
 }

@@ -47,10 +47,10 @@ pub fn Worksheet.standing_users(self, at: Size) -> List<Size> {
 // more pieces than it would give.
 pub fn Worksheet.attempt(edit self, change: fn(edit Worksheet) -> Bool) -> Bool {
   (lot_count, entry_count, struck_count) = (@lots.size, @entries.size, @struck.size)
-  has_joined = @has_joined
+  before = @effort
   if @works(change) { return true }
 
-  @has_joined = has_joined
+  @effort.take_back(before)
 
   for at in reverse entry_count..@entries.size {
     if not @entries[at].is_struck { @strike(at) }

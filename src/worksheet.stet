@@ -4,6 +4,7 @@ part striking
 
 import time { Date }
 import ./chains { Stage }
+import ./effort { Effort }
 import ./meat { Amount, Grams, no_meat }
 import ./plan { Draw, Draws, Lot, Order, Origin, Plan, Shop }
 import ./rounding { Batches, Rounding }
@@ -72,31 +73,18 @@ pub type Worksheet {
   pub readonly lots: List<Lot> = [],
   pub readonly left: List<Amount> = [],
   pub readonly entries: List<Entry> = [],
-  pub readonly batches: Batches = Batches.new(),
-
-  // Whether any steps have been joined.
-  pub has_joined: Bool = false,
-
-  // The entries that have been struck out, in the order that they were.
-  struck: List<Size> = [],
 
   // There's one for each order that the planner has come to.
   pub readonly baskets: List<Basket> = [],
 
+  // The entries that have been struck out, in the order that they were.
+  struck: List<Size> = [],
+
+  // These are kept up to date as entries are written and struck out.
   shelves: Shelves = Shelves.new(),
+  pub readonly batches: Batches = Batches.new(),
 
-  // How many times a shelf or a lot has been looked at, as a measure of the time that it took.
-  pub looks: Int = 0,
-
-  // Those of them that went on gathering for an order after its turn.
-  pub gathering_looks: Int = 0,
-}
-
-// Where patterns go round in circles, pools can tie most of a draft together, so that redoing any
-// step redoes them all. So second thoughts stop after far more gathering than a draft otherwise
-// needs.
-pub fn Worksheet.has_gathered_too_long(self) -> Bool {
-  @gathering_looks > 5_000_000 + 2000 * @baskets.size
+  pub effort: Effort = Effort {},
 }
 
 pub fn Worksheet.new(supplies: [Lot]) -> Worksheet {
@@ -143,72 +131,11 @@ pub fn Worksheet.cut(
   made
 }
 
-fn Worksheet.rounding_before(self, inputs: [Draw], pattern: Pattern, day: Date) -> Rounding {
-  earliest = inputs.map(input => @lots[input.lot].meat.use_by).min() else panic("there's an input")
-  @batches.rounding_before(pattern, earliest, day)
-}
-
 // No step that `change` writes rounds up.
 pub fn Worksheet.rounding_down(edit self, change: fn(edit Worksheet)) {
   @batches.only_round_down = true
   change(edit self)
   @batches.only_round_down = false
-}
-
-// Whether the books would accept one step that cuts these.
-pub fn Worksheet.may_cut(self, inputs: [Draw], pattern: Frozen<Pattern>, day: Date) -> Bool {
-  if inputs.size > meat.max_lots or inputs.sum(input => input.amount.grams) > meat.max_grams {
-    return false
-  }
-
-  before = @rounding_before(inputs, pattern, day)
-  not pattern.yield.is_too_little(plan.total(inputs), before)
-    and (inputs.size == 1 or pattern.may_take(plan.meat_of(inputs, @lots), day, before))
-}
-
-// Whether these make a piece in one step that they wouldn't make apart.
-pub fn Worksheet.may_pool(self, inputs: [Draw], pattern: Frozen<Pattern>, day: Date) -> Bool {
-  if inputs.size < 2 or not @may_cut(inputs, pattern, day) { return false }
-
-  before = @rounding_before(inputs, pattern, day)
-  pattern.yield.gains_by_pooling(inputs.map(input => input.amount), before)
-}
-
-// Whether a step only takes several lots because they'd share a batch.
-pub fn Worksheet.joins_lots(self, cutting: Cutting) -> Bool {
-  entry = @entries[cutting.at]
-  entry.has_several_lots()
-    and not cutting.pattern.yield.gains_by_pooling(
-      entry.inputs.map(input => input.amount),
-      cutting.before,
-    )
-}
-
-// Whether a step that's moved to `inputs` is still one step. Lots that were joined stay so.
-pub fn Worksheet.stays_together(self, cutting: Cutting, inputs: [Draw]) -> Bool {
-  (pattern, day) = (cutting.pattern, @entries[cutting.at].order.day)
-  if @joins_lots(cutting) {
-    @may_cut(inputs, pattern, day)
-  } else {
-    @may_pool(inputs, pattern, day)
-  }
-}
-
-// Cuts these as a step cut its own. That's in one step if they stay together, and otherwise apart.
-pub fn Worksheet.cut_all(edit self, inputs: [Draw], cutting: Cutting) {
-  basket = @entries[cutting.at].basket
-  if @stays_together(cutting, inputs) {
-    _ = @cut(copy inputs, basket, cutting.pattern)
-  } else {
-    @cut_apart(inputs, basket, cutting.pattern)
-  }
-}
-
-// Cuts each of these that's enough for a step of its own.
-pub fn Worksheet.cut_apart(edit self, inputs: [Draw], basket: Size, pattern: Frozen<Pattern>) {
-  for input in inputs {
-    if @may_cut([input], pattern, @baskets[basket].order.day) { _ = @cut([input], basket, pattern) }
-  }
 }
 
 fn Worksheet.add_lot(edit self, lot: Lot) -> Size {
@@ -255,14 +182,6 @@ pub fn Worksheet.has_come_round(self, at: Size) -> Bool { @comes_of(at, @lots[at
 pub fn Worksheet.comes_of(self, at: Size, cut_id: Int) -> Bool {
   @lots[at].origin is :step(maker) and @entries[maker].cuts_behind.has(cut_id)
 }
-
-// Joining can tie hundreds of entries to each step that makes some of their meat, and it's slow to
-// serve all of their orders again. So fewer moves are tried for such a step.
-pub fn Worksheet.is_unwieldy(self, at: Size) -> Bool {
-  @has_joined and @with_dependents(at).size > max_dependents
-}
-
-const max_dependents = 64
 
 // Makes a step that cuts count as being for another order of its day.
 pub fn Worksheet.pass_on(edit self, at: Size, basket: Size) {
@@ -326,13 +245,13 @@ pub fn Worksheet.first_lot(
   suits: fn(Worksheet, Size) -> Bool,
 ) -> Size? {
   (first, looks) = @shelves.first(@lots, cut_id, day, before, at => suits(self, at))
-  @looks += looks
+  @effort.looks += looks
   first
 }
 
 pub fn Worksheet.visit_lots(edit self, cut_id: Int, day: Date, visit: fn(Worksheet, Size) -> Bool) {
   looks = @shelves.visit(@lots, cut_id, day, at => visit(self, at))
-  @looks += looks
+  @effort.looks += looks
 }
 
 pub fn Worksheet.count_lots(self, cut_id: Int, day: Date) -> Int {
