@@ -4,10 +4,12 @@ import time { Date }
 import ./chains { Chain, Stage }
 import ./cutting
 import ./meat { Amount, Quantity, no_meat }
+import ./padding
 import ./picking { Picker }
 import ./plan { Draw }
 import ./pooling
-import ./revising
+import ./repeating { StandIns }
+import ./replaying
 import ./worksheet { Worksheet }
 import ./yields { Likeness, Pattern }
 
@@ -100,7 +102,26 @@ fn Group.lasts(self, stage: Stage, day: Date) -> Bool {
 // Returns whether it did, which it doesn't if an order would be the shorter.
 fn Group.cut_as_one(self, edit worksheet: Worksheet, count: Int, basket: Size) -> Bool {
   inputs = pooling.split(@draws(worksheet), count).0
-  worksheet.attempt(trial => revising.join(edit trial, @steps, inputs, basket, @pattern))
+  worksheet.attempt(trial => @join(edit trial, inputs, basket))
+}
+
+// Moves all that used its steps' meat to what one step makes of `inputs`.
+fn Group.join(self, edit worksheet: Worksheet, inputs: [Draw], basket: Size) -> Bool {
+  dependents =
+    Set.of(@steps.flat_map(at => copy worksheet.with_dependents(at)[1..])).keys().sorted()
+  replays = replaying.strike_out(edit worksheet, dependents)
+  for at in reverse @steps { worksheet.strike(at) }
+  if inputs.is_empty() { return dependents.is_empty() }
+
+  day = worksheet.baskets[basket].order.day
+  if not pooling.may_cut(worksheet, inputs, @pattern, day) { return false }
+
+  if @steps.size > 1 { worksheet.effort.has_joined = true }
+  var stand_ins = StandIns()
+  made = worksheet.cut(copy inputs, basket, @pattern)
+  for at in @steps { repeating.stand_in(worksheet, made, at, edit stand_ins) }
+  repeating.repeat(edit worksheet, dependents, edit stand_ins)
+    and replaying.top_up_all(edit worksheet, replays)
 }
 
 fn Group.draws(self, worksheet: Worksheet) -> List<Draw> {
@@ -113,7 +134,7 @@ fn Group.draws(self, worksheet: Worksheet) -> List<Draw> {
 // the step takes is then padding.
 fn Group.basket(self, worksheet: Worksheet) -> Size {
   at = @steps.first_where(each => {
-    revising.aims_of(worksheet, each).any(aim => not aim.output.cut.kind.is_counted)
+    padding.aims_of(worksheet, each).any(aim => not aim.output.cut.kind.is_counted)
   })
 
   worksheet.entries[at else @steps[0]].basket
@@ -391,7 +412,7 @@ fn serve_by(
     for group in groups_in(worksheet, pattern, likeness, [at]) { _ = group.tighten(edit worksheet) }
   }
 
-  worksheet.baskets[picker.basket].given > given and not revising.has_padding(worksheet, first_new)
+  worksheet.baskets[picker.basket].given > given and not padding.has_padding(worksheet, first_new)
 }
 
 // The groups that might give more of the stage's cut, each with the `unsold` meat that it could

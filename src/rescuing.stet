@@ -6,7 +6,8 @@ import ./draft { Demand }
 import ./effort
 import ./joining
 import ./picking { Picker }
-import ./revising { Replay }
+import ./replaying { Replay }
+import ./revising
 import ./shortfalls
 import ./sparing
 import ./swapping { Swapper }

@@ -1,16 +1,15 @@
 // Leaves whole the pieces that turn out not to be needed. A step is planned before it's known what
 // later ones will leave over, and that may serve its orders as well.
-import ./chains { Chain, Stage }
 import ./cutting { Meat }
 import ./draft { Demand }
 import ./effort
-import ./plan { Draw }
+import ./padding
 import ./pooling
-import ./revising { Replay }
+import ./replaying { Replay }
+import ./revising
 import ./sharing
 import ./shortfalls
 import ./worksheet { Cutting, Worksheet }
-import ./yields { Pattern }
 
 // Sparing one piece can let another be spared, but seldom for more than a few rounds.
 const max_rounds = 24
@@ -50,7 +49,7 @@ pub fn spare_pieces(edit worksheet: Worksheet, demand: Demand) -> Bool {
       has_skipped = budget.is_spent(worksheet)
       if has_skipped { break }
       if cut_less(edit worksheet, at, demand, may_cut_more: round < max_free_rounds)
-          or recut_if_padded(edit worksheet, at) {
+          or padding.recut_if_padded(edit worksheet, at) {
         has_changed = true
       }
     }
@@ -162,22 +161,20 @@ pub fn take_out(
   count: Int,
   serve: fn(edit Worksheet, [Replay]) -> Bool,
 ) -> Bool {
-  pattern = cutting.pattern
-  replays =
-    revising.replays_of(worksheet, family, none).map(replay => after(replay, pattern.cut_id))
+  cut_id = cutting.pattern.cut_id
+  replays = replaying.strike_out(edit worksheet, family).map(replay => after(replay, cut_id))
   kept = pooling.without_last(worksheet.entries[cutting.at].inputs, count)
 
   // Joining evens out the weights of the pieces, so with less meat, lots may do better apart.
-  var ways = ways_to_batch(kept, cutting)
+  var ways = padding.ways_to_cut(kept, cutting)
   if pooling.joins_lots(worksheet, cutting) {
     ways.push_unique(kept.map(input => List.filled(1, input)))
   }
 
-  for each in reverse family { worksheet.strike(each) }
   first_new = worksheet.entries.size
-  ways.any(batches => worksheet.attempt(redone => {
-    for batch in batches { pooling.cut_all(edit redone, cutting, batch) }
-    serve(edit redone, replays) and not revising.has_padding(redone, first_new)
+  ways.any(steps => worksheet.attempt(redone => {
+    for inputs in steps { pooling.cut_all(edit redone, cutting, inputs) }
+    serve(edit redone, replays) and not padding.has_padding(redone, first_new)
   }))
 }
 
@@ -200,7 +197,7 @@ fn serve_in_turn(edit worksheet: Worksheet, replays: [Replay]) -> Bool {
     for replay in replays { replay.serve(edit worksheet) }
   }
 
-  replays.all(replay => replay.picker.need(worksheet) is none)
+  replaying.all_served(worksheet, replays)
 }
 
 // Returns whether every order is served, by any ways that break no carcass.
@@ -214,35 +211,5 @@ fn serve_from_broken_meat(edit worksheet: Worksheet, replays: [Replay], demand: 
     if picker.need(worksheet) is not none { return false }
   }
 
-  true
-}
-
-// ## Padding
-
-// Meat may be cut in one step, or in two so that it pads nothing. Of three racks, two then make a
-// crown, and the third is only cut for what else it gives.
-fn ways_to_batch(inputs: [Draw], cutting: Cutting) -> List<List<List<Draw>>> {
-  if inputs.is_empty() { return [[]] }
-
-  total = plan.total(inputs)
-  var ways: List<List<List<Draw>>> = [[copy inputs]]
-  for output in cutting.pattern.yield.shares {
-    count = chains.worth_cutting(total, total.count(), [cutting.stage_for(output)])
-    (useful, padding) = pooling.split(inputs, count)
-    if not padding.is_empty() { ways.push_unique([useful, padding]) }
-  }
-
-  ways
-}
-
-// Three racks may be cut for trimmings that are then found elsewhere, so that the step is only for
-// its crown. Its orders are served afresh, even if one is then short. Returns whether they were.
-fn recut_if_padded(edit worksheet: Worksheet, at: Size) -> Bool {
-  if not revising.is_padded(worksheet, at) { return false }
-
-  family = worksheet.with_dependents(at)
-  replays = revising.replays_of(worksheet, family, none)
-  for each in reverse family { worksheet.strike(each) }
-  for replay in replays { replay.serve(edit worksheet) }
   true
 }

@@ -2,9 +2,9 @@
 // a piece of the same cut and date that the other has, or unsold meat that's cut for it.
 import time { Date }
 import ./chains { Chain }
+import ./padding
 import ./picking { Picker }
 import ./plan { Order }
-import ./revising
 import ./shortfalls { Takers }
 import ./worksheet { Worksheet }
 
@@ -169,7 +169,7 @@ fn Swapper.swap(self, edit worksheet: Worksheet, picker: Picker, at: Size, offer
   }
 
   @serve_usually(edit worksheet, picker)
-  worksheet.baskets[picker.basket].given > given and not revising.has_padding(worksheet, first_new)
+  worksheet.baskets[picker.basket].given > given and not padding.has_padding(worksheet, first_new)
 }
 
 fn Swapper.serve_usually(self, edit worksheet: Worksheet, picker: Picker) {

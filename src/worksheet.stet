@@ -183,6 +183,13 @@ pub fn Worksheet.comes_of(self, at: Size, cut_id: Int) -> Bool {
   @lots[at].origin is :step(maker) and @entries[maker].cuts_behind.has(cut_id)
 }
 
+// The basket that a step is cut for. That's its own, or else the first that uses what it makes.
+pub fn Worksheet.cut_for(self, at: Size) -> Size? {
+  users = @standing_users(at).map(user => @entries[user].basket)
+  own = @entries[at].basket
+  if users.has(own) { own } else { users.min() }
+}
+
 // Makes a step that cuts count as being for another order of its day.
 pub fn Worksheet.pass_on(edit self, at: Size, basket: Size) {
   require @entries[at].cutting is not none and @baskets[basket].order.day == @entries[at].order.day
