@@ -1,7 +1,7 @@
 // A plan that's being written, one order at a time. It serves each from meat that's already cut,
 // and stops whenever there's a choice of what to cut next.
 import time { Date }
-import ./chains { Chain }
+import ./demand { Demand }
 import ./effort
 import ./picking { Manner, Picker }
 import ./plan { Lot, Order }
@@ -10,18 +10,6 @@ import ./rescuing
 import ./revising
 import ./sparing
 import ./worksheet { Worksheet }
-import ./yields { Pattern }
-
-// `orders` are in the order that they're served, so their days never go back. `chains` has the ways
-// to make each ordered cut, with the likeliest first, and `broken_ways` those of them that break no
-// carcass.
-pub data Demand {
-  orders: List<Order>,
-  chains: Map<Int, List<Chain>>,
-  broken_ways: Map<Int, List<Chain>>,
-  patterns: List<Frozen<Pattern>>,
-  carcass_cuts: Set<Int>,
-}
 
 // Cutting by the chain at this index, among those for the current order.
 pub data Choice { chain: Size }
@@ -48,7 +36,7 @@ pub fn Draft.rough(supplies: [Lot], demand: Demand, manner: Manner) -> Draft {
   for basket, order in demand.orders {
     worksheet.add_basket(order)
     picker = Picker { basket, goal: order.quantity, manner }
-    picker.serve_by_any(edit worksheet, demand.chains[order.cut_id])
+    picker.serve_by_any(edit worksheet, demand.ways[order.cut_id])
   }
 
   promising.keep_promises(edit worksheet, demand)
@@ -64,7 +52,7 @@ pub fn Draft.advance(edit self, demand: Demand) -> Choice? {
     if @worksheet.baskets.size == @current { @worksheet.add_basket(order) }
     @picker().serve(edit @worksheet)
     if @picker().need(@worksheet) is not none {
-      for chain in 0..demand.chains[order.cut_id].size {
+      for chain in 0..demand.ways[order.cut_id].size {
         if @can_follow(demand, chain) { return Choice { chain } }
       }
     }
@@ -79,7 +67,7 @@ pub fn Draft.advance(edit self, demand: Demand) -> Choice? {
 // those that follow.
 fn Draft.move_on(edit self, demand: Demand) {
   Order { day, cut_id, .. } = demand.orders[@current]
-  @picker().end_gathering(edit @worksheet, demand.chains[cut_id], first_entry: 0)
+  @picker().end_gathering(edit @worksheet, demand.ways[cut_id], first_entry: 0)
   revising.settle(edit @worksheet, @current)
   if @worksheet.baskets[@current].short() > 0 { @run_out.add((cut_id, day)) }
   @current += 1
@@ -106,8 +94,6 @@ pub fn Draft.finish_as_chosen(edit self, demand: Demand) {
   if demand.is_large() { @rescue(demand, passes: 1) }
 }
 
-pub fn Demand.is_large(self) -> Bool { @orders.size > 500 }
-
 const max_rescues = 12
 
 fn Draft.rescue(edit self, demand: Demand, passes: Int) {
@@ -121,7 +107,7 @@ fn Draft.rescue(edit self, demand: Demand, passes: Int) {
 // A choice that's only gathering goes on to the next lot, or a pool of three would take three
 // unlikely choices. It stops at one carcass, whose joints may give the rest.
 pub fn Draft.follow(edit self, demand: Demand, choice: Choice) {
-  chain = demand.chains[demand.orders[@current].cut_id][choice.chain]
+  chain = demand.ways[demand.orders[@current].cut_id][choice.chain]
   given = @worksheet.baskets[@current].given
   loop {
     @picker().cut_through(edit @worksheet, chain.stages)
@@ -134,7 +120,7 @@ pub fn Draft.follow(edit self, demand: Demand, choice: Choice) {
 // Every way to cut more for the order that `advance` stopped at, with the likeliest first.
 pub fn Draft.choices(edit self, demand: Demand) -> List<Choice> {
   var choices = List<Choice>()
-  for chain in 0..demand.chains[demand.orders[@current].cut_id].size {
+  for chain in 0..demand.ways[demand.orders[@current].cut_id].size {
     if @can_follow(demand, chain) { choices.push(Choice { chain }) }
   }
 
@@ -143,7 +129,7 @@ pub fn Draft.choices(edit self, demand: Demand) -> List<Choice> {
 
 // Whether a choice gives the order something, with no more gathered for it.
 pub fn Draft.is_sure(edit self, demand: Demand, choice: Choice) -> Bool {
-  chain = demand.chains[demand.orders[@current].cut_id][choice.chain]
+  chain = demand.ways[demand.orders[@current].cut_id][choice.chain]
   not chain.may_pool() or @picker().sure().can_start(edit @worksheet, chain.stages)
 }
 
@@ -153,7 +139,7 @@ pub fn Draft.shortfalls(self) -> List<Int> { @worksheet.baskets.map(basket => ba
 // A chain isn't a choice if it could be joined partway, since that would make a loin, say, while
 // there's one on the shelf.
 fn Draft.can_follow(edit self, demand: Demand, chain: Size) -> Bool {
-  stages = demand.chains[demand.orders[@current].cut_id][chain].stages
+  stages = demand.ways[demand.orders[@current].cut_id][chain].stages
   picker = @picker()
   if not picker.can_start(edit @worksheet, stages) { return false }
   for joined_at in 1..stages.size {

@@ -1,11 +1,9 @@
 // Chooses what to cut for the orders, and how. At each choice it tries every way, finishes each
 // plan by taking the likeliest ways from there, and keeps the one that ends best. That sees what a
 // cut leaves for later orders, though it can miss a plan that needs two unlikely choices together.
-import time { Date }
-import ./chains { Chain }
-import ./draft { Choice, Demand, Draft }
-import ./plan { Order, Plan, Shop, Unfinished }
-import ./yields { Pattern }
+import ./demand { Demand }
+import ./draft { Choice, Draft }
+import ./plan { Plan, Shop, Unfinished }
 
 // The search is limited by a count and not by the clock, so the same shop always gets the same
 // plan. Once that's spent, the remaining orders are planned in the likeliest way, and the plan says
@@ -23,7 +21,7 @@ pub fn propose(shop: Shop, effort: Int = usual_effort) -> Plan {
   require shop.orders.map(order => order.day).is_sorted()
   claim identical(result.shop, shop)
 
-  demand = demand_of(shop)
+  demand = Demand.of(shop)
   var draft = Draft.new(shop.supplies), budget = Budget { left: effort }
   var gathering = Budget { left: min(effort, max_gathering_effort) }
   var plain: Draft? = none  // The draft as it was before its first unlikely choice.
@@ -68,7 +66,7 @@ pub fn propose(shop: Shop, effort: Int = usual_effort) -> Plan {
 pub fn first_draft(shop: Shop) -> Plan {
   claim identical(result.shop, shop)
 
-  Draft.rough(shop.supplies, demand_of(shop), :sure).worksheet.to_plan(shop)
+  Draft.rough(shop.supplies, Demand.of(shop), :sure).worksheet.to_plan(shop)
 }
 
 // A scrap that's pooled for one order can be just what a later one needed, or shorten the life of
@@ -156,31 +154,4 @@ fn cost_of(draft: Draft, shop: Shop) -> Cost {
   }
 
   Cost { shortfalls: draft.shortfalls(), carcass_grams, unwanted_grams }
-}
-
-fn demand_of(shop: Shop) -> Demand {
-  patterns = shop.patterns.map(pattern => Frozen.of(pattern))
-  var ways = Map<Int, List<Chain>>(), broken_ways = Map<Int, List<Chain>>()
-  for cut_id in Set.of(shop.orders.map(order => order.cut_id)) {
-    ways[cut_id] = chains.leading_to(cut_id, patterns).sorted_by(chain => rank(chain, shop))
-    broken_ways[cut_id] = ways[cut_id].filter(way => {
-      not way.stages.any(stage => shop.carcass_cuts.has(stage.pattern.cut_id))
-    })
-  }
-
-  Demand {
-    orders: shop.orders,
-    chains: ways,
-    broken_ways,
-    patterns,
-    carcass_cuts: shop.carcass_cuts,
-  }
-}
-
-// Broken meat comes before a whole carcass, and then the chain that gives the most of what's
-// wanted.
-fn rank(chain: Chain, shop: Shop) -> (Bool, F64) {
-  var kept = 1.0
-  for stage in chain.stages { kept *= stage.pattern.yield.fraction(stage.output) }
-  (shop.carcass_cuts.has(chain.source()), -kept)
 }

@@ -3,13 +3,13 @@ import time { Date }
 import ./batching
 import ./cutting { Meat, Portion }
 import ./meat { Amount, Cut, Quantity, Unit }
-import ./plan { Lot, Origin, Step }
+import ./plan { Lot, Order, Origin, Step }
 import ./report { Names, Report }
 import ./samples {
   bone, pattern, break_lamb, chop, in_cooler, into_chops, into_mince, into_roast, lamb, loin, march,
   mince, order, roast, some_of, trim,
 }
-import ./yields { Sample }
+import ./yields { Pattern, Sample }
 
 const usual_patterns: List<Pattern> = [into_chops, into_roast, into_mince, break_lamb]
 
@@ -1412,7 +1412,7 @@ test "an order's shortfall is just what the plan doesn't give it" (shops: Shops)
 
     // Drafts are compared by a count of their own.
     var draft = Draft.new(shop.supplies)
-    draft.finish(demand_of(shop))
+    draft.finish(Demand.of(shop))
     expect draft.shortfalls() == draft.worksheet.to_plan(shop).shortfalls()
   })
 }
@@ -2344,7 +2344,7 @@ test "a plan is only without a warning if sparing it over again would change not
   for _ in 0..10 {
     shop = wholesale(rng.between(200_000, 280_000), rng.between(50, 220))
     var draft = Draft.new(shop.supplies)
-    for _ in 0..2 { draft.finish(demand_of(shop)) }
+    for _ in 0..2 { draft.finish(Demand.of(shop)) }
 
     plan = propose(shop, effort: 0)
     expect plan.steps == draft.worksheet.to_plan(shop).steps or plan.warning().contains("Sparing")
@@ -2356,7 +2356,7 @@ test "a plan is only without a warning if sparing it over again would change not
 // The work of serving, revising and sparing, which `effort` doesn't limit.
 fn looks_to_finish(shop: Shop) -> Int {
   var draft = Draft.new(shop.supplies)
-  draft.finish(demand_of(shop))
+  draft.finish(Demand.of(shop))
   draft.worksheet.effort.looks
 }
 
@@ -2391,7 +2391,7 @@ test "revising any shop's plan takes no longer than looking ahead may" (any_shop
   set_time_limit(120s)
   shop = any_shop.shop()
   var draft = Draft.new(shop.supplies)
-  draft.serve_rest(demand_of(shop))
+  draft.serve_rest(Demand.of(shop))
   steps = draft.worksheet.entries.size
   expect looks_to_finish(shop) <= usual_effort + if steps > 500 { 25 * steps * steps } else { 0 }
 }

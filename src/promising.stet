@@ -1,7 +1,7 @@
 // Sees to it that no batch is promised more pieces than its job would be expected to give. It's the
 // last of the safeguards that rounding.stet lists, and the only one that goes by the real sheet.
 import ./batching { Work }
-import ./draft { Demand }
+import ./demand { Demand }
 import ./meat
 import ./picking { Picker }
 import ./plan { Origin }
@@ -34,7 +34,7 @@ fn serve_again(edit worksheet: Worksheet, blamed: [Size], demand: Demand) {
   for basket in Set.of(family.map(at => worksheet.entries[at].basket)).keys().sorted() {
     order = worksheet.baskets[basket].order
     picker = Picker { basket, goal: order.quantity, manner: :sure }
-    picker.serve_by_any(edit worksheet, demand.chains[order.cut_id])
+    picker.serve_by_any(edit worksheet, demand.ways[order.cut_id])
     _ = picker.put_back_unused_cuts(edit worksheet, first_entry: 0)
   }
 }

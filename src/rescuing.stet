@@ -1,14 +1,13 @@
 // The last things to try for a draft that sparing can do no more for. They change steps that other
 // orders were content with, so they're only kept if an order gets more or a piece stays whole.
-import time { Date }
 import ./cutting { Meat }
-import ./draft { Demand }
+import ./demand { Demand }
 import ./effort
 import ./joining
 import ./picking { Picker }
 import ./replaying { Replay }
 import ./revising
-import ./shortfalls
+import ./shortfalls { Shortfall, Takers }
 import ./sparing
 import ./swapping { Swapper }
 import ./worksheet { Cutting, Worksheet }
@@ -33,36 +32,35 @@ fn try_everything(edit worksheet: Worksheet, demand: Demand) -> Bool {
   has_tightened or has_filled or has_spared
 }
 
+// Gives each short order what joining and swapping can find. Returns whether any got more.
 fn fill_short_orders(edit worksheet: Worksheet, demand: Demand) -> Bool {
-  if worksheet.baskets.all(basket => basket.short() == 0) { return false }
+  if not shortfalls.has_any(worksheet) { return false }
 
   takers = shortfalls.takers_of(worksheet)
-  swapper = Swapper.new(edit worksheet, demand.chains, takers)
-  var run_out = Set<(Int, Date)>(), has_changed = false
-  for basket in 0..worksheet.baskets.size {
-    (order, short) = (worksheet.baskets[basket].order, worksheet.baskets[basket].short())
+  swapper = Swapper.new(edit worksheet, demand.ways, takers)
+  shortfalls.serve_each(edit worksheet, (mended, shortfall) => {
+    if not shortfall.is_in_vain { fill(edit mended, shortfall, demand, swapper, takers) }
+  })
+}
 
-    // What couldn't be found for one order can't be for the next, unless that has meat to add.
-    if short == 0 or (short == order.quantity and run_out.has((order.cut_id, order.day))) {
-      continue
-    }
-
-    (picker, ways) = (Picker { basket, goal: order.quantity }, demand.chains[order.cut_id][..])
-    if has_changed { picker.serve_by_any(edit worksheet, ways) }
-    _ = joining.serve(edit worksheet, picker, ways, demand.patterns, _ => true)
-    swapper.serve(edit worksheet, picker, first_kept: basket)
-    if picker.need(worksheet) is not none and ways.any(way => way.may_pool()) {
-      sources = Set.of(ways.map(way => way.source())).keys()
-      shortfalls.take_back_all(edit worksheet, picker, sources, takers, trial => {
-        _ = joining.serve(edit trial, picker, ways, demand.patterns, _ => true)
-      })
-    }
-
-    if worksheet.baskets[basket].short() < short { has_changed = true }
-    if worksheet.baskets[basket].short() > 0 { run_out.add((order.cut_id, order.day)) }
+fn fill(
+  edit worksheet: Worksheet,
+  shortfall: Shortfall,
+  demand: Demand,
+  swapper: Swapper,
+  takers: Takers,
+) {
+  picker = Picker { basket: shortfall.basket, goal: shortfall.order.quantity }
+  ways = demand.ways[shortfall.order.cut_id][..]
+  if shortfall.follows_a_gain { picker.serve_by_any(edit worksheet, ways) }
+  _ = joining.serve(edit worksheet, picker, ways, demand.patterns, _ => true)
+  swapper.serve(edit worksheet, picker, first_kept: shortfall.basket)
+  if picker.need(worksheet) is not none and ways.any(way => way.may_pool()) {
+    sources = Set.of(ways.map(way => way.source())).keys()
+    shortfalls.take_back_all(edit worksheet, picker, sources, takers, trial => {
+      _ = joining.serve(edit trial, picker, ways, demand.patterns, _ => true)
+    })
   }
-
-  has_changed
 }
 
 // Has each step do without one piece, if it then can. Returns whether any did.
@@ -124,7 +122,7 @@ fn serve_by_joining(
     replay.serve(edit worksheet)
     if picker.need(worksheet) is none { continue }
 
-    ways = demand.chains[worksheet.baskets[picker.basket].order.cut_id][..]
+    ways = demand.ways[worksheet.baskets[picker.basket].order.cut_id][..]
     _ = joining.serve(edit worksheet, picker, ways, demand.patterns, pattern => {
       if is_for_carcass { return not demand.carcass_cuts.has(pattern.cut_id) }
       pattern.yield.is_of_loose_meat()
@@ -145,19 +143,14 @@ fn serve_without_carcass(
   demand: Demand,
   swapper: Swapper,
 ) -> Bool {
-  var lacking: Picker? = none
-  for parts in replays.chunks_by(replay => replay.picker.basket) {
-    picker = parts[parts.size - 1].picker  // An order's last replay is for all that it lacks.
-    picker.serve_by_any(
-      edit worksheet,
-      demand.broken_ways[worksheet.baskets[picker.basket].order.cut_id],
-    )
-    if picker.need(worksheet) is none { continue }
-    if lacking is not none { return false }
-    lacking = picker
+  // An order's last replay is for all that it lacks.
+  pickers = replays.chunks_by(replay => replay.picker.basket).map(own => own[own.size - 1].picker)
+  lacking = sparing.serve_from_broken_meat(edit worksheet, pickers, demand) else return true
+  if sparing.serve_from_broken_meat(edit worksheet, pickers[lacking + 1..], demand) is not none {
+    return false
   }
 
-  picker = lacking else return true
+  picker = pickers[lacking]
   if not demand.is_large() {
     ways = demand.broken_ways[worksheet.baskets[picker.basket].order.cut_id][..]
     _ = joining.serve(edit worksheet, picker, ways, demand.patterns, _ => true)

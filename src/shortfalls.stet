@@ -1,52 +1,82 @@
 // Makes up what orders are still short of, once every one has had its turn. Meat can come free
 // after an order's turn, and a later order may have taken it since.
 import time { Date }
-import ./chains { Chain, Finder, Stage }
+import ./chains { Chain, Finder }
+import ./demand { Demand }
 import ./picking { Manner, Picker }
+import ./plan { Order }
 import ./worksheet { Worksheet }
-import ./yields { Pattern }
 
 // The entries that draw on each cut, as the first basket that each serves and its own index. Those
 // for the latest orders come first.
 pub type Takers = Map<Int, List<(Size, Size)>>
 
-// Gives each short order, in turn, what it can have. Returns whether any got more. `ways` has the
-// chains that make each ordered cut.
-pub fn make_up(
-  edit worksheet: Worksheet,
-  ways: Map<Int, List<Chain>>,
-  patterns: [Frozen<Pattern>],
-) -> Bool {
-  if worksheet.baskets.all(basket => basket.short() == 0) { return false }
+// An order that's short, as its turn comes.
+pub data Shortfall {
+  basket: Size,
+  order: Order,
 
-  takers = takers_of(worksheet)
-  var finders = Map<Int, Finder>(), run_out = Set<(Int, Date)>(), has_changed = false
+  // What couldn't be found for one order can't be for the next of its cut and day, unless that has
+  // meat to add. So searching hard for this one would be in vain.
+  is_in_vain: Bool,
+
+  // Whether an earlier order has just got more, which may have left something for this one.
+  follows_a_gain: Bool,
+}
+
+pub fn has_any(worksheet: Worksheet) -> Bool { worksheet.baskets.any(basket => basket.short() > 0) }
+
+// Calls `serve_one` for each order that's short, earliest first. Returns whether any got more.
+pub fn serve_each(edit worksheet: Worksheet, serve_one: fn(edit Worksheet, Shortfall)) -> Bool {
+  var run_out = Set<(Int, Date)>(), has_gained = false
   for basket in 0..worksheet.baskets.size {
     (order, short) = (worksheet.baskets[basket].order, worksheet.baskets[basket].short())
     if short == 0 { continue }
 
-    // What couldn't be pooled for one order can't be for the next, unless that has meat to add.
     is_in_vain = short == order.quantity and run_out.has((order.cut_id, order.day))
-    manner: Manner = if is_in_vain { :apart } else { :gathering }
-    (picker, known) = (Picker { basket, goal: order.quantity, manner }, ways[order.cut_id][..])
-    edit finder =
-      finders.get_or_insert_by(order.cut_id, () => Finder.new(order.cut_id, known, patterns))
-    serve(edit worksheet, picker, known, edit finder)
-    for source in finder.sources() {
-      take_back(edit worksheet, picker, known, edit finder, takers.get(source) else continue)
-    }
-
-    if not is_in_vain and picker.need(worksheet) is not none and known.any(way => way.may_pool()) {
-      take_back_all(edit worksheet, picker, finder.sources(), takers, trial => {
-        picker.serve_by_any(edit trial, known)
-      })
-    }
-
-    if worksheet.baskets[basket].short() < short { has_changed = true }
+    serve_one(edit worksheet, Shortfall { basket, order, is_in_vain, follows_a_gain: has_gained })
+    if worksheet.baskets[basket].short() < short { has_gained = true }
     if worksheet.baskets[basket].short() > 0 { run_out.add((order.cut_id, order.day)) }
   }
 
-  has_changed
+  has_gained
+}
+
+// Gives each short order what it can have of unsold meat, and then of later orders' meat. Returns
+// whether any got more.
+pub fn make_up(edit worksheet: Worksheet, demand: Demand) -> Bool {
+  if not has_any(worksheet) { return false }
+
+  takers = takers_of(worksheet)
+  var finders = Map<Int, Finder>()
+  serve_each(edit worksheet, (mended, shortfall) => {
+    cut_id = shortfall.order.cut_id
+    known = demand.ways[cut_id][..]
+    edit finder = finders.get_or_insert_by(cut_id, () => Finder.new(cut_id, known, demand.patterns))
+    make_up_one(edit mended, shortfall, known, edit finder, takers)
+  })
+}
+
+fn make_up_one(
+  edit worksheet: Worksheet,
+  shortfall: Shortfall,
+  known: [Chain],
+  edit finder: Finder,
+  takers: Takers,
+) {
+  manner: Manner = if shortfall.is_in_vain { :apart } else { :gathering }
+  picker = Picker { basket: shortfall.basket, goal: shortfall.order.quantity, manner }
+  serve(edit worksheet, picker, known, edit finder)
+  for source in finder.sources() {
+    take_back(edit worksheet, picker, known, edit finder, takers.get(source) else continue)
+  }
+
+  if shortfall.is_in_vain or picker.need(worksheet) is none { return }
+  if known.any(way => way.may_pool()) {
+    take_back_all(edit worksheet, picker, finder.sources(), takers, trial => {
+      picker.serve_by_any(edit trial, known)
+    })
+  }
 }
 
 // Serves an order from what's unsold, by the known ways and then by any other.

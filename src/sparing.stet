@@ -1,9 +1,10 @@
 // Leaves whole the pieces that turn out not to be needed. A step is planned before it's known what
 // later ones will leave over, and that may serve its orders as well.
 import ./cutting { Meat }
-import ./draft { Demand }
+import ./demand { Demand }
 import ./effort
 import ./padding
+import ./picking { Picker }
 import ./pooling
 import ./replaying { Replay }
 import ./revising
@@ -54,7 +55,7 @@ pub fn spare_pieces(edit worksheet: Worksheet, demand: Demand) -> Bool {
       }
     }
 
-    if shortfalls.make_up(edit worksheet, demand.chains, demand.patterns) { has_changed = true }
+    if shortfalls.make_up(edit worksheet, demand) { has_changed = true }
     if not has_changed {
       return not has_skipped and not is_held_back(edit worksheet, demand, round, budget)
     }
@@ -146,9 +147,10 @@ fn do_without(
   take_out(edit worksheet, cutting, family, count, (redone, replays) => {
     (may_cut_more and redone.attempt(trial => serve_in_turn(edit trial, replays)))
       or sharing.share_out(edit redone, wants)
-      or (may_cut_more
-        and is_carcass
-        and redone.attempt(trial => serve_from_broken_meat(edit trial, replays, demand)))
+      or (may_cut_more and is_carcass and redone.attempt(trial => {
+        pickers = replays.map(replay => replay.picker)
+        serve_from_broken_meat(edit trial, pickers, demand) is none
+      }))
   })
 }
 
@@ -200,16 +202,18 @@ fn serve_in_turn(edit worksheet: Worksheet, replays: [Replay]) -> Bool {
   replaying.all_served(worksheet, replays)
 }
 
-// Returns whether every order is served, by any ways that break no carcass.
-fn serve_from_broken_meat(edit worksheet: Worksheet, replays: [Replay], demand: Demand) -> Bool {
-  for replay in replays {
-    picker = replay.picker
-    picker.serve_by_any(
-      edit worksheet,
-      demand.broken_ways[worksheet.baskets[picker.basket].order.cut_id],
-    )
-    if picker.need(worksheet) is not none { return false }
+// Serves these in turn, by any ways that break no carcass. It stops at the first that still lacks
+// something, and returns its index.
+pub fn serve_from_broken_meat(
+  edit worksheet: Worksheet,
+  pickers: [Picker],
+  demand: Demand,
+) -> Size? {
+  for at, picker in pickers {
+    cut_id = worksheet.baskets[picker.basket].order.cut_id
+    picker.serve_by_any(edit worksheet, demand.broken_ways[cut_id])
+    if picker.need(worksheet) is not none { return at }
   }
 
-  true
+  none
 }
