@@ -2,13 +2,11 @@
 // and stops whenever there's a choice of what to cut next.
 import time { Date }
 import ./demand { Demand }
-import ./effort
+import ./finishing
 import ./picking { Manner, Picker }
 import ./plan { Lot, Order }
 import ./promising
-import ./rescuing
 import ./revising
-import ./sparing
 import ./worksheet { Worksheet }
 
 // Cutting by the chain at this index, among those for the current order.
@@ -81,27 +79,15 @@ pub fn Draft.serve_rest(edit self, demand: Demand) {
   while @advance(demand) is some(choice) { @follow(demand, choice) }
 }
 
-// Only once every order has had its turn is it known what meat is left to spare a piece with.
+// Serves the orders that remain, and then has the second thoughts that finishing.stet lists.
 pub fn Draft.finish(edit self, demand: Demand) {
   @serve_rest(demand)
-  promising.keep_promises(edit @worksheet, demand)
-  @is_spared = sparing.spare_pieces(edit @worksheet, demand)
-  @rescue(demand, if demand.is_large() { 0 } else { max_rescues })
+  @is_spared = finishing.finish(edit @worksheet, demand)
 }
 
-// Rescuing is slow in a large shop, so there it's only done to the draft that's chosen, and once.
+// It's for the one finished draft that becomes the plan.
 pub fn Draft.finish_as_chosen(edit self, demand: Demand) {
-  if demand.is_large() { @rescue(demand, passes: 1) }
-}
-
-const max_rescues = 12
-
-fn Draft.rescue(edit self, demand: Demand, passes: Int) {
-  @is_spared = @is_spared
-    and rescuing.rescue(edit @worksheet, demand, passes)
-    and not effort.has_gathered_too_long(@worksheet)
-  promising.keep_promises(edit @worksheet, demand)
-  revising.pass_on_steps(edit @worksheet)
+  @is_spared = finishing.finish_chosen(edit @worksheet, demand, @is_spared)
 }
 
 // A choice that's only gathering goes on to the next lot, or a pool of three would take three

@@ -31,3 +31,22 @@ const max_dependents = 64
 pub fn is_unwieldy(worksheet: Worksheet, at: Size) -> Bool {
   worksheet.effort.has_joined and worksheet.with_dependents(at).size > max_dependents
 }
+
+// In a circle of patterns, each round of sparing can split every step in two, and the next has to
+// search among them all. So sparing stops at this many entries or looks, which are far more than a
+// draft otherwise needs.
+pub type SparingBudget { entries: Int, looks: Int }
+
+pub fn SparingBudget.new(worksheet: Worksheet) -> SparingBudget {
+  size = worksheet.entries.size
+  SparingBudget {
+    entries: 10_000 + 10 * size,
+    looks: worksheet.effort.looks + 40_000_000 + 20 * size * size,
+  }
+}
+
+pub fn SparingBudget.is_spent(self, worksheet: Worksheet) -> Bool {
+  worksheet.entries.size > @entries
+    or worksheet.effort.looks > @looks
+    or has_gathered_too_long(worksheet)
+}

@@ -1,6 +1,7 @@
 // Chooses what to cut for the orders, and how. At each choice it tries every way, finishes each
 // plan by taking the likeliest ways from there, and keeps the one that ends best. That sees what a
 // cut leaves for later orders, though it can miss a plan that needs two unlikely choices together.
+// The drafts that come of that are then improved, as finishing.stet describes.
 import ./demand { Demand }
 import ./draft { Choice, Draft }
 import ./plan { Plan, Shop, Unfinished }

@@ -1,39 +1,19 @@
-// The last things to try for a draft that sparing can do no more for. They change steps that other
-// orders were content with, so they're only kept if an order gets more or a piece stays whole.
+// Uses joining and swapping on a draft that sparing can do no more for. They change steps that
+// other orders were content with, so they're only kept if an order gets more or a piece stays
+// whole. finishing.stet says when.
 import ./cutting { Meat }
 import ./demand { Demand }
 import ./effort
 import ./joining
 import ./picking { Picker }
 import ./replaying { Replay }
-import ./revising
 import ./shortfalls { Shortfall, Takers }
 import ./sparing
 import ./swapping { Swapper }
 import ./worksheet { Cutting, Worksheet }
 
-// Spares again after each pass that changes anything. Returns whether that kept within its limits.
-pub fn rescue(edit worksheet: Worksheet, demand: Demand, passes: Int) -> Bool {
-  for _ in 0..passes {
-    if not try_everything(edit worksheet, demand) { break }
-    revising.settle(edit worksheet, 0)
-    if not sparing.spare_pieces(edit worksheet, demand) { return false }
-  }
-
-  true
-}
-
-// Returns whether anything changed.
-fn try_everything(edit worksheet: Worksheet, demand: Demand) -> Bool {
-  of_pieces = demand.patterns.filter(pattern => not pattern.yield.is_of_loose_meat())
-  has_tightened = joining.tighten_all(edit worksheet, of_pieces)
-  has_filled = fill_short_orders(edit worksheet, demand)
-  has_spared = spare_pieces(edit worksheet, demand)
-  has_tightened or has_filled or has_spared
-}
-
 // Gives each short order what joining and swapping can find. Returns whether any got more.
-fn fill_short_orders(edit worksheet: Worksheet, demand: Demand) -> Bool {
+pub fn fill_short_orders(edit worksheet: Worksheet, demand: Demand) -> Bool {
   if not shortfalls.has_any(worksheet) { return false }
 
   takers = shortfalls.takers_of(worksheet)
@@ -63,8 +43,9 @@ fn fill(
   }
 }
 
-// Has each step do without one piece, if it then can. Returns whether any did.
-fn spare_pieces(edit worksheet: Worksheet, demand: Demand) -> Bool {
+// Has each step do without one piece, if joining or swapping makes up for that. Returns whether
+// any did.
+pub fn keep_pieces_whole(edit worksheet: Worksheet, demand: Demand) -> Bool {
   reach = joining.reach(edit worksheet, demand.patterns)
   swapper = Swapper.new(edit worksheet, demand.broken_ways, shortfalls.takers_of(worksheet))
   var has_changed = false

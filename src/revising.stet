@@ -142,13 +142,3 @@ fn heft(stock: Amount, drawn: Amount) -> (Int, Int) {
   taken = in_place_of(drawn, stock)
   (taken.grams - in_place_of(taken, drawn).grams, taken.grams)
 }
-
-// If an order has put back all that was cut for it, the step passes to one that uses it that day.
-pub fn pass_on_steps(edit worksheet: Worksheet) {
-  for at in reverse worksheet.standing_from(0) {
-    heir = worksheet.cut_for(at) else continue
-    if worksheet.baskets[heir].order.day == worksheet.entries[at].order.day {
-      worksheet.pass_on(at, heir)
-    }
-  }
-}

@@ -1,5 +1,5 @@
 // Leaves whole the pieces that turn out not to be needed. A step is planned before it's known what
-// later ones will leave over, and that may serve its orders as well.
+// later ones will leave over, and that may serve its orders as well. finishing.stet says when.
 import ./cutting { Meat }
 import ./demand { Demand }
 import ./effort
@@ -7,64 +7,37 @@ import ./padding
 import ./picking { Picker }
 import ./pooling
 import ./replaying { Replay }
-import ./revising
 import ./sharing
-import ./shortfalls
 import ./worksheet { Cutting, Worksheet }
 
-// Sparing one piece can let another be spared, but seldom for more than a few rounds.
-const max_rounds = 24
-
-// If patterns go round in a circle, two cuts could each be spared by cutting more of the other. So
-// after this many rounds, no later pattern may cut more than it did.
-const max_free_rounds = 4
-
-// In such a circle, older meat can also keep bringing back a piece that was spared. Sparing comes
-// first, so after this many rounds the draft isn't settled again.
-const max_settled_rounds = 16
-
-// There, each round can also split every step in two, and the next has to search among them all. So
-// sparing stops at this many entries or looks, which are far more than a draft otherwise needs.
-data Budget { entries: Int, looks: Int }
-
-fn Budget.new(worksheet: Worksheet) -> Budget {
-  size = worksheet.entries.size
-  Budget {
-    entries: 10_000 + 10 * size,
-    looks: worksheet.effort.looks + 40_000_000 + 20 * size * size,
-  }
-}
-
-fn Budget.is_spent(self, worksheet: Worksheet) -> Bool {
-  worksheet.entries.size > @entries
-    or worksheet.effort.looks > @looks
-    or effort.has_gathered_too_long(worksheet)
-}
-
-// Spares what it can in a draft that's settled. Returns whether it finished within its limits.
-pub fn spare_pieces(edit worksheet: Worksheet, demand: Demand) -> Bool {
-  budget = Budget.new(worksheet)
-  for round in 0..max_rounds {
-    var has_changed = false, has_skipped = false
-    for at in worksheet.standing_from(0) {
-      has_skipped = budget.is_spent(worksheet)
-      if has_skipped { break }
-      if cut_less(edit worksheet, at, demand, may_cut_more: round < max_free_rounds)
-          or padding.recut_if_padded(edit worksheet, at) {
-        has_changed = true
-      }
-    }
-
-    if shortfalls.make_up(edit worksheet, demand) { has_changed = true }
-    if not has_changed {
-      return not has_skipped and not is_held_back(edit worksheet, demand, round, budget)
-    }
-
-    if budget.is_spent(worksheet) { return false }
-    if round < max_settled_rounds { revising.settle(edit worksheet, 0) }
+// Has a step cut only as much as it must, and returns whether that's less than it did. If it
+// `may_cut_more`, later patterns may take more than they did to make up for it.
+pub fn cut_less(edit worksheet: Worksheet, at: Size, demand: Demand, may_cut_more: Bool) -> Bool {
+  if worksheet.entries[at].is_struck { return false }
+  cutting = worksheet.entries[at].cutting else return false
+  if effort.is_unwieldy(worksheet, at) and not is_nearly_spare(edit worksheet, cutting, Map()) {
+    return false
   }
 
-  false
+  // Most steps can't do without even one piece, so that's tried first.
+  var most = 0, count = 1, too_many = worksheet.entries[at].amount.count() + 1
+  while most < count {
+    if worksheet.would_work(trial => do_without(edit trial, cutting, count, demand, may_cut_more)) {
+      most = count
+    } else {
+      too_many = count
+    }
+
+    count = (most + too_many) / 2
+  }
+
+  most > 0
+    and worksheet.attempt(trial => do_without(edit trial, cutting, most, demand, may_cut_more))
+}
+
+// Whether a step could do without one part, by any of the moves. It changes nothing.
+pub fn could_cut_less(edit worksheet: Worksheet, cutting: Cutting, demand: Demand) -> Bool {
+  worksheet.would_work(trial => do_without(edit trial, cutting, 1, demand, may_cut_more: true))
 }
 
 // Whether all that's used of a step's last part is within what's unsold, and `more` of each cut.
@@ -86,49 +59,6 @@ pub fn is_nearly_spare(edit worksheet: Worksheet, cutting: Cutting, more: Map<In
   }
 
   true
-}
-
-// A late round may only change nothing because it has fewer moves. This tries the others, and keeps
-// none of them.
-fn is_held_back(edit worksheet: Worksheet, demand: Demand, round: Int, budget: Budget) -> Bool {
-  if round < max_free_rounds { return false }
-  if round > max_settled_rounds and not revising.is_settled(edit worksheet) { return true }
-
-  for at in worksheet.standing_from(0) {
-    cutting = worksheet.entries[at].cutting else continue
-    if budget.is_spent(worksheet)
-        or worksheet.would_work(
-          trial => do_without(edit trial, cutting, 1, demand, may_cut_more: true)
-        ) {
-      return true
-    }
-  }
-
-  false
-}
-
-// Has a step cut only as much as it must, and returns whether that's less than it did.
-fn cut_less(edit worksheet: Worksheet, at: Size, demand: Demand, may_cut_more: Bool) -> Bool {
-  if worksheet.entries[at].is_struck { return false }
-  cutting = worksheet.entries[at].cutting else return false
-  if effort.is_unwieldy(worksheet, at) and not is_nearly_spare(edit worksheet, cutting, Map()) {
-    return false
-  }
-
-  // Most steps can't do without even one piece, so that's tried first.
-  var most = 0, count = 1, too_many = worksheet.entries[at].amount.count() + 1
-  while most < count {
-    if worksheet.would_work(trial => do_without(edit trial, cutting, count, demand, may_cut_more)) {
-      most = count
-    } else {
-      too_many = count
-    }
-
-    count = (most + too_many) / 2
-  }
-
-  most > 0
-    and worksheet.attempt(trial => do_without(edit trial, cutting, most, demand, may_cut_more))
 }
 
 // Does without `count` of a step's parts. Its orders are served again from what's unsold, by the
