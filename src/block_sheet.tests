@@ -1,15 +1,15 @@
 import random
-import ./cutting { Meat }
+import ./cutting { Meat, Portion }
 import ./meat { Amount, Cut, History }
 import ./plan { Lot, Shop }
-import ./report { Names }
-import ./samples {
-  bone, break_lamb, chop, in_cooler, into_chops, into_mince, into_roast, lamb, loin, march, mince,
-  order, pattern, roast, some_of, trim,
-}
 import ./planner
+import ./reading { written }
+import ./samples {
+  bone, break_lamb, burger, chop, in_cooler, into_chops, into_mince, into_roast, lamb, loin, march,
+  mince, order, pattern, roast, shop_with, some_of, trim,
+}
 
-const burger = Cut { id: 8, kind: :cut, keeps_days: 1 }
+const one_day_burger = Cut { ..burger, keeps_days: 1 }
 
 // The last two go round in circles, from mince and from roasts.
 const patterns: List<Pattern> = [
@@ -17,11 +17,11 @@ const patterns: List<Pattern> = [
   into_chops,
   into_roast,
   into_mince,
-  pattern(5, some_of(mince, 1000), [some_of(burger, 900, 6), some_of(trim, 80)]),
+  pattern(5, some_of(mince, 1000), [some_of(one_day_burger, 900, 6), some_of(trim, 80)]),
   pattern(6, some_of(roast, 1200, 1), [some_of(loin, 900, 1), some_of(mince, 200)]),
 ]
 
-const typical: List<cutting.Portion> = [
+const typical: List<Portion> = [
   some_of(lamb, 10_000, 1),
   some_of(loin, 2000, 1),
   some_of(roast, 1200, 1),
@@ -33,13 +33,7 @@ const typical: List<cutting.Portion> = [
 ]
 
 fn drawn_shop(edit rng: random.Rng) -> Shop {
-  var shop = Shop {
-    today: march(1),
-    carcass_cuts: Set.of([lamb.id]),
-    patterns: patterns.filter(_ => rng.chance(0.9)),
-    supplies: [],
-    orders: [],
-  }
+  var shop = shop_with([], [], patterns.filter(_ => rng.chance(0.9)))
 
   for id in 0..rng.between(1, 12) {
     (usual, times) = (typical[rng.below(5)], rng.between(1, 3))
@@ -62,8 +56,7 @@ fn check_sheets(seed: u32, rule: fn(Shop, Report, Sheet)) {
   var rng = random.new(seed)
   for _ in 0..20 {
     shop = drawn_shop(edit rng)
-    names = Map.of_pairs(List.filled_by(9, id => (id, "name {id}")))
-    plan = report.write(planner.propose(shop, effort: 0), Names { cuts: names, patterns: names })
+    plan = written(planner.propose(shop, effort: 0))
     rule(shop, plan, write(plan, shop.patterns))
   }
 }

@@ -1,5 +1,6 @@
 import ./samples {
-  chop, in_cooler, into_chops, into_mince, into_roast, loin, march, order, pattern, some_of, trim,
+  chop, in_cooler, into_chops, into_mince, into_roast, loin, march, order, pattern, piece,
+  shop_with, some_of, trim,
 }
 
 const four_chops = order(1, chop, 4, :pieces, day: 2)
@@ -8,13 +9,8 @@ const a_loin = Amount { grams: 2000, pieces: 1 }
 fn chops(count: Quantity) -> Amount { Amount { grams: 200 * count, pieces: count } }
 
 fn with_loins(grams: Grams, count: Quantity, use_by_day: Int = 10) -> Plan {
-  Plan.new(Shop {
-    today: march(1),
-    carcass_cuts: Set(),
-    patterns: [into_chops, into_roast, into_mince],
-    supplies: [in_cooler(7, some_of(loin, grams, count), use_by_day)],
-    orders: [four_chops],
-  })
+  loins = in_cooler(7, some_of(loin, grams, count), use_by_day)
+  Plan.new(shop_with([loins], [four_chops], [into_chops, into_roast, into_mince]))
 }
 
 test "cutting a loin makes lots that an order can draw on" {
@@ -82,17 +78,8 @@ const tie = pattern(5, some_of(loin, 4000, 2), [some_of(chop, 3000, 1), some_of(
 
 // Two lots of a loin each, and a tub.
 fn with_lots() -> Plan {
-  Plan.new(Shop {
-    today: march(1),
-    carcass_cuts: Set(),
-    patterns: [tie],
-    supplies: [
-      in_cooler(7, some_of(loin, 2000, 1), 3),
-      in_cooler(8, some_of(loin, 2000, 1), 9),
-      in_cooler(9, some_of(trim, 2000), 9),
-    ],
-    orders: [four_chops],
-  })
+  lots = [piece(7, loin, 2000, 3), piece(8, loin, 2000, 9), in_cooler(9, some_of(trim, 2000), 9)]
+  Plan.new(shop_with(lots, [four_chops], [tie]))
 }
 
 fn Plan.all_of(self, lots: [Int]) -> Draws { lots.map(lot => Draw { lot, amount: @left[lot] }) }

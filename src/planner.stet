@@ -9,7 +9,7 @@ import ./plan { Plan, Shop, Unfinished }
 // The search is limited by a count and not by the clock, so the same shop always gets the same
 // plan. Once that's spent, the remaining orders are planned in the likeliest way, and the plan says
 // so.
-const usual_effort = 50_000_000
+pub const usual_effort = 50_000_000
 
 // A pool can be gathered in many ways, a lot at a time. Trying those has a small budget of its own,
 // so that it can't hold up a large plan, or leave nothing for the other choices.

@@ -4,58 +4,22 @@ import ./batching
 import ./cutting { Meat, Portion }
 import ./meat { Amount, Cut, Quantity, Unit }
 import ./plan { Lot, Order, Origin, Step }
-import ./report { Names, Report }
+import ./reading {
+  count_cut, fills_everything, freshest_lot, grams_for, hand_overs, inputs_to, pattern_of,
+  plan_both_ways, plan_lamb, plan_pooling, plan_trim, short_for, shortfalls, sources, spare_grams,
+  steps_cut, surplus, warning, written,
+}
 import ./samples {
-  bone, pattern, break_lamb, chop, in_cooler, into_chops, into_mince, into_roast, lamb, loin, march,
-  mince, order, roast, some_of, trim,
+  bone, bone_breast, bone_leg, break_for_loins, break_lamb, break_with_breasts, break_with_trim,
+  breast, burger, chop, chop_loin, chop_with_trim, crown, estimate_of, fore, grind, grind_with_loss,
+  haggis, in_cooler, into_chops, into_mince, into_roast, lamb, lamb_patterns, leg, loin, lots_of,
+  march, mince, order, other_patterns, pattern, piece, plain_burger, pooling_patterns, press,
+  press_with_trim, quarter_lamb, rack, roast, roast_fore, roast_loin, shop_with, shoulder, some_of,
+  stuff, tie_crown, tie_with_trim, trim, trim_patterns, usual_patterns,
 }
 import ./yields { Pattern, Sample }
 
-const usual_patterns: List<Pattern> = [into_chops, into_roast, into_mince, break_lamb]
-
-fn shop_with(supplies: [Lot], orders: [Order], patterns: [Pattern] = usual_patterns) -> Shop {
-  Shop {
-    today: march(1),
-    carcass_cuts: Set.of([lamb.id]),
-    patterns: copy patterns,
-    supplies: copy supplies,
-    orders: orders.sorted_by(each => each.day),
-  }
-}
-
-// Each step that cuts, as its pattern's id and the grams that go in.
-fn Plan.cuts(self) -> List<(Int, Int)> {
-  @steps.filter_map(step => {
-    :cut(pattern_id, _) = step.purpose else return none
-    (pattern_id, Int(step.amount.grams))
-  })
-}
-
-// The grams that are left of each lot of one cut, and when they have to sell by.
-fn Plan.surplus(self, cut: Cut) -> List<(Int, Date)> {
-  var lots = List<(Int, Date)>()
-  for at, lot in @lots {
-    left = @left[at]
-    if lot.meat.cut_id == cut.id and not left.is_empty() {
-      lots.push((left.grams, lot.meat.use_by))
-    }
-  }
-
-  lots
-}
-
-fn Plan.spare_grams(self, cut: Cut) -> Int { @surplus(cut).sum(((grams, _)) => grams) }
-
-fn Plan.shortfalls(self) -> List<Int> { List.filled_by(@shop.orders.size, at => @short(at)) }
-
-fn Plan.short_for(self, order_id: Int) -> Int {
-  @short(@shop.orders.find_where(each => each.id == order_id) else panic("it's the shop's"))
-}
-
-fn Plan.fills_everything(self) -> Bool { @shortfalls().all(short => short == 0) }
-
 fn Step.has_several_lots(self) -> Bool { @inputs.size > 1 }
-fn Step.freshest_lot(self) -> Size { @inputs[@inputs.size - 1].lot }
 
 fn Step.taken_from(self, lot: Size) -> Amount {
   @inputs.first_where(input => input.lot == lot)?.amount else meat.no_meat
@@ -70,35 +34,36 @@ test "with no orders, nothing is cut" {
 
 test "chops come from the tray, then from a loin, and last from a carcass" {
   stock = [whole_lamb, one_loin, in_cooler(3, some_of(chop, 800, 4))]
-  expect propose(shop_with(stock, [order(1, chop, 4, :pieces)])).cuts().is_empty()
-  expect propose(shop_with(stock, [order(1, chop, 12, :pieces)])).cuts() == [(into_chops.id, 2000)]
-  expect propose(shop_with(stock, [order(1, chop, 13, :pieces)])).cuts()
+  expect steps_cut(propose(shop_with(stock, [order(1, chop, 4, :pieces)]))).is_empty()
+  expect steps_cut(propose(shop_with(stock, [order(1, chop, 12, :pieces)])))
+    == [(into_chops.id, 2000)]
+  expect steps_cut(propose(shop_with(stock, [order(1, chop, 13, :pieces)])))
     == [(into_chops.id, 2000), (break_lamb.id, 10_000), (into_chops.id, 2000)]
 }
 
 test "a first draft also takes chops from the tray, then a loin, and last a carcass" {
   stock = [whole_lamb, one_loin, in_cooler(3, some_of(chop, 800, 4))]
   plan = first_draft(shop_with(stock, [order(1, chop, 13, :pieces), order(2, trim, 100, :grams)]))
-  expect plan.cuts() == [(into_chops.id, 2000), (break_lamb.id, 10_000), (into_chops.id, 2000)]
-  expect plan.fills_everything()
+  expect steps_cut(plan) == [(into_chops.id, 2000), (break_lamb.id, 10_000), (into_chops.id, 2000)]
+  expect fills_everything(plan)
 }
 
 test "one loin can't be both chops and a roast, so the order that's due first gets it" {
   orders = [order(1, chop, 8, :pieces, day: 3), order(2, roast, 1, :pieces, day: 2)]
   plan = propose(shop_with([one_loin], orders))
-  expect plan.cuts() == [(into_roast.id, 2000)]
-  expect plan.short_for(1) == 8 and plan.short_for(2) == 0
+  expect steps_cut(plan) == [(into_roast.id, 2000)]
+  expect short_for(plan, 1) == 8 and short_for(plan, 2) == 0
 }
 
 test "one order's trimmings become another's mince, and only as much as it needs" {
   plan = propose(shop_with([one_loin], [order(1, chop, 8, :pieces), order(2, mince, 147, :grams)]))
-  expect plan.cuts() == [(into_chops.id, 2000), (into_mince.id, 150)]
-  expect plan.fills_everything() and plan.spare_grams(trim) == 50
+  expect steps_cut(plan) == [(into_chops.id, 2000), (into_mince.id, 150)]
+  expect fills_everything(plan) and spare_grams(plan, trim) == 50
 }
 
 test "an order by weight gets whole chops" {
   plan = propose(shop_with([in_cooler(1, some_of(chop, 800, 4))], [order(1, chop, 401, :grams)]))
-  expect plan.fills_everything() and plan.spare_grams(chop) == 200
+  expect fills_everything(plan) and spare_grams(plan, chop) == 200
 }
 
 test "the oldest meat that lasts until the order's day goes first" {
@@ -110,13 +75,14 @@ test "the oldest meat that lasts until the order's day goes first" {
 test "spare chops that won't keep for a later order aren't promised to it" {
   for (day, short) in [(5, 0), (6, 4)] {
     orders = [order(1, chop, 4, :pieces), order(2, chop, 4, :pieces, day)]
-    expect propose(shop_with([one_loin], orders)).short_for(2) == short
+    expect short_for(propose(shop_with([one_loin], orders)), 2) == short
   }
 }
 
 test "a scrap too small to grind doesn't hide the tub behind it" {
   tubs = [in_cooler(1, some_of(trim, 1), use_by_day: 2), in_cooler(2, some_of(trim, 1000))]
-  expect propose(shop_with(tubs, [order(1, mince, 980, :grams)])).cuts() == [(into_mince.id, 1000)]
+  expect steps_cut(propose(shop_with(tubs, [order(1, mince, 980, :grams)])))
+    == [(into_mince.id, 1000)]
 }
 
 test "what a pattern leaves of its own input isn't put through it again" {
@@ -126,7 +92,7 @@ test "what a pattern leaves of its own input isn't put through it again" {
     [order(1, mince, 2_000_000, :grams)],
     [sift],
   )
-  expect propose(shop).cuts() == [(sift.id, 2_000_000)]
+  expect steps_cut(propose(shop)) == [(sift.id, 2_000_000)]
 }
 
 test "a lamb is broken for a short order if only its fifth joint is big enough" {
@@ -136,7 +102,7 @@ test "a lamb is broken for a short order if only its fifth joint is big enough" 
     + joints.map(joint => pattern(joint.cut.id, joint, [some_of(trim, joint.amount.grams)]))
     + [pattern(2, some_of(trim, 2500), [some_of(salami, 1800, 1)])]
   plan = propose(shop_with([whole_lamb], [order(1, salami, 1, :pieces)], patterns))
-  expect plan.cuts() == [(1, 10_000), (3000, 3000), (2, 2500)]
+  expect steps_cut(plan) == [(1, 10_000), (3000, 3000), (2, 2500)]
 }
 
 test "a short order gets a chop from bones, though dozens of shorter ways give nothing" {
@@ -159,19 +125,18 @@ test "a short order gets a chop from bones, though dozens of shorter ways give n
     ]))
 
   orders = [order(1, loin, 1, :grams), order(2, chop, 14, :grams)]
-  expect propose(shop_with([piece(1, lamb, 84)], orders, patterns)).fills_everything()
+  expect fills_everything(propose(shop_with([piece(1, lamb, 84)], orders, patterns)))
 }
 
 test "dozens of patterns that give back their own loose meat don't upset joining" {
   sifting =
     List.filled_by(70, id => pattern(id, some_of(trim, 10), [some_of(mince, 5), some_of(trim, 5)]))
   shop = shop_with([in_cooler(1, some_of(trim, 100))], [order(1, mince, 50, :grams)], sifting)
-  expect propose(shop).fills_everything()
+  expect fills_everything(propose(shop))
 }
 
 // ## Looking ahead
 
-const shoulder = Cut { id: 8, kind: :cut }
 const one_shoulder = in_cooler(3, some_of(shoulder, 3000, 1))
 
 const roll_shoulder =
@@ -180,11 +145,11 @@ const roll_shoulder =
 test "the roast comes from the shoulder when a later order needs the loin" {
   orders = [order(1, roast, 1, :pieces), order(2, chop, 8, :pieces, day: 2)]
   shop = shop_with([one_loin, one_shoulder], orders, usual_patterns + [roll_shoulder])
-  expect propose(shop).cuts() == [(roll_shoulder.id, 3000), (into_chops.id, 2000)]
-  expect not first_draft(shop).fills_everything()
+  expect steps_cut(propose(shop)) == [(roll_shoulder.id, 3000), (into_chops.id, 2000)]
+  expect not fills_everything(first_draft(shop))
 
   // Nor is a carcass broken to make up for the wrong choice.
-  expect propose(Shop { ..shop, supplies: shop.supplies + [whole_lamb] }).spare_grams(lamb)
+  expect spare_grams(propose(Shop { ..shop, supplies: shop.supplies + [whole_lamb] }), lamb)
     == 10_000
 }
 
@@ -201,111 +166,71 @@ test "a carcass is divided the way that leaves the least unsold" {
   ] {
     orders = [order(1, loin, 1, :pieces), order(3, roast, 1, :pieces), second]
     plan = propose(shop_with([whole_lamb], orders, usual_patterns + [saddle]))
-    expect plan.fills_everything() and plan.cuts()[0] == (pattern_id, 10_000)
+    expect fills_everything(plan) and steps_cut(plan)[0] == (pattern_id, 10_000)
   }
 }
 
 // ## Which meat an order gets
 
-const leg = Cut { id: 9, kind: :cut }
-const fore = Cut { id: 10, kind: :cut }
-
-const quarter_lamb = pattern(7, some_of(lamb, 20_000, 1), [
-  some_of(leg, 6000, 2),
-  some_of(loin, 2800, 2),
-  some_of(fore, 11_000, 2),
-])
-
-const roast_loin = pattern(8, some_of(loin, 1400, 1), [some_of(roast, 900, 1), some_of(bone, 480)])
-
-// These chops keep for as long as their loin does.
-const chop_loin = pattern(9, some_of(loin, 1400, 1), [
-  some_of(Cut { ..chop, keeps_days: none }, 1120, 8),
-  some_of(bone, 260),
-])
-
-const lamb_patterns: List<Pattern> = [quarter_lamb, roast_loin, chop_loin]
-
-fn plan_lamb(supplies: [Lot], orders: [Order]) -> Plan {
-  propose(shop_with(supplies, orders, lamb_patterns))
-}
-
-fn piece(id: Int, cut: Cut, grams: Int, use_by_day: Int = 6) -> Lot {
-  in_cooler(id, some_of(cut, grams, 1), use_by_day)
-}
-
-fn Plan.hand_overs(self, order_id: Int) -> List<Step> {
-  @steps.filter(step => step.order.id == order_id and step.purpose == :hand_over)
-}
-
-// The grams that an order gets of each lot, least first.
-fn Plan.grams_for(self, order_id: Int) -> List<Int> {
-  @hand_overs(order_id).map(step => Int(step.amount.grams)).sorted()
-}
-
 test "an order by weight leaves a leg that it can do without for the next" {
   legs = [piece(1, leg, 2950), piece(2, leg, 3050)]
   plan = plan_lamb(legs, [order(1, leg, 3000, :grams), order(2, leg, 2900, :grams)])
-  expect plan.grams_for(1) == [3050] and plan.grams_for(2) == [2950]
-  expect plan.fills_everything()
+  expect grams_for(plan, 1) == [3050] and grams_for(plan, 2) == [2950]
+  expect fills_everything(plan)
 }
 
 test "of two legs with one date, an order gets the lightest that finishes it" {
   legs = [piece(1, leg, 3050), piece(2, leg, 2950)]
   plan = plan_lamb(legs, [order(1, leg, 2900, :grams), order(2, leg, 3000, :grams)])
-  expect plan.grams_for(1) == [2950] and plan.grams_for(2) == [3050]
-  expect plan.fills_everything()
+  expect grams_for(plan, 1) == [2950] and grams_for(plan, 2) == [3050]
+  expect fills_everything(plan)
 }
 
 test "the lightest chop that finishes an order may be on another tray" {
   trays = [in_cooler(1, some_of(chop, 1120, 8)), in_cooler(2, some_of(chop, 800, 8))]
-  expect plan_lamb(trays, [order(1, chop, 500, :grams)]).grams_for(1) == [100, 420]
-  expect plan_lamb(trays, [order(1, chop, 530, :grams)]).grams_for(1) == [560]
+  expect grams_for(plan_lamb(trays, [order(1, chop, 500, :grams)]), 1) == [100, 420]
+  expect grams_for(plan_lamb(trays, [order(1, chop, 530, :grams)]), 1) == [560]
 }
 
 test "of two loins with one date, the lightest that gives a big enough roast is cut" {
   loins = [piece(1, loin, 1680), piece(2, loin, 1400)]
   plan = plan_lamb(loins, [order(1, roast, 900, :grams), order(2, roast, 1000, :grams)])
-  expect plan.grams_for(1) == [900] and plan.grams_for(2) == [1080]
+  expect grams_for(plan, 1) == [900] and grams_for(plan, 2) == [1080]
 }
 
 test "a light leg stays in the cooler when a lamb has to be broken anyway" {
   stock = [piece(1, leg, 2500), piece(2, lamb, 20_000, use_by_day: 10)]
   plan = plan_lamb(stock, [order(1, leg, 3000, :grams)])
-  expect plan.cuts() == [(quarter_lamb.id, 20_000)] and plan.grams_for(1) == [3000]
-  expect plan.spare_grams(leg) == 5500
+  expect steps_cut(plan) == [(quarter_lamb.id, 20_000)] and grams_for(plan, 1) == [3000]
+  expect spare_grams(plan, leg) == 5500
 }
 
 test "a loin isn't cut for a roast that the order can do without" {
   loins = [piece(1, loin, 1400, use_by_day: 5), piece(2, loin, 1680)]
   plan = plan_lamb(loins, [order(1, roast, 1000, :grams)])
-  expect plan.cuts() == [(roast_loin.id, 1680)] and plan.grams_for(1) == [1080]
-  expect plan.spare_grams(loin) == 1400
+  expect steps_cut(plan) == [(roast_loin.id, 1680)] and grams_for(plan, 1) == [1080]
+  expect spare_grams(plan, loin) == 1400
 
   // It's still whole for the next order.
-  expect plan_lamb(loins, [order(1, roast, 1000, :grams), order(2, chop, 8, :pieces)])
-    .fills_everything()
+  expect fills_everything(plan_lamb(loins, [
+    order(1, roast, 1000, :grams),
+    order(2, chop, 8, :pieces),
+  ]))
 }
 
 test "a step cuts one loin of two, if the order can do without the other's roast" {
   loins = [in_cooler(1, some_of(loin, 2800, 2), use_by_day: 5), piece(2, loin, 1680)]
   plan = plan_lamb(loins, [order(1, roast, 1900, :grams)])
-  expect plan.grams_for(1) == [900, 1080] and plan.spare_grams(loin) == 1400
+  expect grams_for(plan, 1) == [900, 1080] and spare_grams(plan, loin) == 1400
 }
 
 test "old chops that an order needs still go before fresh ones" {
   trays = [in_cooler(1, some_of(chop, 280, 2), 3), in_cooler(2, some_of(chop, 1200, 8), 6)]
-  expect plan_lamb(trays, [order(1, chop, 700, :grams)]).grams_for(1) == [280, 450]
+  expect grams_for(plan_lamb(trays, [order(1, chop, 700, :grams)]), 1) == [280, 450]
 }
 
 const old_lamb = piece(1, lamb, 20_000, use_by_day: 3)
 const fresh_loin = piece(2, loin, 1400, use_by_day: 7)
-
-// Each step that cuts, as its day and where its meat is from.
-fn Plan.sources(self) -> List<(Date, Origin)> {
-  cuts = @steps.filter(step => step.purpose != :hand_over)
-  cuts.map(step => (step.order.day, @lots[step.freshest_lot()].origin))
-}
 
 test "an old lamb's loin is chopped before the cooler's fresh one" {
   plan = plan_lamb(
@@ -317,8 +242,8 @@ test "an old lamb's loin is chopped before the cooler's fresh one" {
     ],
   )
 
-  expect plan.fills_everything()
-  expect plan.sources() == [(march(1), :lot(1)), (march(2), :step(0)), (march(6), :lot(2))]
+  expect fills_everything(plan)
+  expect sources(plan) == [(march(1), :lot(1)), (march(2), :step(0)), (march(6), :lot(2))]
 }
 
 test "old chops on the block go before fresh ones, but on one date the cooler's go first" {
@@ -327,14 +252,14 @@ test "old chops on the block go before fresh ones, but on one date the cooler's 
   for (use_by_day, origins) in [(3, [Origin.job(1), :lot(1)]), (7, [Origin.lot(1), :job(1)])] {
     on_block = Lot { ..in_cooler(1, some_of(chop, 1120, 8), use_by_day), origin: :job(1) }
     plan = plan_lamb([on_block, tray], orders)
-    expect plan.fills_everything()
-    expect plan.steps.map(step => plan.lots[step.freshest_lot()].origin) == origins
+    expect fills_everything(plan)
+    expect plan.steps.map(step => plan.lots[freshest_lot(step)].origin) == origins
   }
 }
 
 test "a lamb isn't broken just to get an older loin" {
   plan = plan_lamb([old_lamb, fresh_loin], [order(1, chop, 8, :pieces, day: 2)])
-  expect plan.sources() == [(march(2), :lot(2))]
+  expect sources(plan) == [(march(2), :lot(2))]
 }
 
 test "the old loin goes first even if the lamb is broken for a later order that day" {
@@ -348,13 +273,13 @@ test "the old loin goes first even if the lamb is broken for a later order that 
     ],
   )
 
-  expect plan.fills_everything()
-  expect plan.sources() == [(march(1), :lot(1)), (march(1), :step(0)), (march(6), :lot(2))]
+  expect fills_everything(plan)
+  expect sources(plan) == [(march(1), :lot(1)), (march(1), :step(0)), (march(6), :lot(2))]
 }
 
 test "an order that needs a lamb broken uses both of its loins before a fresh one" {
   orders = [order(1, chop, 16, :pieces), order(2, roast, 1, :pieces, day: 6)]
-  expect plan_lamb([old_lamb, fresh_loin], orders).fills_everything()
+  expect fills_everything(plan_lamb([old_lamb, fresh_loin], orders))
 }
 
 const old_loin_and_fresh_chops: List<Lot> = [
@@ -366,20 +291,20 @@ test "an order that an old loin is cut for leaves the fresh chops that a later o
   later = each(1, 2)
   orders = [order(1, chop, 10, :pieces), order(2, chop, later, :pieces, day: 6)]
   plan = plan_lamb(old_loin_and_fresh_chops, orders)
-  expect plan.fills_everything() and plan.grams_for(1) == [300, 1120]
+  expect fills_everything(plan) and grams_for(plan, 1) == [300, 1120]
   expect plan.left[1].pieces == 2 - later
 }
 
 test "an order that's cut for anyway takes the old loin's chops before the cooler's fresh ones" {
   plan = plan_lamb(old_loin_and_fresh_chops, [order(1, chop, 10, :pieces)])
-  expect plan.grams_for(1) == [300, 1120] and plan.surplus(chop) == [(300, march(7))]
+  expect grams_for(plan, 1) == [300, 1120] and surplus(plan, chop) == [(300, march(7))]
 }
 
 test "a second old loin isn't chopped to keep the cooler's fresh chops" {
   stock = [in_cooler(1, some_of(chop, 1200, 8), 7), in_cooler(2, some_of(loin, 2800, 2), 3)]
   plan = plan_lamb(stock, [order(1, chop, 10, :pieces)])
-  expect plan.cuts() == [(chop_loin.id, 1400)]
-  expect plan.grams_for(1) == [300, 1120] and plan.surplus(chop) == [(900, march(7))]
+  expect steps_cut(plan) == [(chop_loin.id, 1400)]
+  expect grams_for(plan, 1) == [300, 1120] and surplus(plan, chop) == [(900, march(7))]
 }
 
 test "bones go oldest first once other orders need the loin that was cut for them" {
@@ -397,7 +322,7 @@ test "a step can be redone when its meat came round through the ordered cut" {
 
   tubs = [in_cooler(1, some_of(trim, 1), 1), in_cooler(2, some_of(trim, 19), 2)]
   orders = [order(1, loin, 2, :pieces), order(2, lamb, 1, :pieces), order(3, lamb, 1, :pieces)]
-  expect propose(shop_with(tubs, orders, patterns), effort: 0).fills_everything()
+  expect fills_everything(propose(shop_with(tubs, orders, patterns), effort: 0))
 }
 
 test "a lamb isn't broken today if in the end only tomorrow's order needs it" {
@@ -408,7 +333,7 @@ test "a lamb isn't broken today if in the end only tomorrow's order needs it" {
   ]
 
   orders = [order(1, trim, 300, :grams), order(2, roast, 1, :pieces), order(3, leg, 1, :pieces, 2)]
-  expect propose(shop_with(stock, orders, patterns), effort: 0).sources()
+  expect sources(propose(shop_with(stock, orders, patterns), effort: 0))
     == [(march(1), :lot(2)), (march(2), :lot(1))]
 }
 
@@ -418,7 +343,7 @@ test "a fresh scrap of bone doesn't get a step redone a gram at a time" {
   tubs = [(mince, 1, 1), (mince, 1_030_626, 2), (bone, 1, 3)].map(
     ((cut, grams, day)) => in_cooler(day, some_of(cut, grams), day)
   )
-  expect propose(shop_with(tubs, [order(1, bone, 343_747, :grams)], patterns)).fills_everything()
+  expect fills_everything(propose(shop_with(tubs, [order(1, bone, 343_747, :grams)], patterns)))
 }
 
 test "an old scrap of loin doesn't get a step redone a gram at a time" {
@@ -433,7 +358,7 @@ test "an old scrap of loin doesn't get a step redone a gram at a time" {
   ]
 
   stock = [in_cooler(1, some_of(trim, 531_306), 6), piece(2, loin, 1, 1)]
-  expect propose(shop_with(stock, [order(1, loin, 153_034, :grams)], patterns)).fills_everything()
+  expect fills_everything(propose(shop_with(stock, [order(1, loin, 153_034, :grams)], patterns)))
 }
 
 test "two days' orders don't trade old bones for fresh ones a gram at a time" {
@@ -441,12 +366,12 @@ test "two days' orders don't trade old bones for fresh ones a gram at a time" {
   stock = [piece(1, lamb, 2_000_000, 3), in_cooler(2, some_of(bone, 1_000_000))]
   orders = [order(1, bone, 2_000_000, :grams), order(2, bone, 999_999, :grams, day: 2)]
   plan = propose(shop_with(stock, orders, [boning]))
-  expect plan.grams_for(1) == [2_000_000] and plan.grams_for(2) == [999_999]
+  expect grams_for(plan, 1) == [2_000_000] and grams_for(plan, 2) == [999_999]
 }
 
 test "an order by weight does without a fresh leg if a lamb is broken for it anyway" {
   plan = plan_lamb([old_lamb, piece(2, leg, 3200)], [order(1, leg, 5000, :grams)])
-  expect plan.grams_for(1) == [6000]
+  expect grams_for(plan, 1) == [6000]
 }
 
 test "a fresh loin stays in the cooler if the orders that are cut for can do without it" {
@@ -458,7 +383,7 @@ test "a fresh loin stays in the cooler if the orders that are cut for can do wit
     order(4, chop, 4, :pieces, day: 2),
   ]
 
-  expect propose(shop_with(stock, orders, [chop_loin] + other_patterns)).grams_for(2) == [1863]
+  expect grams_for(propose(shop_with(stock, orders, [chop_loin] + other_patterns)), 2) == [1863]
 }
 
 test "an old roast goes first though its step passes back and forth between orders" {
@@ -480,138 +405,107 @@ test "an old roast goes first though its step passes back and forth between orde
     order(6, loin, 3362, :grams),
   ]
 
-  plan = propose(shop_with(stock, orders, lamb_patterns + other_patterns[1..3]))
-  expect plan.grams_for(3).sum() + plan.grams_for(4).sum() == 3205 + 882
+  plan = propose(shop_with(stock, orders, lamb_patterns + [bone_leg, roast_fore]))
+  expect grams_for(plan, 3).sum() + grams_for(plan, 4).sum() == 3205 + 882
 }
 
 test "an older piece goes first even if it only saves a fresh lot's odd gram" {
   stock = [in_cooler(1, some_of(loin, 9, 6), 3), piece(2, lamb, 8, 1), piece(3, loin, 1, 2)]
-  expect propose(shop_with(stock, [order(1, loin, 11, :grams)])).grams_for(1) == [1, 3, 7]
+  expect grams_for(propose(shop_with(stock, [order(1, loin, 11, :grams)])), 1) == [1, 3, 7]
 }
 
 // ## Sparing pieces
 
-const break_with_trim = pattern(14, some_of(lamb, 20_000, 1), [
-  some_of(leg, 6000, 2),
-  some_of(loin, 2800, 2),
-  some_of(fore, 10_000, 2),
-  some_of(trim, 1000),
-])
-
-const chop_with_trim = pattern(15, some_of(loin, 1400, 1), [
-  some_of(Cut { ..chop, keeps_days: none }, 1120, 8),
-  some_of(trim, 260),
-])
-
-const grind = pattern(16, some_of(trim, 1000), [some_of(Cut { ..mince, keeps_days: none }, 1000)])
-
-const bone_leg = pattern(10, some_of(leg, 3000, 1), [some_of(trim, 2300), some_of(bone, 650)])
-
-const trim_patterns: List<Pattern> = [break_with_trim, chop_with_trim, grind]
 const two_lambs: List<Lot> = [piece(1, lamb, 20_000), piece(2, lamb, 20_000)]
 const mince_and_legs: List<Order> = [order(1, mince, 1200, :grams), order(2, leg, 3, :pieces)]
 
-// Returns a plan that fills every order. A large shop's is mostly made without looking ahead.
-fn plan_trim(supplies: [Lot], orders: [Order], patterns: [Pattern] = trim_patterns) -> Plan {
-  plan = propose(shop_with(supplies, orders, patterns), each(usual_effort, 0))
-  expect plan.fills_everything()
-  plan
-}
-
-// The pieces that go through a pattern, or the grams if they're loose.
-fn Plan.count_cut(self, used: Pattern) -> Int {
-  @steps.sum(step => {
-    if step.purpose is :cut(id, _) and id == used.id { step.amount.count() } else { 0 }
-  })
-}
-
 test "a loin isn't chopped for trimmings that another order's lamb leaves" {
   plan = plan_trim(two_lambs, each(mince_and_legs, mince_and_legs.reversed()))
-  expect trim_patterns.map(used => plan.count_cut(used)) == [2, 0, 1200]
-  expect plan.spare_grams(loin) == 4 * 1400 and plan.spare_grams(trim) == 800
+  expect trim_patterns.map(used => count_cut(plan, used)) == [2, 0, 1200]
+  expect spare_grams(plan, loin) == 4 * 1400 and spare_grams(plan, trim) == 800
 }
 
 test "an old loin is spared even if that takes fresher trimmings" {
   plan = plan_trim([piece(1, lamb, 20_000, 6), piece(2, lamb, 20_000, 10)], mince_and_legs)
-  expect trim_patterns.map(used => plan.count_cut(used)) == [2, 0, 1200]
-  expect plan.surplus(trim) == [(800, march(10))]
+  expect trim_patterns.map(used => count_cut(plan, used)) == [2, 0, 1200]
+  expect surplus(plan, trim) == [(800, march(10))]
 }
 
 test "no loin is chopped for an order that needs a second lamb's trimmings anyway" {
   plan = plan_trim(two_lambs, [order(1, trim, 1900, :grams)])
-  expect trim_patterns.map(used => plan.count_cut(used)) == [2, 0, 0]
-  expect plan.spare_grams(trim) == 100
+  expect trim_patterns.map(used => count_cut(plan, used)) == [2, 0, 0]
+  expect spare_grams(plan, trim) == 100
 }
 
 test "a step that's still needed chops one loin and not two" {
   plan = plan_trim(two_lambs, [order(1, mince, 2200, :grams)])
-  expect trim_patterns.map(used => plan.count_cut(used)) == [2, 1, 2200]
-  expect plan.spare_grams(trim) == 60
+  expect trim_patterns.map(used => count_cut(plan, used)) == [2, 1, 2200]
+  expect spare_grams(plan, trim) == 60
 }
 
 test "a lamb isn't broken to spare a loin" {
   plan = plan_trim(two_lambs, [order(1, mince, 1200, :grams)])
-  expect trim_patterns.map(used => plan.count_cut(used)) == [1, 1, 1200]
-  expect plan.spare_grams(lamb) == 20_000
+  expect trim_patterns.map(used => count_cut(plan, used)) == [1, 1, 1200]
+  expect spare_grams(plan, lamb) == 20_000
 }
 
 test "a second lamb of one lot isn't broken while the first's legs and loins would do" {
   pair = in_cooler(1, some_of(lamb, 40_000, 2))
   plan = plan_trim([pair], [order(1, mince, 6000, :grams)], trim_patterns + [bone_leg])
-  expect plan.count_cut(break_with_trim) == 1
+  expect count_cut(plan, break_with_trim) == 1
 }
 
 test "trimmings that won't keep don't spare a loin" {
   stock = [piece(1, lamb, 20_000, 2), piece(2, loin, 1400, 7)]
   plan = plan_trim(stock, [order(1, leg, 1, :pieces), order(2, mince, 200, :grams, day: 4)])
-  expect plan.sources() == [(march(1), :lot(1)), (march(4), :lot(2)), (march(4), :step(1))]
+  expect sources(plan) == [(march(1), :lot(1)), (march(4), :lot(2)), (march(4), :step(1))]
 }
 
 test "trimmings that aren't ready don't spare a loin" {
   orders = [order(1, mince, 1200, :grams), order(2, leg, 3, :pieces, day: 2)]
-  expect plan_trim(two_lambs, orders).count_cut(chop_with_trim) == 1
+  expect count_cut(plan_trim(two_lambs, orders), chop_with_trim) == 1
 }
 
 test "a spared loin is free for a later order, whole or cut" {
   later = order(3, each(loin, roast), 4, :pieces, day: each(1, 2))
   plan = plan_trim(two_lambs, mince_and_legs + [later], trim_patterns + [roast_loin])
-  expect plan.count_cut(chop_with_trim) == 0
+  expect count_cut(plan, chop_with_trim) == 0
 }
 
 test "a spared loin spares the lamb that a later order would have needed" {
   lambs = two_lambs + [piece(3, lamb, 20_000)]
   later = order(3, loin, 4, :pieces, day: each(1, 2))
-  expect plan_trim(lambs, mince_and_legs + [later]).spare_grams(lamb) == 20_000
+  expect spare_grams(plan_trim(lambs, mince_and_legs + [later]), lamb) == 20_000
 }
 
 test "an old loin isn't spared with fresh trimmings that a later order needs" {
   stock = [piece(1, lamb, 20_000, 2), piece(2, lamb, 20_000, 10)]
   later = [order(3, loin, 2, :pieces, day: 5), order(4, trim, 1000, :grams, day: 6)]
   plan = propose(shop_with(stock, mince_and_legs + later, trim_patterns))
-  expect plan.fills_everything() and plan.count_cut(chop_with_trim) == 1
+  expect fills_everything(plan) and count_cut(plan, chop_with_trim) == 1
 }
 
 test "a loin that's spared today is chopped on the day that its chops are due" {
   orders = [order(1, trim, 1731, :grams), order(2, chop, 4, :pieces, day: 2)]
-  expect plan_trim(two_lambs, orders).sources()
+  expect sources(plan_trim(two_lambs, orders))
     == [(march(1), :lot(1)), (march(1), :lot(2)), (march(2), :step(0))]
 }
 
 test "today's work is all listed before tomorrow's, though some is redone after that's planned" {
   plan = plan_trim(two_lambs, mince_and_legs + [order(3, mince, 500, :grams, day: 2)])
-  days = plan.sources().map(((day, _)) => day)
+  days = sources(plan).map(((day, _)) => day)
   expect days.is_sorted()
 
-  today = plan.cuts()[..days.count(day => day == march(1))]
+  today = steps_cut(plan)[..days.count(day => day == march(1))]
   expect today.count(cut => cut == (break_with_trim.id, 20_000)) == 2
   expect today.filter(((id, _)) => id == grind.id).sum(((_, grams)) => grams) == 1200
-  expect plan.cuts()[today.size..].sum(((_, grams)) => grams) == 500
+  expect steps_cut(plan)[today.size..].sum(((_, grams)) => grams) == 500
 }
 
 test "an old lamb that's spared stands in for a fresher one" {
   lambs = [2, 4, 5].map(day => piece(day, lamb, 20_000, day))
   plan = plan_trim(lambs, [order(1, trim, 2059, :grams), order(2, loin, 3, :pieces)])
-  expect plan.surplus(lamb) == [(20_000, march(5))]
+  expect surplus(plan, lamb) == [(20_000, march(5))]
 }
 
 test "a loin is spared even if the orders have to swap their light and heavy chops" {
@@ -625,7 +519,7 @@ test "a loin is spared even if the orders have to swap their light and heavy cho
   ]
 
   tray = in_cooler(3, some_of(chop, 1817, 12))
-  expect plan_trim(two_lambs + [tray], orders).count_cut(chop_with_trim) == 1
+  expect count_cut(plan_trim(two_lambs + [tray], orders), chop_with_trim) == 1
 }
 
 test "sparing comes before older meat when patterns go round in a circle" {
@@ -647,8 +541,8 @@ test "a loin that comes free goes to today's short order, and not to a later day
   ]
 
   stock = [Lot { ..piece(1, loin, 1470, 5), origin: :job(1) }, piece(2, lamb, 24_380, 4)]
-  plan = propose(shop_with(stock, orders, lamb_patterns + [other_patterns[2]]))
-  expect plan.shortfalls() == [0, 0, 0, short]
+  plan = propose(shop_with(stock, orders, lamb_patterns + [roast_fore]))
+  expect shortfalls(plan) == [0, 0, 0, short]
 }
 
 test "a loin that comes free is roasted for a short order, and not handed to the next" {
@@ -662,7 +556,7 @@ test "a loin that comes free is roasted for a short order, and not handed to the
 
   loins = Lot { ..in_cooler(1, some_of(loin, 3670, 3), 2), origin: :job(1) }
   plan = plan_lamb([loins, in_cooler(2, some_of(lamb, 40_560, 2), 1)], orders)
-  expect plan.shortfalls() == [0, 0, 0, 0, 1320]
+  expect shortfalls(plan) == [0, 0, 0, 0, 1320]
 }
 
 test "racks that a later order was handed in two parts make a crown for an earlier one" {
@@ -683,7 +577,7 @@ test "racks that a later order was handed in two parts make a crown for an earli
     order(4, rack, 1832, :grams, day: 2),
   ]
 
-  expect propose(shop_with(stock, orders, [tying])).shortfalls() == [0, 0, 4195 - crown_grams, 1832]
+  expect shortfalls(propose(shop_with(stock, orders, [tying]))) == [0, 0, 4195 - crown_grams, 1832]
 }
 
 test "racks that a later order has from two lots make a crown for an earlier one" {
@@ -697,7 +591,7 @@ test "racks that a later order has from two lots make a crown for an earlier one
   ]
 
   plan = propose(shop_with(stock, orders, [tying]))
-  expect plan.grams_for(2).sum() > 0 and plan.grams_for(3).sum() < 2000
+  expect grams_for(plan, 2).sum() > 0 and grams_for(plan, 3).sum() < 2000
 }
 
 // ## Any shop
@@ -782,50 +676,44 @@ test "an order gets all the whole pieces that its lots can make for it" (
   expect plan.short(0) == max(wanted - lots.sum() * roasts_out / loins_in, 0)
 }
 
-const rack = Cut { id: 12, kind: :cut }
-const crown = Cut { id: 13, kind: :cut }
-const tie_crown = pattern(18, some_of(rack, 2000, 2), [some_of(crown, 1800, 1)])
-
 fn racks(count: Int) -> Lot { in_cooler(1, some_of(rack, 1000 * count, count), 6) }
 
 test "three racks aren't promised as one big crown" {
   shop = shop_with([racks(3)], [order(1, crown, 2500, :grams)], [tie_crown])
   plan = each(propose(shop), first_draft(shop))
-  expect plan.cuts() == [(tie_crown.id, 2000)] and plan.grams_for(1) == [1800]
-  expect plan.short(0) == 700 and plan.spare_grams(rack) == 1000
+  expect steps_cut(plan) == [(tie_crown.id, 2000)] and grams_for(plan, 1) == [1800]
+  expect plan.short(0) == 700 and spare_grams(plan, rack) == 1000
 }
 
 test "four racks make two crowns, though three would weigh enough" {
   shop = shop_with([racks(4)], [order(1, crown, 2500, :grams)], [tie_crown])
   plan = each(propose(shop), first_draft(shop))
-  expect plan.hand_overs(1).sum(step => step.amount.pieces) == 2 and plan.grams_for(1).sum() == 3600
+  expect hand_overs(plan, 1).sum(step => step.amount.pieces) == 2
+    and grams_for(plan, 1).sum() == 3600
 }
 
-const trim_crown =
-  pattern(19, some_of(rack, 2000, 2), [some_of(crown, 1800, 1), some_of(trim, 200)])
-
 test "a step that's cut for trimmings may take a third rack" {
-  plan = plan_trim([racks(3)], [order(1, trim, 300, :grams)], [trim_crown])
-  expect plan.cuts() == [(trim_crown.id, 3000)]
+  plan = plan_trim([racks(3)], [order(1, trim, 300, :grams)], [tie_with_trim])
+  expect steps_cut(plan) == [(tie_with_trim.id, 3000)]
 }
 
 test "a rack isn't spared by making one big crown, even if three would give enough trimmings" {
   orders = [order(1, crown, 2500, :grams), order(2, trim, 300, :grams)]
-  expect plan_trim([racks(4)], orders, [trim_crown]).grams_for(1) == [3600]
+  expect grams_for(plan_trim([racks(4)], orders, [tie_with_trim]), 1) == [3600]
 }
 
 test "a third rack isn't left in a crown once its trimmings are found elsewhere" {
   stock = [racks(3), piece(2, lamb, 20_000, 2)]
   orders = [order(1, trim, 300, :grams), order(2, crown, 2500, :grams), order(3, leg, 1, :pieces)]
-  plan = propose(shop_with(stock, orders, [trim_crown, break_with_trim]), each(usual_effort, 0))
-  expect plan.shortfalls() == [0, 700, 0] and plan.spare_grams(rack) == 1000
+  plan = plan_both_ways(shop_with(stock, orders, [tie_with_trim, break_with_trim]))
+  expect shortfalls(plan) == [0, 700, 0] and spare_grams(plan, rack) == 1000
 }
 
 test "a lamb isn't broken for a rack that makes no crown, however the grams round" {
   split_lamb = pattern(1, some_of(lamb, 20_000, 1), [some_of(rack, 1900, 1)])
   stock = in_cooler(1, some_of(lamb, 60_000 + each(0..40), 3))
   plan = propose(shop_with([stock], [order(1, crown, 9000, :grams)], [split_lamb, tie_crown]))
-  expect plan.count_cut(split_lamb) == 2 and plan.count_cut(tie_crown) == 2
+  expect count_cut(plan, split_lamb) == 2 and count_cut(plan, tie_crown) == 2
 }
 
 test "a third roast isn't cut just to make a loin heavy enough to chop" {
@@ -835,7 +723,7 @@ test "a third roast isn't cut just to make a loin heavy enough to chop" {
     [order(1, chop, 1, :grams)],
     [into_chops, undo],
   )
-  expect propose(shop).steps.is_empty() and propose(shop).warning() == ""
+  expect propose(shop).steps.is_empty() and warning(propose(shop)) == ""
 }
 
 test "an order by weight gets what whole crowns weigh, and no rack is cut that makes none" (
@@ -861,103 +749,50 @@ test "an order by weight gets what whole crowns weigh, and no rack is cut that m
 
 // ## Pooling
 
-const side = Cut { id: 14, kind: :cut }
-const breast = Cut { id: 15, kind: :cut }
-const haggis = Cut { id: 16, kind: :cut }
-const plain_mince = Cut { ..mince, keeps_days: none }
-const plain_burger = Cut { ..burger, keeps_days: none }
-
-const break_for_pooling = pattern(30, some_of(lamb, 20_000, 1), [
-  some_of(side, 14_000, 2),
-  some_of(loin, 2800, 2),
-  some_of(breast, 2000, 2),
-  some_of(trim, 900),
-])
-
-const chop_for_pooling = pattern(31, some_of(loin, 1400, 1), [
-  some_of(Cut { ..chop, keeps_days: none }, 1120, 8),
-  some_of(trim, 170),
-])
-
-const bone_breast = pattern(32, some_of(breast, 1000, 1), [some_of(trim, 700)])
-const grind_with_loss = pattern(33, some_of(trim, 1000), [some_of(plain_mince, 980)])
-const press = pattern(34, some_of(mince, 1200), [some_of(plain_burger, 1200, 8)])
-const stuff = pattern(35, some_of(trim, 2500), [some_of(haggis, 2400, 1)])
-
-const pooling_patterns: List<Pattern> = [
-  break_for_pooling,
-  chop_for_pooling,
-  bone_breast,
-  grind_with_loss,
-  press,
-  stuff,
-  tie_crown,
-]
-
-// A lot of one cut for each weight and use-by day. Each has one piece, if it's counted.
-fn lots_of(cut: Cut, lots: [(Int, Int)]) -> List<Lot> {
-  List.filled_by(lots.size, at => {
-    (grams, day) = lots[at]
-    in_cooler(100 * cut.id + at, some_of(cut, grams, Int(cut.kind.is_counted)), day)
-  })
-}
-
 const one_lamb: List<Lot> = [piece(1, lamb, 20_000)]
-
-fn plan_pooling(supplies: [Lot], orders: [Order]) -> Plan {
-  propose(shop_with(supplies, orders, pooling_patterns), each(usual_effort, 0))
-}
-
-// The grams of each input, for each step by this pattern.
-fn Plan.inputs_to(self, used: Pattern) -> List<List<Int>> {
-  @steps.filter_map(step => {
-    if not (step.purpose is :cut(id, _) and id == used.id) { return none }
-    step.inputs.map(input => Int(input.amount.grams))
-  })
-}
 
 test "two tubs of mince make a burger, and the lamb stays whole" {
   stock = lots_of(mince, [(100, 2), (100, 3)]) + one_lamb
   shop = shop_with(stock, [order(1, burger, 1, :pieces)], pooling_patterns)
   plan = each(propose(shop), first_draft(shop))
-  expect plan.cuts() == [(press.id, 150)] and plan.inputs_to(press) == [[100, 50]]
+  expect steps_cut(plan) == [(press.id, 150)] and inputs_to(plan, press) == [[100, 50]]
   expect plan.lots[3].meat
     == Meat { cut_id: burger.id, amount: Amount { grams: 150, pieces: 1 }, use_by: march(2) }
-  expect plan.surplus(mince) == [(50, march(3))] and plan.spare_grams(lamb) == 20_000
+  expect surplus(plan, mince) == [(50, march(3))] and spare_grams(plan, lamb) == 20_000
 }
 
 test "three tubs make two haggises, or one if the first tub won't keep" {
   tubs = lots_of(trim, [(2000, 4), (2000, 5), (2000, 6)])
   all = plan_pooling(tubs, [order(1, haggis, 3, :pieces)])
-  expect all.grams_for(1).sum() == 4800 and all.short(0) == 1
-  expect all.surplus(trim) == [(1000, march(6))]
+  expect grams_for(all, 1).sum() == 4800 and all.short(0) == 1
+  expect surplus(all, trim) == [(1000, march(6))]
 
   stale = lots_of(trim, [(2000, 1), (2000, 5), (2000, 6)])
   late = plan_pooling(stale, [order(1, haggis, 3, :pieces, day: 2)])
-  expect late.grams_for(1) == [2400] and late.short(0) == 2
-  expect late.surplus(trim) == [(2000, march(1)), (1500, march(6))]
+  expect grams_for(late, 1) == [2400] and late.short(0) == 2
+  expect surplus(late, trim) == [(2000, march(1)), (1500, march(6))]
 }
 
 test "the two oldest racks make a crown, and the third doesn't make it heavier" {
   stock = lots_of(rack, [(900, 3), (1100, 4), (1000, 6)])
   plan = plan_pooling(stock, [order(1, crown, 2500, :grams)])
-  expect plan.inputs_to(tie_crown) == [[900, 1100]] and plan.lots[3].meat.use_by == march(3)
-  expect plan.grams_for(1) == [1800] and plan.short(0) == 700
-  expect plan.surplus(rack) == [(1000, march(6))]
+  expect inputs_to(plan, tie_crown) == [[900, 1100]] and plan.lots[3].meat.use_by == march(3)
+  expect grams_for(plan, 1) == [1800] and plan.short(0) == 700
+  expect surplus(plan, rack) == [(1000, march(6))]
 }
 
 test "lots that make as many pieces apart aren't pooled" {
   tubs = lots_of(mince, [(300, 2), (100, 3), (100, 4), (150, 5)])
-  expect plan_pooling(tubs, [order(1, burger, 3, :pieces)]).inputs_to(press) == [[300], [100, 50]]
+  expect inputs_to(plan_pooling(tubs, [order(1, burger, 3, :pieces)]), press) == [[300], [100, 50]]
 
   pairs = lots_of(rack, [(1000, 2), (1001, 3), (1002, 4), (1003, 5)])
-  expect plan_pooling(pairs, [order(1, crown, 2, :pieces)]).inputs_to(tie_crown)
+  expect inputs_to(plan_pooling(pairs, [order(1, crown, 2, :pieces)]), tie_crown)
     == [[1000, 1001], [1002, 1003]]
 }
 
 test "an old scrap goes into a burger before more of a fresh tub does" {
   plan = plan_pooling(lots_of(mince, [(100, 2), (1000, 6)]), [order(1, burger, 1, :pieces)])
-  expect plan.inputs_to(press) == [[100, 50]]
+  expect inputs_to(plan, press) == [[100, 50]]
 }
 
 test "an old rack goes into a crown, unless it's so light that the order would be short" {
@@ -965,14 +800,14 @@ test "an old rack goes into a crown, unless it's so light that the order would b
   cases: List<(Int, List<Int>)> = [(1350, [500, 1000]), (1351, [2000])]
   for (grams, inputs) in cases {
     plan = plan_pooling(stock, [order(1, crown, grams, :grams)])
-    expect plan.fills_everything() and plan.inputs_to(tie_crown) == [inputs]
+    expect fills_everything(plan) and inputs_to(plan, tie_crown) == [inputs]
   }
 }
 
 test "of racks with one date, the heavy ones are pooled if the first would be too light" {
   stock = lots_of(rack, [(900, 2), (1100, 2), (1000, 2)])
-  expect plan_pooling(stock, [order(1, crown, 1800, :grams)]).grams_for(1) == [1800]
-  expect plan_pooling(stock, [order(1, crown, 1801, :grams)]).grams_for(1) == [1890]
+  expect grams_for(plan_pooling(stock, [order(1, crown, 1800, :grams)]), 1) == [1800]
+  expect grams_for(plan_pooling(stock, [order(1, crown, 1801, :grams)]), 1) == [1890]
 }
 
 test "old racks that come free go into the crowns, though those then need no pooling" {
@@ -985,7 +820,7 @@ test "old racks that come free go into the crowns, though those then need no poo
 
   orders = [order(1, trim, 179, :grams), order(2, crown, 3, :pieces)]
   plan = propose(shop_with(stock, orders, [tying]))
-  expect plan.fills_everything() and plan.surplus(rack) == [(3552, march(4))]
+  expect fills_everything(plan) and surplus(plan, rack) == [(3552, march(4))]
 }
 
 test "a pool takes what there is of an old lot, even if another order shares its trimmings" {
@@ -993,7 +828,7 @@ test "a pool takes what there is of an old lot, even if another order shares its
   stock = [in_cooler(1, some_of(rack, 4872, 4), 3), in_cooler(2, some_of(rack, 2403, 3), 4)]
   orders = [order(1, trim, 364, :grams), order(2, crown, 1, :pieces)]
   plan = propose(shop_with(stock, orders, [tying]))
-  expect plan.fills_everything() and plan.left[0].is_empty()
+  expect fills_everything(plan) and plan.left[0].is_empty()
 }
 
 test "one old rack that's heavy enough goes into a pool, though two older ones are too light" {
@@ -1021,20 +856,20 @@ test "one old rack that's heavy enough goes into a pool, though two older ones a
     order(3, loin, 2, :pieces, 2),
   ]
   plan = propose(shop_with(stock, orders, patterns))
-  expect plan.fills_everything() and plan.left[4].is_empty()
+  expect fills_everything(plan) and plan.left[4].is_empty()
 }
 
 test "old racks aren't pooled if a later order needs them, or the chops that fresh ones leave" {
   tying = pattern(1, some_of(rack, 3000, 3), [some_of(crown, 2100, 1), some_of(chop, 420, 5)])
   stock = [in_cooler(1, some_of(rack, 2338, 2), 1), in_cooler(2, some_of(rack, 5748, 6), 3)]
   later = each(order(2, rack, 2250, :grams), order(2, chop, 4, :pieces, day: 2))
-  expect propose(shop_with(stock, [order(1, crown, 2, :pieces), later], [tying])).fills_everything()
+  expect fills_everything(propose(shop_with(stock, [order(1, crown, 2, :pieces), later], [tying])))
 }
 
 test "a scrap of mince isn't pressed if a later order needs it, and there's more to grind" {
   stock = lots_of(mince, [(51, 4)]) + lots_of(trim, [(2134, 2)])
   orders = [order(1, burger, 9, :pieces, day: 2), order(2, mince, 51, :grams, day: 3)]
-  expect plan_pooling(stock, orders).fills_everything()
+  expect fills_everything(plan_pooling(stock, orders))
 }
 
 test "the cooler's loin is pooled before a second one that has come round from chops" {
@@ -1045,7 +880,7 @@ test "the cooler's loin is pooled before a second one that has come round from c
 
   orders = [order(1, chop, 1, :grams), order(2, lamb, 2, :pieces)]
   plan = propose(shop_with([in_cooler(1, some_of(loin, 58, 2), 1)], orders, patterns))
-  expect plan.fills_everything() and plan.left[0].is_empty()
+  expect fills_everything(plan) and plan.left[0].is_empty()
 }
 
 test "an order by weight pools for another haggis, but not just for a heavier one" {
@@ -1056,7 +891,7 @@ test "an order by weight pools for another haggis, but not just for a heavier on
     (2600, 2399, [2600]),
   ]
   for (first, second, inputs) in cases {
-    expect plan_pooling(lots_of(trim, [(first, 2), (second, 3)]), wanted).inputs_to(stuff)
+    expect inputs_to(plan_pooling(lots_of(trim, [(first, 2), (second, 3)]), wanted), stuff)
       == [inputs]
   }
 }
@@ -1064,18 +899,18 @@ test "an order by weight pools for another haggis, but not just for a heavier on
 test "a step pools at most 200 lots, and scraps don't hide a tub that would make up a haggis" {
   wanted = [order(1, haggis, 1, :pieces)]
   enough = lots_of(trim, List.filled(100, (12, 2)) + List.filled(100, (13, 2)))
-  expect plan_pooling(enough, wanted).inputs_to(stuff).map(inputs => inputs.size) == [200]
+  expect inputs_to(plan_pooling(enough, wanted), stuff).map(inputs => inputs.size) == [200]
 
   scraps = List.filled(300, (10, 2))
   expect plan_pooling(lots_of(trim, scraps), wanted).steps.is_empty()
-  expect plan_pooling(lots_of(trim, scraps + [(600, 3)]), wanted).inputs_to(stuff)
+  expect inputs_to(plan_pooling(lots_of(trim, scraps + [(600, 3)]), wanted), stuff)
     == [List.filled(199, 10) + [510]]
 }
 
 test "a step pools at most ten tonnes" {
   vats = lots_of(trim, List.filled(3, (9_999_999, 2)))
   plan = plan_pooling(vats, [order(1, haggis, 12_000, :pieces)])
-  expect plan.short(0) == 1 and plan.cuts().all(((_, grams)) => grams <= 10_000_000)
+  expect plan.short(0) == 1 and steps_cut(plan).all(((_, grams)) => grams <= 10_000_000)
 }
 
 // ## Gathering for a pool
@@ -1083,55 +918,56 @@ test "a step pools at most ten tonnes" {
 test "the trimmings of a lamb and its loins make eight burgers, so no breast is boned" {
   orders = [order(1, chop, 16, :pieces), order(2, burger, 8, :pieces)]
   plan = plan_pooling(one_lamb, each(orders, orders.reversed()))
-  expect plan.fills_everything() and plan.spare_grams(breast) == 2000
-  expect plan.spare_grams(mince) == 0
+  expect fills_everything(plan) and spare_grams(plan, breast) == 2000
+  expect spare_grams(plan, mince) == 0
 }
 
 test "scraps of trimmings are ground apart and pressed together, so the lamb stays whole" {
   stock = lots_of(trim, [(60, 2), (60, 3)]) + lots_of(mince, [(50, 4)]) + one_lamb
   plan = plan_pooling(stock, [order(1, burger, 1, :pieces)])
-  expect plan.inputs_to(grind_with_loss) == [[60], [43]] and plan.inputs_to(press) == [[58, 42, 50]]
-  expect plan.fills_everything() and plan.spare_grams(lamb) == 20_000
+  expect inputs_to(plan, grind_with_loss) == [[60], [43]]
+    and inputs_to(plan, press) == [[58, 42, 50]]
+  expect fills_everything(plan) and spare_grams(plan, lamb) == 20_000
 }
 
 test "no gram is lost to rounding where there are just enough trimmings" {
   plan = plan_pooling(lots_of(trim, [(900, 2), (325, 3)]), [order(1, burger, 8, :pieces)])
-  expect plan.fills_everything()
+  expect fills_everything(plan)
 }
 
 test "one lamb makes a haggis from all of its trimmings, and a second isn't broken" {
   plan = plan_pooling([in_cooler(1, some_of(lamb, 40_000, 2))], [order(1, haggis, 1, :pieces)])
-  expect plan.fills_everything() and plan.count_cut(break_for_pooling) == 1
+  expect fills_everything(plan) and count_cut(plan, break_with_breasts) == 1
 }
 
 test "two lambs of one rack each make a crown" {
   split_lamb = pattern(1, some_of(lamb, 20_000, 1), [some_of(rack, 1000, 1)])
   plan = propose(shop_with(two_lambs, [order(1, crown, 1, :pieces)], [split_lamb, tie_crown]))
-  expect plan.inputs_to(tie_crown) == [[1000, 1000]] and plan.fills_everything()
+  expect inputs_to(plan, tie_crown) == [[1000, 1000]] and fills_everything(plan)
 }
 
 test "nothing is cut for a haggis that can't be made, so a later order has the breast" {
   stock = lots_of(breast, [(1000, 2)]) + lots_of(trim, [(1000, 2)])
   plan = plan_pooling(stock, [order(1, haggis, 1, :pieces), order(2, breast, 1, :pieces)])
-  expect plan.cuts().is_empty() and plan.shortfalls() == [1, 0]
+  expect steps_cut(plan).is_empty() and shortfalls(plan) == [1, 0]
 }
 
 test "an order that's left short only keeps the breasts that its haggis needs" {
   stock = [in_cooler(1, some_of(breast, 6000, 6))]
   plan = plan_pooling(stock, [order(1, haggis, 2, :pieces), order(2, breast, 2, :pieces)])
-  expect plan.count_cut(bone_breast) == 4 and plan.shortfalls() == [1, 0]
+  expect count_cut(plan, bone_breast) == 4 and shortfalls(plan) == [1, 0]
 }
 
 test "heavy burgers don't use up mince that would have made another with a scrap" {
   stock = lots_of(trim, [(900, 2), (130, 3)]) + each(List<Lot>(), one_lamb)
   plan = plan_pooling(stock, [order(1, burger, 1000, :grams)])
-  expect plan.grams_for(1).sum() == 1000 and plan.count_cut(break_for_pooling) == 0
+  expect grams_for(plan, 1).sum() == 1000 and count_cut(plan, break_with_breasts) == 0
 }
 
 test "a scrap that adds no burger isn't counted on, so an order by weight gets all of a tub" {
   stock = lots_of(mince, [(38, 2)]) + lots_of(trim, [(842, 2)])
   plan = plan_pooling(stock, [order(1, burger, 832, :grams)])
-  expect plan.grams_for(1) == [825] and plan.spare_grams(mince) == 38
+  expect grams_for(plan, 1) == [825] and spare_grams(plan, mince) == 38
 }
 
 test "loins are only pooled for the odd chop if the order needs it" {
@@ -1139,7 +975,7 @@ test "loins are only pooled for the odd chop if the order needs it" {
   loins = lots_of(loin, [(1400, 2), (1400, 3), (1400, 4)])
   for (chops, steps) in [(21, 3), (22, 1)] {
     plan = propose(shop_with(loins, [order(1, chop, chops, :pieces)], [odd]))
-    expect plan.fills_everything() and plan.cut_count == steps
+    expect fills_everything(plan) and plan.cut_count == steps
   }
 }
 
@@ -1167,20 +1003,10 @@ test "a seventh rack joins six others for its trimmings, and an older lamb stays
     in_cooler(3, some_of(lamb, 55_620, 3), 1),
   ]
 
-  expect plan_trim(stock, [order(1, trim, 487, :grams)], patterns).spare_grams(lamb) == 55_620
+  expect spare_grams(plan_trim(stock, [order(1, trim, 487, :grams)], patterns), lamb) == 55_620
 }
 
 // ## Crowded shops
-
-const burger = Cut { id: 11, kind: :cut, keeps_days: 2 }
-
-const other_patterns: List<Pattern> = [
-  into_mince,
-  bone_leg,
-  pattern(11, some_of(fore, 5500, 1), [some_of(roast, 3100, 3), some_of(trim, 1300)]),
-  pattern(12, some_of(lamb, 20_000, 1), [some_of(loin, 3301, 2), some_of(trim, 9000)]),
-  pattern(13, some_of(mince, 1000), [some_of(burger, 900, 7), some_of(trim, 60)]),
-]
 
 const typical_lots: List<Portion> = [
   some_of(lamb, 20_000, 1),
@@ -1227,7 +1053,8 @@ fn crowded_shop(edit rng: random.Rng) -> Shop {
 // One with more lambs and few days, where trimmings come of most patterns.
 fn trimming_shop(edit rng: random.Rng) -> Shop {
   var shop = crowded_shop(edit rng)
-  shop.patterns = trim_patterns + rng.sample(other_patterns[1..] + [into_roast], rng.below(5))
+  others = [bone_leg, roast_fore, break_for_loins, press_with_trim, into_roast]
+  shop.patterns = trim_patterns + rng.sample(others, rng.below(5))
   shop.supplies.truncate(rng.below(5))
   for id in 20..rng.between(21, 24) {
     shop.supplies.push(in_cooler(id, roughly(typical_lots[0], edit rng), rng.between(1, 5)))
@@ -1357,14 +1184,6 @@ fn after_jobs(shop: Shop, edit rng: random.Rng) -> Shop {
   learned
 }
 
-fn estimate_of(unlearned: Pattern) -> Sample {
-  yield = unlearned.yield
-  Sample {
-    input: Amount { grams: yield.in_grams, pieces: yield.in_pieces },
-    portions: yield.shares.map(share => some_of(share.cut, share.grams, share.pieces)),
-  }
-}
-
 // ## Rules for every plan
 
 const test_effort = 200_000
@@ -1399,7 +1218,7 @@ fn lamb_shops(seed: u32) -> List<Shop> {
 
 // What an order is given over its quantity, in its own unit. It's negative if the order is short.
 fn Plan.excess(self, served: Order) -> Int {
-  @hand_overs(served.id).sum(step => step.amount.measured_in(served.unit)) - served.quantity
+  hand_overs(self, served.id).sum(step => step.amount.measured_in(served.unit)) - served.quantity
 }
 
 // What the lightest piece of a hand-over counts for, or a gram if it's loose.
@@ -1408,12 +1227,14 @@ fn Step.least_part(self) -> Int { @amount.measured_in(@order.unit) / @amount.cou
 test "an order's shortfall is just what the plan doesn't give it" (shops: Shops) {
   set_time_limit(120s)
   shops.check_plans((shop, plan) => {
-    for each in shop.orders { expect plan.short_for(each.id) == max(-plan.excess(each), 0) }
+    for each in shop.orders {
+      expect short_for(plan, each.id) == max(-plan.excess(each), 0)
+    }
 
     // Drafts are compared by a count of their own.
     var draft = Draft.new(shop.supplies)
     draft.finish(Demand.of(shop))
-    expect draft.shortfalls() == draft.worksheet.to_plan(shop).shortfalls()
+    expect draft.shortfalls() == shortfalls(draft.worksheet.to_plan(shop))
   })
 }
 
@@ -1421,7 +1242,7 @@ test "steps are listed by day, and each comes after the one that makes its input
   set_time_limit(120s)
   shops.check_plans((shop, proposed) => {
     for plan in [copy proposed, first_draft(shop)] {
-      expect plan.sources().map(((day, _)) => day).is_sorted()
+      expect sources(plan).map(((day, _)) => day).is_sorted()
       for at, step in plan.steps { expect plan.makers_of(step).all(maker => maker < at) }
     }
   })
@@ -1467,11 +1288,6 @@ fn can_be_cut(input: Amount, used: Pattern) -> Bool {
   has_heaviest(used.yield.forecast([source], march(1)).0, used)
 }
 
-fn pattern_of(step: Step, shop: Shop) -> read Pattern {
-  :cut(pattern_id, _) = step.purpose else panic("it cuts")
-  shop.patterns.first_where(each => each.id == pattern_id) else panic("it's the shop's")
-}
-
 test "no step takes a piece that only makes a counted cut heavier" (shops: Shops) {
   set_time_limit(120s)
   shops.check_plans(expect_no_padding)
@@ -1485,14 +1301,13 @@ fn expect_no_padding(shop: Shop, plan: Plan) {
 // any cut that the step's order takes from it.
 fn Plan.would_pad(self, shop: Shop, at: Size, input: Amount) -> Bool {
   step = @steps[at]
-  :cut(pattern_id, _) = step.purpose else return false
-  if input.pieces < 2 { return false }
+  if step.purpose == :hand_over or input.pieces < 2 { return false }
 
-  used = shop.patterns.first_where(each => each.id == pattern_id) else panic("it's the shop's")
+  used = pattern_of(step, shop)
   users = @users_of(at).map(user => @steps[user])
   served = if users.any(user => user.order == step.order) { step.basket } else { @first_served(at) }
   aims =
-    users.filter(user => user.basket == served).map(user => @lots[user.freshest_lot()].meat.cut_id)
+    users.filter(user => user.basket == served).map(user => @lots[freshest_lot(user)].meat.cut_id)
   not aims.is_empty() and aims.all(cut_id => {
     share = used.yield.share_of(cut_id)
     fewer = input.split(input.pieces - 1).0
@@ -1509,14 +1324,14 @@ test "an order gets the lightest leg that will do, however they're listed" (
   wanted = 3000 + Int(over)
   lightest = weights.filter(grams => grams >= wanted).min() else return
   legs = List.filled_by(weights.size, at => piece(at, leg, weights[at]))
-  expect plan_lamb(legs, [order(1, leg, wanted, :grams)]).grams_for(1) == [lightest]
+  expect grams_for(plan_lamb(legs, [order(1, leg, wanted, :grams)]), 1) == [lightest]
 }
 
 test "no order is left short while the plan has its cut to spare" (shops: Shops) {
   set_time_limit(120s)
   shops.check_plans((shop, plan) => {
     for each in shop.orders {
-      if plan.short_for(each.id) == 0 { continue }
+      if short_for(plan, each.id) == 0 { continue }
       expect plan.unsold(each.cut_id, each.day, _ => true).is_empty()
     }
   })
@@ -1679,7 +1494,7 @@ test "no plan uses fresher meat and leaves older meat unsold that would have don
   set_time_limit(120s)
   shops.check_plans((shop, plan) => {
     for at, step in plan.steps {
-      used = plan.lots[step.freshest_lot()]
+      used = plan.lots[freshest_lot(step)]
       older = plan.unsold(used.meat.cut_id, plan.last_needed(at), lot => {
         lot.ready_on <= step.order.day
           and goes_before(lot, used)
@@ -1693,7 +1508,7 @@ test "no plan uses fresher meat and leaves older meat unsold that would have don
       } else {
         expect not older.any(lot => {
           plan.could_join(shop, step, lot)
-            and plan.would_do(shop, [at], step.freshest_lot(), plan.left[lot])
+            and plan.would_do(shop, [at], freshest_lot(step), plan.left[lot])
         })
 
         expect not older.any(lot => plan.would_pool(shop, at, lot))
@@ -1711,7 +1526,7 @@ fn Plan.could_join(self, shop: Shop, step: Step, lot: Size) -> Bool {
   }
 
   @spare(lot, @left[lot]).dates_by(shop, step)
-    == @spare(step.freshest_lot(), amounts[0]).dates_by(shop, step)
+    == @spare(freshest_lot(step), amounts[0]).dates_by(shop, step)
 }
 
 fn Lot.is_fit(self, cut_id: Int, day: Date) -> Bool {
@@ -1745,14 +1560,14 @@ fn Plan.last_needed(self, at: Size) -> Date {
 fn Plan.would_come_round(self, lot: Lot, at: Size) -> Bool {
   :step(maker) = lot.origin else return false
   @steps[at].purpose != :hand_over
-    and (@cuts_behind(maker).has(@lots[@steps[at].freshest_lot()].meat.cut_id)
+    and (@cuts_behind(maker).has(@lots[freshest_lot(@steps[at])].meat.cut_id)
       or @users_of(at).any(user => @would_come_round(lot, user)))
 }
 
 // The cut that the step at this index takes, and all that its meat was made from.
 fn Plan.cuts_behind(self, at: Size) -> List<Int> {
   step = @steps[at]
-  [@lots[step.freshest_lot()].meat.cut_id] + @makers_of(step).flat_map(maker => @cuts_behind(maker))
+  [@lots[freshest_lot(step)].meat.cut_id] + @makers_of(step).flat_map(maker => @cuts_behind(maker))
 }
 
 // Whether these steps could all draw on `stock` in place of the lot at `replaced`, with no order
@@ -1770,8 +1585,8 @@ fn Plan.would_do(self, shop: Shop, steps: [Size], replaced: Size, stock: Amount)
   is_enough = match step.purpose {
     :hand_over => amount.measured_in(step.order.unit) >= min(step.given(), step.order.quantity)
     :cut(_, _) if step.has_several_lots() => amount.grams >= drawn.grams
-    :cut(pattern_id, _) => {
-      used = shop.patterns.first_where(each => each.id == pattern_id) else panic("it's the shop's")
+    :cut(_, _) => {
+      used = pattern_of(step, shop)
       can_be_cut(amount, used) and used.yield.shares.all(share => {
         made = @lots.find_where(lot => lot.origin == :step(at) and lot.meat.cut_id == share.cut.id)
           else return true
@@ -1788,15 +1603,15 @@ fn Plan.would_do(self, shop: Shop, steps: [Size], replaced: Size, stock: Amount)
 // its freshest meat, and make as many pieces that weigh as much.
 fn Plan.would_pool(self, shop: Shop, at: Size, older: Size) -> Bool {
   step = @steps[at]
-  (stock, freshest) = (@left[older], step.taken_from(step.freshest_lot()))
+  (stock, freshest) = (@left[older], step.taken_from(freshest_lot(step)))
   if stock.count() >= freshest.count() { return false }
 
   inputs = step.inputs
-      .filter(input => input.lot != older and input.lot != step.freshest_lot())
+      .filter(input => input.lot != older and input.lot != freshest_lot(step))
       .map(input => @spare(input.lot, input.amount))
     + [
       @spare(older, stock.plus(step.taken_from(older))),
-      @spare(step.freshest_lot(), freshest.split(stock.count()).1),
+      @spare(freshest_lot(step), freshest.split(stock.count()).1),
     ]
 
   if inputs.size > 200 or inputs.sum(input => input.lot.meat.amount.grams) > 10_000_000 {
@@ -1805,7 +1620,7 @@ fn Plan.would_pool(self, shop: Shop, at: Size, older: Size) -> Bool {
 
   apart = inputs.flat_map(input => cut_as([input], shop, step))
   total_of(inputs).grams >= step.amount.grams and @users_of(at).any(user => {
-    cut_id = @lots[@steps[user].freshest_lot()].meat.cut_id
+    cut_id = @lots[freshest_lot(@steps[user])].meat.cut_id
     pieces_of(cut_as(inputs, shop, step), cut_id) > pieces_of(apart, cut_id)
   })
 }
@@ -1832,7 +1647,7 @@ data Want { step: Step, cut_id: Int, quantity: Int, taken: List<Spare> = [] }
 fn Plan.could_cut_less(self, shop: Shop, at: Size) -> Bool {
   var family: List<Size> = [at], wants = List<Want>()
   for user, step in @steps {
-    lot = @lots[step.freshest_lot()]
+    lot = @lots[freshest_lot(step)]
     if not @makers_of(step).any(maker => family.has(maker)) { continue }
     family.push(user)
     if step.purpose != :hand_over {
@@ -1883,9 +1698,8 @@ fn Plan.spare(self, at: Size, amount: Amount) -> Spare {
 
 // What comes of this meat, by the pattern and on the day of `step`.
 fn cut_as(spares: [Spare], shop: Shop, step: Step) -> List<Spare> {
-  :cut(pattern_id, _) = step.purpose else return []
-  used = shop.patterns.first_where(each => each.id == pattern_id) else panic("it's the shop's")
-  cut_by(spares, used, step.order.day)
+  if step.purpose == :hand_over { return [] }
+  cut_by(spares, pattern_of(step, shop), step.order.day)
 }
 
 // It's pooled if a job could take it all, and would make more of some counted cut.
@@ -1958,7 +1772,7 @@ test "nothing is cut for an order while what the shop has will do" (shops: Shops
     stock =
       shop.supplies.filter(lot => lot.meat.cut_id == only.cut_id and lot.meat.use_by >= only.day)
     if stock.sum(lot => lot.meat.amount.measured_in(only.unit)) >= only.quantity {
-      expect propose(Shop { ..shop, orders: [only] }).cuts().is_empty()
+      expect steps_cut(propose(Shop { ..shop, orders: [only] })).is_empty()
     }
   })
 }
@@ -1969,13 +1783,13 @@ test "no lamb is broken for an order that the shop could fill without its lambs"
     broken = shop.supplies.filter(lot => lot.meat.cut_id != lamb.id)
     for only in shop.orders {
       for effort in [0, test_effort] {
-        if not propose(shop_with(broken, [only], shop.patterns), effort).fills_everything() {
+        if not fills_everything(propose(shop_with(broken, [only], shop.patterns), effort)) {
           continue
         }
 
         plan = propose(shop_with(shop.supplies, [only], shop.patterns), effort)
-        expect plan.fills_everything()
-        expect plan.steps.all(step => plan.lots[step.freshest_lot()].meat.cut_id != lamb.id)
+        expect fills_everything(plan)
+        expect plan.steps.all(step => plan.lots[freshest_lot(step)].meat.cut_id != lamb.id)
       }
     }
   }
@@ -1998,9 +1812,9 @@ test "a lamb is broken for burgers just when all the tubs together wouldn't make
   at_hand = mince_tubs.sum(((grams, _)) => grams) + batches.sum(grams => grams * 980 / 1000)
   stock = lots_of(mince, mince_tubs) + lots_of(trim, trim_tubs) + one_lamb
   plan = plan_pooling(stock, [order(1, burger, burgers, :pieces)])
-  expect plan.fills_everything()
-  expect plan.count_cut(break_for_pooling) == if at_hand >= 150 * burgers { 0 } else { 1 }
-  expect plan.count_cut(press) == 150 * burgers
+  expect fills_everything(plan)
+  expect count_cut(plan, break_with_breasts) == if at_hand >= 150 * burgers { 0 } else { 1 }
+  expect count_cut(plan, press) == 150 * burgers
 }
 
 // The shop's meat has one date, so all the steps by a pattern would share a batch.
@@ -2031,9 +1845,9 @@ test "however an order for pieces is split up, as much is filled and no more is 
     orders = List.filled_by(counts.size, at => order(at, wanted, counts[at], :pieces))
     split = propose(shop_with(stock, orders, patterns))
     whole = propose(shop_with(stock, [order(1, wanted, counts.sum(), :pieces)], patterns))
-    expect split.shortfalls().sum() <= whole.short(0)
-    if whole.fills_everything() {
-      expect patterns[..2].all(used => split.count_cut(used) <= whole.count_cut(used))
+    expect shortfalls(split).sum() <= whole.short(0)
+    if fills_everything(whole) {
+      expect patterns[..2].all(used => count_cut(split, used) <= count_cut(whole, used))
     }
   }
 }
@@ -2075,7 +1889,7 @@ test "no order for pieces is short of any that a batch's job would give" (shops:
           each.cut_id == made.cut_id
             and each.unit == :pieces
             and plan.steps[batch[0]].order.day <= each.day <= made.use_by
-            and plan.short_for(each.id) > 0
+            and short_for(plan, each.id) > 0
         })
 
         expect not is_wanted or made.amount.pieces == plan.promised_by(batch, made.cut_id)
@@ -2098,7 +1912,7 @@ fn Plan.is_plain(self, batch: [Size]) -> Bool {
 
 // The steps of each batch on the plan's sheet.
 fn Plan.batches(self) -> List<List<Size>> {
-  places = batching.assign(@written().cutting_list, @shop.patterns)
+  places = batching.assign(written(self).cutting_list, @shop.patterns)
   List.filled_by(places.size, at => Size(at)).group_by(at => places[at]).values()
 }
 
@@ -2157,9 +1971,9 @@ test "two orders are filled as well as by any way to divide the lots between the
         propose(shop_with(lots, [shop.orders[basket]], shop.patterns))
       })
 
-      if not apart.all(each => each.fills_everything()) { continue }
-      expect plan.fills_everything()
-      expect plan.count_cut(quarter_lamb) <= apart.sum(each => each.count_cut(quarter_lamb))
+      if not apart.all(each => fills_everything(each)) { continue }
+      expect fills_everything(plan)
+      expect count_cut(plan, quarter_lamb) <= apart.sum(each => count_cut(each, quarter_lamb))
     }
   }
 }
@@ -2182,8 +1996,8 @@ test "one order breaks just as many lambs as it takes, however they were deliver
   legs: Count?,
   share: u8,
 ) {
-  roast_fore = pattern(11, some_of(fore, 5000, 1), [some_of(roast, 3100, 3)])
-  patterns = trim_patterns + [bone_leg, roast_loin, roast_fore]
+  no_trim = pattern(11, some_of(fore, 5000, 1), [some_of(roast, 3100, 3)])
+  patterns = trim_patterns + [bone_leg, roast_loin, no_trim]
   var stock = List<Lot>()
   for id, (count, day) in lots.first_items(6) {
     stock.push(in_cooler(id, some_of(lamb, 20_000 * count, count), day))
@@ -2196,7 +2010,7 @@ test "one order breaks just as many lambs as it takes, however they were deliver
   from_legs = from_a_leg * (legs else 0)
   quantity = Quantity.of((from_legs + from_a_lamb * lambs) * share / 255) else return
   plan = plan_trim(stock, [order(1, cut, quantity, unit)], patterns)
-  expect plan.count_cut(break_with_trim) == max(quantity - from_legs, 0).ceil_div(from_a_lamb)
+  expect count_cut(plan, break_with_trim) == max(quantity - from_legs, 0).ceil_div(from_a_lamb)
 }
 
 test "nothing is cut unless some of it is used, and by its own order if by any that day" (
@@ -2236,19 +2050,10 @@ fn cost_with(shop: Shop, effort: Int) -> (List<Int>, Int, Int) {
     }
   }
 
-  (plan.shortfalls(), carcass_grams, unwanted_grams)
+  (shortfalls(plan), carcass_grams, unwanted_grams)
 }
 
 // ## Warnings
-
-// What the shop is told, which is empty if there's no warning.
-fn Plan.warning(self) -> Text { @written().warning else "" }
-
-fn Plan.written(self) -> Report {
-  cuts = Map.of_pairs(List.filled_by(17, id => (id, "cut {id}")))
-  patterns = Map.of(@shop.patterns, each => (each.id, "pattern {each.id}"))
-  report.write(self, Names { cuts, patterns })
-}
 
 // Every order can be filled if the shoulders are roasted, though a loin is the likelier way.
 fn roasts_and_chops(joints: Int, chop_orders: Int) -> Shop {
@@ -2271,15 +2076,15 @@ fn roasts_and_chops(joints: Int, chop_orders: Int) -> Shop {
 test "hundreds of orders that could be filled aren't shown as short without a warning" {
   set_time_limit(120s)
   plan = propose(roasts_and_chops(800, 800))
-  expect plan.fills_everything() or plan.warning().starts_with("Looking ahead ran out of budget")
+  expect fills_everything(plan) or warning(plan).starts_with("Looking ahead ran out of budget")
 }
 
 test "a plan that reaches no limit has no warning, even if an order is short" {
   filled = propose(roasts_and_chops(100, 100))
-  expect filled.fills_everything() and filled.warning() == ""
+  expect fills_everything(filled) and warning(filled) == ""
 
   short = propose(roasts_and_chops(2, 3))
-  expect short.shortfalls() == [0, 0, 0, 0, 8] and short.warning() == ""
+  expect shortfalls(short) == [0, 0, 0, 0, 8] and warning(short) == ""
 }
 
 // Each haggis can be gathered from a breast or from loins, and a last order wants the breasts.
@@ -2295,14 +2100,14 @@ fn haggises_and_breasts(count: Int) -> Shop {
 test "looking ahead finds what to gather, and says so if its budget for that runs out" {
   set_time_limit(120s)
   small = propose(haggises_and_breasts(1))
-  expect small.fills_everything() and small.warning() == ""
-  expect not first_draft(haggises_and_breasts(1)).fills_everything()
+  expect fills_everything(small) and warning(small) == ""
+  expect not fills_everything(first_draft(haggises_and_breasts(1)))
 
   // Swapping makes up for what looking ahead missed, so there has to be a breast too few.
   var shop = haggises_and_breasts(200)
   shop.orders[200].quantity += 1
   large = propose(shop)
-  expect large.short_for(200) > 0 and large.warning().starts_with("Looking ahead ran out")
+  expect short_for(large, 200) > 0 and warning(large).starts_with("Looking ahead ran out")
 }
 
 test "wherever looking ahead stops, orders are only short without a warning if it had finished" (
@@ -2311,11 +2116,11 @@ test "wherever looking ahead stops, orders are only short without a warning if i
 ) {
   for shop in lamb_shops(seed) + [roasts_and_chops(1 + seed % 12, 1 + seed % 13)] {
     (hurried, full) = (propose(shop, effort), propose(shop))
-    expect full.warning() == ""
-    if hurried.fills_everything() {
-      expect hurried.warning() == ""
+    expect warning(full) == ""
+    if fills_everything(hurried) {
+      expect warning(hurried) == ""
     } else {
-      expect hurried.steps == full.steps or hurried.warning().starts_with("Looking ahead")
+      expect hurried.steps == full.steps or warning(hurried).starts_with("Looking ahead")
     }
   }
 }
@@ -2325,18 +2130,18 @@ fn wholesale(chop_grams: Quantity, legs: Quantity) -> Shop {
   shop_with(
     [in_cooler(1, some_of(lamb, 2_145_000, 130))],
     [order(1, chop, chop_grams, :grams), order(2, leg, legs, :pieces)],
-    [break_with_trim, chop_with_trim, other_patterns[3]],
+    [break_with_trim, chop_with_trim, break_for_loins],
   )
 }
 
 test "a plan says that sparing ran out of rounds, even if it fills every order" {
   plan = propose(wholesale(240_000, 130))
-  expect plan.fills_everything() and plan.warning().starts_with("Sparing ran out of rounds")
+  expect fills_everything(plan) and warning(plan).starts_with("Sparing ran out of rounds")
 }
 
 test "a plan that reaches both limits names both" {
-  warning = propose(wholesale(260_000, 130), effort: 0).warning()
-  expect warning.starts_with("Looking ahead ran out") and warning.contains("Sparing ran out")
+  told = warning(propose(wholesale(260_000, 130), effort: 0))
+  expect told.starts_with("Looking ahead ran out") and told.contains("Sparing ran out")
 }
 
 test "a plan is only without a warning if sparing it over again would change nothing" (seed: u32) {
@@ -2347,7 +2152,7 @@ test "a plan is only without a warning if sparing it over again would change not
     for _ in 0..2 { draft.finish(Demand.of(shop)) }
 
     plan = propose(shop, effort: 0)
-    expect plan.steps == draft.worksheet.to_plan(shop).steps or plan.warning().contains("Sparing")
+    expect plan.steps == draft.worksheet.to_plan(shop).steps or warning(plan).contains("Sparing")
   }
 }
 
@@ -2406,7 +2211,7 @@ test "a step that serves an order in two ways isn't shaved for hundreds of round
   both_ways = pattern(10, some_of(trim, 6837), [some_of(roast, 18, 10), some_of(loin, 3275, 1)])
   stock = [in_cooler(1, some_of(trim, 1_568_606), 1), in_cooler(2, some_of(roast, 2, 2), 2)]
   shop = shop_with(stock, [order(1, roast, 89_928, :grams)], [into_roast, both_ways])
-  expect looks_to_finish(shop) <= 15_000 and propose(shop).fills_everything()
+  expect looks_to_finish(shop) <= 15_000 and fills_everything(propose(shop))
 }
 
 test "a shop of circles and crumbs stops gathering soon, and says so" {
@@ -2420,7 +2225,7 @@ test "a shop of circles and crumbs stops gathering soon, and says so" {
 
   for id in 0..100 { shop.supplies.push(in_cooler(id, crumb(edit rng, 0.1))) }
   for id, cut in all_cuts[1..4] { shop.orders.push(order(id, cut, 2_000_000, :grams)) }
-  expect looks_to_finish(shop) <= 20_000_000 and propose(shop, 0).warning().contains("Sparing")
+  expect looks_to_finish(shop) <= 20_000_000 and warning(propose(shop, 0)).contains("Sparing")
 }
 
 // A few grams of any cut, or with this chance, up to two tonnes.
@@ -2469,7 +2274,7 @@ test "sparing stops when a circle of patterns keeps splitting its steps" {
   ]
 
   shop = shop_with(stock, orders, usual_patterns + circle)
-  expect looks_to_finish(shop) <= 5_000_000 and propose(shop, 0).warning().contains("Sparing")
+  expect looks_to_finish(shop) <= 5_000_000 and warning(propose(shop, 0)).contains("Sparing")
 }
 
 // This took 172 million looks.
@@ -2510,5 +2315,5 @@ test "sparing stops when a circle of patterns leaves it thousands of steps to se
   ]
 
   shop = shop_with(stock, orders, usual_patterns + circle)
-  expect looks_to_finish(shop) <= usual_effort and propose(shop, 0).warning().contains("Sparing")
+  expect looks_to_finish(shop) <= usual_effort and warning(propose(shop, 0)).contains("Sparing")
 }

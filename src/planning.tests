@@ -1,22 +1,11 @@
-import error
 import sim
 import system { FakeLog }
 import ./plan { Plan }
-import ./samples { chop, into_chops, loin, march, order, some_of }
+import ./reading { written }
+import ./samples { chop, into_chops, loin, order, piece, shop_with }
 
 fn shop() -> Shop {
-  Shop {
-    today: march(1),
-    carcass_cuts: Set(),
-    patterns: [into_chops],
-    supplies: [samples.in_cooler(1, some_of(loin, 2000, 1))],
-    orders: [order(1, chop, 4, :pieces)],
-  }
-}
-
-fn written(plan: Plan) -> Report {
-  cuts = Map.of_pairs(List.filled_by(8, id => (id, "cut {id}")))
-  report.write(plan, Names { cuts, patterns: Map.of_pairs([(into_chops.id, "chops")]) })
+  shop_with([piece(1, loin, 2000, use_by_day: 10)], [order(1, chop, 4, :pieces)], [into_chops])
 }
 
 fn first_draft() -> Report { written(planner.first_draft(shop())) }
