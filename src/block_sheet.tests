@@ -1,12 +1,13 @@
 import random
 import ./cutting { Meat, Portion }
+import ./drawn_shops { any_of, draw_lots }
 import ./meat { Amount, Cut, History }
-import ./plan { Lot, Shop }
+import ./plan { Shop }
 import ./planner
 import ./reading { written }
 import ./samples {
-  bone, break_lamb, burger, chop, in_cooler, into_chops, into_mince, into_roast, lamb, loin, march,
-  mince, order, pattern, roast, shop_with, some_of, trim,
+  bone, break_lamb, burger, chop, into_chops, into_mince, into_roast, lamb, loin, march, mince,
+  order, pattern, roast, shop_with, some_of, trim,
 }
 
 const one_day_burger = Cut { ..burger, keeps_days: 1 }
@@ -21,35 +22,27 @@ const patterns: List<Pattern> = [
   pattern(6, some_of(roast, 1200, 1), [some_of(loin, 900, 1), some_of(mince, 200)]),
 ]
 
-const typical: List<Portion> = [
-  some_of(lamb, 10_000, 1),
+const a_lamb = some_of(lamb, 10_000, 1)
+
+const to_cut: List<Portion> = [
   some_of(loin, 2000, 1),
   some_of(roast, 1200, 1),
   some_of(trim, 200),
   some_of(mince, 100),
-  some_of(burger, 300, 2),
-  some_of(chop, 800, 4),
-  some_of(bone, 300),
 ]
 
+const finished: List<Portion> = [some_of(burger, 300, 2), some_of(chop, 800, 4), some_of(bone, 300)]
+
+// It has many orders on two days, so that their steps often share a batch.
 fn drawn_shop(edit rng: random.Rng) -> Shop {
-  var shop = shop_with([], [], patterns.filter(_ => rng.chance(0.9)))
+  in_use = patterns.filter(_ => rng.chance(0.9))
+  lots = draw_lots(rng.between(1, 12), [a_lamb] + to_cut, 5, 0.1, edit rng)
+  orders = List.filled_by(rng.between(1, 14), id => {
+    usual = any_of(to_cut + finished, edit rng)
+    order(id, usual.cut, usual.amount.grams * rng.between(1, 3), :grams, rng.between(1, 2))
+  })
 
-  for id in 0..rng.between(1, 12) {
-    (usual, times) = (typical[rng.below(5)], rng.between(1, 3))
-    grams = usual.amount.grams * times * rng.between(750, 1250) / 1000
-    lot = in_cooler(id, some_of(usual.cut, grams, usual.amount.pieces * times), rng.between(1, 5))
-    shop.supplies.push(if rng.chance(0.1) { Lot { ..lot, origin: :job(id) } } else { lot })
-  }
-
-  for id in 0..rng.between(1, 14) {
-    usual = typical[rng.between(1, 7)]
-    grams = usual.amount.grams * rng.between(1, 3)
-    shop.orders.push(order(id, usual.cut, grams, :grams, rng.between(1, 2)))
-  }
-
-  shop.orders.sort_by(each => each.day)
-  shop
+  shop_with(lots, orders, in_use)
 }
 
 fn check_sheets(seed: u32, rule: fn(Shop, Report, Sheet)) {

@@ -1,7 +1,11 @@
 import random
 import time { Date }
 import ./batching
-import ./cutting { Meat, Portion }
+import ./cutting { Meat }
+import ./drawn_shops {
+  AnyShop, Count, Day, after_jobs, all_cuts, crumb, lamb_shops, portion_of, small_shops,
+  two_order_shop, with_tonnes_and_scraps,
+}
 import ./meat { Amount, Cut, Quantity, Unit }
 import ./plan { Lot, Order, Origin, Step }
 import ./reading {
@@ -11,13 +15,13 @@ import ./reading {
 }
 import ./samples {
   bone, bone_breast, bone_leg, break_for_loins, break_lamb, break_with_breasts, break_with_trim,
-  breast, burger, chop, chop_loin, chop_with_trim, crown, estimate_of, fore, grind, grind_with_loss,
-  haggis, in_cooler, into_chops, into_mince, into_roast, lamb, lamb_patterns, leg, loin, lots_of,
-  march, mince, order, other_patterns, pattern, piece, plain_burger, pooling_patterns, press,
-  press_with_trim, quarter_lamb, rack, roast, roast_fore, roast_loin, shop_with, shoulder, some_of,
-  stuff, tie_crown, tie_with_trim, trim, trim_patterns, usual_patterns,
+  breast, burger, chop, chop_loin, chop_with_trim, crown, fore, grind, grind_with_loss, haggis,
+  in_cooler, into_chops, into_mince, into_roast, lamb, lamb_patterns, leg, loin, lots_of, march,
+  mince, order, other_patterns, pattern, piece, plain_burger, pooling_patterns, press, quarter_lamb,
+  rack, roast, roast_fore, roast_loin, shop_with, shoulder, some_of, stuff, tie_crown,
+  tie_with_trim, trim, trim_patterns, usual_patterns,
 }
-import ./yields { Pattern, Sample }
+import ./yields { Pattern }
 
 fn Step.has_several_lots(self) -> Bool { @inputs.size > 1 }
 
@@ -594,49 +598,6 @@ test "racks that a later order has from two lots make a crown for an earlier one
   expect grams_for(plan, 2).sum() > 0 and grams_for(plan, 3).sum() < 2000
 }
 
-// ## Any shop
-
-const all_cuts: List<Cut> = [lamb, loin, chop, roast, trim, bone, mince, shoulder]
-
-type CutIndex = Int where 0 <= it < 8
-type Day = Int where 1 <= it <= 8
-type Weight = Int where 1 <= it <= 2_000_000
-type Count = Int where 1 <= it <= 12
-
-data AnyMeat { cut: CutIndex, grams: Weight, pieces: Count }
-data AnyPattern { input: CutIndex, pieces: Count, outputs: [AnyMeat; 3], loss: Weight }
-data AnyOrder { meat: AnyMeat, unit: Unit, day: Day }
-
-// One of these can have hundreds of lots, and sparing may then spend its whole budget. Unoptimized,
-// that can outlast a test's usual time limit, so each test that draws one sets a longer limit.
-data AnyShop { patterns: List<AnyPattern>, stock: List<(AnyMeat, Day)>, orders: List<AnyOrder> }
-
-fn AnyMeat.portion(self) -> Portion { portion_of(@cut, @grams, @pieces) }
-
-fn portion_of(index: CutIndex, grams: Int, pieces: Count) -> Portion {
-  cut = all_cuts[index]
-  some_of(cut, grams, if cut.kind.is_counted { min(pieces, grams) } else { 0 })
-}
-
-fn AnyShop.shop(self) -> Shop {
-  var shop = shop_with([], [])
-  for at, each in @patterns {
-    input =
-      portion_of(each.input, each.outputs.sum(output => output.grams) + each.loss, each.pieces)
-    shop.patterns.push(pattern(10 + at, input, each.outputs.map(output => output.portion())))
-  }
-
-  for id, (stocked, day) in @stock { shop.supplies.push(in_cooler(id, stocked.portion(), day)) }
-  for id, each in @orders {
-    wanted = each.meat.portion()
-    unit = if wanted.amount.is_counted() { each.unit } else { Unit.grams }
-    shop.orders.push(order(id, wanted.cut, wanted.amount.measured_in(unit), unit, each.day))
-  }
-
-  shop.orders.sort_by(each => each.day)
-  shop
-}
-
 // ## Patterns that take several pieces
 
 type Counts = List<Count> where it.size <= 6
@@ -1006,184 +967,6 @@ test "a seventh rack joins six others for its trimmings, and an older lamb stays
   expect spare_grams(plan_trim(stock, [order(1, trim, 487, :grams)], patterns), lamb) == 55_620
 }
 
-// ## Crowded shops
-
-const typical_lots: List<Portion> = [
-  some_of(lamb, 20_000, 1),
-  some_of(loin, 1400, 1),
-  some_of(chop, 560, 4),
-  some_of(roast, 900, 1),
-  some_of(leg, 3000, 1),
-  some_of(bone, 400),
-  some_of(trim, 900),
-  some_of(mince, 600),
-  some_of(burger, 390, 3),
-  some_of(fore, 5500, 1),
-]
-
-// A few times as much as `typical`, and a little light or heavy.
-fn roughly(typical: Portion, edit rng: random.Rng) -> Portion {
-  times = rng.between(1, 3)
-  grams = typical.amount.grams * times * rng.between(750, 1250) / 1000
-  some_of(typical.cut, grams, typical.amount.pieces * times)
-}
-
-// An AnyShop seldom has two lots that could stand in for each other. This has few cuts, few days
-// and close weights, so that most do.
-fn crowded_shop(edit rng: random.Rng) -> Shop {
-  var shop = shop_with([], [], lamb_patterns + rng.sample(other_patterns, rng.below(6)))
-  (cuts, days) = (rng.between(3, typical_lots.size), rng.between(1, 4))
-  for id in 0..rng.between(1, 12) {
-    portion = roughly(typical_lots[rng.below(cuts)], edit rng)
-    lot = in_cooler(id, portion, rng.between(1, days + 2))
-    shop.supplies.push(if rng.chance(0.2) { Lot { ..lot, origin: :job(id) } } else { lot })
-  }
-
-  for id in 0..rng.between(1, 8) {
-    wanted = roughly(typical_lots[rng.between(1, cuts - 1)], edit rng)
-    unit = if wanted.amount.is_counted() and rng.chance(0.4) { Unit.pieces } else { Unit.grams }
-    quantity = wanted.amount.measured_in(unit)
-    shop.orders.push(order(id, wanted.cut, quantity, unit, rng.between(1, days)))
-  }
-
-  shop.orders.sort_by(each => each.day)
-  shop
-}
-
-// One with more lambs and few days, where trimmings come of most patterns.
-fn trimming_shop(edit rng: random.Rng) -> Shop {
-  var shop = crowded_shop(edit rng)
-  others = [bone_leg, roast_fore, break_for_loins, press_with_trim, into_roast]
-  shop.patterns = trim_patterns + rng.sample(others, rng.below(5))
-  shop.supplies.truncate(rng.below(5))
-  for id in 20..rng.between(21, 24) {
-    shop.supplies.push(in_cooler(id, roughly(typical_lots[0], edit rng), rng.between(1, 5)))
-  }
-
-  for id in 20..rng.between(21, 23) {
-    wanted = if rng.chance(0.5) { trim } else { mince }
-    shop.orders.insert(
-      rng.between(0, shop.orders.size),
-      order(id, wanted, rng.between(100, 3000), :grams, rng.between(1, 2)),
-    )
-  }
-
-  shop.orders.sort_by(each => each.day)
-  shop
-}
-
-// One where a crown takes several racks, and may leave chops or trimmings that others want.
-fn crown_shop(edit rng: random.Rng) -> Shop {
-  (racks_in, racks_per_lamb) = (rng.between(2, 5), rng.between(1, 2))
-  leftovers = [some_of(trim, 100 * racks_in), some_of(chop, 140 * racks_in, rng.between(1, 6))]
-  crowns = some_of(crown, 700 * racks_in, rng.between(1, racks_in - 1))
-  var shop = shop_with(
-    [],
-    [],
-    [
-      pattern(
-        20,
-        some_of(rack, 1000 * racks_in, racks_in),
-        [crowns] + rng.sample(leftovers, rng.below(3)),
-      ),
-      pattern(21, some_of(lamb, 20_000, 1), [
-        some_of(rack, 1000 * racks_per_lamb, racks_per_lamb),
-        some_of(loin, 2800, 2),
-        some_of(trim, 300),
-      ]),
-    ],
-  )
-
-  carve = pattern(22, some_of(crown, 1400, 1), [some_of(roast, 900, 2), some_of(bone, 400)])
-  shop.patterns += rng.sample([carve, chop_with_trim, grind], rng.below(4))
-  (one_rack, one_crown) = (some_of(rack, 1000, 1), some_of(crown, 1400, 1))
-  stocked = [
-    some_of(rack, 2000, 2),
-    some_of(rack, 3000, 3),
-    one_rack,
-    one_crown,
-    some_of(trim, 200),
-  ] + typical_lots[..3]
-  for id in 0..rng.between(1, 6) {
-    portion = roughly(stocked[rng.below(stocked.size)], edit rng)
-    shop.supplies.push(in_cooler(id, portion, rng.between(1, 4)))
-  }
-
-  ordered = [one_crown, one_crown, one_crown, one_rack, some_of(trim, 200), some_of(mince, 200)]
-    + typical_lots[1..4]
-  for id in 0..rng.between(1, 6) {
-    wanted = roughly(ordered[rng.below(ordered.size)], edit rng)
-    unit = if wanted.amount.is_counted() and rng.chance(0.3) { Unit.pieces } else { Unit.grams }
-    shop.orders.push(
-      order(id, wanted.cut, wanted.amount.measured_in(unit), unit, rng.between(1, 2))
-    )
-  }
-
-  shop.orders.sort_by(each => each.day)
-  shop
-}
-
-// One with many small lots, few of which make a burger, a haggis or a crown alone.
-fn scrap_shop(edit rng: random.Rng) -> Shop {
-  var shop = shop_with([], [], pooling_patterns.filter(_ => rng.chance(0.9)))
-  stocked = [
-    some_of(mince, 50),
-    some_of(trim, 50),
-    some_of(trim, 600),
-    some_of(rack, 1000, 1),
-    some_of(breast, 1000, 1),
-    some_of(loin, 1400, 1),
-    some_of(lamb, 20_000, 1),
-  ]
-
-  (kinds, days) = (rng.between(2, stocked.size), rng.between(1, 3))
-  for id in 0..rng.between(2, 10) {
-    portion = roughly(stocked[rng.below(kinds)], edit rng)
-    lot = in_cooler(id, portion, rng.between(1, days + 2))
-    shop.supplies.push(if rng.chance(0.1) { Lot { ..lot, origin: :job(id) } } else { lot })
-  }
-
-  ordered = [
-    some_of(burger, 150, 1),
-    some_of(burger, 450, 3),
-    some_of(haggis, 2400, 1),
-    some_of(crown, 1800, 1),
-    some_of(chop, 560, 4),
-  ] + stocked[..6]
-  for id in 0..rng.between(1, 6) {
-    wanted = roughly(ordered[rng.below(if rng.chance(0.5) { 3 } else { ordered.size })], edit rng)
-    unit = if wanted.amount.is_counted() and rng.chance(0.6) { Unit.pieces } else { Unit.grams }
-    quantity = wanted.amount.measured_in(unit)
-    shop.orders.push(order(id, wanted.cut, quantity, unit, rng.between(1, days)))
-  }
-
-  shop.orders.sort_by(each => each.day)
-  shop
-}
-
-// The same shop, once some of its patterns have had jobs that gave a piece more or less, or none.
-fn after_jobs(shop: Shop, edit rng: random.Rng) -> Shop {
-  var learned = copy shop
-  for edit used in learned.patterns {
-    estimate = estimate_of(used)
-    var samples = [estimate] + List.filled(rng.below(3), estimate)
-    for _ in 0..rng.below(3) {
-      portions = estimate.portions.filter_map(portion => {
-        Amount { grams, pieces } = portion.amount
-        if pieces == 0 { return portion }
-        count = min(pieces + rng.between(-1, 1), grams)
-        if count > 0 { some_of(portion.cut, grams, count) } else { none }
-      })
-
-      samples.push(Sample { ..estimate, portions })
-    }
-
-    used.yield = yields.learn(samples)
-  }
-
-  learned
-}
-
 // ## Rules for every plan
 
 const test_effort = 200_000
@@ -1191,29 +974,15 @@ const test_effort = 200_000
 data Shops { any_shop: AnyShop, seed: u32 }
 
 fn Shops.check_plans(self, rule: fn(Shop, Plan)) {
-  for shop in [@any_shop.shop()] + drawn_shops(@seed) { rule(shop, propose(shop, test_effort)) }
+  for shop in [@any_shop.shop()] + small_shops(@seed) { rule(shop, propose(shop, test_effort)) }
 }
 
 fn Shops.check_learned_plans(self, rule: fn(Shop, Plan)) {
   var rng = random.new(@seed)
-  for shop in [@any_shop.shop()] + drawn_shops(@seed) {
+  for shop in [@any_shop.shop()] + small_shops(@seed) {
     learned = after_jobs(shop, edit rng)
     rule(learned, propose(learned, test_effort))
   }
-}
-
-fn drawn_shops(seed: u32) -> List<Shop> {
-  var rng = random.new(seed)
-  lamb_shops(seed)
-    + List.filled_by(20, _ => crown_shop(edit rng))
-    + List.filled_by(20, _ => scrap_shop(edit rng))
-}
-
-fn lamb_shops(seed: u32) -> List<Shop> {
-  var shops = List<Shop>(), rng = random.new(seed)
-  for _ in 0..40 { shops.push(crowded_shop(edit rng)) }
-  for _ in 0..20 { shops.push(trimming_shop(edit rng)) }
-  shops
 }
 
 // What an order is given over its quantity, in its own unit. It's negative if the order is short.
@@ -1779,7 +1548,7 @@ test "nothing is cut for an order while what the shop has will do" (shops: Shops
 
 // Each order is tried alone. With others, which meat is left for it depends on the search.
 test "no lamb is broken for an order that the shop could fill without its lambs" (seed: u32) {
-  for shop in drawn_shops(seed) {
+  for shop in small_shops(seed) {
     broken = shop.supplies.filter(lot => lot.meat.cut_id != lamb.id)
     for only in shop.orders {
       for effort in [0, test_effort] {
@@ -1927,36 +1696,6 @@ fn Plan.promised_by(self, batch: [Size], cut_id: Int) -> Int {
   @lots
     .filter(lot => lot.origin is :step(at) and batch.has(at) and lot.meat.cut_id == cut_id)
     .sum(lot => lot.meat.amount.pieces)
-}
-
-// The lots that last for both orders have one date, and the rest are loins.
-fn two_order_shop(edit rng: random.Rng) -> Shop {
-  var shop = shop_with([], [], [chop_loin, roast_loin, quarter_lamb])
-  later_day = rng.between(1, 2)
-  for id in 0..rng.between(2, 3) {
-    typical = typical_lots[rng.between(1, 3)]
-    grams = typical.amount.grams * rng.between(600, 1400) / 1000
-    is_old = typical.cut == loin and later_day == 2 and rng.chance(0.5)
-    portion = some_of(typical.cut, grams, typical.amount.pieces)
-    shop.supplies.push(in_cooler(id, portion, if is_old { 1 } else { 5 }))
-  }
-
-  if rng.chance(0.3) {
-    shop.supplies.push(piece(shop.supplies.size, lamb, 20_000, 5))
-  }
-
-  for id, day in [1, later_day] {
-    wanted = typical_lots[rng.between(1, 3)]
-    shop.orders.push(
-      if rng.chance(0.5) {
-        order(id, wanted.cut, wanted.amount.pieces, :pieces, day)
-      } else {
-        order(id, wanted.cut, wanted.amount.grams * rng.between(600, 1400) / 1000, :grams, day)
-      }
-    )
-  }
-
-  shop
 }
 
 test "two orders are filled as well as by any way to divide the lots between them" (seed: u32) {
@@ -2165,22 +1904,6 @@ fn looks_to_finish(shop: Shop) -> Int {
   draft.worksheet.effort.looks
 }
 
-// A hundred times the weights, but for some lots that are scraps. A step that was redone a gram at
-// a time would take millions of looks.
-fn with_tonnes_and_scraps(shop: Shop, edit rng: random.Rng) -> Shop {
-  var heavy = copy shop
-  for edit lot in heavy.supplies {
-    Amount { grams, pieces } = lot.meat.amount
-    lot.meat.amount.grams = if rng.chance(0.25) { pieces + rng.between(1, 3) } else { 100 * grams }
-  }
-
-  for edit each in heavy.orders {
-    if each.unit == :grams { each.quantity *= 100 }
-  }
-
-  heavy
-}
-
 // The most in 600,000 of these was 194,000.
 test "revising a lamb shop's plan ends soon, whatever its meat weighs" (seed: u32) {
   var rng = random.new(seed)
@@ -2226,12 +1949,6 @@ test "a shop of circles and crumbs stops gathering soon, and says so" {
   for id in 0..100 { shop.supplies.push(in_cooler(id, crumb(edit rng, 0.1))) }
   for id, cut in all_cuts[1..4] { shop.orders.push(order(id, cut, 2_000_000, :grams)) }
   expect looks_to_finish(shop) <= 20_000_000 and warning(propose(shop, 0)).contains("Sparing")
-}
-
-// A few grams of any cut, or with this chance, up to two tonnes.
-fn crumb(edit rng: random.Rng, chance: F64) -> Portion {
-  grams = rng.between(1, if rng.chance(chance) { 2_000_000 } else { 12 })
-  portion_of(rng.below(8), grams, rng.between(1, 12))
 }
 
 // This took half a minute, and 128 million looks.
