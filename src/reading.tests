@@ -4,7 +4,7 @@ import ./meat { Cut }
 import ./plan { Lot, Order, Origin, Plan, Shop, Step }
 import ./planner { propose, usual_effort }
 import ./report { Names, Report }
-import ./samples { lamb_patterns, pooling_patterns, shop_with, trim_patterns }
+import ./samples { kitchen_patterns, lamb_patterns, pooling_patterns, shop_with, trim_patterns }
 import ./yields { Pattern }
 
 // ## Making a plan
@@ -27,6 +27,17 @@ pub fn plan_pooling(supplies: [Lot], orders: [Order]) -> Plan {
   plan_both_ways(shop_with(supplies, orders, pooling_patterns))
 }
 
+// Returns a plan that has no warning.
+pub fn plan_in_full(
+  supplies: [Lot],
+  orders: [Order],
+  patterns: [Pattern] = kitchen_patterns,
+) -> Plan {
+  plan = propose(shop_with(supplies, orders, patterns))
+  expect warning(plan) == ""
+  plan
+}
+
 // ## Reading it
 
 // As the shop would be sent it, with made-up names.
@@ -44,6 +55,8 @@ pub fn steps_cut(plan: Plan) -> List<(Int, Int)> {
     (pattern_id, Int(step.amount.grams))
   })
 }
+
+pub fn grams_cut(plan: Plan) -> List<Int> { steps_cut(plan).map(((_, grams)) => grams) }
 
 // The pieces that go through a pattern, or the grams if they're loose.
 pub fn count_cut(plan: Plan, used: Pattern) -> Int {
@@ -75,6 +88,11 @@ pub fn grams_for(plan: Plan, order_id: Int) -> List<Int> {
   hand_overs(plan, order_id).map(step => Int(step.amount.grams)).sorted()
 }
 
+// The grams that each order gets in all.
+pub fn grams_given(plan: Plan) -> List<Int> {
+  plan.shop.orders.map(each => grams_for(plan, each.id).sum())
+}
+
 pub fn shortfalls(plan: Plan) -> List<Int> {
   List.filled_by(plan.shop.orders.size, at => plan.short(at))
 }
@@ -99,6 +117,15 @@ pub fn surplus(plan: Plan, cut: Cut) -> List<(Int, Date)> {
 }
 
 pub fn spare_grams(plan: Plan, cut: Cut) -> Int { surplus(plan, cut).sum(((grams, _)) => grams) }
+
+pub fn spare_pieces(plan: Plan, cut: Cut) -> Int {
+  written(plan).surplus.sum(item => if item.cut_id == cut.id { item.pieces } else { 0 })
+}
+
+// The surplus as the shop would read it, with each item's cut id, grams and pieces.
+pub fn left_over(plan: Plan) -> List<(Int, Int, Int)> {
+  written(plan).surplus.map(item => (item.cut_id, Int(item.grams), Int(item.pieces)))
+}
 
 // What the shop is told, which is empty if there's no warning.
 pub fn warning(plan: Plan) -> Text { written(plan).warning else "" }

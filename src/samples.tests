@@ -36,9 +36,12 @@ pub fn some_of(cut: Cut, grams: Grams, pieces: Pieces = 0) -> Portion {
   Portion { cut, amount: Amount { grams, pieces } }
 }
 
+pub fn job_of(input: Portion, outputs: [Portion]) -> Sample {
+  Sample { input: input.amount, portions: copy outputs }
+}
+
 pub fn pattern(id: Int, input: Portion, outputs: [Portion]) -> Pattern {
-  estimate = Sample { input: input.amount, portions: copy outputs }
-  Pattern { id, cut_id: input.cut.id, yield: yields.learn([estimate]) }
+  Pattern { id, cut_id: input.cut.id, yield: yields.learn([job_of(input, outputs)]) }
 }
 
 pub fn estimate_of(unlearned: Pattern) -> Sample {
@@ -47,6 +50,11 @@ pub fn estimate_of(unlearned: Pattern) -> Sample {
     input: Amount { grams: yield.in_grams, pieces: yield.in_pieces },
     portions: yield.shares.map(share => some_of(share.cut, share.grams, share.pieces)),
   }
+}
+
+// The pattern, once it has learned from these jobs, oldest first.
+pub fn with_jobs(unlearned: Pattern, jobs: [Sample]) -> Pattern {
+  Pattern { ..unlearned, yield: yields.learn([estimate_of(unlearned)] + jobs) }
 }
 
 pub fn in_cooler(id: Int, portion: Portion, use_by_day: Int = 10) -> Lot {
@@ -66,8 +74,18 @@ pub fn lots_of(cut: Cut, lots: [(Int, Int)]) -> List<Lot> {
   })
 }
 
+// So many lots that are just alike, numbered from `first_id`.
+pub fn lots_like(count: Int, first_id: Int, portion: Portion, use_by_day: Int = 6) -> List<Lot> {
+  List.filled_by(count, at => in_cooler(first_id + at, portion, use_by_day))
+}
+
 pub fn order(id: Int, cut: Cut, quantity: Quantity, unit: Unit, day: Int = 1) -> Order {
   Order { id, cut_id: cut.id, quantity, unit, day: march(day) }
+}
+
+// So many orders like this one, numbered from its id.
+pub fn orders_like(count: Int, first: Order) -> List<Order> {
+  List.filled_by(count, at => Order { ..first, id: first.id + at })
 }
 
 pub fn shop_with(supplies: [Lot], orders: [Order], patterns: [Pattern] = usual_patterns) -> Shop {
@@ -187,3 +205,28 @@ pub const pooling_patterns: List<Pattern> = [
 
 pub const tie_with_trim =
   pattern(19, some_of(rack, 2000, 2), [some_of(crown, 1800, 1), some_of(trim, 200)])
+
+// Each of these loses a little, and none of their cuts has a shelf life.
+pub const break_into_sides = pattern(36, some_of(lamb, 20_000, 1), [
+  some_of(leg, 6000, 2),
+  some_of(side, 12_000, 2),
+  some_of(trim, 1800),
+])
+
+pub const press_six = pattern(37, some_of(mince, 1000), [some_of(plain_burger, 980, 6)])
+
+pub const stuff_mince =
+  pattern(38, some_of(mince, 2500), [some_of(haggis, 2400, 1), some_of(trim, 50)])
+
+pub const tie_with_loss =
+  pattern(39, some_of(rack, 2000, 2), [some_of(crown, 1800, 1), some_of(trim, 180)])
+
+pub const roast_pair =
+  pattern(40, some_of(loin, 2800, 2), [some_of(roast, 2400, 3), some_of(trim, 380)])
+
+pub const kitchen_patterns: List<Pattern> = [
+  break_into_sides,
+  grind_with_loss,
+  press_six,
+  roast_pair,
+]
